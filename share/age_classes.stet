@@ -1,0 +1,4 @@
+pub table Division | title: Str {
+  girls            | "Girls"
+  boys             | "Boys"
+}
