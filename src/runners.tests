@@ -1,13 +1,13 @@
 import test_tabs { css }
 import server/scenarios
-import ./account { joined }
 import ./main { play }
+import ./people { invited }
 
 with scenarios
 
 test "a coach enters a runner, but not twice" with test_tabs {
   play(() => {
-    tab = joined("ann").open_tab("/")
+    tab = invited("ann").0.open_tab("/")
     for name in ["Tia Brown", " tia  BROWN"] {
       tab.type("Full name", name)
       tab.click("Save runner")

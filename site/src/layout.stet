@@ -1,4 +1,11 @@
 // What the screens share.
+import avatar { Avatar }
+import icons { Icon }
+import router
+import widgets/dialog
+import widgets/menus
+import widgets/toasts
+import ../../src/account { Profile }
 import ./sign_in { SignInAgain }
 
 // Goes around every screen.
@@ -6,13 +13,61 @@ pub view Layout(children: view()) {
   <title>"Sprint Records"</title>
   if Server.session_ended { <SignInAgain/> }
 
-  // Put any header in here too. An invisible screen keeps its typing and its scroll position.
-  <div class.signed-out={Server.session_ended}>
-    <main class="flow narrow">children()</main>
-  </div>
+  // An invisible screen keeps its typing and its scroll position.
+  <div class.signed-out={Server.session_ended}>children()</div>
+  <dialog.ConfirmDialog/>
+  <toasts.ToastList/>
 
   // The last title wins, and the screen's may be private.
   if Server.session_ended { <title>"Sign in again"</title> }
+}
+
+// The bar along the top, which offers each person the screens that they can use.
+pub view Shell(children: view()) in Layout {
+  live me = await Server.account.me()
+
+  task live { await Server.follow_changes() }
+
+  <div class="shell">
+    <header>
+      <Brand/>
+      <nav>
+        if @me is not none {
+          <NavLink section="" href="/"><Icon name={icons.users}/>"Runners"</NavLink>
+        }
+      </nav>
+      <div class="row">
+        if @me is some(me) {
+          <AccountMenu me={me}/>
+        } else {
+          <a class="button" href="/sign-in">"Staff sign-in"</a>
+        }
+      </div>
+    </header>
+    <main class="flow">children()</main>
+  </div>
+}
+
+pub view Brand() {
+  <a class="brand" href="/"><Icon name={icons.zap}/>"Sprint Records"</a>
+}
+
+view NavLink(section: Str, children: view(), ...a) {
+  <a aria-current={if (router.segments().first() else "") == section { "page" }} ...>
+    children()
+  </a>
+}
+
+view AccountMenu(me: Profile) {
+  <menus.Menu aria-label="Account menu" class="ghost">
+    view label() {
+      <Avatar name={me.name}/>
+      <span class="wide-only">{me.name}</span>
+    }
+    <menus.MenuLink href="/account">"Your account"</menus.MenuLink>
+    if me.role is :admin { <menus.MenuLink href="/people">"People"</menus.MenuLink> }
+    <menus.MenuItem on.click={Server.sign_out("/")}>"Sign out"</menus.MenuItem>
+  </menus.Menu>
 }
 
 // An input and its label. If what's typed is refused, Stet puts the reason after the label, inside

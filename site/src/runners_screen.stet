@@ -2,9 +2,9 @@
 import extra/data_table { DataTable }
 import ../../share/age_classes { Division }
 import ../../src/runners
-import ./layout { Field, Layout }
+import ./layout { Field, Shell }
 
-view RunnersScreen() at "/" in Layout {
+view RunnersScreen() at "/" in Shell {
   live squad = await Server.runners.list()
   live columns = [
     data_table.column("name", "Name"),
@@ -16,7 +16,6 @@ view RunnersScreen() at "/" in Layout {
   <title>"Runners"</title>
   <header>
     <h1>"Runners"</h1>
-    <button on.click={Server.sign_out("/")}>"Sign out"</button>
   </header>
   <form
     on.submit={
