@@ -4,6 +4,7 @@ import server/two_worlds
 import ./account { signed_in }
 import ./main { play }
 import ./people { invited }
+import ./runners { girl }
 
 // This finds each export by itself, and fails if a coach can see or change what's another's, or if
 // anyone can use what's above their role. The list has what the school is meant to share.
@@ -16,8 +17,7 @@ test "each route keeps users apart" with scenarios {
 }
 
 // The test above lets a `:shared` route send anything. This one plays a scene twice, changing only
-// a secret, and fails if any route then sends an outsider something different. Copy it for each
-// thing that your app hides, such as a private title or a bid.
+// a secret, and fails if any route then sends an outsider something different.
 test "only an admin can tell what a member's email address is" with scenarios {
   set_time_limit(5m)
   two_worlds.run(play, worlds => {
@@ -27,6 +27,19 @@ test "only an admin can tell what a member's email address is" with scenarios {
       outsiders: [bo, anonymous()],
       () => admin.post_call(Server.people.invite("Ann", "ann@example.com", :coach)),
       () => admin.post_call(Server.people.invite("Ann", "amy@example.com", :coach)),
+    )
+  })
+}
+
+test "beyond their class, other coaches and visitors learn nothing of a birth date" with scenarios {
+  set_time_limit(5m)
+  two_worlds.run(play, worlds => {
+    (ann, bo) = (invited("ann").0, invited("bo").0)
+    _ = worlds.secretly_either(
+      owner: ann,
+      outsiders: [bo, anonymous()],
+      () => ann.post_call(Server.runners.add(girl("Tia", born: "2010-05-04"))),
+      () => ann.post_call(Server.runners.add(girl("Tia", born: "2009-12-25"))),
     )
   })
 }

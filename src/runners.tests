@@ -1,21 +1,51 @@
-import test_tabs { css }
-import server/scenarios
+import test_tabs { BrowserTab, css }
+import server/scenarios { TestClient }
+import ../share/dates { day }
 import ./main { play }
 import ./people { invited }
 
 with scenarios
 
-test "a coach enters a runner, but not twice" with test_tabs {
+// By default she's in Class 2 from September 2025 to August 2027. Scenes start on 1 March 2027.
+pub fn girl(name: RunnerName, born: Str = "2010-05-04") -> Details {
+  Details { name, division: :girls, born: day(born) }
+}
+
+// Returns the id of the runner with this name, whom the coach enters if she's new.
+pub fn runner_id(coach: TestClient, name: RunnerName) -> Text {
+  squad = coach.send(Server.runners.list())
+  if squad.first_where(it => it.name == name) is some(runner) { return runner.id }
+  coach.send(Server.runners.add(girl(name)))
+}
+
+fn enter(tab: BrowserTab, name: Str, born: Str) {
+  tab.type("Full name", name)
+  tab.type("Runs with the", "Boys")
+  tab.type("Birth date", born)
+  tab.click("Save runner")
+}
+
+test "a coach enters a runner, and is told of their mistakes" with test_tabs {
   play(() => {
     tab = invited("ann").0.open_tab("/")
-    for name in ["Tia Brown", " tia  BROWN"] {
-      tab.type("Full name", name)
-      tab.click("Save runner")
-    }
+    expect tab.is_visible("No runners have been entered yet.")
+    tab.click("Enter a runner")
+    enter(tab, "Kemar Reid", "2031-11-20")
+    expect tab.is_visible("A birth date has to be in the past.")
+    enter(tab, "Kemar Reid", "2012-11-20")
+    expect tab.texts(css("tbody td")) == ["Kemar Reid", "Boys Class 3", "20 Nov 2012", "ann"]
 
-    expect tab.is_visible(
-      "Tia Brown is already entered. If this is someone else, add a middle name."
-    )
-    expect tab.texts(css("tbody td")) == ["Tia Brown", "Girls", "ann"]
+    tab.click("Enter a runner")
+    enter(tab, " kemar  REID", "2011-01-01")
+    expect tab.has_text(css("dialog"), "Kemar Reid is already entered.")
+  })
+}
+
+test "an official sees a birth date, and another coach doesn't" with test_tabs {
+  play(() => {
+    _ = runner_id(invited("ann").0, "Tia")
+    (coach, official) = (invited("bo").0.open_tab("/"), invited("olga", :official).0.open_tab("/"))
+    expect coach.texts(css("tbody td")) == ["Tia", "Girls Class 2", "Private", "ann"]
+    expect official.texts(css("tbody td")) == ["Tia", "Girls Class 2", "4 May 2010", "ann"]
   })
 }

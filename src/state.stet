@@ -1,10 +1,12 @@
 // What the server saves, and the rules that it follows. Rows are held in memory, and each change is
 // synced to a log on disk before the reply is sent.
+import time { Date }
 import unicode
 import server/members
+import server/private_rows { Private }
 import server/saved_state
 import server/store
-import ../share/age_classes { Division }
+import ../share/age_classes { AgeClass, Division }
 import ./roles { Role }
 
 // A form shows the message that follows each `where`.
@@ -31,9 +33,20 @@ pub type State {
   // By user id. Show these to others, and not email addresses.
   pub names: store.Table<Text, UserName> = store.Table(),
   pub runners: store.Table<Text, Runner, store.InMemory, RunnerIndexes> = store.Table(),
+
+  // By runner id. These are children's, so they're private, and their owner is the runner's coach.
+  pub birth_dates: store.Table<Text, Private<Date>> = store.Table(),
 }
 
 pub State is store.Tables
+
+// A class is public, though the birth date that it comes from isn't.
+pub fn State.class_of(self, runner_id: Str, day: Date) -> AgeClass? {
+  runner = try @runners.get(runner_id)
+  stored = try @birth_dates.get(runner_id)
+  born = try stored.read(private_rows.read_as(stored.owner))
+  age_classes.class_on(day, runner.division, born)
+}
 
 pub const database = saved_state.Database<State>.new()
 
@@ -60,7 +73,7 @@ pub State is saved_state.Stored {
   // nothing is saved. To add a rule, copy one of these, and test it in state.tests.
   fn rules(before: State, after: State, edit tx: saved_state.Tx) {
     // A new table won't compile until it's listed here. Give it a rule, or write `name: _`.
-    State { names, runners } = after
+    State { names, runners, birth_dates } = after
 
     only_own_name = names.all_changes(before.names, (member_id, _, _) => member_id == tx.user_id)
     tx.guard_rule(
@@ -71,5 +84,12 @@ pub State is saved_state.Stored {
     is_own_entry = runners.all_new_values(before.runners, it => it.coach_id, id => id == tx.user_id)
     kept_own_entry = tx.keeps_rule("nobody enters a runner in someone else's name", is_own_entry)
     proved require kept_own_entry
+
+    is_owned_by_coach = birth_dates.all_changes(
+      before.birth_dates,
+      (id, _, born) => born?.owner == runners.get(id)?.coach_id,
+    )
+    kept_owner = tx.keeps_rule("a birth date belongs to the runner's coach", is_owned_by_coach)
+    proved require kept_owner
   }
 }

@@ -1,5 +1,6 @@
 // These tests break each rule in `State.rules` on purpose. The mutations never do, so nothing else
 // would notice if a rule were weakened or removed.
+import ../share/dates
 
 // Returns whether the rules let `user_id` make this edit.
 fn is_allowed(user_id: Str, role: Int = 0, make_edit: fn(edit State)) -> Bool {
@@ -20,4 +21,14 @@ test "nobody enters a runner in someone else's name" {
   runner = Runner { name: "Tia Brown", division: :girls, coach_id: "ann" }
   expect is_allowed("ann", db => db.runners.put("tia", runner))
   expect not is_allowed("bo", db => db.runners.put("tia", runner))
+}
+
+test "a birth date belongs to the runner's coach" {
+  owner = each("ann", "bo")
+  is_saved = is_allowed("ann", db => {
+    db.runners.put("tia", Runner { name: "Tia Brown", division: :girls, coach_id: "ann" })
+    db.birth_dates.put("tia", Private(owner, dates.day("2010-05-04")))
+  })
+
+  expect is_saved == (owner == "ann")
 }

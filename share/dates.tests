@@ -1,0 +1,7 @@
+pub fn day(text: Str) -> Date { Date.parse(text) else panic("that isn't a date") }
+
+test "Jamaica's day begins at 05:00 UTC" {
+  utc_midnight = day("2027-07-01").start_of_day()
+  expect written(in_jamaica(utc_midnight + 299m)) == "30 Jun 2027"
+  expect written(in_jamaica(utc_midnight + 300m)) == "1 Jul 2027"
+}
