@@ -3,6 +3,7 @@
 import time { Date }
 import server/backend { User }
 import server/private_rows
+import ./marks { Mark }
 import ./roles { is_official }
 import ./state { Runner, State }
 
@@ -22,4 +23,10 @@ pub fn birth_date(db: State, viewer: User?, runner_id: Str) -> Date? {
   stored = try db.birth_dates.get(runner_id)
   owner = if is_official(user.role) { stored.owner } else { user.id }
   try stored.read(private_rows.read_as(owner))
+}
+
+// ## Times
+
+pub fn latest_marks_by(db: State, user: User, count: Size) -> List<Mark> {
+  db.marks.all_with_key(it => it.submitter, user.id).reversed().limit(count).values()
 }

@@ -5,6 +5,7 @@ import ./account { signed_in }
 import ./main { play }
 import ./people { invited }
 import ./runners { girl }
+import ./times { submitted }
 
 // This finds each export by itself, and fails if a coach can see or change what's another's, or if
 // anyone can use what's above their role. The list has what the school is meant to share.
@@ -13,6 +14,7 @@ test "each route keeps users apart" with scenarios {
   access_test.run(play, set_up_users, [
     :shared("/_calls/reset/*"),
     :shared("/_calls/runners/list"),
+    :shared("/_calls/times/submit"),
   ])
 }
 
@@ -51,6 +53,7 @@ fn set_up_users(name: Str) -> Customer {
   expect signed_out.post("/_calls/sign_out", "").status() == 204
   official = invited("official-{name}", :official).0
   (leaver, leaver_id) = invited("left-{name}", :official)
+  _ = submitted(coach, "Runner {name}", 12.50)
   Customer {
     people: [coach],
     staff: [copy admin, copy official],  // They may see every user's data.

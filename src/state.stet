@@ -7,6 +7,8 @@ import server/private_rows { Private }
 import server/saved_state
 import server/store
 import ../share/age_classes { AgeClass, Division }
+import ../share/dates
+import ./marks { Mark, MarkIndexes, Stamp }
 import ./roles { Role }
 
 // A form shows the message that follows each `where`.
@@ -36,6 +38,7 @@ pub type State {
 
   // By runner id. These are children's, so they're private, and their owner is the runner's coach.
   pub birth_dates: store.Table<Text, Private<Date>> = store.Table(),
+  pub marks: store.Table<Text, Mark, store.InMemory, MarkIndexes> = store.Table(),  // by id
 }
 
 pub State is store.Tables
@@ -46,6 +49,10 @@ pub fn State.class_of(self, runner_id: Str, day: Date) -> AgeClass? {
   stored = try @birth_dates.get(runner_id)
   born = try stored.read(private_rows.read_as(stored.owner))
   age_classes.class_on(day, runner.division, born)
+}
+
+pub fn State.marks_of(self, runner_id: Str) -> List<Mark> {
+  @marks.all_with_key(it => it.runner, runner_id).values()
 }
 
 pub const database = saved_state.Database<State>.new()
@@ -73,7 +80,7 @@ pub State is saved_state.Stored {
   // nothing is saved. To add a rule, copy one of these, and test it in state.tests.
   fn rules(before: State, after: State, edit tx: saved_state.Tx) {
     // A new table won't compile until it's listed here. Give it a rule, or write `name: _`.
-    State { names, runners, birth_dates } = after
+    State { names, runners, birth_dates, marks: _ } = after
 
     only_own_name = names.all_changes(before.names, (member_id, _, _) => member_id == tx.user_id)
     tx.guard_rule(
@@ -91,5 +98,31 @@ pub State is saved_state.Stored {
     )
     kept_owner = tx.keeps_rule("a birth date belongs to the runner's coach", is_owned_by_coach)
     proved require kept_owner
+
+    stamp = Stamp { user_id: tx.user_id, at: tx.now }
+    is_own_submission =
+      after.marks.all_new_values(before.marks, it => it.submitted, it => it == stamp)
+    kept_own_submission =
+      tx.keeps_rule("nobody submits a time in someone else's name", is_own_submission)
+    proved require kept_own_submission
+
+    has_been_run = after.marks.all_new_values(
+      before.marks,
+      it => it.run.date,
+      date => date <= dates.in_jamaica(tx.now),
+    )
+    kept_dates = tx.keeps_rule("no time is dated after today", has_been_run)
+    proved require kept_dates
+  }
+
+  // A new release also tests these on the rows that it starts with.
+  fn invariants(before: State, after: State, edit checks: saved_state.Checks) {
+    is_in_class = after.marks.all_new_values(
+      before.marks,
+      it => (it.run, it.age_class),
+      ((run, age_class)) => after.class_of(run.runner_id, run.date) == age_class,
+    )
+    kept_class = checks.keeps_rule("a time is in the class that its runner was in", is_in_class)
+    proved require kept_class
   }
 }

@@ -1,34 +1,71 @@
-// These tests break each rule in `State.rules` on purpose. The mutations never do, so nothing else
-// would notice if a rule were weakened or removed.
-import ../share/dates
+// These tests break each of State's rules on purpose. The mutations never do, so nothing else would
+// notice if a rule were weakened or removed.
+import ../share/dates { day }
+import ./times { hundred }
 
-// Returns whether the rules let `user_id` make this edit.
-fn is_allowed(user_id: Str, role: Int = 0, make_edit: fn(edit State)) -> Bool {
-  before = State {}
-  var after = copy before, tx = saved_state.fake_tx(user_id, Moment.epoch(), role)
+fn stamp_of(user_id: Str) -> Stamp {
+  Stamp { user_id, at: day("2027-03-01").start_of_day() + 12h }
+}
+
+fn enter(edit db: State, id: Str, coach_id: Str) {
+  db.runners.put(id, Runner { name: id, division: :girls, coach_id })
+  db.birth_dates.put(id, Private(coach_id, day("2010-05-04")))
+}
+
+fn mark_by(user_id: Str, id: Str = "new", date: Str = "2027-02-06") -> Mark {
+  Mark { id, run: hundred("tia", 12.50, date), age_class: :girls_2, submitted: stamp_of(user_id) }
+}
+
+fn save(edit db: State, mark: Mark) { db.marks.put(mark.id, mark) }
+
+// Ann has entered Tia, and submitted a time for her.
+fn sample() -> State {
+  var db = State {}
+  enter(edit db, "tia", "ann")
+  save(edit db, mark_by("ann", "waiting"))
+  db
+}
+
+table role_of(user_id: Str) -> Role {
+  "admin" => :admin
+  "bo"    => :coach
+  else    => :official
+}
+
+// Returns whether the rules let `user_id` make this edit to the sample.
+fn is_allowed(user_id: Str, make_edit: fn(edit State)) -> Bool {
+  before = sample()
+  var after = copy before
+  var tx = saved_state.fake_tx(user_id, stamp_of(user_id).at, role_of(user_id).rank())
   make_edit(edit after)
   saved_state.run_rules(before, after, edit tx)
-  tx.broken_rule is none  // It's an Error, whose text() is the rule's message, or else its name.
+  tx.broken_rule is none
 }
 
 test "only an admin can set someone else's name" {
-  expect is_allowed("ann", current => current.names.put("ann", "Ann"))
-  expect not is_allowed("bo", current => current.names.put("ann", "Ann"))
-  expect is_allowed("bo", Role.admin.rank(), current => current.names.put("ann", "Ann"))
+  expect is_allowed(each("ann", "admin"), db => db.names.put("ann", "Ann"))
+  expect not is_allowed(each("bo", "olga"), db => db.names.put("ann", "Ann"))
 }
 
 test "nobody enters a runner in someone else's name" {
-  runner = Runner { name: "Tia Brown", division: :girls, coach_id: "ann" }
-  expect is_allowed("ann", db => db.runners.put("tia", runner))
-  expect not is_allowed("bo", db => db.runners.put("tia", runner))
+  expect is_allowed("ann", db => enter(edit db, "kim", "ann"))
+  expect not is_allowed("bo", db => enter(edit db, "kim", "ann"))
 }
 
 test "a birth date belongs to the runner's coach" {
-  owner = each("ann", "bo")
-  is_saved = is_allowed("ann", db => {
-    db.runners.put("tia", Runner { name: "Tia Brown", division: :girls, coach_id: "ann" })
-    db.birth_dates.put("tia", Private(owner, dates.day("2010-05-04")))
-  })
+  expect not is_allowed("olga", db => db.birth_dates.put("tia", Private("bo", day("2010-05-04"))))
+}
 
-  expect is_saved == (owner == "ann")
+test "nobody submits a time in someone else's name" {
+  expect is_allowed("bo", db => save(edit db, mark_by("bo")))
+  expect not is_allowed("bo", db => save(edit db, mark_by("ann")))
+}
+
+test "no time is dated after today" {
+  expect is_allowed("bo", db => save(edit db, mark_by("bo", date: "2027-03-01")))
+  expect not is_allowed("bo", db => save(edit db, mark_by("bo", date: "2027-03-02")))
+}
+
+test "a time is in the class that its runner was in" {
+  expect not is_allowed("bo", db => save(edit db, Mark { ..mark_by("bo"), age_class: :girls_3 }))
 }

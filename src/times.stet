@@ -1,0 +1,63 @@
+// Submitting a time.
+import calls
+import time { Date }
+import server/backend { Tx, User }
+import ../share/age_classes { AgeClass }
+import ../share/dates
+import ../share/sprints { Run }
+import ./access
+import ./marks { Mark, Stamp }
+import ./state { State }
+
+// A mark as the page shows it.
+pub data ShownTime { key id: Text, runner: Text, age_class: AgeClass, run: Run }
+
+pub fn shown(db: State, mark: Mark) -> ShownTime {
+  runner = db.runners.get(mark.run.runner_id) else panic("a runner who has times is never removed")
+  ShownTime { id: mark.id, runner: runner.name, age_class: mark.age_class, run: mark.run }
+}
+
+export query my_latest(user: User, db: State) -> List<ShownTime> {
+  access.latest_marks_by(db, user, 10).map(mark => shown(db, mark))
+}
+
+export mutation submit(_user: User, edit db: State, edit tx: Tx, run: Run) -> ShownTime {
+  check_measurements(run)
+  age_class = class_for(db, run, dates.in_jamaica(tx.now))
+  if db.marks_of(run.runner_id).any(it => it.run.is_same_as(run)) {
+    fail calls.invalid("That time has already been submitted.")
+  }
+
+  id = tx.new_id()
+  mark = Mark { id, run, age_class, submitted: Stamp { user_id: tx.user_id, at: tx.now } }
+  db.marks.insert(id, mark)
+  shown(db, mark)
+}
+
+fn check_measurements(run: Run) {
+  event = run.event
+  if run.seconds < event.fastest {
+    fail calls.invalid("That's well under the world record for {event.title}.", field: "seconds")
+  }
+
+  if event.measures_wind and run.wind is none {
+    fail calls.invalid("A {event.title} time needs its wind reading.", field: "wind")
+  }
+
+  if not event.measures_wind and run.wind is not none {
+    fail calls.invalid("Wind isn't measured for {event.title}.", field: "wind")
+  }
+}
+
+fn class_for(db: State, run: Run, today: Date) -> AgeClass {
+  runner = db.runners.get(run.runner_id)
+    else fail calls.invalid("Choose a runner from the list.", field: "runner_id")
+  if run.date > today {
+    fail calls.invalid("That date hasn't come yet.", field: "date")
+  }
+
+  db.class_of(run.runner_id, run.date) else fail calls.invalid(
+    "{runner.name} was too young or too old for any class then.",
+    field: "date",
+  )
+}

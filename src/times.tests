@@ -1,0 +1,71 @@
+import server/scenarios { TestClient, anonymous, wait }
+import ../share/dates { day }
+import ../share/sprints { Seconds, Wind }
+import ./main { play }
+import ./people { invited }
+import ./runners { runner_id }
+
+with scenarios
+
+pub fn hundred(
+  runner_id: Str,
+  seconds: Seconds,
+  date: Str = "2027-02-06",
+  wind: Wind = 1.0,
+) -> Run {
+  Run { runner_id, event: :m100, seconds, wind, date: day(date), meet: "Sports Day" }
+}
+
+// Submits a 100 m time for a girl in Class 2, and enters her first if she's new.
+pub fn submitted(
+  coach: TestClient,
+  name: Str,
+  seconds: Seconds,
+  date: Str = "2027-02-06",
+  wind: Wind = 1.0,
+) -> ShownTime {
+  coach.send(Server.times.submit(hundred(runner_id(coach, name), seconds, date, wind)))
+}
+
+fn refusal_of(coach: TestClient, run: Run) -> Text {
+  _ = coach.send(Server.times.submit(run)) catch error { return error.message }
+  "It was accepted."
+}
+
+test "a time goes in the runner's class on the day of the race" {
+  play(() => {
+    ann = invited("ann").0
+    expect submitted(ann, "Tia", 12.50, "2025-08-31").age_class is :girls_3
+    expect submitted(ann, "Tia", 12.50, "2025-09-01").age_class is :girls_2
+  })
+}
+
+test "a time that can't be right is refused, with the reason" {
+  play(() => {
+    ann = invited("ann").0
+    run = submitted(ann, "Tia", 12.50).run
+    expect refusal_of(ann, Run { ..run, meet: "sports day" })
+      == "That time has already been submitted."
+    expect refusal_of(ann, Run { ..run, wind: none }) == "A 100 m time needs its wind reading."
+    expect refusal_of(ann, Run { ..run, event: :m200 })
+      == "That's well under the world record for 200 m."
+    expect refusal_of(ann, Run { ..run, event: :m400, seconds: 61.00 })
+      == "Wind isn't measured for 400 m."
+    expect refusal_of(ann, Run { ..run, runner_id: "nobody" }) == "Choose a runner from the list."
+    expect refusal_of(ann, Run { ..run, date: day("2020-08-31") })
+      == "Tia was too young or too old for any class then."
+    expect anonymous().send(Server.times.submit(run)) fails e and e.kind is :signed_out
+    expect ann.send(Server.times.my_latest()).size == 1
+  })
+}
+
+test "tomorrow's race is refused until it's tomorrow in Jamaica" {
+  play(() => {
+    ann = invited("ann").0
+    run = hundred(runner_id(ann, "Tia"), 12.50, "2027-03-02")
+    wait(19h)  // It's now 23:00 in Jamaica, and already 2 March in UTC.
+    expect refusal_of(ann, run) == "That date hasn't come yet."
+    wait(1h)
+    expect refusal_of(ann, run) == "It was accepted."
+  })
+}
