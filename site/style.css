@@ -20,6 +20,10 @@ h1 { font-weight: 800; letter-spacing: -0.02em }
 @media (min-width: 56rem) {
   .with-aside { grid-template-columns: minmax(0, 1fr) 22rem; gap: 3rem }
 }
+.fields { display: grid; gap: 1rem; align-items: start; grid-template-columns: repeat(auto-fill, minmax(11rem, 1fr)) }
+
+.clock { font-weight: 800; font-variant-numeric: tabular-nums; letter-spacing: -0.02em }
+.list .clock { flex: none; min-width: 3.6rem; font-size: 1.1rem }
 
 .sign-in { width: 100%; max-width: 24rem; margin-inline: auto }
 .signed-out { visibility: hidden }

@@ -2,12 +2,13 @@
 // import that file here.
 import calls { CallError }
 import site
-import ./layout { Brand, Layout }
 import ./account_screen
+import ./layout { Brand, Layout }
 import ./people_screen
 import ./reset_screens
 import ./runners_screen
 import ./sign_in { SignInForm }
+import ./submit_screen
 
 // The page's settings, which an ordinary app leaves as they are.
 const config = site.Config {}

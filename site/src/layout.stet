@@ -34,6 +34,7 @@ pub view Shell(children: view()) in Layout {
       <nav>
         if @me is not none {
           <NavLink section="" href="/"><Icon name={icons.users}/>"Runners"</NavLink>
+          <NavLink section="submit" href="/submit"><Icon name={icons.timer}/>"Submit"</NavLink>
         }
       </nav>
       <div class="row">

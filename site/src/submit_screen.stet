@@ -1,0 +1,106 @@
+// Where a coach submits times, and sees what has become of their latest ones.
+import time { Date }
+import widgets/combobox
+import widgets/toasts
+import ../../share/dates
+import ../../share/sprints { Event, Run, Tenths, max_tailwind }
+import ../../src/runners
+import ../../src/times
+import ./layout { Field, Shell }
+import ./time_parts { TimeRow, contest_of }
+
+view SubmitScreen() at "/submit" in Shell {
+  live squad = await Server.runners.list()
+  live latest = await Server.times.my_latest()
+  live choices =
+    @squad.sorted_by(it => it.name[..]).map(it => combobox.Option { value: it.id, label: it.name })
+
+  <title>"Submit a time"</title>
+  <hgroup>
+    <h1>"Submit a time"</h1>
+    <p>"It counts once an official other than you has confirmed it."</p>
+  </hgroup>
+  <div class="with-aside">
+    if @squad.is_empty() {
+      <p class="empty"><a href="/runners">"Enter a runner first."</a></p>
+    } else {
+      <TimeForm choices={@choices}/>
+    }
+    <aside class="stack">
+      <h2>"Your latest"</h2>
+      if @latest.is_empty() { <p class="muted">"You haven't submitted a time yet."</p> }
+      <ul class="list">
+        for shown in @latest { <TimeRow shown={shown}/> }
+      </ul>
+    </aside>
+  </div>
+}
+
+view TimeForm(choices: [combobox.Option]) {
+  var sprint = Event.m100
+  var today: Date = dates.in_jamaica(Clock.now())
+
+  // A coach has a whole meet to enter, so only the result's own fields start afresh.
+  var sent_count = 0
+
+  <form
+    class="card"
+    on.submit={
+      sent = await Server.times.submit(form)
+      toasts.show(
+        "{sent.runner}'s {sent.run.time_text()} is submitted for {contest_of(sent)}.",
+        kind: :success,
+      )
+      @sent_count += 1
+    }
+  >
+    <div class="fields">
+      <Field label="Meet" name="meet" required/>
+      <Field label="Race date" name="date" type="date" max={@today} required/>
+      <label>
+        "Event"
+        <select name="event" value={edit @sprint}>
+          for choice in Event.all { <option value={choice.name}>{choice.title}</option> }
+        </select>
+      </label>
+    </div>
+    <ResultFields key={@sent_count} choices={choices} sprint={@sprint}/>
+    <footer><button class="primary">"Submit time"</button></footer>
+  </form>
+}
+
+view ResultFields(choices: [combobox.Option], sprint: Event) {
+  var typed_wind = ""
+
+  <div class="fields">
+    <div>
+      <label>
+        "Runner" <combobox.SearchableSelect name="runner_id" options={choices} required/>
+      </label>
+    </div>
+    <Field label="Time in seconds" name="seconds" inputmode="decimal" autocomplete="off" required/>
+    if sprint.measures_wind {
+      // A phone's decimal keypad has no minus sign, so this has an ordinary keyboard.
+      <Field
+        label="Wind in m/s"
+        name="wind"
+        autocomplete="off"
+        required
+        on.input={@typed_wind = value}
+      />
+    }
+  </div>
+  if not sprint.measures_wind {
+    <p class="muted">
+      "Round up to the hundredth, and write 1:02.35 as 62.35. Wind isn't measured over a full lap."
+    </p>
+  } else if Tenths.read(@typed_wind.trim()) is some(wind) and wind > max_tailwind {
+    <p class="alert warning">
+      "That's over +{max_tailwind} m/s. The time can be listed, but it can't be a record."
+    </p>
+  } else {
+    <p class="muted">
+      "Round up to the hundredth, as in 11.42. Give a headwind a minus sign, as in -0.6."
+    </p>
+  }
+}

@@ -1,0 +1,64 @@
+import test_tabs { BrowserTab, css }
+import server/scenarios { wait }
+import ./main { play }
+import ./people { invited }
+import ./runners { runner_id }
+
+with scenarios, test_tabs
+
+fn open_form() -> BrowserTab {
+  ann = invited("ann").0
+  _ = runner_id(ann, "Tia Brown")
+  tab = ann.open_tab("/submit")
+  tab.type("Meet", "Sports Day")
+  tab.type("Race date", "2027-02-06")
+  tab
+}
+
+fn fill_in(tab: BrowserTab, seconds: Str, wind: Str?) {
+  tab.type("Runner", "Tia")
+  tab.click(css("[role=option]", text: "Tia Brown"))
+  tab.type("Time in seconds", seconds)
+  if wind is some(reading) { tab.type("Wind in m/s", reading) }
+}
+
+test "a coach enters a meet's times one after another" {
+  play(() => {
+    tab = open_form()
+    fill_in(tab, "12.4", "+2.1")
+    expect tab.has_text(css(".alert"), "it can't be a record")
+    tab.click("Submit time")
+    expect tab.value("Meet") == "Sports Day" and tab.value("Time in seconds") == ""
+
+    fill_in(tab, "12.61", each("2.0", "-2.1"))
+    expect tab.count(css(".alert")) == 0
+    tab.click("Submit time")
+    tab.type("Event", "400 m")
+    fill_in(tab, "62.35", none)
+    tab.click("Submit time")
+    expect tab.is_visible("Tia Brown's 62.35 is submitted for Girls Class 2 400 m.")
+    expect tab.texts(css("aside .clock")) == ["62.35", "12.61", "12.40w"]
+  })
+}
+
+test "a time or a wind with too many decimals is refused, and never rounded" {
+  play(() => {
+    tab = open_form()
+    (seconds, wind, places) = each(("12.404", "1.0", 2), ("12.40", "2.04", 1))
+    fill_in(tab, seconds, wind)
+    tab.click("Submit time")
+    expect tab.has_text(css(".field-error"), "at most {places} decimal place")
+    expect tab.is_visible("You haven't submitted a time yet.")
+  })
+}
+
+test "a time is submitted once, whatever the network does" {
+  play(() => {
+    tab = open_form()
+    fill_in(tab, "12.40", "0")
+    tab.set_network(each(:lost_request(1), :lost_reply(1), :repeat(5s)))
+    tab.click("Submit time")
+    wait(45s)
+    expect tab.texts(css("aside .clock")) == ["12.40"] and tab.count(css(".form-error")) == 0
+  })
+}
