@@ -1,9 +1,10 @@
 // Who may see and do what. Queries and mutations get their rows from these functions, and don't
 // test the user themselves.
+import calls
 import time { Date }
 import server/backend { User }
 import server/private_rows
-import ./marks { Mark }
+import ./marks { Mark, Status }
 import ./roles { is_official }
 import ./state { Runner, State }
 
@@ -29,4 +30,47 @@ pub fn birth_date(db: State, viewer: User?, runner_id: Str) -> Date? {
 
 pub fn latest_marks_by(db: State, user: User, count: Size) -> List<Mark> {
   db.marks.all_with_key(it => it.submitter, user.id).reversed().limit(count).values()
+}
+
+// Visitors only see a time once it has been confirmed.
+pub fn may_see(viewer: User?, mark: Mark) -> Bool {
+  viewer is not none or mark.confirmed is not none
+}
+
+pub fn visible_mark(db: State, viewer: User?, id: Str) -> Mark {
+  if db.marks.get(id) is some(mark) and may_see(viewer, mark) { return mark }
+  fail calls.not_found("That time isn't here. It may have been withdrawn.")
+}
+
+pub type Action = confirm | reject | withdraw | strike_out
+
+// Returns the mark if the user may do `action` to it, and otherwise tells them why not.
+pub fn mark_to(db: State, user: User, action: Action, id: Str) -> Mark {
+  mark = visible_mark(db, user, id)
+  if refusal(user, action, mark) is some(reason) { fail calls.forbidden(reason) }
+  mark
+}
+
+pub fn refusal(user: User, action: Action, mark: Mark) -> Str? {
+  is_submitter = mark.submitted.user_id == user.id
+  if wrong_person(action, is_official(user.role), is_submitter) is some(reason) { return reason }
+  wrong_status(action, mark.status())
+}
+
+// In these tables, the first row that matches wins.
+table wrong_person(action: Action, officiates: Bool, is_submitter: Bool) -> Str? {
+  :withdraw | _     | true  => none
+  :withdraw | _     | false => "Only the person who submitted a time can withdraw it."
+  _         | false | _     => "Only an official can decide that."
+  _         | true  | true  => "You submitted this time, so another official has to decide on it."
+  _         | true  | false => none
+}
+
+table wrong_status(action: Action, status: Status) -> Str? {
+  :confirm or :reject or :withdraw | :waiting    => none
+  :confirm or :reject or :withdraw | :confirmed  => "This time has already been confirmed."
+  _                                | :confirmed  => none
+  _                                | :waiting    => "This time hasn't been confirmed."
+  _                                | :rejected   => "This time has already been rejected."
+  _                                | :struck_out => "This time has already been struck out."
 }

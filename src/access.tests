@@ -1,3 +1,4 @@
+import calls { Seen }
 import server/access_test { Customer }
 import server/scenarios { anonymous }
 import server/two_worlds
@@ -57,7 +58,7 @@ fn set_up_users(name: Str) -> Customer {
   Customer {
     people: [coach],
     staff: [copy admin, copy official],  // They may see every user's data.
-    staff_only: ["/_calls/people/*"],
+    staff_only: ["/_calls/people/*", "/_calls/decisions/*"],
     refused: [(signed_out, "/_calls/runners/list"), (official, "/_calls/people/*")],
     leavers: [(leaver, admin.new_call(Server.people.set_disabled(leaver_id, true)))],
   }

@@ -7,9 +7,35 @@ import ../share/sprints { Event, Run }
 // Who did something, by user id, and when.
 pub data Stamp { user_id: Text, at: Moment }
 
-// The class is saved so that the public board never has to read a birth date.
-pub data Mark { id: Text, run: Run, age_class: AgeClass, submitted: Stamp }
-  where (@run.wind is not none) == @run.event.measures_wind
+pub type Reason = Text
+  where not it.is_blank() and it.char_count() <= 1_000, "Say why, in up to 1,000 characters."
+
+pub data Statement { stamp: Stamp, reason: Reason }
+
+pub data Mark {
+  id: Text,
+  run: Run,
+  age_class: AgeClass,  // This is saved so that the public board never has to read a birth date.
+  submitted: Stamp,
+  confirmed: Stamp? = none,
+  struck: Statement? = none,
+} where (@run.wind is not none) == @run.event.measures_wind
+
+pub table Status | title: Str {
+  waiting        | "Waiting"
+  confirmed      | "Confirmed"
+  rejected       | "Rejected"
+  struck_out     | "Struck out"
+}
+
+pub fn Mark.status(self) -> Status {
+  match (@confirmed is not none, @struck is not none) {
+    (false, false) => :waiting
+    (true, false) => :confirmed
+    (false, true) => :rejected
+    (true, true) => :struck_out
+  }
+}
 
 pub data MarkIndexes { runner: store.Index<Text>, submitter: store.Index<Text> }
 

@@ -9,7 +9,8 @@ import server/store
 import ../share/age_classes { AgeClass, Division }
 import ../share/dates
 import ./marks { Mark, MarkIndexes, Stamp }
-import ./roles { Role }
+import ./roles { Role, is_official }
+import ./rules
 
 // A form shows the message that follows each `where`.
 pub type UserName = Text
@@ -55,6 +56,8 @@ pub fn State.marks_of(self, runner_id: Str) -> List<Mark> {
   @marks.all_with_key(it => it.runner, runner_id).values()
 }
 
+pub fn stamp(tx: saved_state.Tx) -> Stamp { Stamp { user_id: tx.user_id, at: tx.now } }
+
 pub const database = saved_state.Database<State>.new()
 
 // Users sign in with an email address that they've shown is theirs. Their session is in a cookie.
@@ -99,12 +102,24 @@ pub State is saved_state.Stored {
     kept_owner = tx.keeps_rule("a birth date belongs to the runner's coach", is_owned_by_coach)
     proved require kept_owner
 
-    stamp = Stamp { user_id: tx.user_id, at: tx.now }
-    is_own_submission =
-      after.marks.all_new_values(before.marks, it => it.submitted, it => it == stamp)
-    kept_own_submission =
-      tx.keeps_rule("nobody submits a time in someone else's name", is_own_submission)
-    proved require kept_own_submission
+    is_signed =
+      after.marks.all_changes(before.marks, (_, was, now) => rules.is_signed(was, now, stamp(tx)))
+    kept_signed = tx.keeps_rule("nobody acts on a time in someone else's name", is_signed)
+    proved require kept_signed
+
+    is_impartial = after.marks.all_changes(before.marks, (_, was, now) => {
+      not rules.is_decision(was, now)
+        or (is_official(tx.role) and now?.submitted.user_id != tx.user_id)
+    })
+
+    kept_impartial =
+      tx.keeps_rule("only an official who didn't submit a time decides on it", is_impartial)
+    proved require kept_impartial
+
+    keeps_history =
+      after.marks.all_changes(before.marks, (_, was, now) => rules.keeps_history(was, now))
+    kept_history = tx.keeps_rule("a time and its decisions are never rewritten", keeps_history)
+    proved require kept_history
 
     has_been_run = after.marks.all_new_values(
       before.marks,

@@ -18,11 +18,25 @@ fn mark_by(user_id: Str, id: Str = "new", date: Str = "2027-02-06") -> Mark {
 
 fn save(edit db: State, mark: Mark) { db.marks.put(mark.id, mark) }
 
-// Ann has entered Tia, and submitted a time for her.
+fn confirm(edit db: State, id: Str, user_id: Str) {
+  _ = db.marks.update(id, mark => { mark.confirmed = stamp_of(user_id) })
+}
+
+fn statement_by(user_id: Str) -> marks.Statement {
+  marks.Statement { stamp: stamp_of(user_id), reason: "False start." }
+}
+
+fn strike(edit db: State, id: Str, user_id: Str) {
+  _ = db.marks.update(id, mark => { mark.struck = statement_by(user_id) })
+}
+
+// Ann has entered Tia, and submitted three times for her. Ann is an official too.
 fn sample() -> State {
   var db = State {}
   enter(edit db, "tia", "ann")
-  save(edit db, mark_by("ann", "waiting"))
+  for id in ["waiting", "confirmed", "rejected"] { save(edit db, mark_by("ann", id)) }
+  confirm(edit db, "confirmed", "olga")
+  strike(edit db, "rejected", "olga")
   db
 }
 
@@ -56,7 +70,10 @@ test "a birth date belongs to the runner's coach" {
   expect not is_allowed("olga", db => db.birth_dates.put("tia", Private("bo", day("2010-05-04"))))
 }
 
-test "nobody submits a time in someone else's name" {
+test "nobody acts on a time in someone else's name" {
+  expect not is_allowed("omar", db => confirm(edit db, "waiting", "olga"))
+  expect not is_allowed("omar", db => strike(edit db, "waiting", "olga"))
+  expect not is_allowed("omar", db => db.marks.remove("waiting"))
   expect is_allowed("bo", db => save(edit db, mark_by("bo")))
   expect not is_allowed("bo", db => save(edit db, mark_by("ann")))
 }
@@ -68,4 +85,20 @@ test "no time is dated after today" {
 
 test "a time is in the class that its runner was in" {
   expect not is_allowed("bo", db => save(edit db, Mark { ..mark_by("bo"), age_class: :girls_3 }))
+}
+
+test "only an official who didn't submit a time decides on it" {
+  (who, may) = each(("olga", true), ("admin", true), ("ann", false), ("bo", false))
+  expect is_allowed(who, db => confirm(edit db, "waiting", who)) == may
+  expect is_allowed(who, db => strike(edit db, each("waiting", "confirmed"), who)) == may
+  expect not is_allowed(who, db => save(edit db, Mark { ..mark_by(who), confirmed: stamp_of(who) }))
+}
+
+test "a time and its decisions are never rewritten" {
+  expect is_allowed("ann", db => db.marks.remove("waiting"))
+  expect not is_allowed("ann", db => db.marks.remove(each("confirmed", "rejected")))
+  expect not is_allowed("ann", db => save(edit db, mark_by("ann", "waiting", "2027-01-01")))
+  expect not is_allowed("omar", db => save(edit db, mark_by("ann", each("confirmed", "rejected"))))
+  expect not is_allowed("omar", db => confirm(edit db, each("confirmed", "rejected"), "omar"))
+  expect not is_allowed("omar", db => strike(edit db, "rejected", "omar"))
 }

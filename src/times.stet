@@ -1,20 +1,26 @@
-// Submitting a time.
-import calls
+// Submitting a time, and withdrawing it.
+import calls { Seen }
 import time { Date }
 import server/backend { Tx, User }
 import ../share/age_classes { AgeClass }
 import ../share/dates
 import ../share/sprints { Run }
 import ./access
-import ./marks { Mark, Stamp }
-import ./state { State }
+import ./marks { Mark, Status }
+import ./state { State, stamp }
 
 // A mark as the page shows it.
-pub data ShownTime { key id: Text, runner: Text, age_class: AgeClass, run: Run }
+pub data ShownTime { key id: Text, runner: Text, age_class: AgeClass, run: Run, status: Status }
 
 pub fn shown(db: State, mark: Mark) -> ShownTime {
   runner = db.runners.get(mark.run.runner_id) else panic("a runner who has times is never removed")
-  ShownTime { id: mark.id, runner: runner.name, age_class: mark.age_class, run: mark.run }
+  ShownTime {
+    id: mark.id,
+    runner: runner.name,
+    age_class: mark.age_class,
+    run: mark.run,
+    status: mark.status(),
+  }
 }
 
 export query my_latest(user: User, db: State) -> List<ShownTime> {
@@ -24,14 +30,20 @@ export query my_latest(user: User, db: State) -> List<ShownTime> {
 export mutation submit(_user: User, edit db: State, edit tx: Tx, run: Run) -> ShownTime {
   check_measurements(run)
   age_class = class_for(db, run, dates.in_jamaica(tx.now))
-  if db.marks_of(run.runner_id).any(it => it.run.is_same_as(run)) {
+  if db.marks_of(run.runner_id).any(it => it.struck is none and it.run.is_same_as(run)) {
     fail calls.invalid("That time has already been submitted.")
   }
 
   id = tx.new_id()
-  mark = Mark { id, run, age_class, submitted: Stamp { user_id: tx.user_id, at: tx.now } }
+  mark = Mark { id, run, age_class, submitted: stamp(tx) }
   db.marks.insert(id, mark)
   shown(db, mark)
+}
+
+export mutation withdraw(user: User, edit db: State, seen: Seen<ShownTime>) {
+  id = seen.value.id
+  seen.check_unchanged(shown(db, access.mark_to(db, user, :withdraw, id)))
+  db.marks.remove(id)
 }
 
 fn check_measurements(run: Run) {

@@ -1,0 +1,91 @@
+import tasks
+import server/scenarios { TestClient }
+import ../share/sprints { Seconds, Wind }
+import ./main { play }
+import ./people { invited }
+import ./times { submitted }
+
+with scenarios
+
+pub data School { coach: TestClient, official: TestClient }
+
+pub fn school() -> School {
+  School { coach: invited("ann").0, official: invited("olga", :official).0 }
+}
+
+// Has the coach submit a time, and the official confirm it.
+pub fn School.confirmed(
+  self,
+  name: Str,
+  seconds: Seconds,
+  date: Str = "2027-02-06",
+  wind: Wind = 1.0,
+) -> ShownTime {
+  waiting = submitted(@coach, name, seconds, date, wind)
+  @official.send(Server.decisions.confirm(Seen.of(waiting)))
+  ShownTime { ..waiting, status: :confirmed }
+}
+
+fn statuses(coach: TestClient) -> List<marks.Status> {
+  coach.send(Server.times.my_latest()).map(it => it.status)
+}
+
+test "nobody decides on a time that they submitted, whatever their role" {
+  play(() => {
+    (ann, olga) = (invited("ann", each(:official, :admin)).0, invited("olga", :official).0)
+    seen = Seen.of(submitted(ann, "Tia", 12.50))
+    refusal = "You submitted this time, so another official has to decide on it."
+    expect ann.send(Server.decisions.confirm(seen)) fails e and e.message == refusal
+    expect ann.send(Server.decisions.reject(seen, "No.")) fails e and e.message == refusal
+    olga.send(Server.decisions.confirm(seen))
+    expect ann.send(Server.decisions.strike_out(seen, "No.")) fails e and e.message == refusal
+    expect statuses(ann) == [:confirmed]
+  })
+}
+
+test "another coach can't confirm, reject, strike out or withdraw a time" {
+  play(() => {
+    (ours, bo) = (school(), invited("bo").0)
+    (waiting, confirmed) =
+      (Seen.of(submitted(ours.coach, "Tia", 12.50)), Seen.of(ours.confirmed("Kim", 12.60)))
+    expect bo.send(Server.decisions.confirm(waiting)) fails e and e.kind is :forbidden
+    expect bo.send(Server.decisions.reject(waiting, "No.")) fails e and e.kind is :forbidden
+    expect bo.send(Server.decisions.strike_out(confirmed, "No.")) fails e and e.kind is :forbidden
+    expect bo.send(Server.times.withdraw(waiting)) fails e and e.kind is :forbidden
+    expect ours.coach.send(Server.times.withdraw(confirmed)) fails e
+      and e.message == "This time has already been confirmed."
+    ours.coach.send(Server.times.withdraw(waiting))
+    expect statuses(ours.coach) == [:confirmed]
+  })
+}
+
+test "a rejected time can't be confirmed, but can be submitted afresh" {
+  play(() => {
+    ours = school()
+    seen = Seen.of(submitted(ours.coach, "Tia", 12.50))
+    ours.official.send(Server.decisions.reject(seen, "There's no results sheet."))
+    expect ours.official.send(Server.decisions.confirm(seen)) fails e
+      and e.message == "This time has already been rejected."
+    _ = submitted(ours.coach, "Tia", 12.50)
+    expect statuses(ours.coach) == [:waiting, :rejected]
+  })
+}
+
+test "of a confirmation, a rejection and a withdrawal at once, just one takes effect" {
+  play(() => {
+    (ours, omar) = (school(), invited("omar", :official).0)
+    seen = Seen.of(submitted(ours.coach, "Tia", 12.50))
+    simulate(only: [], () => {
+      replies = tasks.map_index(3, i => match i {
+        0 => ours.official.post_call(Server.decisions.confirm(seen))
+        1 => omar.post_call(Server.decisions.reject(seen, "No."))
+        else => ours.coach.post_call(Server.times.withdraw(seen))
+      })
+
+      left = statuses(ours.coach)
+      expect replies.map(it => it.status() == 200)
+        == [left == [:confirmed], left == [:rejected], left.is_empty()]
+      expect left != [:waiting]
+    })
+  })
+}

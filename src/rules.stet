@@ -1,0 +1,24 @@
+// How a saved row may change. `State.rules` holds every change to these. The mutations make their
+// own checks, in access.stet, so that one slip can't weaken both.
+import ./marks { Mark, Stamp }
+
+// `was` is none for a row that's being added, and `now` is none for one that's being removed.
+pub fn keeps_history(was: Mark?, now: Mark?) -> Bool {
+  earlier = was else return true
+  later = now else return earlier.confirmed is none and earlier.struck is none
+  Mark { ..earlier, confirmed: later.confirmed, struck: later.struck } == later
+    and (earlier.confirmed is none or later.confirmed == earlier.confirmed)
+    and (earlier.struck is none or later == earlier)
+}
+
+pub fn is_decision(was: Mark?, now: Mark?) -> Bool {
+  now is some(mark) and (mark.confirmed != was?.confirmed or mark.struck != was?.struck)
+}
+
+// Whatever this change does to a mark has the stamp of the person who is making it.
+pub fn is_signed(was: Mark?, now: Mark?, stamp: Stamp) -> Bool {
+  mark = now else return was?.submitted.user_id == stamp.user_id
+  (mark.submitted == was?.submitted or mark.submitted == stamp)
+    and (mark.confirmed == was?.confirmed or mark.confirmed == stamp)
+    and (mark.struck == was?.struck or mark.struck?.stamp == stamp)
+}
