@@ -6,3 +6,16 @@ import zone
 pub fn in_jamaica(moment: Moment) -> Date { time.date(moment - 5h) }
 
 pub fn written(day: Date) -> Text { zone.format("%-d %b %Y", day.start_of_day()) }
+
+// How long it was from one day to a later one, rounded down.
+pub fn span(first: Date, last: Date) -> Text {
+  all_months = first.months_until(last)
+  (years, months) = (all_months / 12, all_months % 12)
+  match (years, months) {
+    (0, 0) if first == last => "less than a day"
+    (0, 0) => time.days_between(first, last).with_noun("day", "days")
+    (0, _) => months.with_noun("month", "months")
+    (_, 0) => years.with_noun("year", "years")
+    else => "{years.with_noun("year", "years")}, {months.with_noun("month", "months")}"
+  }
+}

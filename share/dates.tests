@@ -5,3 +5,8 @@ test "Jamaica's day begins at 05:00 UTC" {
   expect written(in_jamaica(utc_midnight + 299m)) == "30 Jun 2027"
   expect written(in_jamaica(utc_midnight + 300m)) == "1 Jul 2027"
 }
+
+expect span(day("2026-01-20"), day("2026-01-20")) == "less than a day"
+expect span(day("2026-01-20"), day("2026-02-19")) == "30 days"
+expect span(day("2026-01-20"), day("2027-01-19")) == "11 months"
+expect span(day("2026-01-20"), day("2028-01-20")) == "2 years"

@@ -24,6 +24,28 @@ h1 { font-weight: 800; letter-spacing: -0.02em }
 
 .clock { font-weight: 800; font-variant-numeric: tabular-nums; letter-spacing: -0.02em }
 .list .clock { flex: none; min-width: 3.6rem; font-size: 1.1rem }
+.eyebrow { font-size: 0.75rem; font-weight: 700; letter-spacing: 0.04em }
+.badges { display: inline-flex; flex-wrap: wrap; gap: 0.25rem }
+
+/* Records are gold on near-black in both light and dark mode, like the board in a school hall. */
+.honour-board {
+  overflow: hidden; border: 1px solid var(--board-line); border-radius: calc(var(--radius) * 1.5);
+  background: var(--board); color: var(--board-text); print-color-adjust: exact; break-inside: avoid;
+}
+.banner { display: flex; flex-wrap: wrap; align-items: center; justify-content: space-between; gap: 1.25rem 3rem; padding: clamp(1.25rem, 3vw, 2rem) }
+.banner .eyebrow { color: var(--board-muted); font-size: 0.9rem }
+.banner .clock { color: var(--gold); font-size: clamp(3.2rem, 8vw, 4.8rem); line-height: 1.05 }
+.banner .name { max-width: 20rem; font-size: 1.25rem; font-weight: 700; overflow-wrap: anywhere }
+
+/* A list whose items are dots on a line. */
+.timeline { margin: 0; padding: 0; list-style: none }
+.timeline > li { position: relative; margin: 0 0.4rem; padding: 0 0 1.5rem 1.4rem; border-left: 2px solid var(--border) }
+.timeline > li:last-child { padding-bottom: 0; border-color: transparent }
+.timeline > li::before {
+  content: ""; position: absolute; top: 0.3rem; left: calc(-0.4rem - 1px); width: 0.8rem; height: 0.8rem;
+  border-radius: 50%; background: var(--primary); box-shadow: 0 0 0 0.3rem var(--background);
+}
+.timeline > .current::before { background: var(--gold); outline: 2px solid var(--primary) }
 
 .sign-in { width: 100%; max-width: 24rem; margin-inline: auto }
 .signed-out { visibility: hidden }

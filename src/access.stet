@@ -4,6 +4,8 @@ import calls
 import time { Date }
 import server/backend { User }
 import server/private_rows
+import ../share/age_classes { AgeClass }
+import ../share/sprints { Event }
 import ./marks { Mark, Status }
 import ./roles { is_official }
 import ./state { Runner, State }
@@ -40,6 +42,10 @@ pub fn may_see(viewer: User?, mark: Mark) -> Bool {
 pub fn visible_mark(db: State, viewer: User?, id: Str) -> Mark {
   if db.marks.get(id) is some(mark) and may_see(viewer, mark) { return mark }
   fail calls.not_found("That time isn't here. It may have been withdrawn.")
+}
+
+pub fn public_marks_in(db: State, age_class: AgeClass, event: Event) -> List<Mark> {
+  db.marks.all_with_key(it => it.public, (age_class.name, event.name)).values()
 }
 
 pub type Action = confirm | reject | withdraw | strike_out

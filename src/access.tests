@@ -13,6 +13,7 @@ import ./times { submitted }
 test "each route keeps users apart" with scenarios {
   set_time_limit(5m)
   access_test.run(play, set_up_users, [
+    :shared("/_calls/records/*"),
     :shared("/_calls/reset/*"),
     :shared("/_calls/runners/list"),
     :shared("/_calls/times/submit"),

@@ -37,11 +37,16 @@ pub fn Mark.status(self) -> Status {
   }
 }
 
-pub data MarkIndexes { runner: store.Index<Text>, submitter: store.Index<Text> }
+pub data MarkIndexes {
+  runner: store.Index<Text>,
+  submitter: store.Index<Text>,
+  public: store.Index<(Text, Text)>,  // Each mark that was ever confirmed, by class and event.
+}
 
 pub MarkIndexes is store.Indexes<Text, Mark> {
   fn add_keys(edit self, _id: Text, mark: Mark) {
     @runner.add(mark.run.runner_id)
     @submitter.add(mark.submitted.user_id)
+    if mark.confirmed is not none { @public.add((mark.age_class.name, mark.run.event.name)) }
   }
 }

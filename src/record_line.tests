@@ -1,4 +1,3 @@
-import ../share/dates { day }
 import ../share/sprints { Hundredths, Seconds, Tenths, Wind }
 import ./marks { Stamp, Statement, Status }
 import ./times { hundred }

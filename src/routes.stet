@@ -5,6 +5,7 @@ import ./account
 import ./account_mail
 import ./decisions
 import ./people
+import ./records
 import ./reset
 import ./runners
 import ./state { database }
@@ -22,6 +23,7 @@ pub fn add(edit router: backend.Router) {
   account.add_routes(edit router)
   decisions.add_routes(edit router)
   people.add_routes(edit router)
+  records.add_routes(edit router)
   reset.add_routes(edit router)
   runners.add_routes(edit router)
   times.add_routes(edit router)

@@ -27,7 +27,7 @@ fn enter(tab: BrowserTab, name: Str, born: Str) {
 
 test "a coach enters a runner, and is told of their mistakes" with test_tabs {
   play(() => {
-    tab = invited("ann").0.open_tab("/")
+    tab = invited("ann").0.open_tab("/runners")
     expect tab.is_visible("No runners have been entered yet.")
     tab.click("Enter a runner")
     enter(tab, "Kemar Reid", "2031-11-20")
@@ -44,7 +44,8 @@ test "a coach enters a runner, and is told of their mistakes" with test_tabs {
 test "an official sees a birth date, and another coach doesn't" with test_tabs {
   play(() => {
     _ = runner_id(invited("ann").0, "Tia")
-    (coach, official) = (invited("bo").0.open_tab("/"), invited("olga", :official).0.open_tab("/"))
+    (coach, official) =
+      (invited("bo").0.open_tab("/runners"), invited("olga", :official).0.open_tab("/runners"))
     expect coach.texts(css("tbody td")) == ["Tia", "Girls Class 2", "Private", "ann"]
     expect official.texts(css("tbody td")) == ["Tia", "Girls Class 2", "4 May 2010", "ann"]
   })

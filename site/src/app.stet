@@ -3,6 +3,8 @@
 import calls { CallError }
 import site
 import ./account_screen
+import ./board_screen
+import ./history_screen
 import ./layout { Brand, Layout }
 import ./people_screen
 import ./reset_screens

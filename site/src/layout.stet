@@ -32,8 +32,9 @@ pub view Shell(children: view()) in Layout {
     <header>
       <Brand/>
       <nav>
+        <NavLink section="records" href="/"><Icon name={icons.trophy}/>"Board"</NavLink>
         if @me is not none {
-          <NavLink section="" href="/"><Icon name={icons.users}/>"Runners"</NavLink>
+          <NavLink section="runners" href="/runners"><Icon name={icons.users}/>"Runners"</NavLink>
           <NavLink section="submit" href="/submit"><Icon name={icons.timer}/>"Submit"</NavLink>
         }
       </nav>
@@ -54,7 +55,7 @@ pub view Brand() {
 }
 
 view NavLink(section: Str, children: view(), ...a) {
-  <a aria-current={if (router.segments().first() else "") == section { "page" }} ...>
+  <a aria-current={if (router.segments().first() else "records") == section { "page" }} ...>
     children()
   </a>
 }

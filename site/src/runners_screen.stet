@@ -6,7 +6,7 @@ import ../../src/runners
 import ./layout { Shell }
 import ./runner_forms { NewRunnerDialog }
 
-view RunnersScreen() at "/" in Shell {
+view RunnersScreen() at "/runners" in Shell {
   live squad = await Server.runners.list()
   live columns = [
     data_table.column("name", "Name"),

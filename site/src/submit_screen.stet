@@ -7,7 +7,7 @@ import ../../share/sprints { Event, Run, Tenths, max_tailwind }
 import ../../src/runners
 import ../../src/times
 import ./layout { Field, Shell }
-import ./time_parts { TimeRow, contest_of }
+import ./time_parts { TimeRow, contest_and_date, contest_of }
 
 view SubmitScreen() at "/submit" in Shell {
   live squad = await Server.runners.list()
@@ -30,7 +30,9 @@ view SubmitScreen() at "/submit" in Shell {
       <h2>"Your latest"</h2>
       if @latest.is_empty() { <p class="muted">"You haven't submitted a time yet."</p> }
       <ul class="list">
-        for shown in @latest { <TimeRow shown={shown}/> }
+        for shown in @latest {
+          <TimeRow shown={shown} detail={contest_and_date(shown)}/>
+        }
       </ul>
     </aside>
   </div>
@@ -43,6 +45,7 @@ view TimeForm(choices: [combobox.Option]) {
   // A coach has a whole meet to enter, so only the result's own fields start afresh.
   var sent_count = 0
 
+  // allow(unchecked-edit): This only adds a time, and replaces nothing.
   <form
     class="card"
     on.submit={

@@ -1,21 +1,50 @@
 // The small pieces that show a time, on any screen.
 import ../../share/dates
 import ../../share/sprints { Run }
+import ../../src/marks { Status }
 import ../../src/times { ShownTime }
 
 pub fn contest_of(shown: ShownTime) -> Text { "{shown.age_class.title()} {shown.run.event.title}" }
+
+pub fn contest_and_date(shown: ShownTime) -> Text {
+  "{contest_of(shown)} · {dates.written(shown.run.date)}"
+}
 
 pub fn circumstances(run: Run) -> Text {
   occasion = "{run.meet} · {dates.written(run.date)}"
   if run.wind is none { occasion } else { "{occasion} · {run.wind_text()}" }
 }
 
-pub view TimeRow(shown: ShownTime) {
+// A runner who has equalled their own record is only named once.
+pub fn names_of(holders: [ShownTime]) -> List<Text> {
+  var names = List<Text>()
+  for holder in holders {
+    if not names.has(holder.runner) { names.push(holder.runner) }
+  }
+
+  names
+}
+
+table tone_of(status: Status) -> Literal {
+  :waiting                 => "hue-1"
+  :confirmed               => "success"
+  :rejected or :struck_out => "danger"
+}
+
+pub view Badges(shown: ShownTime) {
+  <span class="badges">
+    <span class="badge {tone_of(shown.status)}">{shown.status.title}</span>
+    if shown.run.is_wind_assisted() { <span class="badge warning">"Wind-assisted"</span> }
+  </span>
+}
+
+pub view TimeRow(shown: ShownTime, detail: Str) {
   <li>
     <span class="clock">{shown.run.time_text()}</span>
     <div>
-      <span>{shown.runner}</span>
-      <small>"{contest_of(shown)} · {dates.written(shown.run.date)}"</small>
+      <strong>{shown.runner}</strong>
+      <small>{detail}</small>
+      <Badges shown={shown}/>
     </div>
   </li>
 }

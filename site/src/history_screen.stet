@@ -1,0 +1,86 @@
+// One record, and everyone who has held it.
+import time { Date }
+import ../../share/age_classes { AgeClass }
+import ../../share/dates
+import ../../share/sprints { Event }
+import ../../src/records { Reign }
+import ../../src/times { ShownTime }
+import ./layout { Shell }
+import ./time_parts { TimeRow, circumstances, names_of }
+
+view HistoryScreen(age_class: AgeClass, sprint: Event) at "/records/{age_class}/{sprint}" in Shell {
+  live history = await Server.records.history(age_class, sprint)
+
+  <title>"{age_class.title()} {sprint.title}"</title>
+  <header>
+    <hgroup><h1>"{age_class.title()} {sprint.title}"</h1><p>{age_class.ages()}</p></hgroup>
+    <nav class="row" aria-label="Events">
+      for other in Event.all {
+        <a
+          class="button"
+          href="/records/{age_class.name}/{other.name}"
+          aria-current={if other == sprint { "page" }}
+        >
+          {other.title}
+        </a>
+      }
+    </nav>
+  </header>
+  if @history.reigns.last() is some(current) {
+    <div class="honour-board banner">
+      <div>
+        <p class="eyebrow">"School record"</p>
+        <p class="clock">"{current.seconds}"</p>
+        <p class="name">{names_of(current.holders).join(" and ")}</p>
+      </div>
+    </div>
+  }
+  <div class="with-aside">
+    <div class="stack">
+      <h2>"The line of holders"</h2>
+      if @history.reigns.is_empty() { <p class="empty">"Nobody holds this record yet."</p> }
+      <ol class="timeline">
+        for reign in @history.reigns.reversed() key reign.seconds.units {
+          <ReignRow reign={reign} today={@history.today}/>
+        }
+      </ol>
+    </div>
+    if not @history.discounted.is_empty() { <Discounted times={@history.discounted}/> }
+  </div>
+}
+
+view ReignRow(reign: Reign, today: Date) {
+  <li class="reign" class.current={reign.ended is none}>
+    <div>
+      <p class="clock">"{reign.seconds}"</p>
+      if reign.margin is some(margin) { <small class="margin muted">"−{margin} s"</small> }
+    </div>
+    <div class="holders">
+      for holder in reign.holders {
+        <p>
+          <strong>{holder.runner}</strong>
+          if holder.run.date > reign.began { <span class="badge">"Equalled"</span> }
+          <small class="muted">{circumstances(holder.run)}</small>
+        </p>
+      }
+    </div>
+    <small class="span">
+      if reign.ended is some(ended) {
+        "Stood {dates.span(reign.began, ended)}"
+      } else {
+        "Has stood {dates.span(reign.began, today)}"
+      }
+    </small>
+  </li>
+}
+
+view Discounted(times: [ShownTime]) {
+  <aside class="stack">
+    <h2>"Fast enough, but not records"</h2>
+    <ul class="list">
+      for shown in times {
+        <TimeRow shown={shown} detail={circumstances(shown.run)}/>
+      }
+    </ul>
+  </aside>
+}
