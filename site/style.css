@@ -36,6 +36,15 @@ h1 { font-weight: 800; letter-spacing: -0.02em }
 .banner .eyebrow { color: var(--board-muted); font-size: 0.9rem }
 .banner .clock { color: var(--gold); font-size: clamp(3.2rem, 8vw, 4.8rem); line-height: 1.05 }
 .banner .name { max-width: 20rem; font-size: 1.25rem; font-weight: 700; overflow-wrap: anywhere }
+.banner dl { display: flex; flex-wrap: wrap; gap: 1rem 2.5rem; margin: 0 }
+.banner dt { color: var(--board-muted); font-size: 0.8rem }
+.banner dd { margin: 0; font-size: 1.1rem; font-weight: 600; overflow-wrap: anywhere }
+.banner .struck { color: var(--board-muted); text-decoration: line-through }
+
+.reason {
+  margin: 0.4rem 0 0; padding: 0.6rem 0.8rem; border: 0; border-radius: var(--radius);
+  background: var(--muted); color: var(--foreground); white-space: pre-line; overflow-wrap: anywhere;
+}
 
 /* A list whose items are dots on a line. */
 .timeline { margin: 0; padding: 0; list-style: none }

@@ -57,7 +57,13 @@ pub fn mark_to(db: State, user: User, action: Action, id: Str) -> Mark {
   mark
 }
 
-pub fn refusal(user: User, action: Action, mark: Mark) -> Str? {
+// The page offers just these, so it never has a button that the server would refuse.
+pub fn actions(viewer: User?, mark: Mark) -> List<Action> {
+  user = viewer else return []
+  Action.all.filter(action => refusal(user, action, mark) is none)
+}
+
+fn refusal(user: User, action: Action, mark: Mark) -> Str? {
   is_submitter = mark.submitted.user_id == user.id
   if wrong_person(action, is_official(user.role), is_submitter) is some(reason) { return reason }
   wrong_status(action, mark.status())

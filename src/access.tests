@@ -5,8 +5,8 @@ import server/two_worlds
 import ./account { signed_in }
 import ./main { play }
 import ./people { invited }
-import ./runners { girl }
-import ./times { submitted }
+import ./runners { girl, runner_id }
+import ./times { hundred, submitted }
 
 // This finds each export by itself, and fails if a coach can see or change what's another's, or if
 // anyone can use what's above their role. The list has what the school is meant to share.
@@ -16,6 +16,7 @@ test "each route keeps users apart" with scenarios {
     :shared("/_calls/records/*"),
     :shared("/_calls/reset/*"),
     :shared("/_calls/runners/list"),
+    :shared("/_calls/time_files/open"),
     :shared("/_calls/times/submit"),
   ])
 }
@@ -45,6 +46,16 @@ test "beyond their class, other coaches and visitors learn nothing of a birth da
       () => ann.post_call(Server.runners.add(girl("Tia", born: "2010-05-04"))),
       () => ann.post_call(Server.runners.add(girl("Tia", born: "2009-12-25"))),
     )
+    _ = submitted(bo, "Tia", 12.50)
+  })
+}
+
+test "a visitor can't tell that a time is waiting" with scenarios {
+  set_time_limit(5m)
+  two_worlds.run(play, worlds => {
+    ann = invited("ann").0
+    submitting = Server.times.submit(hundred(runner_id(ann, "Tia"), 12.50))
+    _ = worlds.secretly(owner: ann, outsiders: [anonymous()], () => ann.post_call(submitting))
   })
 }
 

@@ -9,6 +9,7 @@ import ./records
 import ./reset
 import ./runners
 import ./state { database }
+import ./time_files
 import ./times
 
 // To keep one user from filling the server, add `calls_per_tenant` (`stet doc OVERLOAD`).
@@ -26,6 +27,7 @@ pub fn add(edit router: backend.Router) {
   records.add_routes(edit router)
   reset.add_routes(edit router)
   runners.add_routes(edit router)
+  time_files.add_routes(edit router)
   times.add_routes(edit router)
   backend.add_sign_out(edit router, database)
   router.background(() => account_mail.send_links(database))

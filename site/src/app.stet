@@ -11,6 +11,7 @@ import ./reset_screens
 import ./runners_screen
 import ./sign_in { SignInForm }
 import ./submit_screen
+import ./time_screen
 
 // The page's settings, which an ordinary app leaves as they are.
 const config = site.Config {}

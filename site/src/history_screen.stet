@@ -58,7 +58,7 @@ view ReignRow(reign: Reign, today: Date) {
     <div class="holders">
       for holder in reign.holders {
         <p>
-          <strong>{holder.runner}</strong>
+          <a href="/times/{holder.id}"><strong>{holder.runner}</strong></a>
           if holder.run.date > reign.began { <span class="badge">"Equalled"</span> }
           <small class="muted">{circumstances(holder.run)}</small>
         </p>

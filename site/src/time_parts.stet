@@ -42,7 +42,7 @@ pub view TimeRow(shown: ShownTime, detail: Str) {
   <li>
     <span class="clock">{shown.run.time_text()}</span>
     <div>
-      <strong>{shown.runner}</strong>
+      <a href="/times/{shown.id}"><strong>{shown.runner}</strong></a>
       <small>{detail}</small>
       <Badges shown={shown}/>
     </div>

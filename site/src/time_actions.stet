@@ -1,0 +1,91 @@
+// The buttons for whatever the server says that this person may do to a time.
+import calls
+import widgets/dialog
+import widgets/toasts
+import ../../src/access { Action }
+import ../../src/decisions
+import ../../src/marks { Reason }
+import ../../src/time_files { TimeFile }
+import ../../src/times
+
+table label_of(action: Action) -> Str {
+  :confirm    => "Confirm"
+  :reject     => "Reject"
+  :withdraw   => "Withdraw"
+  :strike_out => "Strike out"
+}
+
+table outcome_of(action: Action) -> Str {
+  :confirm    => "is confirmed"
+  :reject     => "is rejected"
+  :withdraw   => "is withdrawn"
+  :strike_out => "is struck out"
+}
+
+fn subject_of(file: TimeFile) -> Text { "{file.shown.runner}'s {file.shown.run.time_text()}" }
+
+pub view Actions(file: TimeFile, on.withdrawn) {
+  live decision = calls.deciding_on(file.shown)
+  var asking: Action? = none
+
+  fn carry_out(chosen: Action, reason: Reason?) {
+    news = "{subject_of(file)} {outcome_of(chosen)}."
+    match (chosen, reason) {
+      (:confirm, _) => await Server.decisions.confirm(@decision.seen)
+      (:withdraw, _) => await Server.times.withdraw(@decision.seen)
+      (:reject, some(why)) => await Server.decisions.reject(@decision.seen, why)
+      (:strike_out, some(why)) => await Server.decisions.strike_out(@decision.seen, why)
+      (_, none) => {
+        @asking = chosen
+        return
+      }
+    }
+
+    @asking = none
+    toasts.show(news, kind: :success)
+    if chosen is :withdraw { await on.withdrawn() }
+  }
+
+  <div class="row actions">
+    for offered in file.actions {
+      <button
+        class.primary={offered is :confirm}
+        aria-label="{label_of(offered)}: {subject_of(file)}"
+        on.click={await carry_out(offered, none)}
+      >
+        {label_of(offered)}
+      </button>
+    }
+  </div>
+  if @asking is some(chosen) {
+    <ReasonDialog
+      file={file}
+      chosen={chosen}
+      on.give={await carry_out(chosen, value)}
+      on.close={@asking = none}
+    />
+  }
+}
+
+view ReasonDialog(file: TimeFile, chosen: Action, on.give: Reason, on.close) {
+  fn give(reason: Reason) { await on.give(reason) }
+
+  <dialog.AlertDialog aria-label="Give a reason" on.close={on.close()}>
+    <form on.submit={await give(form)}>
+      <h2>"{label_of(chosen)}: {subject_of(file)}"</h2>
+      <div>
+        <label>"Reason" <textarea name="reason" rows="3" required autofocus></textarea></label>
+      </div>
+      <p class="muted">
+        match chosen {
+          :reject => "Coaches and officials will see this with your name. It can't be undone."
+          else => "Anyone will be able to read this, with your name, so leave out private details. It can't be undone."
+        }
+      </p>
+      <footer>
+        <button type="button" on.click={on.close()}>"Cancel"</button>
+        <button class="primary">{label_of(chosen)}</button>
+      </footer>
+    </form>
+  </dialog.AlertDialog>
+}

@@ -1,0 +1,68 @@
+// One time, with the evidence for it and every decision that has been made about it.
+import router
+import ../../share/dates
+import ../../src/time_files { Entry, TimeFile }
+import ./layout { Shell }
+import ./time_actions { Actions }
+import ./time_parts { Badges, contest_of }
+
+view TimeScreen(id: Text) at "/times/{id}" in Shell {
+  live file = await Server.time_files.open(id)
+  live shown = @file.shown
+
+  <title>"{@shown.runner}, {@shown.run.time_text()}"</title>
+  <header>
+    <hgroup>
+      <h1>{@shown.runner}</h1>
+      <p>
+        <a href="/records/{@shown.age_class.name}/{@shown.run.event.name}">{contest_of(@shown)}</a>
+      </p>
+    </hgroup>
+    <Badges shown={@shown}/>
+  </header>
+  <Evidence file={@file}/>
+  <div class="with-aside">
+    <div class="stack">
+      <h2>"Who decided what"</h2>
+      <ol class="timeline">
+        for i, entry in @file.entries key i { <li><EntryText entry={entry}/></li> }
+      </ol>
+    </div>
+    if not @file.actions.is_empty() {
+      <aside class="card stack">
+        <h2>"What you can do"</h2>
+        <Actions file={@file} on.withdrawn={router.replace("/submit")}/>
+      </aside>
+    }
+  </div>
+}
+
+view Evidence(file: TimeFile) {
+  live run = file.shown.run
+
+  <div class="honour-board banner">
+    <div>
+      <p class="eyebrow">
+        if file.shown.status is :waiting { "Waiting for an official" } else { {file.honour.title} }
+      </p>
+      <p class="clock" class.struck={file.shown.status is :rejected | :struck_out}>
+        {@run.time_text()}
+      </p>
+    </div>
+    <dl>
+      <div><dt>"Meet"</dt><dd>{@run.meet}</dd></div>
+      <div><dt>"Race date"</dt><dd>{dates.written(@run.date)}</dd></div>
+      <div><dt>"Wind"</dt><dd>{@run.wind_text()}</dd></div>
+      if file.born is some(born) {
+        <div><dt>"Born (private)"</dt><dd>{dates.written(born)}</dd></div>
+      }
+    </dl>
+  </div>
+}
+
+pub view EntryText(entry: Entry) {
+  <p class="entry">
+    <strong>{entry.step.title}</strong>" by {entry.person} on {dates.written(entry.date)}"
+  </p>
+  if entry.reason is some(reason) { <blockquote class="reason">{reason}</blockquote> }
+}

@@ -1,0 +1,84 @@
+// Everything that's on file about one time: where it stands, who decided what, and what the viewer
+// may do about it.
+import time { Date }
+import server/backend { User }
+import ../share/dates
+import ./access { Action }
+import ./account
+import ./marks { Mark, Stamp }
+import ./record_line { holders_of, line_of }
+import ./state { State }
+import ./times { ShownTime }
+
+pub table Honour | title: Str {
+  record         | "School record"
+  shared_record  | "Shared school record"
+  former_record  | "Former school record"
+  no_record      | "Not a record"
+}
+
+pub table Step | title: Str {
+  submitted    | "Submitted"
+  confirmed    | "Confirmed"
+  rejected     | "Rejected"
+  struck_out   | "Struck out"
+}
+
+pub data Entry { step: Step, person: Text, date: Date, reason: Text? }
+
+// `born` is none if the viewer may not see it.
+pub data TimeFile {
+  shown: ShownTime,
+  honour: Honour,
+  born: Date?,
+  entries: List<Entry>,
+  actions: List<Action>,
+}
+
+export query open(viewer: User?, db: State, id: Text) -> TimeFile by anyone {
+  file_of(db, viewer, access.visible_mark(db, viewer, id))
+}
+
+pub fn file_of(db: State, viewer: User?, mark: Mark) -> TimeFile {
+  rivals = access.public_marks_in(db, mark.age_class, mark.run.event)
+  TimeFile {
+    shown: times.shown(db, mark),
+    honour: honour_of(mark, rivals),
+    born: access.birth_date(db, viewer, mark.run.runner_id),
+    entries: entries_of(db, mark),
+    actions: access.actions(viewer, mark),
+  }
+}
+
+fn honour_of(mark: Mark, rivals: [Mark]) -> Honour {
+  holders = holders_of(rivals)
+  if holders.has(mark) {
+    return if holders.all(it => it.run.runner_id == mark.run.runner_id) {
+      :record
+    } else {
+      :shared_record
+    }
+  }
+
+  if line_of(rivals).has(mark) { :former_record } else { :no_record }
+}
+
+fn entries_of(db: State, mark: Mark) -> List<Entry> {
+  var entries: List<Entry> = [entry(db, :submitted, mark.submitted)]
+  if mark.confirmed is some(stamp) { entries.push(entry(db, :confirmed, stamp)) }
+  if mark.struck is some(struck) {
+    step: Step = if mark.status() is :rejected { :rejected } else { :struck_out }
+    entries.push(entry(db, step, struck.stamp, struck.reason))
+  }
+
+  entries
+}
+
+fn entry(db: State, step: Step, stamp: Stamp, reason: Text? = none) -> Entry {
+  Entry {
+    step,
+    person: account.name_of(db, stamp.user_id),
+    date: dates.in_jamaica(stamp.at),
+    reason,
+  }
+}

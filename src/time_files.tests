@@ -1,0 +1,73 @@
+import calls { Seen }
+import test_tabs { BrowserTab, css, open_tab }
+import server/scenarios { anonymous, wait }
+import ./decisions { school }
+import ./main { play }
+import ./times { submitted }
+
+with scenarios, test_tabs
+
+// Presses one of a time's buttons, and gives the reason that it asks for.
+pub fn act(tab: BrowserTab, button: Str, subject: Str, reason: Str) {
+  tab.click("{button}: {subject}")
+  tab.type("Reason", reason)
+  tab.click(css("dialog button", text: button))
+}
+
+test "a time's page tells a visitor who confirmed it, and who struck it out and why" {
+  play(() => {
+    ours = school()
+    path = "/times/{submitted(ours.coach, "Tia", 12.50).id}"
+    tab = ours.official.open_tab(path)
+    expect tab.texts(css("dd")) == ["Sports Day", "6 Feb 2027", "+1.0 m/s", "4 May 2010"]
+    expect tab.texts(css(".actions button")) == ["Confirm", "Reject"]
+    tab.click("Confirm: Tia's 12.50")
+    act(tab, "Strike out", "Tia's 12.50", "She ran out of her lane.")
+
+    visitor = open_tab(path, browser: "visitor")
+    expect visitor.texts(css("dd")) == ["Sports Day", "6 Feb 2027", "+1.0 m/s"]
+    expect visitor.texts(css(".entry, .reason")) == [
+      "Submitted by ann on 1 Mar 2027", "Confirmed by olga on 1 Mar 2027",
+      "Struck out by olga on 1 Mar 2027", "She ran out of her lane.",
+    ]
+    expect visitor.is_visible("Not a record") and visitor.count(css(".actions")) == 0
+  })
+}
+
+test "a coach reads why their time was rejected, and a visitor never sees it" {
+  play(() => {
+    ours = school()
+    id = submitted(ours.coach, "Tia", 12.50).id
+    expect anonymous().send(Server.time_files.open(id)) fails e and e.kind is :not_found
+    act(ours.official.open_tab("/times/{id}"), "Reject", "Tia's 12.50", "The sheet says 13.50.")
+    expect ours.coach.open_tab("/times/{id}").texts(css(".entry strong, .reason"))
+      == ["Submitted", "Rejected", "The sheet says 13.50."]
+    expect anonymous().send(Server.time_files.open(id)) fails e and e.kind is :not_found
+  })
+}
+
+test "an official who submitted a time is only offered to withdraw it" {
+  play(() => {
+    olga = school().official
+    _ = submitted(olga, "Tia", 12.50)
+    tab = olga.open_tab("/submit")
+    tab.click("Tia")
+    expect tab.texts(css(".actions button")) == ["Withdraw"]
+    tab.click("Withdraw: Tia's 12.50")
+    expect tab.address() == "/submit" and tab.is_visible("You haven't submitted a time yet.")
+  })
+}
+
+test "a time's page says whether it is, shares or once was the record" {
+  play(() => {
+    ours = school()
+    (ava, bea) = (ours.confirmed("Ava", 12.60, "2025-10-04"), ours.confirmed("Bea", 12.45))
+    expect honour_shown(ava) == ["Former school record"] and honour_shown(bea) == ["School record"]
+    expect honour_shown(ours.confirmed("Cam", 12.45)) == ["Shared school record"]
+    expect honour_shown(ours.confirmed("Dee", 12.46)) == ["Not a record"]
+  })
+}
+
+fn honour_shown(shown: ShownTime) -> List<Text> {
+  open_tab("/times/{shown.id}").texts(css(".banner .eyebrow"))
+}
