@@ -14,6 +14,7 @@
 h1 { font-weight: 800; letter-spacing: -0.02em }
 .shell > header { border-top: 4px solid var(--gold) }
 .brand svg { fill: var(--gold) }
+.count { margin-inline-start: 0.35rem; padding: 0 0.4rem; border-radius: 1rem; background: var(--gold); color: var(--board); font-weight: 700 }
 
 .short-form { max-width: 28rem }
 .with-aside { display: grid; gap: 2rem; align-items: start; grid-template-columns: minmax(0, 1fr) }

@@ -48,6 +48,17 @@ pub fn public_marks_in(db: State, age_class: AgeClass, event: Event) -> List<Mar
   db.marks.all_with_key(it => it.public, (age_class.name, event.name)).values()
 }
 
+pub fn waiting_marks(db: State, user: User) -> List<Mark> {
+  check_has_desk(user)
+  db.marks.all_by(it => it.waiting).values()
+}
+
+fn check_has_desk(user: User) {
+  if not is_official(user.role) { fail calls.forbidden("Only officials have a desk.") }
+}
+
+// ## Acting on a time
+
 pub type Action = confirm | reject | withdraw | strike_out
 
 // Returns the mark if the user may do `action` to it, and otherwise tells them why not.
@@ -62,6 +73,8 @@ pub fn actions(viewer: User?, mark: Mark) -> List<Action> {
   user = viewer else return []
   Action.all.filter(action => refusal(user, action, mark) is none)
 }
+
+pub fn may_decide(user: User, mark: Mark) -> Bool { refusal(user, :confirm, mark) is none }
 
 fn refusal(user: User, action: Action, mark: Mark) -> Str? {
   is_submitter = mark.submitted.user_id == user.id

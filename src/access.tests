@@ -70,7 +70,7 @@ fn set_up_users(name: Str) -> Customer {
   Customer {
     people: [coach],
     staff: [copy admin, copy official],  // They may see every user's data.
-    staff_only: ["/_calls/people/*", "/_calls/decisions/*"],
+    staff_only: ["/_calls/people/*", "/_calls/decisions/*", "/_calls/desk/*"],
     refused: [(signed_out, "/_calls/runners/list"), (official, "/_calls/people/*")],
     leavers: [(leaver, admin.new_call(Server.people.set_disabled(leaver_id, true)))],
   }

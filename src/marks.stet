@@ -40,6 +40,7 @@ pub fn Mark.status(self) -> Status {
 pub data MarkIndexes {
   runner: store.Index<Text>,
   submitter: store.Index<Text>,
+  waiting: store.Index<Moment>,
   public: store.Index<(Text, Text)>,  // Each mark that was ever confirmed, by class and event.
 }
 
@@ -47,6 +48,7 @@ pub MarkIndexes is store.Indexes<Text, Mark> {
   fn add_keys(edit self, _id: Text, mark: Mark) {
     @runner.add(mark.run.runner_id)
     @submitter.add(mark.submitted.user_id)
+    if mark.status() is :waiting { @waiting.add(mark.submitted.at) }
     if mark.confirmed is not none { @public.add((mark.age_class.name, mark.run.event.name)) }
   }
 }

@@ -4,6 +4,7 @@ import server/http
 import ./account
 import ./account_mail
 import ./decisions
+import ./desk
 import ./people
 import ./records
 import ./reset
@@ -23,6 +24,7 @@ pub fn config() -> http.Config {
 pub fn add(edit router: backend.Router) {
   account.add_routes(edit router)
   decisions.add_routes(edit router)
+  desk.add_routes(edit router)
   people.add_routes(edit router)
   records.add_routes(edit router)
   reset.add_routes(edit router)

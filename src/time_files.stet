@@ -3,8 +3,10 @@
 import time { Date }
 import server/backend { User }
 import ../share/dates
+import ../share/sprints { Run }
 import ./access { Action }
 import ./account
+import ./effects
 import ./marks { Mark, Stamp }
 import ./record_line { holders_of, line_of }
 import ./state { State }
@@ -33,6 +35,8 @@ pub data TimeFile {
   born: Date?,
   entries: List<Entry>,
   actions: List<Action>,
+  effects: List<Text>,
+  is_second_try: Bool,
 }
 
 export query open(viewer: User?, db: State, id: Text) -> TimeFile by anyone {
@@ -47,7 +51,19 @@ pub fn file_of(db: State, viewer: User?, mark: Mark) -> TimeFile {
     born: access.birth_date(db, viewer, mark.run.runner_id),
     entries: entries_of(db, mark),
     actions: access.actions(viewer, mark),
+    effects: match mark.status() {
+      :waiting => effects.of_confirming(db, mark, rivals)
+      :confirmed => effects.of_striking(db, mark, rivals)
+      :rejected | :struck_out => []
+    },
+    is_second_try: mark.status() is :waiting and was_turned_down(db, mark.run),
   }
+}
+
+// Without a warning, a coach could take a time that one official has turned down to another.
+fn was_turned_down(db: State, run: Run) -> Bool {
+  db.marks_of(run.runner_id)
+    .any(it => it.struck is not none and it.run.event == run.event and it.run.date == run.date)
 }
 
 fn honour_of(mark: Mark, rivals: [Mark]) -> Honour {

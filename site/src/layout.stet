@@ -6,6 +6,7 @@ import widgets/dialog
 import widgets/menus
 import widgets/toasts
 import ../../src/account { Profile }
+import ../../src/desk
 import ./sign_in { SignInAgain }
 
 // Goes around every screen.
@@ -37,6 +38,7 @@ pub view Shell(children: view()) in Layout {
           <NavLink section="runners" href="/runners"><Icon name={icons.users}/>"Runners"</NavLink>
           <NavLink section="submit" href="/submit"><Icon name={icons.timer}/>"Submit"</NavLink>
         }
+        if @me?.role is some(:official | :admin) { <DeskLink/> }
       </nav>
       <div class="row">
         if @me is some(me) {
@@ -58,6 +60,18 @@ view NavLink(section: Str, children: view(), ...a) {
   <a aria-current={if (router.segments().first() else "records") == section { "page" }} ...>
     children()
   </a>
+}
+
+view DeskLink() {
+  live count = Server.desk.count()
+
+  <NavLink section="desk" href="/desk">
+    <Icon name={icons.gavel}/>
+    <span>
+      "Desk"
+      if @count is some(count) and count > 0 { <span class="count">"{count}"</span> }
+    </span>
+  </NavLink>
 }
 
 view AccountMenu(me: Profile) {

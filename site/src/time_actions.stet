@@ -46,6 +46,12 @@ pub view Actions(file: TimeFile, on.withdrawn) {
     if chosen is :withdraw { await on.withdrawn() }
   }
 
+  if file.is_second_try {
+    <p class="alert warning">
+      "A time for this runner, event and day has been turned down before."
+    </p>
+  }
+  for effect in file.effects { <p class="effect">{effect}</p> }
   <div class="row actions">
     for offered in file.actions {
       <button

@@ -1,0 +1,74 @@
+import calls { Seen }
+import test_tabs { css }
+import server/scenarios { becomes_true }
+import ../share/sprints { Hundredths }
+import ./decisions { school }
+import ./main { play }
+import ./people { invited }
+import ./times { submitted }
+
+with scenarios, test_tabs
+
+test "an official clears their desk, apart from their own time" {
+  play(() => {
+    ours = school()
+    _ = submitted(ours.official, "Ava", 12.70, "2026-01-10")
+    _ = submitted(ours.coach, "Bea", 12.60, "2027-01-09")
+    _ = submitted(ours.coach, "Cam", 12.50, "2026-12-05")
+    tab = ours.official.open_tab("/desk")
+    expect tab.texts(css(".docket h3 a")) == ["Cam", "Bea", "Ava"]
+    expect tab.is_visible("Times to confirm (3)") and tab.texts(css("nav .count")) == ["2"]
+
+    tab.click("Confirm: Cam's 12.50")
+    tab.click("Confirm: Bea's 12.60")
+    expect tab.texts(css(".docket button")) == ["Withdraw"] and tab.count(css("nav .count")) == 0
+    expect tab.is_visible("You're involved, so another official has to decide.")
+  })
+}
+
+test "a coach has no desk" {
+  play(() => {
+    tab = invited("ann").0.open_tab("/")
+    expect not tab.is_visible("Desk")
+    tab.visit("/desk")
+    expect tab.is_visible("Only officials have a desk.")
+  })
+}
+
+test "a tall pile of an official's own times doesn't hide one that they can confirm" {
+  play(() => {
+    ours = school()
+    for i in 0..26 {
+      _ = submitted(ours.official, "Ava", Hundredths.units(1300 + i))
+    }
+
+    _ = submitted(ours.coach, "Bea", 12.60, "2027-02-27")
+    tab = ours.official.open_tab("/desk")
+    expect tab.is_visible("2 more will appear as you decide these.")
+    tab.click("Confirm: Bea's 12.60")
+  })
+}
+
+test "an official whose confirmation is overtaken by a rejection is told so" {
+  play(() => {
+    (ours, omar) = (school(), invited("omar", :official).0)
+    seen = Seen.of(submitted(ours.coach, "Tia", 12.50))
+    tab = ours.official.open_tab("/desk")
+    tab.set_network(:late_request(2s))
+    tab.click("Confirm: Tia's 12.50")
+    omar.send(Server.decisions.reject(seen, "There's no results sheet."))
+    expect becomes_true(10s, () => tab.is_visible("This time has already been rejected."))
+  })
+}
+
+test "an official is warned of a time that has been turned down before" {
+  play(() => {
+    ours = school()
+    ours.official.send(Server.decisions.strike_out(Seen.of(ours.confirmed("Tia", 12.50)), "No."))
+    _ = submitted(ours.coach, "Tia", 12.50, wind: 0.9)
+    _ = submitted(ours.coach, "Tia", 12.50, "2027-02-13")
+    tab = ours.official.open_tab("/desk")
+    expect tab.count(css(".docket .alert")) == 1
+      and tab.count(css(".docket:first-of-type .alert")) == 1
+  })
+}

@@ -1,0 +1,47 @@
+import test_tabs { css }
+import server/scenarios
+import ./decisions { School, school }
+import ./main { play }
+import ./times { ShownTime, submitted }
+
+with scenarios, test_tabs
+
+fn told(ours: School, shown: ShownTime) -> List<Text> {
+  ours.official.open_tab("/times/{shown.id}").texts(css(".effect"))
+}
+
+test "an official is told what confirming a time would do" {
+  play(() => {
+    ours = school()
+    expect told(ours, submitted(ours.coach, "Tia", 13.00))
+      == ["It would be the first record in this class and event."]
+    _ = ours.confirmed("Ava", 12.60, "2026-02-07")
+    _ = ours.confirmed("Bea", 12.40, "2026-12-05")
+
+    expect told(ours, submitted(ours.coach, "Tia", 12.41)) == ["It wouldn't change the records."]
+    expect told(ours, submitted(ours.coach, "Tia", 12.40))
+      == ["It would share the record with Bea (12.40)."]
+    expect told(ours, submitted(ours.coach, "Tia", 12.39))
+      == ["It would take the record from Bea (12.40)."]
+    expect told(ours, submitted(ours.coach, "Tia", 12.39, wind: 2.1))
+      == ["It's wind-assisted, so it can't be a record."]
+    expect told(ours, submitted(ours.coach, "Tia", 12.50, "2025-10-04")) == [
+      "It would join the line as a former record.",
+      "Going by the race dates, Ava (12.60) would leave the line of holders.",
+    ]
+  })
+}
+
+test "an official is told what striking out a time would do" {
+  play(() => {
+    ours = school()
+    record = ours.confirmed("Ava", 12.20, "2026-02-07")
+    expect told(ours, record) == ["Striking it out would leave the record vacant."]
+    expect told(ours, ours.confirmed("Bea", 12.40))
+      == ["Striking it out wouldn't change the records."]
+    expect told(ours, record) == [
+      "Striking it out would leave the record with Bea (12.40).",
+      "Bea (12.40) would join the line of holders.",
+    ]
+  })
+}
