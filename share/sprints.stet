@@ -42,5 +42,6 @@ pub fn Run.time_text(self) -> Text {
 
 pub fn Run.wind_text(self) -> Text {
   wind = @wind else return "Not measured"
-  if wind > 0 { "+{wind} m/s" } else { "{wind} m/s" }
+  sign = if wind > 0 { "+" } else if wind < 0 { "−" } else { "" }
+  "{sign}{wind.abs()} m/s"
 }

@@ -12,19 +12,21 @@
 }
 
 h1 { font-weight: 800; letter-spacing: -0.02em }
+:where(.honour-board, .timeline, .docket, form) :where(p, h2, h3) { margin: 0 }
 .shell > header { border-top: 4px solid var(--gold) }
 .brand svg { fill: var(--gold) }
 .count { margin-inline-start: 0.35rem; padding: 0 0.4rem; border-radius: 1rem; background: var(--gold); color: var(--board); font-weight: 700 }
 
 .short-form { max-width: 28rem }
-.with-aside { display: grid; gap: 2rem; align-items: start; grid-template-columns: minmax(0, 1fr) }
+.with-aside { display: grid; padding-top: 0.75rem; gap: 2rem; align-items: start; grid-template-columns: minmax(0, 1fr) }
 @media (min-width: 56rem) {
   .with-aside { grid-template-columns: minmax(0, 1fr) 22rem; gap: 3rem }
 }
 .fields { display: grid; gap: 1rem; align-items: start; grid-template-columns: repeat(auto-fill, minmax(11rem, 1fr)) }
+.fields input { width: 100% }
 
 .clock { font-weight: 800; font-variant-numeric: tabular-nums; letter-spacing: -0.02em }
-.list .clock { flex: none; min-width: 3.6rem; font-size: 1.1rem }
+.list .clock { flex: none; min-width: 4rem; font-size: 1.1rem }
 .eyebrow { font-size: 0.75rem; font-weight: 700; letter-spacing: 0.04em }
 .badges { display: inline-flex; flex-wrap: wrap; gap: 0.25rem }
 

@@ -92,7 +92,7 @@ test "a history gives each record's margin and how long it stood, and the times 
     expect tab.texts(css(".margin")) == ["−0.15 s"]
       and tab.texts(css(".reign .badge")) == ["Equalled"]
     expect tab.texts(css(".span")) == ["Has stood 2 months", "Stood 1 year, 2 months"]
-    expect tab.is_visible("Sports Day · 5 Dec 2026 · -0.4 m/s")
+    expect tab.is_visible("Sports Day · 5 Dec 2026 · −0.4 m/s")
     expect tab.texts(css("aside :is(.clock, strong)")) == ["12.50w", "Dee"]
   })
 }

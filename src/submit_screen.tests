@@ -36,7 +36,7 @@ test "a coach enters a meet's times one after another" {
     tab.type("Event", "400 m")
     fill_in(tab, "62.35", none)
     tab.click("Submit time")
-    expect tab.is_visible("Tia Brown's 62.35 is submitted for Girls Class 2 400 m.")
+    expect tab.is_visible("Tia Brown's 62.35 is submitted for Girls Class 2, 400 m.")
     expect tab.texts(css("aside .clock")) == ["62.35", "12.61", "12.40w"]
   })
 }

@@ -11,9 +11,9 @@ import ./time_parts { TimeRow, circumstances, names_of }
 view HistoryScreen(age_class: AgeClass, sprint: Event) at "/records/{age_class}/{sprint}" in Shell {
   live history = await Server.records.history(age_class, sprint)
 
-  <title>"{age_class.title()} {sprint.title}"</title>
+  <title>"{age_class.title()}, {sprint.title}"</title>
   <header>
-    <hgroup><h1>"{age_class.title()} {sprint.title}"</h1><p>{age_class.ages()}</p></hgroup>
+    <hgroup><h1>"{age_class.title()}, {sprint.title}"</h1><p>{age_class.ages()}</p></hgroup>
     <nav class="row" aria-label="Events">
       for other in Event.all {
         <a

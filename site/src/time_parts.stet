@@ -4,7 +4,7 @@ import ../../share/sprints { Run }
 import ../../src/marks { Status }
 import ../../src/times { ShownTime }
 
-pub fn contest_of(shown: ShownTime) -> Text { "{shown.age_class.title()} {shown.run.event.title}" }
+pub fn contest_of(shown: ShownTime) -> Text { "{shown.age_class.title()}, {shown.run.event.title}" }
 
 pub fn contest_and_date(shown: ShownTime) -> Text {
   "{contest_of(shown)} · {dates.written(shown.run.date)}"
