@@ -48,18 +48,15 @@ pub fn public_marks_in(db: State, age_class: AgeClass, event: Event) -> List<Mar
   db.marks.all_with_key(it => it.public, (age_class.name, event.name)).values()
 }
 
-pub fn waiting_marks(db: State, user: User) -> List<Mark> {
-  check_has_desk(user)
-  db.marks.all_by(it => it.waiting).values()
-}
-
-fn check_has_desk(user: User) {
+// The marks that are waiting, or are under protest.
+pub fn undecided_marks(db: State, user: User) -> List<Mark> {
   if not is_official(user.role) { fail calls.forbidden("Only officials have a desk.") }
+  db.marks.all_by(it => it.undecided).values()
 }
 
 // ## Acting on a time
 
-pub type Action = confirm | reject | withdraw | strike_out
+pub type Action = confirm | reject | withdraw | strike_out | protest | uphold | dismiss
 
 // Returns the mark if the user may do `action` to it, and otherwise tells them why not.
 pub fn mark_to(db: State, user: User, action: Action, id: Str) -> Mark {
@@ -74,16 +71,31 @@ pub fn actions(viewer: User?, mark: Mark) -> List<Action> {
   Action.all.filter(action => refusal(user, action, mark) is none)
 }
 
-pub fn may_decide(user: User, mark: Mark) -> Bool { refusal(user, :confirm, mark) is none }
+pub fn may_decide(user: User, mark: Mark) -> Bool {
+  refusal(user, :confirm, mark) is none or refusal(user, :uphold, mark) is none
+}
 
 fn refusal(user: User, action: Action, mark: Mark) -> Str? {
   is_submitter = mark.submitted.user_id == user.id
   if wrong_person(action, is_official(user.role), is_submitter) is some(reason) { return reason }
-  wrong_status(action, mark.status())
+  if wrong_status(action, mark.status()) is some(reason) { return reason }
+  wrong_protest(action, protest_for(user, mark))
+}
+
+type Protest = none_open | had_my_ruling | mine_is_open | another_is_open
+
+fn protest_for(user: User, mark: Mark) -> Protest {
+  match mark.protest {
+    some(open) if open.stamp.user_id == user.id => :mine_is_open
+    some(_) => :another_is_open
+    none if mark.rulings.any(it => it.protest.stamp.user_id == user.id) => :had_my_ruling
+    none => :none_open
+  }
 }
 
 // In these tables, the first row that matches wins.
 table wrong_person(action: Action, officiates: Bool, is_submitter: Bool) -> Str? {
+  :protest  | _     | _     => none
   :withdraw | _     | true  => none
   :withdraw | _     | false => "Only the person who submitted a time can withdraw it."
   _         | false | _     => "Only an official can decide that."
@@ -98,4 +110,14 @@ table wrong_status(action: Action, status: Status) -> Str? {
   _                                | :waiting    => "This time hasn't been confirmed."
   _                                | :rejected   => "This time has already been rejected."
   _                                | :struck_out => "This time has already been struck out."
+}
+
+table wrong_protest(action: Action, protest: Protest) -> Str? {
+  :uphold or :dismiss | :another_is_open => none
+  :uphold or :dismiss | :mine_is_open    => "You raised this protest, so you can't rule on it."
+  :uphold or :dismiss | _                => "No protest against this time is waiting for a ruling."
+  :protest            | :had_my_ruling   => "Your protest against this time has had its ruling."
+  _                   | :had_my_ruling   => none
+  _                   | :none_open       => none
+  _                   | _                => "This time is under protest, which needs a ruling first."
 }

@@ -3,8 +3,10 @@ import server/access_test { Customer }
 import server/scenarios { anonymous }
 import server/two_worlds
 import ./account { signed_in }
+import ./decisions { School, school }
 import ./main { play }
 import ./people { invited }
+import ./protests { protested }
 import ./runners { girl, runner_id }
 import ./times { hundred, submitted }
 
@@ -13,6 +15,7 @@ import ./times { hundred, submitted }
 test "each route keeps users apart" with scenarios {
   set_time_limit(5m)
   access_test.run(play, set_up_users, [
+    :shared("/_calls/protests/raise"),
     :shared("/_calls/records/*"),
     :shared("/_calls/reset/*"),
     :shared("/_calls/runners/list"),
@@ -66,11 +69,17 @@ fn set_up_users(name: Str) -> Customer {
   expect signed_out.post("/_calls/sign_out", "").status() == 204
   official = invited("official-{name}", :official).0
   (leaver, leaver_id) = invited("left-{name}", :official)
+  ours = School { coach: copy coach, official: copy official }
   _ = submitted(coach, "Runner {name}", 12.50)
+  _ = protested(coach, ours.confirmed("Runner {name}", 12.60))
+  _ = ours.confirmed("Runner {name}", 12.70)
   Customer {
     people: [coach],
     staff: [copy admin, copy official],  // They may see every user's data.
-    staff_only: ["/_calls/people/*", "/_calls/decisions/*", "/_calls/desk/*"],
+    staff_only: [
+      "/_calls/people/*", "/_calls/decisions/*", "/_calls/desk/*", "/_calls/protests/uphold",
+      "/_calls/protests/dismiss",
+    ],
     refused: [(signed_out, "/_calls/runners/list"), (official, "/_calls/people/*")],
     leavers: [(leaver, admin.new_call(Server.people.set_disabled(leaver_id, true)))],
   }

@@ -2,16 +2,13 @@
 // if that has changed since.
 import calls { Seen }
 import server/backend { Tx, User }
-import ./access
 import ./marks { Mark, Reason, Statement }
 import ./state { State, stamp }
-import ./times { ShownTime }
+import ./times { ShownTime, seen_mark }
 
 export mutation confirm(user: User, edit db: State, edit tx: Tx, seen: Seen<ShownTime>) {
-  id = seen.value.id
-  mark = access.mark_to(db, user, :confirm, id)
-  seen.check_unchanged(times.shown(db, mark))
-  db.marks.put(id, Mark { ..mark, confirmed: stamp(tx) })
+  mark = seen_mark(db, user, :confirm, seen)
+  db.marks.put(seen.value.id, Mark { ..mark, confirmed: stamp(tx) })
 }
 
 export mutation reject(
@@ -21,10 +18,8 @@ export mutation reject(
   seen: Seen<ShownTime>,
   reason: Reason,
 ) {
-  id = seen.value.id
-  mark = access.mark_to(db, user, :reject, id)
-  seen.check_unchanged(times.shown(db, mark))
-  db.marks.put(id, Mark { ..mark, struck: Statement { stamp: stamp(tx), reason } })
+  mark = seen_mark(db, user, :reject, seen)
+  db.marks.put(seen.value.id, Mark { ..mark, struck: Statement { stamp: stamp(tx), reason } })
 }
 
 export mutation strike_out(
@@ -34,8 +29,6 @@ export mutation strike_out(
   seen: Seen<ShownTime>,
   reason: Reason,
 ) {
-  id = seen.value.id
-  mark = access.mark_to(db, user, :strike_out, id)
-  seen.check_unchanged(times.shown(db, mark))
-  db.marks.put(id, Mark { ..mark, struck: Statement { stamp: stamp(tx), reason } })
+  mark = seen_mark(db, user, :strike_out, seen)
+  db.marks.put(seen.value.id, Mark { ..mark, struck: Statement { stamp: stamp(tx), reason } })
 }

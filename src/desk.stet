@@ -11,8 +11,9 @@ const pile_size = 25
 
 export query open(user: User, db: State) -> Desk {
   // An official's own times go last, or enough of them would hide the ones that they can confirm.
-  waiting =
-    access.waiting_marks(db, user).sorted_by(it => (not access.may_decide(user, it), it.run.date))
+  waiting = access.undecided_marks(db, user)
+    .filter(it => it.protest is none)
+    .sorted_by(it => (not access.may_decide(user, it), it.run.date))
   Desk {
     waiting: waiting[..min(pile_size, waiting.size)].map(it => file_of(db, user, it)),
     waiting_count: waiting.size,
@@ -21,5 +22,7 @@ export query open(user: User, db: State) -> Desk {
 
 // How many decisions this official could make now.
 export query count(user: User, db: State) -> Int {
-  access.waiting_marks(db, user).count(it => access.may_decide(user, it))
+  access.undecided_marks(db, user)
+    .filter(it => it.protest is none)
+    .count(it => access.may_decide(user, it))
 }

@@ -12,6 +12,8 @@ pub type Reason = Text
 
 pub data Statement { stamp: Stamp, reason: Reason }
 
+pub data Ruling { protest: Statement, verdict: Statement, is_upheld: Bool }
+
 pub data Mark {
   id: Text,
   run: Run,
@@ -19,7 +21,11 @@ pub data Mark {
   submitted: Stamp,
   confirmed: Stamp? = none,
   struck: Statement? = none,
-} where (@run.wind is not none) == @run.event.measures_wind
+  protest: Statement? = none,  // This is the open one. It moves to `rulings` once it's ruled on.
+  rulings: List<Ruling> = [],
+}
+  where (@run.wind is not none) == @run.event.measures_wind
+    and (@protest is none or (@confirmed is not none and @struck is none))
 
 pub table Status | title: Str {
   waiting        | "Waiting"
@@ -40,7 +46,7 @@ pub fn Mark.status(self) -> Status {
 pub data MarkIndexes {
   runner: store.Index<Text>,
   submitter: store.Index<Text>,
-  waiting: store.Index<Moment>,
+  undecided: store.Index<Moment>,     // Each mark that needs an official, by when it was submitted.
   public: store.Index<(Text, Text)>,  // Each mark that was ever confirmed, by class and event.
 }
 
@@ -48,7 +54,7 @@ pub MarkIndexes is store.Indexes<Text, Mark> {
   fn add_keys(edit self, _id: Text, mark: Mark) {
     @runner.add(mark.run.runner_id)
     @submitter.add(mark.submitted.user_id)
-    if mark.status() is :waiting { @waiting.add(mark.submitted.at) }
+    if mark.status() is :waiting or mark.protest is not none { @undecided.add(mark.submitted.at) }
     if mark.confirmed is not none { @public.add((mark.age_class.name, mark.run.event.name)) }
   }
 }

@@ -6,6 +6,7 @@ import ./account_mail
 import ./decisions
 import ./desk
 import ./people
+import ./protests
 import ./records
 import ./reset
 import ./runners
@@ -26,6 +27,7 @@ pub fn add(edit router: backend.Router) {
   decisions.add_routes(edit router)
   desk.add_routes(edit router)
   people.add_routes(edit router)
+  protests.add_routes(edit router)
   records.add_routes(edit router)
   reset.add_routes(edit router)
   runners.add_routes(edit router)

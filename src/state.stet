@@ -121,6 +121,20 @@ pub State is saved_state.Stored {
     kept_history = tx.keeps_rule("a time and its decisions are never rewritten", keeps_history)
     proved require kept_history
 
+    is_orderly = after.marks.all_changes(
+      before.marks,
+      (_, was, now) => rules.follows_protest_procedure(was, now, stamp(tx)),
+    )
+    kept_orderly = tx.keeps_rule("a protest is signed, and only ends in a ruling", is_orderly)
+    proved require kept_orderly
+
+    is_not_own_protest = after.marks.all_changes(before.marks, (_, was, now) => {
+      not rules.is_ruling(was, now) or was?.protest?.stamp.user_id != tx.user_id
+    })
+
+    kept_not_own_protest = tx.keeps_rule("nobody rules on their own protest", is_not_own_protest)
+    proved require kept_not_own_protest
+
     has_been_run = after.marks.all_new_values(
       before.marks,
       it => it.run.date,

@@ -30,13 +30,30 @@ fn strike(edit db: State, id: Str, user_id: Str) {
   _ = db.marks.update(id, mark => { mark.struck = statement_by(user_id) })
 }
 
-// Ann has entered Tia, and submitted three times for her. Ann is an official too.
+fn protest(edit db: State, id: Str, user_id: Str) {
+  _ = db.marks.update(id, mark => { mark.protest = statement_by(user_id) })
+}
+
+fn protested_mark(db: State) -> Mark { db.marks.get("protested") else panic("it's in the sample") }
+
+fn rule(edit db: State, user_id: Str, is_upheld: Bool, strikes: Bool) {
+  (mark, verdict) = (protested_mark(db), statement_by(user_id))
+  ruling = marks.Ruling { protest: mark.protest else panic("it's protested"), verdict, is_upheld }
+  struck = if strikes { some(verdict) } else { none }
+  save(edit db, Mark { ..mark, protest: none, rulings: mark.rulings + [ruling], struck })
+}
+
+// Ann has entered Tia, and submitted four times for her. Ann is an official too.
 fn sample() -> State {
   var db = State {}
   enter(edit db, "tia", "ann")
-  for id in ["waiting", "confirmed", "rejected"] { save(edit db, mark_by("ann", id)) }
+  for id in ["waiting", "confirmed", "rejected", "protested"] { save(edit db, mark_by("ann", id)) }
   confirm(edit db, "confirmed", "olga")
   strike(edit db, "rejected", "olga")
+  confirm(edit db, "protested", "olga")
+  protest(edit db, "protested", "bo")
+  rule(edit db, "olga", is_upheld: false, strikes: false)
+  protest(edit db, "protested", "omar")
   db
 }
 
@@ -101,4 +118,21 @@ test "a time and its decisions are never rewritten" {
   expect not is_allowed("omar", db => save(edit db, mark_by("ann", each("confirmed", "rejected"))))
   expect not is_allowed("omar", db => confirm(edit db, each("confirmed", "rejected"), "omar"))
   expect not is_allowed("omar", db => strike(edit db, "rejected", "omar"))
+}
+
+test "only an official with no part in a protest rules on it" {
+  (who, is_upheld) = (each("olga", "omar", "ann", "bo"), each(true, false))
+  expect is_allowed(who, db => rule(edit db, who, is_upheld, strikes: is_upheld)) == (who == "olga")
+}
+
+test "a protest is signed, and only ends in a ruling" {
+  expect is_allowed("bo", db => protest(edit db, "confirmed", "bo"))
+  expect not is_allowed("bo", db => protest(edit db, "confirmed", "omar"))
+  expect not is_allowed("bo", db => protest(edit db, "protested", "bo"))
+  expect not is_allowed("admin", db => rule(edit db, "olga", is_upheld: true, strikes: true))
+
+  (mark, is_upheld) = (protested_mark(sample()), each(true, false))
+  expect not is_allowed("olga", db => rule(edit db, "olga", is_upheld, strikes: not is_upheld))
+  expect not is_allowed("olga", db => save(edit db, Mark { ..mark, protest: none }))
+  expect not is_allowed("olga", db => save(edit db, Mark { ..mark, rulings: [] }))
 }

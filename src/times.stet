@@ -10,7 +10,15 @@ import ./marks { Mark, Status }
 import ./state { State, stamp }
 
 // A mark as the page shows it.
-pub data ShownTime { key id: Text, runner: Text, age_class: AgeClass, run: Run, status: Status }
+pub data ShownTime {
+  key id: Text,
+  runner: Text,
+  age_class: AgeClass,
+  run: Run,
+  status: Status,
+  is_protested: Bool,
+  ruling_count: Int,  // This tells an open protest from the ones before it.
+}
 
 pub fn shown(db: State, mark: Mark) -> ShownTime {
   runner = db.runners.get(mark.run.runner_id) else panic("a runner who has times is never removed")
@@ -20,7 +28,17 @@ pub fn shown(db: State, mark: Mark) -> ShownTime {
     age_class: mark.age_class,
     run: mark.run,
     status: mark.status(),
+    is_protested: mark.protest is not none,
+    ruling_count: mark.rulings.size,
   }
+}
+
+// Returns the mark that the user was looking at, if they may do `action` to it and it hasn't
+// changed.
+pub fn seen_mark(db: State, user: User, action: access.Action, seen: Seen<ShownTime>) -> Mark {
+  mark = access.mark_to(db, user, action, seen.value.id)
+  seen.check_unchanged(shown(db, mark))
+  mark
 }
 
 export query my_latest(user: User, db: State) -> List<ShownTime> {
@@ -41,9 +59,8 @@ export mutation submit(_user: User, edit db: State, edit tx: Tx, run: Run) -> Sh
 }
 
 export mutation withdraw(user: User, edit db: State, seen: Seen<ShownTime>) {
-  id = seen.value.id
-  seen.check_unchanged(shown(db, access.mark_to(db, user, :withdraw, id)))
-  db.marks.remove(id)
+  _ = seen_mark(db, user, :withdraw, seen)
+  db.marks.remove(seen.value.id)
 }
 
 fn check_measurements(run: Run) {

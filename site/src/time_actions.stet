@@ -5,6 +5,7 @@ import widgets/toasts
 import ../../src/access { Action }
 import ../../src/decisions
 import ../../src/marks { Reason }
+import ../../src/protests
 import ../../src/time_files { TimeFile }
 import ../../src/times
 
@@ -13,13 +14,18 @@ table label_of(action: Action) -> Str {
   :reject     => "Reject"
   :withdraw   => "Withdraw"
   :strike_out => "Strike out"
+  :protest    => "Protest"
+  :uphold     => "Uphold protest"
+  :dismiss    => "Dismiss protest"
 }
 
 table outcome_of(action: Action) -> Str {
-  :confirm    => "is confirmed"
-  :reject     => "is rejected"
-  :withdraw   => "is withdrawn"
-  :strike_out => "is struck out"
+  :confirm               => "is confirmed"
+  :reject                => "is rejected"
+  :withdraw              => "is withdrawn"
+  :strike_out or :uphold => "is struck out"
+  :protest               => "is under protest"
+  :dismiss               => "stands"
 }
 
 fn subject_of(file: TimeFile) -> Text { "{file.shown.runner}'s {file.shown.run.time_text()}" }
@@ -35,6 +41,9 @@ pub view Actions(file: TimeFile, on.withdrawn) {
       (:withdraw, _) => await Server.times.withdraw(@decision.seen)
       (:reject, some(why)) => await Server.decisions.reject(@decision.seen, why)
       (:strike_out, some(why)) => await Server.decisions.strike_out(@decision.seen, why)
+      (:protest, some(why)) => await Server.protests.raise(@decision.seen, why)
+      (:uphold, some(why)) => await Server.protests.uphold(@decision.seen, why)
+      (:dismiss, some(why)) => await Server.protests.dismiss(@decision.seen, why)
       (_, none) => {
         @asking = chosen
         return
@@ -84,7 +93,8 @@ view ReasonDialog(file: TimeFile, chosen: Action, on.give: Reason, on.close) {
       </div>
       <p class="muted">
         match chosen {
-          :reject => "Coaches and officials will see this with your name. It can't be undone."
+          :reject
+            | :protest => "Coaches and officials will see this with your name. It can't be undone."
           else => "Anyone will be able to read this, with your name, so leave out private details. It can't be undone."
         }
       </p>

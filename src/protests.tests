@@ -1,0 +1,95 @@
+import tasks
+import server/scenarios { TestClient, anonymous }
+import ./decisions { school }
+import ./main { play }
+import ./people { invited }
+import ./time_files
+
+with scenarios
+
+// Returns the time as it is now.
+pub fn look_at(shown: ShownTime) -> Seen<ShownTime> {
+  Seen.of(anonymous().send(Server.time_files.open(shown.id)).shown)
+}
+
+pub fn protested(coach: TestClient, shown: ShownTime) -> Seen<ShownTime> {
+  coach.send(Server.protests.raise(look_at(shown), "The wind gauge was broken."))
+  look_at(shown)
+}
+
+test "nobody rules on their own protest or their own time, and no coach rules at all" {
+  play(() => {
+    ours = decisions.School {
+      coach: invited("ann", :official).0,
+      official: invited("olga", :official).0,
+    }
+
+    (omar, bo) = (invited("omar", :official).0, invited("bo").0)
+    seen = protested(omar, ours.confirmed("Tia", 12.50))
+    ruling =
+      each(Server.protests.uphold(seen, "It was."), Server.protests.dismiss(seen, "It wasn't."))
+    expect omar.send(ruling) fails e and e.message.starts_with("You raised this protest")
+    expect ours.coach.send(ruling) fails e and e.message.starts_with("You submitted this time")
+    expect bo.send(ruling) fails e and e.message == "Only an official can decide that."
+    expect omar.send(Server.decisions.strike_out(seen, "I insist.")) fails e
+      and e.message.contains("under protest")
+    ours.official.send(ruling)
+    expect ours.official.send(ruling) fails e and e.kind is :forbidden
+  })
+}
+
+test "a time has one protest at a time, once it's confirmed, and one from each person" {
+  play(() => {
+    (ours, bo) = (school(), invited("bo").0)
+    waiting = Seen.of(times.submitted(ours.coach, "Kim", 12.40))
+    expect bo.send(Server.protests.raise(waiting, "No.")) fails e
+      and e.message == "This time hasn't been confirmed."
+
+    tia = ours.confirmed("Tia", 12.50)
+    seen = protested(bo, tia)
+    expect protested(ours.coach, tia) fails e and e.message.contains("under protest")
+    ours.official.send(Server.protests.dismiss(seen, "It wasn't."))
+    expect protested(bo, tia) fails e
+      and e.message == "Your protest against this time has had its ruling."
+  })
+}
+
+test "a ruling from a screen that's behind isn't applied to a newer protest" {
+  play(() => {
+    (ours, bo, omar) = (school(), invited("bo").0, invited("omar", :official).0)
+    tia = ours.confirmed("Tia", 12.50)
+    first = protested(bo, tia)
+    ours.official.send(Server.protests.dismiss(first, "It wasn't."))
+    _ = protested(ours.coach, tia)
+    expect omar.send(Server.protests.dismiss(first, "It wasn't.")) fails e
+      and e.code == "changed_elsewhere"
+  })
+}
+
+test "of two opposite rulings at once, just one stands" {
+  play(() => {
+    (ours, omar) = (school(), invited("omar", :official).0)
+    seen = protested(ours.coach, ours.confirmed("Tia", 12.50))
+    simulate(only: [], () => {
+      replies = tasks.map_index(2, i => match i {
+        0 => ours.official.post_call(Server.protests.uphold(seen, "It was."))
+        else => omar.post_call(Server.protests.dismiss(seen, "It wasn't."))
+      })
+
+      status = look_at(seen.value).value.status
+      expect replies.map(it => it.status() == 200) == [status is :struck_out, status is :confirmed]
+    })
+  })
+}
+
+test "a ruling is saved once and whole, even if the server crashes or its disk fails" {
+  play(() => {
+    ours = school()
+    seen = protested(ours.coach, ours.confirmed("Tia", 12.50))
+    same_call = ours.official.with_header("idempotency-key", "the-ruling")
+    _ = simulate(() => same_call.post_call(Server.protests.uphold(seen, "It was.")))
+    same_call.send(Server.protests.uphold(seen, "It was."))
+    expect look_at(seen.value).value
+      == ShownTime { ..seen.value, status: :struck_out, is_protested: false, ruling_count: 1 }
+  })
+}
