@@ -28,6 +28,7 @@ h1 { font-weight: 800; letter-spacing: -0.02em }
 .clock { font-weight: 800; font-variant-numeric: tabular-nums; letter-spacing: -0.02em }
 .list .clock { flex: none; min-width: 4rem; font-size: 1.1rem }
 .eyebrow { font-size: 0.75rem; font-weight: 700; letter-spacing: 0.04em }
+.badge.protest { background: var(--gold); color: var(--board) }
 .badges { display: inline-flex; flex-wrap: wrap; gap: 0.25rem }
 
 /* Records are gold on near-black in both light and dark mode, like the board in a school hall. */

@@ -6,7 +6,7 @@ import server/backend { User }
 import server/private_rows
 import ../share/age_classes { AgeClass }
 import ../share/sprints { Event }
-import ./marks { Mark, Status }
+import ./marks { Mark, Statement, Status }
 import ./roles { is_official }
 import ./state { Runner, State }
 
@@ -46,6 +46,11 @@ pub fn visible_mark(db: State, viewer: User?, id: Str) -> Mark {
 
 pub fn public_marks_in(db: State, age_class: AgeClass, event: Event) -> List<Mark> {
   db.marks.all_with_key(it => it.public, (age_class.name, event.name)).values()
+}
+
+// A protest's grounds are an unproved charge against a child, so visitors only read the ruling.
+pub fn grounds(viewer: User?, protest: Statement) -> Text? {
+  if viewer is none { none } else { protest.reason }
 }
 
 // The marks that are waiting, or are under protest.

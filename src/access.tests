@@ -62,6 +62,20 @@ test "a visitor can't tell that a time is waiting" with scenarios {
   })
 }
 
+test "a visitor can't tell what a protest's grounds are" with scenarios {
+  set_time_limit(5m)
+  two_worlds.run(play, worlds => {
+    ours = school()
+    seen = Seen.of(ours.confirmed("Tia", 12.50))
+    _ = worlds.secretly_either(
+      owner: ours.coach,
+      outsiders: [anonymous()],
+      () => ours.coach.post_call(Server.protests.raise(seen, "She is too old.")),
+      () => ours.coach.post_call(Server.protests.raise(seen, "She jumped the gun.")),
+    )
+  })
+}
+
 // This is called for each of two users, on one server. If the test can't make an export work, it
 // prints a line to add here, and a release waits for that.
 fn set_up_users(name: Str) -> Customer {

@@ -1,28 +1,32 @@
 // What's waiting for an official.
 import server/backend { User }
 import ./access
+import ./marks { Mark }
 import ./state { State }
 import ./time_files { TimeFile, file_of }
 
-// `waiting` is just the top of the pile, since each file takes a rebuilt line to make.
-pub data Desk { waiting: List<TimeFile>, waiting_count: Int }
+// `files` is just the top of the pile, since each file takes a rebuilt line to make.
+pub data Pile { files: List<TimeFile>, total: Int }
+pub data Desk { protests: Pile, waiting: Pile }
 
-const pile_size = 25
+const files_shown = 25
 
 export query open(user: User, db: State) -> Desk {
-  // An official's own times go last, or enough of them would hide the ones that they can confirm.
-  waiting = access.undecided_marks(db, user)
-    .filter(it => it.protest is none)
-    .sorted_by(it => (not access.may_decide(user, it), it.run.date))
+  marks = access.undecided_marks(db, user)
   Desk {
-    waiting: waiting[..min(pile_size, waiting.size)].map(it => file_of(db, user, it)),
-    waiting_count: waiting.size,
+    protests: pile_of(db, user, marks.filter(it => it.protest is not none)),
+    waiting: pile_of(db, user, marks.filter(it => it.protest is none)),
   }
 }
 
 // How many decisions this official could make now.
 export query count(user: User, db: State) -> Int {
-  access.undecided_marks(db, user)
-    .filter(it => it.protest is none)
-    .count(it => access.may_decide(user, it))
+  access.undecided_marks(db, user).count(it => access.may_decide(user, it))
+}
+
+// An official's own times go last, or enough of them would hide the ones that they can decide.
+fn pile_of(db: State, user: User, marks: [Mark]) -> Pile {
+  var top = marks.sorted_by(it => (not access.may_decide(user, it), it.run.date))
+  top.truncate(files_shown)
+  Pile { files: top.map(it => file_of(db, user, it)), total: marks.size }
 }

@@ -1,9 +1,10 @@
 import tasks
-import server/scenarios { TestClient, anonymous }
+import test_tabs { css, open_tab }
+import server/scenarios { TestClient, anonymous, becomes_true }
 import ./decisions { school }
 import ./main { play }
 import ./people { invited }
-import ./time_files
+import ./time_files { act }
 
 with scenarios
 
@@ -91,5 +92,39 @@ test "a ruling is saved once and whole, even if the server crashes or its disk f
     same_call.send(Server.protests.uphold(seen, "It was."))
     expect look_at(seen.value).value
       == ShownTime { ..seen.value, status: :struck_out, is_protested: false, ruling_count: 1 }
+  })
+}
+
+// ## Through the page
+
+test "a record stands while it's under protest, and goes back when that's upheld" with test_tabs {
+  play(() => {
+    ours = school()
+    _ = ours.confirmed("Ava", 12.60, "2026-02-07")
+    path = "/times/{ours.confirmed("Tia", 12.50).id}"
+    act(invited("bo").0.open_tab(path), "Protest", "Tia's 12.50", "She jumped the gun.")
+    (board, desk) = (open_tab("/", browser: "visitor"), ours.official.open_tab("/desk"))
+    expect board.texts(css(".plaque :is(strong, .badge)")) == ["Tia", "Under protest"]
+    expect desk.texts(css("#protests .reason")) == ["She jumped the gun."]
+    expect desk.texts(css("h2")) == ["Protests to rule on (1)", "Times to confirm (0)"]
+    expect desk.texts(css("nav .count")) == ["1"]
+
+    act(desk, "Dismiss protest", "Tia's 12.50", "The start was fair.")
+    expect becomes_true(15s, () => board.texts(css(".plaque :is(strong, .badge)")) == ["Tia"])
+    coach = ours.coach.open_tab(path)
+    act(coach, "Protest", "Tia's 12.50", "I misread the sheet.")
+    expect becomes_true(15s, () => desk.is_visible("I misread the sheet."))
+    act(desk, "Uphold protest", "Tia's 12.50", "The sheet says 13.50.")
+    expect becomes_true(15s, () => board.texts(css(".plaque :is(strong, .badge)")) == ["Ava"])
+
+    board.visit(path)
+    expect board.texts(css(".entry, .reason"))[2..] == [
+      "Protested by bo on 1 Mar 2027",
+      "Protest dismissed by olga on 1 Mar 2027",
+      "The start was fair.",
+      "Protested by ann on 1 Mar 2027",
+      "Protest upheld and time struck out by olga on 1 Mar 2027",
+      "The sheet says 13.50.",
+    ]
   })
 }

@@ -7,7 +7,7 @@ import ../share/sprints { Run }
 import ./access { Action }
 import ./account
 import ./effects
-import ./marks { Mark, Stamp }
+import ./marks { Mark, Ruling, Stamp }
 import ./record_line { holders_of, line_of }
 import ./state { State }
 import ./times { ShownTime }
@@ -24,6 +24,9 @@ pub table Step | title: Str {
   confirmed    | "Confirmed"
   rejected     | "Rejected"
   struck_out   | "Struck out"
+  protested    | "Protested"
+  dismissed    | "Protest dismissed"
+  upheld       | "Protest upheld and time struck out"
 }
 
 pub data Entry { step: Step, person: Text, date: Date, reason: Text? }
@@ -49,7 +52,7 @@ pub fn file_of(db: State, viewer: User?, mark: Mark) -> TimeFile {
     shown: times.shown(db, mark),
     honour: honour_of(mark, rivals),
     born: access.birth_date(db, viewer, mark.run.runner_id),
-    entries: entries_of(db, mark),
+    entries: entries_of(db, viewer, mark),
     actions: access.actions(viewer, mark),
     effects: match mark.status() {
       :waiting => effects.of_confirming(db, mark, rivals)
@@ -79,10 +82,21 @@ fn honour_of(mark: Mark, rivals: [Mark]) -> Honour {
   if line_of(rivals).has(mark) { :former_record } else { :no_record }
 }
 
-fn entries_of(db: State, mark: Mark) -> List<Entry> {
+fn entries_of(db: State, viewer: User?, mark: Mark) -> List<Entry> {
   var entries: List<Entry> = [entry(db, :submitted, mark.submitted)]
   if mark.confirmed is some(stamp) { entries.push(entry(db, :confirmed, stamp)) }
-  if mark.struck is some(struck) {
+  for ruling in mark.rulings {
+    Ruling { protest, verdict, is_upheld } = ruling
+    entries.push(entry(db, :protested, protest.stamp, access.grounds(viewer, protest)))
+    outcome: Step = if is_upheld { :upheld } else { :dismissed }
+    entries.push(entry(db, outcome, verdict.stamp, verdict.reason))
+  }
+
+  if mark.protest is some(protest) {
+    entries.push(entry(db, :protested, protest.stamp, access.grounds(viewer, protest)))
+  }
+
+  if mark.struck is some(struck) and not mark.rulings.any(it => it.is_upheld) {
     step: Step = if mark.status() is :rejected { :rejected } else { :struck_out }
     entries.push(entry(db, step, struck.stamp, struck.reason))
   }

@@ -3,7 +3,7 @@ import ../../share/age_classes { AgeClass, Division }
 import ../../share/dates
 import ../../src/records { Record }
 import ./layout { Shell }
-import ./time_parts { circumstances, contest_of, names_of }
+import ./time_parts { ProtestBadge, circumstances, contest_of, names_of }
 
 view BoardScreen() at "/" in Shell {
   live board = await Server.records.board()
@@ -63,6 +63,7 @@ view Plaque(record: Record) {
           if names.size > 1 { "Shared · " }
           {dates.written(first.run.date)}
         </small>
+        if record.holders.any(it => it.is_protested) { <ProtestBadge/> }
       </span>
     } else {
       <span class="clock vacant" aria-hidden="true">"—"</span>

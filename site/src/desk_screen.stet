@@ -1,6 +1,6 @@
 // An official's desk, with all that's waiting for a decision.
 import ../../share/dates
-import ../../src/desk
+import ../../src/desk { Pile }
 import ../../src/time_files { TimeFile }
 import ./layout { Shell }
 import ./time_actions { Actions }
@@ -8,21 +8,26 @@ import ./time_parts { circumstances, contest_of }
 import ./time_screen { EntryText }
 
 view DeskScreen() at "/desk" in Shell {
-  live pile = await Server.desk.open()
+  live piles = await Server.desk.open()
 
   <title>"Official's desk"</title>
   <hgroup>
     <h1>"Official's desk"</h1>
     <p>"Check each time against the results sheet. Your name goes on every decision."</p>
   </hgroup>
-  <section id="waiting" class="stack">
-    <h2>"Times to confirm ({@pile.waiting_count})"</h2>
-    if @pile.waiting.is_empty() { <p class="empty">"No times are waiting."</p> }
-    for file in @pile.waiting key file.shown.id { <Docket file={file}/> }
-    if @pile.waiting_count > @pile.waiting.size {
-      <p class="muted">
-        "{@pile.waiting_count - @pile.waiting.size} more will appear as you decide these."
-      </p>
+  if @piles.protests.total > 0 {
+    <PileSection id="protests" heading="Protests to rule on" pile={@piles.protests}/>
+  }
+  <PileSection id="waiting" heading="Times to confirm" pile={@piles.waiting}/>
+}
+
+view PileSection(heading: Str, pile: Pile, ...section) {
+  <section class="stack" ...>
+    <h2>"{heading} ({pile.total})"</h2>
+    if pile.total == 0 { <p class="empty">"Nothing is waiting."</p> }
+    for file in pile.files key file.shown.id { <Docket file={file}/> }
+    if pile.total > pile.files.size {
+      <p class="muted">"{pile.total - pile.files.size} more will appear as you decide these."</p>
     }
   </section>
 }
@@ -42,7 +47,7 @@ view Docket(file: TimeFile) {
     </div>
     <div class="stack decide">
       <Actions file={file}/>
-      if not file.actions.has(:confirm) {
+      if not file.actions.any(it => it is :confirm | :uphold) {
         <p class="muted">"You're involved, so another official has to decide."</p>
       }
     </div>

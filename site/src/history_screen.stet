@@ -6,7 +6,7 @@ import ../../share/sprints { Event }
 import ../../src/records { Reign }
 import ../../src/times { ShownTime }
 import ./layout { Shell }
-import ./time_parts { TimeRow, circumstances, names_of }
+import ./time_parts { ProtestBadge, TimeRow, circumstances, names_of }
 
 view HistoryScreen(age_class: AgeClass, sprint: Event) at "/records/{age_class}/{sprint}" in Shell {
   live history = await Server.records.history(age_class, sprint)
@@ -60,6 +60,7 @@ view ReignRow(reign: Reign, today: Date) {
         <p>
           <a href="/times/{holder.id}"><strong>{holder.runner}</strong></a>
           if holder.run.date > reign.began { <span class="badge">"Equalled"</span> }
+          if holder.is_protested { <ProtestBadge/> }
           <small class="muted">{circumstances(holder.run)}</small>
         </p>
       }

@@ -31,9 +31,12 @@ table tone_of(status: Status) -> Literal {
   :rejected or :struck_out => "danger"
 }
 
+pub view ProtestBadge() { <span class="badge protest">"Under protest"</span> }
+
 pub view Badges(shown: ShownTime) {
   <span class="badges">
     <span class="badge {tone_of(shown.status)}">{shown.status.title}</span>
+    if shown.is_protested { <ProtestBadge/> }
     if shown.run.is_wind_assisted() { <span class="badge warning">"Wind-assisted"</span> }
   </span>
 }
