@@ -35,13 +35,15 @@ pub fn latest_marks_by(db: State, user: User, count: Size) -> List<Mark> {
 }
 
 // Visitors only see a time once it has been confirmed.
-pub fn may_see(viewer: User?, mark: Mark) -> Bool {
-  viewer is not none or mark.confirmed is not none
-}
+fn may_see(viewer: User?, mark: Mark) -> Bool { viewer is not none or mark.confirmed is not none }
 
 pub fn visible_mark(db: State, viewer: User?, id: Str) -> Mark {
   if db.marks.get(id) is some(mark) and may_see(viewer, mark) { return mark }
   fail calls.not_found("That time isn't here. It may have been withdrawn.")
+}
+
+pub fn visible_marks(db: State, viewer: User?) -> List<Mark> {
+  db.marks.all().values().filter(mark => may_see(viewer, mark))
 }
 
 pub fn public_marks_in(db: State, age_class: AgeClass, event: Event) -> List<Mark> {

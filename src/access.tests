@@ -18,6 +18,7 @@ test "each route keeps users apart" with scenarios {
     :shared("/_calls/protests/raise"),
     :shared("/_calls/records/*"),
     :shared("/_calls/reset/*"),
+    :shared("/_calls/results/search"),
     :shared("/_calls/runners/list"),
     :shared("/_calls/time_files/open"),
     :shared("/_calls/times/submit"),

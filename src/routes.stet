@@ -9,6 +9,7 @@ import ./people
 import ./protests
 import ./records
 import ./reset
+import ./results
 import ./runners
 import ./state { database }
 import ./time_files
@@ -30,6 +31,7 @@ pub fn add(edit router: backend.Router) {
   protests.add_routes(edit router)
   records.add_routes(edit router)
   reset.add_routes(edit router)
+  results.add_routes(edit router)
   runners.add_routes(edit router)
   time_files.add_routes(edit router)
   times.add_routes(edit router)

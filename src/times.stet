@@ -1,5 +1,6 @@
 // Submitting a time, and withdrawing it.
 import calls { Seen }
+import fields
 import time { Date }
 import server/backend { Tx, User }
 import ../share/age_classes { AgeClass }
@@ -19,6 +20,8 @@ pub data ShownTime {
   is_protested: Bool,
   ruling_count: Int,  // This tells an open protest from the ones before it.
 }
+
+pub ShownTime is fields.Fields
 
 pub fn shown(db: State, mark: Mark) -> ShownTime {
   runner = db.runners.get(mark.run.runner_id) else panic("a runner who has times is never removed")

@@ -9,6 +9,7 @@ import ./history_screen
 import ./layout { Brand, Layout }
 import ./people_screen
 import ./reset_screens
+import ./results_screen
 import ./runners_screen
 import ./sign_in { SignInForm }
 import ./submit_screen

@@ -34,6 +34,7 @@ pub view Shell(children: view()) in Layout {
       <Brand/>
       <nav>
         <NavLink section="records" href="/"><Icon name={icons.trophy}/>"Board"</NavLink>
+        <NavLink section="times" href="/times"><Icon name={icons.list_ordered}/>"Times"</NavLink>
         if @me is not none {
           <NavLink section="runners" href="/runners"><Icon name={icons.users}/>"Runners"</NavLink>
           <NavLink section="submit" href="/submit"><Icon name={icons.timer}/>"Submit"</NavLink>

@@ -1,0 +1,54 @@
+import test_tabs { BrowserTab, css, open_tab }
+import server/scenarios { wait }
+import ./decisions { School, school }
+import ./main { play }
+import ./times { submitted }
+
+with scenarios, test_tabs
+
+fn school_with_times() -> School {
+  ours = school()
+  _ = ours.confirmed("Bea", 12.40, "2026-12-05")
+  _ = ours.confirmed("Cam", 12.50, "2027-01-09", 2.4)
+  _ = ours.confirmed("Ava", 12.90, "2025-03-01")
+  _ = submitted(ours.coach, "Dee", 12.10)
+  ours
+}
+
+fn names(tab: BrowserTab) -> List<Text> { tab.texts(css("tbody td:first-child")) }
+
+test "a visitor sorts and searches the confirmed times" {
+  play(() => {
+    _ = school_with_times()
+    tab = open_tab("/times")
+    expect names(tab) == ["Cam", "Bea", "Ava"]
+    expect tab.texts(css("tbody td"))[..7]
+      == ["Cam", "100 m", "12.50w", "+2.4 m/s", "Girls Class 2", "Sports Day", "9 Jan 2027"]
+    tab.click("Time")
+    expect names(tab) == ["Bea", "Cam", "Ava"]
+    tab.click("Runner")
+    expect names(tab) == ["Ava", "Bea", "Cam"]
+    tab.type(css("input[type=search]"), "sports bea")
+    wait(2s)
+    expect names(tab) == ["Bea"]
+  })
+}
+
+test "a coach filters all the times, including those that are waiting" {
+  play(() => {
+    tab = school_with_times().coach.open_tab("/times")
+    expect names(tab) == ["Dee", "Cam", "Bea", "Ava"]
+    choose(tab, "Class", "Girls Class 2")
+    expect names(tab) == ["Dee", "Cam", "Bea"]
+    choose(tab, "Status", "Waiting")
+    expect names(tab) == ["Dee"]
+    choose(tab, "Event", "200 m")
+    expect tab.count(css(".row-link")) == 0
+  })
+}
+
+fn choose(tab: BrowserTab, filter: Str, option: Str) {
+  tab.click(css("button", text: filter))
+  tab.click(option)
+  tab.press("escape")
+}
