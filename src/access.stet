@@ -15,6 +15,14 @@ import ./state { Runner, State }
 // Everyone who is signed in sees the whole squad, by id.
 pub fn runners(db: State, _user: User) -> List<(Text, Runner)> { db.runners.all().to_list() }
 
+pub fn visible_runner(db: State, viewer: User?, id: Str) -> Runner {
+  if db.runners.get(id) is some(runner) and (viewer is not none or db.is_public(id)) {
+    return runner
+  }
+
+  fail calls.not_found("That runner isn't here.")
+}
+
 // Returns none unless the viewer is an official, or the coach who entered the runner.
 pub fn birth_date(db: State, viewer: User?, runner_id: Str) -> Date? {
   claim if result is not none {
@@ -44,6 +52,10 @@ pub fn visible_mark(db: State, viewer: User?, id: Str) -> Mark {
 
 pub fn visible_marks(db: State, viewer: User?) -> List<Mark> {
   db.marks.all().values().filter(mark => may_see(viewer, mark))
+}
+
+pub fn visible_marks_of(db: State, viewer: User?, runner_id: Str) -> List<Mark> {
+  db.marks_of(runner_id).filter(mark => may_see(viewer, mark))
 }
 
 pub fn public_marks_in(db: State, age_class: AgeClass, event: Event) -> List<Mark> {

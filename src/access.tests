@@ -15,6 +15,7 @@ import ./times { hundred, submitted }
 test "each route keeps users apart" with scenarios {
   set_time_limit(5m)
   access_test.run(play, set_up_users, [
+    :shared("/_calls/careers/open"),
     :shared("/_calls/protests/raise"),
     :shared("/_calls/records/*"),
     :shared("/_calls/reset/*"),

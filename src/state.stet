@@ -56,6 +56,11 @@ pub fn State.marks_of(self, runner_id: Str) -> List<Mark> {
   @marks.all_with_key(it => it.runner, runner_id).values()
 }
 
+// A runner is public from when their first time is confirmed.
+pub fn State.is_public(self, runner_id: Str) -> Bool {
+  @marks_of(runner_id).any(mark => mark.confirmed is not none)
+}
+
 pub fn stamp(tx: saved_state.Tx) -> Stamp { Stamp { user_id: tx.user_id, at: tx.now } }
 
 pub const database = saved_state.Database<State>.new()

@@ -4,6 +4,7 @@ import calls { CallError }
 import site
 import ./account_screen
 import ./board_screen
+import ./career_screen
 import ./desk_screen
 import ./history_screen
 import ./layout { Brand, Layout }

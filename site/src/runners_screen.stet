@@ -30,6 +30,7 @@ view RunnersScreen() at "/runners" in Shell {
   <DataTable table={@table} label="Runners" empty="No runners have been entered yet.">
     view cell(runner, field) {
       match field {
+        "name" => <a class="row-link" href="/runners/{runner.id}">{runner.name}</a>
         "born" => if runner.born is some(born) {
           {dates.written(born)}
         } else {

@@ -13,7 +13,7 @@ view TimeScreen(id: Text) at "/times/{id}" in Shell {
   <title>"{@shown.runner}, {@shown.run.time_text()}"</title>
   <header>
     <hgroup>
-      <h1>{@shown.runner}</h1>
+      <h1><a href="/runners/{@shown.run.runner_id}">{@shown.runner}</a></h1>
       <p>
         <a href="/records/{@shown.age_class.name}/{@shown.run.event.name}">{contest_of(@shown)}</a>
       </p>

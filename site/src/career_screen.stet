@@ -1,0 +1,48 @@
+// One runner's page.
+import icons { Icon }
+import extra/data_table
+import ../../share/dates
+import ../../src/careers { Career }
+import ./layout { Shell }
+import ./results_screen { TimeCell, time_columns }
+import ./time_parts { contest_of }
+
+view CareerScreen(id: Text) at "/runners/{id}" in Shell {
+  live career = await Server.careers.open(id)
+  live columns = time_columns().filter(it => it.field != "runner")
+  live table = data_table.table(@career.times, it => it.id, @columns, default_sort: "-run.date")
+
+  <title>{@career.name}</title>
+  <header>
+    <hgroup>
+      <h1>{@career.name}</h1>
+      if @career.born is some(born) { <p>"Born {dates.written(born)} (private)"</p> }
+    </hgroup>
+  </header>
+  if not @career.bests.is_empty() { <Highlights career={@career}/> }
+  <data_table.Table
+    table={@table}
+    label="Times"
+    empty="No times have been submitted."
+    cell={TimeCell}
+  />
+  <data_table.Footer table={@table}/>
+}
+
+view Highlights(career: Career) {
+  <div class="honour-board banner">
+    <dl>
+      for best in career.bests {
+        <div><dt>"Best {best.run.event.title}"</dt><dd class="best">"{best.run.seconds}"</dd></div>
+      }
+    </dl>
+    <div class="stack">
+      for record in career.records {
+        <a class="row trophy" href="/records/{record.age_class.name}/{record.run.event.name}">
+          <Icon name={icons.trophy}/>
+          "{contest_of(record)} record"
+        </a>
+      }
+    </div>
+  </div>
+}
