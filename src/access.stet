@@ -36,6 +36,27 @@ pub fn birth_date(db: State, viewer: User?, runner_id: Str) -> Date? {
   try stored.read(private_rows.read_as(owner))
 }
 
+pub fn runner_to_correct(db: State, user: User, id: Str) -> Runner {
+  runner = visible_runner(db, user, id)
+  if correction_refusal(db, user, id) is some(reason) { fail calls.forbidden(reason) }
+  runner
+}
+
+pub fn may_correct(db: State, viewer: User?, id: Str) -> Bool {
+  viewer is some(user) and correction_refusal(db, user, id) is none
+}
+
+fn correction_refusal(db: State, user: User, id: Str) -> Str? {
+  wrong_corrector(db.is_public(id), db.runners.get(id)?.coach_id == user.id, is_official(user.role))
+}
+
+table wrong_corrector(is_public: Bool, is_their_coach: Bool, officiates: Bool) -> Str? {
+  _     | false | true  => none
+  false | true  | _     => none
+  false | false | false => "Only an official or the coach who entered a runner can correct them."
+  true  | _     | _     => "After a confirmed time, only an official who didn't enter a runner can correct them."
+}
+
 // ## Times
 
 pub fn latest_marks_by(db: State, user: User, count: Size) -> List<Mark> {

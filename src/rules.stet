@@ -1,6 +1,8 @@
 // How a saved row may change. `State.rules` holds every change to these. The mutations make their
 // own checks, in access.stet, so that one slip can't weaken both.
 import ./marks { Mark, Stamp }
+import ./roles { is_official }
+import ./state { State }
 
 // `was` is none for a row that's being added, and `now` is none for one that's being removed.
 pub fn keeps_history(was: Mark?, now: Mark?) -> Bool {
@@ -49,4 +51,22 @@ pub fn follows_protest_procedure(was: Mark?, now: Mark?, stamp: Stamp) -> Bool {
 
   is_raised = earlier.protest is none and later.protest?.stamp == stamp
   later.rulings == earlier.rulings and (later.protest == earlier.protest or is_raised)
+}
+
+// Tests the id of each runner whose details, including their birth date, were edited or removed.
+pub fn all_edited_runners(before: State, after: State, rule: fn(Text) -> Bool) -> Bool {
+  after.runners.all_changes(before.runners, (id, was, _) => was is none or rule(id))
+    and after.birth_dates.all_changes(before.birth_dates, (id, was, _) => was is none or rule(id))
+}
+
+pub fn is_fair_correction(before: State, after: State, id: Str, stamp: Stamp, role: Int) -> Bool {
+  (some(earlier), some(later)) = (before.runners.get(id), after.runners.get(id)) else return false
+  is_their_coach = earlier.coach_id == stamp.user_id
+  if not before.is_public(id) { return is_their_coach or is_official(role) }
+
+  added = later.corrections.last() else return false
+  is_official(role)
+    and not is_their_coach
+    and added.stamp == stamp
+    and later.corrections == earlier.corrections + [added]
 }

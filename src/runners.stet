@@ -1,5 +1,5 @@
 // The school's runners.
-import calls
+import calls { Edit }
 import fields
 import time { Date }
 import server/backend { Now, Tx, User }
@@ -8,7 +8,7 @@ import ../share/age_classes { Division }
 import ../share/dates
 import ./access
 import ./account
-import ./state { Runner, RunnerName, State }
+import ./state { Correction, Runner, RunnerName, State, stamp }
 
 pub data Details { name: RunnerName, division: Division, born: Date }
 
@@ -38,6 +38,38 @@ export mutation add(user: User, edit db: State, edit tx: Tx, details: Details) -
 
   db.birth_dates.insert(id, Private(user.id, details.born))
   id
+}
+
+export mutation correct(
+  user: User,
+  edit db: State,
+  edit tx: Tx,
+  id: Text,
+  change: Edit<Details>,
+) -> Details {
+  var runner = access.runner_to_correct(db, user, id)
+  born = access.birth_date(db, user, id) else panic("whoever may correct a birth date may see it")
+  saved = Details { name: runner.name, division: runner.division, born }
+  details = change.over(saved)
+  if details == saved { return saved }
+
+  check_details(db, id, details, dates.in_jamaica(tx.now))
+  if db.is_public(id) {
+    former_name: Text? = if details.name == saved.name { none } else { saved.name }
+    runner.corrections.push(Correction { stamp: stamp(tx), former_name })
+  }
+
+  db.birth_dates.put(id, Private(runner.coach_id, details.born))
+  db.runners.put(id, Runner { ..runner, name: details.name, division: details.division })
+  check_classes(db, id)
+  details
+}
+
+// An official confirmed each time in its class, so a correction mustn't quietly move one.
+fn check_classes(db: State, id: Str) {
+  mark = db.misplaced_mark(id) else return
+  moved = "the {mark.run.seconds} of {dates.written(mark.run.date)} out of {mark.age_class.title()}"
+  fail calls.invalid("That would move {moved}. It has to be withdrawn or struck out first.")
 }
 
 fn check_details(db: State, id: Str, details: Details, today: Date) {

@@ -19,8 +19,16 @@ pub type UserName = Text
 pub type RunnerName = Text
   where not it.is_blank() and it.char_count() <= 80, "Enter a name of up to 80 characters."
 
-// `coach_id` is whoever entered the runner.
-pub data Runner { name: RunnerName, division: Division, coach_id: Text }
+// `coach_id` is whoever entered the runner. `corrections` has those made since they became public.
+pub data Runner {
+  name: RunnerName,
+  division: Division,
+  coach_id: Text,
+  corrections: List<Correction> = [],
+}
+
+// `former_name` is none if the name wasn't changed.
+pub data Correction { stamp: Stamp, former_name: Text? }
 
 // Two spellings have the same key if they differ only in capitals and spacing.
 pub fn name_key(name: Str) -> Text { unicode.name_key(name.words().list().join(" ")) }
@@ -59,6 +67,13 @@ pub fn State.marks_of(self, runner_id: Str) -> List<Mark> {
 // A runner is public from when their first time is confirmed.
 pub fn State.is_public(self, runner_id: Str) -> Bool {
   @marks_of(runner_id).any(mark => mark.confirmed is not none)
+}
+
+// Returns a waiting or confirmed time that isn't in the class which the runner's details give.
+pub fn State.misplaced_mark(self, runner_id: Str) -> Mark? {
+  @marks_of(runner_id).first_where(
+    mark => mark.struck is none and @class_of(runner_id, mark.run.date) != mark.age_class
+  )
 }
 
 pub fn stamp(tx: saved_state.Tx) -> Stamp { Stamp { user_id: tx.user_id, at: tx.now } }
@@ -106,6 +121,16 @@ pub State is saved_state.Stored {
     )
     kept_owner = tx.keeps_rule("a birth date belongs to the runner's coach", is_owned_by_coach)
     proved require kept_owner
+
+    is_fair_correction = rules.all_edited_runners(
+      before,
+      after,
+      id => rules.is_fair_correction(before, after, id, stamp(tx), tx.role),
+    )
+    tx.guard_rule(
+      "a public runner is only corrected by another official, who signs it",
+      is_fair_correction,
+    )
 
     is_signed =
       after.marks.all_changes(before.marks, (_, was, now) => rules.is_signed(was, now, stamp(tx)))
@@ -158,5 +183,8 @@ pub State is saved_state.Stored {
     )
     kept_class = checks.keeps_rule("a time is in the class that its runner was in", is_in_class)
     proved require kept_class
+
+    stays_in_class = rules.all_edited_runners(before, after, id => after.misplaced_mark(id) is none)
+    checks.guard_rule("a correction leaves no time in the wrong class", stays_in_class)
   }
 }

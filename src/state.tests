@@ -84,7 +84,10 @@ test "nobody enters a runner in someone else's name" {
 }
 
 test "a birth date belongs to the runner's coach" {
-  expect not is_allowed("olga", db => db.birth_dates.put("tia", Private("bo", day("2010-05-04"))))
+  expect not is_allowed("ann", db => {
+    enter(edit db, "kim", "ann")
+    db.birth_dates.put("kim", Private("bo", day("2010-05-04")))
+  })
 }
 
 test "nobody acts on a time in someone else's name" {
@@ -135,4 +138,22 @@ test "a protest is signed, and only ends in a ruling" {
   expect not is_allowed("olga", db => rule(edit db, "olga", is_upheld, strikes: not is_upheld))
   expect not is_allowed("olga", db => save(edit db, Mark { ..mark, protest: none }))
   expect not is_allowed("olga", db => save(edit db, Mark { ..mark, rulings: [] }))
+}
+
+fn correct(edit db: State, signer: Str?, born: Str = "2010-04-05") {
+  db.birth_dates.put("tia", Private("ann", day(born)))
+  user_id = signer else return
+  correction = Correction { stamp: stamp_of(user_id), former_name: none }
+  _ = db.runners.update("tia", runner => runner.corrections.push(correction))
+}
+
+test "a public runner is only corrected by another official, who signs it" {
+  who = each("olga", "ann", "bo")
+  expect is_allowed(who, db => correct(edit db, who)) == (who == "olga")
+  expect not is_allowed(who, db => correct(edit db, each(none, some("omar"))))
+  expect not is_allowed(who, db => db.runners.remove("tia"))
+}
+
+test "a correction leaves no time in the wrong class" {
+  expect not is_allowed("olga", db => correct(edit db, "olga", born: "2008-05-04"))
 }

@@ -3,14 +3,17 @@ import icons { Icon }
 import extra/data_table
 import ../../share/dates
 import ../../src/careers { Career }
+import ../../src/runners { Details }
 import ./layout { Shell }
 import ./results_screen { TimeCell, time_columns }
+import ./runner_forms { CorrectionDialog }
 import ./time_parts { contest_of }
 
 view CareerScreen(id: Text) at "/runners/{id}" in Shell {
   live career = await Server.careers.open(id)
   live columns = time_columns().filter(it => it.field != "runner")
   live table = data_table.table(@career.times, it => it.id, @columns, default_sort: "-run.date")
+  var is_correcting = false
 
   <title>{@career.name}</title>
   <header>
@@ -18,6 +21,9 @@ view CareerScreen(id: Text) at "/runners/{id}" in Shell {
       <h1>{@career.name}</h1>
       if @career.born is some(born) { <p>"Born {dates.written(born)} (private)"</p> }
     </hgroup>
+    if @career.may_correct {
+      <button on.click={@is_correcting = true}>"Correct details"</button>
+    }
   </header>
   if not @career.bests.is_empty() { <Highlights career={@career}/> }
   <data_table.Table
@@ -27,6 +33,11 @@ view CareerScreen(id: Text) at "/runners/{id}" in Shell {
     cell={TimeCell}
   />
   <data_table.Footer table={@table}/>
+  for i, correction in @career.corrections key i { <p class="muted">{correction}</p> }
+  if @is_correcting and @career.born is some(born) {
+    saved = Details { name: @career.name, division: @career.division, born }
+    <CorrectionDialog id={id} saved={saved} on.close={@is_correcting = false}/>
+  }
 }
 
 view Highlights(career: Career) {

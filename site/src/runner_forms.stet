@@ -25,6 +25,24 @@ pub view NewRunnerDialog(on.close) {
   </dialog.Dialog>
 }
 
+pub view CorrectionDialog(id: Text, saved: Details, on.close) {
+  var draft = Draft.of(saved)
+
+  <dialog.Dialog aria-label="Correction" on.close={on.close()}>
+    <form
+      edits={edit @draft}
+      key={id}
+      on.submit={
+        await Server.runners.correct(id, form)
+        on.close()
+      }
+    >
+      <h2>"Correct {saved.name}'s details"</h2>
+      <RunnerFields details={edit @draft} on.cancel={on.close()}/>
+    </form>
+  </dialog.Dialog>
+}
+
 view RunnerFields(edit details: Draft<Details>, on.cancel) {
   <Field label="Full name" value={edit @details.name} required autocomplete="off"/>
   <label>

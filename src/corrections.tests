@@ -1,0 +1,69 @@
+import calls { Edit }
+import test_tabs { css, open_tab }
+import server/scenarios { TestClient }
+import ./decisions { school }
+import ./main { play }
+import ./people { invited }
+import ./runners { Details, girl, runner_id }
+import ./times { submitted }
+
+with scenarios, test_tabs
+
+fn correct_tia(user: TestClient, details: Details) {
+  _ = user.send(Server.runners.correct(runner_id(user, "Tia"), Edit.of(girl("Tia"), details)))
+}
+
+test "once a runner is on the board, only an official who didn't enter them can correct them" {
+  play(() => {
+    ours = decisions.School {
+      coach: invited("ann", each(:coach, :official)).0,
+      official: invited("olga", :official).0,
+    }
+
+    path = "/runners/{ours.confirmed("Tia", 12.50).run.runner_id}"
+    expect not ours.coach.open_tab(path).is_visible("Correct details")
+    expect correct_tia(ours.coach, girl("Kim")) fails e and e.kind is :forbidden
+
+    tab = ours.official.open_tab(path)
+    tab.click("Correct details")
+    tab.type("Full name", "Tiana")
+    tab.click("Save runner")
+    visitor = open_tab(path, browser: "visitor")
+    expect visitor.is_visible("olga corrected this runner's name from Tia on 1 Mar 2027.")
+    visitor.visit("/")
+    expect visitor.texts(css(".plaque strong")) == ["Tiana"]
+  })
+}
+
+test "a correction can't move a time to another class, until that time is struck out" {
+  play(() => {
+    ours = school()
+    seen = calls.Seen.of(ours.confirmed("Tia", 12.50))
+    moved = each(girl("Tia", born: "2008-05-04"), Details { ..girl("Tia"), division: :boys })
+    expect correct_tia(ours.official, moved) fails e
+      and e.message.starts_with("That would move the 12.50 of 6 Feb 2027 out of Girls Class 2.")
+    ours.official.send(Server.decisions.strike_out(seen, "It's in the wrong class."))
+    correct_tia(ours.official, moved)
+    expect submitted(ours.coach, "Tia", 12.50).age_class.number == 1
+  })
+}
+
+test "an official can't confirm a time whose runner was renamed while they looked" {
+  play(() => {
+    ours = school()
+    seen = calls.Seen.of(submitted(ours.coach, "Tia", 12.50))
+    correct_tia(ours.coach, girl("Kim"))
+    expect ours.official.send(Server.decisions.confirm(seen)) fails e
+      and e.code == "changed_elsewhere"
+  })
+}
+
+test "a correction doesn't overwrite another, and another coach can't make one" {
+  play(() => {
+    ours = school()
+    _ = runner_id(ours.coach, "Tia")
+    expect correct_tia(invited("bo").0, girl("Kim")) fails e and e.kind is :forbidden
+    correct_tia(ours.official, girl("Tia", born: "2010-04-05"))
+    expect correct_tia(ours.coach, girl("Kim")) fails e and e.code == "changed_elsewhere"
+  })
+}
