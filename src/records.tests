@@ -96,3 +96,25 @@ test "a history gives each record's margin and how long it stood, and the times 
     expect tab.texts(css("aside :is(.clock, strong)")) == ["12.50w", "Dee"]
   })
 }
+
+test "the chart is to scale, in both days and hundredths" {
+  play(() => {
+    // These are 100, 75, 50 and 25 days ago. The plot is 520 wide and 140 high, from (70, 15).
+    ours = school()
+    _ = ours.confirmed("Ava", 12.60, "2026-11-21")
+    _ = ours.confirmed("Bea", 12.50, "2026-12-16")
+    _ = ours.confirmed("Cam", 12.20, "2027-01-10")
+    _ = ours.confirmed("Dee", 12.20, "2027-02-04")
+    tab = open_tab(history_path)
+    expect tab.attribute(css(".banner path"), "d") == "M70 15 H70 V15 H200 V50 H330 V155 H590"
+    expect tab.attribute(css("circle[cx='460'][cy='155']"), "data-tip") == "Dee, 12.20"
+    expect tab.texts(css(".banner text")) == ["12.20", "12.60", "21 Nov 2026", "Today"]
+  })
+}
+
+test "a first record that was set today has a flat chart" {
+  play(() => {
+    _ = school().confirmed("Ava", 12.60, "2027-03-01")
+    expect open_tab(history_path).attribute(css(".banner path"), "d") == "M70 85 H70 V85 H590"
+  })
+}

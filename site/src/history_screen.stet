@@ -6,6 +6,7 @@ import ../../share/sprints { Event }
 import ../../src/records { Reign }
 import ../../src/times { ShownTime }
 import ./layout { Shell }
+import ./progress_chart { ProgressChart }
 import ./time_parts { ProtestBadge, TimeRow, circumstances, names_of }
 
 view HistoryScreen(age_class: AgeClass, sprint: Event) at "/records/{age_class}/{sprint}" in Shell {
@@ -33,6 +34,7 @@ view HistoryScreen(age_class: AgeClass, sprint: Event) at "/records/{age_class}/
         <p class="clock">"{current.seconds}"</p>
         <p class="name">{names_of(current.holders).join(" and ")}</p>
       </div>
+      <ProgressChart reigns={@history.reigns} today={@history.today}/>
     </div>
   }
   <div class="with-aside">
