@@ -59,6 +59,7 @@ h1 { font-weight: 800; letter-spacing: -0.02em }
   border-radius: 50%; background: var(--primary); box-shadow: 0 0 0 0.3rem var(--background);
 }
 .timeline > .current::before { background: var(--gold); outline: 2px solid var(--primary) }
+.rule p { max-width: 38rem; margin-top: 0.3rem }
 
 .sign-in { width: 100%; max-width: 24rem; margin-inline: auto }
 .signed-out { visibility: hidden }

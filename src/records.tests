@@ -118,3 +118,13 @@ test "a first record that was set today has a flat chart" {
     expect open_tab(history_path).attribute(css(".banner path"), "d") == "M70 85 H70 V85 H590"
   })
 }
+
+test "a visitor can read the wind limit and the ages of each class" {
+  play(() => {
+    tab = open_tab("/")
+    tab.click("Rules")
+    expect tab.has_text(css("ol"), "a tailwind over +2.0 m/s")
+    expect tab.texts(css("aside li:last-child > *"))
+      == ["Girls Class 4", "Ages 10–12", "Boys Class 3", "Ages 10–13"]
+  })
+}

@@ -11,6 +11,7 @@ import ./layout { Brand, Layout }
 import ./people_screen
 import ./reset_screens
 import ./results_screen
+import ./rules_screen
 import ./runners_screen
 import ./sign_in { SignInForm }
 import ./submit_screen

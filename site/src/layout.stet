@@ -40,6 +40,7 @@ pub view Shell(children: view()) in Layout {
           <NavLink section="submit" href="/submit"><Icon name={icons.timer}/>"Submit"</NavLink>
         }
         if @me?.role is some(:official | :admin) { <DeskLink/> }
+        <NavLink section="rules" href="/rules"><Icon name={icons.scale}/>"Rules"</NavLink>
       </nav>
       <div class="row">
         if @me is some(me) {

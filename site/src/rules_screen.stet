@@ -1,0 +1,48 @@
+// The rules, for anyone who wants to argue with the board.
+import ../../share/age_classes { Division }
+import ../../share/sprints { max_tailwind }
+import ./layout { Shell }
+
+view RulesScreen() at "/rules" in Shell {
+  <title>"How records are decided"</title>
+  <h1>"How records are decided"</h1>
+  <div class="with-aside">
+    <ol class="timeline">
+      <Rule heading="It takes two people">
+        "A coach submits a time, and an official confirms it. Nobody confirms a time that they submitted. Both names are published, and the time can never be edited."
+      </Rule>
+      <Rule heading="Race dates decide">
+        "A time is a record if nobody in its class had run faster on or before that day. If an old result turns up years later, it takes its proper place, and the line of holders is rebuilt."
+      </Rule>
+      <Rule heading="Equal times share">
+        "Runners whose times are equal to the hundredth hold the record together."
+      </Rule>
+      <Rule heading="The wind has to be fair">
+        "A 100 m or 200 m time with a tailwind over +{max_tailwind} m/s is listed with a “w”, and never becomes a record. Wind isn't measured for 400 m."
+      </Rule>
+      <Rule heading="Any coach may protest">
+        "The time stands until there's a ruling, from an official who neither submitted it nor raised the protest. The ruling and its reason are published."
+      </Rule>
+      <Rule heading="Nothing is rubbed out">
+        "A time that's struck out stays on show, with the reason. The records become what they would have been without it."
+      </Rule>
+    </ol>
+    <aside class="card stack">
+      <h2>"The classes"</h2>
+      <p>
+        "A runner's class comes from their age on the 1 September that began the school year of the race."
+      </p>
+      for division in Division.all {
+        <ul class="list">
+          for age_class in division.classes() {
+            <li><div>{age_class.title()}</div><span>{age_class.ages()}</span></li>
+          }
+        </ul>
+      }
+    </aside>
+  </div>
+}
+
+view Rule(heading: Str, children: view()) {
+  <li class="rule"><h2>{heading}</h2><p>children()</p></li>
+}
