@@ -1,10 +1,12 @@
-import calls { Seen }
+import calls { Edit, Seen }
 import test_tabs { css }
-import server/scenarios { becomes_true }
+import server/scenarios { becomes_true, wait }
 import ../share/sprints { Hundredths }
 import ./decisions { school }
 import ./main { play }
 import ./people { invited }
+import ./runners { girl }
+import ./time_files { act }
 import ./times { submitted }
 
 with scenarios, test_tabs
@@ -19,8 +21,8 @@ test "an official clears their desk, apart from their own time" {
     expect tab.texts(css(".docket h3 a")) == ["Cam", "Bea", "Ava"]
     expect tab.is_visible("Times to confirm (3)") and tab.texts(css("nav .count")) == ["2"]
 
-    tab.click("Confirm: Cam's 12.50")
-    tab.click("Confirm: Bea's 12.60")
+    act(tab, "Confirm", "Cam's 12.50")
+    act(tab, "Confirm", "Bea's 12.60")
     expect tab.texts(css(".docket button")) == ["Withdraw"] and tab.count(css("nav .count")) == 0
     expect tab.is_visible("You're involved, so another official has to decide.")
   })
@@ -45,7 +47,7 @@ test "a tall pile of an official's own times doesn't hide one that they can conf
     _ = submitted(ours.coach, "Bea", 12.60, "2027-02-27")
     tab = ours.official.open_tab("/desk")
     expect tab.is_visible("2 more will appear as you decide these.")
-    tab.click("Confirm: Bea's 12.60")
+    act(tab, "Confirm", "Bea's 12.60")
   })
 }
 
@@ -55,7 +57,7 @@ test "an official whose confirmation is overtaken by a rejection is told so" {
     seen = Seen.of(submitted(ours.coach, "Tia", 12.50))
     tab = ours.official.open_tab("/desk")
     tab.set_network(:late_request(2s))
-    tab.click("Confirm: Tia's 12.50")
+    act(tab, "Confirm", "Tia's 12.50")
     omar.send(Server.decisions.reject(seen, "There's no results sheet."))
     expect becomes_true(10s, () => tab.is_visible("This time has already been rejected."))
   })
@@ -70,5 +72,18 @@ test "an official is warned of a time that has been turned down before" {
     tab = ours.official.open_tab("/desk")
     expect tab.count(css(".docket .alert")) == 1
       and tab.count(css(".docket:first-of-type .alert")) == 1
+  })
+}
+
+test "an official is stopped if the runner is renamed while they're being asked to confirm" {
+  play(() => {
+    ours = school()
+    id = submitted(ours.coach, "Tia", 12.50).run.runner_id
+    tab = ours.official.open_tab("/desk")
+    tab.click("Confirm: Tia's 12.50")
+    _ = ours.coach.send(Server.runners.correct(id, Edit.of(girl("Tia"), girl("Kim"))))
+    wait(15s)
+    tab.click(css("dialog button", text: "Confirm"))
+    expect tab.has_text(css("body"), "has changed since") and tab.is_visible("Times to confirm (1)")
   })
 }

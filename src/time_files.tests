@@ -7,10 +7,10 @@ import ./times { submitted }
 
 with scenarios, test_tabs
 
-// Presses one of a time's buttons, and gives the reason that it asks for.
-pub fn act(tab: BrowserTab, button: Str, subject: Str, reason: Str) {
+// Presses one of a time's buttons, and answers the dialog that it opens.
+pub fn act(tab: BrowserTab, button: Str, subject: Str, reason: Str? = none) {
   tab.click("{button}: {subject}")
-  tab.type("Reason", reason)
+  if reason is some(why) { tab.type("Reason", why) }
   tab.click(css("dialog button", text: button))
 }
 
@@ -22,6 +22,9 @@ test "a time's page tells a visitor who confirmed it, and who struck it out and 
     expect tab.texts(css("dd")) == ["Sports Day", "6 Feb 2027", "+1.0 m/s", "4 May 2010"]
     expect tab.texts(css(".actions button")) == ["Confirm", "Reject"]
     tab.click("Confirm: Tia's 12.50")
+    tab.click("Cancel")
+    expect tab.is_visible("Waiting for an official")
+    act(tab, "Confirm", "Tia's 12.50")
     act(tab, "Strike out", "Tia's 12.50", "She ran out of her lane.")
 
     visitor = open_tab(path, browser: "visitor")
@@ -53,7 +56,7 @@ test "an official who submitted a time is only offered to withdraw it" {
     tab = olga.open_tab("/submit")
     tab.click("Tia")
     expect tab.texts(css(".actions button")) == ["Withdraw"]
-    tab.click("Withdraw: Tia's 12.50")
+    act(tab, "Withdraw", "Tia's 12.50")
     expect tab.address() == "/submit" and tab.is_visible("You haven't submitted a time yet.")
   })
 }

@@ -1,5 +1,5 @@
 // The buttons for whatever the server says that this person may do to a time.
-import calls
+import calls { Seen }
 import widgets/dialog
 import widgets/toasts
 import ../../src/access { Action }
@@ -7,7 +7,8 @@ import ../../src/decisions
 import ../../src/marks { Reason }
 import ../../src/protests
 import ../../src/time_files { TimeFile }
-import ../../src/times
+import ../../src/times { ShownTime }
+import ./time_parts { circumstances, contest_of }
 
 table label_of(action: Action) -> Str {
   :confirm    => "Confirm"
@@ -30,26 +31,41 @@ table outcome_of(action: Action) -> Str {
 
 fn subject_of(file: TimeFile) -> Text { "{file.shown.runner}'s {file.shown.run.time_text()}" }
 
+fn send(action: Action, seen: Seen<ShownTime>, reason: Reason?) {
+  match (action, reason) {
+    (:confirm, _) => await Server.decisions.confirm(seen)
+    (:withdraw, _) => await Server.times.withdraw(seen)
+    (:reject, some(why)) => await Server.decisions.reject(seen, why)
+    (:strike_out, some(why)) => await Server.decisions.strike_out(seen, why)
+    (:protest, some(why)) => await Server.protests.raise(seen, why)
+    (:uphold, some(why)) => await Server.protests.uphold(seen, why)
+    (:dismiss, some(why)) => await Server.protests.dismiss(seen, why)
+    (_, none) => panic("the other actions ask for a reason first")
+  }
+}
+
 pub view Actions(file: TimeFile, on.withdrawn) {
   live decision = calls.deciding_on(file.shown)
   var asking: Action? = none
 
-  fn carry_out(chosen: Action, reason: Reason?) {
-    news = "{subject_of(file)} {outcome_of(chosen)}."
-    match (chosen, reason) {
-      (:confirm, _) => await Server.decisions.confirm(@decision.seen)
-      (:withdraw, _) => await Server.times.withdraw(@decision.seen)
-      (:reject, some(why)) => await Server.decisions.reject(@decision.seen, why)
-      (:strike_out, some(why)) => await Server.decisions.strike_out(@decision.seen, why)
-      (:protest, some(why)) => await Server.protests.raise(@decision.seen, why)
-      (:uphold, some(why)) => await Server.protests.uphold(@decision.seen, why)
-      (:dismiss, some(why)) => await Server.protests.dismiss(@decision.seen, why)
-      (_, none) => {
-        @asking = chosen
-        return
-      }
+  // Every button asks first. None of this can be undone, and on a busy desk another time may have
+  // just slid under the pointer.
+  fn begin(chosen: Action) {
+    if chosen is not (:confirm | :withdraw) {
+      @asking = chosen
+      return
     }
 
+    question = "{label_of(chosen)} {subject_of(file)}?"
+    detail = "{contest_of(file.shown)} · {circumstances(file.shown.run)}"
+    if await dialog.confirm(question, detail: detail, accept: label_of(chosen)) {
+      await carry_out(chosen, none)
+    }
+  }
+
+  fn carry_out(chosen: Action, reason: Reason?) {
+    news = "{subject_of(file)} {outcome_of(chosen)}."
+    await send(chosen, @decision.seen, reason)
     @asking = none
     toasts.show(news, kind: :success)
     if chosen is :withdraw { await on.withdrawn() }
@@ -66,7 +82,7 @@ pub view Actions(file: TimeFile, on.withdrawn) {
       <button
         class.primary={offered is :confirm}
         aria-label="{label_of(offered)}: {subject_of(file)}"
-        on.click={await carry_out(offered, none)}
+        on.click={await begin(offered)}
       >
         {label_of(offered)}
       </button>
