@@ -8,7 +8,7 @@ with scenarios, test_tabs
 
 fn open_form() -> BrowserTab {
   ann = invited("ann").0
-  _ = runner_id(ann, "Tia Brown")
+  for name in ["Tia Brown", "Kim Reid"] { _ = runner_id(ann, name) }
   tab = ann.open_tab("/submit")
   tab.type("Meet", "Sports Day")
   tab.type("Race date", "2027-02-06")
@@ -17,6 +17,7 @@ fn open_form() -> BrowserTab {
 
 fn fill_in(tab: BrowserTab, seconds: Str, wind: Str?) {
   tab.type("Runner", "Tia")
+  expect tab.texts(css("[role=option]")) == ["Tia Brown"]
   tab.click(css("[role=option]", text: "Tia Brown"))
   tab.type("Time in seconds", seconds)
   if wind is some(reading) { tab.type("Wind in m/s", reading) }
@@ -29,6 +30,7 @@ test "a coach enters a meet's times one after another" {
     expect tab.has_text(css(".alert"), "it can't be a record")
     tab.click("Submit time")
     expect tab.value("Meet") == "Sports Day" and tab.value("Time in seconds") == ""
+    expect tab.is_focused("Runner")
 
     fill_in(tab, "12.61", each("2.0", "-2.1"))
     expect tab.count(css(".alert")) == 0
@@ -60,5 +62,16 @@ test "a time is submitted once, whatever the network does" {
     tab.click("Submit time")
     wait(45s)
     expect tab.texts(css("aside .clock")) == ["12.40"] and tab.count(css(".form-error")) == 0
+  })
+}
+
+test "a refusal is shown at its field, and what was typed stays" {
+  play(() => {
+    tab = open_form()
+    tab.type("Race date", "2027-06-02")
+    fill_in(tab, "12.40", "0.3")
+    tab.click("Submit time")
+    expect tab.texts(css(".field-error")) == ["That date hasn't come yet."]
+    expect tab.value("Time in seconds") == "12.40"
   })
 }

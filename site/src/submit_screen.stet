@@ -1,8 +1,7 @@
 // Where a coach submits times, and sees what has become of their latest ones.
-import time { Date }
+import text_search
 import widgets/combobox
 import widgets/toasts
-import ../../share/dates
 import ../../share/sprints { Event, Run, Tenths, max_tailwind }
 import ../../src/runners
 import ../../src/times
@@ -40,7 +39,6 @@ view SubmitScreen() at "/submit" in Shell {
 
 view TimeForm(choices: [combobox.Option]) {
   var sprint = Event.m100
-  var today: Date = dates.in_jamaica(Clock.now())
 
   // A coach has a whole meet to enter, so only the result's own fields start afresh.
   var sent_count = 0
@@ -55,11 +53,12 @@ view TimeForm(choices: [combobox.Option]) {
         kind: :success,
       )
       @sent_count += 1
+      Window.focus("runner")
     }
   >
     <div class="fields">
       <Field label="Meet" name="meet" required/>
-      <Field label="Race date" name="date" type="date" max={@today} required/>
+      <Field label="Race date" name="date" type="date" required/>
       <label>
         "Event"
         <select name="event" value={edit @sprint}>
@@ -73,12 +72,22 @@ view TimeForm(choices: [combobox.Option]) {
 }
 
 view ResultFields(choices: [combobox.Option], sprint: Event) {
+  var typed_name = ""
   var typed_wind = ""
+  live matches = choices.filter(it => text_search.contains(it.label, @typed_name))
 
   <div class="fields">
     <div>
       <label>
-        "Runner" <combobox.SearchableSelect name="runner_id" options={choices} required/>
+        "Runner"
+        <combobox.SearchableSelect
+          id="runner"
+          name="runner_id"
+          options={@matches}
+          placeholder="Type a name"
+          required
+          on.search={@typed_name = value}
+        />
       </label>
     </div>
     <Field label="Time in seconds" name="seconds" inputmode="decimal" autocomplete="off" required/>
