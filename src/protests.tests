@@ -105,6 +105,7 @@ test "a record stands while it's under protest, and goes back when that's upheld
     act(invited("bo").0.open_tab(path), "Protest", "Tia's 12.50", "She jumped the gun.")
     (board, desk) = (open_tab("/", browser: "visitor"), ours.official.open_tab("/desk"))
     expect board.texts(css(".plaque :is(strong, .badge)")) == ["Tia", "Under protest"]
+    expect board.has_text(css(".newest"), "Under protest")
     expect desk.texts(css("#protests .reason")) == ["She jumped the gun."]
     expect desk.texts(css("h2")) == ["Protests to rule on (1)", "Times to confirm (0)"]
     expect desk.texts(css("nav .count")) == ["1"]

@@ -28,6 +28,7 @@ h3 { align-self: center; padding: 0.75rem 1.25rem }
 .holders strong { display: block }
 
 @media (max-width: 58rem) {
+  .newest { flex-grow: 1 }
   .lane { grid-template-columns: minmax(0, 1fr); padding-bottom: 0.5rem }
   h3 { display: flex; align-items: baseline; gap: 0.6rem; padding-bottom: 0.25rem }
   .plaque { grid-template: "event clock holders" / 3rem 4.4rem minmax(0, 1fr); align-items: center; padding: 0.5rem 1.25rem; border: 0 }

@@ -40,6 +40,7 @@ view Newest(record: Record) {
       <small class="eyebrow">"Latest record · {contest_of(latest)}"</small>
       <strong>{latest.runner}</strong>
       <small>{circumstances(latest.run)}</small>
+      if latest.is_protested { <small class="eyebrow">"Under protest"</small> }
     </span>
   </a>
 }

@@ -4,7 +4,7 @@ nav [aria-current] { border-color: var(--primary); background: var(--primary); c
 .reign .clock { font-size: 1.4rem; line-height: 1.1 }
 .holders { display: grid; gap: 0.6rem }
 .holders small { display: block }
-.holders :global(.badge) { margin-inline-start: 0.5rem }
+.holders :is(a, .badge) { margin-inline-end: 0.5rem }
 .span { color: var(--muted-foreground) }
 .current .span { color: var(--primary-text); font-weight: 600 }
 
