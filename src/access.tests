@@ -1,4 +1,4 @@
-import calls { Seen }
+import calls { Edit, Seen }
 import server/access_test { Customer }
 import server/scenarios { anonymous }
 import server/two_worlds
@@ -26,8 +26,8 @@ test "each route keeps users apart" with scenarios {
   ])
 }
 
-// The test above lets a `:shared` route send anything. This one plays a scene twice, changing only
-// a secret, and fails if any route then sends an outsider something different.
+// The test above lets a `:shared` route send anything. The next four play a scene twice, changing
+// only a secret, and fail if any route then sends an outsider something different.
 test "only an admin can tell what a member's email address is" with scenarios {
   set_time_limit(5m)
   two_worlds.run(play, worlds => {
@@ -38,6 +38,7 @@ test "only an admin can tell what a member's email address is" with scenarios {
       () => admin.post_call(Server.people.invite("Ann", "ann@example.com", :coach)),
       () => admin.post_call(Server.people.invite("Ann", "amy@example.com", :coach)),
     )
+    _ = submitted(bo, "Tia", 12.50)
   })
 }
 
@@ -89,6 +90,9 @@ fn set_up_users(name: Str) -> Customer {
   _ = submitted(coach, "Runner {name}", 12.50)
   _ = protested(coach, ours.confirmed("Runner {name}", 12.60))
   _ = ours.confirmed("Runner {name}", 12.70)
+  newcomer = girl("Newcomer {name}")
+  correction = Edit.of(newcomer, girl(newcomer.name, born: "2010-04-05"))
+  _ = coach.send(Server.runners.correct(coach.send(Server.runners.add(newcomer)), correction))
   Customer {
     people: [coach],
     staff: [copy admin, copy official],  // They may see every user's data.
