@@ -1,72 +1,106 @@
-// How a saved row may change. `State.rules` holds every change to these. The mutations make their
+// How saved rows may change. `State.rules` holds every change to these. The mutations make their
 // own checks, in access.stet, so that one slip can't weaken both.
+//
+// `was` is none for a row that's being added, and `now` is none for one that's being removed.
+import server/saved_state { Tx }
+import ../share/dates
 import ./marks { Mark, Stamp }
-import ./roles { is_official }
+import ./roles { Role }
 import ./state { State }
 
-// `was` is none for a row that's being added, and `now` is none for one that's being removed.
-pub fn keeps_history(was: Mark?, now: Mark?) -> Bool {
-  earlier = was else return true
-  later = now else return earlier.confirmed is none and earlier.struck is none
-  Mark {
-    ..earlier,
-    confirmed: later.confirmed,
-    struck: later.struck,
-    protest: later.protest,
-    rulings: later.rulings,
-  } == later
-    and (earlier.confirmed is none or later.confirmed == earlier.confirmed)
-    and (earlier.struck is none or later == earlier)
+// ## Times
+
+pub fn decisions_are_impartial(before: State, after: State, tx: Tx) -> Bool {
+  after.marks.all_changes(before.marks, (_, was, now) => {
+    mark = now else return true
+    is_decision =
+      mark.confirmed != was?.confirmed or mark.struck != was?.struck or is_ruling(was, now)
+    not is_decision or (tx.role >= Role.official.rank() and mark.submitted.user_id != tx.user_id)
+  })
 }
 
-pub fn is_decision(was: Mark?, now: Mark?) -> Bool {
-  now is some(mark)
-    and (mark.confirmed != was?.confirmed or mark.struck != was?.struck or is_ruling(was, now))
+// Whatever a change does to a mark has the stamp of the person who is making it.
+pub fn changes_are_signed(before: State, after: State, stamp: Stamp) -> Bool {
+  after.marks.all_changes(before.marks, (_, was, now) => {
+    mark = now else return was?.submitted.user_id == stamp.user_id
+    (mark.submitted == was?.submitted or mark.submitted == stamp)
+      and (mark.confirmed == was?.confirmed or mark.confirmed == stamp)
+      and (mark.struck == was?.struck or mark.struck?.stamp == stamp)
+  })
 }
 
-// Whatever this change does to a mark has the stamp of the person who is making it.
-pub fn is_signed(was: Mark?, now: Mark?, stamp: Stamp) -> Bool {
-  mark = now else return was?.submitted.user_id == stamp.user_id
-  (mark.submitted == was?.submitted or mark.submitted == stamp)
-    and (mark.confirmed == was?.confirmed or mark.confirmed == stamp)
-    and (mark.struck == was?.struck or mark.struck?.stamp == stamp)
+pub fn history_is_kept(before: State, after: State) -> Bool {
+  after.marks.all_changes(before.marks, (_, was, now) => {
+    earlier = was else return true
+    later = now else return earlier.confirmed is none and earlier.struck is none
+    Mark { confirmed, struck, protest, rulings, .. } = later
+    Mark { ..earlier, confirmed, struck, protest, rulings } == later
+      and (earlier.confirmed is none or confirmed == earlier.confirmed)
+      and (earlier.struck is none or later == earlier)
+  })
 }
 
-pub fn is_ruling(was: Mark?, now: Mark?) -> Bool {
-  was?.protest is not none and now?.protest is none
+pub fn races_have_been_run(before: State, after: State, now: Moment) -> Bool {
+  after.marks.all_new_values(before.marks, it => it.run.date, date => date <= dates.in_jamaica(now))
 }
+
+// ## Protests
 
 // A protest is raised in the protester's name, and only ever ends in a ruling, which is added to
 // the earlier ones.
-pub fn follows_protest_procedure(was: Mark?, now: Mark?, stamp: Stamp) -> Bool {
-  later = now else return true
-  earlier = was else return later.protest is none and later.rulings.is_empty()
-  if earlier.protest is some(protest) and later.protest is none {
-    ruling = later.rulings.last() else return false
-    return later.rulings == earlier.rulings + [ruling]
-      and ruling.protest == protest
-      and ruling.verdict.stamp == stamp
-      and if ruling.is_upheld { later.struck == ruling.verdict } else { later.struck is none }
-  }
+pub fn protests_follow_procedure(before: State, after: State, stamp: Stamp) -> Bool {
+  after.marks.all_changes(before.marks, (_, was, now) => {
+    later = now else return true
+    earlier = was else return later.protest is none and later.rulings.is_empty()
+    if is_ruling(was, now) { return is_recorded(earlier, later, stamp) }
 
-  is_raised = earlier.protest is none and later.protest?.stamp == stamp
-  later.rulings == earlier.rulings and (later.protest == earlier.protest or is_raised)
+    is_raised = earlier.protest is none and later.protest?.stamp == stamp
+    later.rulings == earlier.rulings and (later.protest == earlier.protest or is_raised)
+  })
+}
+
+pub fn rulings_are_independent(before: State, after: State, user_id: Str) -> Bool {
+  after.marks.all_changes(before.marks, (_, was, now) => {
+    not is_ruling(was, now) or was?.protest?.stamp.user_id != user_id
+  })
+}
+
+fn is_ruling(was: Mark?, now: Mark?) -> Bool { was?.protest is not none and now?.protest is none }
+
+fn is_recorded(earlier: Mark, later: Mark, stamp: Stamp) -> Bool {
+  ruling = later.rulings.last() else return false
+  later.rulings == earlier.rulings + [ruling]
+    and earlier.protest == ruling.protest
+    and ruling.verdict.stamp == stamp
+    and if ruling.is_upheld { later.struck == ruling.verdict } else { later.struck is none }
+}
+
+// ## Runners
+
+pub fn runners_are_entered_by(before: State, after: State, user_id: Str) -> Bool {
+  after.runners.all_new_values(before.runners, it => it.coach_id, id => id == user_id)
+}
+
+pub fn coaches_own_birth_dates(before: State, after: State) -> Bool {
+  after.birth_dates.all_changes(before.birth_dates, (id, _, born) => {
+    born?.owner == after.runners.get(id)?.coach_id
+  })
+}
+
+pub fn corrections_are_fair(before: State, after: State, stamp: Stamp, role: Int) -> Bool {
+  all_edited_runners(before, after, id => {
+    (some(earlier), some(later)) = (before.runners.get(id), after.runners.get(id)) else return false
+    (is_their_coach, officiates) = (earlier.coach_id == stamp.user_id, role >= Role.official.rank())
+    if not before.is_public(id) { return is_their_coach or officiates }
+
+    added = later.corrections.last() else return false
+    is_signed = added.stamp == stamp and later.corrections == earlier.corrections + [added]
+    officiates and not is_their_coach and is_signed
+  })
 }
 
 // Tests the id of each runner whose details, including their birth date, were edited or removed.
 pub fn all_edited_runners(before: State, after: State, rule: fn(Text) -> Bool) -> Bool {
   after.runners.all_changes(before.runners, (id, was, _) => was is none or rule(id))
     and after.birth_dates.all_changes(before.birth_dates, (id, was, _) => was is none or rule(id))
-}
-
-pub fn is_fair_correction(before: State, after: State, id: Str, stamp: Stamp, role: Int) -> Bool {
-  (some(earlier), some(later)) = (before.runners.get(id), after.runners.get(id)) else return false
-  is_their_coach = earlier.coach_id == stamp.user_id
-  if not before.is_public(id) { return is_their_coach or is_official(role) }
-
-  added = later.corrections.last() else return false
-  is_official(role)
-    and not is_their_coach
-    and added.stamp == stamp
-    and later.corrections == earlier.corrections + [added]
 }

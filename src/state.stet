@@ -9,7 +9,7 @@ import server/store
 import ../share/age_classes { AgeClass, Division }
 import ../share/dates
 import ./marks { Mark, MarkIndexes, Stamp }
-import ./roles { Role, is_official }
+import ./roles { Role }
 import ./rules
 
 // A form shows the message that follows each `where`.
@@ -85,8 +85,7 @@ pub const store_options: saved_state.Options = saved_state.Options {
   members: members.Options {
     token_transport: :cookie,
     names: :confirmed_emails,
-    // So that an admin who leaves can be removed by another. Any admin can then demote or disable
-    // the rest, so say that in your README.
+    // So that an admin who leaves can be removed by another.
     top_role: Role.admin.rank(),
   },
 }
@@ -100,10 +99,10 @@ pub State is saved_state.Stored {
   staff_role = Role.admin.rank()
 
   // This runs after every change, whichever mutation, job or sign-up made it. If a rule is broken,
-  // nothing is saved. To add a rule, copy one of these, and test it in state.tests.
+  // nothing is saved. state.tests breaks each of them on purpose.
   fn rules(before: State, after: State, edit tx: saved_state.Tx) {
     // A new table won't compile until it's listed here. Give it a rule, or write `name: _`.
-    State { names, runners, birth_dates, marks: _ } = after
+    State { names, runners: _, birth_dates: _, marks: _ } = after
 
     only_own_name = names.all_changes(before.names, (member_id, _, _) => member_id == tx.user_id)
     tx.guard_rule(
@@ -111,67 +110,58 @@ pub State is saved_state.Stored {
       only_own_name or tx.role >= Role.admin.rank(),
     )
 
-    is_own_entry = runners.all_new_values(before.runners, it => it.coach_id, id => id == tx.user_id)
-    kept_own_entry = tx.keeps_rule("nobody enters a runner in someone else's name", is_own_entry)
-    proved require kept_own_entry
-
-    is_owned_by_coach = birth_dates.all_changes(
-      before.birth_dates,
-      (id, _, born) => born?.owner == runners.get(id)?.coach_id,
+    impartial = tx.keeps_rule(
+      "only an official who didn't submit a time decides on it",
+      rules.decisions_are_impartial(before, after, tx),
     )
-    kept_owner = tx.keeps_rule("a birth date belongs to the runner's coach", is_owned_by_coach)
-    proved require kept_owner
+    proved require impartial
 
-    is_fair_correction = rules.all_edited_runners(
-      before,
-      after,
-      id => rules.is_fair_correction(before, after, id, stamp(tx), tx.role),
+    signed = tx.keeps_rule(
+      "nobody acts on a time in someone else's name",
+      rules.changes_are_signed(before, after, stamp(tx)),
     )
+    proved require signed
+
+    permanent = tx.keeps_rule(
+      "a time and its decisions are never rewritten",
+      rules.history_is_kept(before, after),
+    )
+    proved require permanent
+
+    already_run = tx.keeps_rule(
+      "no time is dated after today",
+      rules.races_have_been_run(before, after, tx.now),
+    )
+    proved require already_run
+
+    orderly = tx.keeps_rule(
+      "a protest is signed, and only ends in a ruling",
+      rules.protests_follow_procedure(before, after, stamp(tx)),
+    )
+    proved require orderly
+
+    independent = tx.keeps_rule(
+      "nobody rules on their own protest",
+      rules.rulings_are_independent(before, after, tx.user_id),
+    )
+    proved require independent
+
+    own_entry = tx.keeps_rule(
+      "nobody enters a runner in someone else's name",
+      rules.runners_are_entered_by(before, after, tx.user_id),
+    )
+    proved require own_entry
+
+    owned = tx.keeps_rule(
+      "a birth date belongs to the runner's coach",
+      rules.coaches_own_birth_dates(before, after),
+    )
+    proved require owned
+
     tx.guard_rule(
       "a public runner is only corrected by another official, who signs it",
-      is_fair_correction,
+      rules.corrections_are_fair(before, after, stamp(tx), tx.role),
     )
-
-    is_signed =
-      after.marks.all_changes(before.marks, (_, was, now) => rules.is_signed(was, now, stamp(tx)))
-    kept_signed = tx.keeps_rule("nobody acts on a time in someone else's name", is_signed)
-    proved require kept_signed
-
-    is_impartial = after.marks.all_changes(before.marks, (_, was, now) => {
-      not rules.is_decision(was, now)
-        or (is_official(tx.role) and now?.submitted.user_id != tx.user_id)
-    })
-
-    kept_impartial =
-      tx.keeps_rule("only an official who didn't submit a time decides on it", is_impartial)
-    proved require kept_impartial
-
-    keeps_history =
-      after.marks.all_changes(before.marks, (_, was, now) => rules.keeps_history(was, now))
-    kept_history = tx.keeps_rule("a time and its decisions are never rewritten", keeps_history)
-    proved require kept_history
-
-    is_orderly = after.marks.all_changes(
-      before.marks,
-      (_, was, now) => rules.follows_protest_procedure(was, now, stamp(tx)),
-    )
-    kept_orderly = tx.keeps_rule("a protest is signed, and only ends in a ruling", is_orderly)
-    proved require kept_orderly
-
-    is_not_own_protest = after.marks.all_changes(before.marks, (_, was, now) => {
-      not rules.is_ruling(was, now) or was?.protest?.stamp.user_id != tx.user_id
-    })
-
-    kept_not_own_protest = tx.keeps_rule("nobody rules on their own protest", is_not_own_protest)
-    proved require kept_not_own_protest
-
-    has_been_run = after.marks.all_new_values(
-      before.marks,
-      it => it.run.date,
-      date => date <= dates.in_jamaica(tx.now),
-    )
-    kept_dates = tx.keeps_rule("no time is dated after today", has_been_run)
-    proved require kept_dates
   }
 
   // A new release also tests these on the rows that it starts with.
