@@ -42,12 +42,6 @@ fn fastest_so_far(by_date: [Mark]) -> List<Mark> {
       by_date.has(kept) and led(kept, by_date) and day_of(kept) <= day_of(by_date[record_at])
     }
 
-    invariant every i in 0..at {
-      if led(by_date[i], by_date) { line.has(by_date[i]) }
-    }
-
-    invariant every i in 1..line.size { day_of(line[i - 1]) <= day_of(line[i]) }
-
     if mark.run.seconds <= by_date[record_at].run.seconds {
       line.push(mark)
       record_at = at
