@@ -19,6 +19,12 @@ test "an official clears their desk, apart from their own time" {
     _ = submitted(ours.coach, "Cam", 12.50, "2026-12-05")
     tab = ours.official.open_tab("/desk")
     expect tab.texts(css(".docket h3 a")) == ["Cam", "Bea", "Ava"]
+    expect tab.texts(css(".docket:first-of-type .facts :is(h3, p)")) == [
+      "Cam · Girls Class 2, 100 m",
+      "Sports Day · 5 Dec 2026 · +1.0 m/s",
+      "Born 4 May 2010",
+      "Submitted by ann on 1 Mar 2027",
+    ]
     expect tab.is_visible("Times to confirm (3)") and tab.texts(css("nav .count")) == ["2"]
 
     act(tab, "Confirm", "Cam's 12.50")

@@ -106,6 +106,8 @@ test "a record stands while it's under protest, and goes back when that's upheld
     (board, desk) = (open_tab("/", browser: "visitor"), ours.official.open_tab("/desk"))
     expect board.texts(css(".plaque :is(strong, .badge)")) == ["Tia", "Under protest"]
     expect board.has_text(css(".newest"), "Under protest")
+    history = open_tab("/records/girls_2/m100", browser: "visitor")
+    expect history.texts(css(".reign :is(strong, .badge)")) == ["Tia", "Under protest", "Ava"]
     expect desk.texts(css("#protests .reason")) == ["She jumped the gun."]
     expect desk.texts(css("h2")) == ["Protests to rule on (1)", "Times to confirm (0)"]
     expect desk.texts(css("nav .count")) == ["1"]

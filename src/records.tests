@@ -97,6 +97,18 @@ test "a history gives each record's margin and how long it stood, and the times 
   })
 }
 
+test "a record isn't shared by equalling your own, or by a wind-assisted time" {
+  play(() => {
+    ours = school()
+    for date in ["2026-03-07", "2026-12-05"] { _ = ours.confirmed("Ava", 12.30, date) }
+    _ = ours.confirmed("Bea", 12.30, wind: 2.1)
+    expect plaque(open_tab("/"), history_path) == ["12.30", "Ava", "7 Mar 2026"]
+    tab = open_tab(history_path)
+    expect tab.texts(css(".reign strong")) == ["Ava", "Ava"]
+    expect tab.texts(css("aside strong")) == ["Bea"]
+  })
+}
+
 test "the chart is to scale, in both days and hundredths" {
   play(() => {
     // These are 100, 75, 50 and 25 days ago. The plot is 520 wide and 140 high, from (70, 15).
