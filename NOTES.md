@@ -9,6 +9,7 @@ The brief is silent on these. Each says what the app does until the school decid
 4. **What if a record falls twice in one day?** A race has a date and no hour, so only the day's fastest time joins the line.
 5. **May an official strike out a time that nobody has protested?** Yes, with a published reason.
 6. **May the official who confirmed a time rule on a protest against it?** Yes, since a school has few officials.
+7. **What if every official is involved in a time or its protest?** It waits until an admin appoints another.
 
 ## Rules that always hold
 ### Records
@@ -49,3 +50,6 @@ The brief is silent on these. Each says what the app does until the school decid
 - A wind-assisted time can be confirmed. It's listed with a "w", and isn't a personal best.
 - A time under protest keeps counting until the ruling, and is marked. Each person may protest a time once, including its submitter.
 - A runner who equals their own record is in the line twice, and on the board once.
+- A correction that would move a waiting or confirmed time to another class is refused. That time has to be withdrawn or struck out, and then submitted afresh.
+- Once a runner has had a time confirmed, each correction is listed on their public page, with any former name. A runner is never deleted.
+- The desk shows 25 waiting times and 25 protests at once, oldest race first, with those that the official can't decide last.
