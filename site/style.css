@@ -17,6 +17,14 @@ h1 { font-weight: 800; letter-spacing: -0.02em }
 .brand svg { fill: var(--gold) }
 .count { margin-inline-start: 0.35rem; padding: 0 0.4rem; border-radius: 1rem; background: var(--gold); color: var(--board); font-weight: 700 }
 
+/* On a tablet, an official's six links need the whole bar. */
+@media (max-width: 68rem) {
+  .account-name { display: none }
+}
+@media (44rem < width <= 56rem) {
+  .shell > header nav svg { display: none }
+}
+
 .short-form { max-width: 28rem }
 .with-aside { display: grid; padding-top: 0.75rem; gap: 2rem; align-items: start; grid-template-columns: minmax(0, 1fr) }
 @media (min-width: 56rem) {

@@ -80,7 +80,7 @@ view AccountMenu(me: Profile) {
   <menus.Menu aria-label="Account menu" class="ghost">
     view label() {
       <Avatar name={me.name}/>
-      <span class="wide-only">{me.name}</span>
+      <span class="account-name">{me.name}</span>
     }
     <menus.MenuLink href="/account">"Your account"</menus.MenuLink>
     if me.role is :admin { <menus.MenuLink href="/people">"People"</menus.MenuLink> }
