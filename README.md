@@ -16,8 +16,8 @@ Open http://127.0.0.1:8081, sign in, and invite coaches and officials from Peopl
 
 ## What's proved
 For any set of times:
-- The line has just those confirmed times that hadn't been beaten by the end of their race day, in date order. So the order of confirming makes no difference, and equal times share.
-- A time that's waiting, is struck out or had a tailwind over +2.0 m/s is never in the line, and keeps nobody out of it.
+- The line has just the times that count and that no such time had beaten by the end of their race day, in date order. So the order of confirming makes no difference, and equal times share.
+- A time that's waiting, was rejected or struck out, or had a tailwind over +2.0 m/s is never in the line, and keeps nobody out of it.
 - The current holders are just the times that count and that no such time beats.
 
 For every mutation, including any that's added later:
