@@ -3,7 +3,12 @@ import time { Date }
 import zone
 
 // Jamaica is five hours behind UTC all year.
-pub fn in_jamaica(moment: Moment) -> Date { time.date(moment - 5h) }
+pub fn in_jamaica(moment: Moment) -> Date {
+  // The calendar ends in 9999, and a Moment doesn't.
+  claim if 0 < time.date(moment).year < 9999 { 5h <= moment - result.start_of_day() < 29h }
+
+  time.date(moment - 5h)
+}
 
 pub fn written(day: Date) -> Text { zone.format("%-d %b %Y", day.start_of_day()) }
 
