@@ -6,18 +6,14 @@ pub fn counts(mark: Mark) -> Bool {
   mark.status() is :confirmed and not mark.run.is_wind_assisted()
 }
 
-fn day_of(mark: Mark) -> Int { mark.run.date.day_number() }
-
 // Returns each mark that set or equalled the record, oldest first.
 pub fn line_of(marks: [Mark]) -> List<Mark> {
-  claim every mark in result { marks.has(mark) and was_a_record(mark, marks) }
-  claim every mark in marks {
-    if was_a_record(mark, marks) { result.has(mark) }
-  }
+  claim is_permutation(result, marks.filter(mark => was_a_record(mark, marks)))
+  claim is_oldest_first(result) and never_slows(result)
 
-  claim every i in 1..result.size { day_of(result[i - 1]) <= day_of(result[i]) }
-
-  by_date = marks.filter(counts).sorted_by(mark => (day_of(mark), mark.run.seconds.units))
+  by_date = marks.filter(counts).sorted_by(mark => (mark.run.date, mark.run.seconds.units))
+  prove every mark in by_date { led(mark, by_date) == was_a_record(mark, marks) }
+  proof permutation_filter(by_date, marks.filter(counts), mark => was_a_record(mark, marks))
   fastest_so_far(by_date)
 }
 
@@ -27,19 +23,17 @@ fn fastest_so_far(by_date: [Mark]) -> List<Mark> {
     every i in 0..j { is_in_order(by_date[i], by_date[j]) }
   }
 
-  claim every mark in result { by_date.has(mark) and led(mark, by_date) }
-  claim every mark in by_date {
-    if led(mark, by_date) { result.has(mark) }
-  }
-
-  claim every i in 1..result.size { day_of(result[i - 1]) <= day_of(result[i]) }
+  claim result == by_date.filter(mark => led(mark, by_date))
+  claim is_oldest_first(result) and never_slows(result)
 
   var line = List<Mark>(), record_at = 0
   for at, mark in by_date {
     invariant 0 <= record_at and (record_at < at or record_at == 0)
     invariant every i in 0..at { by_date[record_at].run.seconds <= by_date[i].run.seconds }
+    invariant line == by_date[..at].filter(it => led(it, by_date))
     invariant every kept in line {
-      by_date.has(kept) and led(kept, by_date) and day_of(kept) <= day_of(by_date[record_at])
+      kept.run.date <= by_date[record_at].run.date
+        and kept.run.seconds >= by_date[record_at].run.seconds
     }
 
     if mark.run.seconds <= by_date[record_at].run.seconds {
@@ -54,14 +48,34 @@ fn fastest_so_far(by_date: [Mark]) -> List<Mark> {
 // Returns the marks that share the record today, oldest first.
 pub fn holders_of(marks: [Mark]) -> List<Mark> {
   // Nobody is on the board who has been beaten, and nobody who hasn't is left off.
-  claim every mark in result { marks.has(mark) and is_unbeaten(mark, marks) }
-  claim every mark in marks {
-    if is_unbeaten(mark, marks) { result.has(mark) }
-  }
+  claim is_permutation(result, marks.filter(mark => is_unbeaten(mark, marks)))
+  claim is_oldest_first(result)
+  claim result.is_empty() == every mark in marks { not is_legal(mark) }
 
   counted = marks.filter(counts)
   record = counted.min_by(mark => mark.run.seconds.units) else return []
-  counted.filter(mark => mark.run.seconds == record.run.seconds).sorted_by(day_of)
+  counted.filter(mark => mark.run.seconds == record.run.seconds).sorted_by(mark => mark.run.date)
+}
+
+// ## What mustn't happen
+
+pub proof fn no_time_is_listed_twice(marks: [Mark]) {
+  require marks.all_distinct(mark => mark.id)
+  claim line_of(marks).all_distinct(mark => mark.id)
+  claim holders_of(marks).all_distinct(mark => mark.id)
+}
+
+// The board and a record's history are worked out apart, and never name different holders.
+pub proof fn the_line_ends_in_the_holders(marks: [Mark], mark: Mark) {
+  claim holders_of(marks).has(mark)
+    == (line_of(marks).has(mark) and line_of(marks).last()?.run.seconds == mark.run.seconds)
+
+  prove if holders_of(marks).has(mark) { line_of(marks).has(mark) }
+  prove if holders_of(marks).first() is some(first) {
+    line_of(marks).has(first) and is_unbeaten(first, marks)
+  }
+
+  prove if line_of(marks).last() is some(latest) { marks.has(latest) and is_legal(latest) }
 }
 
 // ## The rules, as the school would state them
@@ -76,22 +90,34 @@ spec fn beats(rival: Mark, mark: Mark) -> Bool {
 
 spec fn was_a_record(mark: Mark, marks: [Mark]) -> Bool {
   is_legal(mark)
-    and every rival in marks { not (beats(rival, mark) and day_of(rival) <= day_of(mark)) }
+    and every rival in marks { not (beats(rival, mark) and rival.run.date <= mark.run.date) }
 }
 
 spec fn is_unbeaten(mark: Mark, marks: [Mark]) -> Bool {
   is_legal(mark) and every rival in marks { not beats(rival, mark) }
 }
 
+spec fn is_oldest_first(marks: [Mark]) -> Bool {
+  every j in 0..marks.size {
+    every i in 0..j { marks[i].run.date <= marks[j].run.date }
+  }
+}
+
+spec fn never_slows(marks: [Mark]) -> Bool {
+  every j in 0..marks.size {
+    every i in 0..j { marks[i].run.seconds >= marks[j].run.seconds }
+  }
+}
+
 // ## For the proof
 
 spec fn is_in_order(first: Mark, second: Mark) -> Bool {
-  day_of(first) < day_of(second)
-    or (day_of(first) == day_of(second) and first.run.seconds <= second.run.seconds)
+  first.run.date < second.run.date
+    or (first.run.date == second.run.date and first.run.seconds <= second.run.seconds)
 }
 
 spec fn led(mark: Mark, rivals: [Mark]) -> Bool {
   every rival in rivals {
-    mark.run.seconds <= rival.run.seconds or day_of(mark) < day_of(rival)
+    mark.run.seconds <= rival.run.seconds or mark.run.date < rival.run.date
   }
 }
