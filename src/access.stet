@@ -80,7 +80,32 @@ pub fn visible_marks_of(db: State, viewer: User?, runner_id: Str) -> List<Mark> 
 }
 
 pub fn public_marks_in(db: State, age_class: AgeClass, event: Event) -> List<Mark> {
-  db.marks.all_with_key(it => it.public, (age_class.name, event.name)).values()
+  claim every mark: Mark {
+    result.has(mark)
+      == (db.saved_marks_in(age_class, event).has(mark) and mark.confirmed is not none)
+  }
+
+  claim if db.has_marks_by_id() { result.all_distinct(mark => mark.id) }
+
+  spec indexed = db.marks.rows_with(it => it.public, (age_class.name, event.name))
+  var found = List<Mark>()
+  for row in db.marks.all_with_key(it => it.public, (age_class.name, event.name)) {
+    invariant if db.has_marks_by_id() {
+      found.all_distinct(it => it.id) and every mark in found { not _rest.rows_left().has(mark.id) }
+    }
+
+    invariant every mark in found {
+      db.saved_marks_in(age_class, event).has(mark) and mark.confirmed is not none
+    }
+
+    invariant every id: Text {
+      if indexed.get(id) is some(mark) { _rest.rows_left().has(id) or found.has(mark) }
+    }
+
+    found.push(row.value())
+  }
+
+  found
 }
 
 // A protest's grounds are an unproved charge against a child, so visitors only read the ruling.

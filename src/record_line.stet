@@ -88,16 +88,16 @@ spec fn beats(rival: Mark, mark: Mark) -> Bool {
   is_legal(rival) and rival.run.seconds < mark.run.seconds
 }
 
-spec fn was_a_record(mark: Mark, marks: [Mark]) -> Bool {
+pub spec fn was_a_record(mark: Mark, marks: [Mark]) -> Bool {
   is_legal(mark)
     and every rival in marks { not (beats(rival, mark) and rival.run.date <= mark.run.date) }
 }
 
-spec fn is_unbeaten(mark: Mark, marks: [Mark]) -> Bool {
+pub spec fn is_unbeaten(mark: Mark, marks: [Mark]) -> Bool {
   is_legal(mark) and every rival in marks { not beats(rival, mark) }
 }
 
-spec fn is_oldest_first(marks: [Mark]) -> Bool {
+pub spec fn is_oldest_first(marks: [Mark]) -> Bool {
   every j in 0..marks.size {
     every i in 0..j { marks[i].run.date <= marks[j].run.date }
   }

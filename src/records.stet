@@ -6,7 +6,7 @@ import ../share/dates
 import ../share/sprints { Event, Hundredths, Seconds }
 import ./access
 import ./marks { Mark }
-import ./record_line { counts, holders_of, line_of }
+import ./record_line { counts, holders_of, is_unbeaten, line_of, was_a_record }
 import ./state { State }
 import ./times { ShownTime, shown }
 
@@ -14,15 +14,33 @@ import ./times { ShownTime, shown }
 pub data Record { age_class: AgeClass, event: Event, holders: List<ShownTime> }
 
 export query board(db: State) -> List<Record> by anyone {
-  var records = List<Record>()
-  for age_class in AgeClass.all {
-    for event in Event.all {
-      holders = holders_of(access.public_marks_in(db, age_class, event))
-      records.push(Record { age_class, event, holders: holders.map(it => shown(db, it)) })
+  claim succeeds and every age_class: AgeClass {
+    every event: Event {
+      result.count(it => it.age_class == age_class and it.event == event) == 1
     }
   }
 
+  claim succeeds and every record in result { has_the_holders(record, db) }
+
+  var records = List<Record>()
+  for age_class in AgeClass.all {
+    for event in Event.all { records.push(record_in(db, age_class, event)) }
+  }
+
   records
+}
+
+fn record_in(db: State, age_class: AgeClass, event: Event) -> Record {
+  claim result.age_class == age_class and result.event == event and has_the_holders(result, db)
+
+  marks = access.public_marks_in(db, age_class, event)
+  holders = holders_of(marks)
+  listed = holders.map(it => shown(db, it))
+
+  spec saved = db.saved_marks_in(age_class, event)
+  proof only_public_marks_matter(marks, saved)
+  proof showing_lists(listed, holders, saved.filter(it => is_unbeaten(it, saved)), db)
+  Record { age_class, event, holders: listed }
 }
 
 // The stretch for which one time was the record. The first of its `holders` set it, and the rest
@@ -39,11 +57,24 @@ pub data Reign {
 pub data History { reigns: List<Reign>, discounted: List<ShownTime>, today: Date }
 
 export query history(now: Now, db: State, age_class: AgeClass, event: Event) -> History by anyone {
+  spec saved = db.saved_marks_in(age_class, event)
+  claim succeeds
+    and lists(
+      result.reigns.flat_map(reign => reign.holders),
+      saved.filter(it => was_a_record(it, saved)),
+      db,
+    )
+  claim succeeds and is_succession(result.reigns)
+
   marks = access.public_marks_in(db, age_class, event)
   line = line_of(marks)
+  listed = line.map(it => shown(db, it))
+  proof only_public_marks_matter(marks, saved)
+  proof showing_lists(listed, line, saved.filter(it => was_a_record(it, saved)), db)
+
   discounted = marks.filter(it => not counts(it) and was_fast_enough(it, line))
   History {
-    reigns: reigns_of(line.map(it => shown(db, it))),
+    reigns: reigns_of(listed),
     discounted: discounted.sorted_by(it => it.run.seconds).map(it => shown(db, it)),
     today: dates.in_jamaica(now),
   }
@@ -54,8 +85,13 @@ fn was_fast_enough(mark: Mark, line: [Mark]) -> Bool {
 }
 
 fn reigns_of(line: [ShownTime]) -> List<Reign> {
+  claim result.flat_map(reign => reign.holders) == line
+  claim is_succession(result)
+
   var reigns = List<Reign>()
-  for holder in line {
+  for at, holder in line {
+    invariant reigns.flat_map(reign => reign.holders) == line[..at]
+
     var next = Reign { seconds: holder.run.seconds, holders: [holder], began: holder.run.date }
     if not reigns.is_empty() {
       edit standing = reigns[reigns.size - 1]
@@ -72,4 +108,71 @@ fn reigns_of(line: [ShownTime]) -> List<Reign> {
   }
 
   reigns
+}
+
+// ## What a visitor has to be sent
+
+spec fn has_the_holders(record: Record, db: State) -> Bool {
+  saved = db.saved_marks_in(record.age_class, record.event)
+  lists(record.holders, saved.filter(it => is_unbeaten(it, saved)), db)
+}
+
+// Whether `listed` has each of `marks` once, oldest first, and nothing else.
+spec fn lists(listed: [ShownTime], marks: [Mark], db: State) -> Bool {
+  every holder in listed {
+    any mark in marks { holder.shows(mark, db) }
+  }
+    and every mark in marks {
+      any holder in listed { holder.shows(mark, db) }
+    }
+    and if db.has_marks_by_id() { listed.all_distinct(it => it.id) }
+    and every i in 1..listed.size { listed[i - 1].run.date <= listed[i].run.date }
+}
+
+// Each reign has one time, begins with its first holder's race, and lasts until the next begins.
+spec fn is_succession(reigns: [Reign]) -> Bool {
+  reigns.first()?.margin is none
+    and reigns.last()?.ended is none
+    and every reign in reigns { is_one_record(reign) }
+    and every i in 1..reigns.size { follows(reigns[i], reigns[i - 1]) }
+}
+
+spec fn is_one_record(reign: Reign) -> Bool {
+  reign.holders.first()?.run.date == reign.began
+    and every holder in reign.holders { holder.run.seconds == reign.seconds }
+}
+
+spec fn follows(later: Reign, earlier: Reign) -> Bool {
+  earlier.ended == later.began
+    and later.seconds != earlier.seconds
+    and later.margin?.units == earlier.seconds.units - later.seconds.units
+}
+
+// ## For the proof
+
+proof fn only_public_marks_matter(public: [Mark], saved: [Mark]) {
+  require every mark: Mark {
+    public.has(mark) == (saved.has(mark) and mark.confirmed is not none)
+  }
+
+  claim every mark: Mark {
+    public.filter(it => is_unbeaten(it, public)).has(mark)
+      == saved.filter(it => is_unbeaten(it, saved)).has(mark)
+  }
+
+  claim every mark: Mark {
+    public.filter(it => was_a_record(it, public)).has(mark)
+      == saved.filter(it => was_a_record(it, saved)).has(mark)
+  }
+
+  prove every mark in public { was_a_record(mark, public) == was_a_record(mark, saved) }
+}
+
+proof fn showing_lists(listed: [ShownTime], found: [Mark], wanted: [Mark], db: State) {
+  require listed.size == found.size and every i, mark in found { listed[i].shows(mark, db) }
+  require every mark in found { wanted.has(mark) }
+  require every mark in wanted { found.has(mark) }
+  require if db.has_marks_by_id() { found.all_distinct(it => it.id) }
+  require record_line.is_oldest_first(found)
+  claim lists(listed, wanted, db)
 }

@@ -8,6 +8,7 @@ import server/saved_state
 import server/store
 import ../share/age_classes { AgeClass, Division }
 import ../share/dates
+import ../share/sprints { Event }
 import ./marks { Mark, MarkIndexes, Stamp }
 import ./roles { Role }
 import ./rules
@@ -51,6 +52,19 @@ pub type State {
 }
 
 pub State is store.Tables
+
+// Claims go through every row, so that they don't depend on an index.
+pub spec fn State.saved_marks_in(self, age_class: AgeClass, event: Event) -> [Mark] {
+  @marks.entries()
+    .map(((_, mark)) => mark)
+    .filter(it => it.age_class == age_class and it.run.event == event)
+}
+
+pub spec fn State.has_marks_by_id(self) -> Bool {
+  every id: Text {
+    if @marks.row(id) is some(mark) { mark.id == id }
+  }
+}
 
 // A class is public, though the birth date that it comes from isn't.
 pub fn State.class_of(self, runner_id: Str, day: Date) -> AgeClass? {
@@ -166,6 +180,10 @@ pub State is saved_state.Stored {
 
   // A new release also tests these on the rows that it starts with.
   fn invariants(before: State, after: State, edit checks: saved_state.Checks) {
+    has_own_id = after.marks.all_changes(before.marks, (id, _, now) => now is none or now?.id == id)
+    checks.guard_rule("a time is saved under its own id", has_own_id)
+    proved require if before.has_marks_by_id() and checks.have_passed() { after.has_marks_by_id() }
+
     is_in_class = after.marks.all_new_values(
       before.marks,
       it => (it.run, it.age_class),

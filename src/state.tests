@@ -98,6 +98,10 @@ test "nobody acts on a time in someone else's name" {
   expect not is_allowed("bo", db => save(edit db, mark_by("ann")))
 }
 
+test "a time is saved under its own id" {
+  expect not is_allowed("bo", db => db.marks.put("another", mark_by("bo")))
+}
+
 test "no time is dated after today" {
   expect is_allowed("bo", db => save(edit db, mark_by("bo", date: "2027-03-01")))
   expect not is_allowed("bo", db => save(edit db, mark_by("bo", date: "2027-03-02")))

@@ -23,7 +23,17 @@ pub data ShownTime {
 
 pub ShownTime is fields.Fields
 
+pub spec fn ShownTime.shows(self, mark: Mark, db: State) -> Bool {
+  (@id, @age_class, @run) == (mark.id, mark.age_class, mark.run)
+    and db.runners.row(mark.run.runner_id)?.name == @runner
+    and @status == mark.status()
+    and @is_protested == (mark.protest is not none)
+    and @ruling_count == mark.rulings.size
+}
+
 pub fn shown(db: State, mark: Mark) -> ShownTime {
+  claim result.shows(mark, db)
+
   runner = db.runners.get(mark.run.runner_id) else panic("a runner who has times is never removed")
   ShownTime {
     id: mark.id,
