@@ -9,6 +9,7 @@ import ../share/sprints { Event }
 import ./marks { Mark, Statement, Status }
 import ./roles { is_official }
 import ./state { Runner, State }
+import ./validity { has_marks_by_id }
 
 // ## Runners
 
@@ -85,12 +86,12 @@ pub fn public_marks_in(db: State, age_class: AgeClass, event: Event) -> List<Mar
       == (db.saved_marks_in(age_class, event).has(mark) and mark.confirmed is not none)
   }
 
-  claim if db.has_marks_by_id() { result.all_distinct(mark => mark.id) }
+  claim if has_marks_by_id(db) { result.all_distinct(mark => mark.id) }
 
   spec indexed = db.marks.rows_with(it => it.public, (age_class.name, event.name))
   var found = List<Mark>()
   for row in db.marks.all_with_key(it => it.public, (age_class.name, event.name)) {
-    invariant if db.has_marks_by_id() {
+    invariant if has_marks_by_id(db) {
       found.all_distinct(it => it.id) and every mark in found { not _rest.rows_left().has(mark.id) }
     }
 

@@ -9,6 +9,7 @@ import ./marks { Mark }
 import ./record_line { counts, holders_of, is_unbeaten, line_of, was_a_record }
 import ./state { State }
 import ./times { ShownTime, shown }
+import ./validity { has_marks_by_id }
 
 // `holders` is empty if nobody has set the record yet.
 pub data Record { age_class: AgeClass, event: Event, holders: List<ShownTime> }
@@ -125,7 +126,7 @@ spec fn lists(listed: [ShownTime], marks: [Mark], db: State) -> Bool {
     and every mark in marks {
       any holder in listed { holder.shows(mark, db) }
     }
-    and if db.has_marks_by_id() { listed.all_distinct(it => it.id) }
+    and if has_marks_by_id(db) { listed.all_distinct(it => it.id) }
     and every i in 1..listed.size { listed[i - 1].run.date <= listed[i].run.date }
 }
 
@@ -172,7 +173,7 @@ proof fn showing_lists(listed: [ShownTime], found: [Mark], wanted: [Mark], db: S
   require listed.size == found.size and every i, mark in found { listed[i].shows(mark, db) }
   require every mark in found { wanted.has(mark) }
   require every mark in wanted { found.has(mark) }
-  require if db.has_marks_by_id() { found.all_distinct(it => it.id) }
+  require if has_marks_by_id(db) { found.all_distinct(it => it.id) }
   require record_line.is_oldest_first(found)
   claim lists(listed, wanted, db)
 }

@@ -4,6 +4,7 @@
 // `was` is none for a row that's being added, and `now` is none for one that's being removed.
 import server/saved_state { Tx }
 import ../share/dates
+import ../share/sprints { Run }
 import ./marks { Mark, Stamp }
 import ./roles { Role }
 import ./state { State }
@@ -44,6 +45,41 @@ pub fn races_have_been_run(before: State, after: State, now: Moment) -> Bool {
   after.marks.all_new_values(before.marks, it => it.run.date, date => date <= dates.in_jamaica(now))
 }
 
+pub fn ids_are_keys(before: State, after: State) -> Bool {
+  after.marks.all_changes(before.marks, (id, was, now) => {
+    mark = now else return true
+    mark.id == id or mark.id == was?.id
+  })
+}
+
+pub fn adds_no_duplicate(before: State, after: State) -> Bool {
+  after.marks.all_changes(before.marks, (id, was, now) => {
+    mark = now else return true
+    if mark.struck is not none or (was is some(earlier) and stands_for(earlier, mark.run)) {
+      return true
+    }
+
+    stands_alone(after, id, mark.run)
+  })
+}
+
+fn stands_alone(db: State, id: Str, run: Run) -> Bool {
+  claim result == every other_id: Text {
+    if db.marks.row(other_id) is some(other) { other_id == id or not stands_for(other, run) }
+  }
+
+  rows = db.marks.all_with_key(it => it.runner, run.runner_id).to_list()
+  rows.all(((other_id, other)) => other_id == id or not stands_for(other, run))
+}
+
+// Whether `mark` is waiting or confirmed, and is `run` in all but the meet's name.
+fn stands_for(mark: Mark, run: Run) -> Bool {
+  Run { runner_id, event, seconds, wind, date, meet: _ } = mark.run
+  mark.struck is none
+    and runner_id == run.runner_id
+    and (event, seconds, wind, date) == (run.event, run.seconds, run.wind, run.date)
+}
+
 // ## Protests
 
 // A protest is raised in the protester's name, and only ever ends in a ruling, which is added to
@@ -63,6 +99,24 @@ pub fn rulings_are_independent(before: State, after: State, user_id: Str) -> Boo
   after.marks.all_changes(before.marks, (_, was, now) => {
     not is_ruling(was, now) or was?.protest?.stamp.user_id != user_id
   })
+}
+
+pub fn adds_no_second_protest(before: State, after: State) -> Bool {
+  after.marks.all_changes(
+    before.marks,
+    (_, was, now) => has_second_protest(was) or not has_second_protest(now),
+  )
+}
+
+fn has_second_protest(saved: Mark?) -> Bool {
+  mark = saved else return false
+  for at, ruling in mark.rulings {
+    protester = ruling.protest.stamp.user_id
+    if mark.protest?.stamp.user_id == protester { return true }
+    if mark.rulings[..at].any(it => it.protest.stamp.user_id == protester) { return true }
+  }
+
+  false
 }
 
 fn is_ruling(was: Mark?, now: Mark?) -> Bool { was?.protest is not none and now?.protest is none }

@@ -12,6 +12,7 @@ import ../share/sprints { Event }
 import ./marks { Mark, MarkIndexes, Stamp }
 import ./roles { Role }
 import ./rules
+import ./validity
 
 // A form shows the message that follows each `where`.
 pub type UserName = Text
@@ -58,12 +59,6 @@ pub spec fn State.saved_marks_in(self, age_class: AgeClass, event: Event) -> [Ma
   @marks.entries()
     .map(((_, mark)) => mark)
     .filter(it => it.age_class == age_class and it.run.event == event)
-}
-
-pub spec fn State.has_marks_by_id(self) -> Bool {
-  every id: Text {
-    if @marks.row(id) is some(mark) { mark.id == id }
-  }
 }
 
 // A class is public, though the birth date that it comes from isn't.
@@ -176,13 +171,28 @@ pub State is saved_state.Stored {
       "a public runner is only corrected by another official, who signs it",
       rules.corrections_are_fair(before, after, stamp(tx), tx.role),
     )
+
+    if not tx.skips_proof {
+      proved require if validity.is_valid(before) { validity.is_valid(after) }
+    }
   }
 
   // A new release also tests these on the rows that it starts with.
   fn invariants(before: State, after: State, edit checks: saved_state.Checks) {
-    has_own_id = after.marks.all_changes(before.marks, (id, _, now) => now is none or now?.id == id)
-    checks.guard_rule("a time is saved under its own id", has_own_id)
-    proved require if before.has_marks_by_id() and checks.have_passed() { after.has_marks_by_id() }
+    by_id = checks.keeps_rule("a time is saved under its own id", rules.ids_are_keys(before, after))
+    proved require by_id
+
+    unique = checks.keeps_rule(
+      "the same time isn't waiting or confirmed twice",
+      rules.adds_no_duplicate(before, after),
+    )
+    proved require unique
+
+    once_each = checks.keeps_rule(
+      "each person protests a time once",
+      rules.adds_no_second_protest(before, after),
+    )
+    proved require once_each
 
     is_in_class = after.marks.all_new_values(
       before.marks,

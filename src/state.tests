@@ -12,8 +12,17 @@ fn enter(edit db: State, id: Str, coach_id: Str) {
   db.birth_dates.put(id, Private(coach_id, day("2010-05-04")))
 }
 
+table seconds_of(id: Str) -> sprints.Seconds {
+  "waiting"   => 12.10
+  "confirmed" => 12.20
+  "rejected"  => 12.30
+  "protested" => 12.40
+  else        => 12.50
+}
+
 fn mark_by(user_id: Str, id: Str = "new", date: Str = "2027-02-06") -> Mark {
-  Mark { id, run: hundred("tia", 12.50, date), age_class: :girls_2, submitted: stamp_of(user_id) }
+  run = hundred("tia", seconds_of(id), date)
+  Mark { id, run, age_class: :girls_2, submitted: stamp_of(user_id) }
 }
 
 fn save(edit db: State, mark: Mark) { db.marks.put(mark.id, mark) }
@@ -65,7 +74,10 @@ table role_of(user_id: Str) -> Role {
 
 // Returns whether the rules let `user_id` make this edit to the sample.
 fn is_allowed(user_id: Str, make_edit: fn(edit State)) -> Bool {
-  before = sample()
+  is_allowed_in(sample(), user_id, make_edit)
+}
+
+fn is_allowed_in(before: State, user_id: Str, make_edit: fn(edit State)) -> Bool {
   var after = copy before
   var tx = saved_state.fake_tx(user_id, stamp_of(user_id).at, role_of(user_id).rank())
   make_edit(edit after)
@@ -100,6 +112,20 @@ test "nobody acts on a time in someone else's name" {
 
 test "a time is saved under its own id" {
   expect not is_allowed("bo", db => db.marks.put("another", mark_by("bo")))
+}
+
+fn resubmit(edit db: State, id: Str) {
+  mark = mark_by("bo", id)
+  save(edit db, Mark { ..mark, id: "again", run: sprints.Run { ..mark.run, meet: "Another name" } })
+}
+
+test "the same time isn't waiting or confirmed twice" {
+  expect is_allowed("bo", db => resubmit(edit db, each("rejected", "new")))
+  expect not is_allowed("bo", db => resubmit(edit db, each("waiting", "confirmed", "protested")))
+  expect not is_allowed("bo", db => {
+    save(edit db, mark_by("bo"))
+    resubmit(edit db, "new")
+  })
 }
 
 test "no time is dated after today" {
@@ -142,6 +168,13 @@ test "a protest is signed, and only ends in a ruling" {
   expect not is_allowed("olga", db => rule(edit db, "olga", is_upheld, strikes: not is_upheld))
   expect not is_allowed("olga", db => save(edit db, Mark { ..mark, protest: none }))
   expect not is_allowed("olga", db => save(edit db, Mark { ..mark, rulings: [] }))
+}
+
+test "each person protests a time once" {
+  var ruled = sample()
+  rule(edit ruled, "olga", is_upheld: false, strikes: false)
+  who = each("bo", "omar", "ann")
+  expect is_allowed_in(ruled, who, db => protest(edit db, "protested", who)) == (who == "ann")
 }
 
 fn correct(edit db: State, signer: Str?, born: Str = "2010-04-05") {

@@ -1,0 +1,47 @@
+// What's true of all the saved rows. A new server starts out valid, and `State.rules` proves that
+// every change keeps it so. None of this runs: `State.invariants` has the checks that do.
+import ../share/sprints { Run }
+import ./marks { Mark }
+import ./state { State }
+
+pub spec fn is_valid(db: State) -> Bool {
+  has_marks_by_id(db) and has_no_duplicates(db) and has_one_protest_each(db)
+}
+
+pub proof fn a_new_server_is_valid() { claim is_valid(State {}) }
+
+pub spec fn has_marks_by_id(db: State) -> Bool {
+  every id: Text {
+    if db.marks.row(id) is some(mark) { mark.id == id }
+  }
+}
+
+spec fn has_no_duplicates(db: State) -> Bool {
+  every id: Text {
+    every other_id: Text {
+      if db.marks.row(id) is some(mark) and db.marks.row(other_id) is some(other) {
+        id == other_id or not are_duplicates(mark, other)
+      }
+    }
+  }
+}
+
+spec fn are_duplicates(mark: Mark, other: Mark) -> Bool {
+  mark.struck is none
+    and other.struck is none
+    and Run { ..mark.run, meet: other.run.meet } == other.run
+}
+
+spec fn has_one_protest_each(db: State) -> Bool {
+  every id: Text {
+    if db.marks.row(id) is some(mark) { has_different_protesters(mark) }
+  }
+}
+
+spec fn has_different_protesters(mark: Mark) -> Bool {
+  every j, ruling in mark.rulings {
+    mark.protest?.stamp.user_id != ruling.protest.stamp.user_id and every i in 0..j {
+      mark.rulings[i].protest.stamp.user_id != ruling.protest.stamp.user_id
+    }
+  }
+}
