@@ -144,12 +144,15 @@ pub fn coaches_own_birth_dates(before: State, after: State) -> Bool {
 pub fn corrections_are_fair(before: State, after: State, stamp: Stamp, role: Int) -> Bool {
   all_edited_runners(before, after, id => {
     (some(earlier), some(later)) = (before.runners.get(id), after.runners.get(id)) else return false
+    if later.coach_id != earlier.coach_id { return false }
+
     (is_their_coach, officiates) = (earlier.coach_id == stamp.user_id, role >= Role.official.rank())
     if not before.is_public(id) { return is_their_coach or officiates }
 
     added = later.corrections.last() else return false
     is_signed = added.stamp == stamp and later.corrections == earlier.corrections + [added]
-    officiates and not is_their_coach and is_signed
+    keeps_name = later.name == earlier.name or added.former_name == earlier.name
+    officiates and not is_their_coach and is_signed and keeps_name
   })
 }
 

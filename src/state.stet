@@ -63,6 +63,13 @@ pub spec fn State.saved_marks_in(self, age_class: AgeClass, event: Event) -> [Ma
 
 // A class is public, though the birth date that it comes from isn't.
 pub fn State.class_of(self, runner_id: Str, day: Date) -> AgeClass? {
+  claim every born: Date {
+    if @runners.row(runner_id) is some(entered)
+        and @birth_dates.row(runner_id) == Private(entered.coach_id, born) {
+      result == age_classes.class_on(day, entered.division, born)
+    }
+  }
+
   runner = try @runners.get(runner_id)
   stored = try @birth_dates.get(runner_id)
   born = try stored.read(private_rows.read_as(stored.owner))
@@ -114,10 +121,11 @@ pub State is saved_state.Stored {
     State { names, runners: _, birth_dates: _, marks: _ } = after
 
     only_own_name = names.all_changes(before.names, (member_id, _, _) => member_id == tx.user_id)
-    tx.guard_rule(
+    own_name = tx.keeps_rule(
       "only an admin can set someone else's name",
       only_own_name or tx.role >= Role.admin.rank(),
     )
+    proved require own_name
 
     impartial = tx.keeps_rule(
       "only an official who didn't submit a time decides on it",
@@ -167,10 +175,11 @@ pub State is saved_state.Stored {
     )
     proved require owned
 
-    tx.guard_rule(
+    fair = tx.keeps_rule(
       "a public runner is only corrected by another official, who signs it",
       rules.corrections_are_fair(before, after, stamp(tx), tx.role),
     )
+    proved require fair
 
     if not tx.skips_proof {
       proved require if validity.is_valid(before) { validity.is_valid(after) }
@@ -203,6 +212,7 @@ pub State is saved_state.Stored {
     proved require kept_class
 
     stays_in_class = rules.all_edited_runners(before, after, id => after.misplaced_mark(id) is none)
-    checks.guard_rule("a correction leaves no time in the wrong class", stays_in_class)
+    unmoved = checks.keeps_rule("a correction leaves no time in the wrong class", stays_in_class)
+    proved require unmoved
   }
 }

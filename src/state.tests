@@ -191,6 +191,38 @@ test "a public runner is only corrected by another official, who signs it" {
   expect not is_allowed(who, db => db.runners.remove("tia"))
 }
 
+test "a public runner's former name stays on their page" {
+  former_name: Text? = each(some("tia"), some("kim"), none)
+  is_accepted = is_allowed("olga", db => {
+    _ = db.runners.update("tia", runner => {
+      runner.name = "Tiana"
+      runner.corrections.push(Correction { stamp: stamp_of("olga"), former_name })
+    })
+  })
+
+  expect is_accepted == (former_name == "tia")
+}
+
+test "nobody takes over another's runner" {
+  expect not is_allowed("olga", db => {
+    correct(edit db, "olga")
+    _ = db.runners.update("tia", runner => { runner.coach_id = "olga" })
+    db.birth_dates.put("tia", Private("olga", day("2010-05-04")))
+  })
+}
+
+test "a runner who isn't public is corrected by their coach or an official, and never deleted" {
+  (coach_id, who, may) = each(("bo", "bo", true), ("bo", "olga", true), ("ann", "bo", false))
+  var before = sample()
+  enter(edit before, "kim", coach_id)
+  born = Private(coach_id, day("2011-01-01"))
+  expect is_allowed_in(before, who, db => db.birth_dates.put("kim", born)) == may
+  expect not is_allowed_in(before, who, db => {
+    db.runners.remove("kim")
+    db.birth_dates.remove("kim")
+  })
+}
+
 test "a correction leaves no time in the wrong class" {
   expect not is_allowed("olga", db => correct(edit db, "olga", born: "2008-05-04"))
 }

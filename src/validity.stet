@@ -5,7 +5,12 @@ import ./marks { Mark }
 import ./state { State }
 
 pub spec fn is_valid(db: State) -> Bool {
-  has_marks_by_id(db) and has_no_duplicates(db) and has_one_protest_each(db)
+  has_marks_by_id(db)
+    and has_no_duplicates(db)
+    and has_one_protest_each(db)
+    and has_every_runner(db)
+    and has_every_birth_date(db)
+    and has_marks_in_class(db)
 }
 
 pub proof fn a_new_server_is_valid() { claim is_valid(State {}) }
@@ -13,6 +18,26 @@ pub proof fn a_new_server_is_valid() { claim is_valid(State {}) }
 pub spec fn has_marks_by_id(db: State) -> Bool {
   every id: Text {
     if db.marks.row(id) is some(mark) { mark.id == id }
+  }
+}
+
+spec fn has_every_runner(db: State) -> Bool {
+  every id: Text {
+    if db.marks.row(id) is some(mark) { db.runners.row(mark.run.runner_id) is not none }
+  }
+}
+
+spec fn has_every_birth_date(db: State) -> Bool {
+  every id: Text {
+    db.birth_dates.row(id)?.owner == db.runners.row(id)?.coach_id
+  }
+}
+
+spec fn has_marks_in_class(db: State) -> Bool {
+  every id: Text {
+    if db.marks.row(id) is some(mark) and mark.struck is none {
+      db.class_of(mark.run.runner_id, mark.run.date) == mark.age_class
+    }
   }
 }
 
