@@ -124,6 +124,21 @@ pub fn undecided_marks(db: State, user: User) -> List<Mark> {
 
 pub type Action = confirm | reject | withdraw | strike_out | protest | uphold | dismiss
 
+// Who may do what to a time, as the school would state it. The tables below are proved to agree.
+pub spec fn is_allowed(user: User, action: Action, mark: Mark) -> Bool {
+  is_waiting = mark.confirmed is none and mark.struck is none
+  is_standing = mark.confirmed is not none and mark.struck is none and mark.protest is none
+  is_impartial = user.role >= 1 and user.id != mark.submitted.user_id
+  match action {
+    :withdraw => is_waiting and user.id == mark.submitted.user_id
+    :confirm | :reject => is_waiting and is_impartial
+    :strike_out => is_standing and is_impartial
+    :protest => is_standing and mark.rulings.all(it => it.protest.stamp.user_id != user.id)
+    :uphold | :dismiss =>
+      is_impartial and mark.protest is some(open) and open.stamp.user_id != user.id
+  }
+}
+
 // Returns the mark if the user may do `action` to it, and otherwise tells them why not.
 pub fn mark_to(db: State, user: User, action: Action, id: Str) -> Mark {
   mark = visible_mark(db, user, id)
@@ -133,6 +148,10 @@ pub fn mark_to(db: State, user: User, action: Action, id: Str) -> Mark {
 
 // The page offers just these, so it never has a button that the server would refuse.
 pub fn actions(viewer: User?, mark: Mark) -> List<Action> {
+  claim every action: Action {
+    result.has(action) == (viewer is some(actor) and is_allowed(actor, action, mark))
+  }
+
   user = viewer else return []
   Action.all.filter(action => refusal(user, action, mark) is none)
 }
@@ -142,6 +161,8 @@ pub fn may_decide(user: User, mark: Mark) -> Bool {
 }
 
 fn refusal(user: User, action: Action, mark: Mark) -> Str? {
+  claim (result is none) == is_allowed(user, action, mark)
+
   is_submitter = mark.submitted.user_id == user.id
   if wrong_person(action, is_official(user.role), is_submitter) is some(reason) { return reason }
   if wrong_status(action, mark.status()) is some(reason) { return reason }

@@ -1,12 +1,24 @@
 // An official's decisions about a time. Each takes the time as the official saw it, and is refused
 // if that has changed since.
+//
+// `State.rules` would pass a server that refused everything, so each also claims that an allowed
+// decision is saved. `times.shown` only panics if the runner is gone, which validity.stet rules
+// out.
 import calls { Seen }
 import server/backend { Tx, User }
+import server/store
 import ./marks { Mark, Reason, Statement }
 import ./state { State, stamp }
-import ./times { ShownTime, seen_mark }
+import ./times { ShownTime, changes_just, is_acceptable, seen_mark }
 
 export mutation confirm(user: User, edit db: State, edit tx: Tx, seen: Seen<ShownTime>) {
+  claim succeeds == is_acceptable(old db, user, :confirm, seen)
+  claim if succeeds {
+    changes_just(old db, db, seen, it => Mark { ..it, confirmed: stamp(tx) })
+  }
+
+  claim never panics except [times.shown, store.panic_key_has_wrong_type]
+
   mark = seen_mark(db, user, :confirm, seen)
   db.marks.put(seen.value.id, Mark { ..mark, confirmed: stamp(tx) })
 }
@@ -18,6 +30,16 @@ export mutation reject(
   seen: Seen<ShownTime>,
   reason: Reason,
 ) {
+  claim succeeds == is_acceptable(old db, user, :reject, seen)
+  claim if succeeds {
+    changes_just(old db, db, seen, it => Mark {
+      ..it,
+      struck: Statement { stamp: stamp(tx), reason },
+    })
+  }
+
+  claim never panics except [times.shown, store.panic_key_has_wrong_type]
+
   mark = seen_mark(db, user, :reject, seen)
   db.marks.put(seen.value.id, Mark { ..mark, struck: Statement { stamp: stamp(tx), reason } })
 }
@@ -29,6 +51,16 @@ export mutation strike_out(
   seen: Seen<ShownTime>,
   reason: Reason,
 ) {
+  claim succeeds == is_acceptable(old db, user, :strike_out, seen)
+  claim if succeeds {
+    changes_just(old db, db, seen, it => Mark {
+      ..it,
+      struck: Statement { stamp: stamp(tx), reason },
+    })
+  }
+
+  claim never panics except [times.shown, store.panic_key_has_wrong_type]
+
   mark = seen_mark(db, user, :strike_out, seen)
   db.marks.put(seen.value.id, Mark { ..mark, struck: Statement { stamp: stamp(tx), reason } })
 }

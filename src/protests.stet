@@ -1,9 +1,10 @@
 // Raising a protest against a confirmed time, and ruling on it.
 import calls { Seen }
 import server/backend { Tx, User }
+import server/store
 import ./marks { Mark, Reason, Ruling, Statement }
 import ./state { State, stamp }
-import ./times { ShownTime, seen_mark }
+import ./times { ShownTime, changes_just, is_acceptable, seen_mark }
 
 export mutation raise(
   user: User,
@@ -12,6 +13,16 @@ export mutation raise(
   seen: Seen<ShownTime>,
   reason: Reason,
 ) {
+  claim succeeds == is_acceptable(old db, user, :protest, seen)
+  claim if succeeds {
+    changes_just(old db, db, seen, it => Mark {
+      ..it,
+      protest: Statement { stamp: stamp(tx), reason },
+    })
+  }
+
+  claim never panics except [times.shown, store.panic_key_has_wrong_type]
+
   mark = seen_mark(db, user, :protest, seen)
   db.marks.put(seen.value.id, Mark { ..mark, protest: Statement { stamp: stamp(tx), reason } })
 }
@@ -23,6 +34,18 @@ export mutation uphold(
   seen: Seen<ShownTime>,
   reason: Reason,
 ) {
+  claim succeeds == is_acceptable(old db, user, :uphold, seen)
+  claim if succeeds {
+    changes_just(
+      old db,
+      db,
+      seen,
+      it => ruled_on(it, Statement { stamp: stamp(tx), reason }, is_upheld: true),
+    )
+  }
+
+  claim never panics except [times.shown, store.panic_key_has_wrong_type]
+
   mark = seen_mark(db, user, :uphold, seen)
   verdict = Statement { stamp: stamp(tx), reason }
   db.marks.put(seen.value.id, ruled_on(mark, verdict, is_upheld: true))
@@ -35,12 +58,29 @@ export mutation dismiss(
   seen: Seen<ShownTime>,
   reason: Reason,
 ) {
+  claim succeeds == is_acceptable(old db, user, :dismiss, seen)
+  claim if succeeds {
+    changes_just(
+      old db,
+      db,
+      seen,
+      it => ruled_on(it, Statement { stamp: stamp(tx), reason }, is_upheld: false),
+    )
+  }
+
+  claim never panics except [times.shown, store.panic_key_has_wrong_type]
+
   mark = seen_mark(db, user, :dismiss, seen)
   verdict = Statement { stamp: stamp(tx), reason }
   db.marks.put(seen.value.id, ruled_on(mark, verdict, is_upheld: false))
 }
 
 fn ruled_on(mark: Mark, verdict: Statement, is_upheld: Bool) -> Mark {
+  claim result.protest is none and (result.struck is not none) == is_upheld
+  claim result.rulings.last() is some(ruling)
+    and ruling.verdict == verdict
+    and ruling.is_upheld == is_upheld
+
   protest = mark.protest else panic("access.stet only allows a ruling on an open protest")
   Mark {
     ..mark,

@@ -92,7 +92,12 @@ pub fn State.misplaced_mark(self, runner_id: Str) -> Mark? {
   )
 }
 
-pub fn stamp(tx: saved_state.Tx) -> Stamp { Stamp { user_id: tx.user_id, at: tx.now } }
+pub fn stamp(tx: saved_state.Tx) -> Stamp {
+  // The mutations and their rules both sign with this, so they'd agree on a slip here.
+  claim result.user_id == tx.user_id and result.at == tx.now
+
+  Stamp { user_id: tx.user_id, at: tx.now }
+}
 
 pub const database = saved_state.Database<State>.new()
 

@@ -3,6 +3,7 @@ import calls { Seen }
 import fields
 import time { Date }
 import server/backend { Tx, User }
+import server/store
 import ../share/age_classes { AgeClass }
 import ../share/dates
 import ../share/sprints { Run }
@@ -49,9 +50,37 @@ pub fn shown(db: State, mark: Mark) -> ShownTime {
 // Returns the mark that the user was looking at, if they may do `action` to it and it hasn't
 // changed.
 pub fn seen_mark(db: State, user: User, action: access.Action, seen: Seen<ShownTime>) -> Mark {
+  claim succeeds == is_acceptable(db, user, action, seen)
+  claim if succeeds { db.marks.row(seen.value.id) == result }
+
   mark = access.mark_to(db, user, action, seen.value.id)
   seen.check_unchanged(shown(db, mark))
   mark
+}
+
+// Whether the user may do `action` to the time, and it's still as they saw it.
+pub spec fn is_acceptable(
+  db: State,
+  user: User,
+  action: access.Action,
+  seen: Seen<ShownTime>,
+) -> Bool {
+  db.marks.row(seen.value.id) is some(mark)
+    and access.is_allowed(user, action, mark)
+    and seen.value.shows(mark, db)
+}
+
+// Whether the time that they saw has had this change, and no other time has had any.
+pub spec fn changes_just(
+  before: State,
+  after: State,
+  seen: Seen<ShownTime>,
+  change: fn(Mark) -> Mark?,
+) -> Bool {
+  id = seen.value.id
+  before.marks.row(id) is some(mark)
+    and after.marks.row(id) == change(mark)
+    and after.marks.differs_only_at(before.marks, id)
 }
 
 export query my_latest(user: User, db: State) -> List<ShownTime> {
@@ -72,6 +101,10 @@ export mutation submit(_user: User, edit db: State, edit tx: Tx, run: Run) -> Sh
 }
 
 export mutation withdraw(user: User, edit db: State, seen: Seen<ShownTime>) {
+  claim succeeds == is_acceptable(old db, user, :withdraw, seen)
+  claim if succeeds { changes_just(old db, db, seen, _ => none) }
+  claim never panics except [shown, store.panic_key_has_wrong_type]
+
   _ = seen_mark(db, user, :withdraw, seen)
   db.marks.remove(seen.value.id)
 }
