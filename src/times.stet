@@ -58,36 +58,24 @@ pub fn seen_mark(db: State, user: User, action: access.Action, seen: Seen<ShownT
   mark
 }
 
-// Whether the user may do `action` to the time, and it's still as they saw it.
-pub spec fn is_acceptable(
-  db: State,
-  user: User,
-  action: access.Action,
-  seen: Seen<ShownTime>,
-) -> Bool {
-  db.marks.row(seen.value.id) is some(mark)
-    and access.is_allowed(user, action, mark)
-    and seen.value.shows(mark, db)
-}
-
-// Whether the time that they saw has had this change, and no other time has had any.
-pub spec fn changes_just(
-  before: State,
-  after: State,
-  seen: Seen<ShownTime>,
-  change: fn(Mark) -> Mark?,
-) -> Bool {
-  id = seen.value.id
-  before.marks.row(id) is some(mark)
-    and after.marks.row(id) == change(mark)
-    and after.marks.differs_only_at(before.marks, id)
-}
-
 export query my_latest(user: User, db: State) -> List<ShownTime> {
   access.latest_marks_by(db, user, 10).map(mark => shown(db, mark))
 }
 
 export mutation submit(_user: User, edit db: State, edit tx: Tx, run: Run) -> ShownTime {
+  claim succeeds
+    == (is_measured(run)
+      and is_new(old db, run)
+      and run.date <= dates.in_jamaica(tx.now)
+      and (old db).class_of(run.runner_id, run.date) is not none)
+  claim if succeeds {
+    result.run == run
+      and result.status is :waiting
+      and db.marks.row(result.id) is some(saved)
+      and result.shows(saved, db)
+      and db.marks.differs_only_at(old db.marks, result.id)
+  }
+
   check_measurements(run)
   age_class = class_for(db, run, dates.in_jamaica(tx.now))
   if db.marks_of(run.runner_id).any(it => it.struck is none and it.run.is_same_as(run)) {
@@ -135,4 +123,47 @@ fn class_for(db: State, run: Run, today: Date) -> AgeClass {
     "{runner.name} was too young or too old for any class then.",
     field: "date",
   )
+}
+
+// ## When a call has to be accepted, and what it has to save
+
+// Whether the user may do `action` to the time, and it's still as they saw it.
+pub spec fn is_acceptable(
+  db: State,
+  user: User,
+  action: access.Action,
+  seen: Seen<ShownTime>,
+) -> Bool {
+  db.marks.row(seen.value.id) is some(mark)
+    and access.is_allowed(user, action, mark)
+    and seen.value.shows(mark, db)
+}
+
+// Whether the time that they saw has had this change, and no other time has had any.
+pub spec fn changes_just(
+  before: State,
+  after: State,
+  seen: Seen<ShownTime>,
+  change: fn(Mark) -> Mark?,
+) -> Bool {
+  id = seen.value.id
+  before.marks.row(id) is some(mark)
+    and after.marks.row(id) == change(mark)
+    and after.marks.differs_only_at(before.marks, id)
+}
+
+spec fn is_measured(run: Run) -> Bool {
+  match run.event {
+    :m100 => run.seconds >= 9 and run.wind is not none
+    :m200 => run.seconds >= 19 and run.wind is not none
+    :m400 => run.seconds >= 42 and run.wind is none
+  }
+}
+
+spec fn is_new(db: State, run: Run) -> Bool {
+  every id: Text {
+    if db.marks.row(id) is some(mark) and mark.struck is none {
+      Run { ..mark.run, meet: run.meet } != run
+    }
+  }
 }
