@@ -6,9 +6,11 @@ import ./account { signed_in }
 import ./decisions { School, school }
 import ./main { play }
 import ./people { invited }
-import ./protests { protested }
+import ./protests { look_at, protested }
 import ./runners { girl, runner_id }
-import ./times { hundred, submitted }
+import ./times { ShownTime, hundred, submitted }
+import ./time_files
+import ./careers
 
 // This finds each export by itself, and fails if a coach can see or change what's another's, or if
 // anyone can use what's above their role. The list has what the school is meant to share.
@@ -26,7 +28,7 @@ test "each route keeps users apart" with scenarios {
   ])
 }
 
-// The test above lets a `:shared` route send anything. The next four play a scene twice, changing
+// The test above lets a `:shared` route send anything. The next ones play a scene twice, changing
 // only a secret, and fail if any route then sends an outsider something different.
 test "only an admin can tell what a member's email address is" with scenarios {
   set_time_limit(5m)
@@ -45,14 +47,16 @@ test "only an admin can tell what a member's email address is" with scenarios {
 test "beyond their class, other coaches and visitors learn nothing of a birth date" with scenarios {
   set_time_limit(5m)
   two_worlds.run(play, worlds => {
-    (ann, bo) = (invited("ann").0, invited("bo").0)
+    (bo, ours) = (invited("bo").0, school())
     _ = worlds.secretly_either(
-      owner: ann,
-      outsiders: [bo, anonymous()],
-      () => ann.post_call(Server.runners.add(girl("Tia", born: "2010-05-04"))),
-      () => ann.post_call(Server.runners.add(girl("Tia", born: "2009-12-25"))),
+      owner: bo,
+      outsiders: [copy ours.coach, anonymous()],
+      // These are in one year group, and differ in their day, month and year.
+      () => bo.post_call(Server.runners.add(girl("Tia", born: "2009-09-02"))),
+      () => bo.post_call(Server.runners.add(girl("Tia", born: "2010-08-31"))),
     )
-    _ = submitted(bo, "Tia", 12.50)
+    _ = submitted(ours.coach, "Tia", 12.50)
+    visit(ours.confirmed("Tia", 12.60))
   })
 }
 
@@ -65,8 +69,52 @@ test "a visitor can't tell that a time is waiting" with scenarios {
   })
 }
 
-test "a visitor can't tell what a protest's grounds are" with scenarios {
+// The hidden time would be a record and a personal best, so it would show wherever it was counted.
+test "a visitor can't tell that a record holder has a waiting or rejected time" with scenarios {
   set_time_limit(5m)
+  is_rejected = each(false, true)
+  two_worlds.run(play, worlds => {
+    ours = school()
+    run = hundred(ours.confirmed("Tia", 12.60).run.runner_id, 12.10)
+    _ = worlds.secretly(owner: ours.coach, outsiders: [anonymous()], () => {
+      reply = ours.coach.post_call(Server.times.submit(run))
+      seen = Seen.of(ours.coach.send(Server.times.my_latest())[0])
+      if is_rejected {
+        ours.official.send(Server.decisions.reject(seen, "There's no sheet."))
+      }
+
+      reply
+    })
+
+    visit(ours.confirmed("Tia", 12.50))
+  })
+}
+
+test "a visitor can't tell that a runner with no confirmed time exists" with scenarios {
+  set_time_limit(5m)
+  has_times = each(false, true)
+  two_worlds.run(play, worlds => {
+    ours = school()
+    _ = worlds.secretly(owner: ours.coach, outsiders: [anonymous()], () => {
+      reply = ours.coach.post_call(Server.runners.add(girl("Kim")))
+      if not has_times { return reply }
+
+      _ = submitted(ours.coach, "Kim", 12.10)
+      seen = Seen.of(submitted(ours.coach, "Kim", 12.20))
+      ours.official.send(Server.decisions.reject(seen, "There's no sheet."))
+      reply
+    })
+
+    visit(ours.confirmed("Tia", 12.50))
+  })
+}
+
+type Outcome = open | dismissed | upheld
+
+test "a visitor can't tell what a protest's grounds are, before or after its ruling"
+    with scenarios {
+  set_time_limit(5m)
+  outcome = each(Outcome.open, :dismissed, :upheld)
   two_worlds.run(play, worlds => {
     ours = school()
     seen = Seen.of(ours.confirmed("Tia", 12.50))
@@ -76,7 +124,21 @@ test "a visitor can't tell what a protest's grounds are" with scenarios {
       () => ours.coach.post_call(Server.protests.raise(seen, "She is too old.")),
       () => ours.coach.post_call(Server.protests.raise(seen, "She jumped the gun.")),
     )
+    current = look_at(seen.value)
+    match outcome {
+      :open => {}
+      :dismissed => ours.official.send(Server.protests.dismiss(current, "It was fair."))
+      :upheld => ours.official.send(Server.protests.uphold(current, "It wasn't fair."))
+    }
+
+    visit(seen.value)
   })
+}
+
+// A visitor who is refused everything learns nothing either, so make sure that they get this far.
+fn visit(shown: ShownTime) {
+  expect anonymous().send(Server.time_files.open(shown.id)).shown.run == shown.run
+  expect anonymous().send(Server.careers.open(shown.run.runner_id)).name == shown.runner
 }
 
 // This is called for each of two users, on one server. If the test can't make an export work, it
