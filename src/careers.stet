@@ -43,13 +43,11 @@ fn best_in(event: Event, marks: [Mark]) -> Mark? {
 }
 
 fn records_held(db: State, runner_id: Str, marks: [Mark]) -> List<Mark> {
-  var held = List<Mark>()
-  for (age_class, event) in Set.of(marks.map(it => (it.age_class, it.run.event))) {
+  contests = Set.of(marks.map(it => (it.age_class, it.run.event))).keys()
+  contests.filter_map(((age_class, event)) => {
     holders = holders_of(access.public_marks_in(db, age_class, event))
-    if holders.first_where(it => it.run.runner_id == runner_id) is some(mark) { held.push(mark) }
-  }
-
-  held
+    holders.first_where(it => it.run.runner_id == runner_id)
+  })
 }
 
 fn described(db: State, correction: Correction) -> Text {
