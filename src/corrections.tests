@@ -2,10 +2,10 @@ import calls { Edit }
 import test_tabs { css, open_tab }
 import server/scenarios { TestClient }
 import ./decisions { school }
-import ./main { play }
+import ./main { Delays, at_once, play }
 import ./people { invited }
 import ./runners { Details, girl, runner_id }
-import ./times { submitted }
+import ./times { hundred, submitted }
 
 with scenarios, test_tabs
 
@@ -65,5 +65,22 @@ test "a correction doesn't overwrite another, and another coach can't make one" 
     expect correct_tia(invited("bo").0, girl("Kim")) fails e and e.kind is :forbidden
     correct_tia(ours.official, girl("Tia", born: "2010-04-05"))
     expect correct_tia(ours.coach, girl("Kim")) fails e and e.code == "changed_elsewhere"
+  })
+}
+
+test "a time and a correction that are sent at once agree on the class" (delays: Delays) {
+  set_time_limit(5m)
+  play(() => {
+    ours = school()
+    id = runner_id(ours.coach, "Tia")
+    older = Edit.of(girl("Tia"), girl("Tia", born: "2008-05-04"))
+    replies = at_once(2, delays, i => match i {
+      0 => ours.coach.post_call(Server.times.submit(hundred(id, 12.50)))
+      else => ours.official.post_call(Server.runners.correct(id, older))
+    })
+
+    age_class = ours.coach.send(Server.times.my_latest())[0].age_class
+    expect ours.coach.send(Server.runners.list())[0].class_now == age_class.title()
+    expect replies == [200, if age_class is :girls_1 { 200 } else { 400 }]
   })
 }

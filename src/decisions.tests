@@ -1,7 +1,6 @@
-import tasks
 import server/scenarios { TestClient }
 import ../share/sprints { Seconds, Wind }
-import ./main { play }
+import ./main { Delays, at_once, play }
 import ./people { invited }
 import ./times { submitted }
 
@@ -71,21 +70,23 @@ test "a rejected time can't be confirmed, but can be submitted afresh" {
   })
 }
 
-test "of a confirmation, a rejection and a withdrawal at once, just one takes effect" {
+test "of a confirmation, a rejection and a withdrawal at once, just one takes effect" (
+  delays: Delays,
+) {
+  set_time_limit(5m)
   play(() => {
     (ours, omar) = (school(), invited("omar", :official).0)
     seen = Seen.of(submitted(ours.coach, "Tia", 12.50))
-    simulate(only: [], () => {
-      replies = tasks.map_index(3, i => match i {
-        0 => ours.official.post_call(Server.decisions.confirm(seen))
-        1 => omar.post_call(Server.decisions.reject(seen, "No."))
-        else => ours.coach.post_call(Server.times.withdraw(seen))
-      })
-
-      left = statuses(ours.coach)
-      expect replies.map(it => it.status() == 200)
-        == [left == [:confirmed], left == [:rejected], left.is_empty()]
-      expect left != [:waiting]
+    replies = at_once(3, delays, i => match i {
+      0 => ours.official.post_call(Server.decisions.confirm(seen))
+      1 => omar.post_call(Server.decisions.reject(seen, "No."))
+      else => ours.coach.post_call(Server.times.withdraw(seen))
     })
+
+    left = statuses(ours.coach)
+    expect replies.map(it => it == 200)
+      == [left == [:confirmed], left == [:rejected], left.is_empty()]
+    expect left != [:waiting]
+    expect replies.count(it => it == if left.is_empty() { 404 } else { 403 }) == 2
   })
 }

@@ -1,8 +1,7 @@
-import tasks
 import test_tabs { css, open_tab }
 import server/scenarios { TestClient, anonymous, becomes_true }
 import ./decisions { school }
-import ./main { play }
+import ./main { Delays, at_once, play }
 import ./people { invited }
 import ./time_files { act }
 
@@ -67,19 +66,36 @@ test "a ruling from a screen that's behind isn't applied to a newer protest" {
   })
 }
 
-test "of two opposite rulings at once, just one stands" {
+test "of two opposite rulings at once, just one stands" (delays: Delays) {
+  set_time_limit(5m)
   play(() => {
     (ours, omar) = (school(), invited("omar", :official).0)
     seen = protested(ours.coach, ours.confirmed("Tia", 12.50))
-    simulate(only: [], () => {
-      replies = tasks.map_index(2, i => match i {
-        0 => ours.official.post_call(Server.protests.uphold(seen, "It was."))
-        else => omar.post_call(Server.protests.dismiss(seen, "It wasn't."))
-      })
-
-      status = look_at(seen.value).value.status
-      expect replies.map(it => it.status() == 200) == [status is :struck_out, status is :confirmed]
+    replies = at_once(2, delays, i => match i {
+      0 => ours.official.post_call(Server.protests.uphold(seen, "It was."))
+      else => omar.post_call(Server.protests.dismiss(seen, "It wasn't."))
     })
+
+    status = look_at(seen.value).value.status
+    expect replies.map(it => it == 200) == [status is :struck_out, status is :confirmed]
+    expect replies.sorted() == [200, 403]
+  })
+}
+
+test "of two protests and a striking out at once, just one takes effect" (delays: Delays) {
+  set_time_limit(5m)
+  play(() => {
+    ours = school()
+    seen = Seen.of(ours.confirmed("Tia", 12.50))
+    replies = at_once(3, delays, i => match i {
+      0 => ours.coach.post_call(Server.protests.raise(seen, "0"))
+      1 => ours.official.post_call(Server.protests.raise(seen, "1"))
+      else => ours.official.post_call(Server.decisions.strike_out(seen, "2"))
+    })
+
+    expect replies.sorted() == [200, 403, 403]
+    entries = ours.coach.send(Server.time_files.open(seen.value.id)).entries
+    expect entries[2..].map(it => it.reason?.to_int()) == [replies.find(200)]
   })
 }
 

@@ -1,7 +1,7 @@
 import server/scenarios { TestClient, anonymous, wait }
 import ../share/dates { day }
 import ../share/sprints { Seconds, Wind }
-import ./main { play }
+import ./main { Delays, at_once, play }
 import ./people { invited }
 import ./runners { runner_id }
 
@@ -67,5 +67,17 @@ test "tomorrow's race is refused until it's tomorrow in Jamaica" {
     expect refusal_of(ann, run) == "That date hasn't come yet."
     wait(1h)
     expect refusal_of(ann, run) == "It was accepted."
+  })
+}
+
+test "when two coaches submit the same time at once, it's saved once" (delays: Delays) {
+  set_time_limit(5m)
+  play(() => {
+    coaches = [invited("ann").0, invited("bo").0]
+    run = hundred(runner_id(coaches[0], "Tia"), 12.50)
+    replies = at_once(2, delays, i => coaches[i].post_call(Server.times.submit(run)))
+    expect replies.sorted() == [200, 400]
+    expect coaches.map(it => it.send(Server.times.my_latest()).size)
+      == replies.map(it => Int(it == 200))
   })
 }
