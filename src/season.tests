@@ -1,0 +1,205 @@
+// Plays generated seasons through the real server, and compares all that a visitor is then told
+// about records with a plain model of NOTES.md. The model calls none of the server's code.
+import calls { Seen }
+import server/scenarios { anonymous }
+import ../share/age_classes { AgeClass }
+import ../share/dates { day }
+import ../share/sprints { Event, Hundredths, Run, Tenths }
+import ./careers
+import ./decisions { School, school }
+import ./desk
+import ./main { play }
+import ./protests { protested }
+import ./records
+import ./runners { runner_id }
+import ./time_files { Honour }
+import ./times { ShownTime }
+
+with scenarios
+
+table Fate   | is_public: Bool | stands: Bool {
+  confirmed  | true            | true
+  protested  | true            | true
+  dismissed  | true            | true
+  upheld     | true            | false
+  struck_out | true            | false
+  waiting    | false           | false
+  rejected   | false           | false
+  withdrawn  | false           | false
+}
+
+// Both runners move up a class after the first meet.
+table Meet | date: Str    | age_class: AgeClass {
+  first    | "2025-08-31" | :girls_3
+  second   | "2025-09-01" | :girls_2
+  third    | "2025-12-31" | :girls_2
+  fourth   | "2026-01-01" | :girls_2
+}
+
+type Girl = ava | bea
+
+// The ranges are narrow, so that ties and winds at the limit are common.
+type Few = Int where 0 <= it <= 3
+
+// Officials get to the races in the order of `turn`.
+data Race { girl: Girl, meet: Meet, distance: Few, time: Few, wind: Few, fate: Fate, turn: Few }
+type Season = List<Race> where it.size <= 16
+
+fn Race.event(self) -> Event {
+  if @distance == 3 { :m200 } else { :m100 }
+}
+
+fn Race.counts(self) -> Bool { @fate.stands and @wind < 3 }
+
+fn Race.is_in(self, age_class: AgeClass, event: Event) -> Bool {
+  @meet.age_class == age_class and @event() == event
+}
+
+// What a results sheet would have.
+fn Race.sheet(self) -> (Girl, Meet, Event, Few, Few) { (@girl, @meet, @event(), @time, @wind) }
+
+fn Race.beats(self, other: Race) -> Bool {
+  @counts() and @is_in(other.meet.age_class, other.event()) and @time < other.time
+}
+
+// The races that the server took, by id, in the order that they were submitted.
+data Model { races: Map<Text, Race> = Map() }
+
+fn Model.is_holder(self, race: Race) -> Bool {
+  race.counts() and not @races.any((_, it) => it.beats(race))
+}
+
+fn Model.was_fastest(self, race: Race) -> Bool {
+  not @races.any((_, it) => it.beats(race) and it.meet.date <= race.meet.date)
+}
+
+// Returns the ids of the wanted races, oldest first.
+fn Model.ids_where(self, is_wanted: fn(Race) -> Bool) -> List<Text> {
+  var found = List<Text>()
+  for meet in Meet.all {
+    for id, race in @races {
+      if race.meet == meet and is_wanted(race) { found.push(id) }
+    }
+  }
+
+  found
+}
+
+fn Model.honour(self, race: Race) -> Honour {
+  if not race.counts() or not @was_fastest(race) { return :no_record }
+  if not @is_holder(race) { return :former_record }
+  is_shared = @races.any(
+    (_, it) => it.girl != race.girl
+      and it.is_in(race.meet.age_class, race.event())
+      and @is_holder(it)
+  )
+  if is_shared { :shared_record } else { :record }
+}
+
+fn ids(listed: [ShownTime]) -> List<Text> { listed.map(it => it.id) }
+
+fn submit_all(ours: School, season: [Race]) -> Model {
+  runner_ids = Girl.all.map(girl => runner_id(ours.coach, girl.name))
+  var model = Model {}
+  for race in season {
+    submitting = Server.times.submit(Run {
+      runner_id: runner_ids[Int(race.girl)],
+      event: race.event(),
+      seconds: Hundredths.units(2000 + race.time),
+      wind: Tenths.units(18 + race.wind),
+      date: day(race.meet.date),
+      meet: "Sports Day",
+    })
+
+    if model.races.any((_, it) => it.sheet() == race.sheet()) {
+      expect ours.coach.send(submitting) fails e
+        and e.message == "That time has already been submitted."
+    } else {
+      model.races[ours.coach.send(submitting).id] = race
+    }
+  }
+
+  model
+}
+
+fn decide(ours: School, id: Str, fate: Fate) {
+  School { coach, official } = ours
+  waiting = copy coach.send(Server.time_files.open(id)).shown
+  if fate.is_public { official.send(Server.decisions.confirm(Seen.of(waiting))) }
+  match fate {
+    :confirmed | :waiting => {}
+    :protested => _ = protested(coach, waiting)
+    :dismissed => official.send(Server.protests.dismiss(protested(coach, waiting), "No."))
+    :upheld => official.send(Server.protests.uphold(protested(coach, waiting), "Yes."))
+    :struck_out => official.send(Server.decisions.strike_out(protests.look_at(waiting), "No."))
+    :rejected => official.send(Server.decisions.reject(Seen.of(waiting), "No."))
+    :withdrawn => coach.send(Server.times.withdraw(Seen.of(waiting)))
+  }
+}
+
+fn check_records(model: Model) {
+  for record in anonymous().send(Server.records.board()) {
+    (age_class, event) = (record.age_class, record.event)
+    expect ids(record.holders)
+      == model.ids_where(it => it.is_in(age_class, event) and model.is_holder(it))
+    if not model.races.any((_, it) => it.is_in(age_class, event)) { continue }
+
+    history = anonymous().send(Server.records.history(age_class, event))
+    fastest = model.ids_where(
+      it => it.is_in(age_class, event) and it.fate.is_public and model.was_fastest(it)
+    )
+    counted = model.ids_where(it => it.counts())
+    expect history.reigns.flat_map(it => ids(it.holders)) == fastest.filter(id => counted.has(id))
+    expect ids(history.discounted).sorted() == fastest.filter(id => not counted.has(id)).sorted()
+  }
+}
+
+fn check_time(model: Model, id: Str, race: Race) {
+  if not race.fate.is_public {
+    expect anonymous().send(Server.time_files.open(id)) fails e and e.kind is :not_found
+    return
+  }
+
+  file = anonymous().send(Server.time_files.open(id))
+  expect file.honour == model.honour(race)
+  expect file.shown.is_protested == (race.fate is :protested)
+}
+
+fn check_career(model: Model, girl: Girl, id: Str) {
+  hers = model.races.values().filter(it => it.girl == girl and it.fate.is_public)
+  if hers.is_empty() {
+    expect anonymous().send(Server.careers.open(id)) fails e and e.kind is :not_found
+    return
+  }
+
+  career = anonymous().send(Server.careers.open(id))
+  expect ids(career.times) == model.ids_where(it => hers.has(it))
+  for event in Event.all {
+    best = hers.filter(it => it.counts() and it.event() == event).map(it => 2000 + it.time).min()
+    expect career.bests.first_where(it => it.run.event == event)?.run.seconds.units == best
+    for age_class in AgeClass.all {
+      holds = hers.any(it => it.is_in(age_class, event) and model.is_holder(it))
+      expect career.records.count(it => it.age_class == age_class and it.run.event == event)
+        == Int(holds)
+    }
+  }
+}
+
+test "after any season, a visitor is told what a plain model says" (season: Season) {
+  set_time_limit(5m)
+  play(() => {
+    ours = school()
+    model = submit_all(ours, season)
+    for turn in 0..=3 {
+      for id, race in model.races {
+        if race.turn == turn { decide(ours, id, race.fate) }
+      }
+    }
+
+    check_records(model)
+    for id, race in model.races { check_time(model, id, race) }
+    for girl in Girl.all { check_career(model, girl, runner_id(ours.coach, girl.name)) }
+    expect ours.official.send(Server.desk.count())
+      == model.races.count((_, it) => it.fate is :waiting | :protested)
+  })
+}
