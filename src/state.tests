@@ -128,6 +128,20 @@ test "the same time isn't waiting or confirmed twice" {
   })
 }
 
+test "a time that differs in anything but its meet isn't a duplicate" {
+  var before = sample()
+  enter(edit before, "kim", "ann")
+  taken = mark_by("ann", "waiting").run
+  run = each(
+    sprints.Run { ..taken, runner_id: "kim" },
+    sprints.Run { ..taken, event: :m200 },
+    sprints.Run { ..taken, seconds: 12.11 },
+    sprints.Run { ..taken, wind: 1.1 },
+    sprints.Run { ..taken, date: day("2027-02-07") },
+  )
+  expect is_allowed_in(before, "bo", db => save(edit db, Mark { ..mark_by("bo"), run }))
+}
+
 test "no time is dated after today" {
   expect is_allowed("bo", db => save(edit db, mark_by("bo", date: "2027-03-01")))
   expect not is_allowed("bo", db => save(edit db, mark_by("bo", date: "2027-03-02")))
@@ -170,11 +184,46 @@ test "a protest is signed, and only ends in a ruling" {
   expect not is_allowed("olga", db => save(edit db, Mark { ..mark, rulings: [] }))
 }
 
+test "a ruling keeps the protest's grounds, and the rulings before it" {
+  rewrites_grounds = each(true, false)
+  expect not is_allowed("olga", db => {
+    rule(edit db, "olga", is_upheld: false, strikes: false)
+    _ = db.marks.update("protested", mark => {
+      if rewrites_grounds {
+        mark.rulings[1].protest.reason = "Nothing."
+      } else {
+        mark.rulings[0].verdict.reason = "Nothing."
+      }
+    })
+  })
+}
+
+test "a new time has no rulings" {
+  rulings = protested_mark(sample()).rulings
+  expect not is_allowed("bo", db => save(edit db, Mark { ..mark_by("bo"), rulings }))
+}
+
 test "each person protests a time once" {
   var ruled = sample()
   rule(edit ruled, "olga", is_upheld: false, strikes: false)
   who = each("bo", "omar", "ann")
   expect is_allowed_in(ruled, who, db => protest(edit db, "protested", who)) == (who == "ann")
+}
+
+// A release tests the rows that it starts with as if they'd all been added to an empty State.
+test "a second protest is found in old rows, even if it has had its ruling" {
+  (empty, who) = (State {}, each("bo", "ann"))
+  var db = copy empty, mark = protested_mark(sample())
+  mark.protest = statement_by(who)
+  save(edit db, mark)
+  rule(edit db, "olga", is_upheld: false, strikes: false)
+  expect rules.adds_no_second_protest(empty, db) == (who == "ann")
+}
+
+test "no two runners have the same name, whatever its capitals and spacing" {
+  (name, is_taken) = each((" TIA ", true), ("Tiana", false))
+  expect sample().runners.has_conflict("new", Runner { name, division: :girls, coach_id: "bo" })
+    == is_taken
 }
 
 fn correct(edit db: State, signer: Str?, born: Str = "2010-04-05") {
@@ -201,6 +250,16 @@ test "a public runner's former name stays on their page" {
   })
 
   expect is_accepted == (former_name == "tia")
+}
+
+test "a correction doesn't replace an earlier one" {
+  var before = sample()
+  correct(edit before, "omar")
+  expect is_allowed_in(before, "olga", db => correct(edit db, "olga"))
+  expect not is_allowed_in(before, "olga", db => {
+    _ = db.runners.update("tia", runner => runner.corrections.clear())
+    correct(edit db, "olga")
+  })
 }
 
 test "nobody takes over another's runner" {
