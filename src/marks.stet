@@ -35,6 +35,9 @@ pub table Status | title: Str {
 }
 
 pub fn Mark.status(self) -> Status {
+  claim (result is :confirmed | :struck_out) == (@confirmed is not none)
+  claim (result is :rejected | :struck_out) == (@struck is not none)
+
   match (@confirmed is not none, @struck is not none) {
     (false, false) => :waiting
     (true, false) => :confirmed

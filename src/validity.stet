@@ -7,7 +7,7 @@ import ./state { State }
 pub spec fn is_valid(db: State) -> Bool {
   has_marks_by_id(db)
     and has_no_duplicates(db)
-    and has_one_protest_each(db)
+    and has_sound_marks(db)
     and has_every_runner(db)
     and has_every_birth_date(db)
     and has_marks_in_class(db)
@@ -57,10 +57,21 @@ spec fn are_duplicates(mark: Mark, other: Mark) -> Bool {
     and Run { ..mark.run, meet: other.run.meet } == other.run
 }
 
-spec fn has_one_protest_each(db: State) -> Bool {
+spec fn has_sound_marks(db: State) -> Bool {
   every id: Text {
-    if db.marks.row(id) is some(mark) { has_different_protesters(mark) }
+    if db.marks.row(id) is some(mark) {
+      is_beyond_argument(mark) and has_different_protesters(mark)
+    }
   }
+}
+
+// The harm that the rules on changes are there to stop, however many changes it would take.
+spec fn is_beyond_argument(mark: Mark) -> Bool {
+  mark.confirmed?.user_id != mark.submitted.user_id
+    and (mark.run.event is :m400 or mark.run.wind is not none)
+    and every ruling in mark.rulings {
+      if ruling.is_upheld { mark.struck is not none }
+    }
 }
 
 spec fn has_different_protesters(mark: Mark) -> Bool {
