@@ -10,6 +10,9 @@ pub table Role.rank(self) -> Int {
   :admin    => 5
 }
 
+// Other claims take an official to be anyone whose rank is 1 or more.
+claim every role: Role { (role.rank() >= 1) == (role is :official | :admin) }
+
 pub fn with_rank(rank: Int) -> Role {
   Role.all.filter(role => role.rank() <= rank).max_by(role => role.rank()) else :coach
 }

@@ -82,6 +82,12 @@ pub fn State.marks_of(self, runner_id: Str) -> List<Mark> {
 
 // A runner is public from when their first time is confirmed.
 pub fn State.is_public(self, runner_id: Str) -> Bool {
+  claim result == any id: Text {
+    @marks.row(id) is some(saved)
+      and saved.run.runner_id == runner_id
+      and saved.confirmed is not none
+  }
+
   @marks_of(runner_id).any(mark => mark.confirmed is not none)
 }
 
