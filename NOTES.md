@@ -10,6 +10,7 @@ The brief is silent on these. Each says what the app does until the school decid
 5. **May an official strike out a time that nobody has protested?** Yes, with a published reason.
 6. **May the official who confirmed a time rule on a protest against it?** Yes, since a school has few officials.
 7. **What if every official is involved in a time or its protest?** It waits until an admin appoints another.
+8. **Is a time with a different wind reading a different time?** Yes, since a heat and a final can be equal. So an 11.90 that was confirmed with +2.1 m/s can be submitted again with +2.0, and the official isn't warned.
 
 ## Rules that always hold
 ### Records
@@ -22,11 +23,12 @@ The brief is silent on these. Each says what the app does until the school decid
 - Nobody confirms, rejects or strikes out a time that they submitted. Only officials do those things.
 - Nobody acts in someone else's name.
 - No time is dated after today in Jamaica, and every 100 m and 200 m time has a wind reading.
+- The same time is never waiting or confirmed twice. Two are the same if they have the same runner, event, seconds, wind and date, whatever the meet is called.
 - A submitted time is never edited. Its submitter may withdraw it while it's waiting, and after that it's never deleted.
 - A confirmation, a rejection and a striking out are never undone or rewritten.
 
 ### Protests
-- Only a confirmed time can be protested, and it has one open protest at most.
+- Only a confirmed time can be protested, and it has one open protest at most. Each person may protest a time once, including its submitter.
 - Only an official rules on a protest, and never on one that they raised, or one against a time that they submitted.
 - Upholding a protest strikes the time out. While a protest is open, nothing else does.
 - A protest's grounds and its ruling are never changed or deleted.
@@ -46,9 +48,9 @@ The brief is silent on these. Each says what the app does until the school decid
 - Any coach may submit a time for any runner, so that nobody is stranded when their coach leaves.
 - No two runners have the same name, whatever its capitals and spacing.
 - A time under 9 s for 100 m, 19 s for 200 m or 42 s for 400 m is refused as a slip.
-- A time is refused if the same one is already waiting or confirmed. One that was rejected or struck out may be submitted afresh, and the official is warned.
+- A time that was rejected or struck out may be submitted afresh, and the official is warned.
 - A wind-assisted time can be confirmed. It's listed with a "w", and isn't a personal best.
-- A time under protest keeps counting until the ruling, and is marked. Each person may protest a time once, including its submitter.
+- A time under protest keeps counting until the ruling, and is marked.
 - A runner who equals their own record is in the line twice, and on the board once.
 - A correction that would move a waiting or confirmed time to another class is refused. That time has to be withdrawn or struck out, and then submitted afresh.
 - Once a runner has had a time confirmed, each correction is listed on their public page, with any former name. A runner is never deleted.

@@ -15,31 +15,51 @@ Open http://127.0.0.1:8081, sign in, and invite coaches and officials from Peopl
     stet accept                       # after a change to the saved types
 
 ## What's proved
-For any set of times:
-- The line has just the times that count and that no such time had beaten by the end of their race day, in date order. So the order of confirming makes no difference, and equal times share.
-- A time that's waiting, was rejected or struck out, or had a tailwind over +2.0 m/s is never in the line, and keeps nobody out of it.
-- The current holders are just the times that count and that no such time beats.
+The proofs cover the server's queries and mutations. They take the library's word for the store, for who is signed in and for the clock, and they stop at the reply, so none covers the page. Unless it says otherwise, a proof says nothing of a call that panics.
 
-For every mutation, including any that's added later:
+**The records that a visitor is sent,** going by all the saved times:
+- The board has every class and event once. Its holders are just the times that count and that no such time beats, each once, oldest first.
+- A record's history has just the times that count and that no such time had beaten by the end of their race day, each once, oldest first. So the order of confirming makes no difference to who is in it, and equal times share. It never gets slower, and it ends in the board's holders.
+- A time that's waiting, was rejected or struck out, or had a tailwind over +2.0 m/s is never a holder, and keeps nobody from being one.
+- Each record in a history begins with its first holder's race and lasts until the next begins, and its margin is what it took off the one before.
+
+**Classes and dates:**
+- A runner's class goes by their age on the 1 September that began the race's school year, with the ages in NOTES.md.
+- Today is the date five hours behind UTC.
+
+**Every mutation,** including any that's added later:
 - Only an official confirms, rejects or strikes out a time or rules on a protest, and never on a time that they submitted. Nobody rules on their own protest.
-- Each submission, decision and protest is saved under the account that made it. No time is edited, and no decision is changed or deleted.
-- A protest only ends in a ruling, which strikes the time out if it's upheld, and otherwise doesn't.
-- No time is saved with a date after today. Working out today's date in Jamaica is only tested.
-- A time is saved in the one class whose ages include its runner's. Working out that age, and the ages of each class, are only tested.
+- Each runner, submission, decision and protest is saved under the account that made it. No time is edited, and no decision is changed or deleted.
+- A protest only ends in a ruling, which strikes the time out if it's upheld, and otherwise doesn't. Nobody protests a time twice.
+- No time is saved with a date after today, no 100 m or 200 m time lacks its wind, and the same time is never waiting or confirmed twice.
+- A waiting or confirmed time is in the class that its runner's details give, even after a correction.
+- Only a runner's coach or an official corrects them. Once a time of theirs has been confirmed, only an official who didn't enter them does, and the correction is saved with any former name. No runner is deleted.
 
-The one function that hands out a birth date only gives it to an official or the runner's coach. The compiler checks that nothing else reads one, except to work out a class.
+**What's accepted:**
+- A confirmation, rejection, striking out, withdrawal, protest or ruling is accepted just when NOTES.md allows it and the time is still as the person saw it. It then makes that change, and changes no other time. Apart from the store's code, those mutations can only panic if the time's runner is missing, which no change can cause. The actions that a person is offered for a time are picked by the same rule.
+- A submission is refused just when its runner is unknown or had no class, or it's too fast, has the wrong kind of wind reading, is dated after today or is a duplicate. Otherwise it's saved as it was sent.
+
+**Birth dates:**
+- Unless you're an official or the runner's coach, a birth date makes no difference to what you're sent for the board, a history, a search, a time's page, a runner's page or your latest times, or to their refusals. The list of runners depends on it only through the runner's class today. src/privacy.stet needs a proof for each new query.
+- The compiler checks that nothing reads one, except to show it to those people or to work out a class.
+
+## What's checked at run time
+- Each rule about mutations is also checked on every change, which saves nothing if one fails.
+- The proofs don't cover rows that another release saved. A new release checks those as it starts, for ids, duplicates, second protests and classes.
+- No two runners have the same name.
 
 ## What's only tested
-- Fetching a class's times for the line, and all that the screens show, including margins, the chart, personal bests and the effects of a decision.
-- That an allowed action succeeds and saves what was asked for, even with a stale screen, a lost reply, a crash or two people acting at once.
-- That no reply gives a visitor a waiting time or a protest's grounds, or gives a birth date or an email address to someone who may not see it.
-- Who may correct a runner, and that a correction moves no time to another class. Those two are also checked on every change.
+- All that the screens draw, including the chart, which record is the latest, and how long each stood.
+- The rest of what the server works out: personal bests, the records on a runner's page, whether a time's page calls it a record, and the times that are "fast enough, but not records". src/season.tests compares those with a plain model, over generated seasons. A time's history, searching, the desk's order and the effects of a decision have examples alone.
+- That no reply tells a visitor of a waiting or rejected time, a runner with no confirmed time or a protest's grounds, or gives an email address to anyone but an admin. That no mutation's reply gives away a birth date.
+- That a valid runner or correction is accepted, and all of accounts and invitations.
+- Lost replies, crashes, and people acting at once. Each of five races is run about 200 times, with different delays and orders.
 
 The app knows accounts, and not people, so an admin could invite themselves under a second address and confirm their own times. A runner's classes can reveal the school year in which they were born.
 
 ## Finding your way
 - src/record_line.stet works out the records, and share/ has the classes, the events and the wind limit.
-- src/state.stet and src/marks.stet have what's saved, and src/rules.stet says how it may change.
+- src/state.stet and src/marks.stet have what's saved, and src/rules.stet says how it may change. src/validity.stet says what's true of all of it.
 - src/access.stet says who may see and do what. Most other files in src/ export what the screens in site/src/ call.
 
 The page uses Stet's look, data tables, dialogs, menus, toasts, tooltips and combobox. The board isn't a data table, since it's a fixed set of plaques with nothing to sort or filter. The events on a record's page are links and not tabs, so that each record has its own address. The chart is plain SVG, since there's no part for one.
