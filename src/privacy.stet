@@ -15,6 +15,7 @@ import ./time_files
 import ./runners
 import ./times
 import ../share/dates
+import ./access
 
 type Outcome<T, E> = replied(T) | refused(E)
 
@@ -40,6 +41,8 @@ pub fn a_career_hides_it(
 
   before = outcome(() => careers.open(viewer, db, id))
   change_secret(edit db, viewer, runner_id, born)
+  prove db.is_public(id) == (old db).is_public(id)
+  prove access.birth_date(db, viewer, id) == access.birth_date(old db, viewer, id)
   after = outcome(() => careers.open(viewer, db, id))
   proof_only(identical(before, after))
 }
