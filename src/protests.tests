@@ -38,6 +38,17 @@ test "nobody rules on their own protest or their own time, and no coach rules at
   })
 }
 
+test "an official whose protest was dismissed can't strike the time out, and another can" {
+  play(() => {
+    (ours, omar) = (school(), invited("omar", :official).0)
+    tia = ours.confirmed("Tia", 12.50)
+    ours.official.send(Server.protests.dismiss(protested(omar, tia), "It wasn't."))
+    striking = Server.decisions.strike_out(look_at(tia), "The gauge was broken.")
+    expect omar.send(striking) fails e and e.message.starts_with("You protested this time")
+    ours.official.send(striking)
+  })
+}
+
 test "a time has one protest at a time, once it's confirmed, and one from each person" {
   play(() => {
     (ours, bo) = (school(), invited("bo").0)
