@@ -49,6 +49,19 @@ test "an official whose protest was dismissed can't strike the time out, and ano
   })
 }
 
+test "an official whose protest was dismissed can't rule on the next one, and another can" {
+  play(() => {
+    (ours, omar) = (school(), invited("omar", :official).0)
+    tia = ours.confirmed("Tia", 12.50)
+    ours.official.send(Server.protests.dismiss(protested(omar, tia), "It wasn't."))
+    seen = protested(ours.coach, tia)
+    ruling =
+      each(Server.protests.uphold(seen, "It was."), Server.protests.dismiss(seen, "It wasn't."))
+    expect omar.send(ruling) fails e and e.message.starts_with("You protested this time")
+    ours.official.send(ruling)
+  })
+}
+
 test "a time has one protest at a time, once it's confirmed, and one from each person" {
   play(() => {
     (ours, bo) = (school(), invited("bo").0)

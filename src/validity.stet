@@ -60,7 +60,7 @@ spec fn are_duplicates(mark: Mark, other: Mark) -> Bool {
 spec fn has_sound_marks(db: State) -> Bool {
   every id: Text {
     if db.marks.row(id) is some(mark) {
-      is_beyond_argument(mark) and has_different_protesters(mark)
+      is_beyond_argument(mark) and has_different_protesters(mark) and no_protester_struck(mark)
     }
   }
 }
@@ -78,6 +78,15 @@ spec fn has_different_protesters(mark: Mark) -> Bool {
   every j, ruling in mark.rulings {
     mark.protest?.stamp.user_id != ruling.protest.stamp.user_id and every i in 0..j {
       mark.rulings[i].protest.stamp.user_id != ruling.protest.stamp.user_id
+    }
+  }
+}
+
+// Nobody takes away a time that they've protested, whether by a ruling or after one.
+spec fn no_protester_struck(mark: Mark) -> Bool {
+  if mark.confirmed is not none and mark.struck is some(struck) {
+    every i in 0..mark.rulings.size {
+      mark.rulings[i].protest.stamp.user_id != struck.stamp.user_id
     }
   }
 }
