@@ -7,7 +7,7 @@ The brief is silent on these. Each says what the app does until the school decid
 2. **How much tailwind is too much?** Over +2.0 m/s. Exactly +2.0 counts, and so does any headwind.
 3. **Which sprints?** 100 m, 200 m and 400 m. Wind isn't measured over a full lap, so a 400 m time has no reading. Hand times aren't told apart from electronic ones.
 4. **What if a record falls twice in one day?** A race has a date and no hour, so only the day's fastest time joins the line.
-5. **May an official strike out a time that nobody has protested?** Yes, with a published reason.
+5. **May an official strike out a time that isn't under protest?** Yes, with a published reason, even if someone else's protest against it was dismissed.
 6. **May the official who confirmed a time rule on a protest against it?** Yes, since a school has few officials.
 7. **What if every official is involved in a time or its protest?** It waits until an admin appoints another.
 8. **Is a time with a different wind reading a different time?** Yes, since a heat and a final can be equal. So an 11.90 that was confirmed with +2.1 m/s can be submitted again with +2.0, and the official isn't warned.
@@ -30,6 +30,7 @@ The brief is silent on these. Each says what the app does until the school decid
 ### Protests
 - Only a confirmed time can be protested, and it has one open protest at most. Each person may protest a time once, including its submitter.
 - Only an official rules on a protest, and never on one that they raised, or one against a time that they submitted.
+- Whoever has protested a time never strikes it out or rules on a later protest against it, even after theirs is dismissed.
 - Upholding a protest strikes the time out. While a protest is open, nothing else does.
 - A protest's grounds and its ruling are never changed or deleted.
 

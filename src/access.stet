@@ -129,13 +129,16 @@ pub spec fn is_allowed(user: User, action: Action, mark: Mark) -> Bool {
   is_waiting = mark.confirmed is none and mark.struck is none
   is_standing = mark.confirmed is not none and mark.struck is none and mark.protest is none
   is_impartial = user.role >= 1 and user.id != mark.submitted.user_id
+  has_protested = mark.rulings.any(it => it.protest.stamp.user_id == user.id)
   match action {
     :withdraw => is_waiting and user.id == mark.submitted.user_id
     :confirm | :reject => is_waiting and is_impartial
-    :strike_out => is_standing and is_impartial
-    :protest => is_standing and mark.rulings.all(it => it.protest.stamp.user_id != user.id)
-    :uphold | :dismiss =>
-      is_impartial and mark.protest is some(open) and open.stamp.user_id != user.id
+    :strike_out => is_standing and is_impartial and not has_protested
+    :protest => is_standing and not has_protested
+    :uphold | :dismiss => is_impartial
+      and not has_protested
+      and mark.protest is some(open)
+      and open.stamp.user_id != user.id
   }
 }
 
@@ -166,18 +169,15 @@ fn refusal(user: User, action: Action, mark: Mark) -> Str? {
   is_submitter = mark.submitted.user_id == user.id
   if wrong_person(action, is_official(user.role), is_submitter) is some(reason) { return reason }
   if wrong_status(action, mark.status()) is some(reason) { return reason }
-  wrong_protest(action, protest_for(user, mark))
+  if mark.status() is :waiting { none } else { wrong_protest(action, protest_for(user, mark)) }
 }
 
 type Protest = none_open | had_my_ruling | mine_is_open | another_is_open
 
 fn protest_for(user: User, mark: Mark) -> Protest {
-  match mark.protest {
-    some(open) if open.stamp.user_id == user.id => :mine_is_open
-    some(_) => :another_is_open
-    none if mark.rulings.any(it => it.protest.stamp.user_id == user.id) => :had_my_ruling
-    none => :none_open
-  }
+  if mark.rulings.any(it => it.protest.stamp.user_id == user.id) { return :had_my_ruling }
+  open = mark.protest else return :none_open
+  if open.stamp.user_id == user.id { :mine_is_open } else { :another_is_open }
 }
 
 // In these tables, the first row that matches wins.
@@ -200,11 +200,11 @@ table wrong_status(action: Action, status: Status) -> Str? {
 }
 
 table wrong_protest(action: Action, protest: Protest) -> Str? {
+  :protest            | :had_my_ruling   => "Your protest against this time has had its ruling."
+  _                   | :had_my_ruling   => "You protested this time, so another official has to decide on it."
   :uphold or :dismiss | :another_is_open => none
   :uphold or :dismiss | :mine_is_open    => "You raised this protest, so you can't rule on it."
-  :uphold or :dismiss | _                => "No protest against this time is waiting for a ruling."
-  :protest            | :had_my_ruling   => "Your protest against this time has had its ruling."
-  _                   | :had_my_ruling   => none
+  :uphold or :dismiss | :none_open       => "No protest against this time is waiting for a ruling."
   _                   | :none_open       => none
   _                   | _                => "This time is under protest, which needs a ruling first."
 }

@@ -21,7 +21,7 @@ view RulesScreen() at "/rules" in Shell {
         "A 100 m or 200 m time with a tailwind over +{max_tailwind} m/s is listed with a “w”, and never becomes a record. Wind isn't measured for 400 m."
       </Rule>
       <Rule heading="Any coach may protest">
-        "The time stands until there's a ruling, from an official who neither submitted it nor raised the protest. The ruling and its reason are published."
+        "The time stands until there's a ruling, from an official who has neither submitted nor protested it. The ruling and its reason are published."
       </Rule>
       <Rule heading="Nothing is rubbed out">
         "A time that's struck out stays on show, with the reason. The records become what they would have been without it."
