@@ -3,6 +3,8 @@ import ../share/sprints { Seconds, Wind }
 import ./main { Delays, at_once, play }
 import ./people { invited }
 import ./times { submitted }
+import ./time_files
+import ./desk
 
 with scenarios
 
@@ -39,6 +41,22 @@ test "nobody decides on a time that they submitted, whatever their role" {
     olga.send(Server.decisions.confirm(seen))
     expect ann.send(Server.decisions.strike_out(seen, "No.")) fails e and e.message == refusal
     expect statuses(ann) == [:confirmed]
+  })
+}
+
+test "an official whose time was turned down can't decide on it when a coach submits it afresh" {
+  play(() => {
+    (ours, omar) = (school(), invited("omar", :official).0)
+    omar.send(Server.decisions.reject(Seen.of(submitted(ours.official, "Tia", 12.50)), "No."))
+    again = submitted(ours.coach, "Tia", 12.50)
+    refusal = "You submitted this time, so another official has to decide on it."
+    expect ours.official.send(Server.decisions.confirm(Seen.of(again))) fails e
+      and e.message == refusal
+    expect ours.official.send(Server.time_files.open(again.id)).actions.is_empty()
+    expect ours.official.send(Server.desk.count()) == 0
+
+    omar.send(Server.decisions.confirm(Seen.of(again)))
+    _ = ours.confirmed("Tia", 12.60)
   })
 }
 
