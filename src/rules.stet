@@ -16,8 +16,21 @@ pub fn decisions_are_impartial(before: State, after: State, tx: Tx) -> Bool {
     mark = now else return true
     is_decision =
       mark.confirmed != was?.confirmed or mark.struck != was?.struck or is_ruling(was, now)
-    not is_decision or (tx.role >= Role.official.rank() and mark.submitted.user_id != tx.user_id)
+    if not is_decision { return true }
+
+    tx.role >= Role.official.rank()
+      and mark.submitted.user_id != tx.user_id
+      and never_submitted(before, tx.user_id, mark.run)
   })
+}
+
+// A time that was turned down can be submitted afresh, so it may have had several submitters.
+fn never_submitted(db: State, user_id: Str, run: Run) -> Bool {
+  claim result == every id: Text {
+    if db.marks.row(id) is some(mark) { mark.submitted.user_id != user_id or not is_of(mark, run) }
+  }
+
+  db.marks_of(run.runner_id).all(it => it.submitted.user_id != user_id or not is_of(it, run))
 }
 
 // Whatever a change does to a mark has the stamp of the person who is making it.
@@ -72,11 +85,12 @@ fn stands_alone(db: State, id: Str, run: Run) -> Bool {
   rows.all(((other_id, other)) => other_id == id or not stands_for(other, run))
 }
 
-// Whether `mark` is waiting or confirmed, and is `run` in all but the meet's name.
-fn stands_for(mark: Mark, run: Run) -> Bool {
+fn stands_for(mark: Mark, run: Run) -> Bool { mark.struck is none and is_of(mark, run) }
+
+// Whether `mark` is `run` in all but the meet's name.
+fn is_of(mark: Mark, run: Run) -> Bool {
   Run { runner_id, event, seconds, wind, date, meet: _ } = mark.run
-  mark.struck is none
-    and runner_id == run.runner_id
+  runner_id == run.runner_id
     and (event, seconds, wind, date) == (run.event, run.seconds, run.wind, run.date)
 }
 

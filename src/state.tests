@@ -158,6 +158,13 @@ test "only an official who didn't submit a time decides on it" {
   expect not is_allowed(who, db => save(edit db, Mark { ..mark_by(who), confirmed: stamp_of(who) }))
 }
 
+test "an official doesn't decide on their own time when someone else submits it afresh" {
+  var before = sample()
+  resubmit(edit before, "rejected")
+  who = each("ann", "olga")
+  expect is_allowed_in(before, who, db => confirm(edit db, "again", who)) == (who == "olga")
+}
+
 test "a time and its decisions are never rewritten" {
   expect is_allowed("ann", db => db.marks.remove("waiting"))
   expect not is_allowed("ann", db => db.marks.remove(each("confirmed", "rejected")))
