@@ -20,7 +20,7 @@ The brief is silent on these. Each says what the app does until the school decid
 - A waiting or confirmed time is always in the class that its runner's birth date gives.
 
 ### Times
-- Nobody confirms, rejects or strikes out a time that they submitted. Only officials do those things.
+- Nobody confirms, rejects or strikes out a time that they submitted, even if it was turned down and someone else has submitted it afresh. Only officials do those things.
 - Nobody acts in someone else's name.
 - No time is dated after today in Jamaica, and every 100 m and 200 m time has a wind reading.
 - The same time is never waiting or confirmed twice. Two are the same if they have the same runner, event, seconds, wind and date, whatever the meet is called.

@@ -125,10 +125,10 @@ pub fn undecided_marks(db: State, user: User) -> List<Mark> {
 pub type Action = confirm | reject | withdraw | strike_out | protest | uphold | dismiss
 
 // Who may do what to a time, as the school would state it. The tables below are proved to agree.
-pub spec fn is_allowed(user: User, action: Action, mark: Mark) -> Bool {
+pub spec fn is_allowed(db: State, user: User, action: Action, mark: Mark) -> Bool {
   is_waiting = mark.confirmed is none and mark.struck is none
   is_standing = mark.confirmed is not none and mark.struck is none and mark.protest is none
-  is_impartial = user.role >= 1 and user.id != mark.submitted.user_id
+  is_impartial = user.role >= 1 and not has_submitted(db, user, mark)
   has_protested = mark.rulings.any(it => it.protest.stamp.user_id == user.id)
   match action {
     :withdraw => is_waiting and user.id == mark.submitted.user_id
@@ -145,31 +145,49 @@ pub spec fn is_allowed(user: User, action: Action, mark: Mark) -> Bool {
 // Returns the mark if the user may do `action` to it, and otherwise tells them why not.
 pub fn mark_to(db: State, user: User, action: Action, id: Str) -> Mark {
   mark = visible_mark(db, user, id)
-  if refusal(user, action, mark) is some(reason) { fail calls.forbidden(reason) }
+  if refusal(db, user, action, mark) is some(reason) { fail calls.forbidden(reason) }
   mark
 }
 
 // The page offers just these, so it never has a button that the server would refuse.
-pub fn actions(viewer: User?, mark: Mark) -> List<Action> {
+pub fn actions(db: State, viewer: User?, mark: Mark) -> List<Action> {
   claim every action: Action {
-    result.has(action) == (viewer is some(actor) and is_allowed(actor, action, mark))
+    result.has(action) == (viewer is some(actor) and is_allowed(db, actor, action, mark))
   }
 
   user = viewer else return []
-  Action.all.filter(action => refusal(user, action, mark) is none)
+  Action.all.filter(action => refusal(db, user, action, mark) is none)
 }
 
-pub fn may_decide(user: User, mark: Mark) -> Bool {
-  refusal(user, :confirm, mark) is none or refusal(user, :uphold, mark) is none
+pub fn may_decide(db: State, user: User, mark: Mark) -> Bool {
+  refusal(db, user, :confirm, mark) is none or refusal(db, user, :uphold, mark) is none
 }
 
-fn refusal(user: User, action: Action, mark: Mark) -> Str? {
-  claim (result is none) == is_allowed(user, action, mark)
+fn refusal(db: State, user: User, action: Action, mark: Mark) -> Str? {
+  claim (result is none) == is_allowed(db, user, action, mark)
 
-  is_submitter = mark.submitted.user_id == user.id
+  is_submitter = if action is :withdraw {
+    mark.submitted.user_id == user.id
+  } else {
+    has_submitted(db, user, mark)
+  }
+
   if wrong_person(action, is_official(user.role), is_submitter) is some(reason) { return reason }
   if wrong_status(action, mark.status()) is some(reason) { return reason }
   if mark.status() is :waiting { none } else { wrong_protest(action, protest_for(user, mark)) }
+}
+
+// A time is still theirs if it was turned down, and someone else has submitted it afresh.
+fn has_submitted(db: State, user: User, mark: Mark) -> Bool {
+  claim result
+    == (mark.submitted.user_id == user.id or any id: Text {
+      db.marks.row(id) is some(saved)
+        and saved.submitted.user_id == user.id
+        and saved.run.is_same_as(mark.run)
+    })
+
+  mark.submitted.user_id == user.id
+    or db.marks_by(user.id, mark.run.runner_id).any(it => it.run.is_same_as(mark.run))
 }
 
 type Protest = none_open | had_my_ruling | mine_is_open | another_is_open

@@ -3,7 +3,7 @@
 //
 // `State.rules` would pass a server that refused everything, so each also claims that an allowed
 // decision is saved. `times.shown` only panics if the runner is gone, which validity.stet rules
-// out.
+// out. The other exceptions are the store's checks on its own keys and indexes.
 import calls { Seen }
 import server/backend { Tx, User }
 import server/store
@@ -17,7 +17,15 @@ export mutation confirm(user: User, edit db: State, edit tx: Tx, seen: Seen<Show
     changes_just(old db, db, seen, it => Mark { ..it, confirmed: stamp(tx) })
   }
 
-  claim never panics except [times.shown, store.panic_key_has_wrong_type]
+  claim never panics except [
+    times.shown,
+    store.panic_key_has_wrong_type,
+    store.panic_index_is_not_built,
+    store.panic_missing_row,
+    store.panic_row_is_left_out,
+    store.panic_too_many_rows,
+    store.RawIndexes.check_has_all_entries,
+  ]
 
   mark = seen_mark(db, user, :confirm, seen)
   db.marks.put(seen.value.id, Mark { ..mark, confirmed: stamp(tx) })
@@ -38,7 +46,15 @@ export mutation reject(
     })
   }
 
-  claim never panics except [times.shown, store.panic_key_has_wrong_type]
+  claim never panics except [
+    times.shown,
+    store.panic_key_has_wrong_type,
+    store.panic_index_is_not_built,
+    store.panic_missing_row,
+    store.panic_row_is_left_out,
+    store.panic_too_many_rows,
+    store.RawIndexes.check_has_all_entries,
+  ]
 
   mark = seen_mark(db, user, :reject, seen)
   db.marks.put(seen.value.id, Mark { ..mark, struck: Statement { stamp: stamp(tx), reason } })
@@ -59,7 +75,15 @@ export mutation strike_out(
     })
   }
 
-  claim never panics except [times.shown, store.panic_key_has_wrong_type]
+  claim never panics except [
+    times.shown,
+    store.panic_key_has_wrong_type,
+    store.panic_index_is_not_built,
+    store.panic_missing_row,
+    store.panic_row_is_left_out,
+    store.panic_too_many_rows,
+    store.RawIndexes.check_has_all_entries,
+  ]
 
   mark = seen_mark(db, user, :strike_out, seen)
   db.marks.put(seen.value.id, Mark { ..mark, struck: Statement { stamp: stamp(tx), reason } })

@@ -21,12 +21,12 @@ export query open(user: User, db: State) -> Desk {
 
 // How many decisions this official could make now.
 export query count(user: User, db: State) -> Int {
-  access.undecided_marks(db, user).count(it => access.may_decide(user, it))
+  access.undecided_marks(db, user).count(it => access.may_decide(db, user, it))
 }
 
 // An official's own times go last, or enough of them would hide the ones that they can decide.
 fn pile_of(db: State, user: User, marks: [Mark]) -> Pile {
-  var top = marks.sorted_by(it => (not access.may_decide(user, it), it.run.date))
+  var top = marks.sorted_by(it => (not access.may_decide(db, user, it), it.run.date))
   top.truncate(files_shown)
   Pile { files: top.map(it => file_of(db, user, it)), total: marks.size }
 }

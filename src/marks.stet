@@ -49,6 +49,7 @@ pub fn Mark.status(self) -> Status {
 pub data MarkIndexes {
   runner: store.Index<Text>,
   submitter: store.Index<Text>,
+  submitter_and_runner: store.Index<(Text, Text)>,
   undecided: store.Index<Moment>,     // Each mark that needs an official, by when it was submitted.
   public: store.Index<(Text, Text)>,  // Each mark that was ever confirmed, by class and event.
 }
@@ -57,6 +58,7 @@ pub MarkIndexes is store.Indexes<Text, Mark> {
   fn add_keys(edit self, _id: Text, mark: Mark) {
     @runner.add(mark.run.runner_id)
     @submitter.add(mark.submitted.user_id)
+    @submitter_and_runner.add((mark.submitted.user_id, mark.run.runner_id))
     if mark.status() is :waiting or mark.protest is not none { @undecided.add(mark.submitted.at) }
     if mark.confirmed is not none { @public.add((mark.age_class.name, mark.run.event.name)) }
   }

@@ -21,7 +21,15 @@ export mutation raise(
     })
   }
 
-  claim never panics except [times.shown, store.panic_key_has_wrong_type]
+  claim never panics except [
+    times.shown,
+    store.panic_key_has_wrong_type,
+    store.panic_index_is_not_built,
+    store.panic_missing_row,
+    store.panic_row_is_left_out,
+    store.panic_too_many_rows,
+    store.RawIndexes.check_has_all_entries,
+  ]
 
   mark = seen_mark(db, user, :protest, seen)
   db.marks.put(seen.value.id, Mark { ..mark, protest: Statement { stamp: stamp(tx), reason } })
@@ -44,7 +52,15 @@ export mutation uphold(
     )
   }
 
-  claim never panics except [times.shown, store.panic_key_has_wrong_type]
+  claim never panics except [
+    times.shown,
+    store.panic_key_has_wrong_type,
+    store.panic_index_is_not_built,
+    store.panic_missing_row,
+    store.panic_row_is_left_out,
+    store.panic_too_many_rows,
+    store.RawIndexes.check_has_all_entries,
+  ]
 
   mark = seen_mark(db, user, :uphold, seen)
   verdict = Statement { stamp: stamp(tx), reason }
@@ -68,7 +84,15 @@ export mutation dismiss(
     )
   }
 
-  claim never panics except [times.shown, store.panic_key_has_wrong_type]
+  claim never panics except [
+    times.shown,
+    store.panic_key_has_wrong_type,
+    store.panic_index_is_not_built,
+    store.panic_missing_row,
+    store.panic_row_is_left_out,
+    store.panic_too_many_rows,
+    store.RawIndexes.check_has_all_entries,
+  ]
 
   mark = seen_mark(db, user, :dismiss, seen)
   verdict = Statement { stamp: stamp(tx), reason }

@@ -80,6 +80,10 @@ pub fn State.marks_of(self, runner_id: Str) -> List<Mark> {
   @marks.all_with_key(it => it.runner, runner_id).values()
 }
 
+pub fn State.marks_by(self, user_id: Str, runner_id: Str) -> List<Mark> {
+  @marks.all_with_key(it => it.submitter_and_runner, (user_id, runner_id)).values()
+}
+
 // A runner is public from when their first time is confirmed.
 pub fn State.is_public(self, runner_id: Str) -> Bool {
   claim result == any id: Text {

@@ -53,7 +53,7 @@ pub fn file_of(db: State, viewer: User?, mark: Mark) -> TimeFile {
     honour: honour_of(mark, rivals),
     born: access.birth_date(db, viewer, mark.run.runner_id),
     entries: entries_of(db, viewer, mark),
-    actions: access.actions(viewer, mark),
+    actions: access.actions(db, viewer, mark),
     effects: match mark.status() {
       :waiting => effects.of_confirming(db, mark, rivals)
       :confirmed => effects.of_striking(db, mark, rivals)

@@ -91,7 +91,15 @@ export mutation submit(_user: User, edit db: State, edit tx: Tx, run: Run) -> Sh
 export mutation withdraw(user: User, edit db: State, seen: Seen<ShownTime>) {
   claim succeeds == is_acceptable(old db, user, :withdraw, seen)
   claim if succeeds { changes_just(old db, db, seen, _ => none) }
-  claim never panics except [shown, store.panic_key_has_wrong_type]
+  claim never panics except [
+    shown,
+    store.panic_key_has_wrong_type,
+    store.panic_index_is_not_built,
+    store.panic_missing_row,
+    store.panic_row_is_left_out,
+    store.panic_too_many_rows,
+    store.RawIndexes.check_has_all_entries,
+  ]
 
   _ = seen_mark(db, user, :withdraw, seen)
   db.marks.remove(seen.value.id)
@@ -135,7 +143,7 @@ pub spec fn is_acceptable(
   seen: Seen<ShownTime>,
 ) -> Bool {
   db.marks.row(seen.value.id) is some(mark)
-    and access.is_allowed(user, action, mark)
+    and access.is_allowed(db, user, action, mark)
     and seen.value.shows(mark, db)
 }
 
