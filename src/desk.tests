@@ -81,6 +81,17 @@ test "an official is warned of a time that has been turned down before" {
   })
 }
 
+test "an official is warned of a wind-assisted time that comes back with a legal wind" {
+  play(() => {
+    ours = school()
+    _ = ours.confirmed("Tia", 11.90, wind: 2.1)
+    _ = submitted(ours.coach, "Tia", 11.90, wind: 2.0)
+    expect ours.official.open_tab("/desk").texts(css(".docket .alert")) == [
+      "This runner has both a legal and a wind-assisted time for this event and day. Check that they're from different races.",
+    ]
+  })
+}
+
 test "an official is stopped if the runner is renamed while they're being asked to confirm" {
   play(() => {
     ours = school()
