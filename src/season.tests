@@ -1,6 +1,7 @@
 // Plays generated seasons through the real server, and compares all that a visitor is then told
 // about records with a plain model of NOTES.md. The model calls none of the server's code.
 import calls { Seen }
+import test_tabs { css }
 import server/scenarios { anonymous }
 import ../share/age_classes { AgeClass }
 import ../share/dates { day }
@@ -201,5 +202,29 @@ test "after any season, a visitor is told what a plain model says" (season: Seas
     for girl in Girl.all { check_career(model, girl, runner_id(ours.coach, girl.name)) }
     expect ours.official.send(Server.desk.count())
       == model.races.count((_, it) => it.fate is :waiting | :protested)
+  })
+}
+
+// Only a person can tell a heat and a final from one race with two wind readings.
+test "after any season, no time awaits an official with a doubt about it unmentioned" (
+  season: Season,
+) with test_tabs {
+  set_time_limit(5m)
+  play(() => {
+    ours = school()
+    model = submit_all(ours, season)
+    for id, race in model.races { decide(ours, id, race.fate) }
+    for id, race in model.races {
+      if race.fate is not :waiting { continue }
+
+      that_day = model.races.values().filter(
+        it => (it.girl, it.meet, it.event()) == (race.girl, race.meet, race.event())
+          and it.fate is not :withdrawn
+      )
+      winds_disagree = that_day.any(it => it.wind == 3) and that_day.any(it => it.wind < 3)
+      was_turned_down = that_day.any(it => it.fate is :rejected | :struck_out | :upheld)
+      is_warned = ours.official.open_tab("/times/{id}").count(css(".alert")) > 0
+      expect is_warned == (winds_disagree or was_turned_down)
+    }
   })
 }
