@@ -10,7 +10,7 @@ The brief is silent on these. Each says what the app does until the school decid
 5. **May an official strike out a time that isn't under protest?** Yes, with a published reason, even if someone else's protest against it was dismissed.
 6. **May the official who confirmed a time rule on a protest against it?** Yes, since a school has few officials.
 7. **What if every official is involved in a time or its protest?** It waits until an admin appoints another.
-8. **Is a time with a different wind reading a different time?** Yes, since a heat and a final can be equal. So an 11.90 that was confirmed with +2.1 m/s can be submitted again with +2.0, and the official isn't warned.
+8. **Is a time with a different wind reading a different time?** Yes, since a heat and a final can be equal. So an 11.90 that was confirmed with +2.1 m/s can be submitted again with +2.0, and can become a record. The official is warned whenever a runner has both a legal and a wind-assisted time for one event and day. Refusing the second instead would lose a true record when a heat and a final are equal.
 
 ## Rules that always hold
 ### Records

@@ -50,7 +50,7 @@ The proofs cover the server's queries and mutations. They take the library's wor
 
 ## What's only tested
 - All that the screens draw, including the chart, which record is the latest, and how long each stood.
-- The rest of what the server works out: personal bests, the records on a runner's page, whether a time's page calls it a record, and the times that are "fast enough, but not records". src/season.tests compares those with a plain model, over generated seasons. A time's history, searching, the desk's order and the effects of a decision have examples alone.
+- The rest of what the server works out: personal bests, the records on a runner's page, whether a time's page calls it a record, the times that are "fast enough, but not records", and which waiting times carry a warning. src/season.tests compares those with a plain model, over generated seasons. A time's history, searching, the desk's order and the effects of a decision have examples alone.
 - That no reply tells a visitor of a waiting or rejected time, a runner with no confirmed time or a protest's grounds, or gives an email address to anyone but an admin. That no mutation's reply gives away a birth date.
 - That a valid runner or correction is accepted, and all of accounts and invitations.
 - Lost replies, crashes, and people acting at once. Each of five races is run about 200 times, with different delays and orders.

@@ -40,6 +40,7 @@ pub data TimeFile {
   actions: List<Action>,
   effects: List<Text>,
   is_second_try: Bool,
+  has_disputed_wind: Bool,
 }
 
 export query open(viewer: User?, db: State, id: Text) -> TimeFile by anyone {
@@ -48,6 +49,7 @@ export query open(viewer: User?, db: State, id: Text) -> TimeFile by anyone {
 
 pub fn file_of(db: State, viewer: User?, mark: Mark) -> TimeFile {
   rivals = access.public_marks_in(db, mark.age_class, mark.run.event)
+  that_day: List<Mark> = if mark.status() is :waiting { marks_that_day(db, mark.run) } else { [] }
   TimeFile {
     shown: times.shown(db, mark),
     honour: honour_of(mark, rivals),
@@ -59,14 +61,15 @@ pub fn file_of(db: State, viewer: User?, mark: Mark) -> TimeFile {
       :confirmed => effects.of_striking(db, mark, rivals)
       :rejected | :struck_out => []
     },
-    is_second_try: mark.status() is :waiting and was_turned_down(db, mark.run),
+    is_second_try: that_day.any(it => it.struck is not none),
+    has_disputed_wind: that_day.any(it => it.run.is_wind_assisted() != mark.run.is_wind_assisted()),
   }
 }
 
-// Without a warning, a coach could take a time that one official has turned down to another.
-fn was_turned_down(db: State, run: Run) -> Bool {
-  db.marks_of(run.runner_id)
-    .any(it => it.struck is not none and it.run.event == run.event and it.run.date == run.date)
+// These may be from the same race. Without a warning, a coach could take a time that one official
+// has turned down to another, or bring back a wind-assisted one with a legal wind.
+fn marks_that_day(db: State, run: Run) -> List<Mark> {
+  db.marks_of(run.runner_id).filter(it => it.run.event == run.event and it.run.date == run.date)
 }
 
 fn honour_of(mark: Mark, rivals: [Mark]) -> Honour {

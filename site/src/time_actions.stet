@@ -76,6 +76,11 @@ pub view Actions(file: TimeFile, on.withdrawn) {
       "A time for this runner, event and day has been turned down before."
     </p>
   }
+  if file.has_disputed_wind {
+    <p class="alert warning">
+      "This runner has both a legal and a wind-assisted time for this event and day. Check that they're from different races."
+    </p>
+  }
   for effect in file.effects { <p class="effect">{effect}</p> }
   <div class="row actions">
     for offered in file.actions {
