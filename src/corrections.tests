@@ -5,6 +5,7 @@ import ./decisions { school }
 import ./main { Delays, at_once, play }
 import ./people { invited }
 import ./runners { Details, girl, runner_id }
+import ./time_files { act }
 import ./times { hundred, submitted }
 
 with scenarios, test_tabs
@@ -32,6 +33,17 @@ test "once a runner is on the board, only an official who didn't enter them can 
     expect visitor.is_visible("olga corrected this runner's name from Tia on 1 Mar 2027.")
     visitor.visit("/")
     expect visitor.texts(css(".plaque strong")) == ["Tiana"]
+  })
+}
+
+test "an official can't hand a coach's waiting time to another child without a trace" {
+  play(() => {
+    ours = school()
+    id = submitted(ours.coach, "Tia", 12.50).run.runner_id
+    correct_tia(ours.official, girl("Kim"))
+    act(ours.official.open_tab("/desk"), "Confirm", "Kim's 12.50")
+    visitor = open_tab("/runners/{id}", browser: "visitor")
+    expect visitor.is_visible("olga corrected this runner's name from Tia on 1 Mar 2027.")
   })
 }
 
