@@ -161,12 +161,12 @@ pub fn corrections_are_fair(before: State, after: State, stamp: Stamp, role: Int
     if later.coach_id != earlier.coach_id { return false }
 
     (is_their_coach, officiates) = (earlier.coach_id == stamp.user_id, role >= Role.official.rank())
-    if not before.is_public(id) { return is_their_coach or officiates }
+    may_correct = if before.is_public(id) { officiates and not is_their_coach } else { officiates or is_their_coach }
 
     added = later.corrections.last() else return false
     is_signed = added.stamp == stamp and later.corrections == earlier.corrections + [added]
     keeps_name = later.name == earlier.name or added.former_name == earlier.name
-    officiates and not is_their_coach and is_signed and keeps_name
+    may_correct and is_signed and keeps_name
   })
 }
 

@@ -191,7 +191,7 @@ pub State is saved_state.Stored {
     proved require owned
 
     fair = tx.keeps_rule(
-      "a public runner is only corrected by another official, who signs it",
+      "a correction is signed, and only another official corrects a public runner",
       rules.corrections_are_fair(before, after, stamp(tx), tx.role),
     )
     proved require fair

@@ -282,7 +282,13 @@ test "a runner who isn't public is corrected by their coach or an official, and 
   var before = sample()
   enter(edit before, "kim", coach_id)
   born = Private(coach_id, day("2011-01-01"))
-  expect is_allowed_in(before, who, db => db.birth_dates.put("kim", born)) == may
+  correction = Correction { stamp: stamp_of(who), former_name: none }
+  expect is_allowed_in(before, who, db => {
+    db.birth_dates.put("kim", born)
+    _ = db.runners.update("kim", runner => runner.corrections.push(correction))
+  }) == may
+
+  expect not is_allowed_in(before, who, db => db.birth_dates.put("kim", born))
   expect not is_allowed_in(before, who, db => {
     db.runners.remove("kim")
     db.birth_dates.remove("kim")
