@@ -42,7 +42,7 @@ The brief is silent on these. Each says what the app does until the school decid
 | An official | Also every birth date | Also confirms, rejects and strikes out times, and rules on protests |
 | An admin | Also everyone's email address | Also invites people, gives roles and disables accounts |
 
-- A runner's coach or an official may correct their details. Once one of their times has been confirmed, only an official who didn't enter them may.
+- A runner's coach or an official may correct their details. Once one of their times has been confirmed, only an official who didn't enter them may. Every correction is signed and kept.
 
 ## Other rules
 - Nobody joins by themselves. An admin invites them.
@@ -54,5 +54,6 @@ The brief is silent on these. Each says what the app does until the school decid
 - A time under protest keeps counting until the ruling, and is marked.
 - A runner who equals their own record is in the line twice, and on the board once.
 - A correction that would move a waiting or confirmed time to another class is refused. That time has to be withdrawn or struck out, and then submitted afresh.
-- Once a runner has had a time confirmed, each correction is listed on their public page, with any former name. A runner is never deleted.
+- A runner's page lists each correction that was made after a time on that page was submitted, with any former name. A runner is never deleted.
+- Once a runner has been corrected 50 times, only an official may correct them again.
 - The desk shows 25 waiting times and 25 protests at once, oldest race first, with those that the official can't decide last.

@@ -33,7 +33,7 @@ The proofs cover the server's queries and mutations. They take the library's wor
 - A protest only ends in a ruling, which strikes the time out if it's upheld, and otherwise doesn't. Nobody protests a time twice.
 - No time is saved with a date after today, no 100 m or 200 m time lacks its wind, and the same time is never waiting or confirmed twice.
 - A waiting or confirmed time is in the class that its runner's details give, even after a correction.
-- Only a runner's coach or an official corrects them. Once a time of theirs has been confirmed, only an official who didn't enter them does, and the correction is saved with any former name. No runner is deleted.
+- Only a runner's coach or an official corrects them. Once a time of theirs has been confirmed, only an official who didn't enter them does. Every correction is saved with who made it and any former name. No runner is deleted.
 
 **What's accepted:**
 - A confirmation, rejection, striking out, withdrawal, protest or ruling is accepted just when NOTES.md allows it and the time is still as the person saw it. It then makes that change, and changes no other time. Apart from the store's code, those mutations can only panic if the time's runner is missing, which no change can cause. The actions that a person is offered for a time are picked by the same rule.
@@ -50,7 +50,7 @@ The proofs cover the server's queries and mutations. They take the library's wor
 
 ## What's only tested
 - All that the screens draw, including the chart, which record is the latest, and how long each stood.
-- The rest of what the server works out: personal bests, the records on a runner's page, whether a time's page calls it a record, the times that are "fast enough, but not records", and which waiting times carry a warning. src/season.tests compares those with a plain model, over generated seasons. A time's history, searching, the desk's order and the effects of a decision have examples alone.
+- The rest of what the server works out: personal bests, the records on a runner's page, whether a time's page calls it a record, the times that are "fast enough, but not records", and which waiting times carry a warning. src/season.tests compares those with a plain model, over generated seasons. A time's history, which corrections a runner's page lists, searching, the desk's order and the effects of a decision have examples alone.
 - That no reply tells a visitor of a waiting or rejected time, a runner with no confirmed time or a protest's grounds, or gives an email address to anyone but an admin. That no mutation's reply gives away a birth date.
 - That a valid runner or correction is accepted, and all of accounts and invitations.
 - Lost replies, crashes, and people acting at once. Each of five races is run about 200 times, with different delays and orders.

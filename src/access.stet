@@ -47,7 +47,15 @@ pub fn may_correct(db: State, viewer: User?, id: Str) -> Bool {
   viewer is some(user) and correction_refusal(db, user, id) is none
 }
 
+// Corrections are kept in the runner's row, which is read for each of their times that's shown.
+const most_corrections_by_coach = 50
+
 fn correction_refusal(db: State, user: User, id: Str) -> Str? {
+  correction_count = db.runners.get(id)?.corrections.size else 0
+  if correction_count >= most_corrections_by_coach and not is_official(user.role) {
+    return "This runner has been corrected so often that only an official can do it again."
+  }
+
   wrong_corrector(db.is_public(id), db.runners.get(id)?.coach_id == user.id, is_official(user.role))
 }
 

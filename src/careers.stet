@@ -33,7 +33,9 @@ export query open(viewer: User?, db: State, id: Text) -> Career by anyone {
     bests: Event.all.filter_map(event => best_in(event, marks)).map(it => shown(db, it)),
     records: records_held(db, id, marks).map(it => shown(db, it)),
     times: marks.map(it => shown(db, it)),
-    corrections: runner.corrections.map(it => described(db, it)),
+    corrections: runner.corrections
+      .filter(it => came_after_one_of(it, marks))
+      .map(it => described(db, it)),
     may_correct: access.may_correct(db, viewer, id),
   }
 }
@@ -48,6 +50,11 @@ fn records_held(db: State, runner_id: Str, marks: [Mark]) -> List<Mark> {
     holders = holders_of(access.public_marks_in(db, age_class, event))
     holders.first_where(it => it.run.runner_id == runner_id)
   })
+}
+
+// An earlier correction changed nothing that was submitted, or that the viewer may know of.
+fn came_after_one_of(correction: Correction, marks: [Mark]) -> Bool {
+  marks.any(it => it.submitted.at <= correction.stamp.at)
 }
 
 fn described(db: State, correction: Correction) -> Text {

@@ -1,12 +1,13 @@
 import calls { Edit }
 import test_tabs { css, open_tab }
-import server/scenarios { TestClient }
+import server/scenarios { TestClient, anonymous, wait }
 import ./decisions { school }
 import ./main { Delays, at_once, play }
 import ./people { invited }
 import ./runners { Details, girl, runner_id }
 import ./time_files { act }
 import ./times { hundred, submitted }
+import ./careers
 
 with scenarios, test_tabs
 
@@ -44,6 +45,37 @@ test "an official can't hand a coach's waiting time to another child without a t
     act(ours.official.open_tab("/desk"), "Confirm", "Kim's 12.50")
     visitor = open_tab("/runners/{id}", browser: "visitor")
     expect visitor.is_visible("olga corrected this runner's name from Tia on 1 Mar 2027.")
+  })
+}
+
+test "a correction is only listed if it came after a time that the viewer may see" {
+  play(() => {
+    ours = school()
+    id = ours.coach.send(Server.runners.add(girl("Tai")))
+    _ = ours.coach.send(Server.runners.correct(id, Edit.of(girl("Tai"), girl("Tia"))))
+    wait(1s)
+    rejected = calls.Seen.of(submitted(ours.coach, "Tia", 12.40))
+    ours.official.send(Server.decisions.reject(rejected, "No."))
+    correct_tia(ours.coach, girl("Tiana"))
+    wait(1s)
+    _ = ours.confirmed("Tiana", 12.50)
+    expect ours.coach.send(Server.careers.open(id)).corrections
+      == ["ann corrected this runner's name from Tia on 1 Mar 2027."]
+    expect anonymous().send(Server.careers.open(id)).corrections.is_empty()
+  })
+}
+
+test "after 50 corrections of a runner, only an official can make more" {
+  play(() => {
+    ours = school()
+    id = runner_id(ours.coach, "Tia 0")
+    for i in 0..50 {
+      _ = ours.coach.send(Server.runners.correct(id, Edit.of(girl("Tia {i}"), girl("Tia {i + 1}"))))
+    }
+
+    one_more = Server.runners.correct(id, Edit.of(girl("Tia 50"), girl("Tia")))
+    expect ours.coach.send(one_more) fails e and e.kind is :forbidden
+    expect ours.official.send(one_more) == girl("Tia")
   })
 }
 

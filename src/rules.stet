@@ -161,7 +161,11 @@ pub fn corrections_are_fair(before: State, after: State, stamp: Stamp, role: Int
     if later.coach_id != earlier.coach_id { return false }
 
     (is_their_coach, officiates) = (earlier.coach_id == stamp.user_id, role >= Role.official.rank())
-    may_correct = if before.is_public(id) { officiates and not is_their_coach } else { officiates or is_their_coach }
+    may_correct = if before.is_public(id) {
+      officiates and not is_their_coach
+    } else {
+      officiates or is_their_coach
+    }
 
     added = later.corrections.last() else return false
     is_signed = added.stamp == stamp and later.corrections == earlier.corrections + [added]

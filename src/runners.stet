@@ -54,10 +54,8 @@ export mutation correct(
   if details == saved { return saved }
 
   check_details(db, id, details, dates.in_jamaica(tx.now))
-  if db.is_public(id) {
-    former_name: Text? = if details.name == saved.name { none } else { saved.name }
-    runner.corrections.push(Correction { stamp: stamp(tx), former_name })
-  }
+  former_name: Text? = if details.name == saved.name { none } else { saved.name }
+  runner.corrections.push(Correction { stamp: stamp(tx), former_name })
 
   db.birth_dates.put(id, Private(runner.coach_id, details.born))
   db.runners.put(id, Runner { ..runner, name: details.name, division: details.division })

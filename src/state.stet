@@ -21,7 +21,7 @@ pub type UserName = Text
 pub type RunnerName = Text
   where not it.is_blank() and it.char_count() <= 80, "Enter a name of up to 80 characters."
 
-// `coach_id` is whoever entered the runner. `corrections` has those made since they became public.
+// `coach_id` is whoever entered the runner.
 pub data Runner {
   name: RunnerName,
   division: Division,
