@@ -104,3 +104,17 @@ test "an official is stopped if the runner is renamed while they're being asked 
     expect tab.has_text(css("body"), "has changed since") and tab.is_visible("Times to confirm (1)")
   })
 }
+
+test "an official is stopped if the birth date is changed while they're being asked to confirm" {
+  play(() => {
+    ours = school()
+    id = submitted(ours.coach, "Tia", 12.50).run.runner_id
+    tab = ours.official.open_tab("/desk")
+    tab.click("Confirm: Tia's 12.50")
+    younger = girl("Tia", born: "2011-05-04")
+    _ = ours.coach.send(Server.runners.correct(id, Edit.of(girl("Tia"), younger)))
+    wait(15s)
+    tab.click(css("dialog button", text: "Confirm"))
+    expect tab.has_text(css("body"), "has changed since") and tab.is_visible("Times to confirm (1)")
+  })
+}
