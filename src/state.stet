@@ -12,6 +12,7 @@ import ../share/sprints { Event }
 import ./marks { Mark, MarkIndexes, Stamp }
 import ./roles { Role }
 import ./rules
+import ./times
 import ./validity
 
 // A form shows the message that follows each `where`.
@@ -198,6 +199,7 @@ pub State is saved_state.Stored {
 
     if not tx.skips_proof {
       proved require if validity.is_valid(before) { validity.is_valid(after) }
+      proved require times.corrections_are_noticed(before, after)
     }
   }
 

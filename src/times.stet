@@ -147,6 +147,19 @@ pub spec fn is_acceptable(
     and seen.value.shows(mark, db)
 }
 
+// After any change to a runner's details, no time of theirs is still as anyone saw it.
+pub spec fn corrections_are_noticed(before: State, after: State) -> Bool {
+  every mark: Mark {
+    every seen: ShownTime {
+      id = mark.run.runner_id
+      if seen.shows(mark, before) and seen.shows(mark, after) {
+        after.runners.row(id) == before.runners.row(id)
+          and after.birth_dates.row(id) == before.birth_dates.row(id)
+      }
+    }
+  }
+}
+
 // Whether the time that they saw has had this change, and no other time has had any.
 pub spec fn changes_just(
   before: State,
