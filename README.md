@@ -36,7 +36,7 @@ The proofs cover the server's queries and mutations. They take the library's wor
 - Only a runner's coach or an official corrects them. Once a time of theirs has been confirmed, only an official who didn't enter them does. Every correction is saved with who made it and any former name. No runner is deleted.
 
 **What's accepted:**
-- A confirmation, rejection, striking out, withdrawal, protest or ruling is accepted just when NOTES.md allows it and the time is still as the person saw it. It then makes that change, and changes no other time. Apart from the store's code, those mutations can only panic if the time's runner is missing, which no change can cause. The actions that a person is offered for a time are picked by the same rule.
+- A confirmation, rejection, striking out, withdrawal, protest or ruling is accepted just when NOTES.md allows it and the time is still as the person saw it, which it isn't after any correction of its runner. It then makes that change, and changes no other time. Apart from the store's code, those mutations can only panic if the time's runner is missing, which no change can cause. The actions that a person is offered for a time are picked by the same rule.
 - A submission is refused just when its runner is unknown or had no class, or it's too fast, has the wrong kind of wind reading, is dated after today or is a duplicate. Otherwise it's saved as it was sent.
 
 **Birth dates:**

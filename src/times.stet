@@ -19,7 +19,8 @@ pub data ShownTime {
   run: Run,
   status: Status,
   is_protested: Bool,
-  ruling_count: Int,  // This tells an open protest from the ones before it.
+  ruling_count: Int,      // This tells an open protest from the ones before it.
+  correction_count: Int,  // This changes with the runner's birth date, and doesn't give it away.
 }
 
 pub ShownTime is fields.Fields
@@ -30,6 +31,7 @@ pub spec fn ShownTime.shows(self, mark: Mark, db: State) -> Bool {
     and @status == mark.status()
     and @is_protested == (mark.protest is not none)
     and @ruling_count == mark.rulings.size
+    and db.runners.row(mark.run.runner_id)?.corrections.size == @correction_count
 }
 
 pub fn shown(db: State, mark: Mark) -> ShownTime {
@@ -44,6 +46,7 @@ pub fn shown(db: State, mark: Mark) -> ShownTime {
     status: mark.status(),
     is_protested: mark.protest is not none,
     ruling_count: mark.rulings.size,
+    correction_count: runner.corrections.size,
   }
 }
 
