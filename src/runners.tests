@@ -41,6 +41,15 @@ test "a coach enters a runner, and is told of their mistakes" with test_tabs {
   })
 }
 
+test "a name that's pasted with a no-break space isn't another runner's" {
+  play(() => {
+    ann = invited("ann").0
+    _ = runner_id(ann, "Tia Brown")
+    expect ann.send(Server.runners.add(girl("Tia\u{a0}Brown"))) fails e
+      and e.message.starts_with("Tia Brown is already entered.")
+  })
+}
+
 test "an official sees a birth date, and another coach doesn't" with test_tabs {
   play(() => {
     _ = runner_id(invited("ann").0, "Tia")
