@@ -34,6 +34,7 @@ The proofs cover the server's queries and mutations. They take the library's wor
 - No time is saved with a date after today, no 100 m or 200 m time lacks its wind, and the same time is never waiting or confirmed twice.
 - A waiting or confirmed time is in the class that its runner's details give, even after a correction.
 - Only a runner's coach or an official corrects them. Once a time of theirs has been confirmed, only an official who didn't enter them does. Every correction is saved with who made it and any former name. No runner is deleted.
+- No runner is given a name that another has. Which spellings count as one name is only tested.
 
 **What's accepted:**
 - A confirmation, rejection, striking out, withdrawal, protest or ruling is accepted just when NOTES.md allows it and the time is still as the person saw it, which it isn't after any correction of its runner. It then makes that change, and changes no other time. Apart from the store's code, those mutations can only panic if the time's runner is missing, which no change can cause. The actions that a person is offered for a time are picked by the same rule.
@@ -46,7 +47,6 @@ The proofs cover the server's queries and mutations. They take the library's wor
 ## What's checked at run time
 - Each rule about mutations is also checked on every change, which saves nothing if one fails.
 - The proofs don't cover rows that another release saved. A new release checks those as it starts, for ids, duplicates, second protests and classes.
-- No two runners have the same name.
 
 ## What's only tested
 - All that the screens draw, including the chart, which record is the latest, and how long each stood.

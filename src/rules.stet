@@ -8,6 +8,7 @@ import ../share/sprints { Run }
 import ./marks { Mark, Stamp }
 import ./roles { Role }
 import ./state { State }
+import ./typed_text { name_key }
 
 // ## Times
 
@@ -147,6 +148,14 @@ fn is_recorded(earlier: Mark, later: Mark, stamp: Stamp) -> Bool {
 
 pub fn runners_are_entered_by(before: State, after: State, user_id: Str) -> Bool {
   after.runners.all_new_values(before.runners, it => it.coach_id, id => id == user_id)
+}
+
+pub fn new_names_are_free(before: State, after: State) -> Bool {
+  after.runners.all_new_values(
+    before.runners,
+    it => name_key(it.name),
+    key => after.runners.count_by(it => it.name, key) == 1,
+  )
 }
 
 pub fn coaches_own_birth_dates(before: State, after: State) -> Bool {

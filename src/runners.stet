@@ -9,6 +9,7 @@ import ../share/dates
 import ./access
 import ./account
 import ./state { Correction, Runner, RunnerName, State, stamp }
+import ./typed_text { name_key }
 
 pub data Details { name: RunnerName, division: Division, born: Date }
 
@@ -75,9 +76,12 @@ fn check_details(db: State, id: Str, details: Details, today: Date) {
     fail calls.invalid("A birth date has to be in the past.", field: "born")
   }
 
-  (namesake_id, namesake) = db.runners.find(it => it.name, state.name_key(details.name)) else return
-  if namesake_id != id {
-    message = "{namesake.name} is already entered. If this is someone else, add a middle name."
+  key = name_key(details.name)
+  if db.runners.get(id) is some(saved) and name_key(saved.name) == key { return }
+
+  if db.runners.count_by(it => it.name, key) > 0 {
+    namesakes = db.runners.all_with_key(it => it.name, key).values()
+    message = "{namesakes[0].name} is already entered. If this is someone else, add a middle name."
     fail calls.invalid(message, field: "name")
   }
 }

@@ -1,7 +1,6 @@
 // What the server saves, and the rules that it follows. Rows are held in memory, and each change is
 // synced to a log on disk before the reply is sent.
 import time { Date }
-import unicode
 import server/members
 import server/private_rows { Private }
 import server/saved_state
@@ -13,6 +12,7 @@ import ./marks { Mark, MarkIndexes, Stamp }
 import ./roles { Role }
 import ./rules
 import ./times
+import ./typed_text { name_key }
 import ./validity
 
 // A form shows the message that follows each `where`.
@@ -33,14 +33,12 @@ pub data Runner {
 // `former_name` is none if the name wasn't changed.
 pub data Correction { stamp: Stamp, former_name: Text? }
 
-// Two spellings have the same key if they differ only in capitals and spacing.
-pub fn name_key(name: Str) -> Text { unicode.name_key(name.words().list().join(" ")) }
-
 pub data RunnerIndexes { name: store.Index<Text> }
 
-// Names are unique, so that a name on the board can only mean one runner.
+// A rule keeps names apart. With a unique index, a release whose `name_key` matched more spellings
+// might not start on the saved rows.
 pub RunnerIndexes is store.Indexes<Text, Runner> {
-  fn add_keys(edit self, _id: Text, runner: Runner) { @name.add_unique(name_key(runner.name)) }
+  fn add_keys(edit self, _id: Text, runner: Runner) { @name.add(name_key(runner.name)) }
 }
 
 pub type State {
@@ -98,6 +96,12 @@ pub fn State.is_public(self, runner_id: Str) -> Bool {
 
 // Returns a waiting or confirmed time that isn't in the class which the runner's details give.
 pub fn State.misplaced_mark(self, runner_id: Str) -> Mark? {
+  claim (result is none) == every id: Text {
+    if @marks.row(id) is some(saved) and saved.run.runner_id == runner_id and saved.struck is none {
+      @class_of(runner_id, saved.run.date) == saved.age_class
+    }
+  }
+
   @marks_of(runner_id).first_where(
     mark => mark.struck is none and @class_of(runner_id, mark.run.date) != mark.age_class
   )
@@ -184,6 +188,10 @@ pub State is saved_state.Stored {
       rules.runners_are_entered_by(before, after, tx.user_id),
     )
     proved require own_entry
+
+    unmistakable =
+      tx.keeps_rule("no runner is given another's name", rules.new_names_are_free(before, after))
+    proved require unmistakable
 
     owned = tx.keeps_rule(
       "a birth date belongs to the runner's coach",

@@ -229,8 +229,13 @@ test "a second protest is found in old rows, even if it has had its ruling" {
 
 test "no two runners have the same name, whatever its capitals and spacing" {
   (name, is_taken) = each((" TIA ", true), ("Tiana", false))
-  expect sample().runners.has_conflict("new", Runner { name, division: :girls, coach_id: "bo" })
-    == is_taken
+  expect is_allowed("bo", db => enter(edit db, name, "bo")) != is_taken
+}
+
+test "a runner who was saved with another's name can still be corrected" {
+  var before = sample()
+  enter(edit before, "Tia\u{200b}", "bo")
+  expect is_allowed_in(before, "olga", db => correct(edit db, "olga"))
 }
 
 fn correct(edit db: State, signer: Str?, born: Str = "2010-04-05") {
