@@ -59,6 +59,15 @@ test "a time that can't be right is refused, with the reason" {
   })
 }
 
+test "a meet's name can't turn round the date and the wind that are shown after it" {
+  play(() => {
+    ann = invited("ann").0
+    run = Run { ..hundred(runner_id(ann, "Tia"), 12.50), meet: "Sports Day\u{202e}" }
+    expect refusal_of(ann, run)
+      == "That has a hidden character, perhaps from pasting. Type it afresh."
+  })
+}
+
 test "tomorrow's race is refused until it's tomorrow in Jamaica" {
   play(() => {
     ann = invited("ann").0
