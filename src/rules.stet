@@ -8,7 +8,7 @@ import ../share/sprints { Run }
 import ./marks { Mark, Stamp }
 import ./roles { Role }
 import ./state { State }
-import ./typed_text { name_key }
+import ./typed_text { is_all_visible, name_key }
 
 // ## Times
 
@@ -187,4 +187,12 @@ pub fn corrections_are_fair(before: State, after: State, stamp: Stamp, role: Int
 pub fn all_edited_runners(before: State, after: State, rule: fn(Text) -> Bool) -> Bool {
   after.runners.all_changes(before.runners, (id, was, _) => was is none or rule(id))
     and after.birth_dates.all_changes(before.birth_dates, (id, was, _) => was is none or rule(id))
+}
+
+// ## Names
+
+pub fn new_names_are_visible(before: State, after: State) -> Bool {
+  after.runners.all_new_values(before.runners, it => it.name, name => is_all_visible(name))
+    and after.marks.all_new_values(before.marks, it => it.run.meet, meet => is_all_visible(meet))
+    and after.names.all_new_values(before.names, name => name, name => is_all_visible(name))
 }

@@ -193,6 +193,10 @@ pub State is saved_state.Stored {
       tx.keeps_rule("no runner is given another's name", rules.new_names_are_free(before, after))
     proved require unmistakable
 
+    legible =
+      tx.keeps_rule("no name has a hidden character", rules.new_names_are_visible(before, after))
+    proved require legible
+
     owned = tx.keeps_rule(
       "a birth date belongs to the runner's coach",
       rules.coaches_own_birth_dates(before, after),

@@ -238,6 +238,17 @@ test "a runner who was saved with another's name can still be corrected" {
   expect is_allowed_in(before, "olga", db => correct(edit db, "olga"))
 }
 
+test "no runner, meet or person is given a name with a hidden character" {
+  (name, may) = each(("Zoë", true), ("Zoë\u{202e}", false))
+  mark = mark_by("bo")
+  expect is_allowed("bo", db => enter(edit db, name, "bo")) == may
+  expect is_allowed("bo", db => db.names.put("bo", name)) == may
+  expect is_allowed("bo", db => save(edit db, Mark {
+    ..mark,
+    run: sprints.Run { ..mark.run, meet: name },
+  })) == may
+}
+
 fn correct(edit db: State, signer: Str?, born: Str = "2010-04-05") {
   db.birth_dates.put("tia", Private("ann", day(born)))
   user_id = signer else return

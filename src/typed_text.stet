@@ -5,6 +5,15 @@ fn is_hidden(char: Char) -> Bool {
   unicode.is_default_ignorable(char) or (unicode.category(char) is :control and not char.is_space())
 }
 
+// A hidden character can leave a name invisible, or reverse the figures that are drawn after it.
+pub fn is_all_visible(text: Str) -> Bool {
+  for char in text.chars {
+    if is_hidden(char) { return false }
+  }
+
+  true
+}
+
 // Two spellings have the same key if they differ only in capitals, spacing, hidden characters and
 // the shape of an apostrophe.
 pub fn name_key(name: Str) -> Text {

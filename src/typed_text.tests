@@ -33,3 +33,9 @@ test "no two runners have names that read the same" (
     expect name_key(typed) != name_key(other)
   }
 }
+
+expect is_all_visible(each("Renée O’Neil", "Rene\u{301}e\u{a0}Brown\t", "Boys & Girls Champs 🇯🇲"))
+
+expect not is_all_visible(
+  "Tia" + each("\u{202e}", "\u{2067}", "\u{200f}", "\u{ad}", "\u{3164}", "\u{0}")
+)
