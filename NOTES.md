@@ -48,6 +48,7 @@ The brief is silent on these. Each says what the app does until the school decid
 - Nobody joins by themselves. An admin invites them.
 - Any coach may submit a time for any runner, so that nobody is stranded when their coach leaves.
 - No runner is given another's name, whatever its capitals, spacing, hidden characters or kind of apostrophe. Accents count, and so do look-alike letters from other alphabets.
+- A name for a runner, a meet or a person is refused if it has a hidden character, such as a direction mark or the joiner in some emoji.
 - A time under 9 s for 100 m, 19 s for 200 m or 42 s for 400 m is refused as a slip.
 - A time that was rejected or struck out may be submitted afresh, and the official is warned.
 - A wind-assisted time can be confirmed. It's listed with a "w", and isn't a personal best.

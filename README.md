@@ -34,11 +34,11 @@ The proofs cover the server's queries and mutations. They take the library's wor
 - No time is saved with a date after today, no 100 m or 200 m time lacks its wind, and the same time is never waiting or confirmed twice.
 - A waiting or confirmed time is in the class that its runner's details give, even after a correction.
 - Only a runner's coach or an official corrects them. Once a time of theirs has been confirmed, only an official who didn't enter them does. Every correction is saved with who made it and any former name. No runner is deleted.
-- No runner is given a name that another has. Which spellings count as one name is only tested.
+- No runner is given a name that another has, and no new name has a hidden character. Which spellings count as one name, and which characters are hidden, is only tested.
 
 **What's accepted:**
 - A confirmation, rejection, striking out, withdrawal, protest or ruling is accepted just when NOTES.md allows it and the time is still as the person saw it, which it isn't after any correction of its runner. It then makes that change, and changes no other time. Apart from the store's code, those mutations can only panic if the time's runner is missing, which no change can cause. The actions that a person is offered for a time are picked by the same rule.
-- A submission is refused just when its runner is unknown or had no class, or it's too fast, has the wrong kind of wind reading, is dated after today or is a duplicate. Otherwise it's saved as it was sent.
+- A submission is refused just when its runner is unknown or had no class, or it's too fast, has the wrong kind of wind reading or a hidden character in its meet, is dated after today or is a duplicate. Otherwise it's saved as it was sent.
 
 **Birth dates:**
 - Unless you're an official or the runner's coach, a birth date makes no difference to what you're sent for the board, a history, a search, a time's page, a runner's page or your latest times, or to their refusals. The list of runners depends on it only through the runner's class today. src/privacy.stet needs a proof for each new query.

@@ -12,12 +12,16 @@ import ./account { UserName }
 import ./account_mail
 import ./roles { Role }
 import ./state { database, State }
+import ./typed_text
 
 // If the role went to whoever joined first, a stranger could take over a new server. If no admin
 // can sign in, a new ADMIN_EMAIL adds another, who can then disable the old ones.
 pub fn add_first_admin() {
   name = UserName.of("{settings.text("ADMIN_NAME") else "Admin"}")
     else fail config.invalid("ADMIN_NAME", "set it to a name of up to 100 characters")
+  if not typed_text.is_all_visible(name) {
+    fail config.invalid("ADMIN_NAME", "type it afresh, since it has a hidden character")
+  }
 
   members.add_admin_from_env_with(
     "ADMIN_EMAIL",
@@ -62,6 +66,7 @@ data Invitation { name: UserName, email: Text, role: Role }
 
 Invitation is backend.Change {
   fn save(self, staff: Staff, edit db: State, edit tx: Tx) {
+    typed_text.check_all_visible(@name, field: "name")
     member = password_reset.invite(edit tx, @email, members.as_staff(staff), database)
     members.set_role(edit tx, member.id, @role.rank(), members.as_staff(staff), database)
     db.names.put(member.id, @name)

@@ -9,7 +9,7 @@ import ../share/dates
 import ./access
 import ./account
 import ./state { Correction, Runner, RunnerName, State, stamp }
-import ./typed_text { name_key }
+import ./typed_text { check_all_visible, name_key }
 
 pub data Details { name: RunnerName, division: Division, born: Date }
 
@@ -75,6 +75,8 @@ fn check_details(db: State, id: Str, details: Details, today: Date) {
   if details.born >= today {
     fail calls.invalid("A birth date has to be in the past.", field: "born")
   }
+
+  if db.runners.get(id)?.name != details.name { check_all_visible(details.name, field: "name") }
 
   key = name_key(details.name)
   if db.runners.get(id) is some(saved) and name_key(saved.name) == key { return }

@@ -50,6 +50,15 @@ test "a name that's pasted with a no-break space isn't another runner's" {
   })
 }
 
+test "a name with a hidden character is refused at its field" with test_tabs {
+  play(() => {
+    tab = invited("ann").0.open_tab("/runners")
+    tab.click("Enter a runner")
+    enter(tab, each("Kemar\u{202e}", "\u{200e}"), "2012-11-20")
+    expect tab.has_text(css(".field-error"), "That has a hidden character")
+  })
+}
+
 test "an official sees a birth date, and another coach doesn't" with test_tabs {
   play(() => {
     _ = runner_id(invited("ann").0, "Tia")

@@ -10,6 +10,7 @@ import ../share/sprints { Run }
 import ./access
 import ./marks { Mark, Status }
 import ./state { State, stamp }
+import ./typed_text
 
 // A mark as the page shows it.
 pub data ShownTime {
@@ -68,6 +69,7 @@ export query my_latest(user: User, db: State) -> List<ShownTime> {
 export mutation submit(_user: User, edit db: State, edit tx: Tx, run: Run) -> ShownTime {
   claim succeeds
     == (is_measured(run)
+      and typed_text.is_all_visible(run.meet)
       and is_new(old db, run)
       and run.date <= dates.in_jamaica(tx.now)
       and (old db).class_of(run.runner_id, run.date) is not none)
@@ -80,6 +82,7 @@ export mutation submit(_user: User, edit db: State, edit tx: Tx, run: Run) -> Sh
   }
 
   check_measurements(run)
+  typed_text.check_all_visible(run.meet, field: "meet")
   age_class = class_for(db, run, dates.in_jamaica(tx.now))
   if db.marks_of(run.runner_id).any(it => it.struck is none and it.run.is_same_as(run)) {
     fail calls.invalid("That time has already been submitted.")

@@ -1,4 +1,5 @@
 // Names as people read them. One that's pasted often has more in it than shows.
+import calls
 import unicode
 
 fn is_hidden(char: Char) -> Bool {
@@ -12,6 +13,15 @@ pub fn is_all_visible(text: Str) -> Bool {
   }
 
   true
+}
+
+pub fn check_all_visible(text: Str, field: Str) {
+  if not is_all_visible(text) {
+    fail calls.invalid(
+      "That has a hidden character, perhaps from pasting. Type it afresh.",
+      field: field,
+    )
+  }
 }
 
 // Two spellings have the same key if they differ only in capitals, spacing, hidden characters and
