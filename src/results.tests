@@ -1,5 +1,5 @@
 import test_tabs { BrowserTab, css, open_tab }
-import server/scenarios { wait }
+import server/scenarios { anonymous, wait }
 import ./decisions { School, school }
 import ./main { play }
 import ./times { submitted }
@@ -44,6 +44,15 @@ test "a coach filters all the times, including those that are waiting" {
     expect names(tab) == ["Dee"]
     choose(tab, "Event", "200 m")
     expect tab.count(css(".row-link")) == 0
+  })
+}
+
+test "a search that's far longer than the page would send is refused" {
+  play(() => {
+    long = List.filled_by(2_000, i => "status:{i} ").join(",")
+    query = each(Query { search: long }, Query { filter: long }, Query { sort: long })
+    expect anonymous().send(Server.results.search(query)) fails e
+      and e.message == "That search is too long."
   })
 }
 
