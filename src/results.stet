@@ -7,7 +7,18 @@ import ./access
 import ./state { State }
 import ./times { ShownTime }
 
+// Reading a query takes quadratic time. This leaves room for the longest runner's name and meet
+// together, or for every filter at once.
+fn is_short(query: Query) -> Bool {
+  query.search.size <= 1_000 and query.filter.size <= 1_000 and query.sort.size <= 1_000
+}
+
 export query search(viewer: User?, db: State, query: Query) -> ServerPage<ShownTime> by anyone {
+  claim succeeds == is_short(query)
+  claim before Query.search_words(asked) { is_short(asked) }
+  claim before Query.filter_values(asked, _) { is_short(asked) }
+  claim before Query.order(asked, _) { is_short(asked) }
+
   var marks = access.visible_marks(db, viewer)
   keep_chosen(edit marks, query.filter_values("age_class"), it => it.age_class.name)
   keep_chosen(edit marks, query.filter_values("run.event"), it => it.run.event.name)
