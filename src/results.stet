@@ -1,4 +1,5 @@
 // Every time that the viewer may see, a page at a time.
+import calls
 import text_search
 import extra/data_table { Query, ServerPage }
 import extra/text_order
@@ -18,6 +19,8 @@ export query search(viewer: User?, db: State, query: Query) -> ServerPage<ShownT
   claim before Query.search_words(asked) { is_short(asked) }
   claim before Query.filter_values(asked, _) { is_short(asked) }
   claim before Query.order(asked, _) { is_short(asked) }
+
+  if not is_short(query) { fail calls.invalid("That search is too long.") }
 
   var marks = access.visible_marks(db, viewer)
   keep_chosen(edit marks, query.filter_values("age_class"), it => it.age_class.name)

@@ -1,8 +1,12 @@
 import test_tabs { BrowserTab, css, open_tab }
 import server/scenarios { anonymous, wait }
+import ../share/age_classes { AgeClass }
+import ../share/sprints { Event, Run }
 import ./decisions { School, school }
 import ./main { play }
-import ./times { submitted }
+import ./marks { Status }
+import ./runners { runner_id }
+import ./times { hundred, submitted }
 
 with scenarios, test_tabs
 
@@ -53,6 +57,18 @@ test "a search that's far longer than the page would send is refused" {
     query = each(Query { search: long }, Query { filter: long }, Query { sort: long })
     expect anonymous().send(Server.results.search(query)) fails e
       and e.message == "That search is too long."
+  })
+}
+
+test "the longest name and meet can be searched for, with every filter chosen" {
+  play(() => {
+    (coach, name, meet) = (school().coach, "𠮷".repeat(80), "𠀋".repeat(100))
+    _ = coach.send(Server.times.submit(Run { ..hundred(runner_id(coach, name), 12.50), meet }))
+    chosen = AgeClass.all.map(it => "age_class:{it.name}")
+      + Event.all.map(it => "run.event:{it.name}")
+      + Status.all.map(it => "status:{it.name}")
+    query = Query { search: "{name} {meet}", filter: chosen.join(","), sort: "-run.seconds" }
+    expect coach.send(Server.results.search(query)).total == 1
   })
 }
 
