@@ -171,3 +171,12 @@ test "a record stands while it's under protest, and goes back when that's upheld
     ]
   })
 }
+
+test "a coach is told that their protest will show visitors their name" with test_tabs {
+  play(() => {
+    path = "/times/{school().confirmed("Tia", 12.50).id}"
+    tab = invited("bo").0.open_tab(path)
+    tab.click("Protest: Tia's 12.50")
+    expect tab.has_text(css("dialog"), "Anyone will see your name")
+  })
+}
