@@ -3,6 +3,8 @@ import test_tabs { BrowserTab, css, open_tab }
 import server/scenarios { anonymous, wait }
 import ./decisions { school }
 import ./main { play }
+import ./people { invited }
+import ./protests { protested }
 import ./times { submitted }
 
 with scenarios, test_tabs
@@ -46,6 +48,29 @@ test "a coach reads why their time was rejected, and a visitor never sees it" {
     expect ours.coach.open_tab("/times/{id}").texts(css(".entry strong, .reason"))
       == ["Submitted", "Rejected", "The sheet says 13.50."]
     expect anonymous().send(Server.time_files.open(id)) fails e and e.kind is :not_found
+  })
+}
+
+test "each dialog that asks for a reason says truly what a visitor will see" {
+  play(() => {
+    button = each("Reject", "Strike out", "Protest", "Uphold protest", "Dismiss protest")
+    ours = school()
+    tia = if button == "Reject" {
+      submitted(ours.coach, "Tia", 12.50)
+    } else {
+      ours.confirmed("Tia", 12.50)
+    }
+
+    if button.ends_with(" protest") { _ = protested(ours.coach, tia) }
+    tab = invited("omar", :official).0.open_tab("/times/{tia.id}")
+    tab.click("{button}: Tia's 12.50")
+    promise = tab.texts(css("dialog p")).join(" ")
+    tab.type("Reason", "I saw the film.")
+    tab.click(css("dialog button", text: button))
+
+    public = open_tab("/times/{tia.id}", browser: "visitor").screen()
+    expect public.contains("omar") == promise.starts_with("Anyone")
+    expect public.contains("I saw the film.") == promise.starts_with("Anyone will be able to read")
   })
 }
 
