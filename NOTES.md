@@ -37,7 +37,7 @@ The brief is silent on these. Each says what the app does until the school decid
 ### Who may see and do what
 | | Sees | Does |
 |-|-|-|
-| A visitor | The records and their lines, each time that was ever confirmed with its runner and its history, and the rulings | Nothing |
+| A visitor | The records and their lines, each time that was ever confirmed with its runner and its history, who protested it, and the rulings | Nothing |
 | A coach | Also every runner, waiting and rejected times, the grounds of protests, and the birth dates of the runners whom they entered | Enters runners, submits times and raises protests |
 | An official | Also every birth date | Also confirms, rejects and strikes out times, and rules on protests |
 | An admin | Also everyone's email address | Also invites people, gives roles and disables accounts |

@@ -114,8 +114,8 @@ view ReasonDialog(file: TimeFile, chosen: Action, on.give: Reason, on.close) {
       </div>
       <p class="muted">
         match chosen {
-          :reject
-            | :protest => "Coaches and officials will see this with your name. It can't be undone."
+          :reject => "Coaches and officials will see this with your name. It can't be undone."
+          :protest => "Anyone will see your name, but only coaches and officials can read this. It can't be undone."
           else => "Anyone will be able to read this, with your name, so leave out private details. It can't be undone."
         }
       </p>
