@@ -43,6 +43,16 @@ test "a coach enters a meet's times one after another" {
   })
 }
 
+test "the tailwind warning is about the wind that's in the field, after a change of event" {
+  play(() => {
+    tab = open_form()
+    tab.type("Wind in m/s", "2.5")
+    tab.type("Event", each("200 m", "400 m"))
+    tab.type("Event", "100 m")
+    expect (tab.count(css(".alert")) == 1) == (tab.value("Wind in m/s") == "2.5")
+  })
+}
+
 test "a time or a wind with too many decimals is refused, and never rounded" {
   play(() => {
     tab = open_form()
