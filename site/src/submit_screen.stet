@@ -98,7 +98,7 @@ view ResultFields(choices: [combobox.Option], sprint: Event) {
         name="wind"
         autocomplete="off"
         required
-        on.input={@typed_wind = value}
+        value={edit @typed_wind}
       />
     }
   </div>
