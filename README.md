@@ -39,7 +39,7 @@ The proofs cover the server's queries and mutations. They take the library's wor
 **What's accepted:**
 - A confirmation, rejection, striking out, withdrawal, protest or ruling is accepted just when NOTES.md allows it and the time is still as the person saw it, which it isn't after any correction of its runner. It then makes that change, and changes no other time. Apart from the store's code, those mutations can only panic if the time's runner is missing, which no change can cause. The actions that a person is offered for a time are picked by the same rule.
 - A submission is refused just when its runner is unknown or had no class, or it's too fast, has the wrong kind of wind reading or a hidden character in its meet, is dated after today or is a duplicate. Otherwise it's saved as it was sent.
-- A search is refused just when its words, its filters or its order are over 1,000 bytes, and before any of them is parsed.
+- A search is refused just when its words, its filters or its order are over 1,000 bytes.
 
 **Birth dates:**
 - Unless you're an official or the runner's coach, a birth date makes no difference to what you're sent for the board, a history, a search, a time's page, a runner's page or your latest times, or to their refusals. The list of runners depends on it only through the runner's class today. src/privacy.stet needs a proof for each new query.

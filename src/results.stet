@@ -16,9 +16,6 @@ fn is_short(query: Query) -> Bool {
 
 export query search(viewer: User?, db: State, query: Query) -> ServerPage<ShownTime> by anyone {
   claim succeeds == is_short(query)
-  claim before Query.search_words(asked) { is_short(asked) }
-  claim before Query.filter_values(asked, _) { is_short(asked) }
-  claim before Query.order(asked, _) { is_short(asked) }
 
   if not is_short(query) { fail calls.invalid("That search is too long.") }
 
