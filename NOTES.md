@@ -9,8 +9,12 @@ The brief is silent on these. Each says what the app does until the school decid
 4. **What if a record falls twice in one day?** A race has a date and no hour, so only the day's fastest time joins the line.
 5. **May an official strike out a time that isn't under protest?** Yes, with a published reason, even if someone else's protest against it was dismissed.
 6. **May the official who confirmed a time rule on a protest against it?** Yes, since a school has few officials.
-7. **What if every official is involved in a time or its protest?** It waits until an admin appoints another.
+7. **What if every official is involved in a time or its protest?** It waits until an admin appoints another. With two officials, that happens if one protests the other's time. The time keeps counting meanwhile, and a protest can't be withdrawn.
 8. **Is a time with a different wind reading a different time?** Yes, since a heat and a final can be equal. So an 11.90 that was confirmed with +2.1 m/s can be submitted again with +2.0, and can become a record. The official is warned whenever a runner has both a legal and a wind-assisted time for one event and day. Refusing the second instead would lose a true record when a heat and a final are equal.
+9. **Should an admin be able to submit and confirm times?** They can. Since they also invite people, an admin could open a second account, even under a colleague's name, and confirm their own times. The alternative is to have a second admin approve each new account.
+10. **Is a withdrawn time still its submitter's?** No, since nothing is kept of it. So an official may withdraw their time, have a coach submit it, and then confirm it. The alternative is to keep withdrawn times, as rejected ones are.
+11. **May an official decide on a time for a runner whom they entered or renamed?** Yes, if someone else submitted it. The renaming is published.
+12. **How far back do the school's records go?** There's no limit. So if a coach types both years with two digits, a runner who was born in 0010 can have a race in 0027, and only the official's eye stops it. An earliest year would refuse that.
 
 ## Rules that always hold
 ### Records

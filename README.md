@@ -43,10 +43,10 @@ The proofs cover the server's queries and mutations. They take the library's wor
 
 **Birth dates:**
 - Unless you're an official or the runner's coach, a birth date makes no difference to what you're sent for the board, a history, a search, a time's page, a runner's page or your latest times, or to their refusals. The list of runners depends on it only through the runner's class today. src/privacy.stet needs a proof for each new query.
-- The compiler checks that nothing reads one, except to show it to those people or to work out a class.
+- The compiler checks that nothing unwraps one, except to show it to those people or to work out a class. New code could still find one out by comparing it with guesses, which only src/access.tests would catch.
 
 ## What's checked at run time
-- Each rule about mutations is also checked on every change, which saves nothing if one fails.
+- Each rule about mutations is also checked on every change, which saves nothing if one fails. The exception is that no protester strikes a time out, which is proved, and checked only by the mutations themselves.
 - The proofs don't cover rows that another release saved. A new release checks those as it starts, for ids, duplicates, second protests and classes.
 
 ## What's only tested
@@ -56,7 +56,7 @@ The proofs cover the server's queries and mutations. They take the library's wor
 - That a valid runner or correction is accepted, and all of accounts and invitations.
 - Lost replies, crashes, and people acting at once. Each of five races is run about 200 times, with different delays and orders.
 
-The app knows accounts, and not people, so an admin could invite themselves under a second address and confirm their own times. A runner's classes can reveal the school year in which they were born.
+The app knows accounts, and not people, so "nobody" above means no one account (question 9 in NOTES.md). A runner's classes can reveal the school year in which they were born.
 
 ## Finding your way
 - src/record_line.stet works out the records, and share/ has the classes, the events and the wind limit.
