@@ -93,13 +93,7 @@ view ResultFields(choices: [combobox.Option], sprint: Event) {
     <Field label="Time in seconds" name="seconds" inputmode="decimal" autocomplete="off" required/>
     if sprint.measures_wind {
       // A phone's decimal keypad has no minus sign, so this has an ordinary keyboard.
-      <Field
-        label="Wind in m/s"
-        name="wind"
-        autocomplete="off"
-        required
-        value={edit @typed_wind}
-      />
+      <Field label="Wind in m/s" name="wind" autocomplete="off" required value={edit @typed_wind}/>
     }
   </div>
   if not sprint.measures_wind {
