@@ -1,27 +1,22 @@
 # Notes
 
 ## Open questions
-The brief is silent on these. Each says what the app does until the school decides otherwise.
-
-1. **Which age groups?** Classes in the style of Champs, by a runner's age on the 1 September that began the school year of the race. Girls: Class 4 is 10–12, Class 3 is 13–14, Class 2 is 15–16 and Class 1 is 17–19. Boys: Class 3 is 10–13, Class 2 is 14–15 and Class 1 is 16–19. They haven't been checked against ISSA's current rule book, and they apply to old races too. Settle this before entering times, since each time is saved with its class.
-2. **How much tailwind is too much?** Over +2.0 m/s. Exactly +2.0 counts, and so does any headwind.
-3. **Which sprints?** 100 m, 200 m and 400 m. Wind isn't measured over a full lap, so a 400 m time has no reading. Hand times aren't told apart from electronic ones.
-4. **What if a record falls twice in one day?** A race has a date and no hour, so only the day's fastest time joins the line.
-5. **May an official strike out a time that isn't under protest?** Yes, with a published reason, even if someone else's protest against it was dismissed.
-6. **May the official who confirmed a time rule on a protest against it?** Yes, since a school has few officials.
-7. **What if every official is involved in a time or its protest?** It waits until an admin appoints another. With two officials, that happens if one protests the other's time. The time keeps counting meanwhile, and a protest can't be withdrawn.
-8. **Is a time with a different wind reading a different time?** Yes, since a heat and a final can be equal. So an 11.90 that was confirmed with +2.1 m/s can be submitted again with +2.0, and can become a record. The official is warned whenever a runner has both a legal and a wind-assisted time for one event and day. Refusing the second instead would lose a true record when a heat and a final are equal.
-9. **Should an admin be able to submit and confirm times?** They can. Since they also invite people, an admin could open a second account, even under a colleague's name, and confirm their own times. The alternative is to have a second admin approve each new account.
-10. **Is a withdrawn time still its submitter's?** No, since nothing is kept of it. So an official may withdraw their time, have a coach submit it, and then confirm it. The alternative is to keep withdrawn times, as rejected ones are.
-11. **May an official decide on a time for a runner whom they entered or renamed?** Yes, if someone else submitted it. The renaming is published.
-12. **How far back do the school's records go?** There's no limit. So if a coach types both years with two digits, a runner who was born in 0010 can have a race in 0027, and only the official's eye stops it. An earliest year would refuse that.
+There are none.
 
 ## Rules that always hold
 ### Records
-- A time is in the line of record holders if it counts, and no time that counts was faster on or before its race date. The order of confirming makes no difference.
-- A time counts once it's confirmed, until it's struck out. A time with too much tailwind never counts.
+- A time is in the line of record holders if it counts, and no time that counts was faster on or before its race date. The order of confirming makes no difference. A race has no hour, so if a record falls twice in a day, only the day's fastest time joins the line.
+- A time counts once it's confirmed, until it's struck out. A time with a tailwind over +2.0 m/s never counts. Exactly +2.0 counts, and so does any headwind.
 - Times that are equal to the hundredth share the record.
 - A waiting or confirmed time is always in the class that its runner's birth date gives.
+
+### Classes
+A class goes by the runner's age on the 1 September that began the school year of the race, for old races too. These are the school's own classes, in the style of Champs. **They haven't been checked against ISSA's rule book.** Each time is saved with its class.
+
+| | Class 4 | Class 3 | Class 2 | Class 1 |
+|-|-|-|-|-|
+| Girls | 10–12 | 13–14 | 15–16 | 17–19 |
+| Boys | | 10–13 | 14–15 | 16–19 |
 
 ### Times
 - Nobody confirms, rejects or strikes out a time that they submitted, even if it was turned down and someone else has submitted it afresh. Only officials do those things.
@@ -50,11 +45,19 @@ The brief is silent on these. Each says what the app does until the school decid
 
 ## Other rules
 - Nobody joins by themselves. An admin invites them.
+- Admins submit and confirm times, as other officials do.
+- The events are 100 m, 200 m and 400 m. A 400 m time has no wind reading. Hand times aren't told apart from electronic ones.
 - Any coach may submit a time for any runner, so that nobody is stranded when their coach leaves.
 - No runner is given another's name, whatever its capitals, spacing, hidden characters or kind of apostrophe. Accents count, and so do look-alike letters from other alphabets.
 - A name for a runner, a meet or a person is refused if it has a hidden character, such as a direction mark or the joiner in some emoji.
 - A time under 9 s for 100 m, 19 s for 200 m or 42 s for 400 m is refused as a slip.
 - A time that was rejected or struck out may be submitted afresh, and the official is warned.
+- A time with a different wind reading is a different time, since a heat and a final can be equal. The official is warned whenever a runner has both a legal and a wind-assisted time for one event and day.
+- Nothing is kept of a withdrawn time. So an official may withdraw theirs, and confirm it once someone else has submitted it.
+- An official may decide on a time for a runner whom they entered or renamed, if someone else submitted it.
+- An official may strike out a time that isn't under protest, with a published reason, even if someone else's protest against it was dismissed.
+- The official who confirmed a time may rule on a protest against it.
+- If every official is involved in a time or its protest, it waits until an admin appoints another. A protest can't be withdrawn.
 - A wind-assisted time can be confirmed. It's listed with a "w", and isn't a personal best.
 - A time under protest keeps counting until the ruling, and is marked.
 - A runner who equals their own record is in the line twice, and on the board once.

@@ -2,7 +2,7 @@
 
 A Jamaican school's sprint record board. Coaches enter runners and submit times. Officials confirm them and rule on protests, and are told beforehand what each decision would do to the records. Visitors see the records, everyone who held each one before, and who decided what. The line of holders is never saved, but is worked out from the race dates whenever it's shown.
 
-[NOTES.md](NOTES.md) has the rules, and the questions that the school should settle first.
+[NOTES.md](NOTES.md) has the rules. The classes there haven't been checked against ISSA's rule book.
 
 ## Starting it
 
@@ -56,7 +56,7 @@ The proofs cover the server's queries and mutations. They take the library's wor
 - That a valid runner or correction is accepted, and all of accounts and invitations.
 - Lost replies, crashes, and people acting at once. Each of five races is run about 200 times, with different delays and orders.
 
-The app knows accounts, and not people, so "nobody" above means no one account (question 9 in NOTES.md). A runner's classes can reveal the school year in which they were born.
+The app knows accounts, and not people, so "nobody" above means no one account. It can't tell that two names are one person, so an admin could open a second account under another name, and confirm their own times. A runner's classes can reveal the school year in which they were born.
 
 ## Finding your way
 - src/record_line.stet works out the records, and share/ has the classes, the events and the wind limit.
