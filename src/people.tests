@@ -1,7 +1,9 @@
-import test_tabs { open_tab }
-import server/scenarios { TestClient, anonymous, checkpoint }
+import test_tabs { css, open_tab }
+import server/scenarios {
+  TestClient, anonymous, checkpoint, consistently, send_sigterm, start, start_command,
+}
 import ./account { mailed_code, signed_in }
-import ./main { play }
+import ./main { Delays, at_once, play }
 import ./people
 import ./reset
 import ./roles { Role }
@@ -15,8 +17,8 @@ pub fn invited(name: Str, role: Role = :coach) -> (TestClient, Text) {
 }
 
 fn id_of(staff: TestClient, name: Str) -> Text {
-  everyone = staff.send(Server.people.list())
-  copy (everyone.first_where(it => it.email == "{name}@example.com") else panic("not listed")).id
+  listed = staff.send(Server.people.list())
+  copy (listed.first_where(it => it.email == "{name}@example.com") else panic("not listed")).id
 }
 
 test "an admin invites someone as an admin, demotes them, and disables them"
@@ -65,5 +67,94 @@ test "an admin can disable another, even the first, but not themselves" with sce
 test "the first admin has the name that the settings give them" with scenarios {
   play(() => {
     expect signed_in("admin").send(Server.account.profile()).name == "Mrs Grant"
+  })
+}
+
+// ## Names
+
+fn refusal_of(admin: TestClient, name: state.UserName, address: Str) -> Text? {
+  admin.send(Server.people.invite(name, "{address}@example.com", :official)) catch error {
+    return error.message
+  }
+
+  none
+}
+
+fn everyone(admin: TestClient) -> List<Text> { admin.send(Server.people.list()).map(it => it.name) }
+
+const name_is_taken = "Another account has that name. If this is someone else, add an initial."
+
+test "nobody is invited under an official's name, even once she's disabled" with scenarios {
+  play(() => {
+    (admin, since) = (signed_in("admin"), checkpoint())
+    expect refusal_of(admin, "Olga Reid", "olga") is none
+    anonymous().send(Server.reset.set_password(mailed_code("olga", since), "a-password"))
+    expect refusal_of(admin, "olga  REID", "other") == name_is_taken
+    admin.send(Server.people.set_disabled(id_of(admin, "olga"), true))
+    expect refusal_of(admin, "olga  REID", "other") == name_is_taken
+
+    expect refusal_of(admin, "Olga M. Reid", "olga-m") is none
+    _ = mailed_code("olga-m", since)
+    expect consistently(20s, () => since.outgoing_calls("MAIL other@example.com").is_empty())
+    expect everyone(admin) == ["Mrs Grant", "Olga Reid", "Olga M. Reid"]
+  })
+}
+
+test "an invitation can be sent again, and holds its name until it's withdrawn" with scenarios {
+  play(() => {
+    (admin, first) = (signed_in("admin"), checkpoint())
+    expect refusal_of(admin, "Pat O'Neil", "pat") is none
+    (first_code, second) = (mailed_code("pat", first), checkpoint())
+    expect refusal_of(admin, "Pat O'Neil", "pat") is none
+    expect mailed_code("pat", second) != first_code
+
+    expect refusal_of(admin, "Pat O’Neil", "other") == name_is_taken
+    admin.send(Server.people.withdraw(id_of(admin, "pat")))
+    expect refusal_of(admin, "Pat O’Neil", "other") is none
+    expect everyone(admin) == ["Mrs Grant", "Pat O’Neil"]
+  })
+}
+
+test "an invitation that's sent again can have a new name, but not a taken one"
+    with scenarios, test_tabs {
+  play(() => {
+    admin = signed_in("admin")
+    expect refusal_of(admin, "Pta", "pat") is none
+    office = admin.open_tab("/people")
+    office.type("Their name", "mrs grant")
+    office.type("Their email", "pat@example.com")
+    office.click("Invite")
+    expect office.texts(css(".field-error")) == [name_is_taken]
+    office.type("Their name", "Pat")
+    office.click("Invite")
+    expect everyone(admin) == ["Mrs Grant", "Pat"]
+  })
+}
+
+test "when two admins invite the same name at once, one account gets it" (delays: Delays)
+    with scenarios {
+  set_time_limit(5m)
+  play(() => {
+    admins = [signed_in("admin"), invited("ann", :admin).0]
+    replies = at_once(2, delays, i => {
+      admins[i].post_call(Server.people.invite("Olga", "olga{i}@example.com", :official))
+    })
+
+    expect replies.sorted() == [200, 400]
+    expect everyone(admins[0]) == ["Mrs Grant", "ann", "Olga"]
+  })
+}
+
+test "settings that would add an admin under a taken name stop the server" with scenarios {
+  play(() => {
+    start([each("ADMIN_EMAIL=admin@example.com", "ADMIN_EMAIL=Admin@Example.com")])
+    expect everyone(signed_in("admin")) == ["Mrs Grant"]
+
+    send_sigterm()
+    second = start_command("ADMIN_EMAIL=second@example.com")
+    expect second.wait_for_exit(10s) == 2 and second.stderr().contains("ADMIN_NAME")
+
+    start(["ADMIN_EMAIL=second@example.com", "ADMIN_NAME=Mrs A. Grant"])
+    expect everyone(signed_in("second")) == ["Mrs Grant", "Mrs A. Grant"]
   })
 }
