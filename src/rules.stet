@@ -191,6 +191,14 @@ pub fn all_edited_runners(before: State, after: State, rule: fn(Text) -> Bool) -
 
 // ## Names
 
+pub fn new_account_names_are_free(before: State, after: State) -> Bool {
+  after.names.all_new_values(
+    before.names,
+    name => name_key(name),
+    key => after.names.count_by(it => it.name, key) == 1,
+  )
+}
+
 pub fn new_names_are_visible(before: State, after: State) -> Bool {
   after.runners.all_new_values(before.runners, it => it.name, name => is_all_visible(name))
     and after.marks.all_new_values(before.marks, it => it.run.meet, meet => is_all_visible(meet))

@@ -35,15 +35,21 @@ pub data Correction { stamp: Stamp, former_name: Text? }
 
 pub data RunnerIndexes { name: store.Index<Text> }
 
-// A rule keeps names apart. With a unique index, a release whose `name_key` matched more spellings
-// might not start on the saved rows.
+// Rules keep names apart. With a unique index, a release wouldn't start on saved twins, or on rows
+// that became twins because its `name_key` matched more spellings.
 pub RunnerIndexes is store.Indexes<Text, Runner> {
   fn add_keys(edit self, _id: Text, runner: Runner) { @name.add(name_key(runner.name)) }
 }
 
+pub data NameIndexes { name: store.Index<Text> }
+
+pub NameIndexes is store.Indexes<Text, UserName> {
+  fn add_keys(edit self, _id: Text, name: UserName) { @name.add(name_key(name)) }
+}
+
 pub type State {
   // By user id. Show these to others, and not email addresses.
-  pub names: store.Table<Text, UserName> = store.Table(),
+  pub names: store.Table<Text, UserName, store.InMemory, NameIndexes> = store.Table(),
   pub runners: store.Table<Text, Runner, store.InMemory, RunnerIndexes> = store.Table(),
 
   // By runner id. These are children's, so they're private, and their owner is the runner's coach.
@@ -146,6 +152,12 @@ pub State is saved_state.Stored {
       only_own_name or tx.role >= Role.admin.rank(),
     )
     proved require own_name
+
+    unborrowed = tx.keeps_rule(
+      "no account is given another's name",
+      rules.new_account_names_are_free(before, after),
+    )
+    proved require unborrowed
 
     impartial = tx.keeps_rule(
       "only an official who didn't submit a time decides on it",

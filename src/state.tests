@@ -90,6 +90,18 @@ test "only an admin can set someone else's name" {
   expect not is_allowed(each("bo", "olga"), db => db.names.put("ann", "Ann"))
 }
 
+test "no account is given another's name, however it's spelled" {
+  var before = sample()
+  before.names.put("pat", "Pat O'Neil")
+  before.names.put("cy", "Cy")
+  (name, is_taken) = each((" pat\u{a0} O’NEIL", true), ("Pat M. O'Neil", false))
+  expect is_allowed_in(before, "admin", db => db.names.put(each("new", "cy"), name)) != is_taken
+  expect is_allowed_in(before, "admin", db => db.names.put("pat", name))
+  expect not is_allowed("admin", db => {
+    for id in ["one", "other"] { db.names.put(id, name) }
+  })
+}
+
 test "nobody enters a runner in someone else's name" {
   expect is_allowed("ann", db => enter(edit db, "kim", "ann"))
   expect not is_allowed("bo", db => enter(edit db, "kim", "ann"))
