@@ -33,6 +33,9 @@ A class goes by the runner's age on the 1 September that began the school year o
 - Upholding a protest strikes the time out. While a protest is open, nothing else does.
 - A protest's grounds and its ruling are never changed or deleted.
 
+### Accounts
+- No account is given a name that another has, even one that's disabled or only invited. Names are compared as runners' names are.
+
 ### Who may see and do what
 | | Sees | Does |
 |-|-|-|
@@ -45,6 +48,8 @@ A class goes by the runner's age on the 1 September that began the school year o
 
 ## Other rules
 - Nobody joins by themselves. An admin invites them.
+- An invitation can be sent again under the same name, or under any free one. Withdrawing it frees the name.
+- Accounts that an earlier release saved with one name keep it, and still work.
 - Admins submit and confirm times, as other officials do.
 - The events are 100 m, 200 m and 400 m. A 400 m time has no wind reading. Hand times aren't told apart from electronic ones.
 - Any coach may submit a time for any runner, so that nobody is stranded when their coach leaves.

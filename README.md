@@ -34,7 +34,7 @@ The proofs cover the server's queries and mutations. They take the library's wor
 - No time is saved with a date after today, no 100 m or 200 m time lacks its wind, and the same time is never waiting or confirmed twice.
 - A waiting or confirmed time is in the class that its runner's details give, even after a correction.
 - Only a runner's coach or an official corrects them. Once a time of theirs has been confirmed, only an official who didn't enter them does. Every correction is saved with who made it and any former name. No runner is deleted.
-- No runner is given a name that another has, and no new name has a hidden character. Which spellings count as one name, and which characters are hidden, is only tested.
+- No runner is given another runner's name, no account is given another account's, and no new name has a hidden character. Which spellings count as one name, and which characters are hidden, is only tested.
 
 **What's accepted:**
 - A confirmation, rejection, striking out, withdrawal, protest or ruling is accepted just when NOTES.md allows it and the time is still as the person saw it, which it isn't after any correction of its runner. It then makes that change, and changes no other time. Apart from the store's code, those mutations can only panic if the time's runner is missing, which no change can cause. The actions that a person is offered for a time are picked by the same rule.
@@ -53,8 +53,8 @@ The proofs cover the server's queries and mutations. They take the library's wor
 - All that the screens draw, including the chart, which record is the latest, and how long each stood.
 - The rest of what the server works out: personal bests, the records on a runner's page, whether a time's page calls it a record, the times that are "fast enough, but not records", and which waiting times carry a warning. src/season.tests compares those with a plain model, over generated seasons. A time's history, which corrections a runner's page lists, searching, the desk's order and the effects of a decision have examples alone.
 - That no reply tells a visitor of a waiting or rejected time, a runner with no confirmed time or a protest's grounds, or gives an email address to anyone but an admin. That no mutation's reply gives away a birth date.
-- That a valid runner or correction is accepted, and all of accounts and invitations.
-- Lost replies, crashes, and people acting at once. Each of five races is run about 200 times, with different delays and orders.
+- That a valid runner or correction is accepted, and the rest of accounts and invitations, including that a taken ADMIN_NAME stops the server.
+- Lost replies, crashes, and people acting at once. Each of six races is run about 200 times, with different delays and orders.
 
 The app knows accounts, and not people, so "nobody" above means no one account. It can't tell that two names are one person, so an admin could open a second account under another name, and confirm their own times. A runner's classes can reveal the school year in which they were born.
 
@@ -72,5 +72,5 @@ For a hosting service, run `stet release --verify --target x86_64-linux-gnu` and
 - HOST=0.0.0.0 serves other machines, and PORT is 8080 by default. HOSTS lists the names that people call it by, separated by commas, such as notes.example.com or a router's nas.lan or nas.fritz.box. The server refuses any other, apart from an address or a local name such as localhost.
 - STET_BEHIND_PROXY=https says that a proxy in front of it handles TLS. With no proxy, as on a local network, set it to `none`. Passwords and cookies then travel unencrypted.
 - DATA is the folder that it saves in, which has to be on a disk that lasts. After the first start, set DATA_THERE=1, so that it won't start empty if that disk is missing. Back it up with `out/backup --from FOLDER --to NEW_FOLDER`, and never with cp.
-- ADMIN_EMAIL and ADMIN_PASSWORD add an admin, and ADMIN_NAME is the name that's published with their decisions. Admins can demote or disable each other. Use an address that's yours, since its mail can reset the password. If no admin can sign in, a new address adds another.
+- ADMIN_EMAIL and ADMIN_PASSWORD add an admin, and ADMIN_NAME is the name that's published with their decisions. Admins can demote or disable each other. Use an address that's yours, since its mail can reset the password. If no admin can sign in, a new address adds another. They need a name that no account has, or the server stops and asks for another ADMIN_NAME.
 - SMTP is the mail relay's HOST:PORT, and SMTP_LOGIN is user:password@HOST if it needs a login. MAIL_FROM is the sender's address, and SITE_URL is where a mail's links lead.

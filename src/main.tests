@@ -2,8 +2,11 @@
 import tasks
 import server/scenarios { Reply }
 
-// Starts the server and runs a scene. Put any settings that the server needs here, as in "LIMIT=5".
-pub fn play(scene: fn()) {
+// Starts the server and runs a scene.
+pub fn play(scene: fn()) { play_with(autostart: true, scene) }
+
+// Put any settings that the server needs here, as in "LIMIT=5".
+pub fn play_with(autostart: Bool, scene: fn()) {
   settings: [Str] = [
     "ADMIN_NAME=Mrs Grant",
     "ADMIN_EMAIL=admin@example.com",
@@ -13,7 +16,7 @@ pub fn play(scene: fn()) {
     "SITE_URL=https://app.example",
   ]
 
-  scenarios.run(main, settings: settings, scene)
+  scenarios.run(main, autostart: autostart, settings: settings, scene)
 }
 
 // How many milliseconds each caller holds back. A scene with no parameters only gets a few orders

@@ -3,7 +3,10 @@
 //
 // Nothing here sets a password or an address, since whoever can do that can sign in as anyone, and
 // read what's private to them. People choose their own passwords, by a link that's mailed to them.
+import calls
+import error
 import settings
+import server/account as logins
 import server/backend { After, Staff, Tx }
 import server/config
 import server/members
@@ -12,7 +15,7 @@ import ./account { UserName }
 import ./account_mail
 import ./roles { Role }
 import ./state { database, State }
-import ./typed_text
+import ./typed_text { name_key }
 
 // If the role went to whoever joined first, a stranger could take over a new server. If no admin
 // can sign in, a new ADMIN_EMAIL adds another, who can then disable the old ones.
@@ -23,14 +26,35 @@ pub fn add_first_admin() {
     fail config.invalid("ADMIN_NAME", "type it afresh, since it has a hidden character")
   }
 
+  // The library only logs its failure to add a later admin, and the server has to stop.
+  if is_taken(database.state(), name) and settings_would_add_admin() { fail admin_name_is_taken() }
+
   members.add_admin_from_env_with(
     "ADMIN_EMAIL",
     "ADMIN_PASSWORD",
     database,
     Role.admin.rank(),
-    (draft, admin) => { draft.state.names.insert(admin.id, name) },
+    (draft, admin) => {
+      if is_taken(draft.state, name) { fail admin_name_is_taken() }
+      draft.state.names.insert(admin.id, name)
+    },
   )
 }
+
+fn admin_name_is_taken() -> error.Error {
+  config.invalid("ADMIN_NAME", "another account has that name, so set another, as with an initial")
+}
+
+fn settings_would_add_admin() -> Bool {
+  setting = settings.text("ADMIN_EMAIL") else return false
+  email = setting.trim()
+  if not logins.is_email(email) or database.members().by_name(email) is not none { return false }
+
+  _ = logins.hash_env_password("ADMIN_PASSWORD", logins.PasswordRules {}) catch _ { return false }
+  true
+}
+
+fn is_taken(db: State, name: Str) -> Bool { db.names.count_by(it => it.name, name_key(name)) > 0 }
 
 pub data Person {
   key id: Text,
@@ -68,6 +92,14 @@ Invitation is backend.Change {
   fn save(self, staff: Staff, edit db: State, edit tx: Tx) {
     typed_text.check_all_visible(@name, field: "name")
     member = password_reset.invite(edit tx, @email, members.as_staff(staff), database)
+
+    // They may keep their name, even if an earlier release gave it to someone else too.
+    keeps_name = db.names.get(member.id) is some(own) and name_key(own) == name_key(@name)
+    if not keeps_name and is_taken(db, @name) {
+      message = "Another account has that name. If this is someone else, add an initial."
+      fail calls.invalid(message, field: "name")
+    }
+
     members.set_role(edit tx, member.id, @role.rank(), members.as_staff(staff), database)
     db.names.put(member.id, @name)
   }

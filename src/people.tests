@@ -80,7 +80,9 @@ fn refusal_of(admin: TestClient, name: state.UserName, address: Str) -> Text? {
   none
 }
 
-fn everyone(admin: TestClient) -> List<Text> { admin.send(Server.people.list()).map(it => it.name) }
+pub fn everyone(admin: TestClient) -> List<Text> {
+  admin.send(Server.people.list()).map(it => it.name)
+}
 
 const name_is_taken = "Another account has that name. If this is someone else, add an initial."
 
@@ -147,14 +149,26 @@ test "when two admins invite the same name at once, one account gets it" (delays
 
 test "settings that would add an admin under a taken name stop the server" with scenarios {
   play(() => {
-    start([each("ADMIN_EMAIL=admin@example.com", "ADMIN_EMAIL=Admin@Example.com")])
-    expect everyone(signed_in("admin")) == ["Mrs Grant"]
-
     send_sigterm()
     second = start_command("ADMIN_EMAIL=second@example.com")
     expect second.wait_for_exit(10s) == 2 and second.stderr().contains("ADMIN_NAME")
 
     start(["ADMIN_EMAIL=second@example.com", "ADMIN_NAME=Mrs A. Grant"])
     expect everyone(signed_in("second")) == ["Mrs Grant", "Mrs A. Grant"]
+  })
+}
+
+test "settings that add nobody don't stop the server, though their name is taken" with scenarios {
+  play(() => {
+    changed: List<Text> = each(
+      [],
+      ["ADMIN_EMAIL= Admin@Example.com "],
+      ["ADMIN_EMAIL="],
+      ["ADMIN_EMAIL=not-an-address"],
+      ["ADMIN_EMAIL=second@example.com", "ADMIN_PASSWORD="],
+      ["ADMIN_EMAIL=second@example.com", "ADMIN_PASSWORD=short"],
+    )
+    start(changed)
+    expect everyone(signed_in("admin")) == ["Mrs Grant"]
   })
 }
