@@ -1,23 +1,29 @@
 // Earlier releases saved rows that the rules now refuse. Those still have to open, and to work.
-import calls { Seen }
+import calls { Edit, Seen }
+import test_tabs
 import time { Date }
 import server/backend { Tx }
 import server/members
-import server/password_reset
 import server/private_rows { Private }
 import server/rules
 import server/saved_state
-import server/scenarios { anonymous, checkpoint, main_host, start }
+import server/scenarios { TestClient, anonymous, checkpoint, main_host, start }
 import server/store
+import ../share/dates { day }
 import ./account { mailed_code, signed_in }
-import ./decisions
+import ./careers
+import ./decisions { School }
 import ./main { play_with }
-import ./marks { Mark }
+import ./marks { Mark, Stamp }
 import ./people { everyone }
+import ./protests { protested }
+import ./records
 import ./reset
 import ./roles { Role }
+import ./runners { girl, year_in_full }
 import ./state { Runner, UserName }
-import ./times { submitted }
+import ./time_files { act }
+import ./times { ShownTime, hundred, submitted }
 
 with scenarios
 
@@ -45,6 +51,7 @@ fn play_on_old_data(scene: fn()) {
     main_host().run_function(() => {
       with saved_state.Store = old_database.open_in("data", state.store_options) {
         save_twins()
+        save_two_digit_years()
         old_database.close()
       }
     })
@@ -79,15 +86,83 @@ fn save_twins() {
   })
 }
 
+// Tia was born in 0010. Her 12.30 is confirmed, and her 12.80 is waiting.
+fn save_two_digit_years() {
+  (coach_id, official_id) = (save_official("ann", "Ann"), save_official("omar", "Omar"))
+  old_database.change(rules.no_caller(), (db, tx) => {
+    db.runners.put("tia", Runner { name: "Tia", division: :girls, coach_id })
+    db.birth_dates.put("tia", Private(coach_id, day("0010-03-15")))
+    waiting = Mark {
+      id: "waiting",
+      run: hundred("tia", 12.80, "0026-05-02"),
+      age_class: :girls_2,
+      submitted: Stamp { user_id: coach_id, at: tx.now },
+    }
+
+    db.marks.put("waiting", waiting)
+    db.marks.put("confirmed", Mark {
+      ..waiting,
+      id: "confirmed",
+      run: hundred("tia", 12.30, "0026-05-09"),
+      confirmed: Stamp { user_id: official_id, at: tx.now },
+    })
+  })
+}
+
+fn seen(user: TestClient, id: Str) -> Seen<ShownTime> {
+  Seen.of(user.send(Server.time_files.open(id)).shown)
+}
+
+fn line_of_holders() -> List<Text> {
+  history = anonymous().send(Server.records.history(:girls_2, :m100))
+  history.reigns.flat_map(reign => reign.holders.map(it => it.runner))
+}
+
+test "a time that was saved with a two-digit year is struck out, and the line comes back"
+    with test_tabs {
+  play_on_old_data(() => {
+    ours = School { coach: signed_in("ann"), official: signed_in("olga") }
+    _ = ours.confirmed("Ava", 12.60, "2025-10-04")
+    _ = ours.confirmed("Bea", 12.40, "2026-05-09")
+    expect line_of_holders() == ["Tia"]
+    expect submitted(ours.coach, "Tia", 12.20, "0026-05-16") fails e and e.message == year_in_full
+
+    act(ours.official.open_tab("/desk"), "Reject", "Tia's 12.80", "The year is wrong.")
+    tab = ours.official.open_tab("/times/confirmed")
+    act(tab, "Strike out", "Tia's 12.30", "The year is wrong.")
+    expect line_of_holders() == ["Ava", "Bea"]
+
+    tab.click("Tia")
+    tab.click("Correct details")
+    tab.type("Birth date", "2010-03-15")
+    tab.click("Save runner")
+    expect ours.official.send(Server.careers.open("tia")).born == day("2010-03-15")
+  })
+}
+
+test "a saved date before 1900 doesn't stop a decision or a correction, unless it's changed" {
+  play_on_old_data(() => {
+    (ann, olga) = (signed_in("ann"), signed_in("olga"))
+    olga.send(Server.decisions.confirm(seen(olga, "waiting")))
+    olga.send(Server.protests.uphold(protested(ann, seen(ann, "waiting").value), "It was."))
+
+    (tia, tiana) = (girl("Tia", born: "0010-03-15"), girl("Tiana", born: "0010-03-15"))
+    expect olga.send(Server.runners.correct("tia", Edit.of(tia, tiana))) == tiana
+    a_day_later = Edit.of(tiana, girl("Tiana", born: "0010-03-16"))
+    expect olga.send(Server.runners.correct("tia", a_day_later)) fails e
+      and e.message == year_in_full
+  })
+}
+
 test "accounts that were saved with one name still work" {
   play_on_old_data(() => {
     (admin, olga, twin) = (signed_in("admin"), signed_in("olga"), signed_in("twin"))
-    twin.send(Server.decisions.confirm(Seen.of(submitted(olga, "Tia", 12.50))))
+    twin.send(Server.decisions.confirm(Seen.of(submitted(olga, "Kim", 12.50))))
 
     since = checkpoint()
     admin.send(Server.people.invite("Olga", "late@example.com", :coach))
     anonymous().send(Server.reset.set_password(mailed_code("late", since), "a-password"))
-    expect everyone(admin) == ["Olga", "Olga", "Olga", "Mrs Grant"]
+    expect everyone(admin) == ["Olga", "Olga", "Olga", "Ann", "Omar", "Mrs Grant"]
     expect admin.send(Server.people.invite("Olga", "new@example.com", :coach)) fails e
       and e.kind is :invalid
   })

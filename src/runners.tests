@@ -68,3 +68,35 @@ test "an official sees a birth date, and another coach doesn't" with test_tabs {
     expect official.texts(css("tbody td")) == ["Tia", "Girls Class 2", "4 May 2010", "ann"]
   })
 }
+
+pub const year_in_full = "Enter the year in full. It can't be before 1900."
+
+test "a birth date before 1900 is refused, for a new runner or a correction" {
+  play(() => {
+    (ann, too_old) = (invited("ann").0, girl("Tia", born: each("0010-03-15", "1899-12-31")))
+    expect ann.send(Server.runners.add(too_old)) fails e and e.message == year_in_full
+    correcting = Server.runners.correct(runner_id(ann, "Tia"), Edit.of(girl("Tia"), too_old))
+    expect ann.send(correcting) fails e and e.message == year_in_full
+  })
+}
+
+test "a coach is asked for the year in full, beside the birth date" with test_tabs {
+  play(() => {
+    tab = invited("ann").0.open_tab("/runners")
+
+    // The form refuses the first by itself.
+    (too_early, message) =
+      each(("0010-03-15", "Enter the year in full."), ("1899-12-31", year_in_full))
+    tab.click("Enter a runner")
+    enter(tab, "Kemar Reid", too_early)
+    expect tab.texts(css("div:has(> label > [type=date]) > .field-error")) == [message]
+    enter(tab, "Kemar Reid", "1900-01-01")
+
+    tab.click("Kemar Reid")
+    tab.click("Correct details")
+    enter(tab, "Kemar Reid", too_early)
+    expect tab.texts(css("div:has(> label > [type=date]) > .field-error")) == [message]
+    tab.visit("/runners")
+    expect tab.texts(css("tbody td")) == ["Kemar Reid", "No class this year", "1 Jan 1900", "ann"]
+  })
+}

@@ -2,7 +2,7 @@ import test_tabs { BrowserTab, css }
 import server/scenarios { wait }
 import ./main { play }
 import ./people { invited }
-import ./runners { runner_id }
+import ./runners { runner_id, year_in_full }
 
 with scenarios, test_tabs
 
@@ -83,5 +83,19 @@ test "a refusal is shown at its field, and what was typed stays" {
     tab.click("Submit time")
     expect tab.texts(css(".field-error")) == ["That date hasn't come yet."]
     expect tab.value("Time in seconds") == "12.40"
+  })
+}
+
+test "a race before 1900 is refused at its field" {
+  play(() => {
+    tab = open_form()
+
+    // The form refuses the first by itself.
+    (too_early, message) =
+      each(("0026-05-09", "Enter the year in full."), ("1899-12-31", year_in_full))
+    tab.type("Race date", too_early)
+    fill_in(tab, "12.30", "0.3")
+    tab.click("Submit time")
+    expect tab.texts(css("div:has(> label > [type=date]) > .field-error")) == [message]
   })
 }

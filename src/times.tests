@@ -3,7 +3,7 @@ import ../share/dates { day }
 import ../share/sprints { Seconds, Wind }
 import ./main { Delays, at_once, play }
 import ./people { invited }
-import ./runners { runner_id }
+import ./runners { girl, runner_id }
 
 with scenarios
 
@@ -37,6 +37,14 @@ test "a time goes in the runner's class on the day of the race" {
     ann = invited("ann").0
     expect submitted(ann, "Tia", 12.50, "2025-08-31").age_class is :girls_3
     expect submitted(ann, "Tia", 12.50, "2025-09-01").age_class is :girls_2
+  })
+}
+
+test "the records go back to a runner who was born on 1 January 1900" {
+  play(() => {
+    ann = invited("ann").0
+    _ = ann.send(Server.runners.add(girl("Una", born: "1900-01-01")))
+    expect submitted(ann, "Una", 13.50, "1915-10-02", 1.0).age_class is :girls_2
   })
 }
 
