@@ -2,6 +2,8 @@
 // own checks, in access.stet, so that one slip can't weaken both.
 //
 // `was` is none for a row that's being added, and `now` is none for one that's being removed.
+import time { Date }
+import server/private_rows { Private }
 import server/saved_state { Tx }
 import ../share/dates
 import ../share/sprints { Run }
@@ -57,6 +59,10 @@ pub fn history_is_kept(before: State, after: State) -> Bool {
 
 pub fn races_have_been_run(before: State, after: State, now: Moment) -> Bool {
   after.marks.all_new_values(before.marks, it => it.run.date, date => date <= dates.in_jamaica(now))
+}
+
+pub fn races_are_since_1900(before: State, after: State) -> Bool {
+  after.marks.all_new_values(before.marks, it => it.run.date, date => date.year >= 1900)
 }
 
 pub fn ids_are_keys(before: State, after: State) -> Bool {
@@ -162,6 +168,17 @@ pub fn coaches_own_birth_dates(before: State, after: State) -> Bool {
   after.birth_dates.all_changes(before.birth_dates, (id, _, born) => {
     born?.owner == after.runners.get(id)?.coach_id
   })
+}
+
+// This is only proved, since a rule that ran would have to unwrap birth dates.
+pub spec fn births_are_since_1900(before: State, after: State) -> Bool {
+  every id: Text {
+    every born: Date {
+      if after.birth_dates.row(id) is some(saved) and saved == Private(saved.owner, born) {
+        born.year >= 1900 or before.birth_dates.row(id) == saved
+      }
+    }
+  }
 }
 
 pub fn corrections_are_fair(before: State, after: State, stamp: Stamp, role: Int) -> Bool {

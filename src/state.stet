@@ -183,6 +183,10 @@ pub State is saved_state.Stored {
     )
     proved require already_run
 
+    since_1900 =
+      tx.keeps_rule("no new time is dated before 1900", rules.races_are_since_1900(before, after))
+    proved require since_1900
+
     orderly = tx.keeps_rule(
       "a protest is signed, and only ends in a ruling",
       rules.protests_follow_procedure(before, after, stamp(tx)),
@@ -224,6 +228,7 @@ pub State is saved_state.Stored {
     if not tx.skips_proof {
       proved require if validity.is_valid(before) { validity.is_valid(after) }
       proved require times.corrections_are_noticed(before, after)
+      proved require rules.births_are_since_1900(before, after)
     }
   }
 

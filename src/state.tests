@@ -159,6 +159,17 @@ test "no time is dated after today" {
   expect not is_allowed("bo", db => save(edit db, mark_by("bo", date: "2027-03-02")))
 }
 
+test "no new time is dated before 1900, and a saved one can still be decided" {
+  var before = sample()
+  before.birth_dates.put("tia", Private("ann", day("1884-05-04")))
+  before.marks.clear()
+  (date, may) = each(("1900-01-01", true), ("1899-12-31", false))
+  expect is_allowed_in(before, "bo", db => save(edit db, mark_by("bo", date: date))) == may
+
+  save(edit before, mark_by("bo", date: date))
+  expect is_allowed_in(before, "olga", db => confirm(edit db, "new", "olga"))
+}
+
 test "a time is in the class that its runner was in" {
   expect not is_allowed("bo", db => save(edit db, Mark { ..mark_by("bo"), age_class: :girls_3 }))
 }

@@ -71,6 +71,7 @@ export mutation submit(_user: User, edit db: State, edit tx: Tx, run: Run) -> Sh
     == (is_measured(run)
       and typed_text.is_all_visible(run.meet)
       and is_new(old db, run)
+      and run.date.year >= 1900
       and run.date <= dates.in_jamaica(tx.now)
       and (old db).class_of(run.runner_id, run.date) is not none)
   claim if succeeds {
