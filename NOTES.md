@@ -22,6 +22,7 @@ A class goes by the runner's age on the 1 September that began the school year o
 - Nobody confirms, rejects or strikes out a time that they submitted, even if it was turned down and someone else has submitted it afresh. Only officials do those things.
 - Nobody acts in someone else's name.
 - No time is dated after today in Jamaica, and every 100 m and 200 m time has a wind reading.
+- No new time, and no new or changed birth date, is dated before 1 January 1900.
 - The same time is never waiting or confirmed twice. Two are the same if they have the same runner, event, seconds, wind and date, whatever the meet is called.
 - A submitted time is never edited. Its submitter may withdraw it while it's waiting, and after that it's never deleted.
 - A confirmation, a rejection and a striking out are never undone or rewritten.
@@ -55,6 +56,7 @@ A class goes by the runner's age on the 1 September that began the school year o
 - Any coach may submit a time for any runner, so that nobody is stranded when their coach leaves.
 - No runner is given another's name, whatever its capitals, spacing, hidden characters or kind of apostrophe. Accents count, and so do look-alike letters from other alphabets.
 - A name for a runner, a meet or a person is refused if it has a hidden character, such as a direction mark or the joiner in some emoji.
+- A date before 1900 that an earlier release saved stays as it is, and its time can still be decided.
 - A time under 9 s for 100 m, 19 s for 200 m or 42 s for 400 m is refused as a slip.
 - A time that was rejected or struck out may be submitted afresh, and the official is warned.
 - A time with a different wind reading is a different time, since a heat and a final can be equal. The official is warned whenever a runner has both a legal and a wind-assisted time for one event and day.

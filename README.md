@@ -32,13 +32,14 @@ The proofs cover the server's queries and mutations. They take the library's wor
 - Each runner, submission, decision and protest is saved under the account that made it. No time is edited, and no decision is changed or deleted.
 - A protest only ends in a ruling, which strikes the time out if it's upheld, and otherwise doesn't. Nobody protests a time twice.
 - No time is saved with a date after today, no 100 m or 200 m time lacks its wind, and the same time is never waiting or confirmed twice.
+- No new time, and no new or changed birth date, is dated before 1900.
 - A waiting or confirmed time is in the class that its runner's details give, even after a correction.
 - Only a runner's coach or an official corrects them. Once a time of theirs has been confirmed, only an official who didn't enter them does. Every correction is saved with who made it and any former name. No runner is deleted.
 - No runner is given another runner's name, no account is given another account's, and no new name has a hidden character. Which spellings count as one name, and which characters are hidden, is only tested.
 
 **What's accepted:**
 - A confirmation, rejection, striking out, withdrawal, protest or ruling is accepted just when NOTES.md allows it and the time is still as the person saw it, which it isn't after any correction of its runner. It then makes that change, and changes no other time. Apart from the store's code, those mutations can only panic if the time's runner is missing, which no change can cause. The actions that a person is offered for a time are picked by the same rule.
-- A submission is refused just when its runner is unknown or had no class, or it's too fast, has the wrong kind of wind reading or a hidden character in its meet, is dated after today or is a duplicate. Otherwise it's saved as it was sent.
+- A submission is refused just when its runner is unknown or had no class, or it's too fast, has the wrong kind of wind reading or a hidden character in its meet, is dated before 1900 or after today, or is a duplicate. Otherwise it's saved as it was sent.
 - A search is refused just when its words, its filters or its order are over 1,000 bytes.
 
 **Birth dates:**
@@ -46,7 +47,7 @@ The proofs cover the server's queries and mutations. They take the library's wor
 - The compiler checks that nothing unwraps one, except to show it to those people or to work out a class. New code could still find one out by comparing it with guesses, which only src/access.tests would catch.
 
 ## What's checked at run time
-- Each rule about mutations is also checked on every change, which saves nothing if one fails. The exception is that no protester strikes a time out, which is proved, and checked only by the mutations themselves.
+- Each rule about mutations is also checked on every change, which saves nothing if one fails. The exceptions are that no protester strikes a time out, and that no birth date is set before 1900. Those are proved, and checked only by the mutations themselves.
 - The proofs don't cover rows that another release saved. A new release checks those as it starts, for ids, duplicates, second protests and classes.
 
 ## What's only tested
@@ -54,6 +55,7 @@ The proofs cover the server's queries and mutations. They take the library's wor
 - The rest of what the server works out: personal bests, the records on a runner's page, whether a time's page calls it a record, the times that are "fast enough, but not records", and which waiting times carry a warning. src/season.tests compares those with a plain model, over generated seasons. A time's history, which corrections a runner's page lists, searching, the desk's order and the effects of a decision have examples alone.
 - That no reply tells a visitor of a waiting or rejected time, a runner with no confirmed time or a protest's grounds, or gives an email address to anyone but an admin. That no mutation's reply gives away a birth date.
 - That a valid runner or correction is accepted, and the rest of accounts and invitations, including that a taken ADMIN_NAME stops the server.
+- That old data with twin names or dates before 1900 still opens and works.
 - Lost replies, crashes, and people acting at once. Each of six races is run about 200 times, with different delays and orders.
 
 The app knows accounts, and not people, so "nobody" above means no one account. It can't tell that two names are one person, so an admin could open a second account under another name, and confirm their own times. A runner's classes can reveal the school year in which they were born.

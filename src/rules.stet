@@ -174,11 +174,13 @@ pub fn coaches_own_birth_dates(before: State, after: State) -> Bool {
 pub spec fn births_are_since_1900(before: State, after: State) -> Bool {
   every id: Text {
     every born: Date {
-      if after.birth_dates.row(id) is some(saved) and saved == Private(saved.owner, born) {
-        born.year >= 1900 or before.birth_dates.row(id) == saved
-      }
+      if was_born_on(after, id, born) { born.year >= 1900 or was_born_on(before, id, born) }
     }
   }
+}
+
+spec fn was_born_on(db: State, runner_id: Text, born: Date) -> Bool {
+  db.birth_dates.row(runner_id) is some(saved) and saved == Private(saved.owner, born)
 }
 
 pub fn corrections_are_fair(before: State, after: State, stamp: Stamp, role: Int) -> Bool {

@@ -9,7 +9,7 @@ import ../share/dates
 import ./access
 import ./account
 import ./state { Correction, Runner, RunnerName, State, stamp }
-import ./typed_text { check_all_visible, name_key }
+import ./typed_text { check_all_visible, check_year, name_key }
 
 pub data Details { name: RunnerName, division: Division, born: Date }
 
@@ -30,6 +30,7 @@ export query list(user: User, now: Now, db: State) -> List<ListedRunner> {
 
 export mutation add(user: User, edit db: State, edit tx: Tx, details: Details) -> Text {
   id = tx.new_id()
+  check_year(details.born, field: "born")
   check_details(db, id, details, dates.in_jamaica(tx.now))
   db.runners.insert(id, Runner {
     name: details.name,
@@ -54,6 +55,7 @@ export mutation correct(
   details = change.over(saved)
   if details == saved { return saved }
 
+  if details.born != saved.born { check_year(details.born, field: "born") }
   check_details(db, id, details, dates.in_jamaica(tx.now))
   former_name: Text? = if details.name == saved.name { none } else { saved.name }
   runner.corrections.push(Correction { stamp: stamp(tx), former_name })

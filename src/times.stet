@@ -130,6 +130,7 @@ fn check_measurements(run: Run) {
 fn class_for(db: State, run: Run, today: Date) -> AgeClass {
   runner = db.runners.get(run.runner_id)
     else fail calls.invalid("Choose a runner from the list.", field: "runner_id")
+  typed_text.check_year(run.date, field: "date")
   if run.date > today {
     fail calls.invalid("That date hasn't come yet.", field: "date")
   }

@@ -1,5 +1,6 @@
-// Names as people read them. One that's pasted often has more in it than shows.
+// What people type, and how it's read. A name that's pasted often has more in it than shows.
 import calls
+import time { Date }
 import unicode
 
 fn is_hidden(char: Char) -> Bool {
@@ -35,4 +36,11 @@ pub fn name_key(name: Str) -> Text {
   }
 
   unicode.name_key(unicode.words(visible).join(" "))
+}
+
+// A year that's typed with two digits would put a race ahead of every real one.
+pub fn check_year(day: Date, field: Str) {
+  if day.year < 1900 {
+    fail calls.invalid("Enter the year in full. It can't be before 1900.", field: field)
+  }
 }
