@@ -1,10 +1,13 @@
 import calls { Edit, Seen }
-import test_tabs { css }
-import server/scenarios { becomes_true, wait }
+import test_tabs { BrowserTab, css }
+import server/scenarios { anonymous, becomes_true, checkpoint, consistently, wait }
 import ../share/sprints { Hundredths }
-import ./decisions { school }
+import ./account { mailed_code, signed_in }
+import ./decisions { School, school }
 import ./main { play }
-import ./people { invited }
+import ./people { id_of, invited }
+import ./protests { protested }
+import ./reset
 import ./runners { girl }
 import ./time_files { act }
 import ./times { submitted }
@@ -116,5 +119,47 @@ test "an official is stopped if the birth date is changed while they're being as
     wait(15s)
     tab.click(css("dialog button", text: "Confirm"))
     expect tab.has_text(css("body"), "has changed since") and tab.is_visible("Times to confirm (1)")
+  })
+}
+
+// ## When nobody can decide
+
+const nobody_can = "Every official is involved. An admin has to appoint another."
+const another_can = "You're involved, so another official has to decide."
+
+fn advice(desk: BrowserTab) -> List<Text> { desk.texts(css(".decide > .muted")) }
+
+test "two officials who are both involved are told so, until there's a third who can sign in" {
+  play(() => {
+    (admin, olga) = (signed_in("admin"), invited("olga", :official).0)
+    tia = School { coach: copy admin, official: copy olga }.confirmed("Tia", 12.50)
+    _ = protested(olga, tia)
+    desks = [admin.open_tab("/desk"), olga.open_tab("/desk")]
+    expect desks.all(it => advice(it) == [nobody_can])
+
+    since = checkpoint()
+    admin.send(Server.people.invite("Omar", "omar@example.com", :official))
+    expect consistently(5s, () => desks.all(it => advice(it) == [nobody_can]))
+    anonymous().send(Server.reset.set_password(mailed_code("omar", since), "a-password"))
+    expect becomes_true(5s, () => desks.all(it => advice(it) == [another_can]))
+
+    admin.send(Server.people.set_disabled(id_of(admin, "omar"), true))
+    expect becomes_true(5s, () => desks.all(it => advice(it) == [nobody_can]))
+
+    admin.send(Server.people.set_disabled(id_of(admin, "omar"), false))
+    omars_desk = signed_in("omar").open_tab("/desk")
+    expect advice(omars_desk).is_empty()
+    act(omars_desk, "Dismiss protest", "Tia's 12.50", "The gauge was sound.")
+    expect becomes_true(5s, () => desks.all(it => it.count(css(".docket")) == 0))
+  })
+}
+
+test "a lone admin is told that nobody can decide their own time, and can decide a coach's" {
+  play(() => {
+    admin = signed_in("admin")
+    _ = submitted(admin, "Ava", 12.70)
+    _ = submitted(invited("ann").0, "Bea", 12.60)
+    desk = admin.open_tab("/desk")
+    expect desk.texts(css(".docket :is(h3 a, .decide > .muted)")) == ["Bea", "Ava", nobody_can]
   })
 }

@@ -16,7 +16,7 @@ pub fn invited(name: Str, role: Role = :coach) -> (TestClient, Text) {
   (signed_in(name), id_of(admin, name))
 }
 
-fn id_of(staff: TestClient, name: Str) -> Text {
+pub fn id_of(staff: TestClient, name: Str) -> Text {
   listed = staff.send(Server.people.list())
   copy (listed.first_where(it => it.email == "{name}@example.com") else panic("not listed")).id
 }
