@@ -1,6 +1,6 @@
 import calls { Edit, Seen }
 import test_tabs { BrowserTab, css }
-import server/scenarios { anonymous, becomes_true, checkpoint, consistently, wait }
+import server/scenarios { TestClient, anonymous, becomes_true, checkpoint, consistently, wait }
 import ../share/sprints { Hundredths }
 import ./account { mailed_code, signed_in }
 import ./decisions { School, school }
@@ -8,9 +8,10 @@ import ./main { play }
 import ./people { id_of, invited }
 import ./protests { protested }
 import ./reset
+import ./roles { Role }
 import ./runners { girl }
 import ./time_files { act }
-import ./times { submitted }
+import ./times { ShownTime, submitted }
 
 with scenarios, test_tabs
 
@@ -161,5 +162,72 @@ test "a lone admin is told that nobody can decide their own time, and can decide
     _ = submitted(invited("ann").0, "Bea", 12.60)
     desk = admin.open_tab("/desk")
     expect desk.texts(css(".docket :is(h3 a, .decide > .muted)")) == ["Bea", "Ava", nobody_can]
+  })
+}
+
+type Part = bystander | submitter | protester
+type Standing = serving | demoted | disabled | only_invited
+data Colleague { role: Role, part: Part, standing: Standing }
+type Colleagues = List<Colleague> where it.size <= 3
+
+// Has everyone play their part in one time, and leaves the last submission or protest undecided.
+fn contested_time(ours: School, parts: [(TestClient, Part)]) -> Seen<ShownTime> {
+  var shown = submitted(ours.coach, "Tia", 12.50)
+  for (person, part) in parts {
+    if part is not :submitter { continue }
+    ours.official.send(Server.decisions.reject(Seen.of(shown), "There's no sheet."))
+    shown = submitted(person, "Tia", 12.50)
+  }
+
+  for (person, part) in parts {
+    if part is not :protester { continue }
+    if shown.is_protested {
+      ours.official.send(Server.protests.dismiss(Seen.of(shown), "It wasn't."))
+    } else {
+      ours.official.send(Server.decisions.confirm(Seen.of(shown)))
+    }
+
+    shown = protested(person, shown).value
+  }
+
+  Seen.of(shown)
+}
+
+test "the desk says that every official is involved just when nobody's decision is accepted" (
+  admins_part: Part,
+  colleagues: Colleagues,
+) {
+  set_time_limit(5m)
+  play(() => {
+    (admin, ours) = (signed_in("admin"), school())
+    var parts: List<(TestClient, Part)> = [(admin, admins_part)]
+    for i, colleague in colleagues {
+      if colleague.standing is :only_invited {
+        admin.send(Server.people.invite("p{i}", "p{i}@example.com", colleague.role))
+      } else {
+        parts.push((invited("p{i}", colleague.role).0, colleague.part))
+      }
+    }
+
+    seen = contested_time(ours, parts)
+    admin.send(Server.people.set_disabled(id_of(admin, "olga"), true))
+    for i, colleague in colleagues {
+      id = id_of(admin, "p{i}")
+      if colleague.standing is :demoted { admin.send(Server.people.set_role(id, :coach)) }
+      if colleague.standing is :disabled { admin.send(Server.people.set_disabled(id, true)) }
+    }
+
+    told = advice(admin.open_tab("/desk"))
+    decision = if seen.value.is_protested {
+      Server.protests.uphold(seen, "It was.")
+    } else {
+      Server.decisions.confirm(seen)
+    }
+
+    match parts.find_where(((person, _)) => person.post_call(decision).status() == 200) {
+      none => expect told == [nobody_can]
+      some(0) => expect told.is_empty()
+      some(_) => expect told == [another_can]
+    }
   })
 }
