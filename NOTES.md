@@ -37,6 +37,9 @@ A class goes by the runner's age on the 1 September that began the school year o
 ### Accounts
 - No account is given a name that another has, even one that's disabled or only invited. Names are compared as runners' names are.
 
+### The desk
+- A card says that every official is involved just when nobody who can sign in may decide it. Someone who is disabled, or hasn't accepted their invitation, doesn't count.
+
 ### Who may see and do what
 | | Sees | Does |
 |-|-|-|
@@ -71,4 +74,4 @@ A class goes by the runner's age on the 1 September that began the school year o
 - A correction that would move a waiting or confirmed time to another class is refused. That time has to be withdrawn or struck out, and then submitted afresh.
 - A runner's page lists each correction that was made after a time on that page was submitted, with any former name. A runner is never deleted.
 - Once a runner has been corrected 50 times, only an official may correct them again.
-- The desk shows 25 waiting times and 25 protests at once, oldest race first, with those that the official can't decide last.
+- The desk shows 25 waiting times and 25 protests at once, oldest race first, with those that the official can't decide last. On an open desk, whether every official is involved can be two seconds behind.

@@ -39,6 +39,7 @@ The proofs cover the server's queries and mutations. They take the library's wor
 
 **What's accepted:**
 - A confirmation, rejection, striking out, withdrawal, protest or ruling is accepted just when NOTES.md allows it and the time is still as the person saw it, which it isn't after any correction of its runner. It then makes that change, and changes no other time. Apart from the store's code, those mutations can only panic if the time's runner is missing, which no change can cause. The actions that a person is offered for a time are picked by the same rule.
+- Given the list of accounts, a time is found to have nobody to decide it just when that rule lets no account confirm, reject or rule on it, apart from those that are disabled or only invited. Fetching the accounts, and putting the answer on the desk's cards, is only tested.
 - A submission is refused just when its runner is unknown or had no class, or it's too fast, has the wrong kind of wind reading or a hidden character in its meet, is dated before 1900 or after today, or is a duplicate. Otherwise it's saved as it was sent.
 - A search is refused just when its words, its filters or its order are over 1,000 bytes.
 

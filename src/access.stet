@@ -3,6 +3,7 @@
 import calls
 import time { Date }
 import server/backend { User }
+import server/members { Member }
 import server/private_rows
 import ../share/age_classes { AgeClass }
 import ../share/sprints { Event }
@@ -133,77 +134,98 @@ pub fn undecided_marks(db: State, user: User) -> List<Mark> {
 pub type Action = confirm | reject | withdraw | strike_out | protest | uphold | dismiss
 
 // Who may do what to a time, as the school would state it. The tables below are proved to agree.
-pub spec fn is_allowed(db: State, user: User, action: Action, mark: Mark) -> Bool {
+pub spec fn is_allowed(db: State, user_id: Text, role: Int, action: Action, mark: Mark) -> Bool {
   is_waiting = mark.confirmed is none and mark.struck is none
   is_standing = mark.confirmed is not none and mark.struck is none and mark.protest is none
-  is_impartial = user.role >= 1 and not has_submitted(db, user, mark)
-  has_protested = mark.rulings.any(it => it.protest.stamp.user_id == user.id)
+  is_impartial = role >= 1 and not has_submitted(db, user_id, mark)
+  has_protested = mark.rulings.any(it => it.protest.stamp.user_id == user_id)
   match action {
-    :withdraw => is_waiting and user.id == mark.submitted.user_id
+    :withdraw => is_waiting and user_id == mark.submitted.user_id
     :confirm | :reject => is_waiting and is_impartial
     :strike_out => is_standing and is_impartial and not has_protested
     :protest => is_standing and not has_protested
     :uphold | :dismiss => is_impartial
       and not has_protested
       and mark.protest is some(open)
-      and open.stamp.user_id != user.id
+      and open.stamp.user_id != user_id
   }
 }
 
 // Returns the mark if the user may do `action` to it, and otherwise tells them why not.
 pub fn mark_to(db: State, user: User, action: Action, id: Str) -> Mark {
   mark = visible_mark(db, user, id)
-  if refusal(db, user, action, mark) is some(reason) { fail calls.forbidden(reason) }
+  if refusal(db, user.id, user.role, action, mark) is some(reason) { fail calls.forbidden(reason) }
   mark
 }
 
 // The page offers just these, so it never has a button that the server would refuse.
 pub fn actions(db: State, viewer: User?, mark: Mark) -> List<Action> {
   claim every action: Action {
-    result.has(action) == (viewer is some(actor) and is_allowed(db, actor, action, mark))
+    result.has(action)
+      == (viewer is some(actor) and is_allowed(db, actor.id, actor.role, action, mark))
   }
 
   user = viewer else return []
-  Action.all.filter(action => refusal(db, user, action, mark) is none)
+  Action.all.filter(action => refusal(db, user.id, user.role, action, mark) is none)
 }
 
-pub fn may_decide(db: State, user: User, mark: Mark) -> Bool {
-  refusal(db, user, :confirm, mark) is none or refusal(db, user, :uphold, mark) is none
+pub fn may_decide(db: State, user_id: Str, role: Int, mark: Mark) -> Bool {
+  refusal(db, user_id, role, :confirm, mark) is none
+    or refusal(db, user_id, role, :uphold, mark) is none
 }
 
-fn refusal(db: State, user: User, action: Action, mark: Mark) -> Str? {
-  claim (result is none) == is_allowed(db, user, action, mark)
-
-  is_submitter = if action is :withdraw {
-    mark.submitted.user_id == user.id
-  } else {
-    has_submitted(db, user, mark)
+// Whether a waiting time, or its protest, has to wait for an admin to appoint another official.
+pub fn nobody_may_decide(db: State, accounts: [Member], mark: Mark) -> Bool {
+  claim result == every account in accounts {
+    every action: Action {
+      if action is :confirm | :reject | :uphold | :dismiss {
+        account.invited
+          or account.disabled
+          or not is_allowed(db, account.id, account.role, action, mark)
+      }
+    }
   }
 
-  if wrong_person(action, is_official(user.role), is_submitter) is some(reason) { return reason }
+  not accounts.any(it => is_serving_official(it) and may_decide(db, it.id, it.role, mark))
+}
+
+fn is_serving_official(account: Member) -> Bool {
+  is_official(account.role) and not account.invited and not account.disabled
+}
+
+fn refusal(db: State, user_id: Str, role: Int, action: Action, mark: Mark) -> Str? {
+  claim (result is none) == is_allowed(db, user_id, role, action, mark)
+
+  is_submitter = if action is :withdraw {
+    mark.submitted.user_id == user_id
+  } else {
+    has_submitted(db, user_id, mark)
+  }
+
+  if wrong_person(action, is_official(role), is_submitter) is some(reason) { return reason }
   if wrong_status(action, mark.status()) is some(reason) { return reason }
-  if mark.status() is :waiting { none } else { wrong_protest(action, protest_for(user, mark)) }
+  if mark.status() is :waiting { none } else { wrong_protest(action, protest_for(user_id, mark)) }
 }
 
 // A time is still theirs if it was turned down, and someone else has submitted it afresh.
-fn has_submitted(db: State, user: User, mark: Mark) -> Bool {
+fn has_submitted(db: State, user_id: Str, mark: Mark) -> Bool {
   claim result
-    == (mark.submitted.user_id == user.id or any id: Text {
+    == (mark.submitted.user_id == user_id or any id: Text {
       db.marks.row(id) is some(saved)
-        and saved.submitted.user_id == user.id
+        and saved.submitted.user_id == user_id
         and saved.run.is_same_as(mark.run)
     })
 
-  mark.submitted.user_id == user.id
-    or db.marks_by(user.id, mark.run.runner_id).any(it => it.run.is_same_as(mark.run))
+  mark.submitted.user_id == user_id
+    or db.marks_by(user_id, mark.run.runner_id).any(it => it.run.is_same_as(mark.run))
 }
 
 type Protest = none_open | had_my_ruling | mine_is_open | another_is_open
 
-fn protest_for(user: User, mark: Mark) -> Protest {
-  if mark.rulings.any(it => it.protest.stamp.user_id == user.id) { return :had_my_ruling }
+fn protest_for(user_id: Str, mark: Mark) -> Protest {
+  if mark.rulings.any(it => it.protest.stamp.user_id == user_id) { return :had_my_ruling }
   open = mark.protest else return :none_open
-  if open.stamp.user_id == user.id { :mine_is_open } else { :another_is_open }
+  if open.stamp.user_id == user_id { :mine_is_open } else { :another_is_open }
 }
 
 // In these tables, the first row that matches wins.

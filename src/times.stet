@@ -151,7 +151,7 @@ pub spec fn is_acceptable(
   seen: Seen<ShownTime>,
 ) -> Bool {
   db.marks.row(seen.value.id) is some(mark)
-    and access.is_allowed(db, user, action, mark)
+    and access.is_allowed(db, user.id, user.role, action, mark)
     and seen.value.shows(mark, db)
 }
 
