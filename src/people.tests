@@ -7,6 +7,7 @@ import ./main { Delays, at_once, play }
 import ./people
 import ./reset
 import ./roles { Role }
+import ./times { submitted }
 
 // Returns someone whom the admin has invited, and their account's id.
 pub fn invited(name: Str, role: Role = :coach) -> (TestClient, Text) {
@@ -130,6 +131,16 @@ test "an invitation that's sent again can have a new name, but not a taken one"
     office.type("Their name", "Pat")
     office.click("Invite")
     expect everyone(admin) == ["Mrs Grant", "Pat"]
+  })
+}
+
+test "someone who has acted can't be renamed by an invitation, or be withdrawn" with scenarios {
+  play(() => {
+    (admin, (ann, ann_id)) = (signed_in("admin"), invited("ann"))
+    _ = submitted(ann, "Tia", 12.50)
+    expect admin.post_call(Server.people.invite("Amy", "ann@example.com", :coach)).status() == 409
+    expect admin.post_call(Server.people.withdraw(ann_id)).status() == 409
+    expect everyone(admin) == ["Mrs Grant", "ann"]
   })
 }
 

@@ -1,9 +1,10 @@
 import calls { Seen }
 import test_tabs { BrowserTab, css, open_tab }
 import server/scenarios { anonymous, wait }
+import ./account { signed_in }
 import ./decisions { school }
 import ./main { play }
-import ./people { invited }
+import ./people { id_of, invited }
 import ./protests { protested }
 import ./times { submitted }
 
@@ -36,6 +37,18 @@ test "a time's page tells a visitor who confirmed it, and who struck it out and 
       "Struck out by olga on 1 Mar 2027", "She ran out of her lane.",
     ]
     expect visitor.is_visible("Not a record") and visitor.count(css(".actions")) == 0
+  })
+}
+
+test "a visitor still reads who submitted and confirmed a time once they're both disabled" {
+  play(() => {
+    (admin, tia) = (signed_in("admin"), school().confirmed("Tia", 12.50))
+    for name in ["ann", "olga"] {
+      admin.send(Server.people.set_disabled(id_of(admin, name), true))
+    }
+
+    expect open_tab("/times/{tia.id}", browser: "visitor").texts(css(".entry"))
+      == ["Submitted by ann on 1 Mar 2027", "Confirmed by olga on 1 Mar 2027"]
   })
 }
 
