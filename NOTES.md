@@ -36,6 +36,7 @@ A class goes by the runner's age on the 1 September that began the school year o
 
 ### Accounts
 - No account is given a name that another has, even one that's disabled or only invited. Names are compared as runners' names are.
+- The name on a submission, decision, protest, correction or runner's entry never changes or goes, even once its account is disabled.
 
 ### The desk
 - A card says that every official is involved just when nobody who can sign in may decide it. Someone who is disabled, or hasn't accepted their invitation, doesn't count.

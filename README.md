@@ -30,6 +30,7 @@ The proofs cover the server's queries and mutations. They take the library's wor
 **Every mutation,** including any that's added later:
 - Only an official confirms, rejects or strikes out a time or rules on a protest, and never on a time that they submitted, even if it was turned down and someone else has submitted it afresh. Nobody rules on their own protest, or strikes out a time that they have protested.
 - Each runner, submission, decision and protest is saved under the account that made it. No time is edited, and no decision is changed or deleted.
+- An account's name isn't changed or removed, even by an admin, once it's on a submission, decision, protest, correction or runner's entry. That someone who is only invited has done none of those is checked whenever their invitation is renamed or withdrawn. That the screens show the saved name is only tested.
 - A protest only ends in a ruling, which strikes the time out if it's upheld, and otherwise doesn't. Nobody protests a time twice.
 - No time is saved with a date after today, no 100 m or 200 m time lacks its wind, and the same time is never waiting or confirmed twice.
 - No new time, and no new or changed birth date, is dated before 1900.

@@ -46,6 +46,16 @@ pub fn Mark.status(self) -> Status {
   }
 }
 
+pub fn Mark.is_signed_by(self, user_id: Str) -> Bool {
+  // A new field won't compile until it's listed here.
+  Mark { id: _, run: _, age_class: _, submitted, confirmed, struck, protest, rulings } = self
+  submitted.user_id == user_id
+    or confirmed?.user_id == user_id
+    or struck?.stamp.user_id == user_id
+    or protest?.stamp.user_id == user_id
+    or rulings.any(it => it.protest.stamp.user_id == user_id or it.verdict.stamp.user_id == user_id)
+}
+
 pub data MarkIndexes {
   runner: store.Index<Text>,
   submitter: store.Index<Text>,

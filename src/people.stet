@@ -101,6 +101,7 @@ Invitation is backend.Change {
     }
 
     members.set_role(edit tx, member.id, @role.rank(), members.as_staff(staff), database)
+    if db.names.get(member.id) is some(former) and former != @name { check_has_not_acted(db, member.id) }
     db.names.put(member.id, @name)
   }
 }
@@ -108,7 +109,13 @@ Invitation is backend.Change {
 // Removes someone who hasn't accepted, which ends their link and frees their address.
 export mutation withdraw(staff: Staff, edit db: State, edit tx: Tx, id: Text) {
   members.withdraw_invitation(edit tx, id, members.as_staff(staff), database)
+  check_has_not_acted(db, id)
   db.names.remove(id)
+}
+
+// The library only lets an invitation be changed until it's accepted, but a proof doesn't know that.
+fn check_has_not_acted(db: State, id: Str) {
+  if db.has_acted(id) { panic("nobody can act before they've accepted their invitation") }
 }
 
 export mutation set_role(staff: Staff, edit _db: State, edit tx: Tx, id: Text, role: Role) {

@@ -218,6 +218,13 @@ pub fn new_account_names_are_free(before: State, after: State) -> Bool {
   )
 }
 
+// An act is saved with its maker's id, and is shown with the name that they have now.
+pub fn signatures_are_kept(before: State, after: State) -> Bool {
+  after.names.all_changes(before.names, (id, was, now) => {
+    was is none or now == was or not after.has_acted(id)
+  })
+}
+
 pub fn new_names_are_visible(before: State, after: State) -> Bool {
   after.runners.all_new_values(before.runners, it => it.name, name => is_all_visible(name))
     and after.marks.all_new_values(before.marks, it => it.run.meet, meet => is_all_visible(meet))

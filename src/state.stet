@@ -33,6 +33,10 @@ pub data Runner {
 // `former_name` is none if the name wasn't changed.
 pub data Correction { stamp: Stamp, former_name: Text? }
 
+pub fn Runner.is_signed_by(self, user_id: Str) -> Bool {
+  @coach_id == user_id or @corrections.any(it => it.stamp.user_id == user_id)
+}
+
 pub data RunnerIndexes { name: store.Index<Text> }
 
 // Rules keep names apart. With a unique index, a release wouldn't start on saved twins, or on rows
@@ -113,6 +117,18 @@ pub fn State.misplaced_mark(self, runner_id: Str) -> Mark? {
   )
 }
 
+// Whether their name is on anything that's saved. This reads every row, but is only asked when a
+// name is changed or removed.
+pub fn State.has_acted(self, user_id: Str) -> Bool {
+  claim result == any id: Text {
+    (@marks.row(id) is some(mark) and mark.is_signed_by(user_id))
+      or (@runners.row(id) is some(runner) and runner.is_signed_by(user_id))
+  }
+
+  @marks.all().values().any(it => it.is_signed_by(user_id))
+    or @runners.all().values().any(it => it.is_signed_by(user_id))
+}
+
 pub fn stamp(tx: saved_state.Tx) -> Stamp {
   // The mutations and their rules both sign with this, so they'd agree on a slip here.
   claim result.user_id == tx.user_id and result.at == tx.now
@@ -158,6 +174,12 @@ pub State is saved_state.Stored {
       rules.new_account_names_are_free(before, after),
     )
     proved require unborrowed
+
+    still_signed = tx.keeps_rule(
+      "the name on a past act never changes or goes",
+      rules.signatures_are_kept(before, after),
+    )
+    proved require still_signed
 
     impartial = tx.keeps_rule(
       "only an official who didn't submit a time decides on it",

@@ -102,6 +102,50 @@ test "no account is given another's name, however it's spelled" {
   })
 }
 
+test "nobody renames or unnames someone who has acted, whatever the act" {
+  var before = sample()
+  before.names.put("cy", "Cy")
+  act = each(
+    "nothing",
+    "enter",
+    "correct",
+    "submit",
+    "confirm",
+    "reject",
+    "protest",
+    "lose",
+    "rule",
+  )
+  match act {
+    "enter" => enter(edit before, "kim", "cy")
+    "correct" => correct(edit before, "cy")
+    "submit" => save(edit before, mark_by("cy"))
+    "confirm" => confirm(edit before, "waiting", "cy")
+    "reject" => strike(edit before, "waiting", "cy")
+    "protest" => protest(edit before, "confirmed", "cy")
+    "lose" => {
+      protest(edit before, "protested", "cy")
+      rule(edit before, "olga", is_upheld: false, strikes: false)
+    }
+    "rule" => rule(edit before, "cy", is_upheld: false, strikes: false)
+    else => {}
+  }
+
+  (who, may) = (each("admin", "cy"), act == "nothing")
+  expect is_allowed_in(before, who, db => db.names.put("cy", each("Cyril", "CY"))) == may
+  expect is_allowed_in(before, who, db => db.names.remove("cy")) == may
+  expect is_allowed_in(before, who, db => db.names.put("cy", "Cy"))
+}
+
+test "nobody acts and changes their name in one change" {
+  var before = sample()
+  before.names.put("cy", "Cy")
+  expect not is_allowed_in(before, "cy", db => {
+    confirm(edit db, "waiting", "cy")
+    db.names.remove("cy")
+  })
+}
+
 test "nobody enters a runner in someone else's name" {
   expect is_allowed("ann", db => enter(edit db, "kim", "ann"))
   expect not is_allowed("bo", db => enter(edit db, "kim", "ann"))
