@@ -101,7 +101,10 @@ Invitation is backend.Change {
     }
 
     members.set_role(edit tx, member.id, @role.rank(), members.as_staff(staff), database)
-    if db.names.get(member.id) is some(former) and former != @name { check_has_not_acted(db, member.id) }
+    if db.names.get(member.id) is some(former) and former != @name {
+      check_has_not_acted(db, member.id)
+    }
+
     db.names.put(member.id, @name)
   }
 }
@@ -113,9 +116,11 @@ export mutation withdraw(staff: Staff, edit db: State, edit tx: Tx, id: Text) {
   db.names.remove(id)
 }
 
-// The library only lets an invitation be changed until it's accepted, but a proof doesn't know that.
+// The library refuses to change an accepted invitation, but a proof doesn't know that.
 fn check_has_not_acted(db: State, id: Str) {
-  if db.has_acted(id) { panic("nobody can act before they've accepted their invitation") }
+  if db.has_acted(id) {
+    panic("nobody can act before they've accepted their invitation")
+  }
 }
 
 export mutation set_role(staff: Staff, edit _db: State, edit tx: Tx, id: Text, role: Role) {

@@ -26,7 +26,9 @@ view PileSection(heading: Str, pile: Pile, stuck: [Text], ...section) {
   <section class="stack" ...>
     <h2>"{heading} ({pile.total})"</h2>
     if pile.total == 0 { <p class="empty">"Nothing is waiting."</p> }
-    for file in pile.files key file.shown.id { <Docket file={file} is_stuck={stuck.has(file.shown.id)}/> }
+    for file in pile.files key file.shown.id {
+      <Docket file={file} is_stuck={stuck.has(file.shown.id)}/>
+    }
     if pile.total > pile.files.size {
       <p class="muted">"{pile.total - pile.files.size} more will appear as you decide these."</p>
     }
