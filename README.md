@@ -11,7 +11,7 @@ A Jamaican school's sprint record board. Coaches enter runners and submit times.
 Open http://127.0.0.1:8081, sign in, and invite coaches and officials from People, in the menu under your name. `stet run` prints each invitation's link in place of mailing it. It takes two people to get a time on the board. With no settings, the server shows an empty board that nobody can sign in to.
 
     stet prove --thorough
-    stet test --thorough --scripts    # needs Node 22.15 or later, as --watch does
+    stet test --thorough --scripts    # needs Python 3, and Node 22.15 or later, as --watch does
     stet accept                       # after a change to the saved types
 
 ## What's proved
@@ -42,7 +42,7 @@ The proofs cover the server's queries and mutations. They take the library's wor
 - A confirmation, rejection, striking out, withdrawal, protest or ruling is accepted just when NOTES.md allows it and the time is still as the person saw it, which it isn't after any correction of its runner. It then makes that change, and changes no other time. Apart from the store's code, those mutations can only panic if the time's runner is missing, which no change can cause. The actions that a person is offered for a time are picked by the same rule.
 - Given the list of accounts, a time is found to have nobody to decide it just when that rule lets no account confirm, reject or rule on it, apart from those that are disabled or only invited. Fetching the accounts, and putting the answer on the desk's cards, is only tested.
 - A submission is refused just when its runner is unknown or had no class, or it's too fast, has the wrong kind of wind reading or a hidden character in its meet, is dated before 1900 or after today, or is a duplicate. Otherwise it's saved as it was sent.
-- A search is refused just when its words, its filters or its order are over 1,000 bytes.
+- A search is refused just when its words, its filters or its order are over 1,000 bytes, and the function that reads them is only ever given a short one. That nothing else spends time on a long one is only tested, by test/long_search.py.
 
 **Birth dates:**
 - Unless you're an official or the runner's coach, a birth date makes no difference to what you're sent for the board, a history, a search, a time's page, a runner's page or your latest times, or to their refusals. The list of runners depends on it only through the runner's class today. src/privacy.stet needs a proof for each new query.

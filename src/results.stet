@@ -19,6 +19,14 @@ export query search(viewer: User?, db: State, query: Query) -> ServerPage<ShownT
 
   if not is_short(query) { fail calls.invalid("That search is too long.") }
 
+  found = matching(db, viewer, query)
+  query.page_of(found)
+}
+
+// Read a query's words, filters and order only here, where it's known to be short.
+fn matching(db: State, viewer: User?, query: Query) -> List<ShownTime> {
+  proved require is_short(query)
+
   var marks = access.visible_marks(db, viewer)
   keep_chosen(edit marks, query.filter_values("age_class"), it => it.age_class.name)
   keep_chosen(edit marks, query.filter_values("run.event"), it => it.run.event.name)
@@ -32,7 +40,7 @@ export query search(viewer: User?, db: State, query: Query) -> ServerPage<ShownT
   }
 
   sort(edit found, query.order("-run.date"))
-  query.page_of(found)
+  found
 }
 
 // A filter with nothing chosen keeps everything.
