@@ -183,3 +183,14 @@ test "settings that add nobody don't stop the server, though their name is taken
     expect everyone(signed_in("admin")) == ["Mrs Grant"]
   })
 }
+
+test "the server restarts when ADMIN_EMAIL is a disabled admin's, or an invited person's"
+    with scenarios {
+  play(() => {
+    ann = invited("ann", :admin).0
+    ann.send(Server.people.set_disabled(id_of(ann, "admin"), true))
+    expect refusal_of(ann, "Pat", "pat") is none
+    start([each("ADMIN_EMAIL=admin@example.com", "ADMIN_EMAIL=pat@example.com")])
+    expect everyone(ann) == ["Mrs Grant", "ann", "Pat"]
+  })
+}
