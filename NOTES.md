@@ -5,7 +5,8 @@ There are none.
 
 ## Rules that always hold
 ### Records
-- A time is in the line of record holders if it counts, and no time that counts was faster on or before its race date. The order of confirming makes no difference. A race has no hour, so if a record falls twice in a day, only the day's fastest time joins the line.
+- A time that counts is in the line of record holders unless a faster one that counts was run on an earlier date, or on the same date and isn't known to have started later. That's known only when both have start times. The order of confirming makes no difference.
+- Within a day, the line goes slowest first. Equal times go by start time, with those that have none last.
 - A time counts once it's confirmed, until it's struck out. A time with a tailwind over +2.0 m/s never counts. Exactly +2.0 counts, and so does any headwind.
 - Times that are equal to the hundredth share the record.
 - A waiting or confirmed time is always in the class that its runner's birth date gives.
@@ -23,9 +24,19 @@ A class goes by the runner's age on the 1 September that began the school year o
 - Nobody acts in someone else's name.
 - No time is dated after today in Jamaica, and every 100 m and 200 m time has a wind reading.
 - No new time, and no new or changed birth date, is dated before 1 January 1900.
-- The same time is never waiting or confirmed twice. Two are the same if they have the same runner, event, seconds, wind and date, whatever the meet is called.
+- The same time is never waiting or confirmed twice. Two are the same if they have the same runner, event, seconds, wind and date, whatever the meet is called and whenever it started.
 - A submitted time is never edited. Its submitter may withdraw it while it's waiting, and after that it's never deleted.
 - A confirmation, a rejection and a striking out are never undone or rewritten.
+
+### Races
+- A race's times share one meet, date, start time, event and wind reading. Ten at most are waiting or confirmed, and no runner has two of those.
+- A sheet joins the race that has its meet, date, event and start time, if that still has a waiting or confirmed time. Otherwise it makes a new one. Meets are compared as runners' names are.
+- No race starts later than the moment it's entered, by the clock in Jamaica.
+- A single time has no race and no start time.
+- A sheet or a decision on a race is saved whole or not at all, and lets nobody do what they couldn't do singly. Each time's history shows the decision as if it had been made singly.
+- "Confirm all" confirms just the times that this official may confirm. "Strike out the race" strikes out every confirmed time and rejects every waiting one, or is refused and names the times in its way.
+- Both are refused if the race has gained or lost a time since the official saw it, or any of its times or runners has changed.
+- A visitor sees no sign of a race's times that were never confirmed. For them, a race with no others doesn't exist.
 
 ### Protests
 - Only a confirmed time can be protested, and it has one open protest at most. Each person may protest a time once, including its submitter.
@@ -44,8 +55,8 @@ A class goes by the runner's age on the 1 September that began the school year o
 ### Who may see and do what
 | | Sees | Does |
 |-|-|-|
-| A visitor | The records and their lines, each time that was ever confirmed with its runner and its history, who protested it, and the rulings | Nothing |
-| A coach | Also every runner, waiting and rejected times, the grounds of protests, and the birth dates of the runners whom they entered | Enters runners, submits times and raises protests |
+| A visitor | The records and their lines, each time that was ever confirmed with its runner, its race and its history, who protested it, and the rulings | Nothing |
+| A coach | Also every runner, waiting and rejected times, the grounds of protests, and the birth dates of the runners whom they entered | Enters runners, submits times and races, and raises protests |
 | An official | Also every birth date | Also confirms, rejects and strikes out times, and rules on protests |
 | An admin | Also everyone's email address | Also invites people, gives roles and disables accounts |
 
@@ -61,18 +72,25 @@ A class goes by the runner's age on the 1 September that began the school year o
 - No runner is given another's name, whatever its capitals, spacing, hidden characters or kind of apostrophe. Accents count, and so do look-alike letters from other alphabets.
 - A name for a runner, a meet or a person is refused if it has a hidden character, such as a direction mark or the joiner in some emoji.
 - A date before 1900 that an earlier release saved stays as it is, and its time can still be decided.
+- Wherever a time is typed, 1:02.35 means 62.35. The seconds after a colon have two digits, and are under 60.
+- A sheet has one to ten runners, of any classes. If it's refused, what was typed stays, and every bad row says why. Once it's saved, the form keeps the meet, the date and the event.
+- A sheet that joins a race takes that race's spelling of the meet.
 - A time under 9 s for 100 m, 19 s for 200 m or 42 s for 400 m is refused as a slip.
 - A time that was rejected or struck out may be submitted afresh, and the official is warned.
 - A time with a different wind reading is a different time, since a heat and a final can be equal. The official is warned whenever a runner has both a legal and a wind-assisted time for one event and day.
-- Nothing is kept of a withdrawn time. So an official may withdraw theirs, and confirm it once someone else has submitted it.
+- Nothing is kept of a withdrawn time. So an official may withdraw theirs, and confirm it once someone else has submitted it. A race that gains a time which is then withdrawn is as it was, and one that loses all its times is gone.
 - An official may decide on a time for a runner whom they entered or renamed, if someone else submitted it.
 - An official may strike out a time that isn't under protest, with a published reason, even if someone else's protest against it was dismissed.
 - The official who confirmed a time may rule on a protest against it.
 - If every official is involved in a time or its protest, it waits until an admin appoints another. A protest can't be withdrawn.
 - A wind-assisted time can be confirmed. It's listed with a "w", and isn't a personal best.
 - A time under protest keeps counting until the ruling, and is marked.
+- A time in the line is marked "Equalled" if it's known to have been run after the one that set the record.
+- A time is "fast enough, but not a record" if it was once confirmed and doesn't count, and would be in the line if it did.
+- A runner's page lists the records that they hold, and each time of theirs that's a former record.
 - A runner who equals their own record is in the line twice, and on the board once.
 - A correction that would move a waiting or confirmed time to another class is refused. That time has to be withdrawn or struck out, and then submitted afresh.
 - A runner's page lists each correction that was made after a time on that page was submitted, with any former name. A runner is never deleted.
 - Once a runner has been corrected 50 times, only an official may correct them again.
-- The desk shows 25 waiting times and 25 protests at once, oldest race first, with those that the official can't decide last. On an open desk, whether every official is involved can be two seconds behind.
+- A race's waiting times share one card on the desk, fastest first. It says which "Confirm all" would leave, and what confirming the rest together would do. What confirming one alone would do is said when the official is asked to confirm it.
+- The desk shows 25 waiting cards and 25 protests at once, oldest first, with those on which the official can decide nothing last. A day's races go by start time, ahead of its single times. Its totals count times, and not cards. On an open desk, whether every official is involved can be two seconds behind.
