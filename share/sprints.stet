@@ -11,6 +11,19 @@ pub table Event | title: Str | measures_wind: Bool | fastest: Hundredths {
 pub type Hundredths = Decimal(2)
 pub type Seconds = Hundredths where 0 < it < 1000, "Enter the time in seconds, such as 11.42."
 
+pub const how_to_type_a_time = "Enter the time to the hundredth, such as 11.42 or 1:02.35."
+
+// Reads a time as it's typed, where 1:02.35 means 62.35.
+pub fn read_seconds(typed: Str) -> Seconds? {
+  (first, after_colon) = typed.trim().cut(':')
+  rest = after_colon else return Seconds.of(try Hundredths.read(first))
+
+  is_plain = rest.cut('.').0.size == 2 and rest.bytes.all(it => it.is_digit() or it == '.')
+  (minutes, seconds) = (try first.parse_digits(10), try Hundredths.read(rest))
+  if not is_plain or minutes >= 60 or seconds >= 60 { return none }
+  Seconds.of(Hundredths.units(6000 * minutes) + seconds)
+}
+
 // In metres a second. A tailwind is positive.
 pub type Tenths = Decimal(1)
 pub type Wind = Tenths where -20 < it < 20, "Enter the wind in m/s, such as +1.4 or -0.6."

@@ -64,6 +64,22 @@ test "a time or a wind with too many decimals is refused, and never rounded" {
   })
 }
 
+test "a time can be typed with its minutes" {
+  play(() => {
+    tab = open_form()
+    tab.type("Event", "400 m")
+    expect tab.attribute("Time in seconds", "inputmode") == "text"
+    fill_in(tab, "1:62.35", none)
+    tab.click("Submit time")
+    expect tab.texts(css(".field-error"))
+      == ["Enter the time to the hundredth, such as 11.42 or 1:02.35."]
+
+    tab.type("Time in seconds", each("1:02.35", "62.35"))
+    tab.click("Submit time")
+    expect tab.texts(css("aside .clock")) == ["62.35"]
+  })
+}
+
 test "a time is submitted once, whatever the network does" {
   play(() => {
     tab = open_form()

@@ -2,7 +2,7 @@
 import text_search
 import widgets/combobox
 import widgets/toasts
-import ../../share/sprints { Event, Run, Tenths, max_tailwind }
+import ../../share/sprints { Event, Run, Tenths, how_to_type_a_time, max_tailwind, read_seconds }
 import ../../src/runners
 import ../../src/times
 import ./layout { Field, Shell }
@@ -90,7 +90,7 @@ view ResultFields(choices: [combobox.Option], sprint: Event) {
         />
       </label>
     </div>
-    <Field label="Time in seconds" name="seconds" inputmode="decimal" autocomplete="off" required/>
+    <SecondsField sprint={sprint}/>
     if sprint.measures_wind {
       // A phone's decimal keypad has no minus sign, so this has an ordinary keyboard.
       <Field label="Wind in m/s" name="wind" autocomplete="off" required value={edit @typed_wind}/>
@@ -98,7 +98,7 @@ view ResultFields(choices: [combobox.Option], sprint: Event) {
   </div>
   if not sprint.measures_wind {
     <p class="muted">
-      "Round up to the hundredth, and write 1:02.35 as 62.35. Wind isn't measured over a full lap."
+      "Round up to the hundredth, as in 62.35 or 1:02.35. Wind isn't measured over a full lap."
     </p>
   } else if Tenths.read(@typed_wind.trim()) is some(wind) and wind > max_tailwind {
     <p class="alert warning">
@@ -109,4 +109,27 @@ view ResultFields(choices: [combobox.Option], sprint: Event) {
       "Round up to the hundredth, as in 11.42. Give a headwind a minus sign, as in -0.6."
     </p>
   }
+}
+
+// The form reads plain seconds by itself, and is handed the seconds of a time that has minutes.
+view SecondsField(sprint: Event) {
+  var typed = ""
+  live has_minutes = @typed.has(':')
+
+  <Field
+    label="Time in seconds"
+    name="seconds"
+    inputmode={keyboard_for(sprint)}
+    autocomplete="off"
+    required
+    value={edit @typed}
+    form-value={if @has_minutes and read_seconds(@typed) is some(seconds) { "{seconds}" }}
+    form-problem={if @has_minutes and read_seconds(@typed) is none { how_to_type_a_time }}
+  />
+}
+
+// A phone's decimal keypad has no colon.
+table keyboard_for(sprint: Event) -> Literal {
+  :m400 => "text"
+  else  => "decimal"
 }
