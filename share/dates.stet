@@ -1,5 +1,5 @@
 // The school's calendar.
-import time { Date }
+import time { Date, TimeOfDay }
 import zone
 
 // Jamaica is five hours behind UTC all year.
@@ -11,6 +11,14 @@ pub fn in_jamaica(moment: Moment) -> Date {
 }
 
 pub fn written(day: Date) -> Text { zone.format("%-d %b %Y", day.start_of_day()) }
+
+// When a race started, by the clock in Jamaica.
+pub type StartTime = TimeOfDay
+  where it.second == 0 and it.ms == 0, "Enter the hour and the minute, such as 15:30."
+
+pub fn on_the_clock(start: StartTime) -> Text {
+  "{start.hour.zero_pad(2)}:{start.minute.zero_pad(2)}"
+}
 
 // How long it was from one day to a later one, rounded down.
 pub fn span(first: Date, last: Date) -> Text {

@@ -1,5 +1,9 @@
 pub fn day(text: Str) -> Date { Date.parse(text) else panic("that isn't a date") }
 
+pub fn clock(text: Str) -> StartTime { TimeOfDay.parse(text) else panic("that isn't a time") }
+
+expect on_the_clock(clock("09:05")) == "09:05"
+
 test "Jamaica's day begins at 05:00 UTC" {
   utc_midnight = day("2027-07-01").start_of_day()
   expect written(in_jamaica(utc_midnight + 299m)) == "30 Jun 2027"

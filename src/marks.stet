@@ -2,6 +2,7 @@
 // the code does too, since "time" means so much else.
 import server/store
 import ../share/age_classes { AgeClass }
+import ../share/dates { StartTime }
 import ../share/sprints { Event, Run }
 
 // Who did something, by user id, and when.
@@ -14,6 +15,10 @@ pub data Statement { stamp: Stamp, reason: Reason }
 
 pub data Ruling { protest: Statement, verdict: Statement, is_upheld: Bool }
 
+// A race is just the marks that have its id, so it goes when the last of them is withdrawn. Its
+// meet, date, event and wind are in each one's `run`.
+pub data Race { id: Text, start: StartTime }
+
 pub data Mark {
   id: Text,
   run: Run,
@@ -23,6 +28,7 @@ pub data Mark {
   struck: Statement? = none,
   protest: Statement? = none,  // This is the open one. It moves to `rulings` once it's ruled on.
   rulings: List<Ruling> = [],
+  race: Race? = none,  // This is none for a time that was submitted singly.
 }
   where (@run.wind is not none) == @run.event.measures_wind
     and (@protest is none or (@confirmed is not none and @struck is none))
@@ -48,7 +54,7 @@ pub fn Mark.status(self) -> Status {
 
 pub fn Mark.is_signed_by(self, user_id: Str) -> Bool {
   // A new field won't compile until it's listed here.
-  Mark { id: _, run: _, age_class: _, submitted, confirmed, struck, protest, rulings } = self
+  Mark { id: _, run: _, age_class: _, race: _, submitted, confirmed, struck, protest, rulings } = self
   submitted.user_id == user_id
     or confirmed?.user_id == user_id
     or struck?.stamp.user_id == user_id

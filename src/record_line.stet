@@ -6,47 +6,45 @@ pub fn counts(mark: Mark) -> Bool {
   mark.status() is :confirmed and not mark.run.is_wind_assisted()
 }
 
-// Numbers sort faster than dates do.
-fn day_of(mark: Mark) -> Int { mark.run.date.day_number() }
+// A time with no start may have been run at any minute of its day, so each mark has an earliest and
+// a latest. They're numbers, which sort faster than dates do.
+fn earliest(mark: Mark) -> Int { minute_of(mark, unknown: 0) }
+
+pub fn latest(mark: Mark) -> Int { minute_of(mark, unknown: end_of_day) }
+
+// This is after every start, and before the next day.
+const end_of_day = 24 * 60
+
+fn minute_of(mark: Mark, unknown: Int) -> Int {
+  minute = if mark.race is some(race) { race.start.hour * 60 + race.start.minute } else { unknown }
+  mark.run.date.day_number() * (end_of_day + 1) + minute
+}
 
 // Returns each mark that set or equalled the record, oldest first.
 pub fn line_of(marks: [Mark]) -> List<Mark> {
   claim is_permutation(result, marks.filter(mark => was_a_record(mark, marks)))
   claim is_oldest_first(result) and never_slows(result)
 
-  by_date = marks.filter(counts).sorted_by(mark => (day_of(mark), mark.run.seconds.units))
-  proof days_follow_dates(by_date)
-  prove every mark in by_date { led(mark, by_date) == was_a_record(mark, marks) }
-  proof permutation_filter(by_date, marks.filter(counts), mark => was_a_record(mark, marks))
-  fastest_so_far(by_date)
+  fast_enough(marks).filter(counts).sorted_by(mark => (-mark.run.seconds.units, latest(mark)))
 }
 
-// Each day's marks have to come fastest first, so that a slower one on that day is passed over.
-fn fastest_so_far(by_date: [Mark]) -> List<Mark> {
-  proved require every j in 0..by_date.size {
-    every i in 0..j { is_in_order(by_date[i], by_date[j]) }
+// Returns the marks that would be in the line if they counted, fastest first. One that isn't in the
+// line can still keep another out, so each is compared with all that count.
+pub fn fast_enough(marks: [Mark]) -> List<Mark> {
+  claim is_permutation(result, marks.filter(mark => was_fast_enough(mark, marks)))
+
+  by_speed = marks.sorted_by(mark => mark.run.seconds.units)
+
+  // The earliest of the marks so far that count, and of those that are faster than this one.
+  var first_so_far = Int.max_value(), first_faster = Int.max_value()
+  var found = List<Mark>()
+  for at, mark in by_speed {
+    if at > 0 and by_speed[at - 1].run.seconds < mark.run.seconds { first_faster = first_so_far }
+    if latest(mark) < first_faster { found.push(mark) }
+    if counts(mark) { first_so_far = min(first_so_far, earliest(mark)) }
   }
 
-  claim result == by_date.filter(mark => led(mark, by_date))
-  claim is_oldest_first(result) and never_slows(result)
-
-  var line = List<Mark>(), record_at = 0
-  for at, mark in by_date {
-    invariant 0 <= record_at and (record_at < at or record_at == 0)
-    invariant every i in 0..at { by_date[record_at].run.seconds <= by_date[i].run.seconds }
-    invariant line == by_date[..at].filter(it => led(it, by_date))
-    invariant every kept in line {
-      kept.run.date <= by_date[record_at].run.date
-        and kept.run.seconds >= by_date[record_at].run.seconds
-    }
-
-    if mark.run.seconds <= by_date[record_at].run.seconds {
-      line.push(mark)
-      record_at = at
-    }
-  }
-
-  line
+  found
 }
 
 // Returns the marks that share the record today, oldest first.
@@ -58,7 +56,7 @@ pub fn holders_of(marks: [Mark]) -> List<Mark> {
 
   counted = marks.filter(counts)
   record = counted.min_by(mark => mark.run.seconds.units) else return []
-  counted.filter(mark => mark.run.seconds == record.run.seconds).sorted_by(mark => mark.run.date)
+  counted.filter(mark => mark.run.seconds == record.run.seconds).sorted_by(latest)
 }
 
 // ## What mustn't happen
@@ -93,8 +91,21 @@ spec fn beats(rival: Mark, mark: Mark) -> Bool {
 }
 
 pub spec fn was_a_record(mark: Mark, marks: [Mark]) -> Bool {
-  is_legal(mark)
-    and every rival in marks { not (beats(rival, mark) and rival.run.date <= mark.run.date) }
+  is_legal(mark) and was_fast_enough(mark, marks)
+}
+
+spec fn was_fast_enough(mark: Mark, marks: [Mark]) -> Bool {
+  every rival in marks {
+    if beats(rival, mark) { is_known_to_follow(rival, mark) }
+  }
+}
+
+spec fn is_known_to_follow(later: Mark, mark: Mark) -> Bool {
+  later.run.date > mark.run.date
+    or (later.run.date == mark.run.date
+      and later.race is some(later_race)
+      and mark.race is some(race)
+      and later_race.start > race.start)
 }
 
 pub spec fn is_unbeaten(mark: Mark, marks: [Mark]) -> Bool {
@@ -110,28 +121,5 @@ pub spec fn is_oldest_first(marks: [Mark]) -> Bool {
 spec fn never_slows(marks: [Mark]) -> Bool {
   every j in 0..marks.size {
     every i in 0..j { marks[i].run.seconds >= marks[j].run.seconds }
-  }
-}
-
-// ## For the proof
-
-proof fn days_follow_dates(marks: [Mark]) {
-  claim every first in marks {
-    every second in marks {
-      if (day_of(first), first.run.seconds.units) <= (day_of(second), second.run.seconds.units) {
-        is_in_order(first, second)
-      }
-    }
-  }
-}
-
-spec fn is_in_order(first: Mark, second: Mark) -> Bool {
-  first.run.date < second.run.date
-    or (first.run.date == second.run.date and first.run.seconds <= second.run.seconds)
-}
-
-spec fn led(mark: Mark, rivals: [Mark]) -> Bool {
-  every rival in rivals {
-    mark.run.seconds <= rival.run.seconds or mark.run.date < rival.run.date
   }
 }

@@ -6,7 +6,7 @@ import ../share/dates
 import ../share/sprints { Event, Hundredths, Seconds }
 import ./access
 import ./marks { Mark }
-import ./record_line { counts, holders_of, is_unbeaten, line_of, was_a_record }
+import ./record_line { counts, fast_enough, holders_of, is_unbeaten, line_of, was_a_record }
 import ./state { State }
 import ./times { ShownTime, shown }
 import ./validity { has_marks_by_id }
@@ -73,16 +73,11 @@ export query history(now: Now, db: State, age_class: AgeClass, event: Event) -> 
   proof only_public_marks_matter(marks, saved)
   proof showing_lists(listed, line, saved.filter(it => was_a_record(it, saved)), db)
 
-  discounted = marks.filter(it => not counts(it) and was_fast_enough(it, line))
   History {
     reigns: reigns_of(listed),
-    discounted: discounted.sorted_by(it => it.run.seconds).map(it => shown(db, it)),
+    discounted: fast_enough(marks).filter(it => not counts(it)).map(it => shown(db, it)),
     today: dates.in_jamaica(now),
   }
-}
-
-fn was_fast_enough(mark: Mark, line: [Mark]) -> Bool {
-  not line.any(it => it.run.date <= mark.run.date and it.run.seconds < mark.run.seconds)
 }
 
 fn reigns_of(line: [ShownTime]) -> List<Reign> {
