@@ -16,6 +16,8 @@ pub fn written(day: Date) -> Text { zone.format("%-d %b %Y", day.start_of_day())
 pub type StartTime = TimeOfDay
   where it.second == 0 and it.ms == 0, "Enter the hour and the minute, such as 15:30."
 
+pub fn has_started(day: Date, start: StartTime, now: Moment) -> Bool { day.at(start) + 5h <= now }
+
 pub fn on_the_clock(start: StartTime) -> Text {
   "{start.hour.zero_pad(2)}:{start.minute.zero_pad(2)}"
 }

@@ -10,6 +10,12 @@ test "Jamaica's day begins at 05:00 UTC" {
   expect written(in_jamaica(utc_midnight + 300m)) == "1 Jul 2027"
 }
 
+test "a race at 22:30 in Jamaica starts at 03:30 UTC on the next day" {
+  start = day("2027-07-01").start_of_day() + 210m
+  expect has_started(day("2027-06-30"), clock("22:30"), start)
+  expect not has_started(day("2027-06-30"), clock("22:30"), start - 1ms)
+}
+
 expect span(day("2026-01-20"), day("2026-01-20")) == "less than a day"
 expect span(day("2026-01-20"), day("2026-02-19")) == "30 days"
 expect span(day("2026-01-20"), day("2027-01-19")) == "11 months"

@@ -41,6 +41,9 @@ pub data Run {
   meet: MeetName,
 }
 
+// Times that were rejected or struck out don't take up a place.
+pub const most_in_a_race = 10
+
 pub const max_tailwind: Tenths = 2.0
 
 pub fn Run.is_wind_assisted(self) -> Bool { @wind is some(wind) and wind > max_tailwind }

@@ -68,6 +68,9 @@ pub data MarkIndexes {
   submitter_and_runner: store.Index<(Text, Text)>,
   undecided: store.Index<Moment>,     // Each mark that needs an official, by when it was submitted.
   public: store.Index<(Text, Text)>,  // Each mark that was ever confirmed, by class and event.
+  race: store.Index<Text>,
+  race_place: store.Index<Text>,      // Each waiting or confirmed mark, by its race.
+  race_start: store.Index<Moment>,    // The same marks, by their date and start time.
 }
 
 pub MarkIndexes is store.Indexes<Text, Mark> {
@@ -77,5 +80,12 @@ pub MarkIndexes is store.Indexes<Text, Mark> {
     @submitter_and_runner.add((mark.submitted.user_id, mark.run.runner_id))
     if mark.status() is :waiting or mark.protest is not none { @undecided.add(mark.submitted.at) }
     if mark.confirmed is not none { @public.add((mark.age_class.name, mark.run.event.name)) }
+
+    race = mark.race else return
+    @race.add(race.id)
+    if mark.struck is none {
+      @race_place.add(race.id)
+      @race_start.add(mark.run.date.at(race.start))
+    }
   }
 }

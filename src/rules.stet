@@ -7,7 +7,7 @@ import server/private_rows { Private }
 import server/saved_state { Tx }
 import ../share/dates
 import ../share/sprints { Run }
-import ./marks { Mark, Stamp }
+import ./marks { Mark, Race, Stamp }
 import ./roles { Role }
 import ./state { State }
 import ./typed_text { is_all_visible, name_key }
@@ -99,6 +99,57 @@ fn is_of(mark: Mark, run: Run) -> Bool {
   Run { runner_id, event, seconds, wind, date, meet: _ } = mark.run
   runner_id == run.runner_id
     and (event, seconds, wind, date) == (run.event, run.seconds, run.wind, run.date)
+}
+
+// ## Races
+
+pub fn races_have_started(before: State, after: State, now: Moment) -> Bool {
+  after.marks.all_new_values(
+    before.marks,
+    it => (it.run.date, it.race),
+    ((date, race)) => if race is some(it) { dates.has_started(date, it.start, now) } else { true },
+  )
+}
+
+pub fn races_agree(before: State, after: State) -> Bool {
+  all_race_entries(before, after, (mark, race) => {
+    after.marks_in_race(race.id).all(other => other.id == mark.id or can_share_a_race(mark, other))
+  })
+}
+
+fn can_share_a_race(mark: Mark, other: Mark) -> Bool {
+  Run { runner_id, seconds, .. } = other.run
+  mark.race == other.race
+    and Run { ..mark.run, runner_id, seconds } == other.run
+    and (mark.run.runner_id != runner_id or mark.struck is not none or other.struck is not none)
+}
+
+pub fn splits_no_race(before: State, after: State) -> Bool {
+  all_race_entries(before, after, (mark, race) => {
+    mark.struck is not none or after.marks_started(mark.run.date, race.start).all(other => {
+      other.race == race
+        or other.run.event != mark.run.event
+        or name_key(other.run.meet) != name_key(mark.run.meet)
+    })
+  })
+}
+
+pub fn overfills_no_race(before: State, after: State) -> Bool {
+  all_race_entries(
+    before,
+    after,
+    (_, race) => after.marks.count_by(it => it.race_place, race.id) <= 10,
+  )
+}
+
+// Tests each mark that's new in a race. `history_is_kept` stops a saved one from moving to another,
+// or coming back once it's struck out.
+fn all_race_entries(before: State, after: State, rule: fn(Mark, Race) -> Bool) -> Bool {
+  after.marks.all_changes(before.marks, (_, was, now) => {
+    (none, some(mark)) = (was, now) else return true
+    race = mark.race else return true
+    rule(mark, race)
+  })
 }
 
 // ## Protests

@@ -6,7 +6,7 @@ import server/private_rows { Private }
 import server/saved_state
 import server/store
 import ../share/age_classes { AgeClass, Division }
-import ../share/dates
+import ../share/dates { StartTime }
 import ../share/sprints { Event }
 import ./marks { Mark, MarkIndexes, Stamp }
 import ./roles { Role }
@@ -91,6 +91,15 @@ pub fn State.marks_of(self, runner_id: Str) -> List<Mark> {
 
 pub fn State.marks_by(self, user_id: Str, runner_id: Str) -> List<Mark> {
   @marks.all_with_key(it => it.submitter_and_runner, (user_id, runner_id)).values()
+}
+
+pub fn State.marks_in_race(self, race_id: Str) -> List<Mark> {
+  @marks.all_with_key(it => it.race, race_id).values()
+}
+
+// The waiting and confirmed marks of every race that started then.
+pub fn State.marks_started(self, day: Date, start: StartTime) -> List<Mark> {
+  @marks.all_with_key(it => it.race_start, day.at(start)).values()
 }
 
 // A runner is public from when their first time is confirmed.
@@ -205,6 +214,12 @@ pub State is saved_state.Stored {
     )
     proved require already_run
 
+    already_started = tx.keeps_rule(
+      "no race starts later than now",
+      rules.races_have_started(before, after, tx.now),
+    )
+    proved require already_started
+
     since_1900 =
       tx.keeps_rule("no new time is dated before 1900", rules.races_are_since_1900(before, after))
     proved require since_1900
@@ -264,6 +279,13 @@ pub State is saved_state.Stored {
       rules.adds_no_duplicate(before, after),
     )
     proved require unique
+
+    checks.guard_rule(
+      "a race's times share its details, and no runner has two that stand",
+      rules.races_agree(before, after),
+    )
+    checks.guard_rule("one race isn't entered as two", rules.splits_no_race(before, after))
+    checks.guard_rule("a race has ten times at most", rules.overfills_no_race(before, after))
 
     once_each = checks.keeps_rule(
       "each person protests a time once",

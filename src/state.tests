@@ -1,6 +1,6 @@
 // These tests break each of State's rules on purpose. The mutations never do, so nothing else would
 // notice if a rule were weakened or removed.
-import ../share/dates { day }
+import ../share/dates { clock, day }
 import ./times { hundred }
 
 fn stamp_of(user_id: Str) -> Stamp {
@@ -239,6 +239,68 @@ test "a time and its decisions are never rewritten" {
   expect not is_allowed("omar", db => save(edit db, mark_by("ann", each("confirmed", "rejected"))))
   expect not is_allowed("omar", db => confirm(edit db, each("confirmed", "rejected"), "omar"))
   expect not is_allowed("omar", db => strike(edit db, "rejected", "omar"))
+}
+
+// Bo's time for the runner, whose name is its id too.
+fn in_race(runner_id: Str, race_id: Str = "heat", start: Str = "10:00") -> Mark {
+  Mark {
+    ..mark_by("bo", runner_id),
+    run: hundred(runner_id, 12.50),
+    race: marks.Race { id: race_id, start: clock(start) },
+  }
+}
+
+// The first `count` of the runners "0" to "10" are in the heat.
+fn sample_with_heat(count: Int) -> State {
+  var db = sample()
+  for i in 0..=10 { enter(edit db, "{i}", "ann") }
+  for i in 0..count { save(edit db, in_race("{i}")) }
+  db
+}
+
+test "a race's times share its meet, date, start time, event and wind" {
+  (before, mark) = (sample_with_heat(1), in_race("1"))
+  run = each(
+    sprints.Run { ..mark.run, meet: "sports day" },
+    sprints.Run { ..mark.run, date: day("2027-02-07") },
+    sprints.Run { ..mark.run, event: :m200 },
+    sprints.Run { ..mark.run, wind: 1.1 },
+  )
+  expect is_allowed_in(before, "bo", db => save(edit db, mark))
+  expect not is_allowed_in(before, "bo", db => save(edit db, Mark { ..mark, run }))
+  expect not is_allowed_in(before, "bo", db => save(edit db, in_race("1", start: "10:01")))
+}
+
+test "a race has ten times at most and one for each runner, apart from those turned down" {
+  again = Mark { ..in_race("0"), id: "again", run: hundred("0", 12.70) }
+  (count, mark) = each((10, in_race("10")), (1, again))
+  var before = sample_with_heat(count)
+  expect not is_allowed_in(before, "bo", db => save(edit db, mark))
+  strike(edit before, "0", "olga")
+  expect is_allowed_in(before, "bo", db => save(edit db, mark))
+}
+
+test "one race isn't entered as two, until all its times are turned down" {
+  var before = sample_with_heat(1)
+  (meet, start, may) =
+    each(("sports  DAY", "10:00", false), ("Champs", "10:00", true), ("Sports Day", "10:01", true))
+  mark = Mark { ..in_race("1", "other", start), run: sprints.Run { ..hundred("1", 12.50), meet } }
+  expect is_allowed_in(before, "bo", db => save(edit db, mark)) == may
+  strike(edit before, "0", "olga")
+  expect is_allowed_in(before, "bo", db => save(edit db, mark))
+}
+
+test "a saved time doesn't join, leave or change its race" {
+  (id, race) = each(("waiting", in_race("0").race), ("0", none), ("0", in_race("0", "final").race))
+  expect not is_allowed_in(sample_with_heat(1), "bo", db => {
+    _ = db.marks.update(id, mark => { mark.race = race })
+  })
+}
+
+test "no race starts later than now" {
+  (start, may) = each(("07:00", true), ("07:01", false))
+  mark = Mark { ..in_race("tia", start: start), run: hundred("tia", 12.50, "2027-03-01") }
+  expect is_allowed("bo", db => save(edit db, mark)) == may
 }
 
 test "only an official with no part in a protest rules on it" {
