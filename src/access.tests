@@ -8,6 +8,7 @@ import ./main { play }
 import ./people { invited }
 import ./protests { look_at, protested }
 import ./runners { girl, runner_id }
+import ./sheets { entered, sheet_of }
 import ./times { ShownTime, hundred, submitted }
 import ./time_files
 import ./careers
@@ -23,6 +24,7 @@ test "each route keeps users apart" with scenarios {
     :shared("/_calls/reset/*"),
     :shared("/_calls/results/search"),
     :shared("/_calls/runners/list"),
+    :shared("/_calls/sheets/enter"),
     :shared("/_calls/time_files/open"),
     :shared("/_calls/times/submit"),
   ])
@@ -41,6 +43,7 @@ test "only an admin can tell what a member's email address is" with scenarios {
       () => admin.post_call(Server.people.invite("Ann", "amy@example.com", :coach)),
     )
     _ = submitted(bo, "Tia", 12.50)
+    _ = entered(bo, sheet_of(bo, "Tia 12.70"))
   })
 }
 
@@ -56,6 +59,7 @@ test "beyond their class, other coaches and visitors learn nothing of a birth da
       () => bo.post_call(Server.runners.add(girl("Tia", born: "2010-08-31"))),
     )
     _ = submitted(ours.coach, "Tia", 12.50)
+    _ = entered(ours.coach, sheet_of(ours.coach, "Tia 12.70"))
     visit(ours.confirmed("Tia", 12.60))
   })
 }

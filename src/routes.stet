@@ -12,6 +12,7 @@ import ./records
 import ./reset
 import ./results
 import ./runners
+import ./sheets
 import ./state { database }
 import ./time_files
 import ./times
@@ -35,6 +36,7 @@ pub fn add(edit router: backend.Router) {
   reset.add_routes(edit router)
   results.add_routes(edit router)
   runners.add_routes(edit router)
+  sheets.add_routes(edit router)
   time_files.add_routes(edit router)
   times.add_routes(edit router)
   backend.add_sign_out(edit router, database)

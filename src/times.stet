@@ -6,10 +6,10 @@ import server/backend { Tx, User }
 import server/store
 import ../share/age_classes { AgeClass }
 import ../share/dates
-import ../share/sprints { Run }
+import ../share/sprints { Event, Run, Wind }
 import ./access
-import ./marks { Mark, Status }
-import ./state { State, stamp }
+import ./marks { Mark, Race, Status }
+import ./state { Runner, State, stamp }
 import ./typed_text
 
 // A mark as the page shows it.
@@ -18,6 +18,7 @@ pub data ShownTime {
   runner: Text,
   age_class: AgeClass,
   run: Run,
+  race: Race?,
   status: Status,
   is_protested: Bool,
   ruling_count: Int,      // This tells an open protest from the ones before it.
@@ -27,7 +28,7 @@ pub data ShownTime {
 pub ShownTime is fields.Fields
 
 pub spec fn ShownTime.shows(self, mark: Mark, db: State) -> Bool {
-  (@id, @age_class, @run) == (mark.id, mark.age_class, mark.run)
+  (@id, @age_class, @run, @race) == (mark.id, mark.age_class, mark.run, mark.race)
     and db.runners.row(mark.run.runner_id)?.name == @runner
     and @status == mark.status()
     and @is_protested == (mark.protest is not none)
@@ -44,6 +45,7 @@ pub fn shown(db: State, mark: Mark) -> ShownTime {
     runner: runner.name,
     age_class: mark.age_class,
     run: mark.run,
+    race: mark.race,
     status: mark.status(),
     is_protested: mark.protest is not none,
     ruling_count: mark.rulings.size,
@@ -76,18 +78,17 @@ export mutation submit(_user: User, edit db: State, edit tx: Tx, run: Run) -> Sh
       and (old db).class_of(run.runner_id, run.date) is not none)
   claim if succeeds {
     result.run == run
+      and result.race is none
       and result.status is :waiting
       and db.marks.row(result.id) is some(saved)
       and result.shows(saved, db)
       and db.marks.differs_only_at(old db.marks, result.id)
   }
 
-  check_measurements(run)
-  typed_text.check_all_visible(run.meet, field: "meet")
-  age_class = class_for(db, run, dates.in_jamaica(tx.now))
-  if db.marks_of(run.runner_id).any(it => it.struck is none and it.run.is_same_as(run)) {
-    fail calls.invalid("That time has already been submitted.")
-  }
+  check_speed(run)
+  check_occasion(run.event, run.wind, run.meet, run.date, tx.now)
+  age_class = class_for(db, run)
+  check_new(db, run)
 
   id = tx.new_id()
   mark = Mark { id, run, age_class, submitted: stamp(tx) }
@@ -112,33 +113,49 @@ export mutation withdraw(user: User, edit db: State, seen: Seen<ShownTime>) {
   db.marks.remove(seen.value.id)
 }
 
-fn check_measurements(run: Run) {
-  event = run.event
-  if run.seconds < event.fastest {
-    fail calls.invalid("That's well under the world record for {event.title}.", field: "seconds")
-  }
-
-  if event.measures_wind and run.wind is none {
-    fail calls.invalid("A {event.title} time needs its wind reading.", field: "wind")
-  }
-
-  if not event.measures_wind and run.wind is not none {
-    fail calls.invalid("Wind isn't measured for {event.title}.", field: "wind")
+pub fn check_speed(run: Run) {
+  if run.seconds < run.event.fastest {
+    fail calls.invalid(
+      "That's well under the world record for {run.event.title}.",
+      field: "seconds",
+    )
   }
 }
 
-fn class_for(db: State, run: Run, today: Date) -> AgeClass {
-  runner = db.runners.get(run.runner_id)
-    else fail calls.invalid("Choose a runner from the list.", field: "runner_id")
-  typed_text.check_year(run.date, field: "date")
-  if run.date > today {
-    fail calls.invalid("That date hasn't come yet.", field: "date")
+// Checks what all the times of a race have in common.
+pub fn check_occasion(event: Event, wind: Wind?, meet: Str, date: Date, now: Moment) {
+  if event.measures_wind and wind is none {
+    fail calls.invalid("A {event.title} time needs its wind reading.", field: "wind")
   }
 
+  if not event.measures_wind and wind is not none {
+    fail calls.invalid("Wind isn't measured for {event.title}.", field: "wind")
+  }
+
+  typed_text.check_all_visible(meet, field: "meet")
+  typed_text.check_year(date, field: "date")
+  if date > dates.in_jamaica(now) {
+    fail calls.invalid("That date hasn't come yet.", field: "date")
+  }
+}
+
+pub fn chosen_runner(db: State, runner_id: Str) -> Runner {
+  db.runners.get(runner_id)
+    else fail calls.invalid("Choose a runner from the list.", field: "runner_id")
+}
+
+pub fn class_for(db: State, run: Run) -> AgeClass {
+  runner = chosen_runner(db, run.runner_id)
   db.class_of(run.runner_id, run.date) else fail calls.invalid(
     "{runner.name} was too young or too old for any class then.",
     field: "date",
   )
+}
+
+pub fn check_new(db: State, run: Run) {
+  if db.marks_of(run.runner_id).any(it => it.struck is none and it.run.is_same_as(run)) {
+    fail calls.invalid("That time has already been submitted.")
+  }
 }
 
 // ## When a call has to be accepted, and what it has to save
