@@ -25,13 +25,14 @@ h1 { font-weight: 800; letter-spacing: -0.02em }
   .shell > header nav svg { display: none }
 }
 
+.switch [aria-current] { border-color: var(--primary); background: var(--primary); color: var(--primary-foreground) }
 .short-form { max-width: 28rem }
 .with-aside { display: grid; padding-top: 0.75rem; gap: 2rem; align-items: start; grid-template-columns: minmax(0, 1fr) }
 @media (min-width: 56rem) {
   .with-aside { grid-template-columns: minmax(0, 1fr) 22rem; gap: 3rem }
 }
 .fields { display: grid; gap: 1rem; align-items: start; grid-template-columns: repeat(auto-fill, minmax(11rem, 1fr)) }
-.fields input { width: 100% }
+:is(.fields, .sheet-row) input { width: 100% }
 
 .clock { font-weight: 800; font-variant-numeric: tabular-nums; letter-spacing: -0.02em }
 .list .clock { flex: none; min-width: 4rem; font-size: 1.1rem }

@@ -13,6 +13,7 @@ import ./reset_screens
 import ./results_screen
 import ./rules_screen
 import ./runners_screen
+import ./sheet_screen
 import ./sign_in { SignInForm }
 import ./submit_screen
 import ./time_screen

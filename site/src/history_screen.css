@@ -1,5 +1,3 @@
-nav [aria-current] { border-color: var(--primary); background: var(--primary); color: var(--primary-foreground) }
-
 .reign { display: grid; grid-template-columns: 4.6rem minmax(0, 1fr) auto; gap: 0.25rem 0.75rem }
 .reign .clock { font-size: 1.4rem; line-height: 1.1 }
 .holders { display: grid; gap: 0.6rem }

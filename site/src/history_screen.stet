@@ -15,7 +15,7 @@ view HistoryScreen(age_class: AgeClass, sprint: Event) at "/records/{age_class}/
   <title>"{age_class.title()}, {sprint.title}"</title>
   <header>
     <hgroup><h1>"{age_class.title()}, {sprint.title}"</h1><p>{age_class.ages()}</p></hgroup>
-    <nav class="row" aria-label="Events">
+    <nav class="row switch" aria-label="Events">
       for other in Event.all {
         <a
           class="button"
