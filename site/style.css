@@ -52,6 +52,7 @@ h1 { font-weight: 800; letter-spacing: -0.02em }
 .banner dl { display: flex; flex-wrap: wrap; gap: 1rem 2.5rem; margin: 0 }
 .banner dt { color: var(--board-muted); font-size: 0.8rem }
 .banner dd { margin: 0; font-size: 1.1rem; font-weight: 600; overflow-wrap: anywhere }
+.banner dd a { color: var(--gold) }
 .banner .struck { color: var(--board-muted); text-decoration: line-through }
 
 .reason {

@@ -89,6 +89,13 @@ pub fn visible_marks_of(db: State, viewer: User?, runner_id: Str) -> List<Mark> 
   db.marks_of(runner_id).filter(mark => may_see(viewer, mark))
 }
 
+// Returns the race's marks, fastest first. To someone who may see none, it doesn't exist.
+pub fn visible_race(db: State, viewer: User?, id: Str) -> List<Mark> {
+  marks = db.marks_in_race(id).filter(mark => may_see(viewer, mark))
+  if marks.is_empty() { fail calls.not_found("That race isn't here.") }
+  marks.sorted_by(mark => mark.run.seconds.units)
+}
+
 pub fn public_marks_in(db: State, age_class: AgeClass, event: Event) -> List<Mark> {
   claim every mark: Mark {
     result.has(mark)

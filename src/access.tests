@@ -7,6 +7,7 @@ import ./decisions { School, school }
 import ./main { play }
 import ./people { invited }
 import ./protests { look_at, protested }
+import ./races
 import ./runners { girl, runner_id }
 import ./sheets { entered, sheet_of }
 import ./times { ShownTime, hundred, submitted }
@@ -20,6 +21,7 @@ test "each route keeps users apart" with scenarios {
   access_test.run(play, set_up_users, [
     :shared("/_calls/careers/open"),
     :shared("/_calls/protests/raise"),
+    :shared("/_calls/races/open"),
     :shared("/_calls/records/*"),
     :shared("/_calls/reset/*"),
     :shared("/_calls/results/search"),
@@ -113,6 +115,29 @@ test "a visitor can't tell that a runner with no confirmed time exists" with sce
   })
 }
 
+// The hidden time would be a record.
+test "a visitor can't tell that a race has a waiting or rejected time" with scenarios {
+  set_time_limit(5m)
+  is_rejected = each(false, true)
+  two_worlds.run(play, worlds => {
+    ours = school()
+    hidden = sheet_of(ours.coach, "Kim 12.10")
+    tia = entered(ours.coach, sheet_of(ours.coach, "Tia 12.50"))
+    _ = worlds.secretly(owner: ours.coach, outsiders: [anonymous()], () => {
+      reply = ours.coach.post_call(Server.sheets.enter(hidden))
+      seen = Seen.of(ours.coach.send(Server.times.my_latest())[0])
+      if is_rejected {
+        ours.official.send(Server.decisions.reject(seen, "There's no sheet."))
+      }
+
+      reply
+    })
+
+    ours.official.send(Server.decisions.confirm(Seen.of(tia[0])))
+    visit(tia[0])
+  })
+}
+
 type Outcome = open | dismissed | upheld
 
 test "a visitor can't tell what a protest's grounds are, before or after its ruling"
@@ -143,6 +168,8 @@ test "a visitor can't tell what a protest's grounds are, before or after its rul
 fn visit(shown: ShownTime) {
   expect anonymous().send(Server.time_files.open(shown.id)).shown.run == shown.run
   expect anonymous().send(Server.careers.open(shown.run.runner_id)).name == shown.runner
+  race = shown.race else return
+  expect anonymous().send(Server.races.open(race.id)).shown.times.any(it => it.id == shown.id)
 }
 
 // This is called for each of two users, on one server. If the test can't make an export work, it
@@ -156,6 +183,7 @@ fn set_up_users(name: Str) -> Customer {
   _ = submitted(coach, "Runner {name}", 12.50)
   _ = protested(coach, ours.confirmed("Runner {name}", 12.60))
   _ = ours.confirmed("Runner {name}", 12.70)
+  _ = entered(coach, sheet_of(coach, "Racer-{name} 12.80"))
   newcomer = girl("Newcomer {name}")
   correction = Edit.of(newcomer, girl(newcomer.name, born: "2010-04-05"))
   _ = coach.send(Server.runners.correct(coach.send(Server.runners.add(newcomer)), correction))

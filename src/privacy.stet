@@ -8,6 +8,7 @@ import server/private_rows { Private }
 import ../share/age_classes { AgeClass }
 import ../share/sprints { Event }
 import ./careers
+import ./races
 import ./records
 import ./results
 import ./state { State }
@@ -59,6 +60,21 @@ pub fn a_time_hides_it(
   before = outcome(() => time_files.open(viewer, db, id))
   change_secret(edit db, viewer, runner_id, born)
   after = outcome(() => time_files.open(viewer, db, id))
+  proof_only(identical(before, after))
+}
+
+pub fn a_race_hides_it(
+  edit db: State,
+  viewer: User?,
+  id: Text,
+  runner_id: Str,
+  born: Date,
+) -> ProofOnly<Bool> fails nothing {
+  claim result
+
+  before = outcome(() => races.open(viewer, db, id))
+  change_secret(edit db, viewer, runner_id, born)
+  after = outcome(() => races.open(viewer, db, id))
   proof_only(identical(before, after))
 }
 

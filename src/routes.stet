@@ -8,6 +8,7 @@ import ./decisions
 import ./desk
 import ./people
 import ./protests
+import ./races
 import ./records
 import ./reset
 import ./results
@@ -32,6 +33,7 @@ pub fn add(edit router: backend.Router) {
   desk.add_routes(edit router)
   people.add_routes(edit router)
   protests.add_routes(edit router)
+  races.add_routes(edit router)
   records.add_routes(edit router)
   reset.add_routes(edit router)
   results.add_routes(edit router)

@@ -9,6 +9,7 @@ import ./desk_screen
 import ./history_screen
 import ./layout { Brand, Layout }
 import ./people_screen
+import ./race_screen
 import ./reset_screens
 import ./results_screen
 import ./rules_screen

@@ -52,6 +52,12 @@ view Evidence(file: TimeFile) {
     <dl>
       <div><dt>"Meet"</dt><dd>{@run.meet}</dd></div>
       <div><dt>"Race date"</dt><dd>{dates.written(@run.date)}</dd></div>
+      if file.shown.race is some(race) {
+        <div>
+          <dt>"Race"</dt>
+          <dd><a href="/races/{race.id}">"The {dates.on_the_clock(race.start)} race"</a></dd>
+        </div>
+      }
       <div><dt>"Wind"</dt><dd>{@run.wind_text()}</dd></div>
       if file.born is some(born) {
         <div><dt>"Born (private)"</dt><dd>{dates.written(born)}</dd></div>
