@@ -7,7 +7,7 @@ import ../share/sprints { Event }
 import ./access
 import ./account
 import ./marks { Mark }
-import ./record_line { counts, holders_of }
+import ./record_line { counts, line_of }
 import ./state { Correction, RunnerName, State }
 import ./times { ShownTime, shown }
 
@@ -18,6 +18,7 @@ pub data Career {
   born: Date?,
   bests: List<ShownTime>,
   records: List<ShownTime>,
+  former_records: List<ShownTime>,
   times: List<ShownTime>,
   corrections: List<Text>,
   may_correct: Bool,
@@ -26,12 +27,14 @@ pub data Career {
 export query open(viewer: User?, db: State, id: Text) -> Career by anyone {
   runner = access.visible_runner(db, viewer, id)
   marks = access.visible_marks_of(db, viewer, id).sorted_by(it => it.run.date)
+  (records, former_records) = records_of(db, id, marks)
   Career {
     name: runner.name,
     division: runner.division,
     born: access.birth_date(db, viewer, id),
     bests: Event.all.filter_map(event => best_in(event, marks)).map(it => shown(db, it)),
-    records: records_held(db, id, marks).map(it => shown(db, it)),
+    records: records.map(it => shown(db, it)),
+    former_records: former_records.map(it => shown(db, it)),
     times: marks.map(it => shown(db, it)),
     corrections: runner.corrections
       .filter(it => came_after_one_of(it, marks))
@@ -44,12 +47,18 @@ fn best_in(event: Event, marks: [Mark]) -> Mark? {
   marks.filter(it => counts(it) and it.run.event == event).min_by(it => it.run.seconds)
 }
 
-fn records_held(db: State, runner_id: Str, marks: [Mark]) -> List<Mark> {
-  contests = Set.of(marks.map(it => (it.age_class, it.run.event))).keys()
-  contests.filter_map(((age_class, event)) => {
-    holders = holders_of(access.public_marks_in(db, age_class, event))
-    holders.first_where(it => it.run.runner_id == runner_id)
-  })
+// Returns a mark for each record that the runner holds, and then all theirs that have been beaten.
+fn records_of(db: State, runner_id: Str, marks: [Mark]) -> (List<Mark>, List<Mark>) {
+  var held = List<Mark>(), former = List<Mark>()
+  for (age_class, event) in Set.of(marks.map(it => (it.age_class, it.run.event))) {
+    line = line_of(access.public_marks_in(db, age_class, event))
+    record = line.last()?.run.seconds else continue
+    theirs = line.filter(it => it.run.runner_id == runner_id)
+    if theirs.first_where(it => it.run.seconds == record) is some(mark) { held.push(mark) }
+    former.append(theirs.filter(it => it.run.seconds != record))
+  }
+
+  (held, former)
 }
 
 // An earlier correction changed nothing that was submitted, or that the viewer may know of.

@@ -9,11 +9,11 @@ import ./times
 pub fn of_confirming(db: State, mark: Mark, rivals: [Mark]) -> List<Text> {
   if mark.run.is_wind_assisted() { return ["It's wind-assisted, so it can't be a record."] }
 
-  // Any stamp will do, since this isn't saved.
-  confirmed = Mark { ..mark, confirmed: mark.submitted }
-  after = rivals + [confirmed]
-  new_line = line_of(after)
-  if not new_line.has(confirmed) { return ["It wouldn't change the records."] }
+  Change { joined, dropped } = change_between(rivals, rivals + [as_confirmed(mark)])
+  if joined.is_empty() {
+    if dropped.is_empty() { return ["It wouldn't change the records."] }
+    return ["It wouldn't be a record, but {listed(db, dropped)} would leave the line of holders."]
+  }
 
   standing = holders_of(rivals)
   headline: Text = if standing.is_empty() {
@@ -26,16 +26,17 @@ pub fn of_confirming(db: State, mark: Mark, rivals: [Mark]) -> List<Text> {
     "It would join the line as a former record."
   }
 
-  dropped = line_of(rivals).filter(it => not new_line.has(it))
   if dropped.is_empty() { return [headline] }
   [headline, "Going by the race dates, {listed(db, dropped)} would leave the line of holders."]
 }
 
 pub fn of_striking(db: State, mark: Mark, rivals: [Mark]) -> List<Text> {
-  old_line = line_of(rivals)
-  if not old_line.has(mark) { return ["Striking it out wouldn't change the records."] }
-
   after = rivals.filter(it => it.id != mark.id)
+  Change { joined, dropped } = change_between(rivals, after)
+  if joined.is_empty() and dropped.is_empty() {
+    return ["Striking it out wouldn't change the records."]
+  }
+
   standing = holders_of(after)
   headline: Text = if standing.is_empty() {
     "Striking it out would leave the record vacant."
@@ -43,9 +44,24 @@ pub fn of_striking(db: State, mark: Mark, rivals: [Mark]) -> List<Text> {
     "Striking it out would leave the record with {listed(db, standing)}."
   }
 
-  restored = line_of(after).filter(it => not old_line.has(it))
-  if restored.is_empty() { return [headline] }
-  [headline, "{listed(db, restored)} would join the line of holders."]
+  if joined.is_empty() { return [headline] }
+  [headline, "{listed(db, joined)} would join the line of holders."]
+}
+
+// Any stamp will do, since this isn't saved.
+fn as_confirmed(mark: Mark) -> Mark { Mark { ..mark, confirmed: mark.submitted } }
+
+// Who would join the line, and who would leave it. A time can change the line without being in it.
+data Change { joined: List<Mark>, dropped: List<Mark> }
+
+fn change_between(before: [Mark], after: [Mark]) -> Change {
+  (old_line, new_line) = (line_of(before), line_of(after))
+  Change { joined: missing_from(old_line, new_line), dropped: missing_from(new_line, old_line) }
+}
+
+fn missing_from(line: [Mark], marks: [Mark]) -> List<Mark> {
+  ids = Set.of(line.map(it => it.id))
+  marks.filter(it => not ids.has(it.id))
 }
 
 fn listed(db: State, marks: [Mark]) -> Text {

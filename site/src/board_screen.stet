@@ -39,7 +39,7 @@ view Newest(record: Record) {
     <span>
       <small class="eyebrow">"Latest record · {contest_of(latest)}"</small>
       <strong>{latest.runner}</strong>
-      <small>{circumstances(latest.run)}</small>
+      <small>{circumstances(latest)}</small>
       if latest.is_protested { <small class="eyebrow">"Under protest"</small> }
     </span>
   </a>

@@ -54,6 +54,11 @@ view Highlights(career: Career) {
           "{contest_of(record)} record"
         </a>
       }
+      for record in career.former_records {
+        <a class="former" href="/records/{record.age_class.name}/{record.run.event.name}">
+          "Former {contest_of(record)} record: {record.run.seconds}"
+        </a>
+      }
     </div>
   </div>
 }

@@ -4,7 +4,7 @@ import ../../src/desk { Pile }
 import ../../src/time_files { TimeFile }
 import ./layout { Shell }
 import ./time_actions { Actions }
-import ./time_parts { circumstances, contest_of }
+import ./time_parts { Circumstances, contest_of }
 import ./time_screen { EntryText }
 
 view DeskScreen() at "/desk" in Shell {
@@ -42,7 +42,7 @@ view Docket(file: TimeFile, is_stuck: Bool) {
     <p class="clock">{@shown.run.time_text()}</p>
     <div class="facts">
       <h3><a href="/times/{@shown.id}">{@shown.runner}</a>" · {contest_of(@shown)}"</h3>
-      <p>{circumstances(@shown.run)}</p>
+      <p><Circumstances shown={@shown}/></p>
       <div class="muted">
         if file.born is some(born) { <p>"Born {dates.written(born)}"</p> }
         if file.entries.last() is some(entry) { <EntryText entry={entry}/> }

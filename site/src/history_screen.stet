@@ -7,7 +7,7 @@ import ../../src/records { Reign }
 import ../../src/times { ShownTime }
 import ./layout { Shell }
 import ./progress_chart { ProgressChart }
-import ./time_parts { ProtestBadge, TimeRow, circumstances, names_of }
+import ./time_parts { Circumstances, ProtestBadge, TimeRow, circumstances, names_of }
 
 view HistoryScreen(age_class: AgeClass, sprint: Event) at "/records/{age_class}/{sprint}" in Shell {
   live history = await Server.records.history(age_class, sprint)
@@ -61,9 +61,9 @@ view ReignRow(reign: Reign, today: Date) {
       for holder in reign.holders {
         <p>
           <a href="/times/{holder.id}"><strong>{holder.runner}</strong></a>
-          if holder.run.date > reign.began { <span class="badge">"Equalled"</span> }
+          if came_later(holder, reign.holders[0]) { <span class="badge">"Equalled"</span> }
           if holder.is_protested { <ProtestBadge/> }
-          <small class="muted">{circumstances(holder.run)}</small>
+          <small class="muted"><Circumstances shown={holder}/></small>
         </p>
       }
     </div>
@@ -77,12 +77,18 @@ view ReignRow(reign: Reign, today: Date) {
   </li>
 }
 
+// Within a day, that's only known if both have start times.
+fn came_later(holder: ShownTime, first: ShownTime) -> Bool {
+  holder.run.date > first.run.date
+    or (holder.race is some(race) and first.race is some(earlier) and race.start > earlier.start)
+}
+
 view Discounted(times: [ShownTime]) {
   <aside class="stack">
     <h2>"Fast enough, but not records"</h2>
     <ul class="list">
       for shown in times {
-        <TimeRow shown={shown} detail={circumstances(shown.run)}/>
+        <TimeRow shown={shown} detail={circumstances(shown)}/>
       }
     </ul>
   </aside>

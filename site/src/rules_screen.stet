@@ -12,7 +12,13 @@ view RulesScreen() at "/rules" in Shell {
         "A coach submits a time, and an official confirms it. Nobody confirms a time that they submitted. Both names are published, and the time can never be edited."
       </Rule>
       <Rule heading="Race dates decide">
-        "A time is a record if nobody in its class had run faster on or before that day. If an old result turns up years later, it takes its proper place, and the line of holders is rebuilt."
+        "A time is a record if nobody in its class had run faster before it. If an old result turns up years later, it takes its proper place, and the line of holders is rebuilt."
+      </Rule>
+      <Rule heading="A heat can set a record">
+        "A faster time on the same day keeps a time out of the line, unless it's known to have started later. That's known only when both have start times. So a record that's set in a heat stays in the line when it falls in the final."
+      </Rule>
+      <Rule heading="A race has one wind">
+        "All the times of a race share its meet, date, start time, event and wind reading. If the gauge was faulty, an official can strike out the whole race."
       </Rule>
       <Rule heading="Equal times share">
         "Runners whose times are equal to the hundredth hold the record together."

@@ -57,7 +57,7 @@ pub view Actions(file: TimeFile, on.withdrawn) {
     }
 
     question = "{label_of(chosen)} {subject_of(file)}?"
-    detail = "{contest_of(file.shown)} · {circumstances(file.shown.run)}"
+    detail = "{contest_of(file.shown)} · {circumstances(file.shown)}"
     if await dialog.confirm(question, detail: detail, accept: label_of(chosen)) {
       await carry_out(chosen, none)
     }

@@ -1,6 +1,5 @@
 // The small pieces that show a time, on any screen.
 import ../../share/dates
-import ../../share/sprints { Run }
 import ../../src/marks { Status }
 import ../../src/times { ShownTime }
 
@@ -10,9 +9,20 @@ pub fn contest_and_date(shown: ShownTime) -> Text {
   "{contest_of(shown)} · {dates.written(shown.run.date)}"
 }
 
-pub fn circumstances(run: Run) -> Text {
-  occasion = "{run.meet} · {dates.written(run.date)}"
-  if run.wind is none { occasion } else { "{occasion} · {run.wind_text()}" }
+pub fn circumstances(shown: ShownTime) -> Text {
+  var parts: List<Text> = [shown.run.meet, dates.written(shown.run.date)]
+  if shown.race is some(race) { parts.push(dates.on_the_clock(race.start)) }
+  if shown.run.wind is not none { parts.push(shown.run.wind_text()) }
+  parts.join(" · ")
+}
+
+// These link to the time's race, if it has one.
+pub view Circumstances(shown: ShownTime) {
+  if shown.race is some(race) {
+    <a href="/races/{race.id}">{circumstances(shown)}</a>
+  } else {
+    {circumstances(shown)}
+  }
 }
 
 // A runner who has equalled their own record is only named once.
