@@ -200,6 +200,20 @@ fn is_serving_official(account: Member) -> Bool {
   is_official(account.role) and not account.invited and not account.disabled
 }
 
+// Returns the ids of the race's times that the user may confirm singly.
+pub fn marks_to_confirm(db: State, user: User, race_id: Str) -> List<Text> {
+  rows = db.marks.all_with_key(it => it.race, race_id).to_list()
+  allowed = rows.filter(((_, mark)) => refusal(db, user.id, user.role, :confirm, mark) is none)
+  if allowed.is_empty() { fail calls.forbidden("This race has no time that you may confirm.") }
+  allowed.map(((id, _)) => id)
+}
+
+// Returns the race's marks, to an official.
+pub fn race_to_decide(db: State, user: User, id: Str) -> List<Mark> {
+  if not is_official(user.role) { fail calls.forbidden("Only an official can decide that.") }
+  visible_race(db, user, id)
+}
+
 fn refusal(db: State, user_id: Str, role: Int, action: Action, mark: Mark) -> Str? {
   claim (result is none) == is_allowed(db, user_id, role, action, mark)
 

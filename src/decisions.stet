@@ -1,5 +1,5 @@
-// An official's decisions about a time. Each takes the time as the official saw it, and is refused
-// if that has changed since.
+// An official's decisions about a time, or a whole race. Each takes that as the official saw it, and
+// is refused if it has changed since.
 //
 // `State.rules` would pass a server that refused everything, so each also claims that an allowed
 // decision is saved. `times.shown` only panics if the runner is gone, which validity.stet rules
@@ -7,7 +7,9 @@
 import calls { Seen }
 import server/backend { Tx, User }
 import server/store
+import ./access
 import ./marks { Mark, Reason, Statement }
+import ./races { ShownRace }
 import ./state { State, stamp }
 import ./times { ShownTime, changes_just, is_acceptable, seen_mark }
 
@@ -87,4 +89,15 @@ export mutation strike_out(
 
   mark = seen_mark(db, user, :strike_out, seen)
   db.marks.put(seen.value.id, Mark { ..mark, struck: Statement { stamp: stamp(tx), reason } })
+}
+
+// ## A whole race
+
+export mutation confirm_all(user: User, edit db: State, edit tx: Tx, seen: Seen<ShownRace>) {
+  races.check_seen(db, user, seen)
+  ids = access.marks_to_confirm(db, user, seen.value.id)
+  signed = stamp(tx)
+  for id in ids {
+    _ = db.marks.update(id, mark => { mark.confirmed = signed })
+  }
 }

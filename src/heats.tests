@@ -5,6 +5,7 @@ import server/scenarios { anonymous }
 import ../share/sprints { Wind }
 import ./decisions
 import ./main { play }
+import ./races
 import ./records { history_path }
 import ./sheets { SportsDay, entered, results_of, sports_day }
 import ./time_files { act }
@@ -28,7 +29,7 @@ fn heat_and_final(
   wind: Wind = 0.5,
 ) -> List<ShownTime> {
   (final, heat) = (entered(us.ann, us.sheet(results, "15:00", wind)), entered(us.ann, us.heat()))
-  for race in [final, heat] { confirm(us, race) }
+  for race in [final, heat] { races.confirm_all(us.olga, race) }
   heat
 }
 

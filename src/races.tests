@@ -1,9 +1,11 @@
-import calls { Seen }
+import calls { Edit, Seen }
 import test_tabs { BrowserTab, css, open_tab }
-import server/scenarios { anonymous, becomes_true }
-import ./main { play }
+import server/scenarios { TestClient, anonymous, becomes_true }
+import ./main { Delays, at_once, play }
 import ./protests
-import ./sheets { entered, race_id, sports_day }
+import ./runners { girl }
+import ./sheets { SportsDay, entered, race_id, sports_day }
+import ./time_files
 import ./decisions
 
 with scenarios, test_tabs
@@ -57,5 +59,115 @@ test "a race goes when its last time is withdrawn" {
     heat = entered(us.ann, us.heat())
     for shown in heat { us.ann.send(Server.times.withdraw(Seen.of(shown))) }
     expect us.ann.open_tab("/races/{race_id(heat)}").is_visible("That race isn't here.")
+  })
+}
+
+// ## Deciding
+
+// Returns the race that these times are in, as it is now.
+pub fn look_at(person: TestClient, race: [ShownTime]) -> Seen<ShownRace> {
+  Seen.of(person.send(Server.races.open(race_id(race))).shown)
+}
+
+pub fn confirm_all(official: TestClient, race: [ShownTime]) {
+  official.send(Server.decisions.confirm_all(look_at(official, race)))
+}
+
+// Gives the latest step in the history of each of the race's times, fastest first.
+pub fn last_steps(us: SportsDay, race: [ShownTime]) -> List<Text> {
+  look_at(us.bo, race).value.times.map(shown => {
+    entry = us.bo.send(Server.time_files.open(shown.id)).entries.last() else panic("it's submitted")
+    "{shown.runner}: {entry.step.title} by {entry.person}. {entry.reason else ""}".trim()
+  })
+}
+
+test "confirming all leaves the official's own times, and those already decided" {
+  play(() => {
+    us = sports_day()
+    heat = entered(us.ann, us.heat())
+    _ = entered(us.olga, us.sheet("Ava 12.70"))
+    us.omar.send(Server.decisions.reject(Seen.of(heat[2]), "No."))
+    expect confirm_all(us.bo, heat) fails e and e.kind is :forbidden
+    confirm_all(us.olga, heat)
+    expect confirm_all(us.olga, heat) fails e
+      and e.message == "This race has no time that you may confirm."
+    expect last_steps(us, heat) == [
+      "Bea: Confirmed by olga.",
+      "Cai: Confirmed by olga.",
+      "Ava: Submitted by olga.",
+      "Dee: Rejected by omar. No.",
+    ]
+  })
+}
+
+test "confirming all leaves a time that the official once submitted singly" {
+  play(() => {
+    us = sports_day()
+    single = times.submitted(us.olga, "Bea", 12.50, "2026-03-07")
+    us.omar.send(Server.decisions.reject(Seen.of(single), "No."))
+    heat = entered(us.ann, us.heat())
+    confirm_all(us.olga, heat)
+    expect last_steps(us, heat)
+      == ["Bea: Submitted by ann.", "Cai: Confirmed by olga.", "Dee: Confirmed by olga."]
+  })
+}
+
+type Change = added | withdrawn | swapped | renamed | redated | confirmed | rejected | protested
+
+fn make(change: Change, us: SportsDay, heat: [ShownTime], eve: ShownTime) {
+  (cai, dee) = (girl("Cai", "2010-03-15"), Seen.of(heat[2]))
+  correction =
+    Edit.of(cai, if change is :renamed { girl("Kai", "2010-03-15") } else { girl("Cai") })
+  if change is :withdrawn | :swapped { us.ann.send(Server.times.withdraw(dee)) }
+  match change {
+    :withdrawn => {}
+    :added => _ = entered(us.bo, us.sheet("Ava 12.70"))
+    :swapped => _ = entered(us.bo, us.sheet("Dee 13.10"))
+    :renamed | :redated =>
+      _ = us.ann.send(Server.runners.correct(heat[0].run.runner_id, correction))
+    :confirmed => us.omar.send(Server.decisions.confirm(dee))
+    :rejected => us.omar.send(Server.decisions.reject(dee, "No."))
+    :protested => us.omar.send(Server.protests.dismiss(protests.protested(us.bo, eve), "No."))
+  }
+}
+
+test "a decision on a race that has changed in any way is refused, and changes nothing" {
+  play(() => {
+    us = sports_day()
+    (heat, eve) = (entered(us.ann, us.heat()), entered(us.ann, us.sheet("Eve 13.00"))[0])
+    us.omar.send(Server.decisions.confirm(Seen.of(eve)))
+    seen = look_at(us.olga, heat)
+    make(each(Change.all), us, heat, eve)
+    changed = look_at(us.olga, heat)
+
+    decision = Server.decisions.confirm_all(seen)
+    expect us.olga.send(decision) fails e and e.message.starts_with("This race has changed since")
+    expect look_at(us.olga, heat).value == changed.value
+  })
+}
+
+test "of two officials who confirm a race as a time joins it, one at most succeeds" (
+  delays: Delays,
+) {
+  set_time_limit(5m)
+  play(() => {
+    us = sports_day()
+    (heat, late) = (entered(us.ann, us.heat()), us.sheet("Ava 12.70"))
+    seen = look_at(us.olga, heat)
+    replies = at_once(3, delays, i => match i {
+      0 => us.olga.post_call(Server.decisions.confirm_all(seen))
+      1 => us.omar.post_call(Server.decisions.confirm_all(seen))
+      else => us.bo.post_call(Server.sheets.enter(late))
+    })
+
+    step = match replies {
+      [200, 400, 200] => "Confirmed by olga."
+      [400, 200, 200] => "Confirmed by omar."
+      [400, 400, 200] => "Submitted by ann."
+      else => panic("the sheet has to be saved, and a stale decision refused")
+    }
+
+    expect last_steps(us, heat)
+      == ["Bea: {step}", "Cai: {step}", "Ava: Submitted by bo.", "Dee: {step}"]
   })
 }
