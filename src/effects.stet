@@ -1,5 +1,7 @@
 // What a decision would do to the records, in sentences for the official to read before they make
 // it.
+import ../share/age_classes { AgeClass }
+import ./access
 import ./marks { Mark }
 import ./record_line { holders_of, line_of }
 import ./state { State }
@@ -15,19 +17,41 @@ pub fn of_confirming(db: State, mark: Mark, rivals: [Mark]) -> List<Text> {
     return ["It wouldn't be a record, but {listed(db, dropped)} would leave the line of holders."]
   }
 
-  standing = holders_of(rivals)
-  headline: Text = if standing.is_empty() {
-    "It would be the first record in this class and event."
-  } else if mark.run.seconds < standing[0].run.seconds {
-    "It would take the record from {listed(db, standing)}."
-  } else if mark.run.seconds == standing[0].run.seconds {
-    "It would share the record with {listed(db, standing)}."
-  } else {
-    "It would join the line as a former record."
-  }
-
+  headline: Text = "It would {feat(db, mark, rivals)}."
   if dropped.is_empty() { return [headline] }
   [headline, "Going by the race dates, {listed(db, dropped)} would leave the line of holders."]
+}
+
+// Has a paragraph for each class. `marks` are from one race, so those that join a line are equal.
+pub fn of_confirming_together(db: State, marks: [Mark]) -> List<Text> {
+  if marks.any(it => it.run.is_wind_assisted()) {
+    return ["The race was wind-assisted, so none of its times can be a record."]
+  }
+
+  for_each_class(db, marks, (in_class, rivals) => {
+    Change { joined, dropped } = change_between(rivals, rivals + in_class.map(as_confirmed))
+    headline: Text = if joined.first() is some(first) {
+      "{listed(db, joined)} would {feat(db, first, rivals)}."
+    } else {
+      "No time would be a record."
+    }
+
+    [headline] + would(db, dropped, "leave")
+  })
+}
+
+// What a mark that joins the line would do.
+fn feat(db: State, mark: Mark, rivals: [Mark]) -> Text {
+  standing = holders_of(rivals)
+  if standing.is_empty() {
+    "be the first record in this class and event"
+  } else if mark.run.seconds < standing[0].run.seconds {
+    "take the record from {listed(db, standing)}"
+  } else if mark.run.seconds == standing[0].run.seconds {
+    "share the record with {listed(db, standing)}"
+  } else {
+    "join the line as a former record"
+  }
 }
 
 pub fn of_striking(db: State, mark: Mark, rivals: [Mark]) -> List<Text> {
@@ -44,8 +68,24 @@ pub fn of_striking(db: State, mark: Mark, rivals: [Mark]) -> List<Text> {
     "Striking it out would leave the record with {listed(db, standing)}."
   }
 
-  if joined.is_empty() { return [headline] }
-  [headline, "{listed(db, joined)} would join the line of holders."]
+  [headline] + would(db, joined, "join")
+}
+
+// `describe` is given a class's marks in the race, and their rivals.
+fn for_each_class(
+  db: State,
+  race: [Mark],
+  describe: fn([Mark], [Mark]) -> List<Text>,
+) -> List<Text> {
+  AgeClass.all.filter_map(age_class => {
+    in_class = race.filter(it => it.age_class == age_class)
+    rivals = access.public_marks_in(db, age_class, (try in_class.first()).run.event)
+    "{age_class.title()}: {describe(in_class, rivals).join(" ")}"
+  })
+}
+
+fn would(db: State, marks: [Mark], verb: Str) -> List<Text> {
+  if marks.is_empty() { [] } else { ["{listed(db, marks)} would {verb} the line of holders."] }
 }
 
 // Any stamp will do, since this isn't saved.

@@ -49,18 +49,27 @@ export query open(viewer: User?, db: State, id: Text) -> TimeFile by anyone {
 
 pub fn file_of(db: State, viewer: User?, mark: Mark) -> TimeFile {
   rivals = access.public_marks_in(db, mark.age_class, mark.run.event)
-  that_day: List<Mark> = if mark.status() is :waiting { marks_that_day(db, mark.run) } else { [] }
   TimeFile {
-    shown: times.shown(db, mark),
+    ..file_without_records(db, viewer, mark),
     honour: honour_of(mark, rivals),
-    born: access.birth_date(db, viewer, mark.run.runner_id),
-    entries: entries_of(db, viewer, mark),
-    actions: access.actions(db, viewer, mark),
     effects: match mark.status() {
       :waiting => effects.of_confirming(db, mark, rivals)
       :confirmed => effects.of_striking(db, mark, rivals)
       :rejected | :struck_out => []
     },
+  }
+}
+
+// Has no honour and no effects, and so needs no rebuilt line.
+pub fn file_without_records(db: State, viewer: User?, mark: Mark) -> TimeFile {
+  that_day: List<Mark> = if mark.status() is :waiting { marks_that_day(db, mark.run) } else { [] }
+  TimeFile {
+    shown: times.shown(db, mark),
+    honour: :no_record,
+    born: access.birth_date(db, viewer, mark.run.runner_id),
+    entries: entries_of(db, viewer, mark),
+    actions: access.actions(db, viewer, mark),
+    effects: [],
     is_second_try: that_day.any(it => it.struck is not none),
     has_disputed_wind: that_day.any(it => it.run.is_wind_assisted() != mark.run.is_wind_assisted()),
   }

@@ -3,6 +3,11 @@
 .facts { display: grid; gap: 0.25rem; margin: 0 }
 .decide { --gap: 0.6rem }
 
+.race { display: grid; gap: 1rem }
+.race > h3, .together p { margin: 0 }
+.race > :is(.docket, .together) { padding-top: 1rem; border-top: 1px solid var(--border) }
+.together { --gap: 0.6rem }
+
 @media (max-width: 56rem) {
   .docket { grid-template-columns: minmax(0, 1fr) }
 }

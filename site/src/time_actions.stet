@@ -29,7 +29,7 @@ table outcome_of(action: Action) -> Str {
   :dismiss               => "stands"
 }
 
-fn subject_of(file: TimeFile) -> Text { "{file.shown.runner}'s {file.shown.run.time_text()}" }
+pub fn subject_of(file: TimeFile) -> Text { "{file.shown.runner}'s {file.shown.run.time_text()}" }
 
 fn send(action: Action, seen: Seen<ShownTime>, reason: Reason?) {
   match (action, reason) {
@@ -44,7 +44,8 @@ fn send(action: Action, seen: Seen<ShownTime>, reason: Reason?) {
   }
 }
 
-pub view Actions(file: TimeFile, on.withdrawn) {
+// `is_in_race` is for a time on its race's card, which says what confirming them all would do.
+pub view Actions(file: TimeFile, is_in_race: Bool = false, on.withdrawn) {
   live decision = calls.deciding_on(file.shown)
   var asking: Action? = none
 
@@ -57,7 +58,12 @@ pub view Actions(file: TimeFile, on.withdrawn) {
     }
 
     question = "{label_of(chosen)} {subject_of(file)}?"
-    detail = "{contest_of(file.shown)} · {circumstances(file.shown)}"
+    var detail = "{contest_of(file.shown)} · {circumstances(file.shown)}"
+    if chosen is :confirm and is_in_race {
+      alone = await Server.time_files.open(file.shown.id)
+      detail.add(". If it's confirmed alone: {alone.effects.join(" ")}")
+    }
+
     if await dialog.confirm(question, detail: detail, accept: label_of(chosen)) {
       await carry_out(chosen, none)
     }
@@ -85,7 +91,7 @@ pub view Actions(file: TimeFile, on.withdrawn) {
   <div class="row actions">
     for offered in file.actions {
       <button
-        class.primary={offered is :confirm}
+        class.primary={offered is :confirm and not is_in_race}
         aria-label="{label_of(offered)}: {subject_of(file)}"
         on.click={await begin(offered)}
       >
