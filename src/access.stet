@@ -10,6 +10,7 @@ import ../share/sprints { Event }
 import ./marks { Mark, Statement, Status }
 import ./roles { is_official }
 import ./state { Runner, State }
+import ./times
 import ./validity { has_marks_by_id }
 
 // ## Runners
@@ -204,13 +205,42 @@ fn is_serving_official(account: Member) -> Bool {
 pub fn marks_to_confirm(db: State, user: User, race_id: Str) -> List<Text> {
   rows = db.marks.all_with_key(it => it.race, race_id).to_list()
   allowed = rows.filter(((_, mark)) => refusal(db, user.id, user.role, :confirm, mark) is none)
-  if allowed.is_empty() { fail calls.forbidden("This race has no time that you may confirm.") }
+  if allowed.is_empty() {
+    fail calls.forbidden("This race has no time that you may confirm.")
+  }
+
   allowed.map(((id, _)) => id)
 }
 
+// Returns the ids of the race's waiting and confirmed times, if the user may reject or strike out
+// each of them singly.
+pub fn marks_to_strike(db: State, user: User, race_id: Str) -> List<Text> {
+  rows = db.marks.all_with_key(it => it.race, race_id).to_list()
+  standing = rows.filter(((_, mark)) => mark.struck is none)
+  if standing.is_empty() {
+    fail calls.forbidden("This race has no time left to strike out.")
+  }
+
+  reasons = standing.filter_map(((_, mark)) => obstacle_to_striking(db, user, mark))
+  if not reasons.is_empty() {
+    fail calls.forbidden("Nothing was struck out. {reasons.join(" ")}")
+  }
+
+  standing.map(((id, _)) => id)
+}
+
+// Names a waiting or confirmed time, and says why the user may not reject it or strike it out.
+pub fn obstacle_to_striking(db: State, user: User, mark: Mark) -> Text? {
+  action: Action = if mark.confirmed is none { :reject } else { :strike_out }
+  reason = try refusal(db, user.id, user.role, action, mark)
+  "{times.shown(db, mark).runner}'s {mark.run.time_text()}: {reason}"
+}
+
+pub fn decides_races(user: User) -> Bool { is_official(user.role) }
+
 // Returns the race's marks, to an official.
 pub fn race_to_decide(db: State, user: User, id: Str) -> List<Mark> {
-  if not is_official(user.role) { fail calls.forbidden("Only an official can decide that.") }
+  if not decides_races(user) { fail calls.forbidden("Only an official can decide that.") }
   visible_race(db, user, id)
 }
 

@@ -180,10 +180,11 @@ fn set_up_users(name: Str) -> Customer {
   official = invited("official-{name}", :official).0
   (leaver, leaver_id) = invited("left-{name}", :official)
   ours = School { coach: copy coach, official: copy official }
+  _ = entered(coach, sheet_of(coach, "Racer-{name} 12.80"))
   _ = submitted(coach, "Runner {name}", 12.50)
   _ = protested(coach, ours.confirmed("Runner {name}", 12.60))
   _ = ours.confirmed("Runner {name}", 12.70)
-  _ = entered(coach, sheet_of(coach, "Racer-{name} 12.80"))
+  official.send(Server.decisions.strike_out(Seen.of(ours.confirmed("Runner {name}", 12.90)), "No."))
   newcomer = girl("Newcomer {name}")
   correction = Edit.of(newcomer, girl(newcomer.name, born: "2010-04-05"))
   _ = coach.send(Server.runners.correct(coach.send(Server.runners.add(newcomer)), correction))

@@ -101,3 +101,19 @@ export mutation confirm_all(user: User, edit db: State, edit tx: Tx, seen: Seen<
     _ = db.marks.update(id, mark => { mark.confirmed = signed })
   }
 }
+
+// A time that's struck without having been confirmed is a rejected one.
+export mutation strike_out_race(
+  user: User,
+  edit db: State,
+  edit tx: Tx,
+  seen: Seen<ShownRace>,
+  reason: Reason,
+) {
+  races.check_seen(db, user, seen)
+  ids = access.marks_to_strike(db, user, seen.value.id)
+  statement = Statement { stamp: stamp(tx), reason }
+  for id in ids {
+    _ = db.marks.update(id, mark => { mark.struck = statement })
+  }
+}

@@ -56,19 +56,32 @@ fn feat(db: State, mark: Mark, rivals: [Mark]) -> Text {
 
 pub fn of_striking(db: State, mark: Mark, rivals: [Mark]) -> List<Text> {
   after = rivals.filter(it => it.id != mark.id)
-  Change { joined, dropped } = change_between(rivals, after)
-  if joined.is_empty() and dropped.is_empty() {
-    return ["Striking it out wouldn't change the records."]
+  change = change_between(rivals, after)
+  [outcome_of_striking(db, change, after)] + would(db, change.joined, "join")
+}
+
+// Has a paragraph for each class.
+pub fn of_striking_together(db: State, marks: [Mark]) -> List<Text> {
+  for_each_class(db, marks, (in_class, rivals) => {
+    after = rivals.filter(rival => not in_class.any(it => it.id == rival.id))
+    change = change_between(rivals, after)
+    [outcome_of_striking(db, change, after)]
+      + would(db, change.dropped, "leave")
+      + would(db, change.joined, "join")
+  })
+}
+
+fn outcome_of_striking(db: State, change: Change, after: [Mark]) -> Text {
+  if change.joined.is_empty() and change.dropped.is_empty() {
+    return "Striking it out wouldn't change the records."
   }
 
   standing = holders_of(after)
-  headline: Text = if standing.is_empty() {
+  if standing.is_empty() {
     "Striking it out would leave the record vacant."
   } else {
     "Striking it out would leave the record with {listed(db, standing)}."
   }
-
-  [headline] + would(db, joined, "join")
 }
 
 // `describe` is given a class's marks in the race, and their rivals.

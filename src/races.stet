@@ -2,6 +2,7 @@
 import calls { Seen }
 import server/backend { User }
 import ./access
+import ./effects
 import ./marks { Mark }
 import ./state { State }
 import ./times { ShownTime }
@@ -9,10 +10,27 @@ import ./times { ShownTime }
 // `times` has the fastest first. Each has the race's details.
 pub data ShownRace { id: Text, times: List<ShownTime> }
 
-pub data RaceFile { shown: ShownRace }
+// What striking out the race would do to the records, and which times would have it refused.
+pub data Striking { effects: List<Text>, obstacles: List<Text> }
+
+// `striking` is none unless the viewer is an official, and the race has a waiting or confirmed
+// time.
+pub data RaceFile { shown: ShownRace, striking: Striking? }
 
 export query open(viewer: User?, db: State, id: Text) -> RaceFile by anyone {
-  RaceFile { shown: shown(db, id, access.visible_race(db, viewer, id)) }
+  marks = access.visible_race(db, viewer, id)
+  RaceFile { shown: shown(db, id, marks), striking: striking_for(db, viewer, marks) }
+}
+
+fn striking_for(db: State, viewer: User?, marks: [Mark]) -> Striking? {
+  user = try viewer
+  standing = marks.filter(it => it.struck is none)
+  if standing.is_empty() or not access.decides_races(user) { return none }
+
+  Striking {
+    effects: effects.of_striking_together(db, standing),
+    obstacles: standing.filter_map(it => access.obstacle_to_striking(db, user, it)),
+  }
 }
 
 pub fn shown(db: State, id: Str, marks: [Mark]) -> ShownRace {

@@ -1,12 +1,14 @@
 import calls { Edit, Seen }
 import test_tabs { BrowserTab, css, open_tab }
 import server/scenarios { TestClient, anonymous, becomes_true }
+import ./heats { line_in_class_2 }
 import ./main { Delays, at_once, play }
 import ./protests
 import ./runners { girl }
-import ./sheets { SportsDay, entered, race_id, sports_day }
+import ./sheets { Sheet, SportsDay, entered, race_id, sports_day }
 import ./time_files
 import ./decisions
+import ./records
 
 with scenarios, test_tabs
 
@@ -140,7 +142,8 @@ test "a decision on a race that has changed in any way is refused, and changes n
     make(each(Change.all), us, heat, eve)
     changed = look_at(us.olga, heat)
 
-    decision = Server.decisions.confirm_all(seen)
+    decision =
+      each(Server.decisions.confirm_all(seen), Server.decisions.strike_out_race(seen, "No."))
     expect us.olga.send(decision) fails e and e.message.starts_with("This race has changed since")
     expect look_at(us.olga, heat).value == changed.value
   })
@@ -169,5 +172,117 @@ test "of two officials who confirm a race as a time joins it, one at most succee
 
     expect last_steps(us, heat)
       == ["Bea: {step}", "Cai: {step}", "Ava: Submitted by bo.", "Dee: {step}"]
+  })
+}
+
+// ## Striking out
+
+const faulty = "The gauge was faulty."
+
+fn strike_out_on(race_page: BrowserTab) {
+  race_page.click("Strike out the race")
+  race_page.type("Reason", faulty)
+  race_page.click(css("dialog button", text: "Strike out"))
+}
+
+test "a race is struck out whole once its protest is dismissed, and can then be entered afresh" {
+  play(() => {
+    us = sports_day()
+    heat = entered(us.ann, us.heat())
+    confirm_all(us.olga, heat)
+    _ = entered(us.bo, us.sheet("Ava 12.70"))
+    cai = protests.protested(us.bo, heat[0])
+
+    (before, tab) = (last_steps(us, heat), us.omar.open_tab("/races/{race_id(heat)}"))
+    obstacle = "Cai's 12.55: This time is under protest, which needs a ruling first."
+    expect tab.texts(css("aside .alert")) == [obstacle]
+    strike_out_on(tab)
+    expect tab.is_visible("Nothing was struck out. {obstacle}") and last_steps(us, heat) == before
+    tab.click("Cancel")
+
+    us.omar.send(Server.protests.dismiss(cai, "She ran fairly."))
+    tab.reload()
+    expect tab.texts(css("aside :is(.effect, .alert)")) == [
+      "Girls Class 2: Striking it out would leave the record with Ava (12.60). Bea (12.50) would leave the line of holders.",
+      "Girls Class 3: Striking it out would leave the record vacant. Dee (13.10) would leave the line of holders.",
+    ]
+    strike_out_on(tab)
+    expect tab.is_visible("The race is struck out.") and not tab.is_visible("Strike out the race")
+    expect last_steps(us, heat) == [
+      "Bea: Struck out by omar. {faulty}", "Cai: Struck out by omar. {faulty}",
+      "Ava: Rejected by omar. {faulty}", "Dee: Struck out by omar. {faulty}",
+    ]
+    expect line_in_class_2() == "Ava 12.60"
+    expect anonymous().send(Server.records.history(:girls_3, :m100)).reigns.is_empty()
+    expect race_id(entered(us.ann, Sheet { ..us.heat(), wind: 2.4 })) != race_id(heat)
+  })
+}
+
+test "an official can't strike out a race with a time that they submitted or protested" {
+  play(() => {
+    us = sports_day()
+    heat = entered(us.ann, us.heat())
+    confirm_all(us.omar, heat)
+    us.omar.send(Server.protests.dismiss(protests.protested(us.olga, heat[2]), "No."))
+    ava = entered(us.olga, us.sheet("Ava 12.70"))[0]
+    (seen, before) = (look_at(us.olga, heat), last_steps(us, heat))
+
+    expect us.olga.send(Server.decisions.strike_out_race(seen, faulty)) fails e
+      and e.message.contains("Ava's 12.70: You submitted this time")
+      and e.message.contains("Dee's 13.10: You protested this time")
+      and not e.message.contains("Bea")
+    expect us.bo.send(Server.decisions.strike_out_race(seen, faulty)) fails e
+      and e.message == "Only an official can decide that."
+    expect last_steps(us, heat) == before
+
+    // Once those two are out of the race, they're neither in her way nor rewritten.
+    us.omar.send(Server.decisions.reject(Seen.of(ava), "No."))
+    us.omar.send(Server.decisions.strike_out(protests.look_at(heat[2]), "No."))
+    us.olga.send(Server.decisions.strike_out_race(look_at(us.olga, heat), faulty))
+    expect last_steps(us, heat) == [
+      "Bea: Struck out by olga. {faulty}", "Cai: Struck out by olga. {faulty}",
+      "Ava: Rejected by omar. No.", "Dee: Struck out by omar. No.",
+    ]
+    expect us.olga.send(Server.decisions.strike_out_race(look_at(us.olga, heat), faulty)) fails e
+      and e.message == "This race has no time left to strike out."
+  })
+}
+
+test "only an official is offered to strike out a race, and is told who would come back" {
+  play(() => {
+    us = sports_day()
+    (heat, final) = (entered(us.ann, us.heat()), entered(us.ann, us.sheet("Eve 12.58", "15:00")))
+    for race in [heat, final] { confirm_all(us.olga, race) }
+    path = "/races/{race_id(heat)}"
+    expect us.omar.open_tab(path).texts(css(".effect"))[0]
+      == "Girls Class 2: Striking it out would leave the record with Eve (12.58). Bea (12.50) would leave the line of holders. Eve (12.58) would join the line of holders."
+    expect us.omar.open_tab("/races/{race_id(final)}").texts(css(".effect"))
+      == ["Girls Class 2: Striking it out wouldn't change the records."]
+    for tab in [us.bo.open_tab(path), open_tab(path, browser: "visitor")] {
+      expect rows_of(tab).size == 3 and tab.count(css("aside")) == 0
+    }
+  })
+}
+
+test "of confirming a race, striking it out and withdrawing from it at once, one takes effect" (
+  delays: Delays,
+) {
+  set_time_limit(5m)
+  play(() => {
+    us = sports_day()
+    heat = entered(us.ann, us.heat())
+    seen = look_at(us.olga, heat)
+    replies = at_once(3, delays, i => match i {
+      0 => us.olga.post_call(Server.decisions.confirm_all(seen))
+      1 => us.omar.post_call(Server.decisions.strike_out_race(seen, faulty))
+      else => us.ann.post_call(Server.times.withdraw(Seen.of(heat[2])))
+    })
+
+    statuses = look_at(us.bo, heat).value.times.map(it => it.status)
+    match replies {
+      [200, 400, 403] => expect statuses == [:confirmed, :confirmed, :confirmed]
+      [400, 200, 403] => expect statuses == [:rejected, :rejected, :rejected]
+      else => expect replies == [400, 400, 200] and statuses == [:waiting, :waiting]
+    }
   })
 }

@@ -1,9 +1,14 @@
 // One race, and its times.
+import calls
 import extra/data_table
+import widgets/toasts
 import ../../share/dates
-import ../../src/races
+import ../../src/decisions
+import ../../src/marks { Reason }
+import ../../src/races { ShownRace, Striking }
 import ./layout { Shell }
 import ./results_screen { TimeCell, time_columns }
+import ./time_actions { ReasonDialog }
 
 const fields_shown: [Str] = ["runner", "run.seconds", "age_class", "status"]
 
@@ -27,4 +32,32 @@ view RaceScreen(id: Text) at "/races/{id}" in Shell {
   </div>
   <data_table.Table table={@table} label="Times" cell={TimeCell}/>
   if @table.page_count > 1 { <data_table.Footer table={@table}/> }
+  if @file.striking is some(striking) { <FaultyGauge race={@file.shown} striking={striking}/> }
+}
+
+view FaultyGauge(race: ShownRace, striking: Striking) {
+  live decision = calls.deciding_on(race)
+  var is_asking = false
+
+  fn strike_out(reason: Reason) {
+    await Server.decisions.strike_out_race(@decision.seen, reason)
+    @is_asking = false
+    toasts.show("The race is struck out.", kind: :success)
+  }
+
+  <aside class="card stack">
+    <h2>"If the gauge was faulty"</h2>
+    <p>"Striking out the race strikes out every confirmed time, and rejects every waiting one."</p>
+    for effect in striking.effects { <p class="effect">{effect}</p> }
+    for i, obstacle in striking.obstacles key i { <p class="alert warning">{obstacle}</p> }
+    <div class="row"><button on.click={@is_asking = true}>"Strike out the race"</button></div>
+    if @is_asking {
+      <ReasonDialog
+        subject="the whole race"
+        chosen={:strike_out}
+        on.give={await strike_out(value)}
+        on.close={@is_asking = false}
+      />
+    }
+  </aside>
 }

@@ -101,7 +101,7 @@ pub view Actions(file: TimeFile, is_in_race: Bool = false, on.withdrawn) {
   </div>
   if @asking is some(chosen) {
     <ReasonDialog
-      file={file}
+      subject={subject_of(file)}
       chosen={chosen}
       on.give={await carry_out(chosen, value)}
       on.close={@asking = none}
@@ -109,12 +109,12 @@ pub view Actions(file: TimeFile, is_in_race: Bool = false, on.withdrawn) {
   }
 }
 
-view ReasonDialog(file: TimeFile, chosen: Action, on.give: Reason, on.close) {
+pub view ReasonDialog(subject: Str, chosen: Action, on.give: Reason, on.close) {
   fn give(reason: Reason) { await on.give(reason) }
 
   <dialog.AlertDialog aria-label="Give a reason" on.close={on.close()}>
     <form on.submit={await give(form)}>
-      <h2>"{label_of(chosen)}: {subject_of(file)}"</h2>
+      <h2>"{label_of(chosen)}: {subject}"</h2>
       <div>
         <label>"Reason" <textarea name="reason" rows="3" required autofocus></textarea></label>
       </div>
