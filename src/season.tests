@@ -4,15 +4,17 @@ import calls { Seen }
 import test_tabs { css }
 import server/scenarios { anonymous }
 import ../share/age_classes { AgeClass }
-import ../share/dates { day }
+import ../share/dates { clock, day }
 import ../share/sprints { Event, Hundredths, Run, Tenths }
 import ./careers
 import ./decisions { School, school }
 import ./desk
 import ./main { play }
 import ./protests { protested }
+import ./races
 import ./records
 import ./runners { runner_id }
+import ./sheets { Row, Sheet }
 import ./time_files { Honour }
 import ./times { ShownTime }
 
@@ -42,8 +44,18 @@ type Girl = ava | bea
 // The ranges are narrow, so that ties and winds at the limit are common.
 type Few = Int where 0 <= it <= 3
 
-// Officials get to the races in the order of `turn`.
-data Race { girl: Girl, meet: Meet, distance: Few, time: Few, wind: Few, fate: Fate, turn: Few }
+// Officials get to the races in the order of `turn`. One that has an `hour` is entered on a sheet.
+data Race {
+  girl: Girl,
+  meet: Meet,
+  hour: Few?,
+  distance: Few,
+  time: Few,
+  wind: Few,
+  fate: Fate,
+  turn: Few,
+}
+
 type Season = List<Race> where it.size <= 16
 
 fn Race.event(self) -> Event {
@@ -63,6 +75,15 @@ fn Race.beats(self, other: Race) -> Bool {
   @counts() and @is_in(other.meet.age_class, other.event()) and @time < other.time
 }
 
+fn Race.is_known_to_follow(self, other: Race) -> Bool {
+  if @meet != other.meet { return @meet.date > other.meet.date }
+  @hour is some(hour) and other.hour is some(its_hour) and hour > its_hour
+}
+
+fn Race.is_beside(self, other: Race) -> Bool {
+  @hour is not none and (@meet, @hour, @event()) == (other.meet, other.hour, other.event())
+}
+
 // The races that the server took, by id, in the order that they were submitted.
 data Model { races: Map<Text, Race> = Map() }
 
@@ -71,7 +92,7 @@ fn Model.is_holder(self, race: Race) -> Bool {
 }
 
 fn Model.was_fastest(self, race: Race) -> Bool {
-  not @races.any((_, it) => it.beats(race) and it.meet.date <= race.meet.date)
+  not @races.any((_, it) => it.beats(race) and not it.is_known_to_follow(race))
 }
 
 // Returns the ids of the wanted races, oldest first.
@@ -84,6 +105,26 @@ fn Model.ids_where(self, is_wanted: fn(Race) -> Bool) -> List<Text> {
   }
 
   found
+}
+
+// The same, with each day's slowest first, and equal times by their start.
+fn Model.line_where(self, is_wanted: fn(Race) -> Bool) -> List<Text> {
+  @ids_where(is_wanted).sorted_by(id => {
+    race = @races.get(id) else panic("it was just found")
+    (Int(race.meet), -race.time, race.hour is none, race.hour else 0)
+  })
+}
+
+// Returns how the server's refusal has to begin.
+fn Model.refusal(self, race: Race) -> Text? {
+  beside = @races.values().filter(it => it.is_beside(race))
+  if beside.any(it => it.wind != race.wind) { return "This race already has a wind reading" }
+  if beside.any(it => it.girl == race.girl) { return "{race.girl.name} already has a time" }
+  if @races.any((_, it) => it.sheet() == race.sheet()) {
+    return "That time has already been submitted."
+  }
+
+  none
 }
 
 fn Model.honour(self, race: Race) -> Honour {
@@ -103,24 +144,31 @@ fn submit_all(ours: School, season: [Race]) -> Model {
   runner_ids = Girl.all.map(girl => runner_id(ours.coach, girl.name))
   var model = Model {}
   for race in season {
-    submitting = Server.times.submit(Run {
+    run = Run {
       runner_id: runner_ids[Int(race.girl)],
       event: race.event(),
       seconds: Hundredths.units(2000 + race.time),
       wind: Tenths.units(18 + race.wind),
       date: day(race.meet.date),
       meet: "Sports Day",
-    })
+    }
 
-    if model.races.any((_, it) => it.sheet() == race.sheet()) {
-      expect ours.coach.send(submitting) fails e
-        and e.message == "That time has already been submitted."
+    if model.refusal(race) is some(refusal) {
+      expect submit(ours, run, race.hour) fails e and e.message.starts_with(refusal)
     } else {
-      model.races[ours.coach.send(submitting).id] = race
+      model.races[submit(ours, run, race.hour).id] = race
     }
   }
 
   model
+}
+
+fn submit(ours: School, run: Run, hour: Few?) -> ShownTime {
+  its_hour = hour else return ours.coach.send(Server.times.submit(run))
+  start = clock("1{its_hour}:00")
+  Run { runner_id: id, event, seconds, wind, date, meet } = run
+  rows: List<Row> = [Row { runner_id: id, seconds: "{seconds}" }]
+  ours.coach.send(Server.sheets.enter(Sheet { meet, date, start, event, wind, rows }))[0]
 }
 
 fn decide(ours: School, id: Str, fate: Fate) {
@@ -142,11 +190,11 @@ fn check_records(model: Model) {
   for record in anonymous().send(Server.records.board()) {
     (age_class, event) = (record.age_class, record.event)
     expect ids(record.holders)
-      == model.ids_where(it => it.is_in(age_class, event) and model.is_holder(it))
+      == model.line_where(it => it.is_in(age_class, event) and model.is_holder(it))
     if not model.races.any((_, it) => it.is_in(age_class, event)) { continue }
 
     history = anonymous().send(Server.records.history(age_class, event))
-    fastest = model.ids_where(
+    fastest = model.line_where(
       it => it.is_in(age_class, event) and it.fate.is_public and model.was_fastest(it)
     )
     counted = model.ids_where(it => it.counts())
@@ -164,6 +212,11 @@ fn check_time(model: Model, id: Str, race: Race) {
   file = anonymous().send(Server.time_files.open(id))
   expect file.honour == model.honour(race)
   expect file.shown.is_protested == (race.fate is :protested)
+  expect (file.shown.race is none) == (race.hour is none)
+  if file.shown.race is some(its_race) {
+    expect ids(anonymous().send(Server.races.open(its_race.id)).shown.times).sorted()
+      == model.ids_where(it => it.is_beside(race) and it.fate.is_public).sorted()
+  }
 }
 
 fn check_career(model: Model, girl: Girl, id: Str) {
@@ -175,6 +228,8 @@ fn check_career(model: Model, girl: Girl, id: Str) {
 
   career = anonymous().send(Server.careers.open(id))
   expect ids(career.times) == model.ids_where(it => hers.has(it))
+  expect ids(career.former_records).sorted()
+    == model.ids_where(it => hers.has(it) and model.honour(it) is :former_record).sorted()
   for event in Event.all {
     best = hers.filter(it => it.counts() and it.event() == event).map(it => 2000 + it.time).min()
     expect career.bests.first_where(it => it.run.event == event)?.run.seconds.units == best
