@@ -9,12 +9,14 @@ import server/rules
 import server/saved_state
 import server/scenarios { TestClient, anonymous, checkpoint, main_host, start }
 import server/store
+import ../share/age_classes { AgeClass }
 import ../share/dates { day }
+import ../share/sprints { Run, Seconds }
 import ./account { mailed_code, signed_in }
 import ./careers
 import ./decisions { School }
 import ./main { play_with }
-import ./marks { Mark, Stamp }
+import ./marks { Ruling, Stamp, Statement }
 import ./people { everyone }
 import ./protests { protested }
 import ./records
@@ -26,6 +28,18 @@ import ./time_files { act }
 import ./times { ShownTime, hundred, submitted }
 
 with scenarios
+
+// A mark as it was saved before there were races.
+data Mark {
+  id: Text,
+  run: Run,
+  age_class: AgeClass,
+  submitted: Stamp,
+  confirmed: Stamp? = none,
+  struck: Statement? = none,
+  protest: Statement? = none,
+  rulings: List<Ruling> = [],
+}
 
 // State's tables, without its rules.
 type OldState {
@@ -51,7 +65,9 @@ fn play_on_old_data(scene: fn()) {
     main_host().run_function(() => {
       with saved_state.Store = old_database.open_in("data", state.store_options) {
         save_twins()
-        save_two_digit_years()
+        (coach_id, official_id) = (save_official("ann", "Ann"), save_official("omar", "Omar"))
+        save_two_digit_years(coach_id, official_id)
+        save_a_sports_day(coach_id, official_id)
         old_database.close()
       }
     })
@@ -87,8 +103,7 @@ fn save_twins() {
 }
 
 // Tia was born in 0010. Her 12.30 is confirmed, and her 12.80 is waiting.
-fn save_two_digit_years() {
-  (coach_id, official_id) = (save_official("ann", "Ann"), save_official("omar", "Omar"))
+fn save_two_digit_years(coach_id: Text, official_id: Text) {
   old_database.change(rules.no_caller(), (db, tx) => {
     db.runners.put("tia", Runner { name: "Tia", division: :girls, coach_id })
     db.birth_dates.put("tia", Private(coach_id, day("0010-03-15")))
@@ -109,12 +124,34 @@ fn save_two_digit_years() {
   })
 }
 
+// These are in Class 3. All are confirmed, apart from Gia's.
+const old_results: [(Str, Seconds, Str)] = [
+  ("Dee", 13.40, "2025-10-04"), ("Eve", 13.30, "2026-03-07"), ("Fay", 13.20, "2026-03-07"),
+  ("Flo", 13.20, "2026-03-07"), ("Gia", 13.10, "2026-03-07"),
+]
+
+fn save_a_sports_day(coach_id: Text, official_id: Text) {
+  old_database.change(rules.no_caller(), (db, tx) => {
+    for (name, seconds, date) in old_results {
+      db.runners.put(name, Runner { name, division: :girls, coach_id })
+      db.birth_dates.put(name, Private(coach_id, day("2012-03-15")))
+      db.marks.put(name, Mark {
+        id: name,
+        run: hundred(name, seconds, date),
+        age_class: :girls_3,
+        submitted: Stamp { user_id: coach_id, at: tx.now },
+        confirmed: if name == "Gia" { none } else { Stamp { user_id: official_id, at: tx.now } },
+      })
+    }
+  })
+}
+
 fn seen(user: TestClient, id: Str) -> Seen<ShownTime> {
   Seen.of(user.send(Server.time_files.open(id)).shown)
 }
 
-fn line_of_holders() -> List<Text> {
-  history = anonymous().send(Server.records.history(:girls_2, :m100))
+fn line_of_holders(age_class: AgeClass = :girls_2) -> List<Text> {
+  history = anonymous().send(Server.records.history(age_class, :m100))
   history.reigns.flat_map(reign => reign.holders.map(it => it.runner))
 }
 
@@ -151,6 +188,17 @@ test "a saved date before 1900 doesn't stop a decision or a correction, unless i
     a_day_later = Edit.of(tiana, girl("Tiana", born: "0010-03-16"))
     expect olga.send(Server.runners.correct("tia", a_day_later)) fails e
       and e.message == year_in_full
+  })
+}
+
+test "times that were saved before there were races keep their line, and can still be decided"
+    with test_tabs {
+  play_on_old_data(() => {
+    expect line_of_holders(:girls_3) == ["Dee", "Fay", "Flo"]
+    olga = signed_in("olga")
+    expect seen(olga, "Gia").value.race is none
+    act(olga.open_tab("/desk"), "Confirm", "Gia's 13.10")
+    expect line_of_holders(:girls_3) == ["Dee", "Gia"]
   })
 }
 
