@@ -73,6 +73,14 @@ test "every bad row says why at once, and what was typed stays" {
     }
 
     expect latest(tab).is_empty() and tab.value("Start time in Jamaica") == "10:00"
+
+    tab.click("Remove runner 1")
+    tab.type("Time 1", "12.90")
+    tab.type("Runner 3", "Av")
+    tab.click(css("[role=option]", text: "Ava"))
+    tab.type("Time 4", "13.10")
+    tab.click("Submit race")
+    expect latest(tab) == ["12.70", "12.90", "13.00", "13.10"]
   })
 }
 

@@ -4,7 +4,7 @@
 .decide { --gap: 0.6rem }
 
 .race { display: grid; gap: 1rem }
-.race > h3, .together p { margin: 0 }
+.race > *, .together p { margin: 0 }
 .race > :is(.docket, .together) { padding-top: 1rem; border-top: 1px solid var(--border) }
 .together { --gap: 0.6rem }
 
