@@ -1,5 +1,5 @@
-// An official's decisions about a time, or a whole race. Each takes that as the official saw it, and
-// is refused if it has changed since.
+// An official's decisions about a time, or a whole race. Each takes that as the official saw it,
+// and is refused if it has changed since.
 //
 // `State.rules` would pass a server that refused everything, so each also claims that an allowed
 // decision is saved. `times.shown` only panics if the runner is gone, which validity.stet rules

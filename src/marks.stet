@@ -54,7 +54,8 @@ pub fn Mark.status(self) -> Status {
 
 pub fn Mark.is_signed_by(self, user_id: Str) -> Bool {
   // A new field won't compile until it's listed here.
-  Mark { id: _, run: _, age_class: _, race: _, submitted, confirmed, struck, protest, rulings } = self
+  Mark { id: _, run: _, age_class: _, race: _, submitted, confirmed, struck, protest, rulings } =
+    self
   submitted.user_id == user_id
     or confirmed?.user_id == user_id
     or struck?.stamp.user_id == user_id
@@ -69,8 +70,8 @@ pub data MarkIndexes {
   undecided: store.Index<Moment>,     // Each mark that needs an official, by when it was submitted.
   public: store.Index<(Text, Text)>,  // Each mark that was ever confirmed, by class and event.
   race: store.Index<Text>,
-  race_place: store.Index<Text>,      // Each waiting or confirmed mark, by its race.
-  race_start: store.Index<Moment>,    // The same marks, by their date and start time.
+  race_place: store.Index<Text>,    // Each waiting or confirmed mark, by its race.
+  race_start: store.Index<Moment>,  // The same marks, by their date and start time.
 }
 
 pub MarkIndexes is store.Indexes<Text, Mark> {

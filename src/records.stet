@@ -71,6 +71,7 @@ export query history(now: Now, db: State, age_class: AgeClass, event: Event) -> 
   line = line_of(marks)
   listed = line.map(it => shown(db, it))
   proof only_public_marks_matter(marks, saved)
+  proof if has_marks_by_id(db) { record_line.no_time_is_listed_twice(marks) }
   proof showing_lists(listed, line, saved.filter(it => was_a_record(it, saved)), db)
 
   History {
@@ -122,7 +123,13 @@ spec fn lists(listed: [ShownTime], marks: [Mark], db: State) -> Bool {
       any holder in listed { holder.shows(mark, db) }
     }
     and if has_marks_by_id(db) { listed.all_distinct(it => it.id) }
-    and every i in 1..listed.size { listed[i - 1].run.date <= listed[i].run.date }
+    and every i in 1..listed.size { is_in_order(listed[i - 1], listed[i]) }
+}
+
+spec fn is_in_order(first: ShownTime, second: ShownTime) -> Bool {
+  first.run.date <= second.run.date
+    and first.run.seconds >= second.run.seconds
+    and record_line.are_in_order_if_tied(first.run, first.race, second.run, second.race)
 }
 
 // Each reign has one time, begins with its first holder's race, and lasts until the next begins.
@@ -169,6 +176,7 @@ proof fn showing_lists(listed: [ShownTime], found: [Mark], wanted: [Mark], db: S
   require every mark in found { wanted.has(mark) }
   require every mark in wanted { found.has(mark) }
   require if has_marks_by_id(db) { found.all_distinct(it => it.id) }
-  require record_line.is_oldest_first(found)
+  require record_line.is_oldest_first(found) and record_line.never_slows(found)
+  require record_line.has_ties_by_start(found)
   claim lists(listed, wanted, db)
 }

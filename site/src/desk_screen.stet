@@ -74,7 +74,11 @@ view RaceCard(card: Card, race: ShownRace, stuck: [Text]) {
         }
         for effect in card.effects { <p class="effect">{effect}</p> }
         <div class="row">
-          <button class="primary" aria-label="Confirm all: {@subject}" on.click={await confirm_all()}>
+          <button
+            class="primary"
+            aria-label="Confirm all: {@subject}"
+            on.click={await confirm_all()}
+          >
             "Confirm all"
           </button>
         </div>

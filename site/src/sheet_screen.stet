@@ -7,7 +7,9 @@ import ../../share/sprints { Event, most_in_a_race }
 import ../../src/runners
 import ../../src/sheets
 import ./layout { Field }
-import ./submit_screen { Advice, MeetFields, NoRunners, Submitting, WindField, choices_of, keyboard_for }
+import ./submit_screen {
+  Advice, MeetFields, NoRunners, Submitting, WindField, choices_of, keyboard_for,
+}
 
 view SheetScreen() at "/submit/race" in Submitting {
   live squad = await Server.runners.list()
@@ -77,7 +79,9 @@ view RaceFields(choices: [combobox.Option], sprint: Event) {
     </div>
   }
   if @row_keys.size < most_in_a_race {
-    <div><button type="button" on.click={add_row()}><Icon name={icons.plus}/>"Add a runner"</button></div>
+    <div>
+      <button type="button" on.click={add_row()}><Icon name={icons.plus}/>"Add a runner"</button>
+    </div>
   }
 }
 

@@ -22,8 +22,12 @@ pub view Submitting(children: view()) in Shell {
       <p>"A time counts once an official other than you has confirmed it."</p>
     </hgroup>
     <nav class="row switch" aria-label="What to submit">
-      <a class="button" href="/submit" aria-current={if not @is_race { "page" }}>"One time"</a>
-      <a class="button" href="/submit/race" aria-current={if @is_race { "page" }}>"A whole race"</a>
+      <a class="button" href="/submit" aria-current={if not @is_race { "page" }}>
+        "One time"
+      </a>
+      <a class="button" href="/submit/race" aria-current={if @is_race { "page" }}>
+        "A whole race"
+      </a>
     </nav>
   </header>
   <div class="with-aside">
@@ -46,7 +50,9 @@ view SubmitScreen() at "/submit" in Submitting {
   if @squad.is_empty() { <NoRunners/> } else { <TimeForm choices={choices_of(@squad)}/> }
 }
 
-pub view NoRunners() { <p class="empty"><a href="/runners">"Enter a runner first."</a></p> }
+pub view NoRunners() {
+  <p class="empty"><a href="/runners">"Enter a runner first."</a></p>
+}
 
 pub fn choices_of(squad: [ListedRunner]) -> List<combobox.Option> {
   squad.sorted_by(it => it.name[..]).map(it => combobox.Option { value: it.id, label: it.name })
