@@ -90,11 +90,26 @@ pub fn visible_marks_of(db: State, viewer: User?, runner_id: Str) -> List<Mark> 
   db.marks_of(runner_id).filter(mark => may_see(viewer, mark))
 }
 
-// Returns the race's marks, fastest first. To someone who may see none, it doesn't exist.
+// To someone who may see none of a race's times, it doesn't exist.
 pub fn visible_race(db: State, viewer: User?, id: Str) -> List<Mark> {
-  marks = db.marks_in_race(id).filter(mark => may_see(viewer, mark))
+  marks = visible_marks_in(db, viewer, id)
   if marks.is_empty() { fail calls.not_found("That race isn't here.") }
-  marks.sorted_by(mark => mark.run.seconds.units)
+  marks
+}
+
+// These are fastest first.
+pub fn visible_marks_in(db: State, viewer: User?, race_id: Str) -> List<Mark> {
+  claim every mark: Mark { result.has(mark) == is_visible_in(db, viewer, race_id, mark) }
+
+  db.marks_in_race(race_id)
+    .filter(mark => may_see(viewer, mark))
+    .sorted_by(mark => mark.run.seconds.units)
+}
+
+pub spec fn is_visible_in(db: State, viewer: User?, race_id: Text, mark: Mark) -> Bool {
+  mark.race?.id == race_id
+    and (viewer is not none or mark.confirmed is not none)
+    and any id: Text { db.marks.row(id) == mark }
 }
 
 pub fn public_marks_in(db: State, age_class: AgeClass, event: Event) -> List<Mark> {
@@ -201,49 +216,6 @@ fn is_serving_official(account: Member) -> Bool {
   is_official(account.role) and not account.invited and not account.disabled
 }
 
-// Returns the ids of the race's times that the user may confirm singly.
-pub fn marks_to_confirm(db: State, user: User, race_id: Str) -> List<Text> {
-  rows = db.marks.all_with_key(it => it.race, race_id).to_list()
-  allowed = rows.filter(((_, mark)) => refusal(db, user.id, user.role, :confirm, mark) is none)
-  if allowed.is_empty() {
-    fail calls.forbidden("This race has no time that you may confirm.")
-  }
-
-  allowed.map(((id, _)) => id)
-}
-
-// Returns the ids of the race's waiting and confirmed times, if the user may reject or strike out
-// each of them singly.
-pub fn marks_to_strike(db: State, user: User, race_id: Str) -> List<Text> {
-  rows = db.marks.all_with_key(it => it.race, race_id).to_list()
-  standing = rows.filter(((_, mark)) => mark.struck is none)
-  if standing.is_empty() {
-    fail calls.forbidden("This race has no time left to strike out.")
-  }
-
-  reasons = standing.filter_map(((_, mark)) => obstacle_to_striking(db, user, mark))
-  if not reasons.is_empty() {
-    fail calls.forbidden("Nothing was struck out. {reasons.join(" ")}")
-  }
-
-  standing.map(((id, _)) => id)
-}
-
-// Names a waiting or confirmed time, and says why the user may not reject it or strike it out.
-pub fn obstacle_to_striking(db: State, user: User, mark: Mark) -> Text? {
-  action: Action = if mark.confirmed is none { :reject } else { :strike_out }
-  reason = try refusal(db, user.id, user.role, action, mark)
-  "{times.shown(db, mark).runner}'s {mark.run.time_text()}: {reason}"
-}
-
-pub fn decides_races(user: User) -> Bool { is_official(user.role) }
-
-// Returns the race's marks, to an official.
-pub fn race_to_decide(db: State, user: User, id: Str) -> List<Mark> {
-  if not decides_races(user) { fail calls.forbidden("Only an official can decide that.") }
-  visible_race(db, user, id)
-}
-
 fn refusal(db: State, user_id: Str, role: Int, action: Action, mark: Mark) -> Str? {
   claim (result is none) == is_allowed(db, user_id, role, action, mark)
 
@@ -306,4 +278,85 @@ table wrong_protest(action: Action, protest: Protest) -> Str? {
   :uphold or :dismiss | :none_open       => "No protest against this time is waiting for a ruling."
   _                   | :none_open       => none
   _                   | _                => "This time is under protest, which needs a ruling first."
+}
+
+// ## Acting on a whole race
+
+// Whether the time with this id is in the race, and is waiting or confirmed.
+pub spec fn stands_in(db: State, race_id: Text, id: Text) -> Bool {
+  db.marks.row(id) is some(mark) and mark.race?.id == race_id and mark.struck is none
+}
+
+pub spec fn may_confirm_in(db: State, user: User, race_id: Text, id: Text) -> Bool {
+  db.marks.row(id) is some(mark)
+    and mark.race?.id == race_id
+    and is_allowed(db, user.id, user.role, :confirm, mark)
+}
+
+pub spec fn may_strike_race(db: State, user: User, race_id: Text) -> Bool {
+  any id: Text { stands_in(db, race_id, id) } and every id: Text {
+    if stands_in(db, race_id, id) and db.marks.row(id) is some(mark) {
+      may_turn_down(db, user, mark)
+    }
+  }
+}
+
+spec fn may_turn_down(db: State, user: User, mark: Mark) -> Bool {
+  is_allowed(db, user.id, user.role, :reject, mark)
+    or is_allowed(db, user.id, user.role, :strike_out, mark)
+}
+
+// Returns the ids of the race's times that the user may confirm singly.
+pub fn marks_to_confirm(db: State, user: User, race_id: Str) -> List<Text> {
+  claim succeeds == any id: Text { may_confirm_in(db, user, race_id, id) }
+  claim if succeeds {
+    every id: Text { result.has(id) == may_confirm_in(db, user, race_id, id) }
+  }
+
+  allowed = db.ids_in_race(race_id).filter(
+    id => db.marks.get(id) is some(mark) and refusal(db, user.id, user.role, :confirm, mark) is none
+  )
+  if allowed.is_empty() {
+    fail calls.forbidden("This race has no time that you may confirm.")
+  }
+
+  allowed
+}
+
+// Returns the ids of the race's waiting and confirmed times, if the user may reject or strike out
+// each of them singly.
+pub fn marks_to_strike(db: State, user: User, race_id: Str) -> List<Text> {
+  claim succeeds == may_strike_race(db, user, race_id)
+  claim if succeeds {
+    every id: Text { result.has(id) == stands_in(db, race_id, id) }
+  }
+
+  standing = db.ids_in_race(race_id).filter(id => db.marks.get(id)?.struck is none)
+  if standing.is_empty() {
+    fail calls.forbidden("This race has no time left to strike out.")
+  }
+
+  reasons = standing.filter_map(id => obstacle_to_striking(db, user, try db.marks.get(id)))
+  if not reasons.is_empty() {
+    fail calls.forbidden("Nothing was struck out. {reasons.join(" ")}")
+  }
+
+  standing
+}
+
+// Names a waiting or confirmed time, and says why the user may not reject it or strike it out.
+pub fn obstacle_to_striking(db: State, user: User, mark: Mark) -> Text? {
+  claim (result is none) == may_turn_down(db, user, mark)
+
+  action: Action = if mark.confirmed is none { :reject } else { :strike_out }
+  reason = try refusal(db, user.id, user.role, action, mark)
+  "{times.shown(db, mark).runner}'s {mark.run.time_text()}: {reason}"
+}
+
+pub fn decides_races(user: User) -> Bool { is_official(user.role) }
+
+// Returns the race's marks, to an official.
+pub fn race_to_decide(db: State, user: User, id: Str) -> List<Mark> {
+  if not decides_races(user) { fail calls.forbidden("Only an official can decide that.") }
+  visible_race(db, user, id)
 }

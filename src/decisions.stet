@@ -8,7 +8,7 @@ import calls { Seen }
 import server/backend { Tx, User }
 import server/store
 import ./access
-import ./marks { Mark, Reason, Statement }
+import ./marks { Mark, Marks, Reason, Statement }
 import ./races { ShownRace }
 import ./state { State, stamp }
 import ./times { ShownTime, changes_just, is_acceptable, seen_mark }
@@ -94,12 +94,26 @@ export mutation strike_out(
 // ## A whole race
 
 export mutation confirm_all(user: User, edit db: State, edit tx: Tx, seen: Seen<ShownRace>) {
+  claim succeeds
+    == (races.is_as_seen(old db, user, seen)
+      and any id: Text { access.may_confirm_in(old db, user, seen.value.id, id) })
+  claim if succeeds { seen.value.shows_all(old db, user) }
+  claim if succeeds {
+    every id: Text {
+      was = (old db).marks.row(id)
+      db.marks.row(id)
+        == if access.may_confirm_in(old db, user, seen.value.id, id) {
+          was.map(it => Mark { ..it, confirmed: stamp(tx) })
+        } else {
+          was
+        }
+    }
+  }
+
   races.check_seen(db, user, seen)
   ids = access.marks_to_confirm(db, user, seen.value.id)
   signed = stamp(tx)
-  for id in ids {
-    _ = db.marks.update(id, mark => { mark.confirmed = signed })
-  }
+  change_all(edit db.marks, ids, it => Mark { ..it, confirmed: signed })
 }
 
 // A time that's struck without having been confirmed is a rejected one.
@@ -110,10 +124,43 @@ export mutation strike_out_race(
   seen: Seen<ShownRace>,
   reason: Reason,
 ) {
+  claim succeeds
+    == (races.is_as_seen(old db, user, seen)
+      and access.may_strike_race(old db, user, seen.value.id))
+  claim if succeeds { seen.value.shows_all(old db, user) }
+  claim if succeeds {
+    every id: Text {
+      was = (old db).marks.row(id)
+      db.marks.row(id)
+        == if access.stands_in(old db, seen.value.id, id) {
+          was.map(it => Mark { ..it, struck: Statement { stamp: stamp(tx), reason } })
+        } else {
+          was
+        }
+    }
+  }
+
   races.check_seen(db, user, seen)
   ids = access.marks_to_strike(db, user, seen.value.id)
   statement = Statement { stamp: stamp(tx), reason }
-  for id in ids {
-    _ = db.marks.update(id, mark => { mark.struck = statement })
+  change_all(edit db.marks, ids, it => Mark { ..it, struck: statement })
+}
+
+fn change_all(edit marks: Marks, ids: [Text], change: pure fn(Mark) -> Mark) {
+  claim marks.has_same_origin(old marks)
+  claim every id: Text {
+    was = (old marks).row(id)
+    identical(marks.row(id), if ids.has(id) { was.map(it => change(it)) } else { was })
+  }
+
+  before = copy marks
+  for at, id in ids {
+    invariant marks.has_same_origin(before)
+    invariant every key: Text {
+      was = before.row(key)
+      identical(marks.row(key), if ids[..at].has(key) { was.map(it => change(it)) } else { was })
+    }
+
+    if before.get(id) is some(mark) { marks.put(id, change(mark)) }
   }
 }

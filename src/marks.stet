@@ -1,5 +1,6 @@
 // A mark is a submitted time, with all that has been decided about it. Athletes use the word, and
 // the code does too, since "time" means so much else.
+import time { Date }
 import server/store
 import ../share/age_classes { AgeClass }
 import ../share/dates { StartTime }
@@ -63,6 +64,17 @@ pub fn Mark.is_signed_by(self, user_id: Str) -> Bool {
     or rulings.any(it => it.protest.stamp.user_id == user_id or it.verdict.stamp.user_id == user_id)
 }
 
+pub spec fn Mark.stands_at(self, day: Date, start: StartTime) -> Bool {
+  @struck is none and @run.date == day and @race?.start == start
+}
+
+pub type Marks = store.Table<Text, Mark, store.InMemory, MarkIndexes>
+
+// How many of the race's times are waiting or confirmed.
+pub spec fn places_taken(marks: Marks, race_id: Text) -> Int {
+  marks.rows_with(it => it.race_place, race_id).size()
+}
+
 pub data MarkIndexes {
   runner: store.Index<Text>,
   submitter: store.Index<Text>,
@@ -70,8 +82,8 @@ pub data MarkIndexes {
   undecided: store.Index<Moment>,     // Each mark that needs an official, by when it was submitted.
   public: store.Index<(Text, Text)>,  // Each mark that was ever confirmed, by class and event.
   race: store.Index<Text>,
-  race_place: store.Index<Text>,    // Each waiting or confirmed mark, by its race.
-  race_start: store.Index<Moment>,  // The same marks, by their date and start time.
+  race_place: store.Index<Text>,              // Each waiting or confirmed mark, by its race.
+  race_start: store.Index<(Date, Int, Int)>,  // The same marks, by date, hour and minute.
 }
 
 pub MarkIndexes is store.Indexes<Text, Mark> {
@@ -81,12 +93,12 @@ pub MarkIndexes is store.Indexes<Text, Mark> {
     @submitter_and_runner.add((mark.submitted.user_id, mark.run.runner_id))
     if mark.status() is :waiting or mark.protest is not none { @undecided.add(mark.submitted.at) }
     if mark.confirmed is not none { @public.add((mark.age_class.name, mark.run.event.name)) }
-
-    race = mark.race else return
-    @race.add(race.id)
-    if mark.struck is none {
-      @race_place.add(race.id)
-      @race_start.add(mark.run.date.at(race.start))
+    if mark.race is some(race) {
+      @race.add(race.id)
+      if mark.struck is none {
+        @race_place.add(race.id)
+        @race_start.add((mark.run.date, race.start.hour, race.start.minute))
+      }
     }
   }
 }

@@ -18,6 +18,10 @@ pub data Striking { effects: List<Text>, obstacles: List<Text> }
 pub data RaceFile { shown: ShownRace, striking: Striking? }
 
 export query open(viewer: User?, db: State, id: Text) -> RaceFile by anyone {
+  claim succeeds == any mark: Mark { access.is_visible_in(db, viewer, id, mark) }
+  claim if succeeds { result.shown.id == id and result.shown.shows_all(db, viewer) }
+  claim if succeeds and viewer is none { result.striking is none }
+
   marks = access.visible_race(db, viewer, id)
   RaceFile { shown: shown(db, id, marks), striking: striking_for(db, viewer, marks) }
 }
@@ -39,9 +43,37 @@ pub fn shown(db: State, id: Str, marks: [Mark]) -> ShownRace {
 
 // Fails unless the user is an official, and the race is still as they saw it.
 pub fn check_seen(db: State, user: User, seen: Seen<ShownRace>) {
+  claim succeeds == is_as_seen(db, user, seen)
+  claim if succeeds { seen.value.shows_all(db, user) }
+
   id = seen.value.id
   seen.check_unchanged(
     shown(db, id, access.race_to_decide(db, user, id)),
     message: "This race has changed since you saw it. Look it over, and try again.",
   )
+}
+
+// ## What has to be shown
+
+// Whether this has each of the race's times that the viewer may see, as it is now, and no other.
+pub spec fn ShownRace.shows_all(self, db: State, viewer: User?) -> Bool {
+  every time in @times {
+    any mark: Mark {
+      access.is_visible_in(db, viewer, @id, mark) and time.shows(mark, db)
+    }
+  }
+    and every mark: Mark {
+      if access.is_visible_in(db, viewer, @id, mark) {
+        any time in @times { time.shows(mark, db) }
+      }
+    }
+}
+
+// Whether an official would be sent just this race now.
+pub spec fn is_as_seen(db: State, user: User, seen: Seen<ShownRace>) -> Bool {
+  (listed, marks) = (seen.value.times, access.visible_marks_in(db, user, seen.value.id))
+  user.role >= 1
+    and not marks.is_empty()
+    and listed.size == marks.size
+    and every at, mark in marks { listed[at].shows(mark, db) }
 }

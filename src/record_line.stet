@@ -58,9 +58,8 @@ fn ahead_of_all_faster(by_speed: [Mark]) -> List<Mark> {
   for at, mark in by_speed {
     invariant every minute: Int {
       (minute < first_so_far)
-        == (minute < Int.max_value() and every i in 0..at {
-          not counts(by_speed[i]) or minute < earliest(by_speed[i])
-        })
+        == (minute < Int.max_value()
+          and every i in 0..at { not counts(by_speed[i]) or minute < earliest(by_speed[i]) })
     }
 
     invariant every minute: Int {

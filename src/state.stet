@@ -8,7 +8,7 @@ import server/store
 import ../share/age_classes { AgeClass, Division }
 import ../share/dates { StartTime }
 import ../share/sprints { Event }
-import ./marks { Mark, MarkIndexes, Stamp }
+import ./marks { Mark, Marks, Stamp }
 import ./roles { Role }
 import ./rules
 import ./times
@@ -58,7 +58,7 @@ pub type State {
 
   // By runner id. These are children's, so they're private, and their owner is the runner's coach.
   pub birth_dates: store.Table<Text, Private<Date>> = store.Table(),
-  pub marks: store.Table<Text, Mark, store.InMemory, MarkIndexes> = store.Table(),  // by id
+  pub marks: Marks = store.Table(),  // by id
 }
 
 pub State is store.Tables
@@ -93,13 +93,35 @@ pub fn State.marks_by(self, user_id: Str, runner_id: Str) -> List<Mark> {
   @marks.all_with_key(it => it.submitter_and_runner, (user_id, runner_id)).values()
 }
 
+pub fn State.ids_in_race(self, race_id: Str) -> List<Text> {
+  claim every id: Text { result.has(id) == (@marks.row(id)?.race?.id == race_id) }
+
+  @marks.all_with_key(it => it.race, race_id).keys()
+}
+
 pub fn State.marks_in_race(self, race_id: Str) -> List<Mark> {
+  claim every mark in result {
+    mark.race?.id == race_id and any id: Text { @marks.row(id) == mark }
+  }
+
+  claim every id: Text {
+    if @marks.row(id) is some(mark) and mark.race?.id == race_id { result.has(mark) }
+  }
+
   @marks.all_with_key(it => it.race, race_id).values()
 }
 
 // The waiting and confirmed marks of every race that started then.
 pub fn State.marks_started(self, day: Date, start: StartTime) -> List<Mark> {
-  @marks.all_with_key(it => it.race_start, day.at(start)).values()
+  claim every mark in result {
+    mark.stands_at(day, start) and any id: Text { @marks.row(id) == mark }
+  }
+
+  claim every id: Text {
+    if @marks.row(id) is some(mark) and mark.stands_at(day, start) { result.has(mark) }
+  }
+
+  @marks.all_with_key(it => it.race_start, (day, start.hour, start.minute)).values()
 }
 
 // A runner is public from when their first time is confirmed.
@@ -285,7 +307,10 @@ pub State is saved_state.Stored {
       rules.races_agree(before, after),
     )
     checks.guard_rule("one race isn't entered as two", rules.splits_no_race(before, after))
-    checks.guard_rule("a race has ten times at most", rules.overfills_no_race(before, after))
+
+    roomy =
+      checks.keeps_rule("a race has ten times at most", rules.overfills_no_race(before, after))
+    proved require roomy
 
     once_each = checks.keeps_rule(
       "each person protests a time once",

@@ -69,13 +69,7 @@ export query my_latest(user: User, db: State) -> List<ShownTime> {
 }
 
 export mutation submit(_user: User, edit db: State, edit tx: Tx, run: Run) -> ShownTime {
-  claim succeeds
-    == (is_measured(run)
-      and typed_text.is_all_visible(run.meet)
-      and is_new(old db, run)
-      and run.date.year >= 1900
-      and run.date <= dates.in_jamaica(tx.now)
-      and (old db).class_of(run.runner_id, run.date) is not none)
+  claim succeeds == is_submittable(old db, run, tx.now)
   claim if succeeds {
     result.run == run
       and result.race is none
@@ -198,15 +192,30 @@ pub spec fn changes_just(
     and after.marks.differs_only_at(before.marks, id)
 }
 
-spec fn is_measured(run: Run) -> Bool {
+pub spec fn is_submittable(db: State, run: Run, now: Moment) -> Bool {
+  is_occasion(run.event, run.wind, run.meet, run.date, now) and is_result(db, run)
+}
+
+pub spec fn is_occasion(event: Event, wind: Wind?, meet: Text, date: Date, now: Moment) -> Bool {
+  (wind is none) == (event is :m400)
+    and typed_text.is_all_visible(meet)
+    and date.year >= 1900
+    and date <= dates.in_jamaica(now)
+}
+
+pub spec fn is_result(db: State, run: Run) -> Bool {
+  is_possible(run) and is_new(db, run) and db.class_of(run.runner_id, run.date) is not none
+}
+
+spec fn is_possible(run: Run) -> Bool {
   match run.event {
-    :m100 => run.seconds >= 9 and run.wind is not none
-    :m200 => run.seconds >= 19 and run.wind is not none
-    :m400 => run.seconds >= 42 and run.wind is none
+    :m100 => run.seconds >= 9
+    :m200 => run.seconds >= 19
+    :m400 => run.seconds >= 42
   }
 }
 
-spec fn is_new(db: State, run: Run) -> Bool {
+pub spec fn is_new(db: State, run: Run) -> Bool {
   every id: Text {
     if db.marks.row(id) is some(mark) and mark.struck is none {
       Run { ..mark.run, meet: run.meet } != run

@@ -11,6 +11,7 @@ pub spec fn is_valid(db: State) -> Bool {
     and has_every_runner(db)
     and has_every_birth_date(db)
     and has_marks_in_class(db)
+    and has_whole_races(db)
 }
 
 pub proof fn a_new_server_is_valid() { claim is_valid(State {}) }
@@ -41,7 +42,7 @@ spec fn has_marks_in_class(db: State) -> Bool {
   }
 }
 
-spec fn has_no_duplicates(db: State) -> Bool {
+pub spec fn has_no_duplicates(db: State) -> Bool {
   every id: Text {
     every other_id: Text {
       if db.marks.row(id) is some(mark) and db.marks.row(other_id) is some(other) {
@@ -55,6 +56,30 @@ spec fn are_duplicates(mark: Mark, other: Mark) -> Bool {
   mark.struck is none
     and other.struck is none
     and Run { ..mark.run, meet: other.run.meet } == other.run
+}
+
+// The harm is that two runners in one race get different winds, or that one runs in it twice.
+pub spec fn has_whole_races(db: State) -> Bool {
+  every id: Text {
+    every other_id: Text {
+      if db.marks.row(id) is some(mark) and db.marks.row(other_id) is some(other) {
+        id == other_id or fit_together(mark, other)
+      }
+    }
+  }
+}
+
+pub spec fn fit_together(mark: Mark, other: Mark) -> Bool {
+  if mark.race is not none and mark.race?.id == other.race?.id {
+    mark.race?.start == other.race?.start
+      and mark.run.meet == other.run.meet
+      and mark.run.date == other.run.date
+      and mark.run.event == other.run.event
+      and mark.run.wind == other.run.wind
+      and if mark.struck is none and other.struck is none {
+        mark.run.runner_id != other.run.runner_id
+      }
+  }
 }
 
 spec fn has_sound_marks(db: State) -> Bool {
