@@ -1,6 +1,6 @@
 # Sprint Records
 
-A Jamaican school's sprint record board. Coaches enter runners and submit times. Officials confirm them and rule on protests, and are told beforehand what each decision would do to the records. Visitors see the records, everyone who held each one before, and who decided what. The line of holders is never saved, but is worked out from the race dates whenever it's shown.
+A Jamaican school's sprint record board. Coaches enter runners, and submit times singly or a whole race on one sheet. Officials confirm them, strike out a race whose gauge was faulty, and rule on protests, and are told beforehand what each decision would do to the records. Visitors see the records, everyone who held each one before, and who decided what. The line of holders is never saved, but is worked out from the race dates and start times whenever it's shown.
 
 [NOTES.md](NOTES.md) has the rules. The classes there haven't been checked against ISSA's rule book.
 
@@ -19,7 +19,8 @@ The proofs cover the server's queries and mutations. They take the library's wor
 
 **The records that a visitor is sent,** going by all the saved times:
 - The board has every class and event once. Its holders are just the times that count and that no such time beats, each once, oldest first.
-- A record's history has just the times that count and that no such time had beaten by the end of their race day, each once, oldest first. So the order of confirming makes no difference to who is in it, and equal times share. It never gets slower, and it ends in the board's holders.
+- A record's history has just the times that count and that no such time had beaten, on an earlier date, or on the same date without being known to have started later. It has each once, oldest first. So the order of confirming makes no difference to who is in it, and equal times share. It never gets slower, a day's equal times go by start time with those that have none last, and it ends in the board's holders.
+- Where no time has a start time, as in data from before there were races, the line has just the times that nobody had beaten by the end of their day.
 - A time that's waiting, was rejected or struck out, or had a tailwind over +2.0 m/s is never a holder, and keeps nobody from being one.
 - Each record in a history begins with its first holder's race and lasts until the next begins, and its margin is what it took off the one before.
 
@@ -34,6 +35,7 @@ The proofs cover the server's queries and mutations. They take the library's wor
 - A protest only ends in a ruling, which strikes the time out if it's upheld, and otherwise doesn't. Nobody protests a time twice.
 - No time is saved with a date after today, no 100 m or 200 m time lacks its wind, and the same time is never waiting or confirmed twice.
 - No new time, and no new or changed birth date, is dated before 1900.
+- A race's times share one meet, date, start time, event and wind reading, and no runner has two that are waiting or confirmed. No time is added to a race that would then have over ten of those, or that hasn't started.
 - A waiting or confirmed time is in the class that its runner's details give, even after a correction.
 - Only a runner's coach or an official corrects them. Once a time of theirs has been confirmed, only an official who didn't enter them does. Every correction is saved with who made it and any former name. No runner is deleted.
 - No runner is given another runner's name, no account is given another account's, and no new name has a hidden character. Which spellings count as one name, and which characters are hidden, is only tested.
@@ -41,33 +43,40 @@ The proofs cover the server's queries and mutations. They take the library's wor
 **What's accepted:**
 - A confirmation, rejection, striking out, withdrawal, protest or ruling is accepted just when NOTES.md allows it and the time is still as the person saw it, which it isn't after any correction of its runner. It then makes that change, and changes no other time. Apart from the store's code, those mutations can only panic if the time's runner is missing, which no change can cause. The actions that a person is offered for a time are picked by the same rule.
 - Given the list of accounts, a time is found to have nobody to decide it just when that rule lets no account confirm, reject or rule on it, apart from those that are disabled or only invited. Fetching the accounts, and putting the answer on the desk's cards, is only tested.
-- A submission is refused just when its runner is unknown or had no class, or it's too fast, has the wrong kind of wind reading or a hidden character in its meet, is dated before 1900 or after today, or is a duplicate. Otherwise it's saved as it was sent.
+- A submission is refused just when its runner is unknown or had no class, or it's too fast, has the wrong kind of wind reading or a hidden character in its meet, is dated before 1900 or after today, or is a duplicate. Otherwise it's saved as it was sent, with no race.
+- A sheet is accepted just when each row could be submitted singly and is for a different runner, the race has started, and any race that it joins has the same wind, room for them and none of its runners. That's given that it matches one race at most, which is checked on every change. Each row then becomes one waiting time, in the race that the sheet matches or else a new one, and no other time changes. Reading a typed time such as 1:02.35, and saying what's wrong with each row, is only tested.
+- "Confirm all" is accepted just when an official has seen the race as it is now and may confirm one of its times singly. It then confirms just those. "Strike out the race" is accepted just when they've seen it as it is now, it has a waiting or confirmed time, and they could reject or strike out each of those singly. It then does so. Each time is saved as it would be singly, and no other changes. That a refused call saves nothing rests on the store.
 - A search is refused just when its words, its filters or its order are over 1,000 bytes, and the function that reads them is only ever given a short one. That nothing else spends time on a long one is only tested, by test/long_search.py.
 
+**A race's page:**
+- It's sent with just the race's times that the viewer may see, which for a visitor are those that were ever confirmed. It's refused just when there are none. Their order, and that the refusal reads as for a race that never existed, is only tested.
+
 **Birth dates:**
-- Unless you're an official or the runner's coach, a birth date makes no difference to what you're sent for the board, a history, a search, a time's page, a runner's page or your latest times, or to their refusals. The list of runners depends on it only through the runner's class today. src/privacy.stet needs a proof for each new query.
+- Unless you're an official or the runner's coach, a birth date makes no difference to what you're sent for the board, a history, a search, a time's page, a race's page, a runner's page or your latest times, or to their refusals. The list of runners depends on it only through the runner's class today. src/privacy.stet needs a proof for each new query.
 - The compiler checks that nothing unwraps one, except to show it to those people or to work out a class. New code could still find one out by comparing it with guesses, which only src/access.tests would catch.
 
 ## What's checked at run time
 - Each rule about mutations is also checked on every change, which saves nothing if one fails. The exceptions are that no protester strikes a time out, and that no birth date is set before 1900. Those are proved, and checked only by the mutations themselves.
-- The proofs don't cover rows that another release saved. A new release checks those as it starts, for ids, duplicates, second protests and classes.
+- That one race isn't entered as two is checked on every change.
+- The proofs don't cover rows that another release saved. A new release checks those as it starts, for ids, duplicates, second protests, classes and races.
 
 ## What's only tested
-- All that the screens draw, including the chart, which record is the latest, and how long each stood.
-- The rest of what the server works out: personal bests, the records on a runner's page, whether a time's page calls it a record, the times that are "fast enough, but not records", and which waiting times carry a warning. src/season.tests compares those with a plain model, over generated seasons. A time's history, which corrections a runner's page lists, searching, the desk's order and the effects of a decision have examples alone.
-- That no reply tells a visitor of a waiting or rejected time, a runner with no confirmed time or a protest's grounds, or gives an email address to anyone but an admin. That no mutation's reply gives away a birth date.
+- All that the screens draw, including the chart, which record is the latest, which are marked "Equalled", and how long each stood.
+- The rest of what the server works out: personal bests, the records and former records on a runner's page, whether a time's page calls it a record, the times that are "fast enough, but not records", and which waiting times carry a warning. src/season.tests compares those with a plain model, over generated seasons. A time's history, which corrections a runner's page lists, searching, the desk's cards and their order, and the effects of a decision have examples alone.
+- That no reply tells a visitor of a waiting or rejected time, a runner with no confirmed time or a protest's grounds, or gives an email address to anyone but an admin. That no mutation's reply gives away a birth date, and that no id gives away a race's hidden times.
 - That a valid runner or correction is accepted, and the rest of accounts and invitations, including that a taken ADMIN_NAME stops the server.
-- That old data with twin names or dates before 1900 still opens and works.
-- Lost replies, crashes, and people acting at once. Each of six races is run about 200 times, with different delays and orders.
+- That old data with twin names, dates before 1900 or no races still opens and works.
+- Lost replies, crashes, and people acting at once. Each of nine such clashes is run about 200 times, with different delays and orders.
 
 The app knows accounts, and not people, so "nobody" above means no one account. It can't tell that two names are one person, so an admin could open a second account under another name, and confirm their own times. A runner's classes can reveal the school year in which they were born.
 
 ## Finding your way
 - src/record_line.stet works out the records, and share/ has the classes, the events and the wind limit.
 - src/state.stet and src/marks.stet have what's saved, and src/rules.stet says how it may change. src/validity.stet says what's true of all of it.
+- src/sheets.stet enters a race, src/races.stet shows it, and src/decisions.stet decides it. A race has no row of its own, but is the times that share its id.
 - src/access.stet says who may see and do what. Most other files in src/ export what the screens in site/src/ call.
 
-The page uses Stet's look, data tables, dialogs, menus, toasts, tooltips and combobox. The board isn't a data table, since it's a fixed set of plaques with nothing to sort or filter. The events on a record's page are links and not tabs, so that each record has its own address. The chart is plain SVG, since there's no part for one.
+The page uses Stet's look, data tables, dialogs, menus, toasts, tooltips and combobox. The board isn't a data table, since it's a fixed set of plaques with nothing to sort or filter. The events on a record's page are links and not tabs, so that each record has its own address, and so is the choice between one time and a race. The chart is plain SVG, since there's no part for one. A sheet's rows and a race's card are a form and a list of decisions, and not data tables. A sheet's runners use the plain combobox, since SearchableSelect would stop the form at an unlisted name before the other rows could say what's wrong with them.
 
 ## Putting it online
 Stet's pages are experimental, and `stet doc KNOWN.pages` lists their known bugs.
@@ -76,5 +85,6 @@ For a hosting service, run `stet release --verify --target x86_64-linux-gnu` and
 - HOST=0.0.0.0 serves other machines, and PORT is 8080 by default. HOSTS lists the names that people call it by, separated by commas, such as notes.example.com or a router's nas.lan or nas.fritz.box. The server refuses any other, apart from an address or a local name such as localhost.
 - STET_BEHIND_PROXY=https says that a proxy in front of it handles TLS. With no proxy, as on a local network, set it to `none`. Passwords and cookies then travel unencrypted.
 - DATA is the folder that it saves in, which has to be on a disk that lasts. After the first start, set DATA_THERE=1, so that it won't start empty if that disk is missing. Back it up with `out/backup --from FOLDER --to NEW_FOLDER`, and never with cp.
+- A release from before there were races refuses to start on data that this one has saved, so back up before you upgrade.
 - ADMIN_EMAIL and ADMIN_PASSWORD add an admin, and ADMIN_NAME is the name that's published with their decisions. Admins can demote or disable each other. Use an address that's yours, since its mail can reset the password. If no admin can sign in, a new address adds another. They need a name that no account has, or the server stops and asks for another ADMIN_NAME.
 - SMTP is the mail relay's HOST:PORT, and SMTP_LOGIN is user:password@HOST if it needs a login. MAIL_FROM is the sender's address, and SITE_URL is where a mail's links lead.
