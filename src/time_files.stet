@@ -8,7 +8,7 @@ import ./access { Action }
 import ./account
 import ./effects
 import ./marks { Mark, Ruling, Stamp }
-import ./record_line { holders_of, line_of }
+import ./record_line { counts, holders_of, line_of }
 import ./state { State }
 import ./times { ShownTime }
 
@@ -82,6 +82,8 @@ fn marks_that_day(db: State, run: Run) -> List<Mark> {
 }
 
 fn honour_of(mark: Mark, rivals: [Mark]) -> Honour {
+  if not counts(mark) { return :no_record }
+
   holders = holders_of(rivals)
   if holders.has(mark) {
     return if holders.all(it => it.run.runner_id == mark.run.runner_id) {
