@@ -11,7 +11,7 @@ A Jamaican school's sprint record board. Coaches enter runners, and submit times
 Open http://127.0.0.1:8081, sign in, and invite coaches and officials from People, in the menu under your name. `stet run` prints each invitation's link in place of mailing it. It takes two people to get a time on the board. With no settings, the server shows an empty board that nobody can sign in to.
 
     stet prove --thorough
-    stet test --thorough --scripts    # needs Python 3, and Node 22.15 or later, as --watch does
+    stet test --thorough --scripts    # needs Python 3, Chromium, and Node 22.15 or later, as --watch does
     stet accept                       # after a change to the saved types
 
 ## What's proved
