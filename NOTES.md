@@ -1,7 +1,8 @@
 # Notes
 
 ## Open questions
-There are none.
+- **Should an official be able to amend their own amendment?** A submitted time is never edited, so an amendment is a new time in the official's name. They can't confirm or reject that, and so can't amend it again. They can withdraw it, and the coach can't. If two officials amend one time, a third has to confirm it.
+- **Should the wind of a whole race be amendable?** A race has one wind, and an amendment changes no other runner's time. So the wind can't be amended in a race that has any other time, and a wrong one still means striking out the race and entering it again.
 
 ## Rules that always hold
 ### Records
@@ -38,6 +39,12 @@ A class goes by the runner's age on the 1 September that began the school year o
 - Both are refused if the race has gained or lost a time since the official saw it, or any of its times or runners has changed.
 - A visitor sees no sign of a race's times that were never confirmed. For them, a race whose times are all like that doesn't exist.
 
+### Amendments
+- An official may amend just the times that they could reject, so never one that has been confirmed. Only the seconds and the wind change.
+- An amendment closes the wrong figures as "Amended", and submits the right ones as a new waiting time in the official's name. It's saved whole or not at all, and changes no record and no other time.
+- Whoever submitted a time or amended it counts as a submitter of every later version of it.
+- Amended figures are never changed or deleted, so staff can always find what the coach first sent. A visitor sees no sign of them.
+
 ### Protests
 - Only a confirmed time can be protested, and it has one open protest at most. Each person may protest a time once, including its submitter.
 - Only an official rules on a protest, and never on one that they raised, or one against a time that they submitted.
@@ -56,8 +63,8 @@ A class goes by the runner's age on the 1 September that began the school year o
 | | Sees | Does |
 |-|-|-|
 | A visitor | The records and their lines, each time that was ever confirmed with its runner, its race and its history, who protested it, and the rulings | Nothing |
-| A coach | Also every runner, waiting and rejected times, the grounds of protests, and the birth dates of the runners whom they entered | Enters runners, submits times and races, and raises protests |
-| An official | Also every birth date | Also confirms, rejects and strikes out times, and rules on protests |
+| A coach | Also every runner, waiting, rejected and amended times, the grounds of protests, and the birth dates of the runners whom they entered | Enters runners, submits times and races, and raises protests |
+| An official | Also every birth date | Also confirms, amends, rejects and strikes out times, and rules on protests |
 | An admin | Also everyone's email address | Also invites people, gives roles and disables accounts |
 
 - A runner's coach or an official may correct their details. Once one of their times has been confirmed, only an official who didn't enter them may. Every correction is signed and kept.
@@ -79,6 +86,11 @@ A class goes by the runner's age on the 1 September that began the school year o
 - A time that was rejected or struck out may be submitted afresh, and the official is warned.
 - A time with a different wind reading is a different time, since a heat and a final can be equal. The official is warned whenever a runner has both a legal and a wind-assisted time for one event and day.
 - Nothing is kept of a withdrawn time. So an official may withdraw theirs, and confirm it once someone else has submitted it. A race that gains a time which is then withdrawn is as it was, and one that loses all its times is gone.
+- An amendment is checked as a submission is, so a time that an earlier release saved with a date before 1900 can't be amended. It's also refused if it changes nothing, or if the time has changed since the official opened the form. The form then says why and keeps what was typed, even if the time has left the screen.
+- An amended time stays in its race, so its wind can't be amended if the race has any other time, even one that was turned down. If it has none, the race is entered afresh with the new wind, at a new address.
+- Staff see the first submission and every amendment on the page of each version of a time. Amended figures stay in the lists and in "Your latest", marked "Amended", and their page links to the latest version. A visitor sees the confirmed figures as submitted by the official who last amended them.
+- If an official withdraws their amendment, the wrong figures don't come back, and their page still says what the amendment was.
+- Amended figures cause no warning on the desk, unless the same figures are waiting again.
 - An official may decide on a time for a runner whom they entered or renamed, if someone else submitted it.
 - An official may strike out a time that isn't under protest, with a published reason, even if someone else's protest against it was dismissed.
 - The official who confirmed a time may rule on a protest against it.
