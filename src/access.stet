@@ -230,17 +230,18 @@ fn refusal(db: State, user_id: Str, role: Int, action: Action, mark: Mark) -> St
   if mark.status() is :waiting { none } else { wrong_protest(action, protest_for(user_id, mark)) }
 }
 
-// A time is still theirs if it was turned down, and someone else has submitted it afresh.
+// A time is still theirs if it was turned down, and someone else has submitted it afresh, or
+// if it has been amended.
 fn has_submitted(db: State, user_id: Str, mark: Mark) -> Bool {
   claim result
     == (mark.submitted.user_id == user_id or any id: Text {
       db.marks.row(id) is some(saved)
         and saved.submitted.user_id == user_id
-        and saved.run.is_same_as(mark.run)
+        and (saved.run.is_same_as(mark.run) or saved.is_version_of(mark))
     })
 
   mark.submitted.user_id == user_id
-    or db.marks_by(user_id, mark.run.runner_id).any(it => it.run.is_same_as(mark.run))
+    or db.marks_by(user_id, mark.run.runner_id).any(it => it.run.is_same_as(mark.run) or it.is_version_of(mark))
 }
 
 type Protest = none_open | had_my_ruling | mine_is_open | another_is_open
@@ -268,6 +269,7 @@ table wrong_status(action: Action, status: Status) -> Str? {
   _                                | :waiting    => "This time hasn't been confirmed."
   _                                | :rejected   => "This time has already been rejected."
   _                                | :struck_out => "This time has already been struck out."
+  _                                | :amended    => "This time has already been amended."
 }
 
 table wrong_protest(action: Action, protest: Protest) -> Str? {

@@ -30,32 +30,45 @@ pub data Mark {
   protest: Statement? = none,  // This is the open one. It moves to `rulings` once it's ruled on.
   rulings: List<Ruling> = [],
   race: Race? = none,  // This is none for a time that was submitted singly.
+
+  // A mark is never edited, so an amendment strikes it and adds another, in the official's name.
+  // Those are versions of one time, and each later one has the id of the first.
+  is_amended: Bool = false,
+  original_id: Text? = none,
 }
   where (@run.wind is not none) == @run.event.measures_wind
     and (@protest is none or (@confirmed is not none and @struck is none))
+    and (not @is_amended or (@confirmed is none and @struck is not none))
 
 pub table Status | title: Str {
   waiting        | "Waiting"
   confirmed      | "Confirmed"
   rejected       | "Rejected"
   struck_out     | "Struck out"
+  amended        | "Amended"
 }
 
 pub fn Mark.status(self) -> Status {
   claim (result is :confirmed | :struck_out) == (@confirmed is not none)
-  claim (result is :rejected | :struck_out) == (@struck is not none)
+  claim (result is :rejected | :struck_out | :amended) == (@struck is not none)
 
   match (@confirmed is not none, @struck is not none) {
     (false, false) => :waiting
     (true, false) => :confirmed
-    (false, true) => :rejected
+    (false, true) => if @is_amended { :amended } else { :rejected }
     (true, true) => :struck_out
   }
 }
 
+pub fn Mark.first_id(self) -> Text { @original_id else @id }
+
+pub fn Mark.is_version_of(self, other: Mark) -> Bool {
+  @run.runner_id == other.run.runner_id and @first_id() == other.first_id()
+}
+
 pub fn Mark.is_signed_by(self, user_id: Str) -> Bool {
   // A new field won't compile until it's listed here.
-  Mark { id: _, run: _, age_class: _, race: _, submitted, confirmed, struck, protest, rulings } =
+  Mark { id: _, run: _, age_class: _, race: _, is_amended: _, original_id: _, submitted, confirmed, struck, protest, rulings } =
     self
   submitted.user_id == user_id
     or confirmed?.user_id == user_id

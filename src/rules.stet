@@ -23,17 +23,21 @@ pub fn decisions_are_impartial(before: State, after: State, tx: Tx) -> Bool {
 
     tx.role >= Role.official.rank()
       and mark.submitted.user_id != tx.user_id
-      and never_submitted(before, tx.user_id, mark.run)
+      and never_submitted(before, tx.user_id, mark)
   })
 }
 
-// A time that was turned down can be submitted afresh, so it may have had several submitters.
-fn never_submitted(db: State, user_id: Str, run: Run) -> Bool {
+// A time can be amended, or turned down and submitted afresh, so it may have had several submitters.
+fn never_submitted(db: State, user_id: Str, mark: Mark) -> Bool {
   claim result == every id: Text {
-    if db.marks.row(id) is some(mark) { mark.submitted.user_id != user_id or not is_of(mark, run) }
+    if db.marks.row(id) is some(saved) { not is_theirs(saved, user_id, mark) }
   }
 
-  db.marks_of(run.runner_id).all(it => it.submitted.user_id != user_id or not is_of(it, run))
+  db.marks_of(mark.run.runner_id).all(it => not is_theirs(it, user_id, mark))
+}
+
+fn is_theirs(saved: Mark, user_id: Str, mark: Mark) -> Bool {
+  saved.submitted.user_id == user_id and (is_of(saved, mark.run) or saved.is_version_of(mark))
 }
 
 // Whatever a change does to a mark has the stamp of the person who is making it.
@@ -50,8 +54,8 @@ pub fn history_is_kept(before: State, after: State) -> Bool {
   after.marks.all_changes(before.marks, (_, was, now) => {
     earlier = was else return true
     later = now else return earlier.confirmed is none and earlier.struck is none
-    Mark { confirmed, struck, protest, rulings, .. } = later
-    Mark { ..earlier, confirmed, struck, protest, rulings } == later
+    Mark { confirmed, struck, is_amended, protest, rulings, .. } = later
+    Mark { ..earlier, confirmed, struck, is_amended, protest, rulings } == later
       and (earlier.confirmed is none or confirmed == earlier.confirmed)
       and (earlier.struck is none or later == earlier)
   })
@@ -99,6 +103,40 @@ fn is_of(mark: Mark, run: Run) -> Bool {
   Run { runner_id, event, seconds, wind, date, meet: _ } = mark.run
   runner_id == run.runner_id
     and (event, seconds, wind, date) == (run.event, run.seconds, run.wind, run.date)
+}
+
+// ## Amendments
+
+// The change that closes the wrong figures adds the right ones, and the other way round.
+pub fn amendments_are_whole(before: State, after: State) -> Bool {
+  after.marks.all_changes(before.marks, (_, was, now) => {
+    mark = now else return true
+    if was is some(earlier) {
+      mark.is_amended == earlier.is_amended or is_replaced(before, after, mark)
+    } else {
+      not mark.is_amended and (mark.original_id is none or is_replacement(before, after, mark))
+    }
+  })
+}
+
+fn is_replaced(before: State, after: State, wrong: Mark) -> Bool {
+  rows = after.marks.all_with_key(it => it.runner, wrong.run.runner_id).to_list()
+  rows.any(((id, right)) => not before.marks.has(id) and replaces(right, wrong))
+}
+
+fn is_replacement(before: State, after: State, right: Mark) -> Bool {
+  rows = after.marks.all_with_key(it => it.runner, right.run.runner_id).to_list()
+  rows.any(((id, wrong)) => before.marks.get(id)?.is_amended == false and replaces(right, wrong))
+}
+
+fn replaces(right: Mark, wrong: Mark) -> Bool {
+  Run { seconds, wind, .. } = right.run
+  wrong.is_amended
+    and right.status() is :waiting
+    and right.original_id == wrong.first_id()
+    and right.run == Run { ..wrong.run, seconds, wind }
+    and right.race?.start == wrong.race?.start
+    and (right.race == wrong.race or wind != wrong.run.wind)
 }
 
 // ## Races

@@ -230,6 +230,12 @@ pub State is saved_state.Stored {
     )
     proved require permanent
 
+    whole = tx.keeps_rule(
+      "an amendment replaces a waiting time's figures, and nothing else",
+      rules.amendments_are_whole(before, after),
+    )
+    proved require whole
+
     already_run = tx.keeps_rule(
       "no time is dated after today",
       rules.races_have_been_run(before, after, tx.now),

@@ -241,6 +241,70 @@ test "a time and its decisions are never rewritten" {
   expect not is_allowed("omar", db => strike(edit db, "rejected", "omar"))
 }
 
+fn close_as_amended(edit db: State, id: Str, user_id: Str) {
+  mark = db.marks.get(id) else panic("it's in the sample")
+  save(edit db, Mark { ..mark, struck: statement_by(user_id), is_amended: true })
+}
+
+fn replacement_by(user_id: Str, id: Str = "new") -> Mark {
+  Mark { ..mark_by(user_id, id), original_id: "waiting" }
+}
+
+fn amend(edit db: State, user_id: Str, right: Mark, id: Str = "waiting") {
+  close_as_amended(edit db, id, user_id)
+  save(edit db, right)
+}
+
+test "only an official who didn't submit a time amends it, and in their own name" {
+  (who, may) = each(("olga", true), ("ann", false), ("bo", false))
+  expect is_allowed(who, db => amend(edit db, who, replacement_by(who))) == may
+  expect not is_allowed("olga", db => amend(edit db, "olga", replacement_by("ann")))
+}
+
+test "an amendment is saved whole" {
+  expect not is_allowed("olga", db => close_as_amended(edit db, "waiting", "olga"))
+  expect not is_allowed("olga", db => save(edit db, replacement_by("olga")))
+  expect not is_allowed("olga", db => amend(edit db, "olga", mark_by("olga")))
+  expect not is_allowed("olga", db => {
+    strike(edit db, "waiting", "olga")
+    save(edit db, replacement_by("olga"))
+  })
+}
+
+test "an amendment changes nothing but the seconds and the wind" {
+  var before = sample()
+  enter(edit before, "kim", "ann")
+  right = replacement_by("olga")
+  (changed, may) = each(
+    (Mark { ..right, run: sprints.Run { ..right.run, wind: -1.0 } }, true),
+    (Mark { ..right, run: sprints.Run { ..right.run, runner_id: "kim" } }, false),
+    (Mark { ..right, run: sprints.Run { ..right.run, event: :m200 } }, false),
+    (Mark { ..right, run: sprints.Run { ..right.run, meet: "Champs" } }, false),
+    (Mark { ..right, run: sprints.Run { ..right.run, date: day("2027-02-07") } }, false),
+    (Mark { ..right, race: in_race("tia").race }, false),
+  )
+  expect is_allowed_in(before, "olga", db => amend(edit db, "olga", changed)) == may
+}
+
+test "amended figures are never deleted, reopened or replaced again" {
+  var before = sample()
+  amend(edit before, "olga", replacement_by("olga"))
+  again = Mark { ..replacement_by("omar", "again"), run: hundred("tia", 12.55) }
+  expect is_allowed_in(before, "omar", db => amend(edit db, "omar", again, id: "new"))
+  expect not is_allowed_in(before, "omar", db => save(edit db, again))
+  expect not is_allowed_in(before, "ann", db => db.marks.remove("waiting"))
+  expect not is_allowed_in(before, "olga", db => save(edit db, mark_by("ann", "waiting")))
+}
+
+test "nobody decides on a time if they submitted or amended any version of it" {
+  var before = sample()
+  amend(edit before, "olga", replacement_by("olga"))
+  again = Mark { ..replacement_by("omar", "again"), run: hundred("tia", 12.55) }
+  amend(edit before, "omar", again, id: "new")
+  who = each("ann", "olga", "omar", "admin")
+  expect is_allowed_in(before, who, db => confirm(edit db, "again", who)) == (who == "admin")
+}
+
 // Bo's time for the runner, whose name is its id too.
 fn in_race(runner_id: Str, race_id: Str = "heat", start: Str = "10:00") -> Mark {
   Mark {

@@ -55,7 +55,7 @@ pub fn file_of(db: State, viewer: User?, mark: Mark) -> TimeFile {
     effects: match mark.status() {
       :waiting => effects.of_confirming(db, mark, rivals)
       :confirmed => effects.of_striking(db, mark, rivals)
-      :rejected | :struck_out => []
+      :rejected | :struck_out | :amended => []
     },
   }
 }

@@ -45,7 +45,7 @@ view Evidence(file: TimeFile) {
       <p class="eyebrow">
         if file.shown.status is :waiting { "Waiting for an official" } else { {file.honour.title} }
       </p>
-      <p class="clock" class.struck={file.shown.status is :rejected | :struck_out}>
+      <p class="clock" class.struck={file.shown.status is :rejected | :struck_out | :amended}>
         {@run.time_text()}
       </p>
     </div>
