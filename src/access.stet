@@ -241,7 +241,8 @@ fn has_submitted(db: State, user_id: Str, mark: Mark) -> Bool {
     })
 
   mark.submitted.user_id == user_id
-    or db.marks_by(user_id, mark.run.runner_id).any(it => it.run.is_same_as(mark.run) or it.is_version_of(mark))
+    or db.marks_by(user_id, mark.run.runner_id)
+      .any(it => it.run.is_same_as(mark.run) or it.is_version_of(mark))
 }
 
 type Protest = none_open | had_my_ruling | mine_is_open | another_is_open

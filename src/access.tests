@@ -1,8 +1,9 @@
 import calls { Edit, Seen }
 import server/access_test { Customer }
-import server/scenarios { anonymous }
+import server/scenarios { TestClient, anonymous }
 import server/two_worlds
 import ./account { signed_in }
+import ./amendments { amended }
 import ./decisions { School, school }
 import ./main { play }
 import ./people { invited }
@@ -44,7 +45,7 @@ test "only an admin can tell what a member's email address is" with scenarios {
       () => admin.post_call(Server.people.invite("Ann", "ann@example.com", :coach)),
       () => admin.post_call(Server.people.invite("Ann", "amy@example.com", :coach)),
     )
-    _ = submitted(bo, "Tia", 12.50)
+    try_to_amend(bo, submitted(bo, "Tia", 12.50))
     _ = entered(bo, sheet_of(bo, "Tia 12.70"))
   })
 }
@@ -60,7 +61,7 @@ test "beyond their class, other coaches and visitors learn nothing of a birth da
       () => bo.post_call(Server.runners.add(girl("Tia", born: "2009-09-02"))),
       () => bo.post_call(Server.runners.add(girl("Tia", born: "2010-08-31"))),
     )
-    _ = submitted(ours.coach, "Tia", 12.50)
+    try_to_amend(ours.coach, submitted(ours.coach, "Tia", 12.50))
     _ = entered(ours.coach, sheet_of(ours.coach, "Tia 12.70"))
     visit(ours.confirmed("Tia", 12.60))
   })
@@ -164,6 +165,11 @@ test "a visitor can't tell what a protest's grounds are, before or after its rul
   })
 }
 
+fn try_to_amend(coach: TestClient, shown: ShownTime) {
+  expect amended(coach, shown, 12.55) fails e and e.kind is :forbidden
+  expect amended(anonymous(), shown, 12.55) fails e and e.kind is :signed_out
+}
+
 // A visitor who is refused everything learns nothing either, so make sure that they get this far.
 fn visit(shown: ShownTime) {
   expect anonymous().send(Server.time_files.open(shown.id)).shown.run == shown.run
@@ -182,6 +188,7 @@ fn set_up_users(name: Str) -> Customer {
   ours = School { coach: copy coach, official: copy official }
   _ = entered(coach, sheet_of(coach, "Racer-{name} 12.80"))
   _ = submitted(coach, "Runner {name}", 12.50)
+  _ = amended(official, submitted(coach, "Runner {name}", 12.04), 12.40)
   _ = protested(coach, ours.confirmed("Runner {name}", 12.60))
   _ = ours.confirmed("Runner {name}", 12.70)
   official.send(Server.decisions.strike_out(Seen.of(ours.confirmed("Runner {name}", 12.90)), "No."))
@@ -193,7 +200,7 @@ fn set_up_users(name: Str) -> Customer {
     staff: [copy admin, copy official],  // They may see every user's data.
     staff_only: [
       "/_calls/people/*", "/_calls/decisions/*", "/_calls/desk/*", "/_calls/protests/uphold",
-      "/_calls/protests/dismiss",
+      "/_calls/protests/dismiss", "/_calls/amendments/*",
     ],
     refused: [(signed_out, "/_calls/runners/list"), (official, "/_calls/people/*")],
     leavers: [(leaver, admin.new_call(Server.people.set_disabled(leaver_id, true)))],

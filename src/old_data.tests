@@ -13,6 +13,7 @@ import ../share/age_classes { AgeClass }
 import ../share/dates { day }
 import ../share/sprints { Run, Seconds }
 import ./account { mailed_code, signed_in }
+import ./amendments
 import ./careers
 import ./decisions { School }
 import ./main { play_with }
@@ -198,6 +199,18 @@ test "times that were saved before there were races keep their line, and can sti
     olga = signed_in("olga")
     expect seen(olga, "Gia").value.race is none
     act(olga.open_tab("/desk"), "Confirm", "Gia's 13.10")
+    expect line_of_holders(:girls_3) == ["Dee", "Gia"]
+  })
+}
+
+test "a time that an earlier release saved can be amended, unless it's dated before 1900" {
+  play_on_old_data(() => {
+    olga = signed_in("olga")
+    expect olga.send(Server.amendments.amend(seen(olga, "waiting"), 12.08, 1.0)) fails e
+      and e.message == year_in_full
+
+    gia = olga.send(Server.amendments.amend(seen(olga, "Gia"), 13.01, 1.0))
+    signed_in("omar").send(Server.decisions.confirm(Seen.of(gia)))
     expect line_of_holders(:girls_3) == ["Dee", "Gia"]
   })
 }

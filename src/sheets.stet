@@ -100,6 +100,8 @@ fn marks_for(db: State, edit tx: Tx, sheet: Sheet) -> List<Mark> {
   marks
 }
 
+pub fn unused_race_id(db: State, edit tx: Tx) -> Text { race_to_join(db, [], split_id(tx.new_id()).1) }
+
 fn split_id(id: Str) -> (Text, Text) { (id[..14], id[14..]) }
 
 fn race_to_join(db: State, entered: [Mark], new_id: Str) -> Text {
