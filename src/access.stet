@@ -90,6 +90,15 @@ pub fn visible_marks_of(db: State, viewer: User?, runner_id: Str) -> List<Mark> 
   db.marks_of(runner_id).filter(mark => may_see(viewer, mark))
 }
 
+// The versions of an amended time, oldest first. A visitor only sees one that was confirmed.
+pub fn visible_versions(db: State, viewer: User?, mark: Mark) -> List<Mark> {
+  if not mark.is_amended and mark.original_id is none { return [mark] }
+
+  visible_marks_of(db, viewer, mark.run.runner_id)
+    .filter(it => it.is_version_of(mark))
+    .sorted_by(it => it.original_id is not none)
+}
+
 // To someone who may see none of a race's times, it doesn't exist.
 pub fn visible_race(db: State, viewer: User?, id: Str) -> List<Mark> {
   marks = visible_marks_in(db, viewer, id)

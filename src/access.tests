@@ -139,6 +139,24 @@ test "a visitor can't tell that a race has a waiting or rejected time" with scen
   })
 }
 
+test "a visitor can't tell what a confirmed time's figures were before it was amended"
+    with scenarios {
+  set_time_limit(5m)
+  two_worlds.run(play, worlds => {
+    (ours, omar) = (school(), invited("omar", :official).0)
+    (one, other) = (sheet_of(ours.coach, "Tia 12.05"), sheet_of(ours.coach, "Tia 12.95", wind: 2.4))
+    _ = worlds.secretly_either(
+      owner: ours.coach,
+      outsiders: [anonymous()],
+      () => ours.coach.post_call(Server.sheets.enter(one)),
+      () => ours.coach.post_call(Server.sheets.enter(other)),
+    )
+    right = amended(ours.official, ours.coach.send(Server.times.my_latest())[0], 12.50, -1.0)
+    omar.send(Server.decisions.confirm(Seen.of(right)))
+    visit(right)
+  })
+}
+
 type Outcome = open | dismissed | upheld
 
 test "a visitor can't tell what a protest's grounds are, before or after its ruling"

@@ -1,6 +1,6 @@
 import calls { Edit }
-import server/scenarios { TestClient, anonymous, kill, start }
-import ../share/dates { day }
+import test_tabs { BrowserTab, css, open_tab }
+import server/scenarios { TestClient, anonymous, kill, start, wait }
 import ./account { signed_in }
 import ./decisions
 import ./desk
@@ -12,7 +12,7 @@ import ./sheets { SportsDay, entered, race_id, results_of, sports_day }
 import ./time_files
 import ./times { submitted }
 
-with scenarios
+with scenarios, test_tabs
 
 // Bea's 12.05 at +1.0.
 pub fn slip_by(person: TestClient) -> ShownTime { submitted(person, "Bea", 12.05, "2026-03-07") }
@@ -155,6 +155,82 @@ test "of two amendments and a confirmation at once, just one takes effect" (dela
     expect replies.sorted() == [200, 403, 403]
     expect waiting == ["Bea 12.50", "Bea 12.55", ""][replies.find(200) else 0]
     expect line_in_class_2() == if waiting == "" { "Ava 12.60, Bea 12.05" } else { "Ava 12.60" }
+  })
+}
+
+// ## What's shown afterwards
+
+fn history_on(tab: BrowserTab) -> List<Text> { tab.texts(css(".entry, .reason")) }
+
+test "the coach finds what they sent, and who amended it, from their latest times" {
+  play(() => {
+    us = sports_day()
+    slip = slip_by(us.ann)
+    wait(24h)
+    right = amended(us.olga, slip, 12.50)
+    tab = us.ann.open_tab("/submit")
+    expect tab.texts(css("aside li :is(.clock, .badge)"))
+      == ["12.05", "Amended", "12.60", "Confirmed"]
+    tab.click("Bea")
+    story: List<Text> = [
+      "Submitted by ann on 1 Mar 2027",
+      "Amended by olga on 2 Mar 2027",
+      "From 12.05 at +1.0 m/s to 12.50 at +1.0 m/s.",
+    ]
+    expect history_on(tab) == story and tab.count(css(".actions")) == 0
+    expect tab.texts(css(".alert"))
+      == ["These figures were amended. The time is now 12.50 (waiting)."]
+    tab.click("12.50")
+    expect tab.address() == "/times/{right.id}" and history_on(tab) == story
+  })
+}
+
+test "staff see every amendment of a confirmed time, and a visitor sees none" {
+  play(() => {
+    us = sports_day()
+    slip = slip_by(us.ann)
+    _ = amended(us.olga, submitted(us.ann, "Bea", 13.07, "2026-03-07"), 13.70)
+    right = amended(us.omar, amended(us.olga, slip, 12.50), 12.50, -1.0)
+    signed_in("admin").send(Server.decisions.confirm(Seen.of(right)))
+    expect history_on(us.bo.open_tab("/times/{right.id}")) == [
+      "Submitted by ann on 1 Mar 2027",
+      "Amended by olga on 1 Mar 2027",
+      "From 12.05 at +1.0 m/s to 12.50 at +1.0 m/s.",
+      "Amended by omar on 1 Mar 2027",
+      "From 12.50 at +1.0 m/s to 12.50 at −1.0 m/s.",
+      "Confirmed by Mrs Grant on 1 Mar 2027",
+    ]
+    expect us.ann.send(Server.time_files.open(slip.id)).latest?.id == right.id
+    expect history_on(open_tab("/times/{right.id}", browser: "visitor"))
+      == ["Submitted by omar on 1 Mar 2027", "Confirmed by Mrs Grant on 1 Mar 2027"]
+    expect anonymous().send(Server.time_files.open(slip.id)) fails e and e.kind is :not_found
+  })
+}
+
+test "what the coach sent is still on file once the amendment is withdrawn" {
+  play(() => {
+    us = sports_day()
+    slip = slip_by(us.ann)
+    right = amended(us.olga, slip, 12.50)
+    for shown in [slip, right] {
+      expect us.ann.send(Server.times.withdraw(Seen.of(shown))) fails e and e.kind is :forbidden
+    }
+
+    us.olga.send(Server.times.withdraw(Seen.of(right)))
+    tab = us.ann.open_tab("/times/{slip.id}")
+    expect history_on(tab)[2] == "From 12.05 at +1.0 m/s to 12.50 at +1.0 m/s."
+    expect tab.is_visible("These figures were amended, and the official then withdrew the time.")
+    expect on_the_desk(us).is_empty()
+  })
+}
+
+test "amended figures cause no warning on the desk, until they're sent again" {
+  play(() => {
+    us = sports_day()
+    _ = amended(us.olga, slip_by(us.ann), 12.50, each(1.0, 2.4))
+    expect us.omar.open_tab("/desk").count(css(".alert")) == 0
+    expect us.ann.open_tab("/times/{slip_by(us.ann).id}")
+      .has_text(css("main"), "turned down before")
   })
 }
 

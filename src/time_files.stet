@@ -21,6 +21,7 @@ pub table Honour | title: Str {
 
 pub table Step | title: Str {
   submitted    | "Submitted"
+  amended      | "Amended"
   confirmed    | "Confirmed"
   rejected     | "Rejected"
   struck_out   | "Struck out"
@@ -31,12 +32,14 @@ pub table Step | title: Str {
 
 pub data Entry { step: Step, person: Text, date: Date, reason: Text? }
 
-// `born` is none if the viewer may not see it.
+// `born` is none if the viewer may not see it. `latest` is the time's last version, which is this
+// one unless it was amended, and is none if that version was withdrawn.
 pub data TimeFile {
   shown: ShownTime,
   honour: Honour,
   born: Date?,
   entries: List<Entry>,
+  latest: ShownTime?,
   actions: List<Action>,
   effects: List<Text>,
   is_second_try: Bool,
@@ -63,11 +66,13 @@ pub fn file_of(db: State, viewer: User?, mark: Mark) -> TimeFile {
 // Has no honour and no effects, and so needs no rebuilt line.
 pub fn file_without_records(db: State, viewer: User?, mark: Mark) -> TimeFile {
   that_day: List<Mark> = if mark.status() is :waiting { marks_that_day(db, mark.run) } else { [] }
+  versions = access.visible_versions(db, viewer, mark)
   TimeFile {
     shown: times.shown(db, mark),
     honour: :no_record,
     born: access.birth_date(db, viewer, mark.run.runner_id),
-    entries: entries_of(db, viewer, mark),
+    entries: entries_of(db, viewer, mark, versions),
+    latest: versions.first_where(it => not it.is_amended).map(it => times.shown(db, it)),
     actions: access.actions(db, viewer, mark),
     effects: [],
     is_second_try: that_day.any(it => it.struck is not none),
@@ -76,9 +81,12 @@ pub fn file_without_records(db: State, viewer: User?, mark: Mark) -> TimeFile {
 }
 
 // These may be from the same race. Without a warning, a coach could take a time that one official
-// has turned down to another, or bring back a wind-assisted one with a legal wind.
+// has turned down to another, or bring back a wind-assisted one with a legal wind. A slip that was
+// amended casts no doubt, unless its own figures come back.
 fn marks_that_day(db: State, run: Run) -> List<Mark> {
-  db.marks_of(run.runner_id).filter(it => it.run.event == run.event and it.run.date == run.date)
+  db.marks_of(run.runner_id)
+    .filter(it => it.run.event == run.event and it.run.date == run.date)
+    .filter(it => not it.is_amended or it.run.is_same_as(run))
 }
 
 fn honour_of(mark: Mark, rivals: [Mark]) -> Honour {
@@ -96,8 +104,16 @@ fn honour_of(mark: Mark, rivals: [Mark]) -> Honour {
   if line_of(rivals).has(mark) { :former_record } else { :no_record }
 }
 
-fn entries_of(db: State, viewer: User?, mark: Mark) -> List<Entry> {
-  var entries: List<Entry> = [entry(db, :submitted, mark.submitted)]
+fn entries_of(db: State, viewer: User?, mark: Mark, versions: [Mark]) -> List<Entry> {
+  var entries: List<Entry> = [entry(db, :submitted, versions[0].submitted)]
+  for version in versions {
+    if version.is_amended and version.struck is some(amendment) {
+      entries.push(entry(db, :amended, amendment.stamp, amendment.reason))
+    }
+  }
+
+  if mark.is_amended { return entries }
+
   if mark.confirmed is some(stamp) { entries.push(entry(db, :confirmed, stamp)) }
   for ruling in mark.rulings {
     Ruling { protest, verdict, is_upheld } = ruling

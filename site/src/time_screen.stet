@@ -2,6 +2,7 @@
 import router
 import ../../share/dates
 import ../../src/time_files { Entry, TimeFile }
+import ../../src/times { ShownTime }
 import ./layout { Shell }
 import ./time_actions { Actions }
 import ./time_parts { Badges, contest_of }
@@ -20,6 +21,7 @@ view TimeScreen(id: Text) at "/times/{id}" in Shell {
     </hgroup>
     <Badges shown={@shown}/>
   </header>
+  if @shown.status is :amended { <Amended latest={@file.latest}/> }
   <Evidence file={@file}/>
   <div class="with-aside">
     <div class="stack">
@@ -35,6 +37,20 @@ view TimeScreen(id: Text) at "/times/{id}" in Shell {
       </aside>
     }
   </div>
+}
+
+view Amended(latest: ShownTime?) {
+  <p class="alert warning">
+    if latest is some(right) {
+      <span>
+        "These figures were amended. The time is now "
+        <a href="/times/{right.id}">{right.run.time_text()}</a>
+        " ({right.status.title.lower_ascii()})."
+      </span>
+    } else {
+      "These figures were amended, and the official then withdrew the time."
+    }
+  </p>
 }
 
 view Evidence(file: TimeFile) {
