@@ -68,8 +68,20 @@ pub fn Mark.is_version_of(self, other: Mark) -> Bool {
 
 pub fn Mark.is_signed_by(self, user_id: Str) -> Bool {
   // A new field won't compile until it's listed here.
-  Mark { id: _, run: _, age_class: _, race: _, is_amended: _, original_id: _, submitted, confirmed, struck, protest, rulings } =
-    self
+  Mark {
+    id: _,
+    run: _,
+    age_class: _,
+    race: _,
+    is_amended: _,
+    original_id: _,
+    submitted,
+    confirmed,
+    struck,
+    protest,
+    rulings,
+  } = self
+
   submitted.user_id == user_id
     or confirmed?.user_id == user_id
     or struck?.stamp.user_id == user_id

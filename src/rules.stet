@@ -27,7 +27,8 @@ pub fn decisions_are_impartial(before: State, after: State, tx: Tx) -> Bool {
   })
 }
 
-// A time can be amended, or turned down and submitted afresh, so it may have had several submitters.
+// A time can be amended, or turned down and submitted afresh, so it may have had several
+// submitters.
 fn never_submitted(db: State, user_id: Str, mark: Mark) -> Bool {
   claim result == every id: Text {
     if db.marks.row(id) is some(saved) { not is_theirs(saved, user_id, mark) }

@@ -100,7 +100,9 @@ fn marks_for(db: State, edit tx: Tx, sheet: Sheet) -> List<Mark> {
   marks
 }
 
-pub fn unused_race_id(db: State, edit tx: Tx) -> Text { race_to_join(db, [], split_id(tx.new_id()).1) }
+pub fn unused_race_id(db: State, edit tx: Tx) -> Text {
+  race_to_join(db, [], split_id(tx.new_id()).1)
+}
 
 fn split_id(id: Str) -> (Text, Text) { (id[..14], id[14..]) }
 

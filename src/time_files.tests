@@ -23,7 +23,7 @@ test "a time's page tells a visitor who confirmed it, and who struck it out and 
     path = "/times/{submitted(ours.coach, "Tia", 12.50).id}"
     tab = ours.official.open_tab(path)
     expect tab.texts(css("dd")) == ["Sports Day", "6 Feb 2027", "+1.0 m/s", "4 May 2010"]
-    expect tab.texts(css(".actions button")) == ["Confirm", "Reject"]
+    expect tab.texts(css(".actions button")) == ["Confirm", "Reject", "Amend"]
     tab.click("Confirm: Tia's 12.50")
     tab.click("Cancel")
     expect tab.is_visible("Waiting for an official")

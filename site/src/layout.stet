@@ -7,6 +7,7 @@ import widgets/menus
 import widgets/toasts
 import ../../src/account { Profile }
 import ../../src/desk
+import ./amend_form { AmendDialog }
 import ./sign_in { SignInAgain }
 
 // Goes around every screen.
@@ -15,7 +16,10 @@ pub view Layout(children: view()) {
   if Server.session_ended { <SignInAgain/> }
 
   // An invisible screen keeps its typing and its scroll position.
-  <div class.signed-out={Server.session_ended}>children()</div>
+  <div class.signed-out={Server.session_ended}>
+    children()
+    <AmendDialog/>
+  </div>
   <dialog.ConfirmDialog/>
   <toasts.ToastList/>
 

@@ -11,6 +11,9 @@ view RulesScreen() at "/rules" in Shell {
       <Rule heading="It takes two people">
         "A coach submits a time, and an official confirms it. Nobody confirms a time that they submitted. Both names are published, and the time can never be edited."
       </Rule>
+      <Rule heading="A slip can be amended">
+        "While a time is waiting, an official may amend its seconds or wind. The right figures are submitted in that official's name for another to confirm, and the wrong ones stay on file for staff."
+      </Rule>
       <Rule heading="Race dates decide">
         "A time is a record if nobody in its class had run faster before it. If an old result turns up years later, it takes its proper place, and the line of holders is rebuilt."
       </Rule>

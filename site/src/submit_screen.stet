@@ -141,8 +141,8 @@ pub view Advice(sprint: Event, typed_wind: Str) {
 }
 
 // The form reads plain seconds by itself, and is handed the seconds of a time that has minutes.
-view SecondsField(sprint: Event) {
-  var typed = ""
+pub view SecondsField(sprint: Event, at_first: Text = "") {
+  var typed = at_first
   live has_minutes = @typed.has(':')
 
   <Field

@@ -8,6 +8,7 @@ import ../../src/marks { Reason }
 import ../../src/protests
 import ../../src/time_files { TimeFile }
 import ../../src/times { ShownTime }
+import ./amend_form
 import ./time_parts { circumstances, contest_of }
 
 table label_of(action: Action) -> Str {
@@ -97,6 +98,11 @@ pub view Actions(file: TimeFile, is_in_race: Bool = false, on.withdrawn) {
       >
         {label_of(offered)}
       </button>
+      if offered is :reject {
+        <button aria-label="Amend: {subject_of(file)}" on.click={amend_form.open(file.shown)}>
+          "Amend"
+        </button>
+      }
     }
   </div>
   if @asking is some(chosen) {

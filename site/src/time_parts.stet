@@ -39,7 +39,7 @@ table tone_of(status: Status) -> Literal {
   :waiting                 => "hue-1"
   :confirmed               => "success"
   :rejected or :struck_out => "danger"
-  :amended => "warning"
+  :amended                 => "warning"
 }
 
 pub view ProtestBadge() { <span class="badge protest">"Under protest"</span> }
