@@ -2,14 +2,16 @@
 // about records with a plain model of NOTES.md. The model calls none of the server's code.
 import calls { Seen }
 import test_tabs { css }
-import server/scenarios { anonymous }
+import server/scenarios { TestClient, anonymous }
 import ../share/age_classes { AgeClass }
 import ../share/dates { clock, day }
 import ../share/sprints { Event, Hundredths, Run, Tenths }
+import ./amendments { amended }
 import ./careers
 import ./decisions { School, school }
 import ./desk
 import ./main { play }
+import ./people { invited }
 import ./protests { protested }
 import ./races
 import ./records
@@ -45,6 +47,8 @@ type Girl = ava | bea
 type Few = Int where 0 <= it <= 3
 
 // Officials get to the races in the order of `turn`. One that has an `hour` is entered on a sheet.
+// One that `had_a_slip` is sent with wrong figures, and amended. Nothing in the model depends on
+// that.
 data Race {
   girl: Girl,
   meet: Meet,
@@ -52,6 +56,7 @@ data Race {
   distance: Few,
   time: Few,
   wind: Few,
+  had_a_slip: Bool,
   fate: Fate,
   turn: Few,
 }
@@ -140,7 +145,7 @@ fn Model.honour(self, race: Race) -> Honour {
 
 fn ids(listed: [ShownTime]) -> List<Text> { listed.map(it => it.id) }
 
-fn submit_all(ours: School, season: [Race]) -> Model {
+fn submit_all(ours: School, amender: TestClient, season: [Race]) -> Model {
   runner_ids = Girl.all.map(girl => runner_id(ours.coach, girl.name))
   var model = Model {}
   for race in season {
@@ -155,6 +160,16 @@ fn submit_all(ours: School, season: [Race]) -> Model {
 
     if model.refusal(race) is some(refusal) {
       expect submit(ours, run, race.hour) fails e and e.message.starts_with(refusal)
+    } else if race.had_a_slip {
+      // These figures would be a record. The wind can only be wrong in a race of one.
+      is_alone = not model.races.any((_, it) => it.is_beside(race))
+      wrong = Run {
+        ..run,
+        seconds: 19.00,
+        wind: if is_alone { Tenths.units(20) } else { run.wind },
+      }
+
+      model.races[amended(amender, submit(ours, wrong, race.hour), run.seconds, run.wind).id] = race
     } else {
       model.races[submit(ours, run, race.hour).id] = race
     }
@@ -171,17 +186,18 @@ fn submit(ours: School, run: Run, hour: Few?) -> ShownTime {
   ours.coach.send(Server.sheets.enter(Sheet { meet, date, start, event, wind, rows }))[0]
 }
 
-fn decide(ours: School, id: Str, fate: Fate) {
+fn decide(ours: School, amender: TestClient, id: Str, race: Race) {
   School { coach, official } = ours
   waiting = copy coach.send(Server.time_files.open(id)).shown
-  if fate.is_public { official.send(Server.decisions.confirm(Seen.of(waiting))) }
-  match fate {
+  if race.fate.is_public { official.send(Server.decisions.confirm(Seen.of(waiting))) }
+  match race.fate {
     :confirmed | :waiting => {}
     :protested => _ = protested(coach, waiting)
     :dismissed => official.send(Server.protests.dismiss(protested(coach, waiting), "No."))
     :upheld => official.send(Server.protests.uphold(protested(coach, waiting), "Yes."))
     :struck_out => official.send(Server.decisions.strike_out(protests.look_at(waiting), "No."))
     :rejected => official.send(Server.decisions.reject(Seen.of(waiting), "No."))
+    :withdrawn if race.had_a_slip => amender.send(Server.times.withdraw(Seen.of(waiting)))
     :withdrawn => coach.send(Server.times.withdraw(Seen.of(waiting)))
   }
 }
@@ -244,11 +260,11 @@ fn check_career(model: Model, girl: Girl, id: Str) {
 test "after any season, a visitor is told what a plain model says" (season: Season) {
   set_time_limit(5m)
   play(() => {
-    ours = school()
-    model = submit_all(ours, season)
+    (ours, omar) = (school(), invited("omar", :official).0)
+    model = submit_all(ours, omar, season)
     for turn in 0..=3 {
       for id, race in model.races {
-        if race.turn == turn { decide(ours, id, race.fate) }
+        if race.turn == turn { decide(ours, omar, id, race) }
       }
     }
 
@@ -266,9 +282,9 @@ test "after any season, no time awaits an official with a doubt about it unmenti
 ) with test_tabs {
   set_time_limit(5m)
   play(() => {
-    ours = school()
-    model = submit_all(ours, season)
-    for id, race in model.races { decide(ours, id, race.fate) }
+    (ours, omar) = (school(), invited("omar", :official).0)
+    model = submit_all(ours, omar, season)
+    for id, race in model.races { decide(ours, omar, id, race) }
     for id, race in model.races {
       if race.fate is not :waiting { continue }
 
