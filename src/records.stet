@@ -40,6 +40,7 @@ fn record_in(db: State, age_class: AgeClass, event: Event) -> Record {
 
   spec saved = db.saved_marks_in(age_class, event)
   proof only_public_marks_matter(marks, saved)
+  proof if has_marks_by_id(db) { record_line.no_time_is_listed_twice(marks) }
   proof showing_lists(listed, holders, saved.filter(it => is_unbeaten(it, saved)), db)
   Record { age_class, event, holders: listed }
 }

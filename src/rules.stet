@@ -121,11 +121,21 @@ pub fn amendments_are_whole(before: State, after: State) -> Bool {
 }
 
 fn is_replaced(before: State, after: State, wrong: Mark) -> Bool {
+  claim result == any id: Text {
+    before.marks.row(id) is none and after.marks.row(id) is some(saved) and replaces(saved, wrong)
+  }
+
   rows = after.marks.all_with_key(it => it.runner, wrong.run.runner_id).to_list()
   rows.any(((id, right)) => not before.marks.has(id) and replaces(right, wrong))
 }
 
 fn is_replacement(before: State, after: State, right: Mark) -> Bool {
+  claim result == any id: Text {
+    before.marks.row(id)?.is_amended == false
+      and after.marks.row(id) is some(saved)
+      and replaces(right, saved)
+  }
+
   rows = after.marks.all_with_key(it => it.runner, right.run.runner_id).to_list()
   rows.any(((id, wrong)) => before.marks.get(id)?.is_amended == false and replaces(right, wrong))
 }

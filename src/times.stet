@@ -79,11 +79,7 @@ export mutation submit(_user: User, edit db: State, edit tx: Tx, run: Run) -> Sh
       and db.marks.differs_only_at(old db.marks, result.id)
   }
 
-  check_speed(run)
-  check_occasion(run.event, run.wind, run.meet, run.date, tx.now)
-  age_class = class_for(db, run)
-  check_new(db, run)
-
+  age_class = checked_class(db, run, tx.now)
   id = tx.new_id()
   mark = Mark { id, run, age_class, submitted: stamp(tx) }
   db.marks.insert(id, mark)
@@ -105,6 +101,18 @@ export mutation withdraw(user: User, edit db: State, seen: Seen<ShownTime>) {
 
   _ = seen_mark(db, user, :withdraw, seen)
   db.marks.remove(seen.value.id)
+}
+
+// Returns the run's class, if it can be submitted.
+pub fn checked_class(db: State, run: Run, now: Moment) -> AgeClass {
+  claim succeeds == is_submittable(db, run, now)
+  claim if succeeds { db.class_of(run.runner_id, run.date) == result }
+
+  check_speed(run)
+  check_occasion(run.event, run.wind, run.meet, run.date, now)
+  age_class = class_for(db, run)
+  check_new(db, run)
+  age_class
 }
 
 pub fn check_speed(run: Run) {

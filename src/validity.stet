@@ -12,6 +12,8 @@ pub spec fn is_valid(db: State) -> Bool {
     and has_every_birth_date(db)
     and has_marks_in_class(db)
     and has_whole_races(db)
+    and has_every_original(db)
+    and has_one_open_version(db)
 }
 
 pub proof fn a_new_server_is_valid() { claim is_valid(State {}) }
@@ -79,6 +81,29 @@ pub spec fn fit_together(mark: Mark, other: Mark) -> Bool {
       and if mark.struck is none and other.struck is none {
         mark.run.runner_id != other.run.runner_id
       }
+  }
+}
+
+// What the coach first sent is on file for every amended time.
+spec fn has_every_original(db: State) -> Bool {
+  every id: Text {
+    if db.marks.row(id) is some(mark) and mark.original_id is some(original_id) {
+      db.marks.row(original_id) is some(original)
+        and original.is_amended
+        and original.original_id is none
+        and original.run.runner_id == mark.run.runner_id
+    }
+  }
+}
+
+// The harm is that the wrong figures and the right ones are both waiting, or both count.
+spec fn has_one_open_version(db: State) -> Bool {
+  every id: Text {
+    every other_id: Text {
+      if db.marks.row(id) is some(mark) and db.marks.row(other_id) is some(other) {
+        id == other_id or mark.first_id() != other.first_id() or mark.is_amended or other.is_amended
+      }
+    }
   }
 }
 
