@@ -42,7 +42,7 @@ A class goes by the runner's age on the 1 September that began the school year o
 ### Amendments
 - An official may amend just the times that they could reject, so never one that has been confirmed. Only the seconds and the wind change.
 - An amendment closes the wrong figures as "Amended", and submits the right ones as a new waiting time in the official's name. It's saved whole or not at all, and changes no record and no other time.
-- Whoever submitted a time or amended it counts as a submitter of every later version of it.
+- Whoever submitted a time or amended it counts as a submitter of every version of it.
 - Amended figures are never changed or deleted, so staff can always find what the coach first sent. A visitor sees no sign of them.
 
 ### Protests

@@ -1,6 +1,6 @@
 # Sprint Records
 
-A Jamaican school's sprint record board. Coaches enter runners, and submit times singly or a whole race on one sheet. Officials confirm them, strike out a race whose gauge was faulty, and rule on protests, and are told beforehand what each decision would do to the records. Visitors see the records, everyone who held each one before, and who decided what. The line of holders is never saved, but is worked out from the race dates and start times whenever it's shown.
+A Jamaican school's sprint record board. Coaches enter runners, and submit times singly or a whole race on one sheet. Officials confirm them, amend slips, strike out a race whose gauge was faulty, and rule on protests, and are told beforehand what each decision would do to the records. Visitors see the records, everyone who held each one before, and who decided what. The line of holders is never saved, but is worked out from the race dates and start times whenever it's shown.
 
 [NOTES.md](NOTES.md) has the rules. The classes there haven't been checked against ISSA's rule book.
 
@@ -29,13 +29,14 @@ The proofs cover the server's queries and mutations. They take the library's wor
 - Today is the date five hours behind UTC.
 
 **Every mutation,** including any that's added later:
-- Only an official confirms, rejects or strikes out a time or rules on a protest, and never on a time that they submitted, even if it was turned down and someone else has submitted it afresh. Nobody rules on their own protest, or strikes out a time that they have protested.
+- Only an official confirms, amends, rejects or strikes out a time or rules on a protest, and never on a time that they submitted or amended, even if it has been amended since, or those figures were turned down and someone else has submitted them afresh. Nobody rules on their own protest, or strikes out a time that they have protested.
 - Each runner, submission, decision and protest is saved under the account that made it. No time is edited, and no decision is changed or deleted.
+- Amended figures are only closed in a change that adds waiting ones for the same runner, event, meet, date and start time. They were never confirmed, and at most one version of a time isn't closed. What the coach first sent stays saved. That staff are shown it is only tested.
 - An account's name isn't changed or removed, even by an admin, once it's on a submission, decision, protest, correction or runner's entry. That someone who is only invited has done none of those is checked whenever their invitation is renamed or withdrawn. That the screens show the saved name is only tested.
 - A protest only ends in a ruling, which strikes the time out if it's upheld, and otherwise doesn't. Nobody protests a time twice.
 - No time is saved with a date after today, no 100 m or 200 m time lacks its wind, and the same time is never waiting or confirmed twice.
 - No new time, and no new or changed birth date, is dated before 1900.
-- A race's times share one meet, date, start time, event and wind reading, and no runner has two that are waiting or confirmed. No time is added to a race that would then have over ten of those, or that hasn't started.
+- A race's times share one meet, date, start time, event and wind reading, and no runner has two that are waiting or confirmed. No time is added to a race that would then have over ten of those, or that hasn't started. For an amendment, the ten is checked on every call.
 - A waiting or confirmed time is in the class that its runner's details give, even after a correction.
 - Only a runner's coach or an official corrects them. Once a time of theirs has been confirmed, only an official who didn't enter them does. Every correction is saved with who made it and any former name. No runner is deleted.
 - No runner is given another runner's name, no account is given another account's, and no new name has a hidden character. Which spellings count as one name, and which characters are hidden, is only tested.
@@ -45,6 +46,7 @@ The proofs cover the server's queries and mutations. They take the library's wor
 - Given the list of accounts, a time is found to have nobody to decide it just when that rule lets no account confirm, reject or rule on it, apart from those that are disabled or only invited. Fetching the accounts, and putting the answer on the desk's cards, is only tested.
 - A submission is refused just when its runner is unknown or had no class, or it's too fast, has the wrong kind of wind reading or a hidden character in its meet, is dated before 1900 or after today, or is a duplicate. Otherwise it's saved as it was sent, with no race.
 - A sheet is accepted just when each row could be submitted singly and is for a different runner, the race has started, and any race that it joins has the same wind, room for them and none of its runners. That's given that it matches one race at most, which is checked on every change. Each row then becomes one waiting time, in the race that the sheet matches or else a new one, and no other time changes. Reading a typed time such as 1:02.35, and saying what's wrong with each row, is only tested.
+- An amendment is accepted just when the official could reject the time as they saw it, the figures differ and could be submitted, and any race has started and either keeps its wind or has no other time. It then closes the wrong figures, and saves the right ones as waiting, both in the official's name. They're in the same race if the wind is the same, and otherwise have the same start time. No other time changes, and no confirmed time comes or goes.
 - "Confirm all" is accepted just when an official has seen the race as it is now and may confirm one of its times singly. It then confirms just those. "Strike out the race" is accepted just when they've seen it as it is now, it has a waiting or confirmed time, and they could reject or strike out each of those singly. It then does so. Each time is saved as it would be singly, and no other changes. That a refused call saves nothing rests on the store.
 - A search is refused just when its words, its filters or its order are over 1,000 bytes, and the function that reads them is only ever given a short one. That nothing else spends time on a long one is only tested, by test/long_search.py.
 
@@ -62,11 +64,11 @@ The proofs cover the server's queries and mutations. They take the library's wor
 
 ## What's only tested
 - All that the screens draw, including the chart, which record is the latest, which are marked "Equalled", and how long each stood.
-- The rest of what the server works out: personal bests, the records and former records on a runner's page, whether a time's page calls it a record, the times that are "fast enough, but not records", and which waiting times carry a warning. src/season.tests compares those with a plain model, over generated seasons. A time's history, which corrections a runner's page lists, searching, the desk's cards and their order, and the effects of a decision have examples alone.
-- That no reply tells a visitor of a waiting or rejected time, a runner with no confirmed time or a protest's grounds, or gives an email address to anyone but an admin. That no mutation's reply gives away a birth date, and that no id gives away a race's hidden times.
+- The rest of what the server works out: personal bests, the records and former records on a runner's page, whether a time's page calls it a record, the times that are "fast enough, but not records", and which waiting times carry a warning. src/season.tests compares those with a plain model, over generated seasons. A time's history, its amendments, which corrections a runner's page lists, searching, the desk's cards and their order, and the effects of a decision have examples alone.
+- That no reply tells a visitor of a waiting, rejected or amended time, a runner with no confirmed time or a protest's grounds, or gives an email address to anyone but an admin. That no mutation's reply gives away a birth date, and that no id gives away a race's hidden times.
 - That a valid runner or correction is accepted, and the rest of accounts and invitations, including that a taken ADMIN_NAME stops the server.
 - That old data with twin names, dates before 1900 or no races still opens and works.
-- Lost replies, crashes, and people acting at once. Each of nine such clashes is run about 200 times, with different delays and orders.
+- Lost replies, crashes, and people acting at once. Each of ten such clashes is run about 200 times, with different delays and orders.
 
 The app knows accounts, and not people, so "nobody" above means no one account. It can't tell that two names are one person, so an admin could open a second account under another name, and confirm their own times. A runner's classes can reveal the school year in which they were born.
 
@@ -74,6 +76,7 @@ The app knows accounts, and not people, so "nobody" above means no one account. 
 - src/record_line.stet works out the records, and share/ has the classes, the events and the wind limit.
 - src/state.stet and src/marks.stet have what's saved, and src/rules.stet says how it may change. src/validity.stet says what's true of all of it.
 - src/sheets.stet enters a race, src/races.stet shows it, and src/decisions.stet decides it. A race has no row of its own, but is the times that share its id.
+- src/amendments.stet amends a time, by closing it and adding another version that has the first one's id.
 - src/access.stet says who may see and do what. Most other files in src/ export what the screens in site/src/ call.
 
 The page uses Stet's look, data tables, dialogs, menus, toasts, tooltips and combobox. The board isn't a data table, since it's a fixed set of plaques with nothing to sort or filter. The events on a record's page are links and not tabs, so that each record has its own address, and so is the choice between one time and a race. The chart is plain SVG, since there's no part for one. A sheet's rows and a race's card are a form and a list of decisions, and not data tables. A sheet's runners use the plain combobox, since SearchableSelect would stop the form at an unlisted name before the other rows could say what's wrong with them.
@@ -85,6 +88,6 @@ For a hosting service, run `stet release --verify --target x86_64-linux-gnu` and
 - HOST=0.0.0.0 serves other machines, and PORT is 8080 by default. HOSTS lists the names that people call it by, separated by commas, such as notes.example.com or a router's nas.lan or nas.fritz.box. The server refuses any other, apart from an address or a local name such as localhost.
 - STET_BEHIND_PROXY=https says that a proxy in front of it handles TLS. With no proxy, as on a local network, set it to `none`. Passwords and cookies then travel unencrypted.
 - DATA is the folder that it saves in, which has to be on a disk that lasts. After the first start, set DATA_THERE=1, so that it won't start empty if that disk is missing. Back it up with `out/backup --from FOLDER --to NEW_FOLDER`, and never with cp.
-- A release from before there were races refuses to start on data that this one has saved, so back up before you upgrade.
+- A release from before there were amendments refuses to start on data that this one has saved, so back up before you upgrade.
 - ADMIN_EMAIL and ADMIN_PASSWORD add an admin, and ADMIN_NAME is the name that's published with their decisions. Admins can demote or disable each other. Use an address that's yours, since its mail can reset the password. If no admin can sign in, a new address adds another. They need a name that no account has, or the server stops and asks for another ADMIN_NAME.
 - SMTP is the mail relay's HOST:PORT, and SMTP_LOGIN is user:password@HOST if it needs a login. MAIL_FROM is the sender's address, and SITE_URL is where a mail's links lead.
