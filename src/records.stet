@@ -73,6 +73,7 @@ export query history(now: Now, db: State, age_class: AgeClass, event: Event) -> 
   listed = line.map(it => shown(db, it))
   proof only_public_marks_matter(marks, saved)
   proof if has_marks_by_id(db) { record_line.no_time_is_listed_twice(marks) }
+  prove every mark in line { marks.filter(it => was_a_record(it, marks)).has(mark) }
   proof showing_lists(listed, line, saved.filter(it => was_a_record(it, saved)), db)
 
   History {
