@@ -17,9 +17,15 @@ Open http://127.0.0.1:8081, sign in, and invite coaches and officials from Peopl
 ## What's proved
 The proofs cover the server's queries and mutations. They take the library's word for the store, for who is signed in and for the clock, and they stop at the reply, so none covers the page. Unless it says otherwise, a proof says nothing of a call that panics.
 
+Three gaps run through the rules below:
+- **Whose time it is.** A time is meant to stay yours through any amendment or fresh submission. The proofs cover each of those alone: it's yours if you submitted or amended any version of it, or once submitted the same figures and didn't withdraw them. They don't cover one after the other, and today you can then confirm your own time (see [REVIEWS.md](REVIEWS.md)).
+- **Which names are the same.** Which spellings count as one runner, account or meet, and which characters are hidden, is only tested.
+- **Ten to a race.** The proofs rely on a count of each race's waiting and confirmed times. They don't prove that it counts the right ones.
+
 **The records that a visitor is sent,** going by all the saved times:
 - The board has every class and event once. Its holders are just the times that count and that no such time beats, each once, oldest first.
-- A record's history has just the times that count and that no such time had beaten, on an earlier date, or on the same date without being known to have started later. It has each once, oldest first. So the order of confirming makes no difference to who is in it, and equal times share. It never gets slower, a day's equal times go by start time with those that have none last, and it ends in the board's holders.
+- A record's history has just the times that count and hadn't yet been beaten. A faster time that counts keeps one out, unless it's known to have been run later. So the order of confirming makes no difference to who is in it, and equal times share.
+- The history has each time once, oldest first. It never gets slower, and it ends in the board's holders. A day's equal times go by start time, with those that have none last.
 - Where no time has a start time, as in data from before there were races, the line has just the times that nobody had beaten by the end of their day.
 - A time that's waiting, was rejected or struck out, or had a tailwind over +2.0 m/s is never a holder, and keeps nobody from being one.
 - Each record in a history begins with its first holder's race and lasts until the next begins, and its margin is what it took off the one before.
@@ -29,26 +35,31 @@ The proofs cover the server's queries and mutations. They take the library's wor
 - Today is the date five hours behind UTC.
 
 **Every mutation,** including any that's added later:
-- Only an official confirms, amends, rejects or strikes out a time or rules on a protest, and never on a time that they submitted or amended, even if it has been amended since, or those figures were turned down and someone else has submitted them afresh. Nobody rules on their own protest, or strikes out a time that they have protested.
+- Only an official confirms, amends, rejects or strikes out a time or rules on a protest, and never on a time that's theirs.
+- Nobody rules on their own protest, or strikes out a time that they have protested. A time that's submitted afresh starts with no protests.
 - Each runner, submission, decision and protest is saved under the account that made it. No time is edited, and no decision is changed or deleted.
-- Amended figures are only closed in a change that adds waiting ones for the same runner, event, meet, date and start time. They were never confirmed, and at most one version of a time isn't closed. What the coach first sent stays saved. That staff are shown it is only tested.
+- Figures are only marked "Amended" when new waiting ones are saved with them, for the same runner, event, meet, date and start time. A confirmed time is never amended, and at most one version of a time is waiting or confirmed.
+- What the coach first sent stays saved after an amendment. That staff are shown it is only tested.
 - An account's name isn't changed or removed, even by an admin, once it's on a submission, decision, protest, correction or runner's entry. That someone who is only invited has done none of those is checked whenever their invitation is renamed or withdrawn. That the screens show the saved name is only tested.
 - A protest only ends in a ruling, which strikes the time out if it's upheld, and otherwise doesn't. Nobody protests a time twice.
 - No time is saved with a date after today, no 100 m or 200 m time lacks its wind, and the same time is never waiting or confirmed twice.
 - No new time, and no new or changed birth date, is dated before 1900.
-- A race's times share one meet, date, start time, event and wind reading, and no runner has two that are waiting or confirmed. No time is added to a race that would then have over ten of those, or that hasn't started. For an amendment, the ten is checked on every call.
+- A race's times share one meet, date, start time, event and wind reading, and no runner has two that are waiting or confirmed. No time is added to a race that would then have over ten of those, or that hasn't started. For an amendment, the limit of ten is checked on every call.
 - A waiting or confirmed time is in the class that its runner's details give, even after a correction.
 - Only a runner's coach or an official corrects them. Once a time of theirs has been confirmed, only an official who didn't enter them does. Every correction is saved with who made it and any former name. No runner is deleted.
-- No runner is given another runner's name, no account is given another account's, and no new name has a hidden character. Which spellings count as one name, and which characters are hidden, is only tested.
+- No runner is given another runner's name, no account is given another account's, and no new name has a hidden character.
 
 **What's accepted:**
-- A confirmation, rejection, striking out, withdrawal, protest or ruling is accepted just when NOTES.md allows it and the time is still as the person saw it, which it isn't after any correction of its runner. It then makes that change, and changes no other time. Apart from the store's code, those mutations can only panic if the time's runner is missing, which no change can cause. The actions that a person is offered for a time are picked by the same rule.
-- Given the list of accounts, a time is found to have nobody to decide it just when that rule lets no account confirm, reject or rule on it, apart from those that are disabled or only invited. Fetching the accounts, and putting the answer on the desk's cards, is only tested.
+- A confirmation, rejection, striking out, withdrawal, protest or ruling is accepted just when NOTES.md allows it (but see "Whose time it is") and the time hasn't changed since the person saw it. Correcting its runner counts as a change. The call then does just what was asked, and changes no other time.
+- Apart from the store's code, those calls can only panic if the time's runner is missing, which no change can cause.
+- The actions that the server offers a person for a time are just those that it allows them.
+- A time is found to have nobody to decide it just when no account may confirm, reject or rule on it, leaving out those that are disabled or only invited. Fetching the accounts, and putting the answer on the desk's cards, is only tested.
 - A submission is refused just when its runner is unknown or had no class, or it's too fast, has the wrong kind of wind reading or a hidden character in its meet, is dated before 1900 or after today, or is a duplicate. Otherwise it's saved as it was sent, with no race.
 - A sheet is accepted just when each row could be submitted singly and is for a different runner, the race has started, and any race that it joins has the same wind, room for them and none of its runners. That's given that it matches one race at most, which is checked on every change. Each row then becomes one waiting time, in the race that the sheet matches or else a new one, and no other time changes. Reading a typed time such as 1:02.35, and saying what's wrong with each row, is only tested.
-- An amendment is accepted just when the official could reject the time as they saw it, the figures differ and could be submitted, and any race has started and either keeps its wind or has no other time. It then closes the wrong figures, and saves the right ones as waiting, both in the official's name. They're in the same race if the wind is the same, and otherwise have the same start time. No other time changes, and no confirmed time comes or goes.
+- An amendment is accepted just when the official could reject the time as they saw it, and the new figures differ and could be submitted. If the time is in a race, the race has to have started, and its wind can only change if it has no other time.
+- An amendment marks the wrong figures "Amended", and saves the right ones as waiting, both in the official's name. They keep any start time, and stay in their race unless the wind changed. No other time changes, and no confirmed time comes or goes.
 - "Confirm all" is accepted just when an official has seen the race as it is now and may confirm one of its times singly. It then confirms just those. "Strike out the race" is accepted just when they've seen it as it is now, it has a waiting or confirmed time, and they could reject or strike out each of those singly. It then does so. Each time is saved as it would be singly, and no other changes. That a refused call saves nothing rests on the store.
-- A search is refused just when its words, its filters or its order are over 1,000 bytes, and the function that reads them is only ever given a short one. That nothing else spends time on a long one is only tested, by test/long_search.py.
+- A search is refused just when it's too long, and the function that reads it is only ever given a short one. The limit is 1,000 bytes each for the words, the filters and the order, and the proof takes that figure from the code. That nothing else spends time on a long search is only tested, by test/long_search.py.
 
 **A race's page:**
 - It's sent with just the race's times that the viewer may see, which for a visitor are those that were ever confirmed. It's refused just when there are none. Their order, and that the refusal reads as for a race that never existed, is only tested.
@@ -58,7 +69,7 @@ The proofs cover the server's queries and mutations. They take the library's wor
 - The compiler checks that nothing unwraps one, except to show it to those people or to work out a class. New code could still find one out by comparing it with guesses, which only src/access.tests would catch.
 
 ## What's checked at run time
-- Each rule about mutations is also checked on every change, which saves nothing if one fails. The exceptions are that no protester strikes a time out, and that no birth date is set before 1900. Those are proved, and checked only by the mutations themselves.
+- Each rule about mutations is also checked on every change, which saves nothing if one fails. The exceptions are that no protester strikes a time out, that an amendment leaves just one version waiting, and that no birth date is set before 1900. Those are proved, and are left to the mutations themselves.
 - That one race isn't entered as two is checked on every change.
 - The proofs don't cover rows that another release saved. A new release checks those as it starts, for ids, duplicates, second protests, classes and races.
 
