@@ -37,3 +37,34 @@ Each was tried. The program does what NOTES.md says or leaves open, but someone 
 - In Chromium: amending across a reload, a slow network, an outage, an ended session and a demotion, in German and on a phone's screen. A time amended while another official was being asked to confirm it. Removing and mending a sheet's rows.
 - About 20,000 times in one class and event. The desk took 1.3 s, a restart 0.4 s, and the board, a history, a search and an amendment each under 0.1 s.
 - Not tried: real mail, backups, and data from an earlier release.
+
+## 8 January 2027, a second review, at b056a85
+The code is as it was for the review above, so its three bugs stand. This one looked elsewhere, and found one more, which is small. The people, runners and usual details of a time are as above.
+
+### The bug
+**4. Some invisible characters get into a name, which makes a twin or a record with no holder's name.** It's like bug 3, but breaks the rule on hidden characters.
+- Input: enter the runner `Bea`. Enter `Bea` again followed by U+2800 (the blank Braille cell), and again followed by U+FFF9 (an annotation anchor). Enter a runner whose whole name is U+2800. Submit and confirm a 200 m of 24.00 for each Bea, and a 400 m of 55.00 for the last runner.
+- Right answer: all but the first runner are refused, as `Bea` followed by U+200B is. NOTES.md says that a name "is refused if it has a hidden character", and that no runner is given another's name, whatever its "hidden characters". Chromium draws nothing for either.
+- What it did: it saved them all. The board has "Bea", "Bea" and "Bea" sharing the 200 m record, and a 400 m record with no name. With U+2800, an admin also invited a second `Olga` and an official with no name, and a sheet at +3.0 made a second `Sports Day` race beside one at +1.0, with the same runner, date, event and start time. An official struck out a time with U+2800 as the whole reason.
+
+### For the owner to decide
+Each was tried, and none is in the list above.
+- **Striking out a race can leave one of its times as the record.** Ann submits Bea's 12.05 singly, and then enters the race's sheet. Bea's row is refused as already submitted, so Ann leaves it off. Once both are confirmed, Omar strikes out the race for a faulty gauge. He's told that it "wouldn't change the records", and Bea keeps the record, with the same meet, date and wind.
+- **One official can put another name on a record, even for a time that they submitted.** Olga submits 11.90 for Ann's runner Ava, and Omar confirms it. Olga renames Ava as Zed. The board has Zed, and the time's page says that Omar confirmed it. Only the foot of the runner's page shows the renaming. Olga changed the birth date in the same correction, and nothing shows that, or keeps the former date.
+- **An official can confirm figures that they first typed,** in two ways that NOTES.md allows. Olga withdraws her 12.05, Ann submits it, and Olga confirms it. Or Olga's sheet at +0.1 is struck out, Ann enters the same times at -0.1, and Olga confirms one that takes the record.
+- **The official who confirmed a time can dismiss the protest against it,** and that coach can't protest it again.
+- **A hand time can take the record from an electronic one.** An 11.8 from 1976 is read as 11.80, and the desk says that it would take the record from an 11.90, with no warning. Hand times run about 0.2 s fast, and the Runners page asks for past students.
+- **Hyphens and a missing space make twins.** `Shelly-Ann` can be entered again with U+2011 (the no-break hyphen), and the two look the same on the board. `DeAndre` can be entered beside `De Andre`, though NOTES.md says that "spacing" makes no difference.
+- **"Latest record" names just one runner of a dead heat.** Bea and Cai both run 11.50 in one race. It names one of them, and doesn't say that the record is shared, though the plaque below has both.
+- **An amended slip can be missing from "Your latest",** where the ticket says that the coach finds it. That lists the last ten times sent, so one more full sheet pushes it off. Nothing tells the coach of the amendment.
+- **Going to enter a missing runner loses the sheet.** After "Runners" and Back, or a reload, the sheet is empty. A notice quotes the heading and the times, but not whose they were.
+- **`12:50` typed for a 100 m is saved as 770.00,** with no warning.
+
+### What was tried, and held
+- Data saved by the first release (41a8ad2), opened by this one directly and by way of 378008a and cef361b. The line, histories, runners, sessions and an open invitation were kept. Going back a release was refused, and did no harm. An old time with a hidden character in its meet can't be amended.
+- A log that was cut short or had a byte changed, and two servers on one folder. The server refused to start, except on a log cut after a kill, when it started with what was left and logged that.
+- Mail through a relay on this machine: an outage and a kill before sending, a refused address, a reused link and a reset. Inviting again, disabling an invited person, restarting with other admin settings, and two admins demoting each other at once, 60 times.
+- What 408 uses of "Confirm all" and 267 of "Strike out the race" promised, in races of mixed classes. Each promise about the line came true.
+- In Chromium: Back, and someone else's change, while a dialog was open. Two corrections at once. Signing out, and an ended session, with a protest's grounds typed. Odd times and winds, three time zones and languages, dates from 1950, and long names at five widths from 320 px.
+- 2,800 runners and 20,000 times. A search of 236 words that all match took 1.1 s. With the processor slowed four times, the first letter typed in a sheet's runner took under 2 s.
+- Not tried: backups, since `stet deploy docker` needs a tool that this machine lacks, and mail over TLS.
