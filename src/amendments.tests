@@ -47,7 +47,7 @@ fn refusal(
   "It was accepted."
 }
 
-const involved = "You submitted this time, so another official has to decide on it."
+pub const involved = "You submitted this time, so another official has to decide on it."
 
 test "the right figures wait in place of the wrong ones, and change no record until confirmed" {
   play(() => {

@@ -1,0 +1,99 @@
+// Times that have been both amended and submitted afresh. The admin is the third official.
+import calls { Seen }
+import test_tabs { css }
+import server/scenarios { TestClient }
+import ../share/sprints { Seconds, Wind }
+import ./account { signed_in }
+import ./amendments { amended, involved, on_the_desk, slip_by }
+import ./decisions
+import ./heats { line_in_class_2 }
+import ./main { play }
+import ./protests { look_at, protested }
+import ./races
+import ./sheets { entered, results_of, sports_day }
+import ./time_files { act }
+import ./times { ShownTime, submitted }
+
+with scenarios, test_tabs
+
+fn sent(person: TestClient, name: Str, seconds: Seconds, wind: Wind = 1.0) -> ShownTime {
+  submitted(person, name, seconds, "2026-03-07", wind)
+}
+
+fn reject(official: TestClient, shown: ShownTime) {
+  official.send(Server.decisions.reject(Seen.of(shown), "There's no sheet."))
+}
+
+fn confirm(official: TestClient, shown: ShownTime) {
+  official.send(Server.decisions.confirm(Seen.of(shown)))
+}
+
+test "an official decides nothing about their time that was amended and then submitted afresh" {
+  play(() => {
+    (us, admin) = (sports_day(), signed_in("admin"))
+    reject(admin, amended(us.omar, slip_by(us.olga), 12.50))
+    afresh = sent(us.ann, "Bea", 12.50)
+    desk = us.olga.open_tab("/desk")
+    expect desk.count(css(".docket button, nav .count")) == 0
+    expect desk.is_visible("You're involved, so another official has to decide.")
+    expect confirm(us.olga, afresh) fails e and e.message == involved
+    expect reject(us.olga, afresh) fails e and e.message == involved
+    expect amended(us.olga, afresh, 12.55) fails e and e.message == involved
+
+    confirm(admin, afresh)
+    expect us.olga.send(Server.decisions.strike_out(look_at(afresh), "No.")) fails e
+      and e.message == involved
+    seen = protested(us.ann, afresh)
+    ruling = each(Server.protests.uphold(seen, "Yes."), Server.protests.dismiss(seen, "No."))
+    expect us.olga.send(ruling) fails e and e.message == involved
+    confirm(us.olga, sent(us.ann, "Bea", 12.70))
+  })
+}
+
+test "a time that was submitted afresh and then amended can leave every official involved" {
+  play(() => {
+    (us, admin) = (sports_day(), signed_in("admin"))
+    reject(us.omar, sent(us.olga, "Cai", 12.05))
+    headwind = amended(us.omar, sent(us.ann, "Cai", 12.05), 12.05, -1.0)
+    expect confirm(us.olga, headwind) fails e and e.message == involved
+
+    reject(admin, headwind)
+    last = amended(admin, sent(us.ann, "Cai", 12.05, -1.0), 12.06, -1.0)
+    for official in [copy us.olga, copy us.omar, copy admin] {
+      expect confirm(official, last) fails e and e.message == involved
+      expect official.open_tab("/desk").texts(css(".decide > .muted"))
+        == ["Every official is involved. An admin has to appoint another."]
+    }
+  })
+}
+
+test "confirming all leaves an official's time that was amended and then entered afresh" {
+  play(() => {
+    us = sports_day()
+    first = entered(us.olga, us.sheet("Eve 11.05, Fay 12.70"))
+    _ = amended(us.omar, first[0], 11.50)
+    admin = signed_in("admin")
+    admin.send(Server.decisions.strike_out_race(races.look_at(admin, first), "It was at 11:00."))
+    again = entered(us.ann, us.sheet("Eve 11.50, Fay 12.70, Cai 12.90", "11:00"))
+    desk = us.olga.open_tab("/desk")
+    expect desk.texts(css(".left"))
+      == ["“Confirm all” will leave Eve's 11.50 and Fay's 12.70 for another official."]
+
+    act(desk, "Confirm all", "100 m · Sports Day · 7 Mar 2026 · 11:00 · +1.0 m/s")
+    expect results_of(on_the_desk(us)) == "Eve 11.50, Fay 12.70"
+    expect line_in_class_2() == "Ava 12.60"
+    expect us.olga.send(
+      Server.decisions.strike_out_race(races.look_at(us.olga, again), "No.")
+    ) fails e and e.message.contains("Eve's 11.50: {involved}")
+  })
+}
+
+test "a withdrawn time or amendment is nobody's, and links nothing" {
+  play(() => {
+    us = sports_day()
+    us.olga.send(Server.times.withdraw(Seen.of(sent(us.olga, "Bea", 12.50))))
+    us.omar.send(Server.times.withdraw(Seen.of(amended(us.omar, slip_by(us.olga), 12.50))))
+    confirm(each(copy us.olga, copy us.omar), sent(us.ann, "Bea", 12.50))
+    confirm(us.omar, slip_by(us.ann))
+  })
+}
