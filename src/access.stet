@@ -7,6 +7,7 @@ import server/members { Member }
 import server/private_rows
 import ../share/age_classes { AgeClass }
 import ../share/sprints { Event }
+import ./links
 import ./marks { Mark, Statement, Status }
 import ./roles { is_official }
 import ./state { Runner, State }
@@ -242,12 +243,7 @@ fn refusal(db: State, user_id: Str, role: Int, action: Action, mark: Mark) -> St
 // A time is still theirs if it was turned down, and someone else has submitted it afresh, or
 // if it has been amended.
 fn has_submitted(db: State, user_id: Str, mark: Mark) -> Bool {
-  claim result
-    == (mark.submitted.user_id == user_id or any id: Text {
-      db.marks.row(id) is some(saved)
-        and saved.submitted.user_id == user_id
-        and (saved.run.is_same_as(mark.run) or saved.is_version_of(mark))
-    })
+  claim result == links.belongs_to(db.marks, user_id, mark)
 
   mark.submitted.user_id == user_id
     or db.marks_by(user_id, mark.run.runner_id)

@@ -2,12 +2,13 @@
 import calls { Seen }
 import test_tabs { css }
 import server/scenarios { TestClient }
-import ../share/sprints { Seconds, Wind }
+import ../share/sprints { Hundredths, Seconds, Wind }
 import ./account { signed_in }
 import ./amendments { amended, involved, on_the_desk, slip_by }
 import ./decisions
 import ./heats { line_in_class_2 }
 import ./main { play }
+import ./people { invited }
 import ./protests { look_at, protested }
 import ./races
 import ./sheets { entered, results_of, sports_day }
@@ -95,5 +96,85 @@ test "a withdrawn time or amendment is nobody's, and links nothing" {
     us.omar.send(Server.times.withdraw(Seen.of(amended(us.omar, slip_by(us.olga), 12.50))))
     confirm(each(copy us.olga, copy us.omar), sent(us.ann, "Bea", 12.50))
     confirm(us.omar, slip_by(us.ann))
+  })
+}
+
+// ## Against a plain model
+
+type Person = ann | olga | omar | admin
+
+// There are few figures, so that they often come back.
+type Figures = Int where 0 <= it <= 5
+
+fn seconds_of(figures: Figures) -> Seconds { Hundredths.units(1250 + figures / 2) }
+
+fn wind_of(figures: Figures) -> Wind {
+  if figures % 2 == 0 { 1.0 } else { -1.0 }
+}
+
+data Hand { person: Person, figures: Figures }
+type Amendments = List<Hand> where it.size <= 2
+
+// A time for Bea, which ends up withdrawn, or else rejected by someone with no part in it.
+data Attempt { submission: Hand, amendments: Amendments, is_withdrawn: Bool }
+type Attempts = List<Attempt> where it.size <= 8
+
+// `amends` is a position in the list of all that's on file.
+data Filed { hand: Hand, amends: Int? = none }
+
+// Whether a chain of links leads from the last time on file to one of theirs.
+fn is_last_theirs(file: [Filed], person: Person) -> Bool {
+  var reached = Set.of([file.size - 1])
+  for _ in file {
+    for i, one in file {
+      for j, other in file {
+        is_linked = one.hand.figures == other.hand.figures or one.amends == j or other.amends == i
+        if is_linked and reached.has(i) { reached.add(j) }
+      }
+    }
+  }
+
+  any i in 0..file.size { reached.has(i) and file[i].hand.person == person }
+}
+
+test "whatever has been amended or submitted afresh, officials decide just what isn't theirs" (
+  attempts: Attempts,
+) {
+  set_time_limit(5m)
+  play(() => {
+    (us, rex) = (sports_day(), invited("rex", :official).0)
+    people = [copy us.ann, copy us.olga, copy us.omar, signed_in("admin")]
+    var file = List<Filed>()
+    for attempt in attempts {
+      var last = attempt.submission
+      var shown =
+        sent(people[Int(last.person)], "Bea", seconds_of(last.figures), wind_of(last.figures))
+      file.push(Filed { hand: last })
+      for hand in attempt.amendments {
+        if hand.person is :ann or hand.figures == last.figures { continue }
+
+        (official, seconds, wind) =
+          (people[Int(hand.person)], seconds_of(hand.figures), wind_of(hand.figures))
+        if is_last_theirs(file, hand.person) {
+          expect amended(official, shown, seconds, wind) fails e and e.message == involved
+        } else {
+          shown = amended(official, shown, seconds, wind)
+          last = hand
+          file.push(Filed { hand, amends: file.size - 1 })
+        }
+      }
+
+      for person in Person.all[1..] {
+        offered = people[Int(person)].send(Server.time_files.open(shown.id)).actions
+        expect offered.has(:confirm) != is_last_theirs(file, person)
+      }
+
+      if attempt.is_withdrawn {
+        people[Int(last.person)].send(Server.times.withdraw(Seen.of(shown)))
+        _ = file.pop()
+      } else {
+        reject(rex, shown)
+      }
+    }
   })
 }

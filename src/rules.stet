@@ -7,6 +7,7 @@ import server/private_rows { Private }
 import server/saved_state { Tx }
 import ../share/dates
 import ../share/sprints { Run }
+import ./links
 import ./marks { Mark, Race, Stamp }
 import ./roles { Role }
 import ./state { State }
@@ -30,8 +31,8 @@ pub fn decisions_are_impartial(before: State, after: State, tx: Tx) -> Bool {
 // A time can be amended, or turned down and submitted afresh, so it may have had several
 // submitters.
 fn never_submitted(db: State, user_id: Str, mark: Mark) -> Bool {
-  claim result == every id: Text {
-    if db.marks.row(id) is some(saved) { not is_theirs(saved, user_id, mark) }
+  claim if result and mark.submitted.user_id != user_id {
+    not links.belongs_to(db.marks, user_id, mark)
   }
 
   db.marks_of(mark.run.runner_id).all(it => not is_theirs(it, user_id, mark))
