@@ -21,7 +21,8 @@ A class goes by the runner's age on the 1 September that began the school year o
 | Boys | | 10–13 | 14–15 | 16–19 |
 
 ### Times
-- Nobody confirms, rejects or strikes out a time that they submitted, even if it was turned down and someone else has submitted it afresh. Only officials do those things.
+- Nobody confirms, amends, rejects, strikes out or rules on a time that's theirs, however often it has been amended and submitted afresh. Only officials do those things.
+- Two times are linked if one amends the other, or if they have the same runner, event, seconds, wind and date. A time is yours if any chain of links, however long, leads to one that you submitted or amended. A withdrawn time or amendment is nobody's, and links nothing.
 - Nobody acts in someone else's name.
 - No time is dated after today in Jamaica, and every 100 m and 200 m time has a wind reading.
 - No new time, and no new or changed birth date, is dated before 1 January 1900.
@@ -42,12 +43,11 @@ A class goes by the runner's age on the 1 September that began the school year o
 ### Amendments
 - An official may amend just the times that they could reject, so never one that has been confirmed. Only the seconds and the wind change.
 - An amendment closes the wrong figures as "Amended", and submits the right ones as a new waiting time in the official's name. It's saved whole or not at all, and changes no record and no other time.
-- Whoever submitted a time or amended it counts as a submitter of every version of it.
 - Amended figures are never changed or deleted, so staff can always find what the coach first sent. A visitor sees no sign of them.
 
 ### Protests
 - Only a confirmed time can be protested, and it has one open protest at most. Each person may protest a time once, including its submitter.
-- Only an official rules on a protest, and never on one that they raised, or one against a time that they submitted.
+- Only an official rules on a protest, and never on one that they raised, or one against a time that's theirs.
 - Whoever has protested a time never strikes it out or rules on a later protest against it, even after theirs is dismissed.
 - Upholding a protest strikes the time out. While a protest is open, nothing else does.
 - A protest's grounds and its ruling are never changed or deleted.

@@ -17,8 +17,7 @@ Open http://127.0.0.1:8081, sign in, and invite coaches and officials from Peopl
 ## What's proved
 The proofs cover the server's queries and mutations. They take the library's word for the store, for who is signed in and for the clock, and they stop at the reply, so none covers the page. Unless it says otherwise, a proof says nothing of a call that panics.
 
-Three gaps run through the rules below:
-- **Whose time it is.** A time is meant to stay yours through any amendment or fresh submission. The proofs cover each of those alone: it's yours if you submitted or amended any version of it, or once submitted the same figures and didn't withdraw them. They don't cover one after the other, and today you can then confirm your own time (see [REVIEWS.md](REVIEWS.md)).
+Two gaps run through the rules below:
 - **Which names are the same.** Which spellings count as one runner, account or meet, and which characters are hidden, is only tested.
 - **Ten to a race.** The proofs rely on a count of each race's waiting and confirmed times. They don't prove that it counts the right ones.
 
@@ -35,7 +34,7 @@ Three gaps run through the rules below:
 - Today is the date five hours behind UTC.
 
 **Every mutation,** including any that's added later:
-- Only an official confirms, amends, rejects or strikes out a time or rules on a protest, and never on a time that's theirs.
+- Only an official confirms, amends, rejects or strikes out a time or rules on a protest, and never on a time that's theirs. It's theirs if any chain of amendments and fresh submissions, however long, leads to one that they submitted or amended, and didn't withdraw.
 - Nobody rules on their own protest, or strikes out a time that they have protested. A time that's submitted afresh starts with no protests.
 - Each runner, submission, decision and protest is saved under the account that made it. No time is edited, and no decision is changed or deleted.
 - Figures are only marked "Amended" when new waiting ones are saved with them, for the same runner, event, meet, date and start time. A confirmed time is never amended, and at most one version of a time is waiting or confirmed.
@@ -50,7 +49,7 @@ Three gaps run through the rules below:
 - No runner is given another runner's name, no account is given another account's, and no new name has a hidden character.
 
 **What's accepted:**
-- A confirmation, rejection, striking out, withdrawal, protest or ruling is accepted just when NOTES.md allows it (but see "Whose time it is") and the time hasn't changed since the person saw it. Correcting its runner counts as a change. The call then does just what was asked, and changes no other time.
+- A confirmation, rejection, striking out, withdrawal, protest or ruling is accepted just when NOTES.md allows it and the time hasn't changed since the person saw it. Correcting its runner counts as a change. The call then does just what was asked, and changes no other time.
 - Apart from the store's code, those calls can only panic if the time's runner is missing, which no change can cause.
 - The actions that the server offers a person for a time are just those that it allows them.
 - A time is found to have nobody to decide it just when no account may confirm, reject or rule on it, leaving out those that are disabled or only invited. Fetching the accounts, and putting the answer on the desk's cards, is only tested.
@@ -88,7 +87,7 @@ The app knows accounts, and not people, so "nobody" above means no one account. 
 - src/state.stet and src/marks.stet have what's saved, and src/rules.stet says how it may change. src/validity.stet says what's true of all of it.
 - src/sheets.stet enters a race, src/races.stet shows it, and src/decisions.stet decides it. A race has no row of its own, but is the times that share its id.
 - src/amendments.stet amends a time, by closing it and adding another version that has the first one's id.
-- src/access.stet says who may see and do what. Most other files in src/ export what the screens in site/src/ call.
+- src/access.stet says who may see and do what, and src/links.stet says whose time it is. Most other files in src/ export what the screens in site/src/ call.
 
 The page uses Stet's look, data tables, dialogs, menus, toasts, tooltips and combobox. The board isn't a data table, since it's a fixed set of plaques with nothing to sort or filter. The events on a record's page are links and not tabs, so that each record has its own address, and so is the choice between one time and a race. The chart is plain SVG, since there's no part for one. A sheet's rows and a race's card are a form and a list of decisions, and not data tables. A sheet's runners use the plain combobox, since SearchableSelect would stop the form at an unlisted name before the other rows could say what's wrong with them.
 

@@ -170,7 +170,7 @@ pub type Action = confirm | reject | withdraw | strike_out | protest | uphold | 
 pub spec fn is_allowed(db: State, user_id: Text, role: Int, action: Action, mark: Mark) -> Bool {
   is_waiting = mark.confirmed is none and mark.struck is none
   is_standing = mark.confirmed is not none and mark.struck is none and mark.protest is none
-  is_impartial = role >= 1 and not has_submitted(db, user_id, mark)
+  is_impartial = role >= 1 and not links.belongs_to(db.marks, user_id, mark)
   has_protested = mark.rulings.any(it => it.protest.stamp.user_id == user_id)
   match action {
     :withdraw => is_waiting and user_id == mark.submitted.user_id
@@ -232,22 +232,12 @@ fn refusal(db: State, user_id: Str, role: Int, action: Action, mark: Mark) -> St
   is_submitter = if action is :withdraw {
     mark.submitted.user_id == user_id
   } else {
-    has_submitted(db, user_id, mark)
+    links.is_theirs(db.marks, user_id, mark)
   }
 
   if wrong_person(action, is_official(role), is_submitter) is some(reason) { return reason }
   if wrong_status(action, mark.status()) is some(reason) { return reason }
   if mark.status() is :waiting { none } else { wrong_protest(action, protest_for(user_id, mark)) }
-}
-
-// A time is still theirs if it was turned down, and someone else has submitted it afresh, or
-// if it has been amended.
-fn has_submitted(db: State, user_id: Str, mark: Mark) -> Bool {
-  claim result == links.belongs_to(db.marks, user_id, mark)
-
-  mark.submitted.user_id == user_id
-    or db.marks_by(user_id, mark.run.runner_id)
-      .any(it => it.run.is_same_as(mark.run) or it.is_version_of(mark))
 }
 
 type Protest = none_open | had_my_ruling | mine_is_open | another_is_open

@@ -89,6 +89,23 @@ test "confirming all leaves an official's time that was amended and then entered
   })
 }
 
+test "a time is still yours at the end of a long chain" {
+  play(() => {
+    (us, admin) = (sports_day(), signed_in("admin"))
+    reject(admin, sent(us.olga, "Bea", 13.00))
+    for i in 1300..1360 {
+      reject(
+        admin,
+        amended(us.omar, sent(us.ann, "Bea", Hundredths.units(i + 1)), Hundredths.units(i)),
+      )
+    }
+
+    last = sent(us.ann, "Bea", 13.60)
+    expect confirm(us.olga, last) fails e and e.message == involved
+    confirm(admin, last)
+  })
+}
+
 test "a withdrawn time or amendment is nobody's, and links nothing" {
   play(() => {
     us = sports_day()
@@ -104,15 +121,15 @@ test "a withdrawn time or amendment is nobody's, and links nothing" {
 type Person = ann | olga | omar | admin
 
 // There are few figures, so that they often come back.
-type Figures = Int where 0 <= it <= 5
+type Choice = Int where 0 <= it <= 5
 
-fn seconds_of(figures: Figures) -> Seconds { Hundredths.units(1250 + figures / 2) }
+fn seconds_of(figures: Choice) -> Seconds { Hundredths.units(1250 + figures / 2) }
 
-fn wind_of(figures: Figures) -> Wind {
+fn wind_of(figures: Choice) -> Wind {
   if figures % 2 == 0 { 1.0 } else { -1.0 }
 }
 
-data Hand { person: Person, figures: Figures }
+data Hand { person: Person, figures: Choice }
 type Amendments = List<Hand> where it.size <= 2
 
 // A time for Bea, which ends up withdrawn, or else rejected by someone with no part in it.

@@ -62,6 +62,19 @@ pub fn Mark.status(self) -> Status {
 
 pub fn Mark.first_id(self) -> Text { @original_id else @id }
 
+// What a time's versions have in common.
+pub type Origin = (Text, Text)
+
+pub fn Mark.origin(self) -> Origin { (@run.runner_id, @first_id()) }
+
+// What a time has in common with one that submits it afresh. An event always has a wind reading, or
+// never does.
+pub type Figures = (Text, Int, Int, Int, Date)
+
+pub fn Mark.figures(self) -> Figures {
+  (@run.runner_id, Int(@run.event), @run.seconds.units, @run.wind?.units else 0, @run.date)
+}
+
 pub fn Mark.is_version_of(self, other: Mark) -> Bool {
   @run.runner_id == other.run.runner_id and @first_id() == other.first_id()
 }
@@ -104,6 +117,8 @@ pub data MarkIndexes {
   runner: store.Index<Text>,
   submitter: store.Index<Text>,
   submitter_and_runner: store.Index<(Text, Text)>,
+  figures: store.Index<Figures>,
+  origin: store.Index<Origin>,
   undecided: store.Index<Moment>,     // Each mark that needs an official, by when it was submitted.
   public: store.Index<(Text, Text)>,  // Each mark that was ever confirmed, by class and event.
   race: store.Index<Text>,
@@ -116,6 +131,8 @@ pub MarkIndexes is store.Indexes<Text, Mark> {
     @runner.add(mark.run.runner_id)
     @submitter.add(mark.submitted.user_id)
     @submitter_and_runner.add((mark.submitted.user_id, mark.run.runner_id))
+    @figures.add(mark.figures())
+    @origin.add(mark.origin())
     if mark.status() is :waiting or mark.protest is not none { @undecided.add(mark.submitted.at) }
     if mark.confirmed is not none { @public.add((mark.age_class.name, mark.run.event.name)) }
     if mark.race is some(race) {

@@ -22,24 +22,9 @@ pub fn decisions_are_impartial(before: State, after: State, tx: Tx) -> Bool {
       mark.confirmed != was?.confirmed or mark.struck != was?.struck or is_ruling(was, now)
     if not is_decision { return true }
 
-    tx.role >= Role.official.rank()
-      and mark.submitted.user_id != tx.user_id
-      and never_submitted(before, tx.user_id, mark)
+    earlier = was else return false
+    tx.role >= Role.official.rank() and not links.is_theirs(before.marks, tx.user_id, earlier)
   })
-}
-
-// A time can be amended, or turned down and submitted afresh, so it may have had several
-// submitters.
-fn never_submitted(db: State, user_id: Str, mark: Mark) -> Bool {
-  claim if result and mark.submitted.user_id != user_id {
-    not links.belongs_to(db.marks, user_id, mark)
-  }
-
-  db.marks_of(mark.run.runner_id).all(it => not is_theirs(it, user_id, mark))
-}
-
-fn is_theirs(saved: Mark, user_id: Str, mark: Mark) -> Bool {
-  saved.submitted.user_id == user_id and (is_of(saved, mark.run) or saved.is_version_of(mark))
 }
 
 // Whatever a change does to a mark has the stamp of the person who is making it.

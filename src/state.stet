@@ -89,10 +89,6 @@ pub fn State.marks_of(self, runner_id: Str) -> List<Mark> {
   @marks.all_with_key(it => it.runner, runner_id).values()
 }
 
-pub fn State.marks_by(self, user_id: Str, runner_id: Str) -> List<Mark> {
-  @marks.all_with_key(it => it.submitter_and_runner, (user_id, runner_id)).values()
-}
-
 pub fn State.ids_in_race(self, race_id: Str) -> List<Text> {
   claim every id: Text { result.has(id) == (@marks.row(id)?.race?.id == race_id) }
 

@@ -305,6 +305,15 @@ test "nobody decides on a time if they submitted or amended any version of it" {
   expect is_allowed_in(before, who, db => confirm(edit db, "again", who)) == (who == "admin")
 }
 
+test "nobody decides on their time once it has been amended and then submitted afresh" {
+  var before = sample()
+  amend(edit before, "olga", replacement_by("olga"))
+  strike(edit before, "new", "omar")
+  resubmit(edit before, "new")
+  who = each("ann", "olga", "omar")
+  expect is_allowed_in(before, who, db => confirm(edit db, "again", who)) == (who == "omar")
+}
+
 // Bo's time for the runner, whose name is its id too.
 fn in_race(runner_id: Str, race_id: Str = "heat", start: Str = "10:00") -> Mark {
   Mark {
