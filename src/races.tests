@@ -1,10 +1,11 @@
 import calls { Edit, Seen }
 import test_tabs { BrowserTab, css, open_tab }
 import server/scenarios { TestClient, anonymous, becomes_true }
+import ../share/sprints { Run }
 import ./heats { line_in_class_2 }
 import ./main { Delays, at_once, play }
 import ./protests
-import ./runners { girl }
+import ./runners { girl, runner_id }
 import ./sheets { Sheet, SportsDay, entered, race_id, sports_day }
 import ./time_files
 import ./decisions
@@ -215,6 +216,29 @@ test "a race is struck out whole once its protest is dismissed, and can then be 
     expect line_in_class_2() == "Ava 12.60"
     expect anonymous().send(Server.records.history(:girls_3, :m100)).reigns.is_empty()
     expect race_id(entered(us.ann, Sheet { ..us.heat(), wind: 2.4 })) != race_id(heat)
+  })
+}
+
+test "before a race is struck out, the official is told of a single time that would be left" {
+  play(() => {
+    us = sports_day()
+    run = times.hundred(runner_id(us.ann, "Bea"), 12.05, "2026-03-07")
+    bea = us.ann.send(Server.times.submit(Run { ..run, meet: "School Sports" }))
+    dee = times.submitted(us.ann, "Dee", 12.80, "2026-03-07", 0.5)
+    heat = entered(us.ann, us.sheet("Cai 12.50"))
+    for shown in [bea, dee, heat[0]] { us.olga.send(Server.decisions.confirm(Seen.of(shown))) }
+
+    tab = us.omar.open_tab("/races/{race_id(heat)}")
+    expect tab.texts(css(".singles li :is(.clock, a, small, .badge)"))
+      == ["12.05", "Bea", "Girls Class 2 · School Sports", "Confirmed"]
+    expect tab.has_text(css(".singles p"), "They'll be left, and have to be decided singly.")
+    expect tab.attribute(css(".singles a"), "href") == "/times/{bea.id}"
+    strike_out_on(tab)
+    expect line_in_class_2() == "Ava 12.60, Bea 12.05"
+
+    tab.visit("/times/{bea.id}")
+    time_files.act(tab, "Strike out", "Bea's 12.05", faulty)
+    expect line_in_class_2() == "Ava 12.60"
   })
 }
 
