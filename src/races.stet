@@ -1,6 +1,7 @@
 // A race, with all of its times that the viewer may see.
 import calls { Seen }
 import server/backend { User }
+import ../share/sprints { Run }
 import ./access
 import ./effects
 import ./marks { Mark }
@@ -11,7 +12,8 @@ import ./times { ShownTime }
 pub data ShownRace { id: Text, times: List<ShownTime> }
 
 // What striking out the race would do to the records, and which times would have it refused.
-pub data Striking { effects: List<Text>, obstacles: List<Text> }
+// `singles` are the single times that it would leave, though they may have been run in it.
+pub data Striking { effects: List<Text>, obstacles: List<Text>, singles: List<ShownTime> }
 
 // `striking` is none unless the viewer is an official, and the race has a waiting or confirmed
 // time.
@@ -21,6 +23,15 @@ export query open(viewer: User?, db: State, id: Text) -> RaceFile by anyone {
   claim succeeds == any mark: Mark { access.is_visible_in(db, viewer, id, mark) }
   claim if succeeds { result.shown.id == id and result.shown.shows_all(db, viewer) }
   claim if succeeds and viewer is none { result.striking is none }
+  claim if succeeds and viewer is some(user) and access.may_strike_race(db, user, id) {
+    result.striking is not none
+  }
+
+  claim if succeeds and result.striking is some(striking) {
+    any mark: Mark {
+      access.is_visible_in(db, viewer, id, mark) and lists_singles(striking.singles, mark.run, db)
+    }
+  }
 
   marks = access.visible_race(db, viewer, id)
   RaceFile { shown: shown(db, id, marks), striking: striking_for(db, viewer, marks) }
@@ -34,6 +45,7 @@ fn striking_for(db: State, viewer: User?, marks: [Mark]) -> Striking? {
   Striking {
     effects: effects.of_striking_together(db, standing),
     obstacles: standing.filter_map(it => access.obstacle_to_striking(db, user, it)),
+    singles: [],
   }
 }
 
@@ -67,6 +79,26 @@ pub spec fn ShownRace.shows_all(self, db: State, viewer: User?) -> Bool {
         any time in @times { time.shows(mark, db) }
       }
     }
+}
+
+// Whether this has each single time that may have been run with `run`, and no other.
+spec fn lists_singles(listed: [ShownTime], run: Run, db: State) -> Bool {
+  every time in listed {
+    any id: Text {
+      db.marks.row(id) is some(mark) and is_single_beside(mark, run) and time.shows(mark, db)
+    }
+  }
+    and every id: Text {
+      if db.marks.row(id) is some(mark) and is_single_beside(mark, run) {
+        any time in listed { time.shows(mark, db) }
+      }
+    }
+}
+
+spec fn is_single_beside(mark: Mark, run: Run) -> Bool {
+  mark.race is none
+    and mark.status() is :waiting | :confirmed
+    and (mark.run.date, mark.run.event, mark.run.wind) == (run.date, run.event, run.wind)
 }
 
 // Whether an official would be sent just this race now.
