@@ -37,7 +37,8 @@ A class goes by the runner's age on the 1 September that began the school year o
 - A single time has no race and no start time.
 - A sheet or a decision on a race is saved whole or not at all, and lets nobody do what they couldn't do singly. Each time's history shows the decision as if it had been made singly.
 - "Confirm all" confirms just the times that this official may confirm. "Strike out the race" strikes out every confirmed time and rejects every waiting one, or is refused and names the times in its way.
-- Both are refused if the race has gained or lost a time since the official saw it, or any of its times or runners has changed.
+- Striking out a race changes no time outside it. Beforehand, the official is shown each waiting or confirmed single time with its date, event and wind, whatever the meet is called, and told that those have to be decided singly.
+- "Confirm all" and "Strike out the race" are refused if the race has gained or lost a time since the official saw it, or any of its times or runners has changed.
 - A visitor sees no sign of a race's times that were never confirmed. For them, a race whose times are all like that doesn't exist.
 
 ### Amendments

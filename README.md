@@ -62,6 +62,7 @@ Two gaps run through the rules below:
 
 **A race's page:**
 - It's sent with just the race's times that the viewer may see, which for a visitor are those that were ever confirmed. It's refused just when there are none. Their order, and that the refusal reads as for a race that never existed, is only tested.
+- An official who may strike it out is also sent just the waiting and confirmed single times with its date, event and wind. That the page lists them is only tested.
 
 **Birth dates:**
 - Unless you're an official or the runner's coach, a birth date makes no difference to what you're sent for the board, a history, a search, a time's page, a race's page, a runner's page or your latest times, or to their refusals. The list of runners depends on it only through the runner's class today. src/privacy.stet needs a proof for each new query.
@@ -79,6 +80,9 @@ Two gaps run through the rules below:
 - That a valid runner or correction is accepted, and the rest of accounts and invitations, including that a taken ADMIN_NAME stops the server.
 - That old data with twin names, dates before 1900 or no races still opens and works.
 - Lost replies, crashes, and people acting at once. Each of ten such clashes is run about 200 times, with different delays and orders.
+
+## Limits
+Nobody can tell for sure which race a single time was in, so striking out a race leaves every single time as it is, even one that holds a record. The race's page lists those with its date, event and wind, and an official has to decide each singly.
 
 The app knows accounts, and not people, so "nobody" above means no one account. It can't tell that two names are one person, so an admin could open a second account under another name, and confirm their own times. A runner's classes can reveal the school year in which they were born.
 

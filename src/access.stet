@@ -6,7 +6,7 @@ import server/backend { User }
 import server/members { Member }
 import server/private_rows
 import ../share/age_classes { AgeClass }
-import ../share/sprints { Event }
+import ../share/sprints { Event, Run }
 import ./links
 import ./marks { Mark, Statement, Status }
 import ./roles { is_official }
@@ -120,6 +120,28 @@ pub spec fn is_visible_in(db: State, viewer: User?, race_id: Text, mark: Mark) -
   mark.race?.id == race_id
     and (viewer is not none or mark.confirmed is not none)
     and any id: Text { db.marks.row(id) == mark }
+}
+
+// The single times that may have been run with `run`, fastest first. Everyone who is signed in sees
+// them.
+pub fn singles_beside(db: State, _user: User, run: Run) -> List<Mark> {
+  claim every mark in result {
+    is_single_beside(mark, run) and any id: Text { db.marks.row(id) == mark }
+  }
+
+  claim every id: Text {
+    if db.marks.row(id) is some(mark) and is_single_beside(mark, run) { result.has(mark) }
+  }
+
+  db.marks.all_with_key(it => it.single, run.date).values()
+    .filter(it => it.run.event == run.event and it.run.wind == run.wind)
+    .sorted_by(it => it.run.seconds.units)
+}
+
+pub spec fn is_single_beside(mark: Mark, run: Run) -> Bool {
+  mark.race is none
+    and mark.status() is :waiting | :confirmed
+    and (mark.run.date, mark.run.event, mark.run.wind) == (run.date, run.event, run.wind)
 }
 
 pub fn public_marks_in(db: State, age_class: AgeClass, event: Event) -> List<Mark> {

@@ -124,6 +124,7 @@ pub data MarkIndexes {
   race: store.Index<Text>,
   race_place: store.Index<Text>,              // Each waiting or confirmed mark, by its race.
   race_start: store.Index<(Date, Int, Int)>,  // The same marks, by date, hour and minute.
+  single: store.Index<Date>,  // Each waiting or confirmed mark that has no race.
 }
 
 pub MarkIndexes is store.Indexes<Text, Mark> {
@@ -135,6 +136,7 @@ pub MarkIndexes is store.Indexes<Text, Mark> {
     @origin.add(mark.origin())
     if mark.status() is :waiting or mark.protest is not none { @undecided.add(mark.submitted.at) }
     if mark.confirmed is not none { @public.add((mark.age_class.name, mark.run.event.name)) }
+    if mark.race is none and mark.struck is none { @single.add(mark.run.date) }
     if mark.race is some(race) {
       @race.add(race.id)
       if mark.struck is none {

@@ -28,9 +28,7 @@ export query open(viewer: User?, db: State, id: Text) -> RaceFile by anyone {
   }
 
   claim if succeeds and result.striking is some(striking) {
-    any mark: Mark {
-      access.is_visible_in(db, viewer, id, mark) and lists_singles(striking.singles, mark.run, db)
-    }
+    result.shown.times.first() is some(first) and lists_singles(striking.singles, first.run, db)
   }
 
   marks = access.visible_race(db, viewer, id)
@@ -38,6 +36,10 @@ export query open(viewer: User?, db: State, id: Text) -> RaceFile by anyone {
 }
 
 fn striking_for(db: State, viewer: User?, marks: [Mark]) -> Striking? {
+  claim (result is not none)
+    == (viewer is some(reader) and reader.role >= 1 and marks.any(it => it.struck is none))
+  claim if result is some(striking) { lists_singles(striking.singles, marks[0].run, db) }
+
   user = try viewer
   standing = marks.filter(it => it.struck is none)
   if standing.is_empty() or not access.decides_races(user) { return none }
@@ -45,7 +47,7 @@ fn striking_for(db: State, viewer: User?, marks: [Mark]) -> Striking? {
   Striking {
     effects: effects.of_striking_together(db, standing),
     obstacles: standing.filter_map(it => access.obstacle_to_striking(db, user, it)),
-    singles: [],
+    singles: access.singles_beside(db, user, marks[0].run).map(it => times.shown(db, it)),
   }
 }
 
@@ -85,20 +87,14 @@ pub spec fn ShownRace.shows_all(self, db: State, viewer: User?) -> Bool {
 spec fn lists_singles(listed: [ShownTime], run: Run, db: State) -> Bool {
   every time in listed {
     any id: Text {
-      db.marks.row(id) is some(mark) and is_single_beside(mark, run) and time.shows(mark, db)
+      db.marks.row(id) is some(mark) and access.is_single_beside(mark, run) and time.shows(mark, db)
     }
   }
     and every id: Text {
-      if db.marks.row(id) is some(mark) and is_single_beside(mark, run) {
+      if db.marks.row(id) is some(mark) and access.is_single_beside(mark, run) {
         any time in listed { time.shows(mark, db) }
       }
     }
-}
-
-spec fn is_single_beside(mark: Mark, run: Run) -> Bool {
-  mark.race is none
-    and mark.status() is :waiting | :confirmed
-    and (mark.run.date, mark.run.event, mark.run.wind) == (run.date, run.event, run.wind)
 }
 
 // Whether an official would be sent just this race now.

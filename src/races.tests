@@ -1,7 +1,9 @@
 import calls { Edit, Seen }
 import test_tabs { BrowserTab, css, open_tab }
 import server/scenarios { TestClient, anonymous, becomes_true }
-import ../share/sprints { Run }
+import ../share/dates { day }
+import ../share/sprints { Event, Wind }
+import ./amendments { amended, on_the_desk }
 import ./heats { line_in_class_2 }
 import ./main { Delays, at_once, play }
 import ./protests
@@ -239,6 +241,35 @@ test "before a race is struck out, the official is told of a single time that wo
     tab.visit("/times/{bea.id}")
     time_files.act(tab, "Strike out", "Bea's 12.05", faulty)
     expect line_in_class_2() == "Ava 12.60"
+  })
+}
+
+test "just the waiting and confirmed single times with a race's date, event and wind are listed" {
+  play(() => {
+    us = sports_day()
+    (event, wind) = each<(Event, Wind?)>((:m200, 1.0), (:m400, none))
+    race = entered(us.ann, Sheet { ..us.sheet("Cai 60.00"), event, wind })
+    tab = us.omar.open_tab("/races/{race_id(race)}")
+    expect tab.count(css(".singles")) == 0
+
+    run = Run { ..race[0].run, runner_id: runner_id(us.ann, "Dee") }
+    singles = [
+      Run { ..run, seconds: 59.00 },
+      Run { ..run, seconds: 58.00 },
+      Run { ..run, seconds: 57.00 },
+      Run { ..run, seconds: 56.00 },
+      Run { ..run, date: day("2026-03-08") },
+      Run { ..run, event: :m100, wind: 1.0 },
+    ].map(it => us.ann.send(Server.times.submit(it)))
+    us.olga.send(Server.decisions.reject(Seen.of(singles[2]), "No."))
+    _ = amended(us.olga, singles[3], 56.50, wind)
+    _ = entered(us.ann, Sheet { ..us.sheet("Bea 55.00", "11:00"), event, wind })
+    tab.reload()
+    expect tab.texts(css(".singles .clock")) == ["56.50", "58.00", "59.00"]
+
+    before = on_the_desk(us)
+    strike_out_on(tab)
+    expect on_the_desk(us) == before.filter(it => it.id != race[0].id)
   })
 }
 

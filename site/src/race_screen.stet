@@ -6,9 +6,11 @@ import ../../share/dates
 import ../../src/decisions
 import ../../src/marks { Reason }
 import ../../src/races { ShownRace, Striking }
+import ../../src/times { ShownTime }
 import ./layout { Shell }
 import ./results_screen { TimeCell, time_columns }
 import ./time_actions { ReasonDialog }
+import ./time_parts { TimeRow }
 
 const fields_shown: [Str] = ["runner", "run.seconds", "age_class", "status"]
 
@@ -50,6 +52,7 @@ view FaultyGauge(race: ShownRace, striking: Striking) {
     <p>"Striking out the race strikes out every confirmed time, and rejects every waiting one."</p>
     for effect in striking.effects { <p class="effect">{effect}</p> }
     for i, obstacle in striking.obstacles key i { <p class="alert warning">{obstacle}</p> }
+    if not striking.singles.is_empty() { <Singles singles={striking.singles}/> }
     <div class="row"><button on.click={@is_asking = true}>"Strike out the race"</button></div>
     if @is_asking {
       <ReasonDialog
@@ -60,4 +63,17 @@ view FaultyGauge(race: ShownRace, striking: Striking) {
       />
     }
   </aside>
+}
+
+view Singles(singles: [ShownTime]) {
+  <div class="stack singles">
+    <p class="alert warning">
+      "These single times have this race's date, event and wind, so they may have been run in it. They'll be left, and have to be decided singly."
+    </p>
+    <ul class="list">
+      for shown in singles {
+        <TimeRow shown={shown} detail="{shown.age_class.title()} · {shown.run.meet}"/>
+      }
+    </ul>
+  </div>
 }
