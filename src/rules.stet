@@ -8,10 +8,10 @@ import server/saved_state { Tx }
 import ../share/dates
 import ../share/sprints { Run }
 import ./links
-import ./marks { Mark, Race, Stamp }
+import ./marks { Mark, Race, Stamp, Statement }
 import ./roles { Role }
 import ./state { State }
-import ./typed_text { is_all_visible, name_key }
+import ./typed_text { is_all_visible, looks_blank, name_key }
 
 // ## Times
 
@@ -46,6 +46,21 @@ pub fn history_is_kept(before: State, after: State) -> Bool {
       and (earlier.confirmed is none or confirmed == earlier.confirmed)
       and (earlier.struck is none or later == earlier)
   })
+}
+
+// An earlier release saved some that are blank. An amendment's reason is written by the server.
+pub fn new_reasons_can_be_read(before: State, after: State) -> Bool {
+  after.marks.all_changes(before.marks, (_, was, now) => {
+    mark = now else return true
+    (mark.struck == was?.struck or mark.is_amended or can_be_read(mark.struck))
+      and (mark.protest == was?.protest or can_be_read(mark.protest))
+      and (not is_ruling(was, now) or can_be_read(mark.rulings.last()?.verdict))
+  })
+}
+
+fn can_be_read(statement: Statement?) -> Bool {
+  given = statement else return true
+  not looks_blank(given.reason)
 }
 
 pub fn races_have_been_run(before: State, after: State, now: Moment) -> Bool {

@@ -226,6 +226,10 @@ pub State is saved_state.Stored {
     )
     proved require permanent
 
+    explained =
+      tx.keeps_rule("no new reason is blank", rules.new_reasons_can_be_read(before, after))
+    proved require explained
+
     whole = tx.keeps_rule(
       "an amendment replaces a waiting time's figures, and nothing else",
       rules.amendments_are_whole(before, after),

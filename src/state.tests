@@ -241,6 +241,31 @@ test "a time and its decisions are never rewritten" {
   expect not is_allowed("omar", db => strike(edit db, "rejected", "omar"))
 }
 
+test "no new reason is blank, and a protest that was saved with blank grounds can be ruled on" {
+  (reason, may) = each(("No.\u{ad}", true), ("\u{ad} \u{ad}", false))
+  given = marks.Statement { ..statement_by("olga"), reason }
+  expect is_allowed("olga", db => {
+    _ = db.marks.update(each("waiting", "confirmed"), mark => { mark.struck = given })
+  }) == may
+
+  expect is_allowed("olga", db => {
+    _ = db.marks.update("confirmed", mark => { mark.protest = given })
+  }) == may
+
+  expect is_allowed("olga", db => {
+    rule(edit db, "olga", is_upheld: false, strikes: false)
+    _ = db.marks.update("protested", mark => { mark.rulings[1].verdict = given })
+  }) == may
+
+  var before = sample()
+  _ = before.marks.update("protested", mark => { mark.protest = given })
+  expect is_allowed_in(
+    before,
+    "admin",
+    db => rule(edit db, "admin", is_upheld: true, strikes: true),
+  )
+}
+
 fn close_as_amended(edit db: State, id: Str, user_id: Str) {
   mark = db.marks.get(id) else panic("it's in the sample")
   save(edit db, Mark { ..mark, struck: statement_by(user_id), is_amended: true })

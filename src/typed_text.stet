@@ -25,6 +25,14 @@ pub fn check_all_visible(text: Str, field: Str) {
   }
 }
 
+pub fn looks_blank(text: Str) -> Bool {
+  for char in text.chars {
+    if not is_hidden(char) and not char.is_space() { return false }
+  }
+
+  true
+}
+
 // Two spellings have the same key if they differ only in capitals, spacing, hidden characters and
 // the shape of an apostrophe.
 pub fn name_key(name: Str) -> Text {
