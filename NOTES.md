@@ -79,6 +79,7 @@ A class goes by the runner's age on the 1 September that began the school year o
 - Any coach may submit a time for any runner, so that nobody is stranded when their coach leaves.
 - No runner is given another's name, whatever its capitals, spacing, hidden characters or kind of apostrophe. Accents count, and so do look-alike letters from other alphabets.
 - A name for a runner, a meet or a person is refused if it has a hidden character, such as a direction mark or the joiner in some emoji.
+- A reason, or a protest's grounds, is blank if it has only spaces and hidden characters, and is then refused.
 - A date before 1900 that an earlier release saved stays as it is, and its time can still be decided.
 - Wherever a time is typed, 1:02.35 means 62.35. The seconds after a colon have two digits, and are under 60.
 - A sheet has one to ten runners, of any classes. If it's refused, what was typed stays, and every bad row says why. Once it's saved, the form keeps the meet, the date and the event.

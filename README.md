@@ -40,6 +40,7 @@ Two gaps run through the rules below:
 - Figures are only marked "Amended" when new waiting ones are saved with them, for the same runner, event, meet, date and start time. A confirmed time is never amended, and at most one version of a time is waiting or confirmed.
 - What the coach first sent stays saved after an amendment. That staff are shown it is only tested.
 - An account's name isn't changed or removed, even by an admin, once it's on a submission, decision, protest, correction or runner's entry. That someone who is only invited has done none of those is checked whenever their invitation is renamed or withdrawn. That the screens show the saved name is only tested.
+- No new reason, and no new protest's grounds, has only spaces and hidden characters.
 - A protest only ends in a ruling, which strikes the time out if it's upheld, and otherwise doesn't. Nobody protests a time twice.
 - No time is saved with a date after today, no 100 m or 200 m time lacks its wind, and the same time is never waiting or confirmed twice.
 - No new time, and no new or changed birth date, is dated before 1900.
@@ -49,7 +50,7 @@ Two gaps run through the rules below:
 - No runner is given another runner's name, no account is given another account's, and no new name has a hidden character.
 
 **What's accepted:**
-- A confirmation, rejection, striking out, withdrawal, protest or ruling is accepted just when NOTES.md allows it and the time hasn't changed since the person saw it. Correcting its runner counts as a change. The call then does just what was asked, and changes no other time.
+- A confirmation, rejection, striking out, withdrawal, protest or ruling is accepted just when NOTES.md allows it, any reason isn't blank, and the time hasn't changed since the person saw it. Correcting its runner counts as a change. The call then does just what was asked, and changes no other time.
 - Apart from the store's code, those calls can only panic if the time's runner is missing, which no change can cause.
 - The actions that the server offers a person for a time are just those that it allows them.
 - A time is found to have nobody to decide it just when no account may confirm, reject or rule on it, leaving out those that are disabled or only invited. Fetching the accounts, and putting the answer on the desk's cards, is only tested.
@@ -57,7 +58,7 @@ Two gaps run through the rules below:
 - A sheet is accepted just when each row could be submitted singly and is for a different runner, the race has started, and any race that it joins has the same wind, room for them and none of its runners. That's given that it matches one race at most, which is checked on every change. Each row then becomes one waiting time, in the race that the sheet matches or else a new one, and no other time changes. Reading a typed time such as 1:02.35, and saying what's wrong with each row, is only tested.
 - An amendment is accepted just when the official could reject the time as they saw it, and the new figures differ and could be submitted. If the time is in a race, the race has to have started, and its wind can only change if it has no other time.
 - An amendment marks the wrong figures "Amended", and saves the right ones as waiting, both in the official's name. They keep any start time, and stay in their race unless the wind changed. No other time changes, and no confirmed time comes or goes.
-- "Confirm all" is accepted just when an official has seen the race as it is now and may confirm one of its times singly. It then confirms just those. "Strike out the race" is accepted just when they've seen it as it is now, it has a waiting or confirmed time, and they could reject or strike out each of those singly. It then does so. Each time is saved as it would be singly, and no other changes. That a refused call saves nothing rests on the store.
+- "Confirm all" is accepted just when an official has seen the race as it is now and may confirm one of its times singly. It then confirms just those. "Strike out the race" is accepted just when they've seen it as it is now, it has a waiting or confirmed time, the reason isn't blank, and they could reject or strike out each of those singly. It then does so. Each time is saved as it would be singly, and no other changes. That a refused call saves nothing rests on the store.
 - A search is refused just when it's too long, and the function that reads it is only ever given a short one. The limit is 1,000 bytes each for the words, the filters and the order, and the proof takes that figure from the code. That nothing else spends time on a long search is only tested, by test/long_search.py.
 
 **A race's page:**

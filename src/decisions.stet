@@ -12,6 +12,7 @@ import ./marks { Mark, Marks, Reason, Statement }
 import ./races { ShownRace }
 import ./state { State, stamp }
 import ./times { ShownTime, changes_just, is_acceptable, seen_mark }
+import ./typed_text { check_reason, looks_blank }
 
 export mutation confirm(user: User, edit db: State, edit tx: Tx, seen: Seen<ShownTime>) {
   claim succeeds == is_acceptable(old db, user, :confirm, seen)
@@ -40,7 +41,7 @@ export mutation reject(
   seen: Seen<ShownTime>,
   reason: Reason,
 ) {
-  claim succeeds == is_acceptable(old db, user, :reject, seen)
+  claim succeeds == (is_acceptable(old db, user, :reject, seen) and not looks_blank(reason))
   claim if succeeds {
     changes_just(old db, db, seen, it => Mark {
       ..it,
@@ -58,6 +59,7 @@ export mutation reject(
     store.RawIndexes.check_has_all_entries,
   ]
 
+  check_reason(reason)
   mark = seen_mark(db, user, :reject, seen)
   db.marks.put(seen.value.id, Mark { ..mark, struck: Statement { stamp: stamp(tx), reason } })
 }
@@ -69,7 +71,7 @@ export mutation strike_out(
   seen: Seen<ShownTime>,
   reason: Reason,
 ) {
-  claim succeeds == is_acceptable(old db, user, :strike_out, seen)
+  claim succeeds == (is_acceptable(old db, user, :strike_out, seen) and not looks_blank(reason))
   claim if succeeds {
     changes_just(old db, db, seen, it => Mark {
       ..it,
@@ -87,6 +89,7 @@ export mutation strike_out(
     store.RawIndexes.check_has_all_entries,
   ]
 
+  check_reason(reason)
   mark = seen_mark(db, user, :strike_out, seen)
   db.marks.put(seen.value.id, Mark { ..mark, struck: Statement { stamp: stamp(tx), reason } })
 }
@@ -126,7 +129,8 @@ export mutation strike_out_race(
 ) {
   claim succeeds
     == (races.is_as_seen(old db, user, seen)
-      and access.may_strike_race(old db, user, seen.value.id))
+      and access.may_strike_race(old db, user, seen.value.id)
+      and not looks_blank(reason))
   claim if succeeds { seen.value.shows_all(old db, user) }
   claim if succeeds {
     every id: Text {
@@ -140,6 +144,7 @@ export mutation strike_out_race(
     }
   }
 
+  check_reason(reason)
   races.check_seen(db, user, seen)
   ids = access.marks_to_strike(db, user, seen.value.id)
   statement = Statement { stamp: stamp(tx), reason }

@@ -5,6 +5,7 @@ import server/store
 import ./marks { Mark, Reason, Ruling, Statement }
 import ./state { State, stamp }
 import ./times { ShownTime, changes_just, is_acceptable, seen_mark }
+import ./typed_text { check_reason, looks_blank }
 
 export mutation raise(
   user: User,
@@ -13,7 +14,7 @@ export mutation raise(
   seen: Seen<ShownTime>,
   reason: Reason,
 ) {
-  claim succeeds == is_acceptable(old db, user, :protest, seen)
+  claim succeeds == (is_acceptable(old db, user, :protest, seen) and not looks_blank(reason))
   claim if succeeds {
     changes_just(old db, db, seen, it => Mark {
       ..it,
@@ -31,6 +32,7 @@ export mutation raise(
     store.RawIndexes.check_has_all_entries,
   ]
 
+  check_reason(reason)
   mark = seen_mark(db, user, :protest, seen)
   db.marks.put(seen.value.id, Mark { ..mark, protest: Statement { stamp: stamp(tx), reason } })
 }
@@ -42,7 +44,7 @@ export mutation uphold(
   seen: Seen<ShownTime>,
   reason: Reason,
 ) {
-  claim succeeds == is_acceptable(old db, user, :uphold, seen)
+  claim succeeds == (is_acceptable(old db, user, :uphold, seen) and not looks_blank(reason))
   claim if succeeds {
     changes_just(
       old db,
@@ -62,6 +64,7 @@ export mutation uphold(
     store.RawIndexes.check_has_all_entries,
   ]
 
+  check_reason(reason)
   mark = seen_mark(db, user, :uphold, seen)
   verdict = Statement { stamp: stamp(tx), reason }
   db.marks.put(seen.value.id, ruled_on(mark, verdict, is_upheld: true))
@@ -74,7 +77,7 @@ export mutation dismiss(
   seen: Seen<ShownTime>,
   reason: Reason,
 ) {
-  claim succeeds == is_acceptable(old db, user, :dismiss, seen)
+  claim succeeds == (is_acceptable(old db, user, :dismiss, seen) and not looks_blank(reason))
   claim if succeeds {
     changes_just(
       old db,
@@ -94,6 +97,7 @@ export mutation dismiss(
     store.RawIndexes.check_has_all_entries,
   ]
 
+  check_reason(reason)
   mark = seen_mark(db, user, :dismiss, seen)
   verdict = Statement { stamp: stamp(tx), reason }
   db.marks.put(seen.value.id, ruled_on(mark, verdict, is_upheld: false))

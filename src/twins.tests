@@ -6,6 +6,8 @@ import ./account { signed_in }
 import ./decisions { school }
 import ./main { play }
 import ./people { invited }
+import ./protests { look_at, protested }
+import ./races
 import ./runners { girl, runner_id }
 import ./sheets { Sheet, entered, sports_day }
 import ./time_files { act }
@@ -64,5 +66,28 @@ test "a rejection whose reason draws nothing is refused at its field" {
     desk = ours.official.open_tab("/desk")
     act(desk, "Reject", "Bea's 12.50", "\u{2800}")
     expect desk.texts(css(".field-error")) == [say_why] and desk.is_visible("Times to confirm (1)")
+  })
+}
+
+test "no decision or protest is saved with a reason that has only spaces and hidden characters" {
+  play(() => {
+    us = sports_day()
+    heat = entered(us.ann, us.heat())
+    for shown in heat[1..] { us.olga.send(Server.decisions.confirm(Seen.of(shown))) }
+    (waiting, confirmed, disputed) = (Seen.of(heat[0]), look_at(heat[1]), protested(us.bo, heat[2]))
+    final = races.look_at(us.olga, entered(us.ann, us.sheet("Eve 12.70", "15:00")))
+    blank = each("\u{ad}", "\u{200e} \u{3164}\u{a0}")
+    for call in [
+      Server.decisions.reject(waiting, blank),
+      Server.decisions.strike_out(confirmed, blank),
+      Server.decisions.strike_out_race(final, blank),
+      Server.protests.raise(confirmed, blank),
+      Server.protests.uphold(disputed, blank),
+      Server.protests.dismiss(disputed, blank),
+    ] {
+      expect us.olga.send(call) fails e and e.message == say_why
+    }
+
+    us.olga.send(Server.decisions.reject(waiting, "{blank}No."))
   })
 }

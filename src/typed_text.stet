@@ -33,6 +33,13 @@ pub fn looks_blank(text: Str) -> Bool {
   true
 }
 
+// A `Reason` may look blank, since an earlier release saved some that do.
+pub fn check_reason(reason: Str) {
+  if looks_blank(reason) {
+    fail calls.invalid("Say why, in up to 1,000 characters.", field: "reason")
+  }
+}
+
 // Two spellings have the same key if they differ only in capitals, spacing, hidden characters and
 // the shape of an apostrophe.
 pub fn name_key(name: Str) -> Text {
