@@ -32,7 +32,7 @@ A class goes by the runner's age on the 1 September that began the school year o
 
 ### Races
 - A race's times share one meet, date, start time, event and wind reading. Ten at most are waiting or confirmed, and no runner has two of those.
-- A sheet joins the race that has its meet, date, event and start time, if that still has a waiting or confirmed time. Otherwise it makes a new one. Meets are compared as runners' names are.
+- A sheet joins the race that has its meet, date, event and start time, if that still has a waiting or confirmed time. Otherwise it makes a new one. Meets are compared as runners' names are. Of twin races that an earlier release saved, a sheet joins one with its wind, and then one with its spelling.
 - No race starts later than the moment it's entered, by the clock in Jamaica.
 - A single time has no race and no start time.
 - A sheet or a decision on a race is saved whole or not at all, and lets nobody do what they couldn't do singly. Each time's history shows the decision as if it had been made singly.
@@ -73,11 +73,12 @@ A class goes by the runner's age on the 1 September that began the school year o
 ## Other rules
 - Nobody joins by themselves. An admin invites them.
 - An invitation can be sent again under the same name, or under any free one. Withdrawing it frees the name.
-- Accounts that an earlier release saved with one name keep it, and still work.
+- Runners, accounts and races that an earlier release saved with one name keep it, stay apart, and still work.
 - Admins submit and confirm times, as other officials do.
 - The events are 100 m, 200 m and 400 m. A 400 m time has no wind reading. Hand times aren't told apart from electronic ones.
 - Any coach may submit a time for any runner, so that nobody is stranded when their coach leaves.
-- No runner is given another's name, whatever its capitals, spacing, hidden characters or kind of apostrophe. Accents count, and so do look-alike letters from other alphabets.
+- No runner is given another's name, whatever its capitals, hidden characters, kind of apostrophe or hyphen, or the number and kind of spaces between its words. A missing space counts, so `DeAndre` and `De Andre` are different. So do accents, and look-alike letters from other alphabets.
+- U+0027, U+0060, U+00B4, U+02B9, U+02BC, U+2018, U+2019, U+201B, U+2032 and U+FF07 are one apostrophe. U+002D, U+2010 to U+2015 and U+2212 are one hyphen.
 - A name for a runner, a meet or a person is refused if it has a hidden character, such as a direction mark or the joiner in some emoji.
 - A reason, or a protest's grounds, is blank if it has only spaces and hidden characters, and is then refused.
 - A date before 1900 that an earlier release saved stays as it is, and its time can still be decided.

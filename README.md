@@ -55,7 +55,7 @@ Two gaps run through the rules below:
 - The actions that the server offers a person for a time are just those that it allows them.
 - A time is found to have nobody to decide it just when no account may confirm, reject or rule on it, leaving out those that are disabled or only invited. Fetching the accounts, and putting the answer on the desk's cards, is only tested.
 - A submission is refused just when its runner is unknown or had no class, or it's too fast, has the wrong kind of wind reading or a hidden character in its meet, is dated before 1900 or after today, or is a duplicate. Otherwise it's saved as it was sent, with no race.
-- A sheet is accepted just when each row could be submitted singly and is for a different runner, the race has started, and any race that it joins has the same wind, room for them and none of its runners. That's given that it matches one race at most, which is checked on every change. Each row then becomes one waiting time, in the race that the sheet matches or else a new one, and no other time changes. Reading a typed time such as 1:02.35, and saying what's wrong with each row, is only tested.
+- A sheet is accepted just when each row could be submitted singly and is for a different runner, the race has started, and any race that it joins has the same wind, room for them and none of its runners. That's given that it matches one race at most, which holds unless an earlier release saved twin races. A sheet for those is only tested. Each row then becomes one waiting time, in the race that the sheet matches or else a new one, and no other time changes. Reading a typed time such as 1:02.35, and saying what's wrong with each row, is only tested.
 - An amendment is accepted just when the official could reject the time as they saw it, and the new figures differ and could be submitted. If the time is in a race, the race has to have started, and its wind can only change if it has no other time.
 - An amendment marks the wrong figures "Amended", and saves the right ones as waiting, both in the official's name. They keep any start time, and stay in their race unless the wind changed. No other time changes, and no confirmed time comes or goes.
 - "Confirm all" is accepted just when an official has seen the race as it is now and may confirm one of its times singly. It then confirms just those. "Strike out the race" is accepted just when they've seen it as it is now, it has a waiting or confirmed time, the reason isn't blank, and they could reject or strike out each of those singly. It then does so. Each time is saved as it would be singly, and no other changes. That a refused call saves nothing rests on the store.
@@ -71,7 +71,7 @@ Two gaps run through the rules below:
 
 ## What's checked at run time
 - Each rule about mutations is also checked on every change, which saves nothing if one fails. The exceptions are that no protester strikes a time out, that an amendment leaves just one version waiting, and that no birth date is set before 1900. Those are proved, and are left to the mutations themselves.
-- That one race isn't entered as two is checked on every change.
+- That one race isn't entered as two is checked on every change. A new release doesn't check it as it starts, since an earlier one may have saved twins.
 - The proofs don't cover rows that another release saved. A new release checks those as it starts, for ids, duplicates, second protests, classes and races.
 
 ## What's only tested
@@ -84,6 +84,8 @@ Two gaps run through the rules below:
 
 ## Limits
 Nobody can tell for sure which race a single time was in, so striking out a race leaves every single time as it is, even one that holds a record. The race's page lists those with its date, event and wind, and an official has to decide each singly.
+
+Names are compared without regard to the kinds of apostrophe and hyphen that NOTES.md lists. Other look-alikes can get through, such as a Cyrillic `е` for a Latin `e`, or `DeAndre` beside `De Andre`. Twins that are already saved aren't merged.
 
 The app knows accounts, and not people, so "nobody" above means no one account. It can't tell that two names are one person, so an admin could open a second account under another name, and confirm their own times. A runner's classes can reveal the school year in which they were born.
 

@@ -174,14 +174,18 @@ fn can_share_a_race(mark: Mark, other: Mark) -> Bool {
     and (mark.run.runner_id != runner_id or mark.struck is not none or other.struck is not none)
 }
 
+// Races that an earlier release told apart may have one name now. Those stay, but get no more twins.
 pub fn splits_no_race(before: State, after: State) -> Bool {
   all_race_entries(before, after, (mark, race) => {
-    mark.struck is not none or after.marks_started(mark.run.date, race.start).all(other => {
-      other.race == race
-        or other.run.event != mark.run.event
-        or name_key(other.run.meet) != name_key(mark.run.meet)
-    })
+    races_like(after, mark.run, race) <= max(1, races_like(before, mark.run, race))
   })
+}
+
+// How many races with a waiting or confirmed time have this meet, date, event and start time.
+fn races_like(db: State, run: Run, race: Race) -> Int {
+  alike = db.marks_started(run.date, race.start)
+    .filter(it => it.run.event == run.event and name_key(it.run.meet) == name_key(run.meet))
+  Set.of(alike.map(it => it.race?.id)).size
 }
 
 pub fn overfills_no_race(before: State, after: State) -> Bool {

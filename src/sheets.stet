@@ -153,15 +153,25 @@ fn save_all(edit saved: Marks, marks: [Mark]) {
 // The waiting and confirmed times of the race that the sheet joins. A new race has none.
 fn times_to_join(db: State, sheet: Sheet) -> List<Mark> {
   claim every mark in result {
-    is_joined(mark, sheet) and any id: Text { db.marks.row(id) == mark }
+    is_joined(mark, sheet)
+      and mark.race == result[0].race
+      and any id: Text { db.marks.row(id) == mark }
   }
 
   claim every id: Text {
-    if db.marks.row(id) is some(mark) and is_joined(mark, sheet) { result.has(mark) }
+    if db.marks.row(id) is some(mark) and is_joined(mark, sheet) {
+      not result.is_empty() and if mark.race == result[0].race { result.has(mark) }
+    }
   }
 
-  db.marks_started(sheet.date, sheet.start)
+  matching = db.marks_started(sheet.date, sheet.start)
     .filter(it => it.run.event == sheet.event and name_key(it.run.meet) == name_key(sheet.meet))
+
+  // An earlier release may have saved twin races, which only their winds or spellings tell apart.
+  closest = matching.min_by(
+    it => 2 * Int(it.run.wind != sheet.wind) + Int(it.run.meet != sheet.meet)
+  ) else return []
+  matching.filter(it => it.race == closest.race)
 }
 
 // Fails with the heading's first problem, and each row's.
@@ -282,7 +292,7 @@ spec fn is_right_race(db: State, sheet: Sheet, race_id: Text) -> Bool {
   }
 }
 
-// `State.invariants` checks this on every change.
+// `State.rules` keeps this true, unless an earlier release saved twin races.
 spec fn matches_one_race_at_most(db: State, sheet: Sheet) -> Bool {
   every id: Text {
     every other_id: Text {

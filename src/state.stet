@@ -248,6 +248,8 @@ pub State is saved_state.Stored {
     )
     proved require already_started
 
+    tx.guard_rule("one race isn't entered as two", rules.splits_no_race(before, after))
+
     since_1900 =
       tx.keeps_rule("no new time is dated before 1900", rules.races_are_since_1900(before, after))
     proved require since_1900
@@ -312,7 +314,6 @@ pub State is saved_state.Stored {
       "a race's times share its details, and no runner has two that stand",
       rules.races_agree(before, after),
     )
-    checks.guard_rule("one race isn't entered as two", rules.splits_no_race(before, after))
 
     roomy =
       checks.keeps_rule("a race has ten times at most", rules.overfills_no_race(before, after))

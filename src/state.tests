@@ -388,6 +388,21 @@ test "one race isn't entered as two, until all its times are turned down" {
   expect is_allowed_in(before, "bo", db => save(edit db, mark))
 }
 
+fn in_spelling(runner_id: Str, race_id: Str, meet: sprints.MeetName) -> Mark {
+  Mark { ..in_race(runner_id, race_id), run: sprints.Run { ..hundred(runner_id, 12.50), meet } }
+}
+
+test "twin races that an earlier release saved can each gain a time, but not a third twin" {
+  var before = sample_with_heat(1)
+  save(edit before, in_spelling("1", "twin", "SPORTS DAY"))
+  (mark, may) = each(
+    (in_race("2"), true),
+    (in_spelling("2", "twin", "SPORTS DAY"), true),
+    (in_race("2", "third"), false),
+  )
+  expect is_allowed_in(before, "bo", db => save(edit db, mark)) == may
+}
+
 test "a saved time doesn't join, leave or change its race" {
   (id, race) = each(("waiting", in_race("0").race), ("0", none), ("0", in_race("0", "final").race))
   expect not is_allowed_in(sample_with_heat(1), "bo", db => {

@@ -40,17 +40,25 @@ pub fn check_reason(reason: Str) {
   }
 }
 
-// Two spellings have the same key if they differ only in capitals, spacing, hidden characters and
-// the shape of an apostrophe.
+// Two spellings have the same key if they differ only in capitals, the spaces around their words,
+// hidden characters, and the shape of an apostrophe or a hyphen.
 pub fn name_key(name: Str) -> Text {
-  var visible = ""
+  var visible = "", key = ""
   for char in name.chars {
-    if not is_hidden(char) {
-      visible.push_char(if char is '‘' | '’' { '\'' } else { char })
-    }
+    if not is_hidden(char) { visible.push_char(char) }
   }
 
-  unicode.name_key(unicode.words(visible).join(" "))
+  // Normalizing can turn another character into one of the apostrophes, so it comes first.
+  for char in unicode.name_key(unicode.words(visible).join(" ")).chars { key.push_char(plain_form(char)) }
+  key
+}
+
+fn plain_form(char: Char) -> Char {
+  match char {
+    '`' | '´' | '\u{2b9}' | '\u{2bc}' | '‘' | '’' | '\u{201b}' | '\u{2032}' | '\u{ff07}' => '\''
+    '\u{2010}'..='\u{2015}' | '\u{2212}' => '-'
+    else => char
+  }
 }
 
 // A year that's typed with two digits would put a race ahead of every real one.
