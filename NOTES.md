@@ -79,7 +79,7 @@ A class goes by the runner's age on the 1 September that began the school year o
 - Any coach may submit a time for any runner, so that nobody is stranded when their coach leaves.
 - No runner is given another's name, whatever its capitals, hidden characters, kind of apostrophe or hyphen, or the number and kind of spaces between its words. A missing space counts, so `DeAndre` and `De Andre` are different. So do accents, and look-alike letters from other alphabets.
 - U+0027, U+0060, U+00B4, U+02B9, U+02BC, U+2018, U+2019, U+201B, U+2032 and U+FF07 are one apostrophe. U+002D, U+2010 to U+2015 and U+2212 are one hyphen.
-- A name for a runner, a meet or a person is refused if it has a hidden character, such as a direction mark or the joiner in some emoji.
+- A name for a runner, a meet or a person is refused if it has a hidden character, which is any that draws nothing, such as a direction mark, the joiner in some emoji, U+2800 or U+FFF9 to U+FFFC. A name that an earlier release saved keeps it, and so does a time that amends one at that meet or joins its race.
 - A reason, or a protest's grounds, is blank if it has only spaces and hidden characters, and is then refused.
 - A date before 1900 that an earlier release saved stays as it is, and its time can still be decided.
 - Wherever a time is typed, 1:02.35 means 62.35. The seconds after a colon have two digits, and are under 60.
@@ -89,7 +89,7 @@ A class goes by the runner's age on the 1 September that began the school year o
 - A time that was rejected or struck out may be submitted afresh, and the official is warned.
 - A time with a different wind reading is a different time, since a heat and a final can be equal. The official is warned whenever a runner has both a legal and a wind-assisted time for one event and day.
 - Nothing is kept of a withdrawn time. So an official may withdraw theirs, and confirm it once someone else has submitted it. A race that gains a time which is then withdrawn is as it was, and one that loses all its times is gone.
-- An amendment is checked as a submission is, so a time that an earlier release saved with a date before 1900 can't be amended. It's also refused if it changes nothing, or if the time has changed since the official opened the form. The form then says why and keeps what was typed, even if the time has left the screen.
+- An amendment is checked as a submission is, apart from its meet's name, so a time that an earlier release saved with a date before 1900 can't be amended. It's also refused if it changes nothing, or if the time has changed since the official opened the form. The form then says why and keeps what was typed, even if the time has left the screen.
 - An amended time stays in its race, so its wind can't be amended if the race has any other time, even one that was turned down. If it has none, the race is entered afresh with the new wind, at a new address.
 - Staff see the first submission and every amendment on the page of each version of a time. Amended figures stay in the lists and in "Your latest", marked "Amended", and their page links to the latest version. A visitor sees the confirmed figures as submitted by the official who last amended them.
 - If an official withdraws their amendment, the wrong figures don't come back, and their page still says what the amendment was.

@@ -47,7 +47,7 @@ Two gaps run through the rules below:
 - A race's times share one meet, date, start time, event and wind reading, and no runner has two that are waiting or confirmed. No time is added to a race that would then have over ten of those, or that hasn't started. For an amendment, the limit of ten is checked on every call.
 - A waiting or confirmed time is in the class that its runner's details give, even after a correction.
 - Only a runner's coach or an official corrects them. Once a time of theirs has been confirmed, only an official who didn't enter them does. Every correction is saved with who made it and any former name. No runner is deleted.
-- No runner is given another runner's name, no account is given another account's, and no new name has a hidden character.
+- No runner is given another runner's name, no account is given another account's, and no new name has a hidden character. A meet's name isn't new in an amendment, or in a time that joins a saved race.
 
 **What's accepted:**
 - A confirmation, rejection, striking out, withdrawal, protest or ruling is accepted just when NOTES.md allows it, any reason isn't blank, and the time hasn't changed since the person saw it. Correcting its runner counts as a change. The call then does just what was asked, and changes no other time.
@@ -56,7 +56,7 @@ Two gaps run through the rules below:
 - A time is found to have nobody to decide it just when no account may confirm, reject or rule on it, leaving out those that are disabled or only invited. Fetching the accounts, and putting the answer on the desk's cards, is only tested.
 - A submission is refused just when its runner is unknown or had no class, or it's too fast, has the wrong kind of wind reading or a hidden character in its meet, is dated before 1900 or after today, or is a duplicate. Otherwise it's saved as it was sent, with no race.
 - A sheet is accepted just when each row could be submitted singly and is for a different runner, the race has started, and any race that it joins has the same wind, room for them and none of its runners. That's given that it matches one race at most, which holds unless an earlier release saved twin races. A sheet for those is only tested. Each row then becomes one waiting time, in the race that the sheet matches or else a new one, and no other time changes. Reading a typed time such as 1:02.35, and saying what's wrong with each row, is only tested.
-- An amendment is accepted just when the official could reject the time as they saw it, and the new figures differ and could be submitted. If the time is in a race, the race has to have started, and its wind can only change if it has no other time.
+- An amendment is accepted just when the official could reject the time as they saw it, and the new figures differ and could be submitted, whatever the meet is called. If the time is in a race, the race has to have started, and its wind can only change if it has no other time.
 - An amendment marks the wrong figures "Amended", and saves the right ones as waiting, both in the official's name. They keep any start time, and stay in their race unless the wind changed. No other time changes, and no confirmed time comes or goes.
 - "Confirm all" is accepted just when an official has seen the race as it is now and may confirm one of its times singly. It then confirms just those. "Strike out the race" is accepted just when they've seen it as it is now, it has a waiting or confirmed time, the reason isn't blank, and they could reject or strike out each of those singly. It then does so. Each time is saved as it would be singly, and no other changes. That a refused call saves nothing rests on the store.
 - A search is refused just when it's too long, and the function that reads it is only ever given a short one. The limit is 1,000 bytes each for the words, the filters and the order, and the proof takes that figure from the code. That nothing else spends time on a long search is only tested, by test/long_search.py.

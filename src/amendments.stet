@@ -114,7 +114,7 @@ spec fn is_acceptable(
   times.is_acceptable(db, user, :reject, seen)
     and db.marks.row(seen.value.id) is some(mark)
     and (seconds != mark.run.seconds or wind != mark.run.wind)
-    and times.is_submittable(db, Run { ..mark.run, seconds, wind }, now)
+    and times.is_admissible(db, Run { ..mark.run, seconds, wind }, now)
     and suits_its_race(db, mark, wind, now)
 }
 

@@ -17,6 +17,7 @@ import ./amendments { amended }
 import ./decisions
 import ./main { play_with }
 import ./marks { Mark, Race, Stamp, Statement }
+import ./people
 import ./races
 import ./roles { Role }
 import ./runners { girl }
@@ -24,6 +25,7 @@ import ./sheets { Sheet, entered, race_id, sheet_of }
 import ./state { Runner, UserName }
 import ./time_files
 import ./times { ShownTime, hundred }
+import ./twins
 
 with scenarios, test_tabs
 
@@ -53,6 +55,7 @@ fn play_on_twins(scene: fn()) {
         (ann, olga) = (save_official("ann", "Ann"), save_official("olga", "Olga"))
         save_times(ann, olga, save_official("one", "Mr O'Neil"))
         _ = save_official("two", "Mr O\u{2bc}Neil")
+        save_invitation("late", "Olga\u{2800}")
         old_database.close()
       }
     })
@@ -79,12 +82,27 @@ fn save_official(address: Str, name: UserName) -> Stamp {
   })
 }
 
-const old_runners: [(Str, Str)] = [("plain", "O'Neil"), ("twin", "O\u{2bc}Neil"), ("bea", "Bea")]
+fn save_invitation(address: Str, name: UserName) {
+  old_database.change(rules.no_caller(), (db, tx) => {
+    member =
+      members.add_account(edit tx, "{address}@example.com", members.no_password(), old_database)
+    db.names.put(member.id, name)
+  })
+}
+
+const old_runners: [(Str, Str)] = [
+  ("plain", "O'Neil"),
+  ("twin", "O\u{2bc}Neil"),
+  ("bea", "Bea"),
+  ("blank", "\u{2800}"),
+  ("hidden", "Bea\u{fff9}"),
+]
 
 // Each race has one waiting time, whose id is the race's too.
 const old_races: [(Str, Str, Wind)] = [
   ("plain", "Boys' Champs", 1.0),
   ("twin", "Boys\u{2bc} Champs", 3.0),
+  ("hidden", "Sports Day\u{2800}", 0.5),
 ]
 
 fn save_times(ann: Stamp, olga: Stamp, another: Stamp) {
@@ -109,6 +127,7 @@ fn save_times(ann: Stamp, olga: Stamp, another: Stamp) {
         original_id: "slip",
       },
       Mark { ..bea("afresh", 12.50, ann), confirmed: olga },
+      Mark { ..bea("rejected", 12.90, ann), struck: Statement { ..struck, reason: "\u{2800}" } },
     ] {
       db.marks.put(mark.id, mark)
     }
@@ -176,5 +195,35 @@ test "a sheet joins the twin race that has its wind, and then the one that has i
       expect race_joined("Cai 12.80", meet, 1.0)
         == if meet == "Boys' Champs" { "plain" } else { twin }
     }
+  })
+}
+
+test "a race whose meet has a hidden character is joined by a sheet that has none" {
+  play_on_twins(() => {
+    expect race_joined("Cai 12.80", "Sports Day", 0.5) == "hidden"
+    expect race_joined("Dee 12.90", "Sports Day\u{2800}", 0.5) fails e and e.message == twins.hidden
+  })
+}
+
+test "a runner with a blank name can be given a real one, and a blank reason can still be read" {
+  play_on_twins(() => {
+    ann = signed_in("ann")
+    tab = ann.open_tab("/runners")
+    tab.click(css("a[href='/runners/blank']"))
+    tab.click("Correct details")
+    tab.type("Full name", "Zoe")
+    tab.click("Save runner")
+    expect tab.texts(css("h1")) == ["Zoe"]
+    expect ann.send(Server.time_files.open("rejected")).entries.last()?.reason == "\u{2800}"
+  })
+}
+
+test "a saved name with a hidden character stops neither a new invitation nor a restart" {
+  play_on_twins(() => {
+    start(["ADMIN_NAME=Mrs Grant\u{2800}"])
+    admin = signed_in("admin")
+    admin.send(Server.people.invite("Olga\u{2800}", "late@example.com", :coach))
+    expect admin.send(Server.people.invite("Olga\u{fff9}", "late@example.com", :coach)) fails e
+      and e.message == twins.hidden
   })
 }

@@ -4,7 +4,6 @@
 // Nothing here sets a password or an address, since whoever can do that can sign in as anyone, and
 // read what's private to them. People choose their own passwords, by a link that's mailed to them.
 import calls
-import error
 import settings
 import server/account as logins
 import server/backend { After, Staff, Tx }
@@ -22,12 +21,11 @@ import ./typed_text { name_key }
 pub fn add_first_admin() {
   name = UserName.of("{settings.text("ADMIN_NAME") else "Admin"}")
     else fail config.invalid("ADMIN_NAME", "set it to a name of up to 100 characters")
-  if not typed_text.is_all_visible(name) {
-    fail config.invalid("ADMIN_NAME", "type it afresh, since it has a hidden character")
-  }
 
   // The library only logs its failure to add a later admin, and the server has to stop.
-  if is_taken(database.state(), name) and settings_would_add_admin() { fail admin_name_is_taken() }
+  if admin_name_problem(database.state(), name) is some(problem) and settings_would_add_admin() {
+    fail config.invalid("ADMIN_NAME", problem)
+  }
 
   members.add_admin_from_env_with(
     "ADMIN_EMAIL",
@@ -35,14 +33,25 @@ pub fn add_first_admin() {
     database,
     Role.admin.rank(),
     (draft, admin) => {
-      if is_taken(draft.state, name) { fail admin_name_is_taken() }
+      if admin_name_problem(draft.state, name) is some(problem) {
+        fail config.invalid("ADMIN_NAME", problem)
+      }
+
       draft.state.names.insert(admin.id, name)
     },
   )
 }
 
-fn admin_name_is_taken() -> error.Error {
-  config.invalid("ADMIN_NAME", "another account has that name, so set another, as with an initial")
+fn admin_name_problem(db: State, name: Str) -> LogLine? {
+  if not typed_text.is_all_visible(name) {
+    return "type it afresh, since it has a hidden character"
+  }
+
+  if is_taken(db, name) {
+    return "another account has that name, so set another, as with an initial"
+  }
+
+  none
 }
 
 fn settings_would_add_admin() -> Bool {
@@ -90,10 +99,10 @@ data Invitation { name: UserName, email: Text, role: Role }
 
 Invitation is backend.Change {
   fn save(self, staff: Staff, edit db: State, edit tx: Tx) {
-    typed_text.check_all_visible(@name, field: "name")
     member = password_reset.invite(edit tx, @email, members.as_staff(staff), database)
 
-    // They may keep their name, even if an earlier release gave it to someone else too.
+    // They may keep a name that an earlier release gave them, even one that would now be refused.
+    if db.names.get(member.id) != @name { typed_text.check_all_visible(@name, field: "name") }
     keeps_name = db.names.get(member.id) is some(own) and name_key(own) == name_key(@name)
     if not keeps_name and is_taken(db, @name) {
       message = "Another account has that name. If this is someone else, add an initial."

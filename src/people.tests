@@ -158,10 +158,11 @@ test "when two admins invite the same name at once, one account gets it" (delays
   })
 }
 
-test "settings that would add an admin under a taken name stop the server" with scenarios {
+test "settings that would add an admin under a taken or hidden name stop the server"
+    with scenarios {
   play(() => {
     send_sigterm()
-    second = start_command("ADMIN_EMAIL=second@example.com")
+    second = start_command("ADMIN_EMAIL=second@example.com" + each("", " ADMIN_NAME=Otis\u{2800}"))
     expect second.wait_for_exit(10s) == 2 and second.stderr().contains("ADMIN_NAME")
 
     start(["ADMIN_EMAIL=second@example.com", "ADMIN_NAME=Mrs A. Grant"])

@@ -330,8 +330,12 @@ pub fn signatures_are_kept(before: State, after: State) -> Bool {
   })
 }
 
+// A meet's name isn't new if it's carried over from a time that an earlier release saved.
 pub fn new_names_are_visible(before: State, after: State) -> Bool {
   after.runners.all_new_values(before.runners, it => it.name, name => is_all_visible(name))
-    and after.marks.all_new_values(before.marks, it => it.run.meet, meet => is_all_visible(meet))
     and after.names.all_new_values(before.names, name => name, name => is_all_visible(name))
+    and after.marks.all_changes(before.marks, (_, was, now) => {
+      mark = now else return true
+      mark.run.meet == was?.run.meet or is_all_visible(mark.run.meet) or before.has_meet_of(mark)
+    })
 }

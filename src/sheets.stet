@@ -206,7 +206,8 @@ fn checked_sheet(db: State, sheet: Sheet, entered: [Mark], now: Moment) -> List<
 fn check_heading(db: State, sheet: Sheet, entered: [Mark], now: Moment) {
   claim succeeds == has_good_heading(db, sheet, entered, now)
 
-  times.check_occasion(sheet.event, sheet.wind, sheet.meet, sheet.date, now)
+  typed_text.check_all_visible(sheet.meet, field: "meet")
+  times.check_occasion(sheet.event, sheet.wind, sheet.date, now)
   if not dates.has_started(sheet.date, sheet.start, now) {
     fail calls.invalid("That start time hasn't come yet.", field: "start")
   }
@@ -240,19 +241,12 @@ fn checked_row(db: State, sheet: Sheet, at: Size, entered: [Mark]) -> (Run, AgeC
 
   seconds = read_seconds(sheet.rows[at].seconds)
     else fail calls.invalid(sprints.how_to_type_a_time, field: "seconds")
-  meet = meet_of(sheet, entered)
+  meet = entered.first()?.run.meet else sheet.meet  // A race keeps its first spelling.
   run = Run { runner_id, event: sheet.event, seconds, wind: sheet.wind, date: sheet.date, meet }
   times.check_speed(run)
   age_class = times.class_for(db, run)
   times.check_new(db, run)
   (run, age_class)
-}
-
-// A race keeps the spelling that its meet was first given.
-fn meet_of(sheet: Sheet, entered: [Mark]) -> MeetName {
-  meet = entered.first()?.run.meet else return sheet.meet
-  if not typed_text.is_all_visible(meet) { panic("it was checked when the race was entered") }
-  meet
 }
 
 // A row has no date of its own, so a date that gives no class is put down to its runner.
@@ -329,7 +323,8 @@ spec fn is_saved_as(sheet: Sheet, at: Int, saved: Mark) -> Bool {
 // ## For the proof
 
 spec fn has_good_heading(db: State, sheet: Sheet, entered: [Mark], now: Moment) -> Bool {
-  times.is_occasion(sheet.event, sheet.wind, sheet.meet, sheet.date, now)
+  typed_text.is_all_visible(sheet.meet)
+    and times.is_occasion(sheet.event, sheet.wind, sheet.date, now)
     and sheet.date.at(sheet.start) + 5h <= now
     and every mark in entered { mark.run.wind == sheet.wind }
     and if entered.first()?.race is some(race) {
@@ -354,14 +349,14 @@ spec fn is_result(
   (run, age_class) = found
   run_of(sheet, at) == Run { ..run, meet: sheet.meet }
     and run.meet == (entered.first()?.run.meet else sheet.meet)
-    and (entered.is_empty() or typed_text.is_all_visible(run.meet))
     and db.class_of(run.runner_id, run.date) == age_class
 }
 
 spec fn is_new_mark(db: State, mark: Mark, submitted: Stamp) -> Bool {
   Mark { id, run, age_class, race, .. } = mark
   mark == Mark { id, run, age_class, race, submitted }
-    and times.is_submittable(db, run, submitted.at)
+    and times.is_admissible(db, run, submitted.at)
+    and (typed_text.is_all_visible(run.meet) or db.has_meet_of(mark))
     and db.class_of(run.runner_id, run.date) == age_class
     and race is some(its_race)
     and run.date.at(its_race.start) + 5h <= submitted.at

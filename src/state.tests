@@ -491,6 +491,29 @@ test "no runner, meet or person is given a name with a hidden character" {
   })) == may
 }
 
+test "a saved meet's hidden character is only carried into its race, or into an amendment" {
+  var before = sample_with_heat(0)
+  meet = "Sports Day\u{2800}"
+  old_time = in_spelling("0", "heat", meet)
+  save(edit before, old_time)
+  expect is_allowed_in(before, "bo", db => save(edit db, in_spelling("1", "heat", meet)))
+  expect not is_allowed_in(before, "bo", db => save(edit db, Mark {
+    ..in_spelling("1", "heat", meet),
+    race: none,
+  }))
+
+  right = Mark {
+    ..old_time,
+    id: "new",
+    run: sprints.Run { ..old_time.run, wind: -1.0 },
+    race: in_race("0", "afresh").race,
+    submitted: stamp_of("olga"),
+    original_id: "0",
+  }
+
+  expect is_allowed_in(before, "olga", db => amend(edit db, "olga", right, id: "0"))
+}
+
 fn correct(edit db: State, signer: Str?, born: Str = "2010-04-05") {
   db.birth_dates.put("tia", Private("ann", day(born)))
   user_id = signer else return

@@ -79,6 +79,7 @@ export mutation submit(_user: User, edit db: State, edit tx: Tx, run: Run) -> Sh
       and db.marks.differs_only_at(old db.marks, result.id)
   }
 
+  typed_text.check_all_visible(run.meet, field: "meet")
   age_class = checked_class(db, run, tx.now)
   id = tx.new_id()
   mark = Mark { id, run, age_class, submitted: stamp(tx) }
@@ -103,13 +104,13 @@ export mutation withdraw(user: User, edit db: State, seen: Seen<ShownTime>) {
   db.marks.remove(seen.value.id)
 }
 
-// Returns the run's class, if it can be submitted.
+// Returns the run's class, if all but its meet's name can be submitted.
 pub fn checked_class(db: State, run: Run, now: Moment) -> AgeClass {
-  claim succeeds == is_submittable(db, run, now)
+  claim succeeds == is_admissible(db, run, now)
   claim if succeeds { db.class_of(run.runner_id, run.date) == result }
 
   check_speed(run)
-  check_occasion(run.event, run.wind, run.meet, run.date, now)
+  check_occasion(run.event, run.wind, run.date, now)
   age_class = class_for(db, run)
   check_new(db, run)
   age_class
@@ -125,7 +126,7 @@ pub fn check_speed(run: Run) {
 }
 
 // Checks what all the times of a race have in common.
-pub fn check_occasion(event: Event, wind: Wind?, meet: Str, date: Date, now: Moment) {
+pub fn check_occasion(event: Event, wind: Wind?, date: Date, now: Moment) {
   if event.measures_wind and wind is none {
     fail calls.invalid("A {event.title} time needs its wind reading.", field: "wind")
   }
@@ -134,7 +135,6 @@ pub fn check_occasion(event: Event, wind: Wind?, meet: Str, date: Date, now: Mom
     fail calls.invalid("Wind isn't measured for {event.title}.", field: "wind")
   }
 
-  typed_text.check_all_visible(meet, field: "meet")
   typed_text.check_year(date, field: "date")
   if date > dates.in_jamaica(now) {
     fail calls.invalid("That date hasn't come yet.", field: "date")
@@ -201,12 +201,16 @@ pub spec fn changes_just(
 }
 
 pub spec fn is_submittable(db: State, run: Run, now: Moment) -> Bool {
-  is_occasion(run.event, run.wind, run.meet, run.date, now) and is_result(db, run)
+  typed_text.is_all_visible(run.meet) and is_admissible(db, run, now)
 }
 
-pub spec fn is_occasion(event: Event, wind: Wind?, meet: Text, date: Date, now: Moment) -> Bool {
+// This leaves out the meet's name, which an amendment or a race's later time takes as it's saved.
+pub spec fn is_admissible(db: State, run: Run, now: Moment) -> Bool {
+  is_occasion(run.event, run.wind, run.date, now) and is_result(db, run)
+}
+
+pub spec fn is_occasion(event: Event, wind: Wind?, date: Date, now: Moment) -> Bool {
   (wind is none) == (event is :m400)
-    and typed_text.is_all_visible(meet)
     and date.year >= 1900
     and date <= dates.in_jamaica(now)
 }

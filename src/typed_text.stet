@@ -4,7 +4,19 @@ import time { Date }
 import unicode
 
 fn is_hidden(char: Char) -> Bool {
-  unicode.is_default_ignorable(char) or (unicode.category(char) is :control and not char.is_space())
+  unicode.is_default_ignorable(char)
+    or (unicode.category(char) is :control and not char.is_space())
+    or draws_nothing(char)
+}
+
+// Unicode doesn't call these ignorable.
+table draws_nothing(char: Char) -> Bool {
+  '\u{2800}' => true  // the blank Braille cell
+  '\u{fff9}'..='\u{fffc}' => true  // the marks for an annotation or a missing object
+  '\u{13430}'..='\u{13442}' => true  // the controls and blanks among hieroglyphs
+  '\u{16fe4}' => true  // the Khitan filler
+  '\u{1d159}' => true  // the musical note with no head
+  else => false
 }
 
 // A hidden character can leave a name invisible, or reverse the figures that are drawn after it.
