@@ -103,6 +103,7 @@ A class goes by the runner's age on the 1 September that began the school year o
 - A time in the line is marked "Equalled" if it's known to have been run after the one that set the record.
 - A time is "fast enough, but not a record" if it was once confirmed and doesn't count, and would be in the line if it did.
 - A runner's page lists the records that they hold, and each time of theirs that's a former record.
+- The board's "Latest record" is the one that was last set or equalled. Within a day that goes by start time, with single times last, and a tie goes to the first on the board. It names each runner who ran that record's time in that race, and says "Shared" whenever its plaque does.
 - A runner who equals their own record is in the line twice, and on the board once.
 - A correction that would move a waiting or confirmed time to another class is refused. That time has to be withdrawn or struck out, and then submitted afresh.
 - A runner's page lists each correction that was made after a time on that page was submitted, with any former name. A runner is never deleted.

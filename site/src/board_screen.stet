@@ -1,7 +1,9 @@
 // The first screen: every current record, for anyone to see.
+import time { Date }
 import ../../share/age_classes { AgeClass, Division }
 import ../../share/dates
 import ../../src/records { Record }
+import ../../src/times { ShownTime }
 import ./layout { Shell }
 import ./time_parts { ProtestBadge, circumstances, contest_of, names_of }
 
@@ -9,7 +11,7 @@ view BoardScreen() at "/" in Shell {
   live board = await Server.records.board()
   live newest = @board
     .filter(it => not it.holders.is_empty())
-    .max_by(it => it.holders[it.holders.size - 1].run.date)
+    .max_by(it => when_run(it.holders[it.holders.size - 1]))
 
   <title>"Sprint Records"</title>
   <header class="masthead">
@@ -31,16 +33,38 @@ view BoardScreen() at "/" in Shell {
   }
 }
 
+// Within a day, single times go last. A record's holders come in this order.
+fn when_run(shown: ShownTime) -> (Date, Int) {
+  minute = if shown.race is some(race) { race.start.hour * 60 + race.start.minute } else { 24 * 60 }
+  (shown.run.date, minute)
+}
+
+// Each holder from the record's latest race, or its latest single time. A tie goes to whoever is
+// first on the plaque.
+fn latest_holders(record: Record) -> List<ShownTime> {
+  last = record.holders.last() else return []
+  tied = names_of(record.holders).flat_map(
+    name => record.holders.filter(it => it.runner == name and when_run(it) == when_run(last))
+  )
+  if tied[0].race is none { tied[..1] } else { tied.filter(it => it.race == tied[0].race) }
+}
+
+fn is_shared(record: Record) -> Bool { names_of(record.holders).size > 1 }
+
 view Newest(record: Record) {
-  latest = record.holders.last() else return
+  holders = latest_holders(record)
+  latest = holders.first() else return
 
   <a class="newest" href="/records/{record.age_class.name}/{record.event.name}">
     <span class="clock">"{latest.run.seconds}"</span>
     <span>
       <small class="eyebrow">"Latest record · {contest_of(latest)}"</small>
-      <strong>{latest.runner}</strong>
-      <small>{circumstances(latest)}</small>
-      if latest.is_protested { <small class="eyebrow">"Under protest"</small> }
+      for name in names_of(holders) { <strong>{name}</strong> }
+      <small>
+        if is_shared(record) { "Shared · " }
+        {circumstances(latest)}
+      </small>
+      if holders.any(it => it.is_protested) { <small class="eyebrow">"Under protest"</small> }
     </span>
   </a>
 }
@@ -56,12 +80,11 @@ view Plaque(record: Record) {
   <a class="plaque" href="/records/{record.age_class.name}/{record.event.name}">
     <span class="eyebrow">{record.event.title}</span>
     if record.holders.first() is some(first) {
-      names = names_of(record.holders)
       <span class="clock">"{first.run.seconds}"</span>
       <span class="holders">
-        for name in names { <strong>{name}</strong> }
+        for name in names_of(record.holders) { <strong>{name}</strong> }
         <small>
-          if names.size > 1 { "Shared · " }
+          if is_shared(record) { "Shared · " }
           {dates.written(first.run.date)}
         </small>
         if record.holders.any(it => it.is_protested) { <ProtestBadge/> }
