@@ -1,7 +1,9 @@
+import calls { Seen }
 import test_tabs { css }
 import server/scenarios
 import ./decisions { School, school }
 import ./main { play }
+import ./sheets { entered, sports_day }
 import ./times { ShownTime, submitted }
 
 with scenarios, test_tabs
@@ -29,6 +31,27 @@ test "an official is told what confirming a time would do" {
       "It would join the line as a former record.",
       "Going by the race dates, Ava (12.60) would leave the line of holders.",
     ]
+  })
+}
+
+test "an official isn't told that a runner would share a record with herself" {
+  play(() => {
+    us = sports_day()
+    ours = School { coach: copy us.ann, official: copy us.olga }
+    ava = submitted(us.ann, "Ava", 12.60, "2026-03-07")
+    expect us.olga.open_tab("/desk").texts(css(".effect"))
+      == ["It would equal their own record (12.60)."]
+    _ = ours.confirmed("Bea", 12.60, "2026-03-07")
+    expect told(ours, ava) == ["It would share the record with Bea (12.60)."]
+  })
+}
+
+test "a race's card doesn't say that a runner would share a record with herself" {
+  play(() => {
+    us = sports_day()
+    _ = entered(us.ann, us.sheet("Ava 12.60"))
+    expect us.olga.open_tab("/desk").texts(css(".effect"))
+      == ["Girls Class 2: Ava (12.60) would equal their own record (12.60)."]
   })
 }
 
