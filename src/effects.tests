@@ -3,7 +3,7 @@ import test_tabs { css }
 import server/scenarios
 import ./decisions { School, school }
 import ./main { play }
-import ./sheets { entered, sports_day }
+import ./sheets { entered, sheet_of, sports_day }
 import ./times { ShownTime, submitted }
 
 with scenarios, test_tabs
@@ -66,5 +66,51 @@ test "an official is told what striking out a time would do" {
       "Striking it out would leave the record with Bea (12.40).",
       "Bea (12.40) would join the line of holders.",
     ]
+  })
+}
+
+table Girl | title: Str {
+  ava      | "Ava"
+  bea      | "Bea"
+  cai      | "Cai"
+}
+
+type Girls = List<Girl> where 1 <= it.size <= 4
+
+fn with_times(girls: [Girl]) -> Text { girls.map(it => "{it.title} (12.50)").join(" and ") }
+
+// `holders` have run 12.50 in that order, some of them more than once. The `field` then runs it
+// too.
+test "whoever holds a record and whoever equals it, each other holder is named once" (
+  holders: Girls,
+  field: Girls,
+) {
+  set_time_limit(5m)
+  play(() => {
+    ours = school()
+    for i, girl in holders { _ = ours.confirmed(girl.title, 12.50, "2026-02-0{i + 1}") }
+    results = Set.of(field).map(it => "{it.title} 12.50").join(", ")
+    race = entered(ours.coach, sheet_of(ours.coach, results))
+    card = ours.official.open_tab("/desk").texts(css(".effect"))[0]
+    for shown in race {
+      others = Set.of(holders).keys().filter(it => it.title != shown.runner)
+      feat: Text = if others.is_empty() {
+        "equal their own record (12.50)"
+      } else {
+        "share the record with {with_times(others)}"
+      }
+
+      expect told(ours, shown) == ["It would {feat}."]
+
+      sentences = "{card} ".split_text(". ").list().map(it => it.cut_text(" would "))
+      about_her = sentences.filter(((subject, _)) => subject.contains(shown.runner))
+      expect about_her.size == 1 and about_her[0].1 == feat
+    }
+
+    all = with_times(Set.of(holders).keys())
+    expect told(ours, submitted(ours.coach, "Dee", 12.40))
+      == ["It would take the record from {all}."]
+    expect told(ours, ours.confirmed("Eve", 12.30))[0]
+      == "Striking it out would leave the record with {all}."
   })
 }
