@@ -108,5 +108,6 @@ A class goes by the runner's age on the 1 September that began the school year o
 - A correction that would move a waiting or confirmed time to another class is refused. That time has to be withdrawn or struck out, and then submitted afresh.
 - A runner's page lists each correction that was made after a time on that page was submitted, with any former name. A runner is never deleted.
 - Once a runner has been corrected 50 times, only an official may correct them again.
+- If a runner would equal a record that they alone hold, the official is told "It would equal their own record (12.60)." Otherwise just the other holders are named, each once. A race's card says this for each of its runners.
 - A race's waiting times share one card on the desk, fastest first. It says which "Confirm all" would leave, and what confirming the rest together would do. What confirming one alone would do is said when the official is asked to confirm it.
 - The desk shows 25 waiting cards and 25 protests at once, oldest first, with those on which the official can decide nothing last. A day's races go by start time, ahead of its single times. Its totals count times, and not cards. On an open desk, whether every official is involved can be two seconds behind.

@@ -17,7 +17,7 @@ pub fn of_confirming(db: State, mark: Mark, rivals: [Mark]) -> List<Text> {
     return ["It wouldn't be a record, but {listed(db, dropped)} would leave the line of holders."]
   }
 
-  headline: Text = "It would {feat(db, mark, rivals)}."
+  headline: Text = "It would {feat(db, mark, standing_in(rivals))}."
   if dropped.is_empty() { return [headline] }
   [headline, "Going by the race dates, {listed(db, dropped)} would leave the line of holders."]
 }
@@ -30,28 +30,42 @@ pub fn of_confirming_together(db: State, marks: [Mark]) -> List<Text> {
 
   for_each_class(db, marks, (in_class, rivals) => {
     Change { joined, dropped } = change_between(rivals, rivals + in_class.map(as_confirmed))
-    headline: Text = if joined.first() is some(first) {
-      "{listed(db, joined)} would {feat(db, first, rivals)}."
-    } else {
-      "No time would be a record."
+    standing = standing_in(rivals)
+    var by_feat = Map<Text, List<Mark>>()
+    for mark in joined {
+      by_feat.get_or_insert(feat(db, mark, standing), []).push(mark)
     }
 
-    [headline] + would(db, dropped, "leave")
+    headlines: List<Text> = if joined.is_empty() {
+      ["No time would be a record."]
+    } else {
+      by_feat.map((what, who) => "{listed(db, who)} would {what}.")
+    }
+
+    headlines + would(db, dropped, "leave")
   })
 }
 
 // What a mark that joins the line would do.
-fn feat(db: State, mark: Mark, rivals: [Mark]) -> Text {
-  standing = holders_of(rivals)
+fn feat(db: State, mark: Mark, standing: [Mark]) -> Text {
+  others = standing.filter(it => it.run.runner_id != mark.run.runner_id)
   if standing.is_empty() {
     "be the first record in this class and event"
   } else if mark.run.seconds < standing[0].run.seconds {
     "take the record from {listed(db, standing)}"
-  } else if mark.run.seconds == standing[0].run.seconds {
-    "share the record with {listed(db, standing)}"
-  } else {
+  } else if mark.run.seconds > standing[0].run.seconds {
     "join the line as a former record"
+  } else if others.is_empty() {
+    "equal their own record ({mark.run.seconds})"
+  } else {
+    "share the record with {listed(db, others)}"
   }
+}
+
+// A mark for each runner who holds the record, even if they've run it more than once.
+fn standing_in(marks: [Mark]) -> List<Mark> {
+  var runners = Set<Text>()
+  holders_of(marks).filter(it => runners.add(it.run.runner_id))
 }
 
 pub fn of_striking(db: State, mark: Mark, rivals: [Mark]) -> List<Text> {
@@ -76,7 +90,7 @@ fn outcome_of_striking(db: State, change: Change, after: [Mark]) -> Text {
     return "Striking it out wouldn't change the records."
   }
 
-  standing = holders_of(after)
+  standing = standing_in(after)
   if standing.is_empty() {
     "Striking it out would leave the record vacant."
   } else {
