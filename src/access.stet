@@ -133,7 +133,9 @@ pub fn singles_beside(db: State, _user: User, run: Run) -> List<Mark> {
     if db.marks.row(id) is some(mark) and is_single_beside(mark, run) { result.has(mark) }
   }
 
-  db.marks.all_with_key(it => it.single, run.date).values()
+  db.marks
+    .all_with_key(it => it.single, run.date)
+    .values()
     .filter(it => it.run.event == run.event and it.run.wind == run.wind)
     .sorted_by(it => it.run.seconds.units)
 }

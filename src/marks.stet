@@ -124,7 +124,7 @@ pub data MarkIndexes {
   race: store.Index<Text>,
   race_place: store.Index<Text>,              // Each waiting or confirmed mark, by its race.
   race_start: store.Index<(Date, Int, Int)>,  // The same marks, by date, hour and minute.
-  single: store.Index<Date>,  // Each waiting or confirmed mark that has no race.
+  single: store.Index<Date>,                  // Each waiting or confirmed mark that has no race.
 }
 
 pub MarkIndexes is store.Indexes<Text, Mark> {

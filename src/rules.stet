@@ -1,5 +1,6 @@
 // How saved rows may change. `State.rules` holds every change to these. The mutations make their
-// own checks, in access.stet, so that one slip can't weaken both.
+// own checks, in access.stet, so that one slip can't weaken both. They share links.is_theirs,
+// which is proved against a definition of its own.
 //
 // `was` is none for a row that's being added, and `now` is none for one that's being removed.
 import time { Date }
@@ -174,7 +175,8 @@ fn can_share_a_race(mark: Mark, other: Mark) -> Bool {
     and (mark.run.runner_id != runner_id or mark.struck is not none or other.struck is not none)
 }
 
-// Races that an earlier release told apart may have one name now. Those stay, but get no more twins.
+// Races that an earlier release told apart may have one name now. Those stay, but get no more
+// twins.
 pub fn splits_no_race(before: State, after: State) -> Bool {
   all_race_entries(before, after, (mark, race) => {
     races_like(after, mark.run, race) <= max(1, races_like(before, mark.run, race))

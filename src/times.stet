@@ -210,9 +210,7 @@ pub spec fn is_admissible(db: State, run: Run, now: Moment) -> Bool {
 }
 
 pub spec fn is_occasion(event: Event, wind: Wind?, date: Date, now: Moment) -> Bool {
-  (wind is none) == (event is :m400)
-    and date.year >= 1900
-    and date <= dates.in_jamaica(now)
+  (wind is none) == (event is :m400) and date.year >= 1900 and date <= dates.in_jamaica(now)
 }
 
 pub spec fn is_result(db: State, run: Run) -> Bool {

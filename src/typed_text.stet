@@ -11,12 +11,12 @@ fn is_hidden(char: Char) -> Bool {
 
 // Unicode doesn't call these ignorable.
 table draws_nothing(char: Char) -> Bool {
-  '\u{2800}' => true  // the blank Braille cell
-  '\u{fff9}'..='\u{fffc}' => true  // the marks for an annotation or a missing object
+  '\u{2800}'                => true  // the blank Braille cell
+  '\u{fff9}'..='\u{fffc}'   => true  // the marks for an annotation or a missing object
   '\u{13430}'..='\u{13442}' => true  // the controls and blanks among hieroglyphs
-  '\u{16fe4}' => true  // the Khitan filler
-  '\u{1d159}' => true  // the musical note with no head
-  else => false
+  '\u{16fe4}'               => true  // the Khitan filler
+  '\u{1d159}'               => true  // the musical note with no head
+  else                      => false
 }
 
 // A hidden character can leave a name invisible, or reverse the figures that are drawn after it.
@@ -61,7 +61,10 @@ pub fn name_key(name: Str) -> Text {
   }
 
   // Normalizing can turn another character into one of the apostrophes, so it comes first.
-  for char in unicode.name_key(unicode.words(visible).join(" ")).chars { key.push_char(plain_form(char)) }
+  for char in unicode.name_key(unicode.words(visible).join(" ")).chars {
+    key.push_char(plain_form(char))
+  }
+
   key
 }
 
