@@ -1,8 +1,7 @@
 # Notes
 
 ## Open questions
-- **Should an official be able to amend their own amendment?** A submitted time is never edited, so an amendment is a new time in the official's name. They can't confirm or reject that, and so can't amend it again. They can withdraw it, and the coach can't. If two officials amend one time, a third has to confirm it.
-- **Should the wind of a whole race be amendable?** A race has one wind, and an amendment changes no other runner's time. So the wind can't be amended in a race that has any other time, and a wrong one still means striking out the race and entering it again.
+There are none.
 
 ## Rules that always hold
 ### Records
@@ -92,6 +91,7 @@ A class goes by the runner's age on the 1 September that began the school year o
 - An amendment is checked as a submission is, apart from its meet's name, so a time that an earlier release saved with a date before 1900 can't be amended. It's also refused if it changes nothing, or if the time has changed since the official opened the form. The form then says why and keeps what was typed, even if the time has left the screen.
 - An amended time stays in its race, so its wind can't be amended if the race has any other time, even one that was turned down. If it has none, the race is entered afresh with the new wind, at a new address.
 - Staff see the first submission and every amendment on the page of each version of a time. Amended figures stay in the lists and in "Your latest", marked "Amended", and their page links to the latest version. A visitor sees the confirmed figures as submitted by the official who last amended them.
+- An official can't amend their own amendment, since it's a new time in their name. They can withdraw it, and the coach can't.
 - If an official withdraws their amendment, the wrong figures don't come back, and their page still says what the amendment was.
 - Amended figures cause no warning on the desk, unless the same figures are waiting again.
 - An official may decide on a time for a runner whom they entered or renamed, if someone else submitted it.

@@ -18,7 +18,7 @@ Open http://127.0.0.1:8081, sign in, and invite coaches and officials from Peopl
 The proofs cover the server's queries and mutations. They take the library's word for the store, for who is signed in and for the clock, and they stop at the reply, so none covers the page. Unless it says otherwise, a proof says nothing of a call that panics.
 
 Two gaps run through the rules below:
-- **Which names are the same.** Which spellings count as one runner, account or meet, and which characters are hidden, is only tested.
+- **Which names are the same.** Which spellings count as one runner, account or meet, and which characters are hidden or leave a reason blank, is only tested.
 - **Ten to a race.** The proofs rely on a count of each race's waiting and confirmed times. They don't prove that it counts the right ones.
 
 **The records that a visitor is sent,** going by all the saved times:
@@ -76,10 +76,10 @@ Two gaps run through the rules below:
 
 ## What's only tested
 - All that the screens draw, including the chart, which record is the latest, which are marked "Equalled", and how long each stood.
-- The rest of what the server works out: personal bests, the records and former records on a runner's page, whether a time's page calls it a record, the times that are "fast enough, but not records", and which waiting times carry a warning. src/season.tests compares those with a plain model, over generated seasons. A time's history, its amendments, which corrections a runner's page lists, searching, the desk's cards and their order, and the effects of a decision have examples alone.
+- The rest of what the server works out: personal bests, the records and former records on a runner's page, whether a time's page calls it a record, the times that are "fast enough, but not records", and which waiting times carry a warning. src/season.tests compares those with a plain model, over generated seasons. So do src/latest_record.tests for the latest record, and src/effects.tests for which holders an official is told of. A time's history, its amendments, which corrections a runner's page lists, searching, the desk's cards and their order, and the other effects of a decision have examples alone.
 - That no reply tells a visitor of a waiting, rejected or amended time, a runner with no confirmed time or a protest's grounds, or gives an email address to anyone but an admin. That no mutation's reply gives away a birth date, and that no id gives away a race's hidden times.
-- That a valid runner or correction is accepted, and the rest of accounts and invitations, including that a taken ADMIN_NAME stops the server.
-- That old data with twin names, dates before 1900 or no races still opens and works.
+- That a valid runner or correction is accepted, and the rest of accounts and invitations, including that the server stops if a new admin's ADMIN_NAME is taken or has a hidden character.
+- That old data still opens and works, with twin runners, accounts or races, hidden characters, a time that its own official confirmed, dates before 1900 or no races.
 - Lost replies, crashes, and people acting at once. Each of ten such clashes is run about 200 times, with different delays and orders.
 
 ## Limits

@@ -1,4 +1,5 @@
 # Reviews
+The four bugs below are fixed, and the owner has settled every question. [NOTES.md](NOTES.md) has the rules as they are today.
 
 ## 8 January 2027, at 37b7827
 Three bugs were found. Ann is a coach, and Olga, Omar and Otis are officials. The runners are girls born on 2010-03-15. Unless it says otherwise, a time is for 100 m at Sports Day on 2026-03-07, with a wind of +1.0.
