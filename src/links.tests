@@ -89,6 +89,16 @@ test "confirming all leaves an official's time that was amended and then entered
   })
 }
 
+test "a slip that's sent again belongs to the official who amended it the first time" {
+  play(() => {
+    us = sports_day()
+    _ = amended(us.omar, slip_by(us.ann), 12.50)
+    again = slip_by(us.ann)
+    expect amended(us.omar, again, 12.55) fails e and e.message == involved
+    _ = amended(us.olga, again, 12.55)
+  })
+}
+
 test "a time is still yours at the end of a long chain" {
   play(() => {
     (us, admin) = (sports_day(), signed_in("admin"))

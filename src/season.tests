@@ -148,7 +148,7 @@ fn ids(listed: [ShownTime]) -> List<Text> { listed.map(it => it.id) }
 fn submit_all(ours: School, amender: TestClient, season: [Race]) -> Model {
   runner_ids = Girl.all.map(girl => runner_id(ours.coach, girl.name))
   var model = Model {}
-  for race in season {
+  for at, race in season {
     run = Run {
       runner_id: runner_ids[Int(race.girl)],
       event: race.event(),
@@ -161,11 +161,12 @@ fn submit_all(ours: School, amender: TestClient, season: [Race]) -> Model {
     if model.refusal(race) is some(refusal) {
       expect submit(ours, run, race.hour) fails e and e.message.starts_with(refusal)
     } else if race.had_a_slip {
-      // These figures would be a record. The wind can only be wrong in a race of one.
+      // These figures would be a record, and differ from each earlier slip's, or the time would
+      // already be the amender's. The wind can only be wrong in a race of one.
       is_alone = not model.races.any((_, it) => it.is_beside(race))
       wrong = Run {
         ..run,
-        seconds: 19.00,
+        seconds: Hundredths.units(1900 + at),
         wind: if is_alone { Tenths.units(20) } else { run.wind },
       }
 
