@@ -2,18 +2,20 @@ import calls { Edit, Seen }
 import server/access_test { Customer }
 import server/scenarios { TestClient, anonymous }
 import server/two_worlds
-import ./account { signed_in }
-import ./amendments { amended }
-import ./decisions { School, school }
+import ./decisions
 import ./main { play }
-import ./people { invited }
-import ./protests { look_at, protested }
+import ./people
+import ./protests
 import ./races
-import ./runners { girl, runner_id }
-import ./sheets { entered, sheet_of }
-import ./times { ShownTime, hundred, submitted }
+import ./runners
+import ./sheets
+import ./times { ShownTime }
 import ./time_files
 import ./careers
+import ./helpers {
+  School, amended, entered, girl, hundred, invited, look_at_time, protested, runner_id, school,
+  sheet_of, signed_in, submitted,
+}
 
 // This finds each export by itself, and fails if a coach can see or change what's another's, or if
 // anyone can use what's above their role. The list has what the school is meant to share.
@@ -172,7 +174,7 @@ test "a visitor can't tell what a protest's grounds are, before or after its rul
       () => ours.coach.post_call(Server.protests.raise(seen, "She is too old.")),
       () => ours.coach.post_call(Server.protests.raise(seen, "She jumped the gun.")),
     )
-    current = look_at(seen.value)
+    current = look_at_time(seen.value)
     match outcome {
       :open => {}
       :dismissed => ours.official.send(Server.protests.dismiss(current, "It was fair."))

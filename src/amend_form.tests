@@ -3,14 +3,14 @@ import calls { Edit, Seen }
 import test_tabs { BrowserTab, css, open_tab }
 import server/scenarios { becomes_true, wait }
 import ../share/sprints { Run }
-import ./amendments { amended, on_the_desk, slip_by }
 import ./decisions
-import ./heats { line_in_class_2 }
+import ./helpers {
+  act, amended, entered, girl, hundred, line_in_class_2, on_the_desk, results_of, runner_id,
+  slip_by, sports_day, submitted,
+}
 import ./main { play }
-import ./runners { girl, runner_id }
-import ./sheets { entered, results_of, sports_day }
-import ./time_files { act }
-import ./times { hundred, submitted }
+import ./runners
+import ./times
 
 with scenarios, test_tabs
 

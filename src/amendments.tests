@@ -1,34 +1,18 @@
 import calls { Edit }
 import test_tabs { BrowserTab, css, open_tab }
 import server/scenarios { TestClient, anonymous, kill, start, wait }
-import ./account { signed_in }
 import ./decisions
 import ./desk
-import ./heats { line_in_class_2 }
+import ./helpers {
+  SportsDay, amended, confirm_all, entered, girl, involved, line_in_class_2, look_at_race,
+  on_the_desk, results_of, signed_in, slip_by, sports_day, submitted,
+}
 import ./main { Delays, at_once, play }
-import ./races
-import ./runners { girl }
-import ./sheets { SportsDay, entered, race_id, results_of, sports_day }
+import ./runners
 import ./time_files
-import ./times { submitted }
+import ./times
 
 with scenarios, test_tabs
-
-// Bea's 12.05 at +1.0.
-pub fn slip_by(person: TestClient) -> ShownTime { submitted(person, "Bea", 12.05, "2026-03-07") }
-
-pub fn amended(
-  person: TestClient,
-  shown: ShownTime,
-  seconds: Seconds,
-  wind: Wind? = 1.0,
-) -> ShownTime {
-  person.send(Server.amendments.amend(Seen.of(shown), seconds, wind))
-}
-
-pub fn on_the_desk(us: SportsDay) -> List<ShownTime> {
-  us.omar.send(Server.desk.open()).waiting.cards.flat_map(card => card.files.map(it => it.shown))
-}
 
 // Also checks that the desk is left as it was.
 fn refusal(
@@ -46,8 +30,6 @@ fn refusal(
 
   "It was accepted."
 }
-
-pub const involved = "You submitted this time, so another official has to decide on it."
 
 test "the right figures wait in place of the wrong ones, and change no record until confirmed" {
   play(() => {
@@ -241,14 +223,14 @@ test "a time in a full race is amended, and the others stay as they were" {
     us = sports_day()
     others = List.filled_by(8, i => "Girl{i} 13.1{i}").join(", ")
     heat = entered(us.ann, us.sheet("Bea 12.05, Cai 12.55, {others}"))
-    seen_before = races.look_at(us.omar, heat)
+    seen_before = look_at_race(us.omar, heat)
     right = amended(us.olga, heat[0], 12.58)
     expect us.omar.send(Server.desk.open()).waiting.cards.size == 1
     expect on_the_desk(us) == [heat[1], right] + heat[2..] and right.race == heat[0].race
     expect us.omar.send(Server.decisions.confirm_all(seen_before)) fails e
       and e.message.starts_with("This race has changed since")
 
-    races.confirm_all(us.omar, heat)
+    confirm_all(us.omar, heat)
     expect on_the_desk(us).is_empty() and line_in_class_2() == "Ava 12.60, Cai 12.55"
   })
 }
@@ -258,7 +240,7 @@ test "confirming all leaves the time that this official amended" {
     us = sports_day()
     heat = entered(us.ann, us.heat())
     right = amended(us.olga, heat[1], 12.45)
-    races.confirm_all(us.olga, heat)
+    confirm_all(us.olga, heat)
     expect on_the_desk(us) == [right]
   })
 }

@@ -2,9 +2,10 @@ import calls { Seen }
 import test_tabs { css, open_tab }
 import server/scenarios { anonymous }
 import ../share/sprints { Run }
-import ./decisions { school }
+import ./decisions
+import ./helpers { school, submitted }
 import ./main { play }
-import ./times { submitted }
+import ./times
 
 with scenarios, test_tabs
 

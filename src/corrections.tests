@@ -1,13 +1,12 @@
 import calls { Edit }
 import test_tabs { css, open_tab }
 import server/scenarios { TestClient, anonymous, wait }
-import ./decisions { school }
+import ./decisions
 import ./main { Delays, at_once, play }
-import ./people { invited }
-import ./runners { Details, girl, runner_id }
-import ./time_files { act }
-import ./times { hundred, submitted }
+import ./runners { Details }
+import ./times
 import ./careers
+import ./helpers { School, act, girl, hundred, invited, runner_id, school, submitted }
 
 with scenarios, test_tabs
 
@@ -17,7 +16,7 @@ fn correct_tia(user: TestClient, details: Details) {
 
 test "once a runner is on the board, only an official who didn't enter them can correct them" {
   play(() => {
-    ours = decisions.School {
+    ours = School {
       coach: invited("ann", each(:coach, :official)).0,
       official: invited("olga", :official).0,
     }

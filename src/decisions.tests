@@ -1,31 +1,11 @@
 import server/scenarios { TestClient }
-import ../share/sprints { Seconds, Wind }
 import ./main { Delays, at_once, play }
-import ./people { invited }
-import ./times { submitted }
+import ./times
 import ./time_files
 import ./desk
+import ./helpers { invited, school, submitted }
 
 with scenarios
-
-pub data School { coach: TestClient, official: TestClient }
-
-pub fn school() -> School {
-  School { coach: invited("ann").0, official: invited("olga", :official).0 }
-}
-
-// Has the coach submit a time, and the official confirm it.
-pub fn School.confirmed(
-  self,
-  name: Str,
-  seconds: Seconds,
-  date: Str = "2027-02-06",
-  wind: Wind = 1.0,
-) -> ShownTime {
-  waiting = submitted(@coach, name, seconds, date, wind)
-  @official.send(Server.decisions.confirm(Seen.of(waiting)))
-  ShownTime { ..waiting, status: :confirmed }
-}
 
 fn statuses(coach: TestClient) -> List<marks.Status> {
   coach.send(Server.times.my_latest()).map(it => it.status)

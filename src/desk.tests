@@ -2,16 +2,17 @@ import calls { Edit, Seen }
 import test_tabs { BrowserTab, css }
 import server/scenarios { TestClient, anonymous, becomes_true, checkpoint, consistently, wait }
 import ../share/sprints { Hundredths }
-import ./account { mailed_code, signed_in }
-import ./decisions { School, school }
+import ./decisions
+import ./helpers {
+  School, act, girl, id_of, invited, involved, mailed_code, protested, school, signed_in, submitted,
+}
 import ./main { play }
-import ./people { id_of, invited }
-import ./protests { protested }
+import ./people
+import ./protests
 import ./reset
 import ./roles { Role }
-import ./runners { girl }
-import ./time_files { act }
-import ./times { ShownTime, submitted }
+import ./runners
+import ./times { ShownTime }
 
 with scenarios, test_tabs
 

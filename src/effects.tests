@@ -1,9 +1,8 @@
 import test_tabs { css }
 import server/scenarios
-import ./decisions { School, school }
+import ./helpers { School, entered, school, sheet_of, sports_day, submitted }
 import ./main { play }
-import ./sheets { entered, sheet_of, sports_day }
-import ./times { ShownTime, submitted }
+import ./times { ShownTime }
 
 with scenarios, test_tabs
 

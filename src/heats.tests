@@ -4,19 +4,13 @@ import test_tabs { BrowserTab, css, open_tab }
 import server/scenarios { anonymous }
 import ../share/sprints { Wind }
 import ./decisions
+import ./helpers {
+  SportsDay, act, confirm_all, entered, history_path, line_in_class_2, sports_day, submitted,
+}
 import ./main { play }
-import ./races
-import ./records { history_path }
-import ./sheets { SportsDay, entered, results_of, sports_day }
-import ./time_files { act }
-import ./times { ShownTime, submitted }
+import ./times { ShownTime }
 
 with scenarios, test_tabs
-
-pub fn line_in_class_2() -> Text {
-  history = anonymous().send(Server.records.history(:girls_2, :m100))
-  results_of(history.reigns.flat_map(it => it.holders))
-}
 
 fn confirm(us: SportsDay, race: [ShownTime]) {
   for shown in race { us.olga.send(Server.decisions.confirm(Seen.of(shown))) }
@@ -29,7 +23,7 @@ fn heat_and_final(
   wind: Wind = 0.5,
 ) -> List<ShownTime> {
   (final, heat) = (entered(us.ann, us.sheet(results, "15:00", wind)), entered(us.ann, us.heat()))
-  for race in [final, heat] { races.confirm_all(us.olga, race) }
+  for race in [final, heat] { confirm_all(us.olga, race) }
   heat
 }
 

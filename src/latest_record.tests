@@ -5,11 +5,9 @@ import server/scenarios
 import ../share/dates { day }
 import ../share/sprints { Event, Run, Wind }
 import ./decisions
+import ./helpers { SportsDay, confirm_all, entered, protested, runner_id, sports_day }
 import ./main { play }
-import ./protests { protested }
-import ./races
-import ./runners { runner_id }
-import ./sheets { Sheet, SportsDay, entered, sports_day }
+import ./sheets { Sheet }
 import ./times
 
 with scenarios, test_tabs
@@ -20,7 +18,7 @@ fn latest_record() -> List<Text> {
 
 fn run_race(us: SportsDay, event: Event, results: Str, start: Str) {
   sheet = Sheet { ..us.sheet(results, start), event, wind: if event is :m400 { none } else { 1.0 } }
-  races.confirm_all(us.olga, entered(us.ann, sheet))
+  confirm_all(us.olga, entered(us.ann, sheet))
 }
 
 test "the latest record goes by start time, and names both runners of a dead heat" {

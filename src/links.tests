@@ -3,17 +3,15 @@ import calls { Seen }
 import test_tabs { css }
 import server/scenarios { TestClient }
 import ../share/sprints { Hundredths, Seconds, Wind }
-import ./account { signed_in }
-import ./amendments { amended, involved, on_the_desk, slip_by }
 import ./decisions
-import ./heats { line_in_class_2 }
+import ./helpers {
+  act, amended, entered, invited, involved, line_in_class_2, look_at_race, look_at_time,
+  on_the_desk, protested, results_of, signed_in, slip_by, sports_day, submitted,
+}
 import ./main { play }
-import ./people { invited }
-import ./protests { look_at, protested }
-import ./races
-import ./sheets { entered, results_of, sports_day }
-import ./time_files { act }
-import ./times { ShownTime, submitted }
+import ./protests
+import ./time_files
+import ./times { ShownTime }
 
 with scenarios, test_tabs
 
@@ -42,7 +40,7 @@ test "an official decides nothing about their time that was amended and then sub
     expect amended(us.olga, afresh, 12.55) fails e and e.message == involved
 
     confirm(admin, afresh)
-    expect us.olga.send(Server.decisions.strike_out(look_at(afresh), "No.")) fails e
+    expect us.olga.send(Server.decisions.strike_out(look_at_time(afresh), "No.")) fails e
       and e.message == involved
     seen = protested(us.ann, afresh)
     ruling = each(Server.protests.uphold(seen, "Yes."), Server.protests.dismiss(seen, "No."))
@@ -74,7 +72,7 @@ test "confirming all leaves an official's time that was amended and then entered
     first = entered(us.olga, us.sheet("Eve 11.05, Fay 12.70"))
     _ = amended(us.omar, first[0], 11.50)
     admin = signed_in("admin")
-    admin.send(Server.decisions.strike_out_race(races.look_at(admin, first), "It was at 11:00."))
+    admin.send(Server.decisions.strike_out_race(look_at_race(admin, first), "It was at 11:00."))
     again = entered(us.ann, us.sheet("Eve 11.50, Fay 12.70, Cai 12.90", "11:00"))
     desk = us.olga.open_tab("/desk")
     expect desk.texts(css(".left"))
@@ -84,7 +82,7 @@ test "confirming all leaves an official's time that was amended and then entered
     expect results_of(on_the_desk(us)) == "Eve 11.50, Fay 12.70"
     expect line_in_class_2() == "Ava 12.60"
     expect us.olga.send(
-      Server.decisions.strike_out_race(races.look_at(us.olga, again), "No.")
+      Server.decisions.strike_out_race(look_at_race(us.olga, again), "No.")
     ) fails e and e.message.contains("Eve's 11.50: {involved}")
   })
 }

@@ -12,21 +12,23 @@ import server/store
 import ../share/age_classes { AgeClass }
 import ../share/dates { day }
 import ../share/sprints { Run, Seconds }
-import ./account { mailed_code, signed_in }
 import ./amendments
 import ./careers
-import ./decisions { School }
+import ./decisions
+import ./helpers {
+  School, act, everyone, girl, hundred, mailed_code, protested, signed_in, submitted, year_in_full,
+}
 import ./main { play_with }
 import ./marks { Ruling, Stamp, Statement }
-import ./people { everyone }
-import ./protests { protested }
+import ./people
+import ./protests
 import ./records
 import ./reset
 import ./roles { Role }
-import ./runners { girl, year_in_full }
+import ./runners
 import ./state { Runner, UserName }
-import ./time_files { act }
-import ./times { ShownTime, hundred, submitted }
+import ./time_files
+import ./times { ShownTime }
 
 with scenarios
 

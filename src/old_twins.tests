@@ -12,20 +12,20 @@ import server/scenarios { TestClient, main_host, start }
 import server/store
 import ../share/dates { clock, day }
 import ../share/sprints { MeetName, Run, Seconds, Wind }
-import ./account { signed_in }
-import ./amendments { amended }
 import ./decisions
+import ./helpers {
+  amended, confirm_all, entered, girl, has_hidden_character, hundred, look_at_race, race_id,
+  sheet_of, signed_in,
+}
 import ./main { play_with }
 import ./marks { Mark, Race, Stamp, Statement }
 import ./people
-import ./races
 import ./roles { Role }
-import ./runners { girl }
-import ./sheets { Sheet, entered, race_id, sheet_of }
+import ./runners
+import ./sheets { Sheet }
 import ./state { Runner, UserName }
 import ./time_files
-import ./times { ShownTime, hundred }
-import ./twins
+import ./times { ShownTime }
 
 with scenarios, test_tabs
 
@@ -154,8 +154,8 @@ test "twin accounts sign in, and each twin race can be confirmed and struck out 
     for (id, _, _) in old_races {
       race = [shown(one, id)]
       expect race[0].status is :waiting
-      races.confirm_all(one, race)
-      two.send(Server.decisions.strike_out_race(races.look_at(two, race), "No."))
+      confirm_all(one, race)
+      two.send(Server.decisions.strike_out_race(look_at_race(two, race), "No."))
       expect shown(one, id).status is :struck_out
     }
   })
@@ -201,7 +201,8 @@ test "a sheet joins the twin race that has its wind, and then the one that has i
 test "a race whose meet has a hidden character is joined by a sheet that has none" {
   play_on_twins(() => {
     expect race_joined("Cai 12.80", "Sports Day", 0.5) == "hidden"
-    expect race_joined("Dee 12.90", "Sports Day\u{2800}", 0.5) fails e and e.message == twins.hidden
+    expect race_joined("Dee 12.90", "Sports Day\u{2800}", 0.5) fails e
+      and e.message == has_hidden_character
   })
 }
 
@@ -224,6 +225,6 @@ test "a saved name with a hidden character stops neither a new invitation nor a 
     admin = signed_in("admin")
     admin.send(Server.people.invite("Olga\u{2800}", "late@example.com", :coach))
     expect admin.send(Server.people.invite("Olga\u{fff9}", "late@example.com", :coach)) fails e
-      and e.message == twins.hidden
+      and e.message == has_hidden_character
   })
 }

@@ -2,25 +2,11 @@ import test_tabs { css, open_tab }
 import server/scenarios {
   TestClient, anonymous, checkpoint, consistently, send_sigterm, start, start_command,
 }
-import ./account { mailed_code, signed_in }
+import ./account
+import ./helpers { everyone, id_of, invited, mailed_code, signed_in, submitted }
 import ./main { Delays, at_once, play }
 import ./people
 import ./reset
-import ./roles { Role }
-import ./times { submitted }
-
-// Returns someone whom the admin has invited, and their account's id.
-pub fn invited(name: Str, role: Role = :coach) -> (TestClient, Text) {
-  (admin, since) = (signed_in("admin"), checkpoint())
-  admin.send(Server.people.invite(name, "{name}@example.com", role))
-  anonymous().send(Server.reset.set_password(mailed_code(name, since), "a-password"))
-  (signed_in(name), id_of(admin, name))
-}
-
-pub fn id_of(staff: TestClient, name: Str) -> Text {
-  listed = staff.send(Server.people.list())
-  copy (listed.first_where(it => it.email == "{name}@example.com") else panic("not listed")).id
-}
 
 test "an admin invites someone as an admin, demotes them, and disables them"
     with scenarios, test_tabs {
@@ -79,10 +65,6 @@ fn refusal_of(admin: TestClient, name: state.UserName, address: Str) -> Text? {
   }
 
   none
-}
-
-pub fn everyone(admin: TestClient) -> List<Text> {
-  admin.send(Server.people.list()).map(it => it.name)
 }
 
 const name_is_taken = "Another account has that name. If this is someone else, add an initial."

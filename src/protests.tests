@@ -1,28 +1,15 @@
 import test_tabs { css, open_tab }
 import server/scenarios { TestClient, anonymous, becomes_true }
-import ./decisions { school }
+import ./decisions
+import ./helpers { School, act, invited, look_at_time, protested, school, submitted }
 import ./main { Delays, at_once, play }
-import ./people { invited }
-import ./time_files { act }
+import ./time_files
 
 with scenarios
 
-// Returns the time as it is now.
-pub fn look_at(shown: ShownTime) -> Seen<ShownTime> {
-  Seen.of(anonymous().send(Server.time_files.open(shown.id)).shown)
-}
-
-pub fn protested(coach: TestClient, shown: ShownTime) -> Seen<ShownTime> {
-  coach.send(Server.protests.raise(look_at(shown), "The wind gauge was broken."))
-  look_at(shown)
-}
-
 test "nobody rules on their own protest or their own time, and no coach rules at all" {
   play(() => {
-    ours = decisions.School {
-      coach: invited("ann", :official).0,
-      official: invited("olga", :official).0,
-    }
+    ours = School { coach: invited("ann", :official).0, official: invited("olga", :official).0 }
 
     (omar, bo) = (invited("omar", :official).0, invited("bo").0)
     seen = protested(omar, ours.confirmed("Tia", 12.50))
@@ -43,7 +30,7 @@ test "an official whose protest was dismissed can't strike the time out, and ano
     (ours, omar) = (school(), invited("omar", :official).0)
     tia = ours.confirmed("Tia", 12.50)
     ours.official.send(Server.protests.dismiss(protested(omar, tia), "It wasn't."))
-    striking = Server.decisions.strike_out(look_at(tia), "The gauge was broken.")
+    striking = Server.decisions.strike_out(look_at_time(tia), "The gauge was broken.")
     expect omar.send(striking) fails e and e.message.starts_with("You protested this time")
     ours.official.send(striking)
   })
@@ -65,7 +52,7 @@ test "an official whose protest was dismissed can't rule on the next one, and an
 test "a time has one protest at a time, once it's confirmed, and one from each person" {
   play(() => {
     (ours, bo) = (school(), invited("bo").0)
-    waiting = Seen.of(times.submitted(ours.coach, "Kim", 12.40))
+    waiting = Seen.of(submitted(ours.coach, "Kim", 12.40))
     expect bo.send(Server.protests.raise(waiting, "No.")) fails e
       and e.message == "This time hasn't been confirmed."
 
@@ -100,7 +87,7 @@ test "of two opposite rulings at once, just one stands" (delays: Delays) {
       else => omar.post_call(Server.protests.dismiss(seen, "It wasn't."))
     })
 
-    status = look_at(seen.value).value.status
+    status = look_at_time(seen.value).value.status
     expect replies.map(it => it == 200) == [status is :struck_out, status is :confirmed]
     expect replies.sorted() == [200, 403]
   })
@@ -130,7 +117,7 @@ test "a ruling is saved once and whole, even if the server crashes or its disk f
     same_call = ours.official.with_header("idempotency-key", "the-ruling")
     _ = simulate(() => same_call.post_call(Server.protests.uphold(seen, "It was.")))
     same_call.send(Server.protests.uphold(seen, "It was."))
-    expect look_at(seen.value).value
+    expect look_at_time(seen.value).value
       == ShownTime { ..seen.value, status: :struck_out, is_protested: false, ruling_count: 1 }
   })
 }

@@ -4,14 +4,14 @@ import test_tabs { BrowserTab, css }
 import server/scenarios { becomes_true }
 import ../share/dates { day }
 import ./decisions
-import ./heats { line_in_class_2 }
+import ./helpers {
+  act, confirm_all, entered, girl, involved, last_steps, line_in_class_2, protested, sports_day,
+  submitted,
+}
 import ./main { play }
-import ./protests { protested }
-import ./races { last_steps }
-import ./runners { girl }
-import ./sheets { Sheet, entered, sports_day }
-import ./time_files { act }
-import ./times { submitted }
+import ./runners
+import ./sheets { Sheet }
+import ./times
 
 with scenarios, test_tabs
 
@@ -66,7 +66,7 @@ test "a card says which times it would leave, and promises nothing for them" {
 test "a card tells of ties, former records, holders who would leave, and too much wind" {
   play(() => {
     us = sports_day()
-    races.confirm_all(us.olga, entered(us.ann, us.sheet("Eve 12.45", "12:00")))
+    confirm_all(us.olga, entered(us.ann, us.sheet("Eve 12.45", "12:00")))
     (sheet, told) = each(
       (us.sheet("Bea 12.45, Cai 12.45", "15:00"), "would share the record with Eve (12.45)."),
       (us.sheet("Bea 12.50, Cai 12.55"), "Bea (12.50) would join the line as a former record."),

@@ -3,19 +3,20 @@ import test_tabs { BrowserTab, css, open_tab }
 import server/scenarios { TestClient, anonymous, becomes_true }
 import ../share/dates { day }
 import ../share/sprints { Event, Wind }
-import ./amendments { amended, on_the_desk }
-import ./heats { line_in_class_2 }
 import ./main { Delays, at_once, play }
 import ./protests
-import ./runners { girl, runner_id }
-import ./sheets { Sheet, SportsDay, entered, race_id, sports_day }
-import ./time_files
+import ./runners
+import ./sheets { Sheet }
 import ./decisions
+import ./helpers {
+  School, SportsDay, act, amended, confirm_all, entered, girl, hundred, last_steps, line_in_class_2,
+  look_at_race, look_at_time, on_the_desk, protested, race_id, runner_id, sports_day, submitted,
+}
 import ./records
 
 with scenarios, test_tabs
 
-pub fn rows_of(race_page: BrowserTab) -> List<Text> {
+fn rows_of(race_page: BrowserTab) -> List<Text> {
   race_page.texts(css("tbody td")).chunks(4).map(cells => cells.join(" · "))
 }
 
@@ -53,7 +54,7 @@ test "a visitor sees just a race's times that were ever confirmed, and no race u
       "Dee · 13.10 · Girls Class 3 · Waiting",
     ]
 
-    us.olga.send(Server.decisions.strike_out(protests.look_at(bea), "So did she."))
+    us.olga.send(Server.decisions.strike_out(look_at_time(bea), "So did she."))
     expect becomes_true(15s, () => rows_of(visitor) == ["Bea · 12.50 · Girls Class 2 · Struck out"])
   })
 }
@@ -68,23 +69,6 @@ test "a race goes when its last time is withdrawn" {
 }
 
 // ## Deciding
-
-// Returns the race that these times are in, as it is now.
-pub fn look_at(person: TestClient, race: [ShownTime]) -> Seen<ShownRace> {
-  Seen.of(person.send(Server.races.open(race_id(race))).shown)
-}
-
-pub fn confirm_all(official: TestClient, race: [ShownTime]) {
-  official.send(Server.decisions.confirm_all(look_at(official, race)))
-}
-
-// Gives the latest step in the history of each of the race's times, fastest first.
-pub fn last_steps(us: SportsDay, race: [ShownTime]) -> List<Text> {
-  look_at(us.bo, race).value.times.map(shown => {
-    entry = us.bo.send(Server.time_files.open(shown.id)).entries.last() else panic("it's submitted")
-    "{shown.runner}: {entry.step.title} by {entry.person}. {entry.reason else ""}".trim()
-  })
-}
 
 test "confirming all leaves the official's own times, and those already decided" {
   play(() => {
@@ -108,7 +92,7 @@ test "confirming all leaves the official's own times, and those already decided"
 test "confirming all leaves a time that the official once submitted singly" {
   play(() => {
     us = sports_day()
-    single = times.submitted(us.olga, "Bea", 12.50, "2026-03-07")
+    single = submitted(us.olga, "Bea", 12.50, "2026-03-07")
     us.omar.send(Server.decisions.reject(Seen.of(single), "No."))
     heat = entered(us.ann, us.heat())
     confirm_all(us.olga, heat)
@@ -132,7 +116,7 @@ fn make(change: Change, us: SportsDay, heat: [ShownTime], eve: ShownTime) {
       _ = us.ann.send(Server.runners.correct(heat[0].run.runner_id, correction))
     :confirmed => us.omar.send(Server.decisions.confirm(dee))
     :rejected => us.omar.send(Server.decisions.reject(dee, "No."))
-    :protested => us.omar.send(Server.protests.dismiss(protests.protested(us.bo, eve), "No."))
+    :protested => us.omar.send(Server.protests.dismiss(protested(us.bo, eve), "No."))
   }
 }
 
@@ -141,14 +125,14 @@ test "a decision on a race that has changed in any way is refused, and changes n
     us = sports_day()
     (heat, eve) = (entered(us.ann, us.heat()), entered(us.ann, us.sheet("Eve 13.00"))[0])
     us.omar.send(Server.decisions.confirm(Seen.of(eve)))
-    seen = look_at(us.olga, heat)
+    seen = look_at_race(us.olga, heat)
     make(each(Change.all), us, heat, eve)
-    changed = look_at(us.olga, heat)
+    changed = look_at_race(us.olga, heat)
 
     decision =
       each(Server.decisions.confirm_all(seen), Server.decisions.strike_out_race(seen, "No."))
     expect us.olga.send(decision) fails e and e.message.starts_with("This race has changed since")
-    expect look_at(us.olga, heat).value == changed.value
+    expect look_at_race(us.olga, heat).value == changed.value
   })
 }
 
@@ -159,7 +143,7 @@ test "of two officials who confirm a race as a time joins it, one at most succee
   play(() => {
     us = sports_day()
     (heat, late) = (entered(us.ann, us.heat()), us.sheet("Ava 12.70"))
-    seen = look_at(us.olga, heat)
+    seen = look_at_race(us.olga, heat)
     replies = at_once(3, delays, i => match i {
       0 => us.olga.post_call(Server.decisions.confirm_all(seen))
       1 => us.omar.post_call(Server.decisions.confirm_all(seen))
@@ -194,7 +178,7 @@ test "a race is struck out whole once its protest is dismissed, and can then be 
     heat = entered(us.ann, us.heat())
     confirm_all(us.olga, heat)
     _ = entered(us.bo, us.sheet("Ava 12.70"))
-    cai = protests.protested(us.bo, heat[0])
+    cai = protested(us.bo, heat[0])
 
     (before, tab) = (last_steps(us, heat), us.omar.open_tab("/races/{race_id(heat)}"))
     obstacle = "Cai's 12.55: This time is under protest, which needs a ruling first."
@@ -224,9 +208,9 @@ test "a race is struck out whole once its protest is dismissed, and can then be 
 test "before a race is struck out, the official is told of a single time that would be left" {
   play(() => {
     us = sports_day()
-    run = times.hundred(runner_id(us.ann, "Bea"), 12.05, "2026-03-07")
+    run = hundred(runner_id(us.ann, "Bea"), 12.05, "2026-03-07")
     bea = us.ann.send(Server.times.submit(Run { ..run, meet: "School Sports" }))
-    dee = times.submitted(us.ann, "Dee", 12.80, "2026-03-07", 0.5)
+    dee = submitted(us.ann, "Dee", 12.80, "2026-03-07", 0.5)
     heat = entered(us.ann, us.sheet("Cai 12.50"))
     for shown in [bea, dee, heat[0]] { us.olga.send(Server.decisions.confirm(Seen.of(shown))) }
 
@@ -239,7 +223,7 @@ test "before a race is struck out, the official is told of a single time that wo
     expect line_in_class_2() == "Ava 12.60, Bea 12.05"
 
     tab.visit("/times/{bea.id}")
-    time_files.act(tab, "Strike out", "Bea's 12.05", faulty)
+    act(tab, "Strike out", "Bea's 12.05", faulty)
     expect line_in_class_2() == "Ava 12.60"
   })
 }
@@ -278,9 +262,9 @@ test "an official can't strike out a race with a time that they submitted or pro
     us = sports_day()
     heat = entered(us.ann, us.heat())
     confirm_all(us.omar, heat)
-    us.omar.send(Server.protests.dismiss(protests.protested(us.olga, heat[2]), "No."))
+    us.omar.send(Server.protests.dismiss(protested(us.olga, heat[2]), "No."))
     ava = entered(us.olga, us.sheet("Ava 12.70"))[0]
-    (seen, before) = (look_at(us.olga, heat), last_steps(us, heat))
+    (seen, before) = (look_at_race(us.olga, heat), last_steps(us, heat))
 
     expect us.olga.send(Server.decisions.strike_out_race(seen, faulty)) fails e
       and e.message.contains("Ava's 12.70: You submitted this time")
@@ -292,14 +276,15 @@ test "an official can't strike out a race with a time that they submitted or pro
 
     // Once those two are out of the race, they're neither in her way nor rewritten.
     us.omar.send(Server.decisions.reject(Seen.of(ava), "No."))
-    us.omar.send(Server.decisions.strike_out(protests.look_at(heat[2]), "No."))
-    us.olga.send(Server.decisions.strike_out_race(look_at(us.olga, heat), faulty))
+    us.omar.send(Server.decisions.strike_out(look_at_time(heat[2]), "No."))
+    us.olga.send(Server.decisions.strike_out_race(look_at_race(us.olga, heat), faulty))
     expect last_steps(us, heat) == [
       "Bea: Struck out by olga. {faulty}", "Cai: Struck out by olga. {faulty}",
       "Ava: Rejected by omar. No.", "Dee: Struck out by omar. No.",
     ]
-    expect us.olga.send(Server.decisions.strike_out_race(look_at(us.olga, heat), faulty)) fails e
-      and e.message == "This race has no time left to strike out."
+    expect us.olga.send(
+      Server.decisions.strike_out_race(look_at_race(us.olga, heat), faulty)
+    ) fails e and e.message == "This race has no time left to strike out."
   })
 }
 
@@ -326,14 +311,14 @@ test "of confirming a race, striking it out and withdrawing from it at once, one
   play(() => {
     us = sports_day()
     heat = entered(us.ann, us.heat())
-    seen = look_at(us.olga, heat)
+    seen = look_at_race(us.olga, heat)
     replies = at_once(3, delays, i => match i {
       0 => us.olga.post_call(Server.decisions.confirm_all(seen))
       1 => us.omar.post_call(Server.decisions.strike_out_race(seen, faulty))
       else => us.ann.post_call(Server.times.withdraw(Seen.of(heat[2])))
     })
 
-    statuses = look_at(us.bo, heat).value.times.map(it => it.status)
+    statuses = look_at_race(us.bo, heat).value.times.map(it => it.status)
     match replies {
       [200, 400, 403] => expect statuses == [:confirmed, :confirmed, :confirmed]
       [400, 200, 403] => expect statuses == [:rejected, :rejected, :rejected]

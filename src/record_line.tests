@@ -1,7 +1,7 @@
 import ../share/dates { clock }
 import ../share/sprints { Hundredths, Seconds, Tenths, Wind }
+import ./helpers { hundred }
 import ./marks { Race, Stamp, Statement, Status }
-import ./times { hundred }
 
 // The mark's id is its runner's name.
 fn ran(

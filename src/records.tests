@@ -3,14 +3,13 @@ import test_tabs { BrowserTab, css, open_tab }
 import server/scenarios { becomes_true, kill, start }
 import ../share/dates { day }
 import ../share/sprints { Run }
-import ./decisions { school }
+import ./decisions
+import ./helpers { School, history_path, hundred, school, submitted }
 import ./main { play }
 import ./runners { Details }
-import ./times { hundred, submitted }
+import ./times
 
 with scenarios, test_tabs
-
-pub const history_path = "/records/girls_2/m100"
 
 fn plaque(tab: BrowserTab, path: Str) -> List<Text> {
   tab.texts(css(".plaque[href='{path}'] :is(.clock, strong, small)"))

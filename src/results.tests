@@ -2,11 +2,10 @@ import test_tabs { BrowserTab, css, open_tab }
 import server/scenarios { anonymous, wait }
 import ../share/age_classes { AgeClass }
 import ../share/sprints { Event, Run }
-import ./decisions { School, school }
+import ./helpers { School, hundred, runner_id, school, submitted }
 import ./main { play }
 import ./marks { Status }
-import ./runners { runner_id }
-import ./times { hundred, submitted }
+import ./times
 
 with scenarios, test_tabs
 

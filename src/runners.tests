@@ -1,22 +1,9 @@
 import test_tabs { BrowserTab, css }
 import server/scenarios { TestClient }
-import ../share/dates { day }
+import ./helpers { girl, invited, runner_id, year_in_full }
 import ./main { play }
-import ./people { invited }
 
 with scenarios
-
-// By default she's in Class 2 from September 2025 to August 2027. Scenes start on 1 March 2027.
-pub fn girl(name: RunnerName, born: Str = "2010-05-04") -> Details {
-  Details { name, division: :girls, born: day(born) }
-}
-
-// Returns the id of the runner with this name, whom the coach enters if she's new.
-pub fn runner_id(coach: TestClient, name: RunnerName) -> Text {
-  squad = coach.send(Server.runners.list())
-  if squad.first_where(it => it.name == name) is some(runner) { return runner.id }
-  coach.send(Server.runners.add(girl(name)))
-}
 
 fn enter(tab: BrowserTab, name: Str, born: Str) {
   tab.type("Full name", name)
@@ -68,8 +55,6 @@ test "an official sees a birth date, and another coach doesn't" with test_tabs {
     expect official.texts(css("tbody td")) == ["Tia", "Girls Class 2", "4 May 2010", "ann"]
   })
 }
-
-pub const year_in_full = "Enter the year in full. It can't be before 1900."
 
 test "a birth date before 1900 is refused, for a new runner or a correction" {
   play(() => {

@@ -6,16 +6,14 @@ import server/scenarios { TestClient, anonymous }
 import ../share/age_classes { AgeClass }
 import ../share/dates { clock, day }
 import ../share/sprints { Event, Hundredths, Run, Tenths }
-import ./amendments { amended }
 import ./careers
-import ./decisions { School, school }
+import ./decisions
 import ./desk
+import ./helpers { School, amended, invited, look_at_time, protested, runner_id, school }
 import ./main { play }
-import ./people { invited }
-import ./protests { protested }
+import ./protests
 import ./races
 import ./records
-import ./runners { runner_id }
 import ./sheets { Row, Sheet }
 import ./time_files { Honour }
 import ./times { ShownTime }
@@ -196,7 +194,7 @@ fn decide(ours: School, amender: TestClient, id: Str, race: Race) {
     :protested => _ = protested(coach, waiting)
     :dismissed => official.send(Server.protests.dismiss(protested(coach, waiting), "No."))
     :upheld => official.send(Server.protests.uphold(protested(coach, waiting), "Yes."))
-    :struck_out => official.send(Server.decisions.strike_out(protests.look_at(waiting), "No."))
+    :struck_out => official.send(Server.decisions.strike_out(look_at_time(waiting), "No."))
     :rejected => official.send(Server.decisions.reject(Seen.of(waiting), "No."))
     :withdrawn if race.had_a_slip => amender.send(Server.times.withdraw(Seen.of(waiting)))
     :withdrawn => coach.send(Server.times.withdraw(Seen.of(waiting)))

@@ -1,7 +1,7 @@
 import test_tabs { BrowserTab, css }
 import server/scenarios { wait }
+import ./helpers { SportsDay, entered, sports_day }
 import ./main { play }
-import ./sheets { SportsDay, entered, sports_day }
 
 with scenarios, test_tabs
 

@@ -1,58 +1,14 @@
 import calls { Seen }
 import server/scenarios { TestClient, anonymous, wait }
 import ../share/dates { clock, day }
-import ./decisions { School }
+import ./decisions
+import ./helpers {
+  entered, girl, hundred, look_at_time, race_id, results_of, sports_day, year_in_full,
+}
 import ./main { Delays, at_once, play }
-import ./people { invited }
-import ./protests
-import ./runners { girl, runner_id }
+import ./runners
 
 with scenarios
-
-// Ann and Bo are coaches, and Olga and Omar are officials.
-pub data SportsDay { ann: TestClient, bo: TestClient, olga: TestClient, omar: TestClient }
-
-// Ava, Bea and Cai are in Class 2, and Dee is in Class 3. Ava holds the record, with 12.60.
-pub fn sports_day() -> SportsDay {
-  (ann, olga) = (invited("ann").0, invited("olga", :official).0)
-  for name in ["Ava", "Bea", "Cai"] { _ = ann.send(Server.runners.add(girl(name, "2010-03-15"))) }
-  _ = ann.send(Server.runners.add(girl("Dee", "2012-03-15")))
-  _ = School { coach: copy ann, official: copy olga }.confirmed("Ava", 12.60, "2025-10-04")
-  SportsDay { ann, bo: invited("bo").0, olga, omar: invited("omar", :official).0 }
-}
-
-// A 100 m sheet. `results` is written as "Bea 12.50, Cai 12.55".
-pub fn sheet_of(coach: TestClient, results: Str, start: Str = "10:00", wind: Wind = 1.0) -> Sheet {
-  rows = results.split_text(", ").list().map(result => {
-    (name, seconds) = result.cut(' ')
-    Row { runner_id: runner_id(coach, name), seconds: seconds else "" }
-  })
-
-  Sheet {
-    meet: "Sports Day",
-    date: day("2026-03-07"),
-    start: clock(start),
-    event: :m100,
-    wind,
-    rows,
-  }
-}
-
-pub fn SportsDay.sheet(self, results: Str, start: Str = "10:00", wind: Wind = 1.0) -> Sheet {
-  sheet_of(@ann, results, start, wind)
-}
-
-pub fn SportsDay.heat(self) -> Sheet { @sheet("Cai 12.55, Bea 12.50, Dee 13.10") }
-
-pub fn entered(person: TestClient, sheet: Sheet) -> List<ShownTime> {
-  person.send(Server.sheets.enter(sheet))
-}
-
-pub fn race_id(listed: [ShownTime]) -> Text { listed[0].race?.id else panic("it's a single time") }
-
-pub fn results_of(listed: [ShownTime]) -> Text {
-  listed.map(it => "{it.runner} {it.run.seconds}").join(", ")
-}
 
 // Returns each problem, after the name of its field.
 fn problems_with(person: TestClient, sheet: Sheet) -> List<Text> {
@@ -74,7 +30,7 @@ test "each row of a sheet becomes a waiting time in its runner's class, all in o
     expect heat.map(it => it.age_class) == [:girls_2, :girls_2, :girls_3]
     for shown in heat {
       expect shown.race == Race { id: race_id(heat), start: clock("10:00") }
-      expect shown.run == times.hundred(shown.run.runner_id, shown.run.seconds, "2026-03-07")
+      expect shown.run == hundred(shown.run.runner_id, shown.run.seconds, "2026-03-07")
       expect shown.status is :waiting and us.ann.send(Server.times.my_latest()).has(shown)
     }
 
@@ -112,7 +68,7 @@ test "a sheet's heading is held to the rules for a single time" {
     expect problems_with(us.ann, Sheet { ..sheet, date: day("2027-03-02") })
       == ["date: That date hasn't come yet."]
     expect problems_with(us.ann, Sheet { ..sheet, date: day("1899-12-31") })[0]
-      == "date: {runners.year_in_full}"
+      == "date: {year_in_full}"
     expect results_of(entered(us.ann, Sheet { ..sheet, event: :m400, wind: none })) == "Dee 62.35"
   })
 }
@@ -170,7 +126,7 @@ test "a race whose times have all been turned down or withdrawn isn't joined" {
     sheet = us.sheet("Bea 12.50", wind: 2.4)
     expect problems_with(us.ann, sheet).size == 1
 
-    us.olga.send(Server.decisions.strike_out(protests.look_at(heat[2]), "No."))
+    us.olga.send(Server.decisions.strike_out(look_at_time(heat[2]), "No."))
     expect race_id(entered(us.ann, sheet)) != race_id(heat)
   })
 }

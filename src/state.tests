@@ -1,7 +1,7 @@
 // These tests break each of State's rules on purpose. The mutations never do, so nothing else would
 // notice if a rule were weakened or removed.
 import ../share/dates { clock, day }
-import ./times { hundred }
+import ./helpers { hundred }
 
 fn stamp_of(user_id: Str) -> Stamp {
   Stamp { user_id, at: day("2027-03-01").start_of_day() + 12h }

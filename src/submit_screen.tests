@@ -1,8 +1,7 @@
 import test_tabs { BrowserTab, css }
 import server/scenarios { wait }
+import ./helpers { invited, runner_id, year_in_full }
 import ./main { play }
-import ./people { invited }
-import ./runners { runner_id, year_in_full }
 
 with scenarios, test_tabs
 

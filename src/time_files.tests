@@ -1,21 +1,11 @@
 import calls { Seen }
 import test_tabs { BrowserTab, css, open_tab }
 import server/scenarios { anonymous, wait }
-import ./account { signed_in }
-import ./decisions { school }
+import ./helpers { School, act, id_of, invited, protested, school, signed_in, submitted }
 import ./main { play }
-import ./people { id_of, invited }
-import ./protests { protested }
-import ./times { submitted }
+import ./people
 
 with scenarios, test_tabs
-
-// Presses one of a time's buttons, and answers the dialog that it opens.
-pub fn act(tab: BrowserTab, button: Str, subject: Str, reason: Str? = none) {
-  tab.click("{button}: {subject}")
-  if reason is some(why) { tab.type("Reason", why) }
-  tab.click(css("dialog button", text: button))
-}
 
 test "a time's page tells a visitor who confirmed it, and who struck it out and why" {
   play(() => {

@@ -1,31 +1,11 @@
 import server/scenarios { TestClient, anonymous, wait }
 import ../share/dates { day }
 import ../share/sprints { Seconds, Wind }
+import ./helpers { girl, hundred, invited, runner_id, submitted }
 import ./main { Delays, at_once, play }
-import ./people { invited }
-import ./runners { girl, runner_id }
+import ./runners
 
 with scenarios
-
-pub fn hundred(
-  runner_id: Str,
-  seconds: Seconds,
-  date: Str = "2027-02-06",
-  wind: Wind = 1.0,
-) -> Run {
-  Run { runner_id, event: :m100, seconds, wind, date: day(date), meet: "Sports Day" }
-}
-
-// Submits a 100 m time for a girl in Class 2, and enters her first if she's new.
-pub fn submitted(
-  coach: TestClient,
-  name: Str,
-  seconds: Seconds,
-  date: Str = "2027-02-06",
-  wind: Wind = 1.0,
-) -> ShownTime {
-  coach.send(Server.times.submit(hundred(runner_id(coach, name), seconds, date, wind)))
-}
 
 fn refusal_of(coach: TestClient, run: Run) -> Text {
   _ = coach.send(Server.times.submit(run)) catch error { return error.message }

@@ -2,20 +2,18 @@
 import calls { Seen }
 import test_tabs { css }
 import server/scenarios
-import ./account { signed_in }
-import ./decisions { school }
+import ./decisions
+import ./helpers {
+  act, entered, girl, has_hidden_character, invited, look_at_race, look_at_time, protested,
+  runner_id, say_why, school, signed_in, sports_day, submitted,
+}
 import ./main { play }
-import ./people { invited }
-import ./protests { look_at, protested }
-import ./races
-import ./runners { girl, runner_id }
-import ./sheets { Sheet, entered, sports_day }
-import ./time_files { act }
-import ./times { submitted }
+import ./people
+import ./protests
+import ./runners
+import ./sheets { Sheet }
 
 with scenarios, test_tabs
-
-pub const hidden = "That has a hidden character, perhaps from pasting. Type it afresh."
 
 test "a runner isn't entered again with another apostrophe or hyphen" {
   play(() => {
@@ -49,15 +47,13 @@ test "a character that draws nothing is refused in the name of a runner, an acco
   play(() => {
     us = sports_day()
     name = each("Bea\u{2800}", "Bea\u{fff9}", "olga\u{2800}", "\u{2800}")
-    expect us.ann.send(Server.runners.add(girl(name))) fails e and e.message == hidden
+    expect us.ann.send(Server.runners.add(girl(name))) fails e and e.message == has_hidden_character
     expect signed_in("admin").send(Server.people.invite(name, "new@example.com", :coach)) fails e
-      and e.message == hidden
+      and e.message == has_hidden_character
     expect entered(us.ann, Sheet { ..us.sheet("Bea 12.50"), meet: name }) fails e
-      and e.message == hidden
+      and e.message == has_hidden_character
   })
 }
-
-const say_why = "Say why, in up to 1,000 characters."
 
 test "a rejection whose reason draws nothing is refused at its field" {
   play(() => {
@@ -74,8 +70,9 @@ test "no decision or protest is saved with a reason that has only spaces and hid
     us = sports_day()
     heat = entered(us.ann, us.heat())
     for shown in heat[1..] { us.olga.send(Server.decisions.confirm(Seen.of(shown))) }
-    (waiting, confirmed, disputed) = (Seen.of(heat[0]), look_at(heat[1]), protested(us.bo, heat[2]))
-    final = races.look_at(us.olga, entered(us.ann, us.sheet("Eve 12.70", "15:00")))
+    (waiting, confirmed, disputed) =
+      (Seen.of(heat[0]), look_at_time(heat[1]), protested(us.bo, heat[2]))
+    final = look_at_race(us.olga, entered(us.ann, us.sheet("Eve 12.70", "15:00")))
     blank = each("\u{ad}", "\u{200e} \u{3164}\u{a0}")
     for call in [
       Server.decisions.reject(waiting, blank),
