@@ -2,7 +2,6 @@ import calls { Edit, Seen }
 import server/access_test { Customer }
 import server/scenarios { TestClient, anonymous }
 import server/two_worlds
-import ./decisions
 import ./main { play }
 import ./people
 import ./protests
@@ -13,8 +12,8 @@ import ./times { ShownTime }
 import ./time_files
 import ./careers
 import ./helpers {
-  School, amended, entered, girl, hundred, invited, look_at_time, protested, runner_id, school,
-  sheet_of, signed_in, submitted,
+  School, amended, confirm, entered, girl, hundred, invited, protested, refreshed, reject,
+  runner_id, school, sheet_of, signed_in, strike_out, submitted,
 }
 
 // This finds each export by itself, and fails if a coach can see or change what's another's, or if
@@ -87,10 +86,8 @@ test "a visitor can't tell that a record holder has a waiting or rejected time" 
     run = hundred(ours.confirmed("Tia", 12.60).run.runner_id, 12.10)
     _ = worlds.secretly(owner: ours.coach, outsiders: [anonymous()], () => {
       reply = ours.coach.post_call(Server.times.submit(run))
-      seen = Seen.of(ours.coach.send(Server.times.my_latest())[0])
-      if is_rejected {
-        ours.official.send(Server.decisions.reject(seen, "There's no sheet."))
-      }
+      secret = ours.coach.send(Server.times.my_latest())[0]
+      if is_rejected { reject(ours.official, secret, "There's no sheet.") }
 
       reply
     })
@@ -109,8 +106,8 @@ test "a visitor can't tell that a runner with no confirmed time exists" with sce
       if not has_times { return reply }
 
       _ = submitted(ours.coach, "Kim", 12.10)
-      seen = Seen.of(submitted(ours.coach, "Kim", 12.20))
-      ours.official.send(Server.decisions.reject(seen, "There's no sheet."))
+      secret = submitted(ours.coach, "Kim", 12.20)
+      reject(ours.official, secret, "There's no sheet.")
       reply
     })
 
@@ -128,15 +125,13 @@ test "a visitor can't tell that a race has a waiting or rejected time" with scen
     tia = entered(ours.coach, sheet_of(ours.coach, "Tia 12.50"))
     _ = worlds.secretly(owner: ours.coach, outsiders: [anonymous()], () => {
       reply = ours.coach.post_call(Server.sheets.enter(hidden))
-      seen = Seen.of(ours.coach.send(Server.times.my_latest())[0])
-      if is_rejected {
-        ours.official.send(Server.decisions.reject(seen, "There's no sheet."))
-      }
+      secret = ours.coach.send(Server.times.my_latest())[0]
+      if is_rejected { reject(ours.official, secret, "There's no sheet.") }
 
       reply
     })
 
-    ours.official.send(Server.decisions.confirm(Seen.of(tia[0])))
+    confirm(ours.official, tia[0])
     visit(tia[0])
   })
 }
@@ -154,7 +149,7 @@ test "a visitor can't tell what a confirmed time's figures were before it was am
       () => ours.coach.post_call(Server.sheets.enter(other)),
     )
     right = amended(ours.official, ours.coach.send(Server.times.my_latest())[0], 12.50, -1.0)
-    omar.send(Server.decisions.confirm(Seen.of(right)))
+    confirm(omar, right)
     visit(right)
   })
 }
@@ -174,7 +169,7 @@ test "a visitor can't tell what a protest's grounds are, before or after its rul
       () => ours.coach.post_call(Server.protests.raise(seen, "She is too old.")),
       () => ours.coach.post_call(Server.protests.raise(seen, "She jumped the gun.")),
     )
-    current = look_at_time(seen.value)
+    current = Seen.of(refreshed(seen.value))
     match outcome {
       :open => {}
       :dismissed => ours.official.send(Server.protests.dismiss(current, "It was fair."))
@@ -211,7 +206,7 @@ fn set_up_users(name: Str) -> Customer {
   _ = amended(official, submitted(coach, "Runner {name}", 12.04), 12.40)
   _ = protested(coach, ours.confirmed("Runner {name}", 12.60))
   _ = ours.confirmed("Runner {name}", 12.70)
-  official.send(Server.decisions.strike_out(Seen.of(ours.confirmed("Runner {name}", 12.90)), "No."))
+  strike_out(official, ours.confirmed("Runner {name}", 12.90))
   newcomer = girl("Newcomer {name}")
   correction = Edit.of(newcomer, girl(newcomer.name, born: "2010-04-05"))
   _ = coach.send(Server.runners.correct(coach.send(Server.runners.add(newcomer)), correction))

@@ -1,12 +1,11 @@
 // The form for amending a time.
-import calls { Edit, Seen }
+import calls { Edit }
 import test_tabs { BrowserTab, css, open_tab }
 import server/scenarios { becomes_true, wait }
 import ../share/sprints { Run }
-import ./decisions
 import ./helpers {
-  act, amended, entered, girl, hundred, line_in_class_2, on_the_desk, results_of, runner_id,
-  slip_by, sports_day, submitted,
+  act, amended, confirm, entered, girl, hundred, line_in_class_2, on_the_desk, reject, results_of,
+  runner_id, slip_by, sports_day, submitted, withdraw,
 }
 import ./main { play }
 import ./runners
@@ -109,10 +108,10 @@ test "the form stays, and says why, when someone else gets to the time first" {
     tab.type("Time in seconds", "12.50")
     change = each("confirmed", "rejected", "amended", "withdrawn")
     match change {
-      "confirmed" => us.omar.send(Server.decisions.confirm(Seen.of(slip)))
-      "rejected" => us.omar.send(Server.decisions.reject(Seen.of(slip), "No."))
+      "confirmed" => confirm(us.omar, slip)
+      "rejected" => reject(us.omar, slip)
       "amended" => _ = amended(us.omar, slip, 12.55)
-      else => us.ann.send(Server.times.withdraw(Seen.of(slip)))
+      else => withdraw(us.ann, slip)
     }
 
     expect becomes_true(

@@ -4,8 +4,8 @@ import server/scenarios { TestClient, anonymous, kill, start, wait }
 import ./decisions
 import ./desk
 import ./helpers {
-  SportsDay, amended, confirm_all, entered, girl, involved, line_in_class_2, look_at_race,
-  on_the_desk, results_of, signed_in, slip_by, sports_day, submitted,
+  SportsDay, amended, confirm, confirm_all, entered, girl, involved, line_in_class_2, look_at_race,
+  on_the_desk, reject, results_of, signed_in, slip_by, sports_day, submitted, withdraw,
 }
 import ./main { Delays, at_once, play }
 import ./runners
@@ -41,10 +41,9 @@ test "the right figures wait in place of the wrong ones, and change no record un
     expect on_the_desk(us)
       == [ShownTime { ..slip, id: right.id, run: Run { ..slip.run, seconds: 12.50 } }]
     expect line_in_class_2() == "Ava 12.60"
-    expect us.omar.send(Server.decisions.confirm(Seen.of(slip))) fails e
-      and e.message == "This time has already been amended."
+    expect confirm(us.omar, slip) fails e and e.message == "This time has already been amended."
 
-    us.omar.send(Server.decisions.confirm(Seen.of(right)))
+    confirm(us.omar, right)
     expect line_in_class_2() == "Ava 12.60, Bea 12.50"
   })
 }
@@ -79,7 +78,7 @@ test "a coach amends nothing, and nobody amends their own time or one that isn't
     expect amended(anonymous(), slip, 12.50) fails e and e.kind is :signed_out
     expect refusal(us, us.olga, submitted(us.olga, "Cai", 12.05), 12.50) == involved
     expect refusal(us, us.omar, ava, 12.50) == "This time has already been confirmed."
-    us.omar.send(Server.decisions.reject(Seen.of(slip), "No."))
+    reject(us.omar, slip)
     expect refusal(us, us.olga, slip, 12.50) == "This time has already been rejected."
   })
 }
@@ -102,11 +101,10 @@ test "a time can be amended again, and is confirmed by nobody who had a hand in 
     second = amended(us.omar, first, each(12.55, 12.05))
     expect on_the_desk(us) == [second]
     for official in [copy us.olga, copy us.omar] {
-      expect official.send(Server.decisions.confirm(Seen.of(second))) fails e
-        and e.message == involved
+      expect confirm(official, second) fails e and e.message == involved
     }
 
-    admin.send(Server.decisions.confirm(Seen.of(second)))
+    confirm(admin, second)
     expect line_in_class_2() == "Ava 12.60, Bea {second.run.seconds}"
   })
 }
@@ -115,7 +113,7 @@ test "an official can't confirm their own time once someone else has amended it"
   play(() => {
     us = sports_day()
     right = amended(us.olga, slip_by(us.omar), 12.05, -1.0)
-    expect us.omar.send(Server.decisions.confirm(Seen.of(right))) fails e and e.message == involved
+    expect confirm(us.omar, right) fails e and e.message == involved
     expect us.omar.send(Server.desk.stuck()).is_empty()
     _ = amended(signed_in("admin"), right, 12.50)
     expect us.omar.send(Server.desk.stuck()).size == 1
@@ -173,7 +171,7 @@ test "staff see every amendment of a confirmed time, and a visitor sees none" {
     slip = slip_by(us.ann)
     _ = amended(us.olga, submitted(us.ann, "Bea", 13.07, "2026-03-07"), 13.70)
     right = amended(us.omar, amended(us.olga, slip, 12.50), 12.50, -1.0)
-    signed_in("admin").send(Server.decisions.confirm(Seen.of(right)))
+    confirm(signed_in("admin"), right)
     expect history_on(us.bo.open_tab("/times/{right.id}")) == [
       "Submitted by ann on 1 Mar 2027",
       "Amended by olga on 1 Mar 2027",
@@ -195,10 +193,10 @@ test "what the coach sent is still on file once the amendment is withdrawn" {
     slip = slip_by(us.ann)
     right = amended(us.olga, slip, 12.50)
     for shown in [slip, right] {
-      expect us.ann.send(Server.times.withdraw(Seen.of(shown))) fails e and e.kind is :forbidden
+      expect withdraw(us.ann, shown) fails e and e.kind is :forbidden
     }
 
-    us.olga.send(Server.times.withdraw(Seen.of(right)))
+    withdraw(us.olga, right)
     tab = us.ann.open_tab("/times/{slip.id}")
     expect history_on(tab)[2] == "From 12.05 at +1.0 m/s to 12.50 at +1.0 m/s."
     expect tab.is_visible("These figures were amended, and the official then withdrew the time.")
@@ -250,8 +248,8 @@ test "one runner's wind can't be amended in a race that has another's time" {
     us = sports_day()
     heat = entered(us.ann, us.sheet("Bea 12.05, Cai 12.55"))
     match each("waiting", "confirmed", "rejected") {
-      "confirmed" => us.omar.send(Server.decisions.confirm(Seen.of(heat[1])))
-      "rejected" => us.omar.send(Server.decisions.reject(Seen.of(heat[1]), "No."))
+      "confirmed" => confirm(us.omar, heat[1])
+      "rejected" => reject(us.omar, heat[1])
       else => {}
     }
 

@@ -1,9 +1,7 @@
-import calls { Seen }
 import test_tabs { css, open_tab }
 import server/scenarios { anonymous }
 import ../share/sprints { Run }
-import ./decisions
-import ./helpers { school, submitted }
+import ./helpers { confirm, school, submitted }
 import ./main { play }
 import ./times
 
@@ -18,7 +16,7 @@ test "a runner's page has their bests and records, from the times that count" {
     _ = submitted(ours.coach, "Tia", 12.00)
     _ = ours.confirmed("Kim", 12.40)
     longer = ours.coach.send(Server.times.submit(Run { ..first.run, event: :m200, seconds: 26.00 }))
-    ours.official.send(Server.decisions.confirm(Seen.of(longer)))
+    confirm(ours.official, longer)
 
     tab = open_tab("/times/{first.id}")
     tab.click("Tia")

@@ -1,12 +1,13 @@
 import calls { Edit }
 import test_tabs { css, open_tab }
 import server/scenarios { TestClient, anonymous, wait }
-import ./decisions
 import ./main { Delays, at_once, play }
 import ./runners { Details }
 import ./times
 import ./careers
-import ./helpers { School, act, girl, hundred, invited, runner_id, school, submitted }
+import ./helpers {
+  School, act, confirm, girl, hundred, invited, reject, runner_id, school, strike_out, submitted,
+}
 
 with scenarios, test_tabs
 
@@ -53,8 +54,8 @@ test "a correction is only listed if it came after a time that the viewer may se
     id = ours.coach.send(Server.runners.add(girl("Tai")))
     _ = ours.coach.send(Server.runners.correct(id, Edit.of(girl("Tai"), girl("Tia"))))
     wait(1s)
-    rejected = calls.Seen.of(submitted(ours.coach, "Tia", 12.40))
-    ours.official.send(Server.decisions.reject(rejected, "No."))
+    rejected = submitted(ours.coach, "Tia", 12.40)
+    reject(ours.official, rejected)
     correct_tia(ours.coach, girl("Tiana"))
     wait(1s)
     _ = ours.confirmed("Tiana", 12.50)
@@ -81,11 +82,11 @@ test "after 50 corrections of a runner, only an official can make more" {
 test "a correction can't move a time to another class, until that time is struck out" {
   play(() => {
     ours = school()
-    seen = calls.Seen.of(ours.confirmed("Tia", 12.50))
+    tia = ours.confirmed("Tia", 12.50)
     moved = each(girl("Tia", born: "2008-05-04"), Details { ..girl("Tia"), division: :boys })
     expect correct_tia(ours.official, moved) fails e
       and e.message.starts_with("That would move the 12.50 of 6 Feb 2027 out of Girls Class 2.")
-    ours.official.send(Server.decisions.strike_out(seen, "It's in the wrong class."))
+    strike_out(ours.official, tia, "It's in the wrong class.")
     correct_tia(ours.official, moved)
     expect submitted(ours.coach, "Tia", 12.50).age_class.number == 1
   })
@@ -94,10 +95,9 @@ test "a correction can't move a time to another class, until that time is struck
 test "an official can't confirm a time whose runner was renamed while they looked" {
   play(() => {
     ours = school()
-    seen = calls.Seen.of(submitted(ours.coach, "Tia", 12.50))
+    tia = submitted(ours.coach, "Tia", 12.50)
     correct_tia(ours.coach, girl("Kim"))
-    expect ours.official.send(Server.decisions.confirm(seen)) fails e
-      and e.code == "changed_elsewhere"
+    expect confirm(ours.official, tia) fails e and e.code == "changed_elsewhere"
   })
 }
 

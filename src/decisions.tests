@@ -3,7 +3,7 @@ import ./main { Delays, at_once, play }
 import ./times
 import ./time_files
 import ./desk
-import ./helpers { invited, school, submitted }
+import ./helpers { invited, involved, school, submitted, withdraw }
 
 with scenarios
 
@@ -14,12 +14,11 @@ fn statuses(coach: TestClient) -> List<marks.Status> {
 test "nobody decides on a time that they submitted, whatever their role" {
   play(() => {
     (ann, olga) = (invited("ann", each(:official, :admin)).0, invited("olga", :official).0)
-    seen = Seen.of(submitted(ann, "Tia", 12.50))
-    refusal = "You submitted this time, so another official has to decide on it."
-    expect ann.send(Server.decisions.confirm(seen)) fails e and e.message == refusal
-    expect ann.send(Server.decisions.reject(seen, "No.")) fails e and e.message == refusal
-    olga.send(Server.decisions.confirm(seen))
-    expect ann.send(Server.decisions.strike_out(seen, "No.")) fails e and e.message == refusal
+    tia = submitted(ann, "Tia", 12.50)
+    expect helpers.confirm(ann, tia) fails e and e.message == involved
+    expect helpers.reject(ann, tia) fails e and e.message == involved
+    helpers.confirm(olga, tia)
+    expect helpers.strike_out(ann, tia) fails e and e.message == involved
     expect statuses(ann) == [:confirmed]
   })
 }
@@ -27,15 +26,13 @@ test "nobody decides on a time that they submitted, whatever their role" {
 test "an official whose time was turned down can't decide on it when a coach submits it afresh" {
   play(() => {
     (ours, omar) = (school(), invited("omar", :official).0)
-    omar.send(Server.decisions.reject(Seen.of(submitted(ours.official, "Tia", 12.50)), "No."))
+    helpers.reject(omar, submitted(ours.official, "Tia", 12.50))
     again = submitted(ours.coach, "Tia", 12.50)
-    refusal = "You submitted this time, so another official has to decide on it."
-    expect ours.official.send(Server.decisions.confirm(Seen.of(again))) fails e
-      and e.message == refusal
+    expect helpers.confirm(ours.official, again) fails e and e.message == involved
     expect ours.official.send(Server.time_files.open(again.id)).actions.is_empty()
     expect ours.official.send(Server.desk.count()) == 0
 
-    omar.send(Server.decisions.confirm(Seen.of(again)))
+    helpers.confirm(omar, again)
     _ = ours.confirmed("Tia", 12.60)
   })
 }
@@ -43,15 +40,14 @@ test "an official whose time was turned down can't decide on it when a coach sub
 test "another coach can't confirm, reject, strike out or withdraw a time" {
   play(() => {
     (ours, bo) = (school(), invited("bo").0)
-    (waiting, confirmed) =
-      (Seen.of(submitted(ours.coach, "Tia", 12.50)), Seen.of(ours.confirmed("Kim", 12.60)))
-    expect bo.send(Server.decisions.confirm(waiting)) fails e and e.kind is :forbidden
-    expect bo.send(Server.decisions.reject(waiting, "No.")) fails e and e.kind is :forbidden
-    expect bo.send(Server.decisions.strike_out(confirmed, "No.")) fails e and e.kind is :forbidden
-    expect bo.send(Server.times.withdraw(waiting)) fails e and e.kind is :forbidden
-    expect ours.coach.send(Server.times.withdraw(confirmed)) fails e
+    (waiting, confirmed) = (submitted(ours.coach, "Tia", 12.50), ours.confirmed("Kim", 12.60))
+    expect helpers.confirm(bo, waiting) fails e and e.kind is :forbidden
+    expect helpers.reject(bo, waiting) fails e and e.kind is :forbidden
+    expect helpers.strike_out(bo, confirmed) fails e and e.kind is :forbidden
+    expect withdraw(bo, waiting) fails e and e.kind is :forbidden
+    expect withdraw(ours.coach, confirmed) fails e
       and e.message == "This time has already been confirmed."
-    ours.coach.send(Server.times.withdraw(waiting))
+    withdraw(ours.coach, waiting)
     expect statuses(ours.coach) == [:confirmed]
   })
 }
@@ -59,9 +55,9 @@ test "another coach can't confirm, reject, strike out or withdraw a time" {
 test "a rejected time can't be confirmed, but can be submitted afresh" {
   play(() => {
     ours = school()
-    seen = Seen.of(submitted(ours.coach, "Tia", 12.50))
-    ours.official.send(Server.decisions.reject(seen, "There's no results sheet."))
-    expect ours.official.send(Server.decisions.confirm(seen)) fails e
+    tia = submitted(ours.coach, "Tia", 12.50)
+    helpers.reject(ours.official, tia, "There's no results sheet.")
+    expect helpers.confirm(ours.official, tia) fails e
       and e.message == "This time has already been rejected."
     _ = submitted(ours.coach, "Tia", 12.50)
     expect statuses(ours.coach) == [:waiting, :rejected]

@@ -4,7 +4,8 @@ import server/scenarios { TestClient, anonymous, becomes_true, checkpoint, consi
 import ../share/sprints { Hundredths }
 import ./decisions
 import ./helpers {
-  School, act, girl, id_of, invited, involved, mailed_code, protested, school, signed_in, submitted,
+  School, act, confirm, girl, id_of, invited, mailed_code, protested, reject, school, signed_in,
+  strike_out, submitted,
 }
 import ./main { play }
 import ./people
@@ -65,11 +66,11 @@ test "a tall pile of an official's own times doesn't hide one that they can conf
 test "an official whose confirmation is overtaken by a rejection is told so" {
   play(() => {
     (ours, omar) = (school(), invited("omar", :official).0)
-    seen = Seen.of(submitted(ours.coach, "Tia", 12.50))
+    tia = submitted(ours.coach, "Tia", 12.50)
     tab = ours.official.open_tab("/desk")
     tab.set_network(:late_request(2s))
     act(tab, "Confirm", "Tia's 12.50")
-    omar.send(Server.decisions.reject(seen, "There's no results sheet."))
+    reject(omar, tia, "There's no results sheet.")
     expect becomes_true(10s, () => tab.is_visible("This time has already been rejected."))
   })
 }
@@ -77,7 +78,7 @@ test "an official whose confirmation is overtaken by a rejection is told so" {
 test "an official is warned of a time that has been turned down before" {
   play(() => {
     ours = school()
-    ours.official.send(Server.decisions.strike_out(Seen.of(ours.confirmed("Tia", 12.50)), "No."))
+    strike_out(ours.official, ours.confirmed("Tia", 12.50))
     _ = submitted(ours.coach, "Tia", 12.50, wind: 0.9)
     _ = submitted(ours.coach, "Tia", 12.50, "2027-02-13")
     tab = ours.official.open_tab("/desk")
@@ -176,7 +177,7 @@ fn contested_time(ours: School, parts: [(TestClient, Part)]) -> Seen<ShownTime> 
   var shown = submitted(ours.coach, "Tia", 12.50)
   for (person, part) in parts {
     if part is not :submitter { continue }
-    ours.official.send(Server.decisions.reject(Seen.of(shown), "There's no sheet."))
+    reject(ours.official, shown, "There's no sheet.")
     shown = submitted(person, "Tia", 12.50)
   }
 
@@ -185,7 +186,7 @@ fn contested_time(ours: School, parts: [(TestClient, Part)]) -> Seen<ShownTime> 
     if shown.is_protested {
       ours.official.send(Server.protests.dismiss(Seen.of(shown), "It wasn't."))
     } else {
-      ours.official.send(Server.decisions.confirm(Seen.of(shown)))
+      confirm(ours.official, shown)
     }
 
     shown = protested(person, shown).value

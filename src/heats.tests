@@ -1,20 +1,15 @@
 // Records that are set and beaten on one day.
-import calls { Seen }
-import test_tabs { BrowserTab, css, open_tab }
-import server/scenarios { anonymous }
+import test_tabs { css, open_tab }
+import server/scenarios
 import ../share/sprints { Wind }
-import ./decisions
 import ./helpers {
-  SportsDay, act, confirm_all, entered, history_path, line_in_class_2, sports_day, submitted,
+  SportsDay, act, confirm, confirm_all, entered, history_path, line_in_class_2, sports_day,
+  submitted,
 }
 import ./main { play }
 import ./times { ShownTime }
 
 with scenarios, test_tabs
-
-fn confirm(us: SportsDay, race: [ShownTime]) {
-  for shown in race { us.olga.send(Server.decisions.confirm(Seen.of(shown))) }
-}
 
 // The final is entered and confirmed first. Returns the heat.
 fn heat_and_final(
@@ -63,9 +58,9 @@ test "a wind-assisted final leaves the record with the heat" {
 test "only an equal time that's known to have started later is marked as equalling the record" {
   play(() => {
     us = sports_day()
-    confirm(us, [submitted(us.ann, "Ava", 12.50, "2026-03-07")])
+    confirm(us.olga, submitted(us.ann, "Ava", 12.50, "2026-03-07"))
     _ = heat_and_final(us, "Cai 12.50")
-    confirm(us, entered(us.ann, us.sheet("Eve 12.50")))
+    confirm(us.olga, entered(us.ann, us.sheet("Eve 12.50"))[0])
     tab = open_tab(history_path)
     expect tab.texts(css(".current :is(strong, .badge)"))
       == ["Bea", "Eve", "Cai", "Equalled", "Ava"]
@@ -99,10 +94,10 @@ test "a single time between a heat's and a final's takes the heat's out of the l
 test "a wind-assisted heat was fast enough, unless a faster time may have come before it" {
   play(() => {
     us = sports_day()
-    confirm(us, entered(us.ann, us.sheet("Cai 12.40", "15:00")))
-    confirm(us, entered(us.ann, us.sheet("Bea 12.50", wind: 2.1)))
+    confirm(us.olga, entered(us.ann, us.sheet("Cai 12.40", "15:00"))[0])
+    confirm(us.olga, entered(us.ann, us.sheet("Bea 12.50", wind: 2.1))[0])
     expect fast_but_not_records() == ["12.50w", "Bea"]
-    confirm(us, [submitted(us.bo, "Ava", 12.48, "2026-03-07")])
+    confirm(us.olga, submitted(us.bo, "Ava", 12.48, "2026-03-07"))
     expect fast_but_not_records().is_empty()
   })
 }

@@ -11,6 +11,7 @@ import ./account
 import ./amendments
 import ./decisions
 import ./desk
+import ./marks { Reason }
 import ./people
 import ./protests
 import ./races { ShownRace }
@@ -73,7 +74,7 @@ pub fn School.confirmed(
   wind: Wind = 1.0,
 ) -> ShownTime {
   waiting = submitted(@coach, name, seconds, date, wind)
-  @official.send(Server.decisions.confirm(Seen.of(waiting)))
+  confirm(@official, waiting)
   ShownTime { ..waiting, status: :confirmed }
 }
 
@@ -157,6 +158,22 @@ pub fn entered(person: TestClient, sheet: Sheet) -> List<ShownTime> {
 
 // ## Acting on them
 
+pub fn confirm(official: TestClient, shown: ShownTime) {
+  official.send(Server.decisions.confirm(Seen.of(shown)))
+}
+
+pub fn reject(official: TestClient, shown: ShownTime, reason: Reason = "No.") {
+  official.send(Server.decisions.reject(Seen.of(shown), reason))
+}
+
+pub fn strike_out(official: TestClient, shown: ShownTime, reason: Reason = "No.") {
+  official.send(Server.decisions.strike_out(Seen.of(shown), reason))
+}
+
+pub fn withdraw(submitter: TestClient, shown: ShownTime) {
+  submitter.send(Server.times.withdraw(Seen.of(shown)))
+}
+
 pub fn amended(
   person: TestClient,
   shown: ShownTime,
@@ -167,8 +184,8 @@ pub fn amended(
 }
 
 pub fn protested(coach: TestClient, shown: ShownTime) -> Seen<ShownTime> {
-  coach.send(Server.protests.raise(look_at_time(shown), "The wind gauge was broken."))
-  look_at_time(shown)
+  coach.send(Server.protests.raise(Seen.of(refreshed(shown)), "The wind gauge was broken."))
+  Seen.of(refreshed(shown))
 }
 
 pub fn confirm_all(official: TestClient, race: [ShownTime]) {
@@ -177,10 +194,12 @@ pub fn confirm_all(official: TestClient, race: [ShownTime]) {
 
 // ## Reading them back
 
-// Returns the time as it is now.
-pub fn look_at_time(shown: ShownTime) -> Seen<ShownTime> {
-  Seen.of(anonymous().send(Server.time_files.open(shown.id)).shown)
+pub fn time_by_id(person: TestClient, id: Str) -> ShownTime {
+  person.send(Server.time_files.open(id)).shown
 }
+
+// Returns a time that was once confirmed, as a visitor sees it now.
+pub fn refreshed(shown: ShownTime) -> ShownTime { time_by_id(anonymous(), shown.id) }
 
 // Returns the race that these times are in, as it is now.
 pub fn look_at_race(person: TestClient, race: [ShownTime]) -> Seen<ShownRace> {

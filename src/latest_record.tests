@@ -1,11 +1,9 @@
 // The board's "Latest record".
-import calls { Seen }
 import test_tabs { css, open_tab }
 import server/scenarios
 import ../share/dates { day }
 import ../share/sprints { Event, Run, Wind }
-import ./decisions
-import ./helpers { SportsDay, confirm_all, entered, protested, runner_id, sports_day }
+import ./helpers { SportsDay, confirm, confirm_all, entered, protested, runner_id, sports_day }
 import ./main { play }
 import ./sheets { Sheet }
 import ./times
@@ -59,7 +57,7 @@ fn Outing.contest(self) -> Text {
 
 fn Outing.when(self) -> (Bool, Int) { (@is_second_day, @hour else 24) }
 
-fn confirm(us: SportsDay, outing: Outing) {
+fn confirm_outing(us: SportsDay, outing: Outing) {
   event: Event = if outing.is_lap { :m400 } else { :m200 }
   wind: Wind? = if outing.is_lap { none } else { 1.0 }
   date = day(if outing.is_second_day { "2026-03-08" } else { "2026-03-07" })
@@ -82,7 +80,7 @@ fn confirm(us: SportsDay, outing: Outing) {
     }))
   }
 
-  us.olga.send(Server.decisions.confirm(Seen.of(shown)))
+  confirm(us.olga, shown)
   if outing.is_protested { _ = protested(us.bo, shown) }
 }
 
@@ -99,7 +97,7 @@ test "the latest record is the first on the board of those that were run last" (
         continue
       }
 
-      confirm(us, outing)
+      confirm_outing(us, outing)
       run.push(outing)
     }
 

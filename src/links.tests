@@ -1,12 +1,12 @@
 // Times that have been both amended and submitted afresh. The admin is the third official.
-import calls { Seen }
 import test_tabs { css }
 import server/scenarios { TestClient }
 import ../share/sprints { Hundredths, Seconds, Wind }
 import ./decisions
 import ./helpers {
-  act, amended, entered, invited, involved, line_in_class_2, look_at_race, look_at_time,
-  on_the_desk, protested, results_of, signed_in, slip_by, sports_day, submitted,
+  act, amended, confirm, entered, invited, involved, line_in_class_2, look_at_race, on_the_desk,
+  protested, refreshed, reject, results_of, signed_in, slip_by, sports_day, strike_out, submitted,
+  withdraw,
 }
 import ./main { play }
 import ./protests
@@ -17,14 +17,6 @@ with scenarios, test_tabs
 
 fn sent(person: TestClient, name: Str, seconds: Seconds, wind: Wind = 1.0) -> ShownTime {
   submitted(person, name, seconds, "2026-03-07", wind)
-}
-
-fn reject(official: TestClient, shown: ShownTime) {
-  official.send(Server.decisions.reject(Seen.of(shown), "There's no sheet."))
-}
-
-fn confirm(official: TestClient, shown: ShownTime) {
-  official.send(Server.decisions.confirm(Seen.of(shown)))
 }
 
 test "an official decides nothing about their time that was amended and then submitted afresh" {
@@ -40,8 +32,7 @@ test "an official decides nothing about their time that was amended and then sub
     expect amended(us.olga, afresh, 12.55) fails e and e.message == involved
 
     confirm(admin, afresh)
-    expect us.olga.send(Server.decisions.strike_out(look_at_time(afresh), "No.")) fails e
-      and e.message == involved
+    expect strike_out(us.olga, refreshed(afresh)) fails e and e.message == involved
     seen = protested(us.ann, afresh)
     ruling = each(Server.protests.uphold(seen, "Yes."), Server.protests.dismiss(seen, "No."))
     expect us.olga.send(ruling) fails e and e.message == involved
@@ -117,8 +108,8 @@ test "a time is still yours at the end of a long chain" {
 test "a withdrawn time or amendment is nobody's, and links nothing" {
   play(() => {
     us = sports_day()
-    us.olga.send(Server.times.withdraw(Seen.of(sent(us.olga, "Bea", 12.50))))
-    us.omar.send(Server.times.withdraw(Seen.of(amended(us.omar, slip_by(us.olga), 12.50))))
+    withdraw(us.olga, sent(us.olga, "Bea", 12.50))
+    withdraw(us.omar, amended(us.omar, slip_by(us.olga), 12.50))
     confirm(each(copy us.olga, copy us.omar), sent(us.ann, "Bea", 12.50))
     confirm(us.omar, slip_by(us.ann))
   })
@@ -195,7 +186,7 @@ test "whatever has been amended or submitted afresh, officials decide just what 
       }
 
       if attempt.is_withdrawn {
-        people[Int(last.person)].send(Server.times.withdraw(Seen.of(shown)))
+        withdraw(people[Int(last.person)], shown)
         _ = file.pop()
       } else {
         reject(rex, shown)

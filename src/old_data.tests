@@ -1,5 +1,5 @@
 // Earlier releases saved rows that the rules now refuse. Those still have to open, and to work.
-import calls { Edit, Seen }
+import calls { Edit }
 import test_tabs
 import time { Date }
 import server/backend { Tx }
@@ -7,16 +7,15 @@ import server/members
 import server/private_rows { Private }
 import server/rules
 import server/saved_state
-import server/scenarios { TestClient, anonymous, checkpoint, main_host, start }
+import server/scenarios { anonymous, checkpoint, main_host, start }
 import server/store
 import ../share/age_classes { AgeClass }
 import ../share/dates { day }
 import ../share/sprints { Run, Seconds }
-import ./amendments
 import ./careers
-import ./decisions
 import ./helpers {
-  School, act, everyone, girl, hundred, mailed_code, protested, signed_in, submitted, year_in_full,
+  School, act, amended, confirm, everyone, girl, hundred, mailed_code, protested, signed_in,
+  submitted, time_by_id, year_in_full,
 }
 import ./main { play_with }
 import ./marks { Ruling, Stamp, Statement }
@@ -27,8 +26,6 @@ import ./reset
 import ./roles { Role }
 import ./runners
 import ./state { Runner, UserName }
-import ./time_files
-import ./times { ShownTime }
 
 with scenarios
 
@@ -149,10 +146,6 @@ fn save_a_sports_day(coach_id: Text, official_id: Text) {
   })
 }
 
-fn seen(user: TestClient, id: Str) -> Seen<ShownTime> {
-  Seen.of(user.send(Server.time_files.open(id)).shown)
-}
-
 fn line_of_holders(age_class: AgeClass = :girls_2) -> List<Text> {
   history = anonymous().send(Server.records.history(age_class, :m100))
   history.reigns.flat_map(reign => reign.holders.map(it => it.runner))
@@ -183,8 +176,8 @@ test "a time that was saved with a two-digit year is struck out, and the line co
 test "a saved date before 1900 doesn't stop a decision or a correction, unless it's changed" {
   play_on_old_data(() => {
     (ann, olga) = (signed_in("ann"), signed_in("olga"))
-    olga.send(Server.decisions.confirm(seen(olga, "waiting")))
-    olga.send(Server.protests.uphold(protested(ann, seen(ann, "waiting").value), "It was."))
+    confirm(olga, time_by_id(olga, "waiting"))
+    olga.send(Server.protests.uphold(protested(ann, time_by_id(ann, "waiting")), "It was."))
 
     (tia, tiana) = (girl("Tia", born: "0010-03-15"), girl("Tiana", born: "0010-03-15"))
     expect olga.send(Server.runners.correct("tia", Edit.of(tia, tiana))) == tiana
@@ -199,7 +192,7 @@ test "times that were saved before there were races keep their line, and can sti
   play_on_old_data(() => {
     expect line_of_holders(:girls_3) == ["Dee", "Fay", "Flo"]
     olga = signed_in("olga")
-    expect seen(olga, "Gia").value.race is none
+    expect time_by_id(olga, "Gia").race is none
     act(olga.open_tab("/desk"), "Confirm", "Gia's 13.10")
     expect line_of_holders(:girls_3) == ["Dee", "Gia"]
   })
@@ -208,11 +201,10 @@ test "times that were saved before there were races keep their line, and can sti
 test "a time that an earlier release saved can be amended, unless it's dated before 1900" {
   play_on_old_data(() => {
     olga = signed_in("olga")
-    expect olga.send(Server.amendments.amend(seen(olga, "waiting"), 12.08, 1.0)) fails e
-      and e.message == year_in_full
+    expect amended(olga, time_by_id(olga, "waiting"), 12.08) fails e and e.message == year_in_full
 
-    gia = olga.send(Server.amendments.amend(seen(olga, "Gia"), 13.01, 1.0))
-    signed_in("omar").send(Server.decisions.confirm(Seen.of(gia)))
+    gia = amended(olga, time_by_id(olga, "Gia"), 13.01)
+    confirm(signed_in("omar"), gia)
     expect line_of_holders(:girls_3) == ["Dee", "Gia"]
   })
 }
@@ -220,7 +212,7 @@ test "a time that an earlier release saved can be amended, unless it's dated bef
 test "accounts that were saved with one name still work" {
   play_on_old_data(() => {
     (admin, olga, twin) = (signed_in("admin"), signed_in("olga"), signed_in("twin"))
-    twin.send(Server.decisions.confirm(Seen.of(submitted(olga, "Kim", 12.50))))
+    confirm(twin, submitted(olga, "Kim", 12.50))
 
     since = checkpoint()
     admin.send(Server.people.invite("Olga", "late@example.com", :coach))

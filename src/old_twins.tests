@@ -1,6 +1,6 @@
 // An earlier release saved names that now count as the same, and let Olga confirm her own time.
 // All of that still has to open, and to work.
-import calls { Edit, Seen }
+import calls { Edit }
 import test_tabs { css, open_tab }
 import time { Date }
 import server/backend { Tx }
@@ -8,14 +8,14 @@ import server/members
 import server/private_rows { Private }
 import server/rules
 import server/saved_state
-import server/scenarios { TestClient, main_host, start }
+import server/scenarios { main_host, start }
 import server/store
 import ../share/dates { clock, day }
 import ../share/sprints { MeetName, Run, Seconds, Wind }
 import ./decisions
 import ./helpers {
   amended, confirm_all, entered, girl, has_hidden_character, hundred, look_at_race, race_id,
-  sheet_of, signed_in,
+  sheet_of, signed_in, time_by_id,
 }
 import ./main { play_with }
 import ./marks { Mark, Race, Stamp, Statement }
@@ -25,7 +25,6 @@ import ./runners
 import ./sheets { Sheet }
 import ./state { Runner, UserName }
 import ./time_files
-import ./times { ShownTime }
 
 with scenarios, test_tabs
 
@@ -138,8 +137,6 @@ fn bea(id: Str, seconds: Seconds, submitted: Stamp) -> Mark {
   Mark { id, run: hundred("bea", seconds, "2026-03-07"), age_class: :girls_2, submitted }
 }
 
-fn shown(person: TestClient, id: Str) -> ShownTime { person.send(Server.time_files.open(id)).shown }
-
 test "a time that Olga confirmed keeps its record, though it's now known to be hers" {
   play_on_twins(() => {
     expect open_tab("/").texts(css(".plaque :is(.clock:not(.vacant), strong)")) == ["12.50", "Bea"]
@@ -152,11 +149,11 @@ test "twin accounts sign in, and each twin race can be confirmed and struck out 
   play_on_twins(() => {
     (one, two) = (signed_in("one"), signed_in("two"))
     for (id, _, _) in old_races {
-      race = [shown(one, id)]
+      race = [time_by_id(one, id)]
       expect race[0].status is :waiting
       confirm_all(one, race)
       two.send(Server.decisions.strike_out_race(look_at_race(two, race), "No."))
-      expect shown(one, id).status is :struck_out
+      expect time_by_id(one, id).status is :struck_out
     }
   })
 }
@@ -172,7 +169,7 @@ test "a twin runner's details can be corrected" {
 test "a time in a twin race can be amended" {
   play_on_twins(() => {
     (olga, (id, meet, wind)) = (signed_in("olga"), each(old_races))
-    right = amended(olga, shown(olga, id), 12.07, each(wind, -1.0))
+    right = amended(olga, time_by_id(olga, id), 12.07, each(wind, -1.0))
     expect right.run.meet == meet and (race_id([right]) == id) == (right.run.wind == wind)
   })
 }
@@ -191,7 +188,7 @@ test "a sheet joins the twin race that has its wind, and then the one that has i
       expect race_joined("Cai 12.80", meet, 1.0) == "plain"
       expect race_joined("Dee 12.90", meet, 3.0) == "twin"
     } else {
-      twin = race_id([amended(olga, shown(olga, "twin"), 12.70, 1.0)])
+      twin = race_id([amended(olga, time_by_id(olga, "twin"), 12.70, 1.0)])
       expect race_joined("Cai 12.80", meet, 1.0)
         == if meet == "Boys' Champs" { "plain" } else { twin }
     }

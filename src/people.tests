@@ -1,4 +1,4 @@
-import test_tabs { css, open_tab }
+import test_tabs { css }
 import server/scenarios {
   TestClient, anonymous, checkpoint, consistently, send_sigterm, start, start_command,
 }

@@ -1,7 +1,7 @@
 import test_tabs { css, open_tab }
-import server/scenarios { TestClient, anonymous, becomes_true }
+import server/scenarios { becomes_true }
 import ./decisions
-import ./helpers { School, act, invited, look_at_time, protested, school, submitted }
+import ./helpers { School, act, invited, protested, refreshed, school, submitted }
 import ./main { Delays, at_once, play }
 import ./time_files
 
@@ -30,7 +30,7 @@ test "an official whose protest was dismissed can't strike the time out, and ano
     (ours, omar) = (school(), invited("omar", :official).0)
     tia = ours.confirmed("Tia", 12.50)
     ours.official.send(Server.protests.dismiss(protested(omar, tia), "It wasn't."))
-    striking = Server.decisions.strike_out(look_at_time(tia), "The gauge was broken.")
+    striking = Server.decisions.strike_out(Seen.of(refreshed(tia)), "The gauge was broken.")
     expect omar.send(striking) fails e and e.message.starts_with("You protested this time")
     ours.official.send(striking)
   })
@@ -87,7 +87,7 @@ test "of two opposite rulings at once, just one stands" (delays: Delays) {
       else => omar.post_call(Server.protests.dismiss(seen, "It wasn't."))
     })
 
-    status = look_at_time(seen.value).value.status
+    status = refreshed(seen.value).status
     expect replies.map(it => it == 200) == [status is :struck_out, status is :confirmed]
     expect replies.sorted() == [200, 403]
   })
@@ -117,7 +117,7 @@ test "a ruling is saved once and whole, even if the server crashes or its disk f
     same_call = ours.official.with_header("idempotency-key", "the-ruling")
     _ = simulate(() => same_call.post_call(Server.protests.uphold(seen, "It was.")))
     same_call.send(Server.protests.uphold(seen, "It was."))
-    expect look_at_time(seen.value).value
+    expect refreshed(seen.value)
       == ShownTime { ..seen.value, status: :struck_out, is_protested: false, ruling_count: 1 }
   })
 }

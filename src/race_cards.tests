@@ -1,17 +1,15 @@
 // The cards that races have on the desk.
-import calls { Edit, Seen }
+import calls { Edit }
 import test_tabs { BrowserTab, css }
 import server/scenarios { becomes_true }
 import ../share/dates { day }
-import ./decisions
 import ./helpers {
-  act, confirm_all, entered, girl, involved, last_steps, line_in_class_2, protested, sports_day,
-  submitted,
+  act, confirm, confirm_all, entered, girl, last_steps, line_in_class_2, protested, reject,
+  sports_day, submitted, withdraw,
 }
 import ./main { play }
 import ./runners
 import ./sheets { Sheet }
-import ./times
 
 with scenarios, test_tabs
 
@@ -84,9 +82,7 @@ test "a card tells of ties, former records, holders who would leave, and too muc
 test "each time on a race's card keeps its warnings and its own actions" {
   play(() => {
     us = sports_day()
-    us.omar.send(
-      Server.decisions.reject(Seen.of(submitted(us.ann, "Dee", 13.00, "2026-03-07")), "No.")
-    )
+    reject(us.omar, submitted(us.ann, "Dee", 13.00, "2026-03-07"))
     heat = entered(us.ann, us.heat())
     desk = us.olga.open_tab("/desk")
     expect desk.texts(css(".docket :is(h3 a, .alert)"))
@@ -123,7 +119,7 @@ test "confirming all is refused if the race changes before it arrives" {
     renaming = Edit.of(girl("Cai", "2010-03-15"), girl("Kai", "2010-03-15"))
     match change {
       "add" => _ = entered(us.bo, late)
-      "withdraw" => us.ann.send(Server.times.withdraw(Seen.of(heat[2])))
+      "withdraw" => withdraw(us.ann, heat[2])
       else => _ = us.ann.send(Server.runners.correct(heat[0].run.runner_id, renaming))
     }
 
@@ -168,7 +164,7 @@ test "a protest against a race's time has a card of its own" {
   play(() => {
     us = sports_day()
     heat = entered(us.ann, us.heat())
-    us.olga.send(Server.decisions.confirm(Seen.of(heat[0])))
+    confirm(us.olga, heat[0])
     _ = protested(us.bo, heat[0])
     desk = us.omar.open_tab("/desk")
     expect desk.texts(css("#protests h3 a")) == ["Cai"] and listed(desk) == ["Cai", "Bea", "Dee"]

@@ -1,6 +1,6 @@
 import calls { Edit, Seen }
 import test_tabs { BrowserTab, css, open_tab }
-import server/scenarios { TestClient, anonymous, becomes_true }
+import server/scenarios { anonymous, becomes_true }
 import ../share/dates { day }
 import ../share/sprints { Event, Wind }
 import ./main { Delays, at_once, play }
@@ -9,8 +9,9 @@ import ./runners
 import ./sheets { Sheet }
 import ./decisions
 import ./helpers {
-  School, SportsDay, act, amended, confirm_all, entered, girl, hundred, last_steps, line_in_class_2,
-  look_at_race, look_at_time, on_the_desk, protested, race_id, runner_id, sports_day, submitted,
+  SportsDay, act, amended, confirm, confirm_all, entered, girl, hundred, last_steps,
+  line_in_class_2, look_at_race, on_the_desk, protested, race_id, refreshed, reject, runner_id,
+  sports_day, strike_out, submitted, withdraw,
 }
 import ./records
 
@@ -44,8 +45,8 @@ test "a visitor sees just a race's times that were ever confirmed, and no race u
     expect anonymous().send(hidden) fails e and e.kind is :not_found
     expect anonymous().post_call(hidden).body == anonymous().post_call(missing).body
 
-    us.olga.send(Server.decisions.confirm(Seen.of(bea)))
-    us.olga.send(Server.decisions.reject(Seen.of(cai), "She ran out of her lane."))
+    confirm(us.olga, bea)
+    reject(us.olga, cai, "She ran out of her lane.")
     visitor = open_tab("/races/{id}", browser: "visitor")
     expect rows_of(visitor) == ["Bea · 12.50 · Girls Class 2 · Confirmed"]
     expect rows_of(us.bo.open_tab("/races/{id}")) == [
@@ -54,7 +55,7 @@ test "a visitor sees just a race's times that were ever confirmed, and no race u
       "Dee · 13.10 · Girls Class 3 · Waiting",
     ]
 
-    us.olga.send(Server.decisions.strike_out(look_at_time(bea), "So did she."))
+    strike_out(us.olga, refreshed(bea), "So did she.")
     expect becomes_true(15s, () => rows_of(visitor) == ["Bea · 12.50 · Girls Class 2 · Struck out"])
   })
 }
@@ -63,7 +64,7 @@ test "a race goes when its last time is withdrawn" {
   play(() => {
     us = sports_day()
     heat = entered(us.ann, us.heat())
-    for shown in heat { us.ann.send(Server.times.withdraw(Seen.of(shown))) }
+    for shown in heat { withdraw(us.ann, shown) }
     expect us.ann.open_tab("/races/{race_id(heat)}").is_visible("That race isn't here.")
   })
 }
@@ -75,7 +76,7 @@ test "confirming all leaves the official's own times, and those already decided"
     us = sports_day()
     heat = entered(us.ann, us.heat())
     _ = entered(us.olga, us.sheet("Ava 12.70"))
-    us.omar.send(Server.decisions.reject(Seen.of(heat[2]), "No."))
+    reject(us.omar, heat[2])
     expect confirm_all(us.bo, heat) fails e and e.kind is :forbidden
     confirm_all(us.olga, heat)
     expect confirm_all(us.olga, heat) fails e
@@ -93,7 +94,7 @@ test "confirming all leaves a time that the official once submitted singly" {
   play(() => {
     us = sports_day()
     single = submitted(us.olga, "Bea", 12.50, "2026-03-07")
-    us.omar.send(Server.decisions.reject(Seen.of(single), "No."))
+    reject(us.omar, single)
     heat = entered(us.ann, us.heat())
     confirm_all(us.olga, heat)
     expect last_steps(us, heat)
@@ -104,18 +105,18 @@ test "confirming all leaves a time that the official once submitted singly" {
 type Change = added | withdrawn | swapped | renamed | redated | confirmed | rejected | protested
 
 fn make(change: Change, us: SportsDay, heat: [ShownTime], eve: ShownTime) {
-  (cai, dee) = (girl("Cai", "2010-03-15"), Seen.of(heat[2]))
+  (cai, dee) = (girl("Cai", "2010-03-15"), heat[2])
   correction =
     Edit.of(cai, if change is :renamed { girl("Kai", "2010-03-15") } else { girl("Cai") })
-  if change is :withdrawn | :swapped { us.ann.send(Server.times.withdraw(dee)) }
+  if change is :withdrawn | :swapped { withdraw(us.ann, dee) }
   match change {
     :withdrawn => {}
     :added => _ = entered(us.bo, us.sheet("Ava 12.70"))
     :swapped => _ = entered(us.bo, us.sheet("Dee 13.10"))
     :renamed | :redated =>
       _ = us.ann.send(Server.runners.correct(heat[0].run.runner_id, correction))
-    :confirmed => us.omar.send(Server.decisions.confirm(dee))
-    :rejected => us.omar.send(Server.decisions.reject(dee, "No."))
+    :confirmed => confirm(us.omar, dee)
+    :rejected => reject(us.omar, dee)
     :protested => us.omar.send(Server.protests.dismiss(protested(us.bo, eve), "No."))
   }
 }
@@ -124,7 +125,7 @@ test "a decision on a race that has changed in any way is refused, and changes n
   play(() => {
     us = sports_day()
     (heat, eve) = (entered(us.ann, us.heat()), entered(us.ann, us.sheet("Eve 13.00"))[0])
-    us.omar.send(Server.decisions.confirm(Seen.of(eve)))
+    confirm(us.omar, eve)
     seen = look_at_race(us.olga, heat)
     make(each(Change.all), us, heat, eve)
     changed = look_at_race(us.olga, heat)
@@ -212,7 +213,7 @@ test "before a race is struck out, the official is told of a single time that wo
     bea = us.ann.send(Server.times.submit(Run { ..run, meet: "School Sports" }))
     dee = submitted(us.ann, "Dee", 12.80, "2026-03-07", 0.5)
     heat = entered(us.ann, us.sheet("Cai 12.50"))
-    for shown in [bea, dee, heat[0]] { us.olga.send(Server.decisions.confirm(Seen.of(shown))) }
+    for shown in [bea, dee, heat[0]] { confirm(us.olga, shown) }
 
     tab = us.omar.open_tab("/races/{race_id(heat)}")
     expect tab.texts(css(".singles li :is(.clock, a, small, .badge)"))
@@ -245,7 +246,7 @@ test "just the waiting and confirmed single times with a race's date, event and 
       Run { ..run, date: day("2026-03-08") },
       Run { ..run, event: :m100, wind: 1.0 },
     ].map(it => us.ann.send(Server.times.submit(it)))
-    us.olga.send(Server.decisions.reject(Seen.of(singles[2]), "No."))
+    reject(us.olga, singles[2])
     _ = amended(us.olga, singles[3], 56.50, wind)
     _ = entered(us.ann, Sheet { ..us.sheet("Bea 55.00", "11:00"), event, wind })
     tab.reload()
@@ -275,8 +276,8 @@ test "an official can't strike out a race with a time that they submitted or pro
     expect last_steps(us, heat) == before
 
     // Once those two are out of the race, they're neither in her way nor rewritten.
-    us.omar.send(Server.decisions.reject(Seen.of(ava), "No."))
-    us.omar.send(Server.decisions.strike_out(look_at_time(heat[2]), "No."))
+    reject(us.omar, ava)
+    strike_out(us.omar, refreshed(heat[2]))
     us.olga.send(Server.decisions.strike_out_race(look_at_race(us.olga, heat), faulty))
     expect last_steps(us, heat) == [
       "Bea: Struck out by olga. {faulty}", "Cai: Struck out by olga. {faulty}",

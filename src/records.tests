@@ -1,10 +1,8 @@
-import calls { Seen }
 import test_tabs { BrowserTab, css, open_tab }
 import server/scenarios { becomes_true, kill, start }
 import ../share/dates { day }
 import ../share/sprints { Run }
-import ./decisions
-import ./helpers { School, history_path, hundred, school, submitted }
+import ./helpers { confirm, history_path, hundred, school, strike_out, submitted }
 import ./main { play }
 import ./runners { Details }
 import ./times
@@ -45,7 +43,7 @@ test "each record is in its own place on the board, and is still there after a c
       wind: none,
     }))
 
-    ours.official.send(Server.decisions.confirm(Seen.of(lap)))
+    confirm(ours.official, lap)
     kill()
     start([])
 
@@ -69,7 +67,7 @@ test "a visitor watches the line being rebuilt as an old time is confirmed and s
 
     found = ours.confirmed("Dee", 12.30, "2026-03-07")
     expect becomes_true(15s, () => tab.texts(css(".reign strong")) == ["Cam", "Dee", "Ava"])
-    ours.official.send(Server.decisions.strike_out(Seen.of(found), "The track was short."))
+    strike_out(ours.official, found, "The track was short.")
     expect becomes_true(15s, () => tab.texts(css(".reign strong")) == ["Cam", "Bea", "Ava"])
     expect tab.texts(css("aside :is(strong, .badge)")) == ["Dee", "Struck out"]
   })

@@ -1,5 +1,5 @@
 import test_tabs { BrowserTab, css }
-import server/scenarios { TestClient }
+import server/scenarios
 import ./helpers { girl, invited, runner_id, year_in_full }
 import ./main { play }
 

@@ -1,15 +1,16 @@
 // Plays generated seasons through the real server, and compares all that a visitor is then told
 // about records with a plain model of NOTES.md. The model calls none of the server's code.
-import calls { Seen }
 import test_tabs { css }
 import server/scenarios { TestClient, anonymous }
 import ../share/age_classes { AgeClass }
 import ../share/dates { clock, day }
 import ../share/sprints { Event, Hundredths, Run, Tenths }
 import ./careers
-import ./decisions
 import ./desk
-import ./helpers { School, amended, invited, look_at_time, protested, runner_id, school }
+import ./helpers {
+  School, amended, confirm, invited, protested, refreshed, reject, runner_id, school, strike_out,
+  time_by_id, withdraw,
+}
 import ./main { play }
 import ./protests
 import ./races
@@ -187,17 +188,17 @@ fn submit(ours: School, run: Run, hour: Few?) -> ShownTime {
 
 fn decide(ours: School, amender: TestClient, id: Str, race: Race) {
   School { coach, official } = ours
-  waiting = copy coach.send(Server.time_files.open(id)).shown
-  if race.fate.is_public { official.send(Server.decisions.confirm(Seen.of(waiting))) }
+  waiting = time_by_id(coach, id)
+  if race.fate.is_public { confirm(official, waiting) }
   match race.fate {
     :confirmed | :waiting => {}
     :protested => _ = protested(coach, waiting)
     :dismissed => official.send(Server.protests.dismiss(protested(coach, waiting), "No."))
     :upheld => official.send(Server.protests.uphold(protested(coach, waiting), "Yes."))
-    :struck_out => official.send(Server.decisions.strike_out(look_at_time(waiting), "No."))
-    :rejected => official.send(Server.decisions.reject(Seen.of(waiting), "No."))
-    :withdrawn if race.had_a_slip => amender.send(Server.times.withdraw(Seen.of(waiting)))
-    :withdrawn => coach.send(Server.times.withdraw(Seen.of(waiting)))
+    :struck_out => strike_out(official, refreshed(waiting))
+    :rejected => reject(official, waiting)
+    :withdrawn if race.had_a_slip => withdraw(amender, waiting)
+    :withdrawn => withdraw(coach, waiting)
   }
 }
 

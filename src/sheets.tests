@@ -1,9 +1,8 @@
-import calls { Seen }
 import server/scenarios { TestClient, anonymous, wait }
 import ../share/dates { clock, day }
-import ./decisions
 import ./helpers {
-  entered, girl, hundred, look_at_time, race_id, results_of, sports_day, year_in_full,
+  confirm, entered, girl, has_hidden_character, hundred, race_id, refreshed, reject, results_of,
+  sports_day, strike_out, withdraw, year_in_full,
 }
 import ./main { Delays, at_once, play }
 import ./runners
@@ -64,7 +63,7 @@ test "a sheet's heading is held to the rules for a single time" {
     expect problems_with(us.ann, Sheet { ..sheet, event: :m400 })
       == ["wind: Wind isn't measured for 400 m."]
     expect problems_with(us.ann, Sheet { ..sheet, meet: "Sports Day\u{202e}" })
-      == ["meet: That has a hidden character, perhaps from pasting. Type it afresh."]
+      == ["meet: {has_hidden_character}"]
     expect problems_with(us.ann, Sheet { ..sheet, date: day("2027-03-02") })
       == ["date: That date hasn't come yet."]
     expect problems_with(us.ann, Sheet { ..sheet, date: day("1899-12-31") })[0]
@@ -120,13 +119,13 @@ test "a race whose times have all been turned down or withdrawn isn't joined" {
   play(() => {
     us = sports_day()
     heat = entered(us.ann, us.heat())
-    us.ann.send(Server.times.withdraw(Seen.of(heat[0])))
-    us.olga.send(Server.decisions.reject(Seen.of(heat[1]), "No."))
-    us.olga.send(Server.decisions.confirm(Seen.of(heat[2])))
+    withdraw(us.ann, heat[0])
+    reject(us.olga, heat[1])
+    confirm(us.olga, heat[2])
     sheet = us.sheet("Bea 12.50", wind: 2.4)
     expect problems_with(us.ann, sheet).size == 1
 
-    us.olga.send(Server.decisions.strike_out(look_at_time(heat[2]), "No."))
+    strike_out(us.olga, refreshed(heat[2]))
     expect race_id(entered(us.ann, sheet)) != race_id(heat)
   })
 }
@@ -139,7 +138,7 @@ test "a race has ten times at most, and a rejected one gives up its place and it
     nine = entered(us.ann, us.sheet(field_of(9)))
     expect problems_with(us.bo, us.sheet("Ava 12.70, Bea 12.50"))
       == ["sheet: This race already has 9 times, and can't have more than 10."]
-    us.olga.send(Server.decisions.reject(Seen.of(nine[0]), "The sheet says 13.10."))
+    reject(us.olga, nine[0], "The sheet says 13.10.")
     expect race_id(entered(us.bo, us.sheet("Ava 12.70, R0 13.10"))) == race_id(nine)
     expect entered(us.bo, us.sheet(field_of(10), "11:00", 0.5)).size == 10
   })

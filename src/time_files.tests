@@ -1,7 +1,6 @@
-import calls { Seen }
-import test_tabs { BrowserTab, css, open_tab }
-import server/scenarios { anonymous, wait }
-import ./helpers { School, act, id_of, invited, protested, school, signed_in, submitted }
+import test_tabs { css, open_tab }
+import server/scenarios { anonymous }
+import ./helpers { act, id_of, invited, protested, school, signed_in, submitted }
 import ./main { play }
 import ./people
 

@@ -1,7 +1,6 @@
 import server/scenarios { TestClient, anonymous, wait }
 import ../share/dates { day }
-import ../share/sprints { Seconds, Wind }
-import ./helpers { girl, hundred, invited, runner_id, submitted }
+import ./helpers { girl, has_hidden_character, hundred, invited, runner_id, submitted }
 import ./main { Delays, at_once, play }
 import ./runners
 
@@ -51,8 +50,7 @@ test "a meet's name can't turn round the date and the wind that are shown after 
   play(() => {
     ann = invited("ann").0
     run = Run { ..hundred(runner_id(ann, "Tia"), 12.50), meet: "Sports Day\u{202e}" }
-    expect refusal_of(ann, run)
-      == "That has a hidden character, perhaps from pasting. Type it afresh."
+    expect refusal_of(ann, run) == has_hidden_character
   })
 }
 

@@ -4,7 +4,7 @@ import test_tabs { css }
 import server/scenarios
 import ./decisions
 import ./helpers {
-  act, entered, girl, has_hidden_character, invited, look_at_race, look_at_time, protested,
+  act, confirm, entered, girl, has_hidden_character, invited, look_at_race, protested, refreshed,
   runner_id, say_why, school, signed_in, sports_day, submitted,
 }
 import ./main { play }
@@ -69,9 +69,9 @@ test "no decision or protest is saved with a reason that has only spaces and hid
   play(() => {
     us = sports_day()
     heat = entered(us.ann, us.heat())
-    for shown in heat[1..] { us.olga.send(Server.decisions.confirm(Seen.of(shown))) }
+    for shown in heat[1..] { confirm(us.olga, shown) }
     (waiting, confirmed, disputed) =
-      (Seen.of(heat[0]), look_at_time(heat[1]), protested(us.bo, heat[2]))
+      (Seen.of(heat[0]), Seen.of(refreshed(heat[1])), protested(us.bo, heat[2]))
     final = look_at_race(us.olga, entered(us.ann, us.sheet("Eve 12.70", "15:00")))
     blank = each("\u{ad}", "\u{200e} \u{3164}\u{a0}")
     for call in [
