@@ -1,126 +1,49 @@
 // Earlier releases saved rows that the rules now refuse. Those still have to open, and to work.
 import calls { Edit }
 import test_tabs
-import time { Date }
-import server/backend { Tx }
-import server/members
-import server/private_rows { Private }
-import server/rules
-import server/saved_state
-import server/scenarios { anonymous, checkpoint, main_host, start }
-import server/store
+import server/scenarios { anonymous }
 import ../share/age_classes { AgeClass }
 import ../share/dates { day }
-import ../share/sprints { Run, Seconds }
+import ../share/sprints { Seconds }
 import ./careers
 import ./helpers {
-  School, act, amended, confirm, everyone, girl, hundred, mailed_code, protested, signed_in,
-  submitted, time_by_id, year_in_full,
+  School, act, amended, confirm, girl, hundred, protested, signed_in, submitted, time_by_id,
+  year_in_full,
 }
-import ./main { play_with }
-import ./marks { Ruling, Stamp, Statement }
-import ./people
+import ./old_releases {
+  MarkBeforeRaces, Officials, OldState, play_after_upgrade, save_before_races,
+}
 import ./protests
 import ./records
-import ./reset
-import ./roles { Role }
 import ./runners
-import ./state { Runner, UserName }
 
 with scenarios
 
-// A mark as it was saved before there were races.
-data Mark {
-  id: Text,
-  run: Run,
-  age_class: AgeClass,
-  submitted: Stamp,
-  confirmed: Stamp? = none,
-  struck: Statement? = none,
-  protest: Statement? = none,
-  rulings: List<Ruling> = [],
-}
+fn play_on_old_data(scene: fn()) { play_after_upgrade(save_old_data, scene) }
 
-// State's tables, without its rules.
-type OldState {
-  names: store.Table<Text, UserName> = store.Table(),
-  runners: store.Table<Text, Runner> = store.Table(),
-  birth_dates: store.Table<Text, Private<Date>> = store.Table(),
-  marks: store.Table<Text, Mark> = store.Table(),
-}
-
-OldState is store.Tables
-
-OldState is saved_state.Stored {
-  keeps_members = true
-  keeps_jobs = true
-
-  fn rules(_before: OldState, _after: OldState, edit _tx: Tx) {}
-}
-
-const old_database = saved_state.Database<OldState>.new()
-
-fn play_on_old_data(scene: fn()) {
-  play_with(autostart: false, () => {
-    main_host().run_function(() => {
-      with saved_state.Store = old_database.open_in("data", state.store_options) {
-        save_twins()
-        (coach_id, official_id) = (save_official("ann", "Ann"), save_official("omar", "Omar"))
-        save_two_digit_years(coach_id, official_id)
-        save_a_sports_day(coach_id, official_id)
-        old_database.close()
-      }
-    })
-
-    start([])
-    scene()
-  })
-}
-
-// Returns their id. They're `signed_in(address)`.
-fn save_official(address: Str, name: UserName) -> Text {
-  password = members.hash_password("a-password", old_database)
-  old_database.change(rules.no_caller(), (db, tx) => {
-    member = members.add_account(edit tx, "{address}@example.com", password, old_database)
-    members.set_role(
-      edit tx,
-      member.id,
-      Role.official.rank(),
-      members.allowed_by_app(),
-      old_database,
-    )
-    db.names.put(member.id, name)
-    copy member.id
-  })
-}
-
-fn save_twins() {
-  for address in ["olga", "twin"] { _ = save_official(address, "Olga") }
-  old_database.change(rules.no_caller(), (db, tx) => {
-    member = members.add_account(edit tx, "late@example.com", members.no_password(), old_database)
-    db.names.put(member.id, "Olga")
+fn save_old_data() {
+  _ = save_before_races((db, officials) => {
+    save_two_digit_years(edit db, officials)
+    save_a_sports_day(edit db, officials)
   })
 }
 
 // Tia was born in 0010. Her 12.30 is confirmed, and her 12.80 is waiting.
-fn save_two_digit_years(coach_id: Text, official_id: Text) {
-  old_database.change(rules.no_caller(), (db, tx) => {
-    db.runners.put("tia", Runner { name: "Tia", division: :girls, coach_id })
-    db.birth_dates.put("tia", Private(coach_id, day("0010-03-15")))
-    waiting = Mark {
-      id: "waiting",
-      run: hundred("tia", 12.80, "0026-05-02"),
-      age_class: :girls_2,
-      submitted: Stamp { user_id: coach_id, at: tx.now },
-    }
+fn save_two_digit_years(edit db: OldState, officials: Officials) {
+  db.enter_girl("tia", "Tia", "0010-03-15", officials.ann)
+  waiting = MarkBeforeRaces {
+    id: "waiting",
+    run: hundred("tia", 12.80, "0026-05-02"),
+    age_class: :girls_2,
+    submitted: officials.ann,
+  }
 
-    db.marks.put("waiting", waiting)
-    db.marks.put("confirmed", Mark {
-      ..waiting,
-      id: "confirmed",
-      run: hundred("tia", 12.30, "0026-05-09"),
-      confirmed: Stamp { user_id: official_id, at: tx.now },
-    })
+  db.marks.put("waiting", waiting)
+  db.marks.put("confirmed", MarkBeforeRaces {
+    ..waiting,
+    id: "confirmed",
+    run: hundred("tia", 12.30, "0026-05-09"),
+    confirmed: officials.omar,
   })
 }
 
@@ -130,20 +53,17 @@ const old_results: [(Str, Seconds, Str)] = [
   ("Flo", 13.20, "2026-03-07"), ("Gia", 13.10, "2026-03-07"),
 ]
 
-fn save_a_sports_day(coach_id: Text, official_id: Text) {
-  old_database.change(rules.no_caller(), (db, tx) => {
-    for (name, seconds, date) in old_results {
-      db.runners.put(name, Runner { name, division: :girls, coach_id })
-      db.birth_dates.put(name, Private(coach_id, day("2012-03-15")))
-      db.marks.put(name, Mark {
-        id: name,
-        run: hundred(name, seconds, date),
-        age_class: :girls_3,
-        submitted: Stamp { user_id: coach_id, at: tx.now },
-        confirmed: if name == "Gia" { none } else { Stamp { user_id: official_id, at: tx.now } },
-      })
-    }
-  })
+fn save_a_sports_day(edit db: OldState, officials: Officials) {
+  for (name, seconds, date) in old_results {
+    db.enter_girl(name, name, "2012-03-15", officials.ann)
+    db.marks.put(name, MarkBeforeRaces {
+      id: name,
+      run: hundred(name, seconds, date),
+      age_class: :girls_3,
+      submitted: officials.ann,
+      confirmed: if name == "Gia" { none } else { officials.omar },
+    })
+  }
 }
 
 fn line_of_holders(age_class: AgeClass = :girls_2) -> List<Text> {
@@ -206,19 +126,5 @@ test "a time that an earlier release saved can be amended, unless it's dated bef
     gia = amended(olga, time_by_id(olga, "Gia"), 13.01)
     confirm(signed_in("omar"), gia)
     expect line_of_holders(:girls_3) == ["Dee", "Gia"]
-  })
-}
-
-test "accounts that were saved with one name still work" {
-  play_on_old_data(() => {
-    (admin, olga, twin) = (signed_in("admin"), signed_in("olga"), signed_in("twin"))
-    confirm(twin, submitted(olga, "Kim", 12.50))
-
-    since = checkpoint()
-    admin.send(Server.people.invite("Olga", "late@example.com", :coach))
-    anonymous().send(Server.reset.set_password(mailed_code("late", since), "a-password"))
-    expect everyone(admin) == ["Olga", "Olga", "Olga", "Ann", "Omar", "Mrs Grant"]
-    expect admin.send(Server.people.invite("Olga", "new@example.com", :coach)) fails e
-      and e.kind is :invalid
   })
 }

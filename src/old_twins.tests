@@ -2,92 +2,25 @@
 // All of that still has to open, and to work.
 import calls { Edit }
 import test_tabs { css, open_tab }
-import time { Date }
-import server/backend { Tx }
-import server/members
-import server/private_rows { Private }
-import server/rules
-import server/saved_state
-import server/scenarios { main_host, start }
-import server/store
-import ../share/dates { clock, day }
+import server/scenarios { anonymous, checkpoint, start }
+import ../share/dates { clock }
 import ../share/sprints { MeetName, Run, Seconds, Wind }
 import ./decisions
 import ./helpers {
-  amended, confirm_all, entered, girl, has_hidden_character, hundred, look_at_race, race_id,
-  sheet_of, signed_in, time_by_id,
+  amended, confirm, confirm_all, entered, everyone, girl, has_hidden_character, hundred,
+  look_at_race, mailed_code, race_id, sheet_of, signed_in, submitted, time_by_id,
 }
-import ./main { play_with }
 import ./marks { Mark, Race, Stamp, Statement }
+import ./old_releases { Officials, play_after_upgrade, save_before_races, save_later_marks }
 import ./people
-import ./roles { Role }
+import ./reset
 import ./runners
 import ./sheets { Sheet }
-import ./state { Runner, UserName }
 import ./time_files
 
 with scenarios, test_tabs
 
-// State's tables, without its rules.
-type TwinState {
-  names: store.Table<Text, UserName> = store.Table(),
-  runners: store.Table<Text, Runner> = store.Table(),
-  birth_dates: store.Table<Text, Private<Date>> = store.Table(),
-  marks: store.Table<Text, Mark> = store.Table(),
-}
-
-TwinState is store.Tables
-
-TwinState is saved_state.Stored {
-  keeps_members = true
-  keeps_jobs = true
-
-  fn rules(_before: TwinState, _after: TwinState, edit _tx: Tx) {}
-}
-
-const old_database = saved_state.Database<TwinState>.new()
-
-fn play_on_twins(scene: fn()) {
-  play_with(autostart: false, () => {
-    main_host().run_function(() => {
-      with saved_state.Store = old_database.open_in("data", state.store_options) {
-        (ann, olga) = (save_official("ann", "Ann"), save_official("olga", "Olga"))
-        save_times(ann, olga, save_official("one", "Mr O'Neil"))
-        _ = save_official("two", "Mr O\u{2bc}Neil")
-        save_invitation("late", "Olga\u{2800}")
-        old_database.close()
-      }
-    })
-
-    start([])
-    scene()
-  })
-}
-
-// They're `signed_in(address)`.
-fn save_official(address: Str, name: UserName) -> Stamp {
-  password = members.hash_password("a-password", old_database)
-  old_database.change(rules.no_caller(), (db, tx) => {
-    member = members.add_account(edit tx, "{address}@example.com", password, old_database)
-    members.set_role(
-      edit tx,
-      member.id,
-      Role.official.rank(),
-      members.allowed_by_app(),
-      old_database,
-    )
-    db.names.put(member.id, name)
-    Stamp { user_id: member.id, at: tx.now }
-  })
-}
-
-fn save_invitation(address: Str, name: UserName) {
-  old_database.change(rules.no_caller(), (db, tx) => {
-    member =
-      members.add_account(edit tx, "{address}@example.com", members.no_password(), old_database)
-    db.names.put(member.id, name)
-  })
-}
+fn play_on_twins(scene: fn()) { play_after_upgrade(save_twins, scene) }
 
 const old_runners: [(Str, Str)] = [
   ("plain", "O'Neil"),
@@ -104,33 +37,29 @@ const old_races: [(Str, Str, Wind)] = [
   ("hidden", "Sports Day\u{2800}", 0.5),
 ]
 
-fn save_times(ann: Stamp, olga: Stamp, another: Stamp) {
-  old_database.change(rules.no_caller(), (db, _) => {
-    for (id, name) in old_runners {
-      db.runners.put(id, Runner { name, division: :girls, coach_id: ann.user_id })
-      db.birth_dates.put(id, Private(ann.user_id, day("2010-03-15")))
-    }
+fn save_twins() {
+  Officials { ann, olga, omar } = save_before_races((db, officials) => {
+    for (id, name) in old_runners { db.enter_girl(id, name, "2010-03-15", officials.ann) }
+  })
 
-    for (id, meet, wind) in old_races {
-      run = Run { ..hundred(id, 12.70, "2026-03-07", wind), meet }
-      race = Race { id, start: clock("10:00") }
-      db.marks.put(id, Mark { id, run, age_class: :girls_2, submitted: ann, race })
-    }
+  in_races = old_races.map(((id, meet, wind)) => {
+    run = Run { ..hundred(id, 12.70, "2026-03-07", wind), meet }
+    Mark { id, run, age_class: :girls_2, submitted: ann, race: Race { id, start: clock("10:00") } }
+  })
 
-    struck = Statement { stamp: another, reason: "No." }
-    for mark in [
+  struck = Statement { stamp: omar, reason: "No." }
+  save_later_marks(
+    in_races + [
       Mark { ..bea("slip", 12.05, olga), struck, is_amended: true },
       Mark {
-        ..bea("right", 12.50, another),
+        ..bea("right", 12.50, omar),
         struck: Statement { ..struck, stamp: ann },
         original_id: "slip",
       },
       Mark { ..bea("afresh", 12.50, ann), confirmed: olga },
       Mark { ..bea("rejected", 12.90, ann), struck: Statement { ..struck, reason: "\u{2800}" } },
-    ] {
-      db.marks.put(mark.id, mark)
-    }
-  })
+    ]
+  )
 }
 
 fn bea(id: Str, seconds: Seconds, submitted: Stamp) -> Mark {
@@ -142,6 +71,30 @@ test "a time that Olga confirmed keeps its record, though it's now known to be h
     expect open_tab("/").texts(css(".plaque :is(.clock:not(.vacant), strong)")) == ["12.50", "Bea"]
     file = signed_in("olga").send(Server.time_files.open("afresh"))
     expect file.entries.last()?.person == "Olga" and file.actions == [:protest]
+  })
+}
+
+test "accounts that were saved with one name still work" {
+  play_on_twins(() => {
+    (admin, olga, twin) = (signed_in("admin"), signed_in("olga"), signed_in("twin"))
+    confirm(twin, submitted(olga, "Kim", 12.50))
+
+    since = checkpoint()
+    admin.send(Server.people.invite("Olga", "late@example.com", :coach))
+    anonymous().send(Server.reset.set_password(mailed_code("late", since), "a-password"))
+    expect everyone(admin) == [
+      "Ann",
+      "Olga",
+      "Omar",
+      "Olga",
+      "Mr O'Neil",
+      "Mr O\u{2bc}Neil",
+      "Olga",
+      "Olga\u{2800}",
+      "Mrs Grant",
+    ]
+    expect admin.send(Server.people.invite("Olga", "new@example.com", :coach)) fails e
+      and e.kind is :invalid
   })
 }
 
@@ -220,8 +173,8 @@ test "a saved name with a hidden character stops neither a new invitation nor a 
   play_on_twins(() => {
     start(["ADMIN_NAME=Mrs Grant\u{2800}"])
     admin = signed_in("admin")
-    admin.send(Server.people.invite("Olga\u{2800}", "late@example.com", :coach))
-    expect admin.send(Server.people.invite("Olga\u{fff9}", "late@example.com", :coach)) fails e
+    admin.send(Server.people.invite("Olga\u{2800}", "hidden@example.com", :coach))
+    expect admin.send(Server.people.invite("Olga\u{fff9}", "hidden@example.com", :coach)) fails e
       and e.message == has_hidden_character
   })
 }
