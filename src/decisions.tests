@@ -1,9 +1,12 @@
+import calls { Edit }
 import server/scenarios { TestClient }
 import ./main { Delays, at_once, play }
 import ./times
 import ./time_files
 import ./desk
-import ./helpers { invited, involved, school, submitted, withdraw }
+import ./helpers { girl, invited, involved, refreshed, school, sports_day, submitted, withdraw }
+import ./protests
+import ./runners
 
 with scenarios
 
@@ -49,6 +52,24 @@ test "another coach can't confirm, reject, strike out or withdraw a time" {
       and e.message == "This time has already been confirmed."
     withdraw(ours.coach, waiting)
     expect statuses(ours.coach) == [:confirmed]
+  })
+}
+
+test "a withdrawal, a ruling and a correction that aren't allowed each say why" {
+  play(() => {
+    us = sports_day()
+    bea = submitted(us.ann, "Bea", 12.05, "2026-03-07")
+    expect withdraw(us.olga, bea) fails e
+      and e.message == "Only the person who submitted a time can withdraw it."
+
+    helpers.confirm(us.olga, bea)
+    expect us.omar.send(Server.protests.uphold(Seen.of(refreshed(bea)), "It was.")) fails e
+      and e.message == "No protest against this time is waiting for a ruling."
+
+    renaming = Edit.of(girl("Bea", "2010-03-15"), girl("Bee", "2010-03-15"))
+    expect us.ann.send(Server.runners.correct(bea.run.runner_id, renaming)) fails e
+      and e.message
+        == "After a confirmed time, only an official who didn't enter a runner can correct them."
   })
 }
 

@@ -5,7 +5,7 @@ import ../share/sprints { Hundredths }
 import ./decisions
 import ./helpers {
   School, act, confirm, girl, id_of, invited, mailed_code, protested, reject, school, signed_in,
-  strike_out, submitted,
+  sports_day, strike_out, submitted,
 }
 import ./main { play }
 import ./people
@@ -60,6 +60,24 @@ test "a tall pile of an official's own times doesn't hide one that they can conf
     tab = ours.official.open_tab("/desk")
     expect tab.is_visible("2 more will appear as you decide these.")
     act(tab, "Confirm", "Bea's 12.60")
+  })
+}
+
+test "the desk has the oldest 25 protests, and they don't crowd out a waiting time" {
+  play(() => {
+    us = sports_day()
+    for date in reverse 1..=26 {
+      bea = submitted(us.ann, "Bea", 13.00, "2026-03-{date.zero_pad(2)}")
+      confirm(us.olga, bea)
+      _ = protested(us.ann, bea)
+    }
+
+    _ = submitted(us.ann, "Cai", 13.00, "2026-03-07")
+    tab = us.omar.open_tab("/desk")
+    expect tab.texts(css("h2")) == ["Protests to rule on (26)", "Times to confirm (1)"]
+    expect tab.texts(css("#protests .facts > p"))
+      == List.filled_by(25, i => "Sports Day · {i + 1} Mar 2026 · +1.0 m/s")
+    expect tab.texts(css("#waiting h3 a")) == ["Cai"]
   })
 }
 

@@ -44,6 +44,15 @@ test "an official isn't told that a runner would share a record with herself" {
   })
 }
 
+test "a runner who would beat her own record is said to take it from herself" {
+  play(() => {
+    us = sports_day()
+    _ = submitted(us.ann, "Ava", 12.50, "2026-03-07")
+    expect us.olga.open_tab("/desk").texts(css(".effect"))
+      == ["It would take the record from Ava (12.60)."]
+  })
+}
+
 test "a race's card doesn't say that a runner would share a record with herself" {
   play(() => {
     us = sports_day()

@@ -3,7 +3,9 @@ import test_tabs { css, open_tab }
 import server/scenarios
 import ../share/dates { day }
 import ../share/sprints { Event, Run, Wind }
-import ./helpers { SportsDay, confirm, confirm_all, entered, protested, runner_id, sports_day }
+import ./helpers {
+  SportsDay, confirm, confirm_all, entered, hundred, protested, runner_id, sports_day,
+}
 import ./main { play }
 import ./sheets { Sheet }
 import ./times
@@ -33,6 +35,26 @@ test "the latest record goes by start time, and names both runners of a dead hea
     expect shown[..2] == ["11.40", "Latest record · Girls Class 2, 100 m"]
     expect shown[2..4].sorted() == ["Eve", "Fay"]
     expect shown[4..] == ["Shared · Sports Day · 7 Mar 2026 · 17:00 · +1.0 m/s"]
+  })
+}
+
+test "a single time is later than its day's last race, and earlier than the next day's first" {
+  play(() => {
+    us = sports_day()
+    run_race(us, :m100, "Bea 11.50", "23:59")
+    single = Run { ..hundred(runner_id(us.ann, "Cai"), 25.00, "2026-03-07"), event: :m200 }
+    confirm(us.olga, us.ann.send(Server.times.submit(single)))
+    expect latest_record()[..3] == ["25.00", "Latest record · Girls Class 2, 200 m", "Cai"]
+
+    midnight = Sheet {
+      ..us.sheet("Ava 56.00", "00:00"),
+      date: day("2026-03-08"),
+      event: :m400,
+      wind: none,
+    }
+
+    confirm_all(us.olga, entered(us.ann, midnight))
+    expect latest_record()[..3] == ["56.00", "Latest record · Girls Class 2, 400 m", "Ava"]
   })
 }
 

@@ -1,7 +1,9 @@
 import test_tabs { css, open_tab }
 import server/scenarios { becomes_true }
 import ./decisions
-import ./helpers { School, act, invited, protested, refreshed, school, submitted }
+import ./helpers {
+  School, act, confirm, invited, protested, refreshed, school, sports_day, submitted,
+}
 import ./main { Delays, at_once, play }
 import ./time_files
 
@@ -156,6 +158,23 @@ test "a record stands while it's under protest, and goes back when that's upheld
       "Protest upheld and time struck out by olga on 1 Mar 2027",
       "The sheet says 13.50.",
     ]
+  })
+}
+
+test "a time that's submitted afresh has none of the first one's history or protests"
+    with test_tabs {
+  play(() => {
+    us = sports_day()
+    first = submitted(us.ann, "Bea", 12.05, "2026-03-07")
+    confirm(us.omar, first)
+    us.omar.send(Server.protests.uphold(protested(us.olga, first), "It was."))
+    afresh = submitted(us.ann, "Bea", 12.05, "2026-03-07")
+    confirm(us.omar, afresh)
+
+    tab = us.olga.open_tab("/times/{afresh.id}")
+    expect tab.texts(css(".entry, .reason"))
+      == ["Submitted by ann on 1 Mar 2027", "Confirmed by omar on 1 Mar 2027"]
+    expect tab.texts(css(".actions button")) == ["Strike out", "Protest"]
   })
 }
 

@@ -46,6 +46,17 @@ test "a name with a hidden character is refused at its field" with test_tabs {
   })
 }
 
+test "a runner's name can have 80 letters, and no more" with test_tabs {
+  play(() => {
+    tab = invited("ann").0.open_tab("/runners")
+    tab.click("Enter a runner")
+    enter(tab, "a".repeat(81), "2010-03-15")
+    expect tab.texts(css(".field-error")) == ["Enter a name of up to 80 characters."]
+    enter(tab, "a".repeat(80), "2010-03-15")
+    expect tab.texts(css("tbody td:first-child")) == ["a".repeat(80)]
+  })
+}
+
 test "an official sees a birth date, and another coach doesn't" with test_tabs {
   play(() => {
     _ = runner_id(invited("ann").0, "Tia")

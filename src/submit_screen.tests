@@ -1,6 +1,7 @@
 import test_tabs { BrowserTab, css }
 import server/scenarios { wait }
-import ./helpers { invited, runner_id, year_in_full }
+import ../share/sprints { Hundredths }
+import ./helpers { invited, runner_id, sports_day, submitted, year_in_full }
 import ./main { play }
 
 with scenarios, test_tabs
@@ -39,6 +40,18 @@ test "a coach enters a meet's times one after another" {
     tab.click("Submit time")
     expect tab.is_visible("Tia Brown's 62.35 is submitted for Girls Class 2, 400 m.")
     expect tab.texts(css("aside .clock")) == ["62.35", "12.61", "12.40w"]
+  })
+}
+
+test "a coach's latest times are the last ten, newest first" {
+  play(() => {
+    ann = sports_day().ann
+    for units in 1300..=1310 {
+      _ = submitted(ann, "Bea", Hundredths.units(units), "2026-03-07")
+    }
+
+    expect ann.open_tab("/submit").texts(css("aside .clock"))
+      == ["13.10", "13.09", "13.08", "13.07", "13.06", "13.05", "13.04", "13.03", "13.02", "13.01"]
   })
 }
 
@@ -98,6 +111,20 @@ test "a refusal is shown at its field, and what was typed stays" {
     tab.click("Submit time")
     expect tab.texts(css(".field-error")) == ["That date hasn't come yet."]
     expect tab.value("Time in seconds") == "12.40"
+  })
+}
+
+test "a meet's name can have 100 letters, and no more" {
+  play(() => {
+    tab = open_form()
+    tab.type("Meet", "a".repeat(101))
+    fill_in(tab, "12.40", "+1.0")
+    tab.click("Submit time")
+    expect tab.texts(css(".field-error")) == ["Name the meet, in up to 100 characters."]
+    tab.type("Meet", "a".repeat(100))
+    tab.click("Submit time")
+    tab.click(css("aside a"))
+    expect tab.texts(css("dd"))[0] == "a".repeat(100)
   })
 }
 

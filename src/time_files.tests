@@ -1,6 +1,8 @@
 import test_tabs { css, open_tab }
 import server/scenarios { anonymous }
-import ./helpers { act, id_of, invited, protested, school, signed_in, submitted }
+import ./helpers {
+  act, id_of, invited, protested, say_why, school, signed_in, slip_by, sports_day, submitted,
+}
 import ./main { play }
 import ./people
 
@@ -50,6 +52,18 @@ test "a coach reads why their time was rejected, and a visitor never sees it" {
     expect ours.coach.open_tab("/times/{id}").texts(css(".entry strong, .reason"))
       == ["Submitted", "Rejected", "The sheet says 13.50."]
     expect anonymous().send(Server.time_files.open(id)) fails e and e.kind is :not_found
+  })
+}
+
+test "a rejection's reason can have 1,000 letters, and no more" {
+  play(() => {
+    us = sports_day()
+    tab = us.olga.open_tab("/times/{slip_by(us.ann).id}")
+    act(tab, "Reject", "Bea's 12.05", "a".repeat(1_001))
+    expect tab.texts(css(".field-error")) == [say_why]
+    tab.type("Reason", "a".repeat(1_000))
+    tab.click(css("dialog button", text: "Reject"))
+    expect tab.texts(css(".entry strong, .reason")) == ["Submitted", "Rejected", "a".repeat(1_000)]
   })
 }
 
