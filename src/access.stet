@@ -10,8 +10,8 @@ import ../share/sprints { Event, Run }
 import ./links
 import ./marks { Mark, Statement, Status }
 import ./roles { is_official }
+import ./shown_times
 import ./state { Runner, State }
-import ./times
 import ./validity { has_marks_by_id }
 
 // ## Runners
@@ -372,7 +372,7 @@ pub fn obstacle_to_striking(db: State, user: User, mark: Mark) -> Text? {
 
   action: Action = if mark.confirmed is none { :reject } else { :strike_out }
   reason = try refusal(db, user.id, user.role, action, mark)
-  "{times.shown(db, mark).runner}'s {mark.run.time_text()}: {reason}"
+  "{shown_times.shown(db, mark).runner}'s {mark.run.time_text()}: {reason}"
 }
 
 pub fn decides_races(user: User) -> Bool { is_official(user.role) }

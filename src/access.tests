@@ -2,19 +2,20 @@ import calls { Edit, Seen }
 import server/access_test { Customer }
 import server/scenarios { TestClient, anonymous }
 import server/two_worlds
+import ./careers
+import ./helpers {
+  School, amended, confirm, entered, girl, hundred, invited, protested, refreshed, reject,
+  runner_id, school, sheet_of, signed_in, strike_out, submitted,
+}
 import ./main { play }
 import ./people
 import ./protests
 import ./races
 import ./runners
 import ./sheets
-import ./times { ShownTime }
+import ./shown_times { ShownTime }
 import ./time_files
-import ./careers
-import ./helpers {
-  School, amended, confirm, entered, girl, hundred, invited, protested, refreshed, reject,
-  runner_id, school, sheet_of, signed_in, strike_out, submitted,
-}
+import ./times
 
 // This finds each export by itself, and fails if a coach can see or change what's another's, or if
 // anyone can use what's above their role. The list has what the school is meant to share.

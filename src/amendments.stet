@@ -6,8 +6,9 @@ import ../share/dates
 import ../share/sprints { Run, Seconds, Wind, most_in_a_race }
 import ./marks { Mark, Race, Statement }
 import ./sheets
+import ./shown_times { ShownTime }
 import ./state { State, stamp }
-import ./times { ShownTime }
+import ./times
 
 // Returns the time that's now waiting.
 export mutation amend(
@@ -50,7 +51,7 @@ export mutation amend(
     }
   }
 
-  wrong = times.seen_mark(db, user, :reject, seen)
+  wrong = shown_times.seen_mark(db, user, :reject, seen)
   run = Run { ..wrong.run, seconds, wind }
   if run == wrong.run { fail calls.invalid("Nothing has been changed.") }
 
@@ -66,7 +67,7 @@ export mutation amend(
     panic("the right figures only take the wrong ones' place")
   }
 
-  times.shown(db, right)
+  shown_times.shown(db, right)
 }
 
 // All of a race's times have one wind, even those that were amended. So a new wind needs a new
@@ -111,7 +112,7 @@ spec fn is_acceptable(
   wind: Wind?,
   now: Moment,
 ) -> Bool {
-  times.is_acceptable(db, user, :reject, seen)
+  shown_times.is_acceptable(db, user, :reject, seen)
     and db.marks.row(seen.value.id) is some(mark)
     and (seconds != mark.run.seconds or wind != mark.run.wind)
     and times.is_admissible(db, Run { ..mark.run, seconds, wind }, now)

@@ -8,8 +8,8 @@ import ./access
 import ./account
 import ./marks { Mark }
 import ./record_line { counts, line_of }
+import ./shown_times { ShownTime, shown }
 import ./state { Correction, RunnerName, State }
-import ./times { ShownTime, shown }
 
 // `born` is none if the viewer may not see it.
 pub data Career {

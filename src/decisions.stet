@@ -2,16 +2,16 @@
 // and is refused if it has changed since.
 //
 // `State.rules` would pass a server that refused everything, so each also claims that an allowed
-// decision is saved. `times.shown` only panics if the runner is gone, which validity.stet rules
-// out. The other exceptions are the store's checks on its own keys and indexes.
+// decision is saved. `shown_times.shown` only panics if the runner is gone, which validity.stet
+// rules out. The other exceptions are the store's checks on its own keys and indexes.
 import calls { Seen }
 import server/backend { Tx, User }
 import server/store
 import ./access
 import ./marks { Mark, Marks, Reason, Statement }
 import ./races { ShownRace }
+import ./shown_times { ShownTime, changes_just, is_acceptable, seen_mark }
 import ./state { State, stamp }
-import ./times { ShownTime, changes_just, is_acceptable, seen_mark }
 import ./typed_text { check_reason, looks_blank }
 
 export mutation confirm(user: User, edit db: State, edit tx: Tx, seen: Seen<ShownTime>) {
@@ -21,7 +21,7 @@ export mutation confirm(user: User, edit db: State, edit tx: Tx, seen: Seen<Show
   }
 
   claim never panics except [
-    times.shown,
+    shown_times.shown,
     store.panic_key_has_wrong_type,
     store.panic_index_is_not_built,
     store.panic_missing_row,
@@ -50,7 +50,7 @@ export mutation reject(
   }
 
   claim never panics except [
-    times.shown,
+    shown_times.shown,
     store.panic_key_has_wrong_type,
     store.panic_index_is_not_built,
     store.panic_missing_row,
@@ -80,7 +80,7 @@ export mutation strike_out(
   }
 
   claim never panics except [
-    times.shown,
+    shown_times.shown,
     store.panic_key_has_wrong_type,
     store.panic_index_is_not_built,
     store.panic_missing_row,

@@ -13,7 +13,7 @@ import ./protests
 import ./reset
 import ./roles { Role }
 import ./runners
-import ./times { ShownTime }
+import ./shown_times { ShownTime }
 
 with scenarios, test_tabs
 

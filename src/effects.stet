@@ -4,8 +4,8 @@ import ../share/age_classes { AgeClass }
 import ./access
 import ./marks { Mark }
 import ./record_line { holders_of, line_of }
+import ./shown_times
 import ./state { State }
-import ./times
 
 // `rivals` are the public marks in the same class and event.
 pub fn of_confirming(db: State, mark: Mark, rivals: [Mark]) -> List<Text> {
@@ -132,5 +132,5 @@ fn missing_from(line: [Mark], marks: [Mark]) -> List<Mark> {
 }
 
 fn listed(db: State, marks: [Mark]) -> Text {
-  marks.map(it => "{times.shown(db, it).runner} ({it.run.seconds})").join(" and ")
+  marks.map(it => "{shown_times.shown(db, it).runner} ({it.run.seconds})").join(" and ")
 }

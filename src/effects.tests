@@ -2,7 +2,7 @@ import test_tabs { css }
 import server/scenarios
 import ./helpers { School, entered, school, sheet_of, sports_day, submitted }
 import ./main { play }
-import ./times { ShownTime }
+import ./shown_times { ShownTime }
 
 with scenarios, test_tabs
 

@@ -7,7 +7,7 @@ import ./helpers {
   submitted,
 }
 import ./main { play }
-import ./times { ShownTime }
+import ./shown_times { ShownTime }
 
 with scenarios, test_tabs
 

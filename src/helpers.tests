@@ -20,9 +20,10 @@ import ./reset
 import ./roles { Role }
 import ./runners { Details }
 import ./sheets { Row, Sheet }
+import ./shown_times { ShownTime }
 import ./state { RunnerName }
 import ./time_files
-import ./times { ShownTime }
+import ./times
 
 // ## Accounts
 

@@ -10,8 +10,8 @@ import ./helpers {
 }
 import ./main { play }
 import ./protests
+import ./shown_times { ShownTime }
 import ./time_files
-import ./times { ShownTime }
 
 with scenarios, test_tabs
 

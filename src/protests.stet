@@ -3,8 +3,8 @@ import calls { Seen }
 import server/backend { Tx, User }
 import server/store
 import ./marks { Mark, Reason, Ruling, Statement }
+import ./shown_times { ShownTime, changes_just, is_acceptable, seen_mark }
 import ./state { State, stamp }
-import ./times { ShownTime, changes_just, is_acceptable, seen_mark }
 import ./typed_text { check_reason, looks_blank }
 
 export mutation raise(
@@ -23,7 +23,7 @@ export mutation raise(
   }
 
   claim never panics except [
-    times.shown,
+    shown_times.shown,
     store.panic_key_has_wrong_type,
     store.panic_index_is_not_built,
     store.panic_missing_row,
@@ -55,7 +55,7 @@ export mutation uphold(
   }
 
   claim never panics except [
-    times.shown,
+    shown_times.shown,
     store.panic_key_has_wrong_type,
     store.panic_index_is_not_built,
     store.panic_missing_row,
@@ -88,7 +88,7 @@ export mutation dismiss(
   }
 
   claim never panics except [
-    times.shown,
+    shown_times.shown,
     store.panic_key_has_wrong_type,
     store.panic_index_is_not_built,
     store.panic_missing_row,

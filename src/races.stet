@@ -5,8 +5,8 @@ import ../share/sprints { Run }
 import ./access
 import ./effects
 import ./marks { Mark }
+import ./shown_times { ShownTime }
 import ./state { State }
-import ./times { ShownTime }
 
 // `times` has the fastest first. Each has the race's details.
 pub data ShownRace { id: Text, times: List<ShownTime> }
@@ -47,12 +47,12 @@ fn striking_for(db: State, viewer: User?, marks: [Mark]) -> Striking? {
   Striking {
     effects: effects.of_striking_together(db, standing),
     obstacles: standing.filter_map(it => access.obstacle_to_striking(db, user, it)),
-    singles: access.singles_beside(db, user, marks[0].run).map(it => times.shown(db, it)),
+    singles: access.singles_beside(db, user, marks[0].run).map(it => shown_times.shown(db, it)),
   }
 }
 
 pub fn shown(db: State, id: Str, marks: [Mark]) -> ShownRace {
-  ShownRace { id, times: marks.map(it => times.shown(db, it)) }
+  ShownRace { id, times: marks.map(it => shown_times.shown(db, it)) }
 }
 
 // Fails unless the user is an official, and the race is still as they saw it.

@@ -14,6 +14,7 @@ import ./helpers {
   sports_day, strike_out, submitted, withdraw,
 }
 import ./records
+import ./times
 
 with scenarios, test_tabs
 

@@ -7,8 +7,8 @@ import ../share/sprints { Event, Hundredths, Seconds }
 import ./access
 import ./marks { Mark }
 import ./record_line { counts, fast_enough, holders_of, is_unbeaten, line_of, was_a_record }
+import ./shown_times { ShownTime, shown }
 import ./state { State }
-import ./times { ShownTime, shown }
 import ./validity { has_marks_by_id }
 
 // `holders` is empty if nobody has set the record yet.

@@ -5,8 +5,8 @@ import extra/data_table { Query, ServerPage }
 import extra/text_order
 import server/backend { User }
 import ./access
+import ./shown_times { ShownTime }
 import ./state { State }
-import ./times { ShownTime }
 
 // Reading a query takes quadratic time. This leaves room for the longest runner's name and meet
 // together, or for every filter at once.
@@ -32,7 +32,7 @@ fn matching(db: State, viewer: User?, query: Query) -> List<ShownTime> {
   keep_chosen(edit marks, query.filter_values("run.event"), it => it.run.event.name)
   keep_chosen(edit marks, query.filter_values("status"), it => it.status().name)
 
-  var found = marks.map(it => times.shown(db, it))
+  var found = marks.map(it => shown_times.shown(db, it))
   for word in query.search_words() {
     found.retain(
       it => text_search.contains(it.runner, word) or text_search.contains(it.run.meet, word)

@@ -16,8 +16,9 @@ import ./protests
 import ./races
 import ./records
 import ./sheets { Row, Sheet }
+import ./shown_times { ShownTime }
 import ./time_files { Honour }
-import ./times { ShownTime }
+import ./times
 
 with scenarios
 

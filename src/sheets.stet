@@ -6,8 +6,9 @@ import ../share/age_classes { AgeClass }
 import ../share/dates { StartTime }
 import ../share/sprints { Event, MeetName, Run, Wind, most_in_a_race, read_seconds }
 import ./marks { Mark, Marks, Race, Stamp, places_taken }
+import ./shown_times { ShownTime }
 import ./state { State, stamp }
-import ./times { ShownTime }
+import ./times
 import ./typed_text { name_key }
 import ./validity
 
@@ -52,7 +53,7 @@ export mutation enter(_user: User, edit db: State, edit tx: Tx, sheet: Sheet) ->
   marks = marks_for(db, edit tx, sheet)
   save_all(edit db.marks, marks)
   proof saving_adds_no_clash(old db, db, marks)
-  marks.map(it => times.shown(db, it))
+  marks.map(it => shown_times.shown(db, it))
 }
 
 fn marks_for(db: State, edit tx: Tx, sheet: Sheet) -> List<Mark> {

@@ -11,7 +11,7 @@ import ../share/sprints { Event }
 import ./marks { Mark, Marks, Stamp }
 import ./roles { Role }
 import ./rules
-import ./times
+import ./shown_times
 import ./typed_text { name_key }
 import ./validity
 
@@ -306,7 +306,7 @@ pub State is saved_state.Stored {
 
     if not tx.skips_proof {
       proved require if validity.is_valid(before) { validity.is_valid(after) }
-      proved require times.corrections_are_noticed(before, after)
+      proved require shown_times.corrections_are_noticed(before, after)
       proved require rules.births_are_since_1900(before, after)
     }
   }

@@ -9,8 +9,8 @@ import ./account
 import ./effects
 import ./marks { Mark, Ruling, Stamp }
 import ./record_line { counts, holders_of, line_of }
+import ./shown_times { ShownTime }
 import ./state { State }
-import ./times { ShownTime }
 
 pub table Honour | title: Str {
   record         | "School record"
@@ -68,11 +68,11 @@ pub fn file_without_records(db: State, viewer: User?, mark: Mark) -> TimeFile {
   that_day: List<Mark> = if mark.status() is :waiting { marks_that_day(db, mark.run) } else { [] }
   versions = access.visible_versions(db, viewer, mark)
   TimeFile {
-    shown: times.shown(db, mark),
+    shown: shown_times.shown(db, mark),
     honour: :no_record,
     born: access.birth_date(db, viewer, mark.run.runner_id),
     entries: entries_of(db, viewer, mark, versions),
-    latest: versions.first_where(it => not it.is_amended).map(it => times.shown(db, it)),
+    latest: versions.first_where(it => not it.is_amended).map(it => shown_times.shown(db, it)),
     actions: access.actions(db, viewer, mark),
     effects: [],
     is_second_try: that_day.any(it => it.struck is not none),

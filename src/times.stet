@@ -1,6 +1,5 @@
 // Submitting a time, and withdrawing it.
 import calls { Seen }
-import fields
 import time { Date }
 import server/backend { Tx, User }
 import server/store
@@ -8,61 +7,10 @@ import ../share/age_classes { AgeClass }
 import ../share/dates
 import ../share/sprints { Event, Run, Wind }
 import ./access
-import ./marks { Mark, Race, Status }
+import ./marks { Mark }
+import ./shown_times { ShownTime, changes_just, is_acceptable, seen_mark, shown }
 import ./state { Runner, State, stamp }
 import ./typed_text
-
-// A mark as the page shows it.
-pub data ShownTime {
-  key id: Text,
-  runner: Text,
-  age_class: AgeClass,
-  run: Run,
-  race: Race?,
-  status: Status,
-  is_protested: Bool,
-  ruling_count: Int,      // This tells an open protest from the ones before it.
-  correction_count: Int,  // This changes with the runner's birth date, and doesn't give it away.
-}
-
-pub ShownTime is fields.Fields
-
-pub spec fn ShownTime.shows(self, mark: Mark, db: State) -> Bool {
-  (@id, @age_class, @run, @race) == (mark.id, mark.age_class, mark.run, mark.race)
-    and db.runners.row(mark.run.runner_id)?.name == @runner
-    and @status == mark.status()
-    and @is_protested == (mark.protest is not none)
-    and @ruling_count == mark.rulings.size
-    and db.runners.row(mark.run.runner_id)?.corrections.size == @correction_count
-}
-
-pub fn shown(db: State, mark: Mark) -> ShownTime {
-  claim result.shows(mark, db)
-
-  runner = db.runners.get(mark.run.runner_id) else panic("a runner who has times is never removed")
-  ShownTime {
-    id: mark.id,
-    runner: runner.name,
-    age_class: mark.age_class,
-    run: mark.run,
-    race: mark.race,
-    status: mark.status(),
-    is_protested: mark.protest is not none,
-    ruling_count: mark.rulings.size,
-    correction_count: runner.corrections.size,
-  }
-}
-
-// Returns the mark that the user was looking at, if they may do `action` to it and it hasn't
-// changed.
-pub fn seen_mark(db: State, user: User, action: access.Action, seen: Seen<ShownTime>) -> Mark {
-  claim succeeds == is_acceptable(db, user, action, seen)
-  claim if succeeds { db.marks.row(seen.value.id) == result }
-
-  mark = access.mark_to(db, user, action, seen.value.id)
-  seen.check_unchanged(shown(db, mark))
-  mark
-}
 
 export query my_latest(user: User, db: State) -> List<ShownTime> {
   access.latest_marks_by(db, user, 10).map(mark => shown(db, mark))
@@ -91,7 +39,7 @@ export mutation withdraw(user: User, edit db: State, seen: Seen<ShownTime>) {
   claim succeeds == is_acceptable(old db, user, :withdraw, seen)
   claim if succeeds { changes_just(old db, db, seen, _ => none) }
   claim never panics except [
-    shown,
+    shown_times.shown,
     store.panic_key_has_wrong_type,
     store.panic_index_is_not_built,
     store.panic_missing_row,
@@ -160,45 +108,7 @@ pub fn check_new(db: State, run: Run) {
   }
 }
 
-// ## When a call has to be accepted, and what it has to save
-
-// Whether the user may do `action` to the time, and it's still as they saw it.
-pub spec fn is_acceptable(
-  db: State,
-  user: User,
-  action: access.Action,
-  seen: Seen<ShownTime>,
-) -> Bool {
-  db.marks.row(seen.value.id) is some(mark)
-    and access.is_allowed(db, user.id, user.role, action, mark)
-    and seen.value.shows(mark, db)
-}
-
-// After any change to a runner's details, no time of theirs is still as anyone saw it.
-pub spec fn corrections_are_noticed(before: State, after: State) -> Bool {
-  every mark: Mark {
-    every seen: ShownTime {
-      id = mark.run.runner_id
-      if seen.shows(mark, before) and seen.shows(mark, after) {
-        after.runners.row(id) == before.runners.row(id)
-          and after.birth_dates.row(id) == before.birth_dates.row(id)
-      }
-    }
-  }
-}
-
-// Whether the time that they saw has had this change, and no other time has had any.
-pub spec fn changes_just(
-  before: State,
-  after: State,
-  seen: Seen<ShownTime>,
-  change: fn(Mark) -> Mark?,
-) -> Bool {
-  id = seen.value.id
-  before.marks.row(id) is some(mark)
-    and after.marks.row(id) == change(mark)
-    and after.marks.differs_only_at(before.marks, id)
-}
+// ## When a submission has to be accepted
 
 pub spec fn is_submittable(db: State, run: Run, now: Moment) -> Bool {
   typed_text.is_all_visible(run.meet) and is_admissible(db, run, now)

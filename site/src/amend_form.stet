@@ -6,8 +6,8 @@ import widgets/dialog
 import widgets/toasts
 import ../../share/sprints { Seconds, Wind }
 import ../../src/amendments
+import ../../src/shown_times { ShownTime }
 import ../../src/time_files
-import ../../src/times { ShownTime }
 import ./submit_screen { Advice, SecondsField, WindField }
 import ./time_parts { circumstances, contest_of }
 

@@ -3,7 +3,7 @@ import time { Date }
 import ../../share/age_classes { AgeClass, Division }
 import ../../share/dates
 import ../../src/records { Record }
-import ../../src/times { ShownTime }
+import ../../src/shown_times { ShownTime }
 import ./layout { Shell }
 import ./time_parts { ProtestBadge, circumstances, contest_of, names_of }
 

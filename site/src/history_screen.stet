@@ -4,7 +4,7 @@ import ../../share/age_classes { AgeClass }
 import ../../share/dates
 import ../../share/sprints { Event }
 import ../../src/records { Reign }
-import ../../src/times { ShownTime }
+import ../../src/shown_times { ShownTime }
 import ./layout { Shell }
 import ./progress_chart { ProgressChart }
 import ./time_parts { Circumstances, ProtestBadge, TimeRow, circumstances, names_of }

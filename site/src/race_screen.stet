@@ -6,7 +6,7 @@ import ../../share/dates
 import ../../src/decisions
 import ../../src/marks { Reason }
 import ../../src/races { ShownRace, Striking }
-import ../../src/times { ShownTime }
+import ../../src/shown_times { ShownTime }
 import ./layout { Shell }
 import ./results_screen { TimeCell, time_columns }
 import ./time_actions { ReasonDialog }

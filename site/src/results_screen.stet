@@ -5,7 +5,7 @@ import ../../share/dates
 import ../../share/sprints { Event }
 import ../../src/marks { Status }
 import ../../src/results
-import ../../src/times { ShownTime }
+import ../../src/shown_times { ShownTime }
 import ./layout { Shell }
 import ./time_parts { Badges }
 

@@ -6,8 +6,9 @@ import ../../src/access { Action }
 import ../../src/decisions
 import ../../src/marks { Reason }
 import ../../src/protests
+import ../../src/shown_times { ShownTime }
 import ../../src/time_files { TimeFile }
-import ../../src/times { ShownTime }
+import ../../src/times
 import ./amend_form
 import ./time_parts { circumstances, contest_of }
 

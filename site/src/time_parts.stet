@@ -1,7 +1,7 @@
 // The small pieces that show a time, on any screen.
 import ../../share/dates
 import ../../src/marks { Status }
-import ../../src/times { ShownTime }
+import ../../src/shown_times { ShownTime }
 
 pub fn contest_of(shown: ShownTime) -> Text { "{shown.age_class.title()}, {shown.run.event.title}" }
 

@@ -1,8 +1,8 @@
 // One time, with the evidence for it and every decision that has been made about it.
 import router
 import ../../share/dates
+import ../../src/shown_times { ShownTime }
 import ../../src/time_files { Entry, TimeFile }
-import ../../src/times { ShownTime }
 import ./layout { Shell }
 import ./time_actions { Actions }
 import ./time_parts { Badges, contest_of }
