@@ -5,10 +5,10 @@ import server/backend { Tx, User }
 import ../share/dates
 import ../share/sprints { Run, Seconds, Wind, most_in_a_race }
 import ./marks { Mark, Race, Statement }
+import ./run_checks
 import ./sheets
 import ./shown_times { ShownTime }
 import ./state { State, stamp }
-import ./times
 
 // Returns the time that's now waiting.
 export mutation amend(
@@ -55,7 +55,7 @@ export mutation amend(
   run = Run { ..wrong.run, seconds, wind }
   if run == wrong.run { fail calls.invalid("Nothing has been changed.") }
 
-  age_class = times.checked_class(db, run, tx.now)
+  age_class = run_checks.check_all_but_meet(db, run, tx.now)
   id = tx.new_id()
   race = race_for(db, edit tx, wrong, wind)
   right = Mark { id, run, age_class, race, submitted: stamp(tx), original_id: wrong.first_id() }
@@ -115,7 +115,7 @@ spec fn is_acceptable(
   shown_times.is_acceptable(db, user, :reject, seen)
     and db.marks.row(seen.value.id) is some(mark)
     and (seconds != mark.run.seconds or wind != mark.run.wind)
-    and times.is_admissible(db, Run { ..mark.run, seconds, wind }, now)
+    and run_checks.is_valid_but_for_meet(db, Run { ..mark.run, seconds, wind }, now)
     and suits_its_race(db, mark, wind, now)
 }
 

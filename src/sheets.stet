@@ -6,9 +6,9 @@ import ../share/age_classes { AgeClass }
 import ../share/dates { StartTime }
 import ../share/sprints { Event, MeetName, Run, Wind, most_in_a_race, read_seconds }
 import ./marks { Mark, Marks, Race, Stamp, places_taken }
+import ./run_checks
 import ./shown_times { ShownTime }
 import ./state { State, stamp }
-import ./times
 import ./typed_text { name_key }
 import ./validity
 
@@ -182,7 +182,7 @@ fn checked_sheet(db: State, sheet: Sheet, entered: [Mark], now: Moment) -> List<
       and every at in 0..sheet.rows.size { is_good_row(db, sheet, at, entered) })
   claim if succeeds {
     result.size == sheet.rows.size
-      and every at, found in result { is_result(db, sheet, at, entered, found) }
+      and every at, found in result { is_read_from_row(db, sheet, at, entered, found) }
   }
 
   var problems = List<CallError>(), results = List<(Run, AgeClass)>()
@@ -192,7 +192,8 @@ fn checked_sheet(db: State, sheet: Sheet, entered: [Mark], now: Moment) -> List<
       == (has_good_heading(db, sheet, entered, now)
         and every i in 0..at { is_good_row(db, sheet, i, entered) })
     invariant if problems.is_empty() {
-      results.size == at and every i, found in results { is_result(db, sheet, i, entered, found) }
+      results.size == at
+        and every i, found in results { is_read_from_row(db, sheet, i, entered, found) }
     }
 
     results.push(checked_row(db, sheet, at, entered)) catch problem {
@@ -208,7 +209,7 @@ fn check_heading(db: State, sheet: Sheet, entered: [Mark], now: Moment) {
   claim succeeds == has_good_heading(db, sheet, entered, now)
 
   typed_text.check_all_visible(sheet.meet, field: "meet")
-  times.check_occasion(sheet.event, sheet.wind, sheet.date, now)
+  run_checks.check_wind_and_date(sheet.event, sheet.wind, sheet.date, now)
   if not dates.has_started(sheet.date, sheet.start, now) {
     fail calls.invalid("That start time hasn't come yet.", field: "start")
   }
@@ -228,10 +229,10 @@ fn check_heading(db: State, sheet: Sheet, entered: [Mark], now: Moment) {
 
 fn checked_row(db: State, sheet: Sheet, at: Size, entered: [Mark]) -> (Run, AgeClass) {
   claim succeeds == is_good_row(db, sheet, at, entered)
-  claim if succeeds { is_result(db, sheet, at, entered, result) }
+  claim if succeeds { is_read_from_row(db, sheet, at, entered, result) }
 
   runner_id = sheet.rows[at].runner_id
-  name = times.chosen_runner(db, runner_id).name
+  name = run_checks.chosen_runner(db, runner_id).name
   if sheet.rows[..at].any(it => it.runner_id == runner_id) {
     fail calls.invalid("{name} is already on this sheet.", field: "runner_id")
   }
@@ -244,9 +245,9 @@ fn checked_row(db: State, sheet: Sheet, at: Size, entered: [Mark]) -> (Run, AgeC
     else fail calls.invalid(sprints.how_to_type_a_time, field: "seconds")
   meet = entered.first()?.run.meet else sheet.meet  // A race keeps its first spelling.
   run = Run { runner_id, event: sheet.event, seconds, wind: sheet.wind, date: sheet.date, meet }
-  times.check_speed(run)
-  age_class = times.class_for(db, run)
-  times.check_new(db, run)
+  run_checks.check_not_too_fast(run)
+  age_class = run_checks.class_for(db, run)
+  run_checks.check_not_a_duplicate(db, run)
   (run, age_class)
 }
 
@@ -264,7 +265,7 @@ spec fn is_acceptable(db: State, sheet: Sheet, now: Moment) -> Bool {
   sheet.date.at(sheet.start) + 5h <= now
     and every at, row in sheet.rows {
       run_of(sheet, at) is some(run)
-        and times.is_submittable(db, run, now)
+        and run_checks.is_valid(db, run, now)
         and every i in 0..at { sheet.rows[i].runner_id != row.runner_id }
     }
     and every id: Text {
@@ -325,7 +326,7 @@ spec fn is_saved_as(sheet: Sheet, at: Int, saved: Mark) -> Bool {
 
 spec fn has_good_heading(db: State, sheet: Sheet, entered: [Mark], now: Moment) -> Bool {
   typed_text.is_all_visible(sheet.meet)
-    and times.is_occasion(sheet.event, sheet.wind, sheet.date, now)
+    and run_checks.has_valid_wind_and_date(sheet.event, sheet.wind, sheet.date, now)
     and sheet.date.at(sheet.start) + 5h <= now
     and every mark in entered { mark.run.wind == sheet.wind }
     and if entered.first()?.race is some(race) {
@@ -335,12 +336,12 @@ spec fn has_good_heading(db: State, sheet: Sheet, entered: [Mark], now: Moment) 
 
 spec fn is_good_row(db: State, sheet: Sheet, at: Int, entered: [Mark]) -> Bool {
   run_of(sheet, at) is some(run)
-    and times.is_result(db, run)
+    and run_checks.has_valid_runner_and_seconds(db, run)
     and every i in 0..at { sheet.rows[i].runner_id != run.runner_id }
     and every mark in entered { mark.run.runner_id != run.runner_id }
 }
 
-spec fn is_result(
+spec fn is_read_from_row(
   db: State,
   sheet: Sheet,
   at: Int,
@@ -356,7 +357,7 @@ spec fn is_result(
 spec fn is_new_mark(db: State, mark: Mark, submitted: Stamp) -> Bool {
   Mark { id, run, age_class, race, .. } = mark
   mark == Mark { id, run, age_class, race, submitted }
-    and times.is_admissible(db, run, submitted.at)
+    and run_checks.is_valid_but_for_meet(db, run, submitted.at)
     and (typed_text.is_all_visible(run.meet) or db.has_meet_of(mark))
     and db.class_of(run.runner_id, run.date) == age_class
     and race is some(its_race)
@@ -377,7 +378,7 @@ spec fn fits_in(db: State, mark: Mark) -> Bool {
 
 proof fn saving_adds_no_clash(before: State, after: State, marks: [Mark]) {
   require every mark in marks {
-    after.marks.row(mark.id) == mark and times.is_new(before, mark.run)
+    after.marks.row(mark.id) == mark and run_checks.is_not_a_duplicate(before, mark.run)
   }
 
   require every id: Text {

@@ -6,6 +6,7 @@ import ./helpers {
 }
 import ./main { Delays, at_once, play }
 import ./runners
+import ./times
 
 with scenarios
 
