@@ -10,6 +10,7 @@ import ../share/dates
 import ../share/sprints { Run }
 import ./links
 import ./marks { Mark, Race, Stamp, Statement }
+import ./meet_names
 import ./roles { Role }
 import ./state { State }
 import ./typed_text { is_all_visible, looks_blank, name_key }
@@ -332,12 +333,14 @@ pub fn signatures_are_kept(before: State, after: State) -> Bool {
   })
 }
 
-// A meet's name isn't new if it's carried over from a time that an earlier release saved.
+// meet_names.stet says why a meet's name may be carried over.
 pub fn new_names_are_visible(before: State, after: State) -> Bool {
   after.runners.all_new_values(before.runners, it => it.name, name => is_all_visible(name))
     and after.names.all_new_values(before.names, name => name, name => is_all_visible(name))
     and after.marks.all_changes(before.marks, (_, was, now) => {
       mark = now else return true
-      mark.run.meet == was?.run.meet or is_all_visible(mark.run.meet) or before.has_meet_of(mark)
+      mark.run.meet == was?.run.meet
+        or is_all_visible(mark.run.meet)
+        or meet_names.is_carried_over(before, mark)
     })
 }

@@ -8,7 +8,7 @@ import ../share/sprints { Event, Run, Wind }
 import ./state { Runner, State }
 import ./typed_text
 
-// Returns the run's class.
+// Returns the run's class. meet_names.stet says when a meet's name is checked.
 pub fn check_all_but_meet(db: State, run: Run, now: Moment) -> AgeClass {
   claim succeeds == is_valid_but_for_meet(db, run, now)
   claim if succeeds { db.class_of(run.runner_id, run.date) == result }

@@ -6,6 +6,7 @@ import ../share/age_classes { AgeClass }
 import ../share/dates { StartTime }
 import ../share/sprints { Event, MeetName, Run, Wind, most_in_a_race, read_seconds }
 import ./marks { Mark, Marks, Race, Stamp, places_taken }
+import ./meet_names
 import ./run_checks
 import ./shown_times { ShownTime }
 import ./state { State, stamp }
@@ -208,7 +209,7 @@ fn checked_sheet(db: State, sheet: Sheet, entered: [Mark], now: Moment) -> List<
 fn check_heading(db: State, sheet: Sheet, entered: [Mark], now: Moment) {
   claim succeeds == has_good_heading(db, sheet, entered, now)
 
-  typed_text.check_all_visible(sheet.meet, field: "meet")
+  meet_names.check_typed(sheet.meet)
   run_checks.check_wind_and_date(sheet.event, sheet.wind, sheet.date, now)
   if not dates.has_started(sheet.date, sheet.start, now) {
     fail calls.invalid("That start time hasn't come yet.", field: "start")
@@ -243,7 +244,7 @@ fn checked_row(db: State, sheet: Sheet, at: Size, entered: [Mark]) -> (Run, AgeC
 
   seconds = read_seconds(sheet.rows[at].seconds)
     else fail calls.invalid(sprints.how_to_type_a_time, field: "seconds")
-  meet = entered.first()?.run.meet else sheet.meet  // A race keeps its first spelling.
+  meet = meet_names.for_sheet(sheet.meet, entered)
   run = Run { runner_id, event: sheet.event, seconds, wind: sheet.wind, date: sheet.date, meet }
   run_checks.check_not_too_fast(run)
   age_class = run_checks.class_for(db, run)
@@ -358,7 +359,7 @@ spec fn is_new_mark(db: State, mark: Mark, submitted: Stamp) -> Bool {
   Mark { id, run, age_class, race, .. } = mark
   mark == Mark { id, run, age_class, race, submitted }
     and run_checks.is_valid_but_for_meet(db, run, submitted.at)
-    and (typed_text.is_all_visible(run.meet) or db.has_meet_of(mark))
+    and meet_names.may_be_saved(db, mark)
     and db.class_of(run.runner_id, run.date) == age_class
     and race is some(its_race)
     and run.date.at(its_race.start) + 5h <= submitted.at

@@ -120,18 +120,6 @@ pub fn State.marks_started(self, day: Date, start: StartTime) -> List<Mark> {
   @marks.all_with_key(it => it.race_start, (day, start.hour, start.minute)).values()
 }
 
-// Whether the mark has its meet's name from a saved time of its race, or a saved version of itself.
-pub fn State.has_meet_of(self, mark: Mark) -> Bool {
-  claim result == any id: Text {
-    @marks.row(id) is some(saved)
-      and saved.run.meet == mark.run.meet
-      and (saved.is_version_of(mark) or (mark.race is not none and saved.race?.id == mark.race?.id))
-  }
-
-  @marks_of(mark.run.runner_id).any(it => it.is_version_of(mark) and it.run.meet == mark.run.meet)
-    or (mark.race is some(race) and @marks_in_race(race.id).any(it => it.run.meet == mark.run.meet))
-}
-
 // A runner is public from when their first time is confirmed.
 pub fn State.is_public(self, runner_id: Str) -> Bool {
   claim result == any id: Text {

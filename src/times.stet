@@ -5,10 +5,10 @@ import server/store
 import ../share/sprints { Run }
 import ./access
 import ./marks { Mark }
+import ./meet_names
 import ./run_checks
 import ./shown_times { ShownTime, changes_just, is_acceptable, seen_mark, shown }
 import ./state { State, stamp }
-import ./typed_text
 
 export query my_latest(user: User, db: State) -> List<ShownTime> {
   access.latest_marks_by(db, user, 10).map(mark => shown(db, mark))
@@ -25,7 +25,7 @@ export mutation submit(_user: User, edit db: State, edit tx: Tx, run: Run) -> Sh
       and db.marks.differs_only_at(old db.marks, result.id)
   }
 
-  typed_text.check_all_visible(run.meet, field: "meet")
+  meet_names.check_typed(run.meet)
   age_class = run_checks.check_all_but_meet(db, run, tx.now)
   id = tx.new_id()
   mark = Mark { id, run, age_class, submitted: stamp(tx) }
