@@ -4,9 +4,9 @@ import calls { Seen }
 import server/backend { Tx, User }
 import ../share/dates
 import ../share/sprints { Run, Seconds, Wind, most_in_a_race }
+import ./ids
 import ./marks { Mark, Race, Statement }
 import ./run_checks
-import ./sheets
 import ./shown_times { ShownTime }
 import ./state { State, stamp }
 
@@ -94,7 +94,7 @@ fn race_for(db: State, edit tx: Tx, wrong: Mark, wind: Wind?) -> Race? {
     )
   }
 
-  Race { ..race, id: sheets.unused_race_id(db, edit tx) }
+  Race { ..race, id: ids.for_new_race(db, ids.new_parts(edit tx)) }
 }
 
 fn figures(run: Run) -> Text {

@@ -5,6 +5,7 @@ import server/backend { Tx, User }
 import ../share/age_classes { AgeClass }
 import ../share/dates { StartTime }
 import ../share/sprints { Event, MeetName, Run, Wind, most_in_a_race, read_seconds }
+import ./ids
 import ./marks { Mark, Marks, Race, Stamp, places_taken }
 import ./meet_names
 import ./run_checks
@@ -85,10 +86,9 @@ fn marks_for(db: State, edit tx: Tx, sheet: Sheet) -> List<Mark> {
 
   results = checked_sheet(db, sheet, entered, tx.now)
 
-  // An id from the store begins with when it was made, and its place in its change. That would tell
-  // a visitor of times that they can't see, so a race's id lacks that part, and a sheet's share it.
-  (when, new_race_id) = split_id(tx.new_id())
-  race = Race { id: race_to_join(db, entered, new_race_id), start: sheet.start }
+  id_parts = ids.new_parts(edit tx)
+  race_id = entered.first()?.race?.id else ids.for_new_race(db, id_parts)
+  race = Race { id: race_id, start: sheet.start }
   submitted = stamp(tx)
   var marks = List<Mark>()
   for at, (run, age_class) in results {
@@ -96,28 +96,10 @@ fn marks_for(db: State, edit tx: Tx, sheet: Sheet) -> List<Mark> {
       mark == Mark { id: mark.id, run: results[i].0, age_class: results[i].1, race, submitted }
     }
 
-    marks.push(Mark { id: "{when}{split_id(tx.new_id()).1}", run, age_class, race, submitted })
+    marks.push(Mark { id: ids.for_row(id_parts, edit tx), run, age_class, race, submitted })
   }
 
   marks
-}
-
-pub fn unused_race_id(db: State, edit tx: Tx) -> Text {
-  race_to_join(db, [], split_id(tx.new_id()).1)
-}
-
-fn split_id(id: Str) -> (Text, Text) { (id[..14], id[14..]) }
-
-fn race_to_join(db: State, entered: [Mark], new_id: Str) -> Text {
-  claim if entered.first()?.race is some(race) {
-    result == race.id
-  } else {
-    places_taken(db.marks, result) == 0 and every id: Text { db.marks.row(id)?.race?.id != result }
-  }
-
-  if entered.first()?.race is some(race) { return race.id }
-  if not db.marks_in_race(new_id).is_empty() { panic("a new id has 72 random bits") }
-  new_id
 }
 
 fn save_all(edit saved: Marks, marks: [Mark]) {
@@ -169,10 +151,10 @@ fn times_to_join(db: State, sheet: Sheet) -> List<Mark> {
   matching = db.marks_started(sheet.date, sheet.start)
     .filter(it => it.run.event == sheet.event and name_key(it.run.meet) == name_key(sheet.meet))
 
-  // An earlier release may have saved twin races, which only their winds or spellings tell apart.
-  closest = matching.min_by(
-    it => 2 * Int(it.run.wind != sheet.wind) + Int(it.run.meet != sheet.meet)
-  ) else return []
+  // An earlier release may have saved twin races. The one with the sheet's wind comes first, and
+  // then the one with its spelling.
+  closest =
+    matching.min_by(it => (it.run.wind != sheet.wind, it.run.meet != sheet.meet)) else return []
   matching.filter(it => it.race == closest.race)
 }
 
