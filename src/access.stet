@@ -192,8 +192,8 @@ pub type Action = confirm | reject | withdraw | strike_out | protest | uphold | 
 
 // Who may do what to a time, as the school would state it. The tables below are proved to agree.
 pub spec fn is_allowed(db: State, user_id: Text, role: Int, action: Action, mark: Mark) -> Bool {
-  is_waiting = mark.confirmed is none and mark.struck is none
-  is_standing = mark.confirmed is not none and mark.struck is none and mark.protest is none
+  is_waiting = mark.confirmed is none and mark.closed is none
+  is_standing = mark.confirmed is not none and mark.closed is none and mark.protest is none
   is_impartial = role >= 1 and not links.belongs_to(db.marks, user_id, mark)
   has_protested = mark.rulings.any(it => it.protest.stamp.user_id == user_id)
   match action {
@@ -306,7 +306,7 @@ table wrong_protest(action: Action, protest: Protest) -> Str? {
 
 // Whether the time with this id is in the race, and is waiting or confirmed.
 pub spec fn stands_in(db: State, race_id: Text, id: Text) -> Bool {
-  db.marks.row(id) is some(mark) and mark.race?.id == race_id and mark.struck is none
+  db.marks.row(id) is some(mark) and mark.race?.id == race_id and mark.closed is none
 }
 
 pub spec fn may_confirm_in(db: State, user: User, race_id: Text, id: Text) -> Bool {
@@ -353,7 +353,7 @@ pub fn marks_to_strike(db: State, user: User, race_id: Str) -> List<Text> {
     every id: Text { result.has(id) == stands_in(db, race_id, id) }
   }
 
-  standing = db.ids_in_race(race_id).filter(id => db.marks.get(id)?.struck is none)
+  standing = db.ids_in_race(race_id).filter(id => db.marks.get(id)?.closed is none)
   if standing.is_empty() {
     fail calls.forbidden("This race has no time left to strike out.")
   }

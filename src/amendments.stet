@@ -23,9 +23,9 @@ export mutation amend(
   claim if succeeds {
     (old db).marks.row(seen.value.id) is some(was)
       and (old db).marks.row(result.id) is none
-      and db.marks.row(seen.value.id) is some(closed)
-      and closed == Mark { ..was, struck: closed.struck, is_amended: true }
-      and closed.struck?.stamp == stamp(tx)
+      and db.marks.row(seen.value.id) is some(amended)
+      and amended == Mark { ..was, closed: amended.closed, is_amended: true }
+      and amended.closed?.stamp == stamp(tx)
       and db.marks.row(result.id) is some(saved)
       and result.shows(saved, db)
       and saved.run == Run { ..was.run, seconds, wind }
@@ -60,8 +60,8 @@ export mutation amend(
   race = race_for(db, edit tx, wrong, wind)
   right = Mark { id, run, age_class, race, submitted: stamp(tx), original_id: wrong.first_id() }
   reason = "From {figures(wrong.run)} to {figures(run)}."
-  struck = Statement { stamp: stamp(tx), reason }
-  db.marks.put(seen.value.id, Mark { ..wrong, struck, is_amended: true })
+  closing = Statement { stamp: stamp(tx), reason }
+  db.marks.put(seen.value.id, Mark { ..wrong, closed: closing, is_amended: true })
   db.marks.insert(id, right)
   if race is some(joined) and db.marks.count_by(it => it.race_place, joined.id) > most_in_a_race {
     panic("the right figures only take the wrong ones' place")

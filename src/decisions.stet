@@ -45,7 +45,7 @@ export mutation reject(
   claim if succeeds {
     changes_just(old db, db, seen, it => Mark {
       ..it,
-      struck: Statement { stamp: stamp(tx), reason },
+      closed: Statement { stamp: stamp(tx), reason },
     })
   }
 
@@ -61,7 +61,7 @@ export mutation reject(
 
   check_reason(reason)
   mark = seen_mark(db, user, :reject, seen)
-  db.marks.put(seen.value.id, Mark { ..mark, struck: Statement { stamp: stamp(tx), reason } })
+  db.marks.put(seen.value.id, Mark { ..mark, closed: Statement { stamp: stamp(tx), reason } })
 }
 
 export mutation strike_out(
@@ -75,7 +75,7 @@ export mutation strike_out(
   claim if succeeds {
     changes_just(old db, db, seen, it => Mark {
       ..it,
-      struck: Statement { stamp: stamp(tx), reason },
+      closed: Statement { stamp: stamp(tx), reason },
     })
   }
 
@@ -91,7 +91,7 @@ export mutation strike_out(
 
   check_reason(reason)
   mark = seen_mark(db, user, :strike_out, seen)
-  db.marks.put(seen.value.id, Mark { ..mark, struck: Statement { stamp: stamp(tx), reason } })
+  db.marks.put(seen.value.id, Mark { ..mark, closed: Statement { stamp: stamp(tx), reason } })
 }
 
 // ## A whole race
@@ -119,7 +119,7 @@ export mutation confirm_all(user: User, edit db: State, edit tx: Tx, seen: Seen<
   change_all(edit db.marks, ids, it => Mark { ..it, confirmed: signed })
 }
 
-// A time that's struck without having been confirmed is a rejected one.
+// A time that's closed without having been confirmed is a rejected one.
 export mutation strike_out_race(
   user: User,
   edit db: State,
@@ -137,7 +137,7 @@ export mutation strike_out_race(
       was = (old db).marks.row(id)
       db.marks.row(id)
         == if access.stands_in(old db, seen.value.id, id) {
-          was.map(it => Mark { ..it, struck: Statement { stamp: stamp(tx), reason } })
+          was.map(it => Mark { ..it, closed: Statement { stamp: stamp(tx), reason } })
         } else {
           was
         }
@@ -148,7 +148,7 @@ export mutation strike_out_race(
   races.check_seen(db, user, seen)
   ids = access.marks_to_strike(db, user, seen.value.id)
   statement = Statement { stamp: stamp(tx), reason }
-  change_all(edit db.marks, ids, it => Mark { ..it, struck: statement })
+  change_all(edit db.marks, ids, it => Mark { ..it, closed: statement })
 }
 
 fn change_all(edit marks: Marks, ids: [Text], change: pure fn(Mark) -> Mark) {

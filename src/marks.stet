@@ -26,19 +26,25 @@ pub data Mark {
   age_class: AgeClass,  // This is saved so that the public board never has to read a birth date.
   submitted: Stamp,
   confirmed: Stamp? = none,
-  struck: Statement? = none,
+
+  // A rejection, a striking out or an amendment closes a mark for good, and `status` says which. So
+  // this is none just while it's waiting or confirmed.
+  closed: Statement? = none,
   protest: Statement? = none,  // This is the open one. It moves to `rulings` once it's ruled on.
   rulings: List<Ruling> = [],
   race: Race? = none,  // This is none for a time that was submitted singly.
 
-  // A mark is never edited, so an amendment strikes it and adds another, in the official's name.
+  // A mark is never edited, so an amendment closes it and adds another, in the official's name.
   // Those are versions of one time, and each later one has the id of the first.
   is_amended: Bool = false,
   original_id: Text? = none,
 }
   where (@run.wind is not none) == @run.event.measures_wind
-    and (@protest is none or (@confirmed is not none and @struck is none))
-    and (not @is_amended or (@confirmed is none and @struck is not none))
+    and (@protest is none or (@confirmed is not none and @closed is none))
+    and (not @is_amended or (@confirmed is none and @closed is not none))
+
+// Earlier releases saved it under that name.
+pub Mark is store.Row { closed as "struck" }
 
 pub table Status | title: Str {
   waiting        | "Waiting"
@@ -50,9 +56,9 @@ pub table Status | title: Str {
 
 pub fn Mark.status(self) -> Status {
   claim (result is :confirmed | :struck_out) == (@confirmed is not none)
-  claim (result is :rejected | :struck_out | :amended) == (@struck is not none)
+  claim (result is :rejected | :struck_out | :amended) == (@closed is not none)
 
-  match (@confirmed is not none, @struck is not none) {
+  match (@confirmed is not none, @closed is not none) {
     (false, false) => :waiting
     (true, false) => :confirmed
     (false, true) => if @is_amended { :amended } else { :rejected }
@@ -90,20 +96,20 @@ pub fn Mark.is_signed_by(self, user_id: Str) -> Bool {
     original_id: _,
     submitted,
     confirmed,
-    struck,
+    closed,
     protest,
     rulings,
   } = self
 
   submitted.user_id == user_id
     or confirmed?.user_id == user_id
-    or struck?.stamp.user_id == user_id
+    or closed?.stamp.user_id == user_id
     or protest?.stamp.user_id == user_id
     or rulings.any(it => it.protest.stamp.user_id == user_id or it.verdict.stamp.user_id == user_id)
 }
 
 pub spec fn Mark.stands_at(self, day: Date, start: StartTime) -> Bool {
-  @struck is none and @run.date == day and @race?.start == start
+  @closed is none and @run.date == day and @race?.start == start
 }
 
 pub type Marks = store.Table<Text, Mark, store.InMemory, MarkIndexes>
@@ -136,10 +142,10 @@ pub MarkIndexes is store.Indexes<Text, Mark> {
     @origin.add(mark.origin())
     if mark.status() is :waiting or mark.protest is not none { @undecided.add(mark.submitted.at) }
     if mark.confirmed is not none { @public.add((mark.age_class.name, mark.run.event.name)) }
-    if mark.race is none and mark.struck is none { @single.add(mark.run.date) }
+    if mark.race is none and mark.closed is none { @single.add(mark.run.date) }
     if mark.race is some(race) {
       @race.add(race.id)
-      if mark.struck is none {
+      if mark.closed is none {
         @race_place.add(race.id)
         @race_start.add((mark.run.date, race.start.hour, race.start.minute))
       }

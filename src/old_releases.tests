@@ -12,7 +12,7 @@ import ../share/age_classes { AgeClass }
 import ../share/dates { day }
 import ../share/sprints { Run }
 import ./main { play_with }
-import ./marks { Mark, Ruling, Stamp, Statement }
+import ./marks { Race, Ruling, Stamp, Statement }
 import ./roles { Role }
 import ./state { Runner, RunnerName, UserName }
 
@@ -116,12 +116,27 @@ fn save_invitation(address: Str, name: UserName) {
 
 // ## Once there were races and amendments
 
+// `struck` is now called `closed`.
+pub data LaterMark {
+  id: Text,
+  run: Run,
+  age_class: AgeClass,
+  submitted: Stamp,
+  confirmed: Stamp? = none,
+  struck: Statement? = none,
+  protest: Statement? = none,
+  rulings: List<Ruling> = [],
+  race: Race? = none,
+  is_amended: Bool = false,
+  original_id: Text? = none,
+}
+
 // A store's State can't have a type parameter, so each shape of mark needs its own.
 data LaterState {
   names: store.Table<Text, UserName> = store.Table(),
   runners: store.Table<Text, Runner> = store.Table(),
   birth_dates: store.Table<Text, Private<Date>> = store.Table(),
-  marks: store.Table<Text, Mark> = store.Table(),
+  marks: store.Table<Text, LaterMark> = store.Table(),
 }
 
 LaterState is store.Tables
@@ -135,7 +150,7 @@ LaterState is saved_state.Stored {
 
 const later_database = saved_state.Database<LaterState>.new()
 
-pub fn save_later_marks(marks: [Mark]) {
+pub fn save_later_marks(marks: [LaterMark]) {
   with saved_state.Store = later_database.open_in("data", state.store_options) {
     later_database.change(rules.no_caller(), (db, _) => {
       for mark in marks { db.marks.put(mark.id, mark) }

@@ -10,8 +10,10 @@ import ./helpers {
   amended, confirm, confirm_all, entered, everyone, girl, has_hidden_character, hundred,
   look_at_race, mailed_code, race_id, sheet_of, signed_in, submitted, time_by_id,
 }
-import ./marks { Mark, Race, Stamp, Statement }
-import ./old_releases { Officials, play_after_upgrade, save_before_races, save_later_marks }
+import ./marks { Race, Stamp, Statement }
+import ./old_releases {
+  LaterMark, Officials, play_after_upgrade, save_before_races, save_later_marks,
+}
 import ./people
 import ./reset
 import ./runners
@@ -44,26 +46,35 @@ fn save_twins() {
 
   in_races = old_races.map(((id, meet, wind)) => {
     run = Run { ..hundred(id, 12.70, "2026-03-07", wind), meet }
-    Mark { id, run, age_class: :girls_2, submitted: ann, race: Race { id, start: clock("10:00") } }
+    LaterMark {
+      id,
+      run,
+      age_class: :girls_2,
+      submitted: ann,
+      race: Race { id, start: clock("10:00") },
+    }
   })
 
   struck = Statement { stamp: omar, reason: "No." }
   save_later_marks(
     in_races + [
-      Mark { ..bea("slip", 12.05, olga), struck, is_amended: true },
-      Mark {
+      LaterMark { ..bea("slip", 12.05, olga), struck, is_amended: true },
+      LaterMark {
         ..bea("right", 12.50, omar),
         struck: Statement { ..struck, stamp: ann },
         original_id: "slip",
       },
-      Mark { ..bea("afresh", 12.50, ann), confirmed: olga },
-      Mark { ..bea("rejected", 12.90, ann), struck: Statement { ..struck, reason: "\u{2800}" } },
+      LaterMark { ..bea("afresh", 12.50, ann), confirmed: olga },
+      LaterMark {
+        ..bea("rejected", 12.90, ann),
+        struck: Statement { ..struck, reason: "\u{2800}" },
+      },
     ]
   )
 }
 
-fn bea(id: Str, seconds: Seconds, submitted: Stamp) -> Mark {
-  Mark { id, run: hundred("bea", seconds, "2026-03-07"), age_class: :girls_2, submitted }
+fn bea(id: Str, seconds: Seconds, submitted: Stamp) -> LaterMark {
+  LaterMark { id, run: hundred("bea", seconds, "2026-03-07"), age_class: :girls_2, submitted }
 }
 
 test "a time that Olga confirmed keeps its record, though it's now known to be hers" {

@@ -104,7 +104,7 @@ export mutation dismiss(
 }
 
 fn ruled_on(mark: Mark, verdict: Statement, is_upheld: Bool) -> Mark {
-  claim result.protest is none and (result.struck is not none) == is_upheld
+  claim result.protest is none and (result.closed is not none) == is_upheld
   claim result.rulings.last() is some(ruling)
     and ruling.verdict == verdict
     and ruling.is_upheld == is_upheld
@@ -114,6 +114,6 @@ fn ruled_on(mark: Mark, verdict: Statement, is_upheld: Bool) -> Mark {
     ..mark,
     protest: none,
     rulings: mark.rulings + [Ruling { protest, verdict, is_upheld }],
-    struck: if is_upheld { verdict } else { none },
+    closed: if is_upheld { verdict } else { none },
   }
 }

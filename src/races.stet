@@ -37,11 +37,11 @@ export query open(viewer: User?, db: State, id: Text) -> RaceFile by anyone {
 
 fn striking_for(db: State, viewer: User?, marks: [Mark]) -> Striking? {
   claim (result is not none)
-    == (viewer is some(reader) and reader.role >= 1 and marks.any(it => it.struck is none))
+    == (viewer is some(reader) and reader.role >= 1 and marks.any(it => it.closed is none))
   claim if result is some(striking) { lists_singles(striking.singles, marks[0].run, db) }
 
   user = try viewer
-  standing = marks.filter(it => it.struck is none)
+  standing = marks.filter(it => it.closed is none)
   if standing.is_empty() or not access.decides_races(user) { return none }
 
   Striking {

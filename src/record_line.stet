@@ -125,7 +125,7 @@ pub proof fn single_times_go_by_date(marks: [Mark], mark: Mark) {
 // ## The rules, as the school would state them
 
 spec fn is_legal(mark: Mark) -> Bool {
-  mark.confirmed is not none and mark.struck is none and (mark.run.wind else 0.0) <= 2.0
+  mark.confirmed is not none and mark.closed is none and (mark.run.wind else 0.0) <= 2.0
 }
 
 spec fn beats(rival: Mark, mark: Mark) -> Bool {

@@ -20,7 +20,7 @@ fn ran(
   }
 
   if status is :confirmed | :struck_out { mark.confirmed = stamp }
-  if status is :rejected | :struck_out { mark.struck = Statement { stamp, reason: "False start." } }
+  if status is :rejected | :struck_out { mark.closed = Statement { stamp, reason: "False start." } }
   mark
 }
 

@@ -21,7 +21,7 @@ pub fn decisions_are_impartial(before: State, after: State, tx: Tx) -> Bool {
   after.marks.all_changes(before.marks, (_, was, now) => {
     mark = now else return true
     is_decision =
-      mark.confirmed != was?.confirmed or mark.struck != was?.struck or is_ruling(was, now)
+      mark.confirmed != was?.confirmed or mark.closed != was?.closed or is_ruling(was, now)
     if not is_decision { return true }
 
     earlier = was else return false
@@ -35,18 +35,18 @@ pub fn changes_are_signed(before: State, after: State, stamp: Stamp) -> Bool {
     mark = now else return was?.submitted.user_id == stamp.user_id
     (mark.submitted == was?.submitted or mark.submitted == stamp)
       and (mark.confirmed == was?.confirmed or mark.confirmed == stamp)
-      and (mark.struck == was?.struck or mark.struck?.stamp == stamp)
+      and (mark.closed == was?.closed or mark.closed?.stamp == stamp)
   })
 }
 
 pub fn history_is_kept(before: State, after: State) -> Bool {
   after.marks.all_changes(before.marks, (_, was, now) => {
     earlier = was else return true
-    later = now else return earlier.confirmed is none and earlier.struck is none
-    Mark { confirmed, struck, is_amended, protest, rulings, .. } = later
-    Mark { ..earlier, confirmed, struck, is_amended, protest, rulings } == later
+    later = now else return earlier.confirmed is none and earlier.closed is none
+    Mark { confirmed, closed, is_amended, protest, rulings, .. } = later
+    Mark { ..earlier, confirmed, closed, is_amended, protest, rulings } == later
       and (earlier.confirmed is none or confirmed == earlier.confirmed)
-      and (earlier.struck is none or later == earlier)
+      and (earlier.closed is none or later == earlier)
   })
 }
 
@@ -54,7 +54,7 @@ pub fn history_is_kept(before: State, after: State) -> Bool {
 pub fn new_reasons_can_be_read(before: State, after: State) -> Bool {
   after.marks.all_changes(before.marks, (_, was, now) => {
     mark = now else return true
-    (mark.struck == was?.struck or mark.is_amended or can_be_read(mark.struck))
+    (mark.closed == was?.closed or mark.is_amended or can_be_read(mark.closed))
       and (mark.protest == was?.protest or can_be_read(mark.protest))
       and (not is_ruling(was, now) or can_be_read(mark.rulings.last()?.verdict))
   })
@@ -83,7 +83,7 @@ pub fn ids_are_keys(before: State, after: State) -> Bool {
 pub fn adds_no_duplicate(before: State, after: State) -> Bool {
   after.marks.all_changes(before.marks, (id, was, now) => {
     mark = now else return true
-    if mark.struck is not none or (was is some(earlier) and stands_for(earlier, mark.run)) {
+    if mark.closed is not none or (was is some(earlier) and stands_for(earlier, mark.run)) {
       return true
     }
 
@@ -100,7 +100,7 @@ fn stands_alone(db: State, id: Str, run: Run) -> Bool {
   rows.all(((other_id, other)) => other_id == id or not stands_for(other, run))
 }
 
-fn stands_for(mark: Mark, run: Run) -> Bool { mark.struck is none and is_of(mark, run) }
+fn stands_for(mark: Mark, run: Run) -> Bool { mark.closed is none and is_of(mark, run) }
 
 // Whether `mark` is `run` in all but the meet's name.
 fn is_of(mark: Mark, run: Run) -> Bool {
@@ -173,7 +173,7 @@ fn can_share_a_race(mark: Mark, other: Mark) -> Bool {
   Run { runner_id, seconds, .. } = other.run
   mark.race == other.race
     and Run { ..mark.run, runner_id, seconds } == other.run
-    and (mark.run.runner_id != runner_id or mark.struck is not none or other.struck is not none)
+    and (mark.run.runner_id != runner_id or mark.closed is not none or other.closed is not none)
 }
 
 // Races that an earlier release told apart may have one name now. Those stay, but get no more
@@ -200,7 +200,7 @@ pub fn overfills_no_race(before: State, after: State) -> Bool {
 }
 
 // Tests each mark that's new in a race. `history_is_kept` stops a saved one from moving to another,
-// or coming back once it's struck out.
+// or coming back once it's closed.
 fn all_race_entries(before: State, after: State, rule: fn(Mark, Race) -> Bool) -> Bool {
   after.marks.all_changes(before.marks, (_, was, now) => {
     (none, some(mark)) = (was, now) else return true
@@ -255,7 +255,7 @@ fn is_recorded(earlier: Mark, later: Mark, stamp: Stamp) -> Bool {
   later.rulings == earlier.rulings + [ruling]
     and earlier.protest == ruling.protest
     and ruling.verdict.stamp == stamp
-    and if ruling.is_upheld { later.struck == ruling.verdict } else { later.struck is none }
+    and if ruling.is_upheld { later.closed == ruling.verdict } else { later.closed is none }
 }
 
 // ## Runners

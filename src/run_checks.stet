@@ -58,7 +58,7 @@ pub fn class_for(db: State, run: Run) -> AgeClass {
 }
 
 pub fn check_not_a_duplicate(db: State, run: Run) {
-  if db.marks_of(run.runner_id).any(it => it.struck is none and it.run.is_same_as(run)) {
+  if db.marks_of(run.runner_id).any(it => it.closed is none and it.run.is_same_as(run)) {
     fail calls.invalid("That time has already been submitted.")
   }
 }
@@ -94,7 +94,7 @@ spec fn is_not_too_fast(run: Run) -> Bool {
 
 pub spec fn is_not_a_duplicate(db: State, run: Run) -> Bool {
   every id: Text {
-    if db.marks.row(id) is some(mark) and mark.struck is none {
+    if db.marks.row(id) is some(mark) and mark.closed is none {
       Run { ..mark.run, meet: run.meet } != run
     }
   }

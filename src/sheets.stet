@@ -283,7 +283,7 @@ spec fn matches_one_race_at_most(db: State, sheet: Sheet) -> Bool {
 }
 
 spec fn is_joined(mark: Mark, sheet: Sheet) -> Bool {
-  mark.struck is none
+  mark.closed is none
     and mark.race?.start == sheet.start
     and (mark.run.date, mark.run.event) == (sheet.date, sheet.event)
     and name_key(mark.run.meet) == name_key(sheet.meet)
@@ -374,7 +374,7 @@ proof fn saving_adds_no_clash(before: State, after: State, marks: [Mark]) {
 
   claim every mark in marks {
     every id: Text {
-      if id != mark.id and after.marks.row(id) is some(other) and other.struck is none {
+      if id != mark.id and after.marks.row(id) is some(other) and other.closed is none {
         not other.run.is_same_as(mark.run)
       }
     }

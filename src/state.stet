@@ -134,13 +134,13 @@ pub fn State.is_public(self, runner_id: Str) -> Bool {
 // Returns a waiting or confirmed time that isn't in the class which the runner's details give.
 pub fn State.misplaced_mark(self, runner_id: Str) -> Mark? {
   claim (result is none) == every id: Text {
-    if @marks.row(id) is some(saved) and saved.run.runner_id == runner_id and saved.struck is none {
+    if @marks.row(id) is some(saved) and saved.run.runner_id == runner_id and saved.closed is none {
       @class_of(runner_id, saved.run.date) == saved.age_class
     }
   }
 
   @marks_of(runner_id).first_where(
-    mark => mark.struck is none and @class_of(runner_id, mark.run.date) != mark.age_class
+    mark => mark.closed is none and @class_of(runner_id, mark.run.date) != mark.age_class
   )
 }
 

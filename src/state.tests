@@ -36,7 +36,7 @@ fn statement_by(user_id: Str) -> marks.Statement {
 }
 
 fn strike(edit db: State, id: Str, user_id: Str) {
-  _ = db.marks.update(id, mark => { mark.struck = statement_by(user_id) })
+  _ = db.marks.update(id, mark => { mark.closed = statement_by(user_id) })
 }
 
 fn protest(edit db: State, id: Str, user_id: Str) {
@@ -48,8 +48,8 @@ fn protested_mark(db: State) -> Mark { db.marks.get("protested") else panic("it'
 fn rule(edit db: State, user_id: Str, is_upheld: Bool, strikes: Bool) {
   (mark, verdict) = (protested_mark(db), statement_by(user_id))
   ruling = marks.Ruling { protest: mark.protest else panic("it's protested"), verdict, is_upheld }
-  struck = if strikes { some(verdict) } else { none }
-  save(edit db, Mark { ..mark, protest: none, rulings: mark.rulings + [ruling], struck })
+  closed = if strikes { some(verdict) } else { none }
+  save(edit db, Mark { ..mark, protest: none, rulings: mark.rulings + [ruling], closed })
 }
 
 // Ann has entered Tia, and submitted four times for her. Ann is an official too.
@@ -245,7 +245,7 @@ test "no new reason is blank, and a protest that was saved with blank grounds ca
   (reason, may) = each(("No.\u{ad}", true), ("\u{ad} \u{ad}", false))
   given = marks.Statement { ..statement_by("olga"), reason }
   expect is_allowed("olga", db => {
-    _ = db.marks.update(each("waiting", "confirmed"), mark => { mark.struck = given })
+    _ = db.marks.update(each("waiting", "confirmed"), mark => { mark.closed = given })
   }) == may
 
   expect is_allowed("olga", db => {
@@ -268,7 +268,7 @@ test "no new reason is blank, and a protest that was saved with blank grounds ca
 
 fn close_as_amended(edit db: State, id: Str, user_id: Str) {
   mark = db.marks.get(id) else panic("it's in the sample")
-  save(edit db, Mark { ..mark, struck: statement_by(user_id), is_amended: true })
+  save(edit db, Mark { ..mark, closed: statement_by(user_id), is_amended: true })
 }
 
 fn replacement_by(user_id: Str, id: Str = "new") -> Mark {

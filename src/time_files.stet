@@ -75,7 +75,7 @@ pub fn file_without_records(db: State, viewer: User?, mark: Mark) -> TimeFile {
     latest: versions.first_where(it => not it.is_amended).map(it => shown_times.shown(db, it)),
     actions: access.actions(db, viewer, mark),
     effects: [],
-    is_second_try: that_day.any(it => it.struck is not none),
+    is_second_try: that_day.any(it => it.closed is not none),
     has_disputed_wind: that_day.any(it => it.run.is_wind_assisted() != mark.run.is_wind_assisted()),
   }
 }
@@ -107,7 +107,7 @@ fn honour_of(mark: Mark, rivals: [Mark]) -> Honour {
 fn entries_of(db: State, viewer: User?, mark: Mark, versions: [Mark]) -> List<Entry> {
   var entries: List<Entry> = [entry(db, :submitted, versions[0].submitted)]
   for version in versions {
-    if version.is_amended and version.struck is some(amendment) {
+    if version.is_amended and version.closed is some(amendment) {
       entries.push(entry(db, :amended, amendment.stamp, amendment.reason))
     }
   }
@@ -126,9 +126,9 @@ fn entries_of(db: State, viewer: User?, mark: Mark, versions: [Mark]) -> List<En
     entries.push(entry(db, :protested, protest.stamp, access.grounds(viewer, protest)))
   }
 
-  if mark.struck is some(struck) and not mark.rulings.any(it => it.is_upheld) {
+  if mark.closed is some(closing) and not mark.rulings.any(it => it.is_upheld) {
     step: Step = if mark.status() is :rejected { :rejected } else { :struck_out }
-    entries.push(entry(db, step, struck.stamp, struck.reason))
+    entries.push(entry(db, step, closing.stamp, closing.reason))
   }
 
   entries

@@ -38,7 +38,7 @@ spec fn has_every_birth_date(db: State) -> Bool {
 
 spec fn has_marks_in_class(db: State) -> Bool {
   every id: Text {
-    if db.marks.row(id) is some(mark) and mark.struck is none {
+    if db.marks.row(id) is some(mark) and mark.closed is none {
       db.class_of(mark.run.runner_id, mark.run.date) == mark.age_class
     }
   }
@@ -55,8 +55,8 @@ pub spec fn has_no_duplicates(db: State) -> Bool {
 }
 
 spec fn are_duplicates(mark: Mark, other: Mark) -> Bool {
-  mark.struck is none
-    and other.struck is none
+  mark.closed is none
+    and other.closed is none
     and Run { ..mark.run, meet: other.run.meet } == other.run
 }
 
@@ -78,7 +78,7 @@ pub spec fn fit_together(mark: Mark, other: Mark) -> Bool {
       and mark.run.date == other.run.date
       and mark.run.event == other.run.event
       and mark.run.wind == other.run.wind
-      and if mark.struck is none and other.struck is none {
+      and if mark.closed is none and other.closed is none {
         mark.run.runner_id != other.run.runner_id
       }
   }
@@ -120,7 +120,7 @@ spec fn is_beyond_argument(mark: Mark) -> Bool {
   mark.confirmed?.user_id != mark.submitted.user_id
     and (mark.run.event is :m400 or mark.run.wind is not none)
     and every ruling in mark.rulings {
-      if ruling.is_upheld { mark.struck is not none }
+      if ruling.is_upheld { mark.closed is not none }
     }
 }
 
@@ -134,9 +134,9 @@ spec fn has_different_protesters(mark: Mark) -> Bool {
 
 // Nobody takes away a time that they've protested, whether by a ruling or after one.
 spec fn no_protester_struck(mark: Mark) -> Bool {
-  if mark.confirmed is not none and mark.struck is some(struck) {
+  if mark.confirmed is not none and mark.closed is some(closing) {
     every i in 0..mark.rulings.size {
-      mark.rulings[i].protest.stamp.user_id != struck.stamp.user_id
+      mark.rulings[i].protest.stamp.user_id != closing.stamp.user_id
     }
   }
 }
