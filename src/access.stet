@@ -193,14 +193,14 @@ pub type Action = confirm | reject | withdraw | strike_out | protest | uphold | 
 // Who may do what to a time, as the school would state it. The tables below are proved to agree.
 pub spec fn is_allowed(db: State, user_id: Text, role: Int, action: Action, mark: Mark) -> Bool {
   is_waiting = mark.confirmed is none and mark.closed is none
-  is_standing = mark.confirmed is not none and mark.closed is none and mark.protest is none
+  is_unchallenged = mark.confirmed is not none and mark.closed is none and mark.protest is none
   is_impartial = role >= 1 and not links.belongs_to(db.marks, user_id, mark)
   has_protested = mark.rulings.any(it => it.protest.stamp.user_id == user_id)
   match action {
     :withdraw => is_waiting and user_id == mark.submitted.user_id
     :confirm | :reject => is_waiting and is_impartial
-    :strike_out => is_standing and is_impartial and not has_protested
-    :protest => is_standing and not has_protested
+    :strike_out => is_unchallenged and is_impartial and not has_protested
+    :protest => is_unchallenged and not has_protested
     :uphold | :dismiss => is_impartial
       and not has_protested
       and mark.protest is some(open)
@@ -253,13 +253,14 @@ fn is_serving_official(account: Member) -> Bool {
 fn refusal(db: State, user_id: Str, role: Int, action: Action, mark: Mark) -> Str? {
   claim (result is none) == is_allowed(db, user_id, role, action, mark)
 
-  is_submitter = if action is :withdraw {
+  // Any chain of links bars an official from deciding, but gives nobody the right to withdraw.
+  is_theirs = if action is :withdraw {
     mark.submitted.user_id == user_id
   } else {
     links.is_theirs(db.marks, user_id, mark)
   }
 
-  if wrong_person(action, is_official(role), is_submitter) is some(reason) { return reason }
+  if wrong_person(action, is_official(role), is_theirs) is some(reason) { return reason }
   if wrong_status(action, mark.status()) is some(reason) { return reason }
   if mark.status() is :waiting { none } else { wrong_protest(action, protest_for(user_id, mark)) }
 }
@@ -273,7 +274,7 @@ fn protest_for(user_id: Str, mark: Mark) -> Protest {
 }
 
 // In these tables, the first row that matches wins.
-table wrong_person(action: Action, officiates: Bool, is_submitter: Bool) -> Str? {
+table wrong_person(action: Action, officiates: Bool, is_theirs: Bool) -> Str? {
   :protest  | _     | _     => none
   :withdraw | _     | true  => none
   :withdraw | _     | false => "Only the person who submitted a time can withdraw it."
@@ -305,7 +306,7 @@ table wrong_protest(action: Action, protest: Protest) -> Str? {
 // ## Acting on a whole race
 
 // Whether the time with this id is in the race, and is waiting or confirmed.
-pub spec fn stands_in(db: State, race_id: Text, id: Text) -> Bool {
+pub spec fn has_place_in(db: State, race_id: Text, id: Text) -> Bool {
   db.marks.row(id) is some(mark) and mark.race?.id == race_id and mark.closed is none
 }
 
@@ -316,8 +317,8 @@ pub spec fn may_confirm_in(db: State, user: User, race_id: Text, id: Text) -> Bo
 }
 
 pub spec fn may_strike_race(db: State, user: User, race_id: Text) -> Bool {
-  any id: Text { stands_in(db, race_id, id) } and every id: Text {
-    if stands_in(db, race_id, id) and db.marks.row(id) is some(mark) {
+  any id: Text { has_place_in(db, race_id, id) } and every id: Text {
+    if has_place_in(db, race_id, id) and db.marks.row(id) is some(mark) {
       may_turn_down(db, user, mark)
     }
   }
@@ -350,20 +351,20 @@ pub fn marks_to_confirm(db: State, user: User, race_id: Str) -> List<Text> {
 pub fn marks_to_strike(db: State, user: User, race_id: Str) -> List<Text> {
   claim succeeds == may_strike_race(db, user, race_id)
   claim if succeeds {
-    every id: Text { result.has(id) == stands_in(db, race_id, id) }
+    every id: Text { result.has(id) == has_place_in(db, race_id, id) }
   }
 
-  standing = db.ids_in_race(race_id).filter(id => db.marks.get(id)?.closed is none)
-  if standing.is_empty() {
+  unclosed = db.ids_in_race(race_id).filter(id => db.marks.get(id)?.closed is none)
+  if unclosed.is_empty() {
     fail calls.forbidden("This race has no time left to strike out.")
   }
 
-  reasons = standing.filter_map(id => obstacle_to_striking(db, user, try db.marks.get(id)))
+  reasons = unclosed.filter_map(id => obstacle_to_striking(db, user, try db.marks.get(id)))
   if not reasons.is_empty() {
     fail calls.forbidden("Nothing was struck out. {reasons.join(" ")}")
   }
 
-  standing
+  unclosed
 }
 
 // Names a waiting or confirmed time, and says why the user may not reject it or strike it out.

@@ -59,7 +59,7 @@ export mutation amend(
   id = tx.new_id()
   race = race_for(db, edit tx, wrong, wind)
   right = Mark { id, run, age_class, race, submitted: stamp(tx), original_id: wrong.first_id() }
-  reason = "From {figures(wrong.run)} to {figures(run)}."
+  reason = "From {seconds_and_wind(wrong.run)} to {seconds_and_wind(run)}."
   closing = Statement { stamp: stamp(tx), reason }
   db.marks.put(seen.value.id, Mark { ..wrong, closed: closing, is_amended: true })
   db.marks.insert(id, right)
@@ -97,7 +97,7 @@ fn race_for(db: State, edit tx: Tx, wrong: Mark, wind: Wind?) -> Race? {
   Race { ..race, id: ids.for_new_race(db, ids.new_parts(edit tx)) }
 }
 
-fn figures(run: Run) -> Text {
+fn seconds_and_wind(run: Run) -> Text {
   if run.wind is none { "{run.seconds}" } else { "{run.seconds} at {run.wind_text()}" }
 }
 

@@ -136,7 +136,7 @@ export mutation strike_out_race(
     every id: Text {
       was = (old db).marks.row(id)
       db.marks.row(id)
-        == if access.stands_in(old db, seen.value.id, id) {
+        == if access.has_place_in(old db, seen.value.id, id) {
           was.map(it => Mark { ..it, closed: Statement { stamp: stamp(tx), reason } })
         } else {
           was

@@ -186,8 +186,8 @@ test "a lone admin is told that nobody can decide their own time, and can decide
 }
 
 type Part = bystander | submitter | protester
-type Standing = serving | demoted | disabled | only_invited
-data Colleague { role: Role, part: Part, standing: Standing }
+type Account = serving | demoted | disabled | only_invited
+data Colleague { role: Role, part: Part, account: Account }
 type Colleagues = List<Colleague> where it.size <= 3
 
 // Has everyone play their part in one time, and leaves the last submission or protest undecided.
@@ -222,7 +222,7 @@ test "the desk says that every official is involved just when nobody's decision 
     (admin, ours) = (signed_in("admin"), school())
     var parts: List<(TestClient, Part)> = [(admin, admins_part)]
     for i, colleague in colleagues {
-      if colleague.standing is :only_invited {
+      if colleague.account is :only_invited {
         admin.send(Server.people.invite("p{i}", "p{i}@example.com", colleague.role))
       } else {
         parts.push((invited("p{i}", colleague.role).0, colleague.part))
@@ -233,8 +233,8 @@ test "the desk says that every official is involved just when nobody's decision 
     admin.send(Server.people.set_disabled(id_of(admin, "olga"), true))
     for i, colleague in colleagues {
       id = id_of(admin, "p{i}")
-      if colleague.standing is :demoted { admin.send(Server.people.set_role(id, :coach)) }
-      if colleague.standing is :disabled { admin.send(Server.people.set_disabled(id, true)) }
+      if colleague.account is :demoted { admin.send(Server.people.set_role(id, :coach)) }
+      if colleague.account is :disabled { admin.send(Server.people.set_disabled(id, true)) }
     }
 
     told = advice(admin.open_tab("/desk"))

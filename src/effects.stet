@@ -17,7 +17,7 @@ pub fn of_confirming(db: State, mark: Mark, rivals: [Mark]) -> List<Text> {
     return ["It wouldn't be a record, but {listed(db, dropped)} would leave the line of holders."]
   }
 
-  headline: Text = "It would {feat(db, mark, standing_in(rivals))}."
+  headline: Text = "It would {feat(db, mark, distinct_holders(rivals))}."
   if dropped.is_empty() { return [headline] }
   [headline, "Going by the race dates, {listed(db, dropped)} would leave the line of holders."]
 }
@@ -30,10 +30,10 @@ pub fn of_confirming_together(db: State, marks: [Mark]) -> List<Text> {
 
   for_each_class(db, marks, (in_class, rivals) => {
     Change { joined, dropped } = change_between(rivals, rivals + in_class.map(as_confirmed))
-    standing = standing_in(rivals)
+    holders = distinct_holders(rivals)
     var by_feat = Map<Text, List<Mark>>()
     for mark in joined {
-      by_feat.get_or_insert(feat(db, mark, standing), []).push(mark)
+      by_feat.get_or_insert(feat(db, mark, holders), []).push(mark)
     }
 
     headlines: List<Text> = if joined.is_empty() {
@@ -47,13 +47,13 @@ pub fn of_confirming_together(db: State, marks: [Mark]) -> List<Text> {
 }
 
 // What a mark that joins the line would do.
-fn feat(db: State, mark: Mark, standing: [Mark]) -> Text {
-  others = standing.filter(it => it.run.runner_id != mark.run.runner_id)
-  if standing.is_empty() {
+fn feat(db: State, mark: Mark, holders: [Mark]) -> Text {
+  others = holders.filter(it => it.run.runner_id != mark.run.runner_id)
+  if holders.is_empty() {
     "be the first record in this class and event"
-  } else if mark.run.seconds < standing[0].run.seconds {
-    "take the record from {listed(db, standing)}"
-  } else if mark.run.seconds > standing[0].run.seconds {
+  } else if mark.run.seconds < holders[0].run.seconds {
+    "take the record from {listed(db, holders)}"
+  } else if mark.run.seconds > holders[0].run.seconds {
     "join the line as a former record"
   } else if others.is_empty() {
     "equal their own record ({mark.run.seconds})"
@@ -63,7 +63,7 @@ fn feat(db: State, mark: Mark, standing: [Mark]) -> Text {
 }
 
 // A mark for each runner who holds the record, even if they've run it more than once.
-fn standing_in(marks: [Mark]) -> List<Mark> {
+fn distinct_holders(marks: [Mark]) -> List<Mark> {
   var runners = Set<Text>()
   holders_of(marks).filter(it => runners.add(it.run.runner_id))
 }
@@ -90,11 +90,11 @@ fn outcome_of_striking(db: State, change: Change, after: [Mark]) -> Text {
     return "Striking it out wouldn't change the records."
   }
 
-  standing = standing_in(after)
-  if standing.is_empty() {
+  holders = distinct_holders(after)
+  if holders.is_empty() {
     "Striking it out would leave the record vacant."
   } else {
-    "Striking it out would leave the record with {listed(db, standing)}."
+    "Striking it out would leave the record with {listed(db, holders)}."
   }
 }
 

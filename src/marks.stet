@@ -108,7 +108,8 @@ pub fn Mark.is_signed_by(self, user_id: Str) -> Bool {
     or rulings.any(it => it.protest.stamp.user_id == user_id or it.verdict.stamp.user_id == user_id)
 }
 
-pub spec fn Mark.stands_at(self, day: Date, start: StartTime) -> Bool {
+// Whether it's waiting or confirmed in a race that started then.
+pub spec fn Mark.has_place_at(self, day: Date, start: StartTime) -> Bool {
   @closed is none and @run.date == day and @race?.start == start
 }
 

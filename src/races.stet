@@ -41,12 +41,12 @@ fn striking_for(db: State, viewer: User?, marks: [Mark]) -> Striking? {
   claim if result is some(striking) { lists_singles(striking.singles, marks[0].run, db) }
 
   user = try viewer
-  standing = marks.filter(it => it.closed is none)
-  if standing.is_empty() or not access.decides_races(user) { return none }
+  unclosed = marks.filter(it => it.closed is none)
+  if unclosed.is_empty() or not access.decides_races(user) { return none }
 
   Striking {
-    effects: effects.of_striking_together(db, standing),
-    obstacles: standing.filter_map(it => access.obstacle_to_striking(db, user, it)),
+    effects: effects.of_striking_together(db, unclosed),
+    obstacles: unclosed.filter_map(it => access.obstacle_to_striking(db, user, it)),
     singles: access.singles_beside(db, user, marks[0].run).map(it => shown_times.shown(db, it)),
   }
 }

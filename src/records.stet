@@ -93,14 +93,14 @@ fn reigns_of(line: [ShownTime]) -> List<Reign> {
 
     var next = Reign { seconds: holder.run.seconds, holders: [holder], began: holder.run.date }
     if not reigns.is_empty() {
-      edit standing = reigns[reigns.size - 1]
-      if standing.seconds == next.seconds {
-        standing.holders.push(holder)
+      edit current = reigns[reigns.size - 1]
+      if current.seconds == next.seconds {
+        current.holders.push(holder)
         continue
       }
 
-      standing.ended = next.began
-      next.margin = standing.seconds - next.seconds
+      current.ended = next.began
+      next.margin = current.seconds - next.seconds
     }
 
     reigns.push(next)

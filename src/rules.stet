@@ -83,24 +83,27 @@ pub fn ids_are_keys(before: State, after: State) -> Bool {
 pub fn adds_no_duplicate(before: State, after: State) -> Bool {
   after.marks.all_changes(before.marks, (id, was, now) => {
     mark = now else return true
-    if mark.closed is not none or (was is some(earlier) and stands_for(earlier, mark.run)) {
+    if mark.closed is not none
+        or (was is some(earlier) and is_unclosed_mark_of(earlier, mark.run)) {
       return true
     }
 
-    stands_alone(after, id, mark.run)
+    has_no_duplicate(after, id, mark.run)
   })
 }
 
-fn stands_alone(db: State, id: Str, run: Run) -> Bool {
+fn has_no_duplicate(db: State, id: Str, run: Run) -> Bool {
   claim result == every other_id: Text {
-    if db.marks.row(other_id) is some(other) { other_id == id or not stands_for(other, run) }
+    if db.marks.row(other_id) is some(other) {
+      other_id == id or not is_unclosed_mark_of(other, run)
+    }
   }
 
   rows = db.marks.all_with_key(it => it.runner, run.runner_id).to_list()
-  rows.all(((other_id, other)) => other_id == id or not stands_for(other, run))
+  rows.all(((other_id, other)) => other_id == id or not is_unclosed_mark_of(other, run))
 }
 
-fn stands_for(mark: Mark, run: Run) -> Bool { mark.closed is none and is_of(mark, run) }
+fn is_unclosed_mark_of(mark: Mark, run: Run) -> Bool { mark.closed is none and is_of(mark, run) }
 
 // Whether `mark` is `run` in all but the meet's name.
 fn is_of(mark: Mark, run: Run) -> Bool {

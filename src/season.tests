@@ -22,7 +22,7 @@ import ./times
 
 with scenarios
 
-table Fate   | is_public: Bool | stands: Bool {
+table Fate   | is_public: Bool | stays_confirmed: Bool {
   confirmed  | true            | true
   protested  | true            | true
   dismissed  | true            | true
@@ -67,7 +67,7 @@ fn Race.event(self) -> Event {
   if @distance == 3 { :m200 } else { :m100 }
 }
 
-fn Race.counts(self) -> Bool { @fate.stands and @wind < 3 }
+fn Race.counts(self) -> Bool { @fate.stays_confirmed and @wind < 3 }
 
 fn Race.is_in(self, age_class: AgeClass, event: Event) -> Bool {
   @meet.age_class == age_class and @event() == event

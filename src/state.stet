@@ -110,11 +110,11 @@ pub fn State.marks_in_race(self, race_id: Str) -> List<Mark> {
 // The waiting and confirmed marks of every race that started then.
 pub fn State.marks_started(self, day: Date, start: StartTime) -> List<Mark> {
   claim every mark in result {
-    mark.stands_at(day, start) and any id: Text { @marks.row(id) == mark }
+    mark.has_place_at(day, start) and any id: Text { @marks.row(id) == mark }
   }
 
   claim every id: Text {
-    if @marks.row(id) is some(mark) and mark.stands_at(day, start) { result.has(mark) }
+    if @marks.row(id) is some(mark) and mark.has_place_at(day, start) { result.has(mark) }
   }
 
   @marks.all_with_key(it => it.race_start, (day, start.hour, start.minute)).values()

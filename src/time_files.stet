@@ -1,4 +1,4 @@
-// Everything that's on file about one time: where it stands, who decided what, and what the viewer
+// Everything that's on file about one time: its status, who decided what, and what the viewer
 // may do about it.
 import time { Date }
 import server/backend { User }
