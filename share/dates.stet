@@ -22,6 +22,23 @@ pub fn on_the_clock(start: StartTime) -> Text {
   "{start.hour.zero_pad(2)}:{start.minute.zero_pad(2)}"
 }
 
+// A time with no start may have been run at any minute of its day, so it has a first and a last.
+// They're numbers, which sort faster than dates do.
+pub fn first_minute(day: Date, start: StartTime?) -> Int { minute_of(day, start, unknown: 0) }
+
+// Sorting by this puts a day's races in order, with its single times last.
+pub fn last_minute(day: Date, start: StartTime?) -> Int {
+  minute_of(day, start, unknown: end_of_day)
+}
+
+// This is after every start, and before the next day.
+const end_of_day = 24 * 60
+
+fn minute_of(day: Date, start: StartTime?, unknown: Int) -> Int {
+  minute = if start is some(known) { known.hour * 60 + known.minute } else { unknown }
+  day.day_number() * (end_of_day + 1) + minute
+}
+
 // How long it was from one day to a later one, rounded down.
 pub fn span(first: Date, last: Date) -> Text {
   all_months = first.months_until(last)

@@ -4,7 +4,7 @@ import ./access
 import ./effects
 import ./marks { Mark }
 import ./races { ShownRace }
-import ./record_line { latest }
+import ./record_line { last_minute }
 import ./state { State, database }
 import ./time_files { TimeFile, file_of, file_without_records }
 
@@ -51,7 +51,7 @@ export query stuck(user: User, request: Request) -> List<Text> {
 fn pile_of(db: State, user: User, marks: [Mark]) -> Pile {
   var cards = List<Card>()
   for mark in marks.sorted_by(
-    it => (not access.may_decide(db, user.id, user.role, it), latest(it))
+    it => (not access.may_decide(db, user.id, user.role, it), last_minute(it))
   ) {
     if cards.size == cards_shown { break }
 

@@ -1,5 +1,6 @@
 // The line of record holders in one class and event. It's never saved, but worked out from the
 // marks whenever it's wanted, so it can't fall behind a confirmation or a striking out.
+import ../share/dates
 import ../share/sprints { Run }
 import ./marks { Mark, Race }
 
@@ -7,19 +8,9 @@ pub fn counts(mark: Mark) -> Bool {
   mark.status() is :confirmed and not mark.run.is_wind_assisted()
 }
 
-// A time with no start may have been run at any minute of its day, so each mark has an earliest and
-// a latest. They're numbers, which sort faster than dates do.
-fn earliest(mark: Mark) -> Int { minute_of(mark, unknown: 0) }
+fn first_minute(mark: Mark) -> Int { dates.first_minute(mark.run.date, mark.race?.start) }
 
-pub fn latest(mark: Mark) -> Int { minute_of(mark, unknown: end_of_day) }
-
-// This is after every start, and before the next day.
-const end_of_day = 24 * 60
-
-fn minute_of(mark: Mark, unknown: Int) -> Int {
-  minute = if mark.race is some(race) { race.start.hour * 60 + race.start.minute } else { unknown }
-  mark.run.date.day_number() * (end_of_day + 1) + minute
-}
+pub fn last_minute(mark: Mark) -> Int { dates.last_minute(mark.run.date, mark.race?.start) }
 
 // Returns each mark that set or equalled the record, oldest first.
 pub fn line_of(marks: [Mark]) -> List<Mark> {
@@ -27,7 +18,7 @@ pub fn line_of(marks: [Mark]) -> List<Mark> {
   claim is_oldest_first(result) and never_slows(result) and has_ties_by_start(result)
 
   records = fast_enough(marks).filter(counts)
-  line = records.sorted_by(mark => (-mark.run.seconds.units, latest(mark)))
+  line = records.sorted_by(mark => (-mark.run.seconds.units, last_minute(mark)))
   proof minutes_follow_the_clock(line)
   prove every mark in line { marks.has(mark) and was_a_record(mark, marks) }
   line
@@ -58,23 +49,24 @@ fn ahead_of_all_faster(by_speed: [Mark]) -> List<Mark> {
   for at, mark in by_speed {
     invariant every minute: Int {
       (minute < first_so_far)
-        == (minute < Int.max_value()
-          and every i in 0..at { not counts(by_speed[i]) or minute < earliest(by_speed[i]) })
+        == (minute < Int.max_value() and every i in 0..at {
+          not counts(by_speed[i]) or minute < first_minute(by_speed[i])
+        })
     }
 
     invariant every minute: Int {
       (minute < first_faster)
         == (minute < Int.max_value() and every i in 0..at {
-          not beats(by_speed[i], by_speed[at - 1]) or minute < earliest(by_speed[i])
+          not beats(by_speed[i], by_speed[at - 1]) or minute < first_minute(by_speed[i])
         })
     }
 
     invariant found == by_speed[..at].filter(it => led(it, by_speed))
 
     if at > 0 and by_speed[at - 1].run.seconds < mark.run.seconds { first_faster = first_so_far }
-    prove (latest(mark) < first_faster) == led(mark, by_speed)
-    if latest(mark) < first_faster { found.push(mark) }
-    if counts(mark) { first_so_far = min(first_so_far, earliest(mark)) }
+    prove (last_minute(mark) < first_faster) == led(mark, by_speed)
+    if last_minute(mark) < first_faster { found.push(mark) }
+    if counts(mark) { first_so_far = min(first_so_far, first_minute(mark)) }
   }
 
   found
@@ -89,7 +81,7 @@ pub fn holders_of(marks: [Mark]) -> List<Mark> {
 
   counted = marks.filter(counts)
   record = counted.min_by(mark => mark.run.seconds.units) else return []
-  counted.filter(mark => mark.run.seconds == record.run.seconds).sorted_by(latest)
+  counted.filter(mark => mark.run.seconds == record.run.seconds).sorted_by(last_minute)
 }
 
 // ## What mustn't happen
@@ -110,7 +102,7 @@ pub proof fn the_line_ends_in_the_holders(marks: [Mark], mark: Mark) {
     line_of(marks).has(first) and is_unbeaten(first, marks)
   }
 
-  prove if line_of(marks).last() is some(latest) { marks.has(latest) and is_legal(latest) }
+  prove if line_of(marks).last() is some(last) { marks.has(last) and is_legal(last) }
 }
 
 // Among single times, as all were before there were races, only a day's fastest joins the line.
@@ -185,12 +177,14 @@ pub spec fn are_in_order_if_tied(run: Run, race: Race?, next_run: Run, next_race
 proof fn minutes_follow_the_clock(marks: [Mark]) {
   claim every first in marks {
     every second in marks {
-      (latest(first) < earliest(second)) == is_known_to_follow(second, first)
-        and if latest(first) <= latest(second) { first.run.date <= second.run.date }
+      (last_minute(first) < first_minute(second)) == is_known_to_follow(second, first)
+        and if last_minute(first) <= last_minute(second) { first.run.date <= second.run.date }
     }
   }
 }
 
 spec fn led(mark: Mark, rivals: [Mark]) -> Bool {
-  every rival in rivals { not beats(rival, mark) or latest(mark) < earliest(rival) }
+  every rival in rivals {
+    not beats(rival, mark) or last_minute(mark) < first_minute(rival)
+  }
 }

@@ -1,5 +1,4 @@
 // The first screen: every current record, for anyone to see.
-import time { Date }
 import ../../share/age_classes { AgeClass, Division }
 import ../../share/dates
 import ../../src/records { Record }
@@ -11,7 +10,7 @@ view BoardScreen() at "/" in Shell {
   live board = await Server.records.board()
   live newest = @board
     .filter(it => not it.holders.is_empty())
-    .max_by(it => when_run(it.holders[it.holders.size - 1]))
+    .max_by(it => last_minute(it.holders[it.holders.size - 1]))
 
   <title>"Sprint Records"</title>
   <header class="masthead">
@@ -33,18 +32,15 @@ view BoardScreen() at "/" in Shell {
   }
 }
 
-// Within a day, single times go last. A record's holders come in this order.
-fn when_run(shown: ShownTime) -> (Date, Int) {
-  minute = if shown.race is some(race) { race.start.hour * 60 + race.start.minute } else { 24 * 60 }
-  (shown.run.date, minute)
-}
+// A record's holders come in this order.
+fn last_minute(shown: ShownTime) -> Int { dates.last_minute(shown.run.date, shown.race?.start) }
 
 // Each holder from the record's latest race, or its latest single time. A tie goes to whoever is
 // first on the plaque.
 fn latest_holders(record: Record) -> List<ShownTime> {
   last = record.holders.last() else return []
   tied = names_of(record.holders).flat_map(
-    name => record.holders.filter(it => it.runner == name and when_run(it) == when_run(last))
+    name => record.holders.filter(it => it.runner == name and last_minute(it) == last_minute(last))
   )
   if tied[0].race is none { tied[..1] } else { tied.filter(it => it.race == tied[0].race) }
 }
