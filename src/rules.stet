@@ -112,6 +112,14 @@ fn is_of(mark: Mark, run: Run) -> Bool {
     and (event, seconds, wind, date) == (run.event, run.seconds, run.wind, run.date)
 }
 
+pub fn new_times_are_in_class(before: State, after: State) -> Bool {
+  after.marks.all_new_values(
+    before.marks,
+    it => (it.run, it.age_class),
+    ((run, age_class)) => after.class_of(run.runner_id, run.date) == age_class,
+  )
+}
+
 // ## Amendments
 
 // The change that closes the wrong figures adds the right ones, and the other way round.
@@ -313,13 +321,22 @@ pub fn corrections_are_fair(before: State, after: State, stamp: Stamp, role: Int
   })
 }
 
+pub fn corrections_keep_classes(before: State, after: State) -> Bool {
+  all_edited_runners(before, after, id => after.misplaced_mark(id) is none)
+}
+
 // Tests the id of each runner whose details, including their birth date, were edited or removed.
-pub fn all_edited_runners(before: State, after: State, rule: fn(Text) -> Bool) -> Bool {
+fn all_edited_runners(before: State, after: State, rule: fn(Text) -> Bool) -> Bool {
   after.runners.all_changes(before.runners, (id, was, _) => was is none or rule(id))
     and after.birth_dates.all_changes(before.birth_dates, (id, was, _) => was is none or rule(id))
 }
 
 // ## Names
+
+pub fn only_admins_name_others(before: State, after: State, tx: Tx) -> Bool {
+  after.names.all_changes(before.names, (id, _, _) => id == tx.user_id)
+    or tx.role >= Role.admin.rank()
+}
 
 pub fn new_account_names_are_free(before: State, after: State) -> Bool {
   after.names.all_new_values(

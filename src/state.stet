@@ -185,112 +185,129 @@ pub State is saved_state.Stored {
 
   // This runs after every change, whichever mutation, job or sign-up made it. If a rule is broken,
   // nothing is saved. state.tests breaks each of them on purpose.
+  //
+  // The rules have the sections and the order that they have in rules.stet. Stet needs a new name
+  // for each one's result, with `proved require` on the next line, so that's its function's name. A
+  // helper could save the repeat, but `stet review` would then no longer see the rules.
   fn rules(before: State, after: State, edit tx: saved_state.Tx) {
-    // A new table won't compile until it's listed here. Give it a rule, or write `name: _`.
-    State { names, runners: _, birth_dates: _, marks: _ } = after
+    // A new table won't compile until it's listed here. Give it a rule too.
+    State { names: _, runners: _, birth_dates: _, marks: _ } = after
 
-    only_own_name = names.all_changes(before.names, (member_id, _, _) => member_id == tx.user_id)
-    own_name = tx.keeps_rule(
-      "only an admin can set someone else's name",
-      only_own_name or tx.role >= Role.admin.rank(),
-    )
-    proved require own_name
+    // ## Times
 
-    unborrowed = tx.keeps_rule(
-      "no account is given another's name",
-      rules.new_account_names_are_free(before, after),
-    )
-    proved require unborrowed
-
-    still_signed = tx.keeps_rule(
-      "the name on a past act never changes or goes",
-      rules.signatures_are_kept(before, after),
-    )
-    proved require still_signed
-
-    impartial = tx.keeps_rule(
+    decisions_are_impartial = tx.keeps_rule(
       "only an official who didn't submit a time decides on it",
       rules.decisions_are_impartial(before, after, tx),
     )
-    proved require impartial
+    proved require decisions_are_impartial
 
-    signed = tx.keeps_rule(
+    changes_are_signed = tx.keeps_rule(
       "nobody acts on a time in someone else's name",
       rules.changes_are_signed(before, after, stamp(tx)),
     )
-    proved require signed
+    proved require changes_are_signed
 
-    permanent = tx.keeps_rule(
+    history_is_kept = tx.keeps_rule(
       "a time and its decisions are never rewritten",
       rules.history_is_kept(before, after),
     )
-    proved require permanent
+    proved require history_is_kept
 
-    explained =
+    new_reasons_can_be_read =
       tx.keeps_rule("no new reason is blank", rules.new_reasons_can_be_read(before, after))
-    proved require explained
+    proved require new_reasons_can_be_read
 
-    whole = tx.keeps_rule(
-      "an amendment replaces a waiting time's figures, and nothing else",
-      rules.amendments_are_whole(before, after),
-    )
-    proved require whole
-
-    already_run = tx.keeps_rule(
+    races_have_been_run = tx.keeps_rule(
       "no time is dated after today",
       rules.races_have_been_run(before, after, tx.now),
     )
-    proved require already_run
+    proved require races_have_been_run
 
-    already_started = tx.keeps_rule(
+    races_are_since_1900 =
+      tx.keeps_rule("no new time is dated before 1900", rules.races_are_since_1900(before, after))
+    proved require races_are_since_1900
+
+    // ## Amendments
+
+    amendments_are_whole = tx.keeps_rule(
+      "an amendment replaces a waiting time's figures, and nothing else",
+      rules.amendments_are_whole(before, after),
+    )
+    proved require amendments_are_whole
+
+    // ## Races
+
+    races_have_started = tx.keeps_rule(
       "no race starts later than now",
       rules.races_have_started(before, after, tx.now),
     )
-    proved require already_started
+    proved require races_have_started
 
     tx.guard_rule("one race isn't entered as two", rules.splits_no_race(before, after))
 
-    since_1900 =
-      tx.keeps_rule("no new time is dated before 1900", rules.races_are_since_1900(before, after))
-    proved require since_1900
+    // ## Protests
 
-    orderly = tx.keeps_rule(
+    protests_follow_procedure = tx.keeps_rule(
       "a protest is signed, and only ends in a ruling",
       rules.protests_follow_procedure(before, after, stamp(tx)),
     )
-    proved require orderly
+    proved require protests_follow_procedure
 
-    independent = tx.keeps_rule(
+    rulings_are_independent = tx.keeps_rule(
       "nobody rules on their own protest",
       rules.rulings_are_independent(before, after, tx.user_id),
     )
-    proved require independent
+    proved require rulings_are_independent
 
-    own_entry = tx.keeps_rule(
+    // ## Runners
+
+    runners_are_entered_by = tx.keeps_rule(
       "nobody enters a runner in someone else's name",
       rules.runners_are_entered_by(before, after, tx.user_id),
     )
-    proved require own_entry
+    proved require runners_are_entered_by
 
-    unmistakable =
+    new_names_are_free =
       tx.keeps_rule("no runner is given another's name", rules.new_names_are_free(before, after))
-    proved require unmistakable
+    proved require new_names_are_free
 
-    legible =
-      tx.keeps_rule("no name has a hidden character", rules.new_names_are_visible(before, after))
-    proved require legible
-
-    owned = tx.keeps_rule(
+    coaches_own_birth_dates = tx.keeps_rule(
       "a birth date belongs to the runner's coach",
       rules.coaches_own_birth_dates(before, after),
     )
-    proved require owned
+    proved require coaches_own_birth_dates
 
-    fair = tx.keeps_rule(
+    corrections_are_fair = tx.keeps_rule(
       "a correction is signed, and only another official corrects a public runner",
       rules.corrections_are_fair(before, after, stamp(tx), tx.role),
     )
-    proved require fair
+    proved require corrections_are_fair
+
+    // ## Names
+
+    only_admins_name_others = tx.keeps_rule(
+      "only an admin can set someone else's name",
+      rules.only_admins_name_others(before, after, tx),
+    )
+    proved require only_admins_name_others
+
+    new_account_names_are_free = tx.keeps_rule(
+      "no account is given another's name",
+      rules.new_account_names_are_free(before, after),
+    )
+    proved require new_account_names_are_free
+
+    signatures_are_kept = tx.keeps_rule(
+      "the name on a past act never changes or goes",
+      rules.signatures_are_kept(before, after),
+    )
+    proved require signatures_are_kept
+
+    new_names_are_visible =
+      tx.keeps_rule("no name has a hidden character", rules.new_names_are_visible(before, after))
+    proved require new_names_are_visible
+
+    // ## Proved, and never run
 
     if not tx.skips_proof {
       proved require if validity.is_valid(before) { validity.is_valid(after) }
@@ -301,40 +318,49 @@ pub State is saved_state.Stored {
 
   // A new release also tests these on the rows that it starts with.
   fn invariants(before: State, after: State, edit checks: saved_state.Checks) {
-    by_id = checks.keeps_rule("a time is saved under its own id", rules.ids_are_keys(before, after))
-    proved require by_id
+    // ## Times
 
-    unique = checks.keeps_rule(
+    ids_are_keys =
+      checks.keeps_rule("a time is saved under its own id", rules.ids_are_keys(before, after))
+    proved require ids_are_keys
+
+    adds_no_duplicate = checks.keeps_rule(
       "the same time isn't waiting or confirmed twice",
       rules.adds_no_duplicate(before, after),
     )
-    proved require unique
+    proved require adds_no_duplicate
+
+    new_times_are_in_class = checks.keeps_rule(
+      "a time is in the class that its runner was in",
+      rules.new_times_are_in_class(before, after),
+    )
+    proved require new_times_are_in_class
+
+    // ## Races
 
     checks.guard_rule(
       "a race's times share its details, and no runner has two that stand",
       rules.races_agree(before, after),
     )
 
-    roomy =
+    overfills_no_race =
       checks.keeps_rule("a race has ten times at most", rules.overfills_no_race(before, after))
-    proved require roomy
+    proved require overfills_no_race
 
-    once_each = checks.keeps_rule(
+    // ## Protests
+
+    adds_no_second_protest = checks.keeps_rule(
       "each person protests a time once",
       rules.adds_no_second_protest(before, after),
     )
-    proved require once_each
+    proved require adds_no_second_protest
 
-    is_in_class = after.marks.all_new_values(
-      before.marks,
-      it => (it.run, it.age_class),
-      ((run, age_class)) => after.class_of(run.runner_id, run.date) == age_class,
+    // ## Runners
+
+    corrections_keep_classes = checks.keeps_rule(
+      "a correction leaves no time in the wrong class",
+      rules.corrections_keep_classes(before, after),
     )
-    kept_class = checks.keeps_rule("a time is in the class that its runner was in", is_in_class)
-    proved require kept_class
-
-    stays_in_class = rules.all_edited_runners(before, after, id => after.misplaced_mark(id) is none)
-    unmoved = checks.keeps_rule("a correction leaves no time in the wrong class", stays_in_class)
-    proved require unmoved
+    proved require corrections_keep_classes
   }
 }
