@@ -2,8 +2,7 @@
 // and is refused if it has changed since.
 //
 // `State.rules` would pass a server that refused everything, so each also claims that an allowed
-// decision is saved. `shown_times.shown` only panics if the runner is gone, which validity.stet
-// rules out. The other exceptions are the store's checks on its own keys and indexes.
+// decision is saved. shown_times.stet explains the list after each `never panics except`.
 import calls { Seen }
 import server/backend { Tx, User }
 import server/store

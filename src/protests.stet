@@ -1,4 +1,5 @@
-// Raising a protest against a confirmed time, and ruling on it.
+// Raising a protest against a confirmed time, and ruling on it. shown_times.stet explains the list
+// after each `never panics except`.
 import calls { Seen }
 import server/backend { Tx, User }
 import server/store

@@ -61,6 +61,11 @@ pub fn seen_mark(db: State, user: User, action: access.Action, seen: Seen<ShownT
 }
 
 // ## When an action has to be accepted, and what it has to save
+//
+// A claim says nothing of a call that panics, so each action in decisions.stet, protests.stet and
+// times.stet also claims `never panics except` one list. `shown` is in it, but only panics if the
+// runner is gone, which validity.stet rules out. The rest are the store's checks on its own keys
+// and indexes. Stet has no way to name such a list, so it's written out all seven times.
 
 // Whether the user may do `action` to the time, and it's still as they saw it.
 pub spec fn is_acceptable(

@@ -36,6 +36,8 @@ export mutation submit(_user: User, edit db: State, edit tx: Tx, run: Run) -> Sh
 export mutation withdraw(user: User, edit db: State, seen: Seen<ShownTime>) {
   claim succeeds == is_acceptable(old db, user, :withdraw, seen)
   claim if succeeds { changes_just(old db, db, seen, _ => none) }
+
+  // shown_times.stet explains this list.
   claim never panics except [
     shown_times.shown,
     store.panic_key_has_wrong_type,
