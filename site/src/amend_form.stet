@@ -8,7 +8,7 @@ import ../../share/sprints { Seconds, Wind }
 import ../../src/amendments
 import ../../src/shown_times { ShownTime }
 import ../../src/time_files
-import ./submit_screen { Advice, SecondsField, WindField }
+import ./time_fields { Advice, SecondsField, WindField }
 import ./time_parts { circumstances, contest_of }
 
 // The time as the official saw it.

@@ -7,9 +7,8 @@ import ../../share/sprints { Event, most_in_a_race }
 import ../../src/runners
 import ../../src/sheets
 import ./layout { Field }
-import ./submit_screen {
-  Advice, MeetFields, NoRunners, Submitting, WindField, choices_of, keyboard_for,
-}
+import ./submit_layout { NoRunners, Submitting, choices_of }
+import ./time_fields { Advice, MeetFields, WindField, keyboard_for }
 
 view SheetScreen() at "/submit/race" in Submitting {
   live squad = await Server.runners.list()
