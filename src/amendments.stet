@@ -51,6 +51,7 @@ export mutation amend(
     }
   }
 
+  // An official may amend just the times that they could reject.
   wrong = shown_times.seen_mark(db, user, :reject, seen)
   run = Run { ..wrong.run, seconds, wind }
   if run == wrong.run { fail calls.invalid("Nothing has been changed.") }

@@ -5,9 +5,9 @@ import ../../share/dates
 import ../../src/careers { Career }
 import ../../src/runners { Details }
 import ./layout { Shell }
-import ./results_screen { TimeCell, time_columns }
 import ./runner_forms { CorrectionDialog }
 import ./time_parts { contest_of }
+import ./time_table { TimeCell, time_columns }
 
 view CareerScreen(id: Text) at "/runners/{id}" in Shell {
   live career = await Server.careers.open(id)

@@ -9,8 +9,7 @@ import ../../src/races { ShownRace }
 import ../../src/time_files { TimeFile }
 import ./layout { Shell }
 import ./time_actions { Actions, subject_of }
-import ./time_parts { Circumstances, circumstances, contest_of }
-import ./time_screen { EntryText }
+import ./time_parts { Circumstances, EntryText, circumstances, contest_of }
 
 view DeskScreen() at "/desk" in Shell {
   live piles = await Server.desk.open()

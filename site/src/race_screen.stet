@@ -8,9 +8,9 @@ import ../../src/marks { Reason }
 import ../../src/races { ShownRace, Striking }
 import ../../src/shown_times { ShownTime }
 import ./layout { Shell }
-import ./results_screen { TimeCell, time_columns }
 import ./time_actions { ReasonDialog }
 import ./time_parts { TimeRow }
+import ./time_table { TimeCell, time_columns }
 
 const fields_shown: [Str] = ["runner", "run.seconds", "age_class", "status"]
 

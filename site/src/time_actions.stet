@@ -99,6 +99,8 @@ pub view Actions(file: TimeFile, is_in_race: Bool = false, on.withdrawn) {
       >
         {label_of(offered)}
       </button>
+      // An official may amend just the times that they could reject, so the server has one action
+      // for both, and `amendments.amend` asks for `:reject` too.
       if offered is :reject {
         <button aria-label="Amend: {subject_of(file)}" on.click={amend_form.open(file.shown)}>
           "Amend"

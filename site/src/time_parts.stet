@@ -2,6 +2,7 @@
 import ../../share/dates
 import ../../src/marks { Status }
 import ../../src/shown_times { ShownTime }
+import ../../src/time_files { Entry }
 
 pub fn contest_of(shown: ShownTime) -> Text { "{shown.age_class.title()}, {shown.run.event.title}" }
 
@@ -61,4 +62,11 @@ pub view TimeRow(shown: ShownTime, detail: Str) {
       <Badges shown={shown}/>
     </div>
   </li>
+}
+
+pub view EntryText(entry: Entry) {
+  <p class="entry">
+    <strong>{entry.step.title}</strong>" by {entry.person} on {dates.written(entry.date)}"
+  </p>
+  if entry.reason is some(reason) { <blockquote class="reason">{reason}</blockquote> }
 }

@@ -2,10 +2,10 @@
 import router
 import ../../share/dates
 import ../../src/shown_times { ShownTime }
-import ../../src/time_files { Entry, TimeFile }
+import ../../src/time_files { TimeFile }
 import ./layout { Shell }
 import ./time_actions { Actions }
-import ./time_parts { Badges, contest_of }
+import ./time_parts { Badges, EntryText, contest_of }
 
 view TimeScreen(id: Text) at "/times/{id}" in Shell {
   live file = await Server.time_files.open(id)
@@ -80,11 +80,4 @@ view Evidence(file: TimeFile) {
       }
     </dl>
   </div>
-}
-
-pub view EntryText(entry: Entry) {
-  <p class="entry">
-    <strong>{entry.step.title}</strong>" by {entry.person} on {dates.written(entry.date)}"
-  </p>
-  if entry.reason is some(reason) { <blockquote class="reason">{reason}</blockquote> }
 }
