@@ -1,110 +1,89 @@
 # Sprint Records
 
-A Jamaican school's sprint record board. Coaches enter runners, and submit times singly or a whole race on one sheet. Officials confirm them, amend slips, strike out a race whose gauge was faulty, and rule on protests, and are told beforehand what each decision would do to the records. Visitors see the records, everyone who held each one before, and who decided what. The line of holders is never saved, but is worked out from the race dates and start times whenever it's shown.
+This is the sprint record board of a Jamaican school, built so that nobody can argue with it. Coaches enter runners and submit their times for 100 m, 200 m and 400 m, singly or a whole race on one sheet. Officials confirm those times, amend slips and rule on protests. Anyone can see each age class's records, everyone who held them before, and who decided what.
 
-[NOTES.md](NOTES.md) has the rules. The classes there haven't been checked against ISSA's rule book.
+[SPEC.md](SPEC.md) is the school's brief, and [NOTES.md](NOTES.md) has the rules.
 
-## Starting it
+## Setting your first record
+Nobody confirms their own time, so this takes two people. You'll be both Mrs Grant, an admin, who is an official too, and Ann, a coach. Start the server in this folder, and wait for it to print `ready`.
 
-    ADMIN_NAME="Mrs Grant" ADMIN_EMAIL=you@example.com ADMIN_PASSWORD=a-long-password stet run --watch
+    ADMIN_NAME="Mrs Grant" ADMIN_EMAIL=grant@example.com ADMIN_PASSWORD=a-long-password stet run
 
-Open http://127.0.0.1:8081, sign in, and invite coaches and officials from People, in the menu under your name. `stet run` prints each invitation's link in place of mailing it. It takes two people to get a time on the board. With no settings, the server shows an empty board that nobody can sign in to.
+1. Open http://127.0.0.1:8080, press **Staff sign-in**, and sign in with that address and password.
+2. Choose **People** from the menu under Mrs Grant's name. Enter `Ann` and `ann@example.com`, leave her role as coach, and press **Invite**.
+3. The server prints the invitation in its log, in place of mailing it. Find the link under "You're invited", open it in a private window, set the password `another-long-password`, press **Sign in with it**, and sign in as `ann@example.com`.
+4. As Ann, go to **Runners** and press **Enter a runner**. Enter `Ava Brown`, who runs with the Girls and was born on 15 March 2010, and press **Save runner**.
+5. Go to **Submit**. Enter the meet `Sports Day` and the date 7 March 2026, and leave the event as 100 m. Type `Ava` and pick her from the list. Enter the time `12.60` and the wind `+1.0`, and press **Submit time**.
+6. In Mrs Grant's window, go to **Desk**. Ava's card says "It would be the first record in this class and event." Press **Confirm**, and then **Confirm** again when you're asked.
+7. Go to **Board**. The Girls' Class 2 record for 100 m is now 12.60, by Ava Brown, and visitors see it without signing in.
 
+Everything is saved in data/. To start again, stop the server and delete that folder.
+
+## What's proved, and what's only tested
+These are proved of the server:
+- The board and each record's history have just the right holders, oldest first, whatever order the times were confirmed in. A time that's waiting, rejected, struck out or wind-assisted is never one of them.
+- Each waiting or confirmed time is in the class that its runner's birth date gives.
+- Only officials decide, and never on their own time, however often it was amended or submitted afresh. Nobody rules on their own protest.
+- Each runner, correction, submission, protest and decision is saved under the account that made it, whose name then never changes. No submitted time is edited, and no decision is changed or deleted.
+- No time is dated after today, or is waiting or confirmed twice, and every 100 m and 200 m time has its wind. A race's times share its details.
+- A submission, sheet, amendment, withdrawal, protest or decision is accepted just when the rules allow it, and then changes just the times that it should.
+- A race's page is sent just the times that its viewer may see.
+- The public pages, a coach's latest times and the list of runners give away nothing of a birth date but a class, except to officials and the runner's coach. Each new query needs its own proof of that, in src/privacy.stet.
+
+The proofs have these gaps:
+- They stop at the server's reply, and most say nothing of a call that panics. They take the library's word for the store, the clock and who is signed in.
+- Which spellings are one name, which characters are hidden or leave a reason blank, and how a typed time such as 1:02.35 is read are only tested.
+- The limit of ten times to a race rests on a count that isn't proved to count the right ones.
+- Three rules are checked on every call that could break them, and not proved. They're that one race isn't entered as two, that an amendment doesn't overfill its race, and that someone whose invitation is renamed or withdrawn hasn't acted.
+- They don't cover rows that another release saved. A new release checks those as it starts, for ids, duplicates, second protests, classes and races, but not for twin races. That old data works, including a sheet that matches twin races, is only tested.
+
+Everything else is only tested, some of it against a plain model:
+- That includes all that the screens draw, the latest record, personal bests, a runner's records, a time's history, search results, the desk with its warnings and forecasts, and the words of each refusal.
+- It includes accounts and invitations, that a valid runner or correction is accepted, and that an overlong search is refused quickly.
+- It includes that no other reply shows a visitor an unconfirmed time, its runner or a protest's grounds, that no id hints at a hidden time, that only admins see email addresses, and that no mutation's reply gives away a birth date.
+- It includes lost replies, crashes, and people acting at once.
+
+## Limits
+The school has to trust its officials in these ways:
+- One official can rename a record's holder, unless they entered that runner. Only the runner's page shows it.
+- One official can remove a coach's waiting time without a reason, by amending it and then withdrawing the amendment.
+- An official can confirm figures that they once submitted and withdrew, or that they typed with another wind, if someone else submits them.
+- The official who confirmed a time may rule on a protest against it. One whose protest was upheld may strike the time out alone, if it's submitted afresh and confirmed.
+- The app knows accounts, and not people. An admin could open a second account under another name, and confirm their own times.
+
+Some results can't be recorded as they happened:
+- Hand times rank with electronic ones, though they run about 0.2 s fast.
+- A runner's equal heat and final can't both be entered if they have one wind, which is always so for 400 m.
+- A race's wind can't be amended, unless the race has just one time. It has to be struck out and entered again.
+- Striking out a race leaves every single time as it is, even one that was run in it. The race's page lists those with its date, event and wind, for an official to decide singly.
+- The classes are the school's own, and haven't been checked against ISSA's rule book. A runner's classes can reveal the school year in which they were born.
+
+Coaches should watch for these:
+- A colon means minutes, so `12:50` is saved as 770.00, with no warning.
+- Leaving a sheet loses it, so enter any missing runner first.
+- "Your latest" has just ten times, and nothing else tells a coach of an amendment. Older times are under **Times**.
+- Names that look alike can be entered as two runners, as with `DeAndre` and `De Andre`, or a Cyrillic `е` for a Latin `e`. Twins are never merged.
+
+## Working on it
+
+    stet run --watch                  # serves each edit at http://127.0.0.1:8081
     stet prove --thorough
     stet test --thorough --scripts    # needs Python 3, Chromium, and Node 22.15 or later, as --watch does
     stet accept                       # after a change to the saved types
 
-## What's proved
-The proofs cover the server's queries and mutations. They take the library's word for the store, for who is signed in and for the clock, and they stop at the reply, so none covers the page. Unless it says otherwise, a proof says nothing of a call that panics.
+- The code calls a submitted time a mark. src/state.stet and src/marks.stet have what's saved, src/rules.stet says how it may change, and src/validity.stet says what's true of all of it.
+- src/record_line.stet works out the records whenever they're shown, so they're never saved. share/ has the classes, the events, the wind limit and the order of a day's times.
+- src/times.stet, src/sheets.stet and src/amendments.stet add times, with the checks in src/run_checks.stet and src/meet_names.stet. src/decisions.stet and src/protests.stet decide them, as src/shown_times.stet showed them.
+- src/access.stet says who may see and do what, and src/links.stet says whose time it is.
+- The screens are in site/src/, and what several of them show is in files of its own, such as time_parts.stet, time_fields.stet and time_table.stet.
+- src/helpers.tests has what the tests share, and src/old_releases.tests saves data as earlier releases did.
 
-Two gaps run through the rules below:
-- **Which names are the same.** Which spellings count as one runner, account or meet, and which characters are hidden or leave a reason blank, is only tested.
-- **Ten to a race.** The proofs rely on a count of each race's waiting and confirmed times. They don't prove that it counts the right ones.
-
-**The records that a visitor is sent,** going by all the saved times:
-- The board has every class and event once. Its holders are just the times that count and that no such time beats, each once, oldest first.
-- A record's history has just the times that count and hadn't yet been beaten. A faster time that counts keeps one out, unless it's known to have been run later. So the order of confirming makes no difference to who is in it, and equal times share.
-- The history has each time once, oldest first. It never gets slower, and it ends in the board's holders. A day's equal times go by start time, with those that have none last.
-- Where no time has a start time, as in data from before there were races, the line has just the times that nobody had beaten by the end of their day.
-- A time that's waiting, was rejected or struck out, or had a tailwind over +2.0 m/s is never a holder, and keeps nobody from being one.
-- Each record in a history begins with its first holder's race and lasts until the next begins, and its margin is what it took off the one before.
-
-**Classes and dates:**
-- A runner's class goes by their age on the 1 September that began the race's school year, with the ages in NOTES.md.
-- Today is the date five hours behind UTC.
-
-**Every mutation,** including any that's added later:
-- Only an official confirms, amends, rejects or strikes out a time or rules on a protest, and never on a time that's theirs. It's theirs if any chain of amendments and fresh submissions, however long, leads to one that they submitted or amended, and didn't withdraw.
-- Nobody rules on their own protest, or strikes out a time that they have protested. A time that's submitted afresh starts with no protests.
-- Each runner, submission, decision and protest is saved under the account that made it. No time is edited, and no decision is changed or deleted.
-- Figures are only marked "Amended" when new waiting ones are saved with them, for the same runner, event, meet, date and start time. A confirmed time is never amended, and at most one version of a time is waiting or confirmed.
-- What the coach first sent stays saved after an amendment. That staff are shown it is only tested.
-- An account's name isn't changed or removed, even by an admin, once it's on a submission, decision, protest, correction or runner's entry. That someone who is only invited has done none of those is checked whenever their invitation is renamed or withdrawn. That the screens show the saved name is only tested.
-- No new reason, and no new protest's grounds, has only spaces and hidden characters.
-- A protest only ends in a ruling, which strikes the time out if it's upheld, and otherwise doesn't. Nobody protests a time twice.
-- No time is saved with a date after today, no 100 m or 200 m time lacks its wind, and the same time is never waiting or confirmed twice.
-- No new time, and no new or changed birth date, is dated before 1900.
-- A race's times share one meet, date, start time, event and wind reading, and no runner has two that are waiting or confirmed. No time is added to a race that would then have over ten of those, or that hasn't started. For an amendment, the limit of ten is checked on every call.
-- A waiting or confirmed time is in the class that its runner's details give, even after a correction.
-- Only a runner's coach or an official corrects them. Once a time of theirs has been confirmed, only an official who didn't enter them does. Every correction is saved with who made it and any former name. No runner is deleted.
-- No runner is given another runner's name, no account is given another account's, and no new name has a hidden character. A meet's name isn't new in an amendment, or in a time that joins a saved race.
-
-**What's accepted:**
-- A confirmation, rejection, striking out, withdrawal, protest or ruling is accepted just when NOTES.md allows it, any reason isn't blank, and the time hasn't changed since the person saw it. Correcting its runner counts as a change. The call then does just what was asked, and changes no other time.
-- Apart from the store's code, those calls can only panic if the time's runner is missing, which no change can cause.
-- The actions that the server offers a person for a time are just those that it allows them.
-- A time is found to have nobody to decide it just when no account may confirm, reject or rule on it, leaving out those that are disabled or only invited. Fetching the accounts, and putting the answer on the desk's cards, is only tested.
-- A submission is refused just when its runner is unknown or had no class, or it's too fast, has the wrong kind of wind reading or a hidden character in its meet, is dated before 1900 or after today, or is a duplicate. Otherwise it's saved as it was sent, with no race.
-- A sheet is accepted just when each row could be submitted singly and is for a different runner, the race has started, and any race that it joins has the same wind, room for them and none of its runners. That's given that it matches one race at most, which holds unless an earlier release saved twin races. A sheet for those is only tested. Each row then becomes one waiting time, in the race that the sheet matches or else a new one, and no other time changes. Reading a typed time such as 1:02.35, and saying what's wrong with each row, is only tested.
-- An amendment is accepted just when the official could reject the time as they saw it, and the new figures differ and could be submitted, whatever the meet is called. If the time is in a race, the race has to have started, and its wind can only change if it has no other time.
-- An amendment marks the wrong figures "Amended", and saves the right ones as waiting, both in the official's name. They keep any start time, and stay in their race unless the wind changed. No other time changes, and no confirmed time comes or goes.
-- "Confirm all" is accepted just when an official has seen the race as it is now and may confirm one of its times singly. It then confirms just those. "Strike out the race" is accepted just when they've seen it as it is now, it has a waiting or confirmed time, the reason isn't blank, and they could reject or strike out each of those singly. It then does so. Each time is saved as it would be singly, and no other changes. That a refused call saves nothing rests on the store.
-- A search is refused just when it's too long, and the function that reads it is only ever given a short one. The limit is 1,000 bytes each for the words, the filters and the order, and the proof takes that figure from the code. That nothing else spends time on a long search is only tested, by test/long_search.py.
-
-**A race's page:**
-- It's sent with just the race's times that the viewer may see, which for a visitor are those that were ever confirmed. It's refused just when there are none. Their order, and that the refusal reads as for a race that never existed, is only tested.
-- An official who may strike it out is also sent just the waiting and confirmed single times with its date, event and wind. That the page lists them is only tested.
-
-**Birth dates:**
-- Unless you're an official or the runner's coach, a birth date makes no difference to what you're sent for the board, a history, a search, a time's page, a race's page, a runner's page or your latest times, or to their refusals. The list of runners depends on it only through the runner's class today. src/privacy.stet needs a proof for each new query.
-- The compiler checks that nothing unwraps one, except to show it to those people or to work out a class. New code could still find one out by comparing it with guesses, which only src/access.tests would catch.
-
-## What's checked at run time
-- Each rule about mutations is also checked on every change, which saves nothing if one fails. The exceptions are that no protester strikes a time out, that an amendment leaves just one version waiting, and that no birth date is set before 1900. Those are proved, and are left to the mutations themselves.
-- That one race isn't entered as two is checked on every change. A new release doesn't check it as it starts, since an earlier one may have saved twins.
-- The proofs don't cover rows that another release saved. A new release checks those as it starts, for ids, duplicates, second protests, classes and races.
-
-## What's only tested
-- All that the screens draw, including the chart, which record is the latest, which are marked "Equalled", and how long each stood.
-- The rest of what the server works out: personal bests, the records and former records on a runner's page, whether a time's page calls it a record, the times that are "fast enough, but not records", and which waiting times carry a warning. src/season.tests compares those with a plain model, over generated seasons. So do src/latest_record.tests for the latest record, and src/effects.tests for which holders an official is told of. A time's history, its amendments, which corrections a runner's page lists, searching, the desk's cards and their order, and the other effects of a decision have examples alone.
-- That no reply tells a visitor of a waiting, rejected or amended time, a runner with no confirmed time or a protest's grounds, or gives an email address to anyone but an admin. That no mutation's reply gives away a birth date, and that no id gives away a race's hidden times.
-- That a valid runner or correction is accepted, and the rest of accounts and invitations, including that the server stops if a new admin's ADMIN_NAME is taken or has a hidden character.
-- That old data still opens and works, with twin runners, accounts or races, hidden characters, a time that its own official confirmed, dates before 1900 or no races.
-- Lost replies, crashes, and people acting at once. Each of ten such clashes is run about 200 times, with different delays and orders.
-
-## Limits
-Nobody can tell for sure which race a single time was in, so striking out a race leaves every single time as it is, even one that holds a record. The race's page lists those with its date, event and wind, and an official has to decide each singly.
-
-Names are compared without regard to the kinds of apostrophe and hyphen that NOTES.md lists. Other look-alikes can get through, such as a Cyrillic `е` for a Latin `e`, or `DeAndre` beside `De Andre`. Twins that are already saved aren't merged.
-
-The app knows accounts, and not people, so "nobody" above means no one account. It can't tell that two names are one person, so an admin could open a second account under another name, and confirm their own times. A runner's classes can reveal the school year in which they were born.
-
-## Finding your way
-- src/record_line.stet works out the records, and share/ has the classes, the events and the wind limit.
-- src/state.stet and src/marks.stet have what's saved, and src/rules.stet says how it may change. src/validity.stet says what's true of all of it.
-- src/sheets.stet enters a race, src/races.stet shows it, and src/decisions.stet decides it. A race has no row of its own, but is the times that share its id.
-- src/amendments.stet amends a time, by closing it and adding another version that has the first one's id.
-- src/access.stet says who may see and do what, and src/links.stet says whose time it is. Most other files in src/ export what the screens in site/src/ call.
-
-The page uses Stet's look, data tables, dialogs, menus, toasts, tooltips and combobox. The board isn't a data table, since it's a fixed set of plaques with nothing to sort or filter. The events on a record's page are links and not tabs, so that each record has its own address, and so is the choice between one time and a race. The chart is plain SVG, since there's no part for one. A sheet's rows and a race's card are a form and a list of decisions, and not data tables. A sheet's runners use the plain combobox, since SearchableSelect would stop the form at an unlisted name before the other rows could say what's wrong with them.
+The page uses Stet's look, data tables, dialogs, menus, toasts, tooltips and combobox. The board, a sheet's rows and a race's card aren't data tables, since they have nothing to sort or filter. Events and the choice between one time and a race are links and not tabs, so that each has its own address. The chart is plain SVG, since there's no part for one. A sheet uses the plain combobox, since SearchableSelect would stop the form at an unlisted name before the other rows could say what's wrong with them.
 
 ## Putting it online
-Stet's pages are experimental, and `stet doc KNOWN.pages` lists their known bugs.
-
-For a hosting service, run `stet release --verify --target x86_64-linux-gnu` and then `stet deploy docker`, which adds a Dockerfile and out/backup. Ship everything in out/, and give it these settings. `stet doc DEPLOY BACKUPS` has the rest.
-- HOST=0.0.0.0 serves other machines, and PORT is 8080 by default. HOSTS lists the names that people call it by, separated by commas, such as notes.example.com or a router's nas.lan or nas.fritz.box. The server refuses any other, apart from an address or a local name such as localhost.
+Stet's pages are experimental. For a hosting service, run `stet release --verify --target x86_64-linux-gnu` and then `stet deploy docker`, which adds a Dockerfile and out/backup. Neither that last step nor a backup has been tried for this app. Ship everything in out/, and give it these settings.
+- HOST=0.0.0.0 serves other machines, and PORT is 8080 by default. HOSTS lists the names that people call it by, separated by commas. The server refuses any other, apart from an address or a local name such as localhost.
 - STET_BEHIND_PROXY=https says that a proxy in front of it handles TLS. With no proxy, as on a local network, set it to `none`. Passwords and cookies then travel unencrypted.
-- DATA is the folder that it saves in, which has to be on a disk that lasts. After the first start, set DATA_THERE=1, so that it won't start empty if that disk is missing. Back it up with `out/backup --from FOLDER --to NEW_FOLDER`, and never with cp.
-- A release from before there were amendments refuses to start on data that this one has saved, so back up before you upgrade.
-- ADMIN_EMAIL and ADMIN_PASSWORD add an admin, and ADMIN_NAME is the name that's published with their decisions. Admins can demote or disable each other. Use an address that's yours, since its mail can reset the password. If no admin can sign in, a new address adds another. They need a name that no account has, or the server stops and asks for another ADMIN_NAME.
+- DATA is the folder that it saves in, which has to be on a disk that lasts. After the first start, set DATA_THERE=1, so that it won't start empty if that disk is missing. Back it up with `out/backup --from FOLDER --to NEW_FOLDER`, and never with cp. Do so before you upgrade, since a release from before there were amendments won't start on this one's data.
+- ADMIN_EMAIL and ADMIN_PASSWORD add an admin, and without one nobody can sign in. Use an address that's yours, since its mail can reset the password. ADMIN_NAME is published with their decisions, and the server stops if another account has it. Admins can demote or disable each other, and if none can sign in, a new address adds another.
 - SMTP is the mail relay's HOST:PORT, and SMTP_LOGIN is user:password@HOST if it needs a login. MAIL_FROM is the sender's address, and SITE_URL is where a mail's links lead.
