@@ -21,6 +21,10 @@ pub fn line_of(marks: [Mark]) -> List<Mark> {
   line = records.sorted_by(mark => (-mark.run.seconds.units, last_minute(mark)))
   proof minutes_follow_the_clock(line)
   prove every mark in line { marks.has(mark) and was_a_record(mark, marks) }
+  prove every j in 0..line.size {
+    every i in 0..j { last_minute(line[i]) <= last_minute(line[j]) }
+  }
+
   line
 }
 
