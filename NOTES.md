@@ -68,7 +68,7 @@ A card says that every official is involved just when nobody who can sign in may
 - An invitation can be sent again under the same name, or under any free one. Withdrawing it frees the name.
 
 ### Amending
-- An amendment is checked as a submission is, and is also refused if it changes nothing. The form then says why and keeps what was typed, even if the time has left the screen.
+- An amendment is checked as a submission is, and is also refused if it changes nothing. Whenever it's refused, the form says why and keeps what was typed, even if the time has left the screen.
 - An amended time stays in its race. Its wind can only change if the race has no other time, even one that was turned down, and the race then gets a new address.
 - Only the official who made an amendment can withdraw it, and the wrong figures don't come back.
 - Staff see the first submission and every amendment on each version's page. The wrong figures stay in their lists, marked "Amended", and link to the latest version. A visitor sees the confirmed figures as submitted by the official who last amended them.
